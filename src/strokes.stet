@@ -1,0 +1,76 @@
+// Gathers keystrokes into strokes: a run of typing, or a run of deleting. After this, it doesn't
+// matter whether the editor logged each key, or whether a word was backspaced or selected.
+import ./edits { Edit }
+
+const shortest_pause = 2s
+
+// For a slow typist, a pause also has to last this many of their usual waits between keys.
+const usual_waits_per_pause = 4
+
+// Someone who waits this long has turned to something else, and isn't stuck on a letter.
+const shortest_break = 1m
+
+pub data Stroke {
+  change: Edit,
+  pauses: List<Size> = [],  // The offsets of the inserted characters that came after a pause.
+}
+
+// The checker's flags are left out, since they don't interrupt the student's typing.
+pub fn gather(history: [Edit]) -> List<Stroke> {
+  changes = history.filter(change => change.kind != :flagged)
+  pause = pause_length(changes)
+  var strokes = List<Stroke>()
+  for index, change in changes {
+    wait = if index > 0 { wait_in_place(changes[index - 1], change) } else { none }
+    is_after_break = wait is some(long) and long >= shortest_break
+    var stroke = Stroke { change }
+    if wait is some(length) and length >= pause and not is_after_break { stroke.pauses.push(0) }
+    if not is_after_break and edit strokes.last() is some(last) and last.absorb(stroke) { continue }
+    strokes.push(stroke)
+  }
+
+  strokes
+}
+
+fn is_typing(change: Edit) -> Bool { change.kind == :typed and change.removed.is_empty() }
+fn is_deleting(change: Edit) -> Bool { change.kind == :typed and change.inserted.is_empty() }
+fn caret_after(change: Edit) -> Int { change.position + change.inserted.size }
+
+// How long the student waited before typing, or none if they moved the caret or didn't type.
+fn wait_in_place(previous: Edit, next: Edit) -> Duration? {
+  if not is_typing(next) or next.position != caret_after(previous) { return none }
+  next.at - previous.at
+}
+
+fn pause_length(changes: [Edit]) -> Duration {
+  var waits = List<Duration>()
+  for index in 1..changes.size {
+    if wait_in_place(changes[index - 1], changes[index]) is some(wait) { waits.push(wait) }
+  }
+
+  if waits.is_empty() { return shortest_pause }
+  waits.sort()
+  max(shortest_pause, waits[(waits.size - 1) / 2] * usual_waits_per_pause)
+}
+
+// Makes `next` part of this stroke, and returns true, if it carries straight on from it.
+fn Stroke.absorb(edit self, next: Stroke) -> Bool {
+  change = next.change
+  if is_typing(@change) and is_typing(change) and change.position == caret_after(@change) {
+    for offset in next.pauses { @pauses.push(@change.inserted.size + offset) }
+    @change.inserted.extend(change.inserted)
+    return true
+  }
+
+  if not is_deleting(@change) or not is_deleting(change) { return false }
+  if change.position == @change.position {
+    @change.removed.extend(change.removed)
+  } else if change.position + change.removed.size == @change.position {
+    @change.position = change.position
+    @change.removed.replace_range(0, 0, change.removed)
+  } else {
+    return false
+  }
+
+  true
+}

@@ -1,0 +1,105 @@
+// A pretend student, whose typing the tests turn into edits.
+import ./edits { Edit, Kind }
+
+pub data Typist {
+  edits: List<Edit> = [],
+  text: List<Char> = [],
+  caret: Int = 0,
+  now: Moment = Moment.epoch(),
+}
+
+pub fn typing(keys: Str) -> Typist {
+  var typist = Typist {}
+  typist.press(keys)
+  typist
+}
+
+// `<` is Backspace, `>` is Delete, and `~` waits for three seconds.
+pub fn Typist.press(edit self, keys: Str) {
+  for key in keys.chars {
+    match key {
+      '~' => @now += 3s
+      '<' => if @caret > 0 { @change(:typed, @caret - 1, 1, "") }
+      '>' => if @caret < @text.size { @change(:typed, @caret, 1, "") }
+      else => @change(:typed, @caret, 0, "{key}")
+    }
+  }
+}
+
+// Clicks just after the first `landmark` in the text, and types there.
+pub fn Typist.press_after(edit self, landmark: Str, keys: Str) {
+  @caret = @find(landmark) + landmark.char_count()
+  @press(keys)
+}
+
+pub fn Typist.cut(edit self, passage: Str) {
+  @change(:typed, @find(passage), passage.char_count(), "")
+}
+
+pub fn Typist.paste(edit self, passage: Str) { @change(:pasted, @caret, 0, passage) }
+
+pub fn Typist.accept(edit self, was: Str, suggestion: Str) {
+  @change(:suggested, @find(was), was.char_count(), suggestion)
+  @caret = @text.size
+}
+
+pub fn Typist.flag(edit self, word: Str) {
+  caret = @caret
+  @change(:flagged, @find(word), word.char_count(), word)
+  @caret = caret
+}
+
+pub fn Typist.change(edit self, kind: Kind, position: Int, count: Int, text: Str) {
+  @now += 200ms
+  removed = copy @text[position..position + count]
+  inserted = text.char_list()
+  @edits.push(Edit { at: @now, kind, position, removed, inserted })
+  @text = @text[..position] + inserted + @text[position + count..]
+  @caret = position + inserted.size
+}
+
+pub fn Typist.find(self, passage: Str) -> Int {
+  (before, some(_)) = Text.from_chars(@text).cut_text(passage) else panic("it isn't in the text")
+  before.char_count()
+}
+
+// Generated editing, with few enough pieces that they often meet.
+pub table Piece | text: Str {
+  word          | "friend "
+  misspelling   | "frend"
+  letter        | "é"
+  apostrophe    | "'"
+  space         | " "
+  stop          | ". "
+  sentence      | "We don't go.\n"
+  pause         | "~"
+  backspace     | "<"
+  backspaces    | "<<<<<<"
+  delete        | ">>"
+}
+
+pub type Action =
+  | press(Piece)
+  | click(u8)
+  | cut(u8)
+  | paste_last_cut
+  | accept(count: u8, Piece)
+  | flag(u8)
+
+pub fn Typist.act(edit self, actions: [Action]) {
+  var clipboard = ""
+  for action in actions {
+    room = @text.size - @caret + 1
+    match action {
+      :press(piece) => @press(piece.text)
+      :click(position) => @caret = Int(position) % (@text.size + 1)
+      :cut(count) => {
+        clipboard = Text.from_chars(@text[@caret..@caret + Int(count) % room])
+        @change(:typed, @caret, clipboard.char_count(), "")
+      }
+      :paste_last_cut => @paste(clipboard)
+      :accept(count, piece) => @change(:suggested, @caret, Int(count) % room, piece.text)
+      :flag(count) => @flag(Text.from_chars(@text[@caret..@caret + Int(count) % room]))
+    }
+  }
+}
