@@ -15,9 +15,9 @@ pub data Stroke {
   pauses: List<Size> = [],  // The offsets of the inserted characters that came after a pause.
 }
 
-// The checker's flags are left out, since they don't interrupt the student's typing.
+// Edits that change nothing, such as the checker's flags, don't interrupt the student's typing.
 pub fn gather(history: [Edit]) -> List<Stroke> {
-  changes = history.filter(change => change.kind != :flagged)
+  changes = history.filter(change => change.removed != change.inserted)
   pause = pause_length(changes)
   var strokes = List<Stroke>()
   for index, change in changes {

@@ -20,6 +20,12 @@ test "a flag interrupts neither a stroke nor a pause" {
   expect gather(student.edits).map(stroke => stroke.pauses) == [[3]]
 }
 
+test "an empty edit after a pause is ignored" {
+  var student = typing("word~")
+  student.change(:typed, 4, 0, "")
+  expect gather(student.edits).map(stroke => stroke.pauses.size) == [0]
+}
+
 test "a slow typist's usual pace isn't a pause" {
   expect gather(typing("s~l~o~w~~~~~l~y").edits)[0].pauses == [4]
 }

@@ -1,0 +1,58 @@
+// An episode is everything that was tried in one word's place.
+import unicode
+import ./edits { Kind }
+
+pub data Attempt {
+  spelling: Text,
+  kind: Kind = :typed,
+  pauses: Int = 0,            // The pauses in the middle of the word.
+  is_finished: Bool = false,  // The student typed on past its end, so it isn't just a beginning.
+  is_flagged: Bool = false,
+}
+
+pub type Fate =
+  | kept       // It's in the final text.
+  | removed    // It was deleted, and nothing took its place.
+  | rewritten  // It was deleted along with its whole sentence.
+
+pub data Episode {
+  began: Moment,
+  last_touched: Moment,
+  attempts: List<Attempt> = [],
+  fate: Fate = :removed,
+}
+
+// The form in which words are compared: neither case nor the style of apostrophe is spelling.
+pub fn normalize(spelling: Str) -> Text { unicode.nfc(unicode.lower(spelling)).replace("’", "'") }
+
+pub fn Attempt.word(self) -> Text { normalize(@spelling) }
+
+pub fn Episode.latest(self) -> read Attempt {
+  @attempts.last() else panic("an episode begins with an attempt")
+}
+
+pub fn Episode.record(edit self, attempt: Attempt) {
+  if edit @attempts.last() is some(latest) {
+    if latest.word() == attempt.word() {
+      latest.spelling = attempt.spelling
+      latest.pauses += attempt.pauses
+      latest.is_finished = latest.is_finished or attempt.is_finished
+      return
+    }
+
+    if attempt.carries_on(latest) {
+      latest = Attempt { ..attempt, pauses: latest.pauses + attempt.pauses }
+      return
+    }
+  }
+
+  @attempts.push(attempt)
+}
+
+// Adding letters to an unfinished word isn't another try at it.
+fn Attempt.carries_on(self, earlier: Attempt) -> Bool {
+  @kind == :typed
+    and earlier.kind == :typed
+    and not earlier.is_finished
+    and @word().starts_with(earlier.word())
+}

@@ -1,0 +1,140 @@
+// The text as it's being edited. Each letter carries its word's episode with it, so there are no
+// positions to keep up to date. Deleted text is only struck out, as on paper, which lets the
+// tracker see what a new word took the place of.
+import unicode
+
+// An index into the tracker's list of episodes.
+pub type EpisodeId = Size
+
+pub data Cell {
+  char: Char,
+  episode: EpisodeId? = none,
+  is_struck: Bool = false,
+  follows_pause: Bool = false,
+}
+
+// A range of cells, which includes those that are struck out.
+pub data Span { start: Size, end: Size }
+
+// A word that can be read on the page, and the indexes of its characters.
+pub data Word { spelling: Text, indexes: List<Size> }
+
+pub type Page { pub readonly cells: List<Cell> }
+
+pub fn Page.new() -> Page { Page { cells: [] } }
+
+spec fn visible(cells: [Cell]) -> [Cell] { cells.filter(cell => not cell.is_struck) }
+
+pub fn is_apostrophe(char: Char) -> Bool { char is '\'' | '’' }
+
+// Digits count, so that a slip onto the number row doesn't split a word.
+pub fn is_word_letter(char: Char) -> Bool {
+  unicode.is_letter(char) or char.is_digit() or char is '\u{300}'..='\u{36f}'
+}
+
+fn Cell.is_in_word(self) -> Bool { is_word_letter(@char) or is_apostrophe(@char) }
+
+// Returns the index that's just past `count` visible cells from `start`.
+fn skip_visible(cells: [Cell], start: Size, count: Size) -> Size {
+  require start <= cells.size
+  claim start <= result <= cells.size and visible(cells[start..result]).size == count
+
+  var index = start, passed = 0
+  while passed < count {
+    if not cells[index].is_struck { passed += 1 }
+    index += 1
+  }
+
+  index
+}
+
+pub fn Page.strike(edit self, position: Size, count: Size) -> Span {
+  // Every other letter keeps its episode, however far it shifts.
+  spec before = visible(old @cells)
+  claim visible(@cells) == before[..position] + before[position + count..]
+
+  start = skip_visible(@cells, 0, position)
+  end = skip_visible(@cells, start, count)
+  struck = @cells[start..end].map(cell => Cell { ..cell, is_struck: true })
+  prove visible(struck).is_empty()
+  prove visible(@cells)
+    == visible(@cells[..start]) + visible(@cells[start..end]) + visible(@cells[end..])
+  @cells.replace_range(start, end, struck)
+  Span { start, end }
+}
+
+pub fn Page.insert(edit self, position: Size, added: [Cell]) -> Span {
+  // Every other letter keeps its episode, however far it shifts.
+  spec before = visible(old @cells)
+  claim visible(@cells) == before[..position] + visible(added) + before[position..]
+
+  start = skip_visible(@cells, 0, position)
+  @cells.replace_range(start, start, added)
+  Span { start, end: start + added.size }
+}
+
+// Gives these words to these episodes, and the span's other visible cells to none.
+pub fn Page.assign(edit self, span: Span, words: [Word], episodes: [EpisodeId]) {
+  for edit cell in @cells[span.start..span.end] {
+    if not cell.is_struck { cell.episode = none }
+  }
+
+  for number, word in words {
+    for index in word.indexes {
+      @cells[index].episode = episodes[number]
+      @cells[index].follows_pause = false  // The episode has counted it.
+    }
+  }
+}
+
+// Rubs out the span's struck cells that are no longer needed.
+pub fn Page.erase(edit self, span: Span, is_spent: fn(Cell) -> Bool) {
+  kept = @in_span(span).filter(cell => not (cell.is_struck and is_spent(cell)))
+  @cells.replace_range(span.start, span.end, kept)
+}
+
+pub fn Page.in_span(self, span: Span) -> [Cell] { @cells[span.start..span.end] }
+
+pub fn Page.widen(self, span: Span, includes: fn(Cell) -> Bool) -> Span {
+  var start = span.start, end = span.end
+  while start > 0 and includes(@cells[start - 1]) { start -= 1 }
+  while end < @cells.size and includes(@cells[end]) { end += 1 }
+  Span { start, end }
+}
+
+// Widens a span until it cuts no word in two. It doesn't take in a separate word that it merely
+// runs into: someone who adds "big " in front of "dog" isn't attempting "bigdog" on the way.
+pub fn Page.widen_to_words(self, span: Span) -> Span {
+  var start = span.start, end = span.end
+  while start > 0 and (@cells[start - 1].is_struck or @cells[start - 1].is_in_word()) { start -= 1 }
+
+  var touched = Set.of(@cells[start..end].filter_map(cell => cell.episode))
+  for cell in @cells[span.end..] {
+    if not (cell.is_struck or (cell.episode is some(id) and touched.has(id))) { break }
+    if cell.episode is some(id) { touched.add(id) }
+    end += 1
+  }
+
+  Span { start, end }
+}
+
+// An apostrophe is part of a word only between letters.
+pub fn Page.words(self, span: Span) -> List<Word> {
+  var shown = List<Size>()
+  for index in span.start..span.end {
+    if not @cells[index].is_struck { shown.push(index) }
+  }
+
+  var words = List<Word>()
+  for run in shown.split_where(index => not @cells[index].is_in_word()) {
+    first = run.find_where(index => is_word_letter(@cells[index].char)) else continue
+    last = run.find_last_where(index => is_word_letter(@cells[index].char)) else continue
+    indexes = run[first..=last]
+    words.push(Word {
+      spelling: Text.from_chars(indexes.map(index => @cells[index].char)),
+      indexes,
+    })
+  }
+
+  words
+}

@@ -1,0 +1,121 @@
+// Follows each word through a history of edits. It records what was tried, and judges nothing.
+import ./edits { Edit, Kind }
+import ./episodes { Attempt, Episode }
+import ./page { Cell, EpisodeId, Page, Span, Word }
+import ./strokes { Stroke }
+
+type Tracker { page: Page, episodes: List<Episode> = [] }
+
+// What has just been put on the page.
+type Writing { span: Span, kind: Kind, at: Moment }
+
+// Returns the episodes in the order that they began. The edits have to be ones that replay.
+pub fn follow(history: [Edit]) -> List<Episode> {
+  last = history.last() else return []
+  var tracker = Tracker { page: Page() }
+  for stroke in strokes.gather(history) { tracker.apply(stroke) }
+  tracker.finish(last.at)
+  tracker.mark_flagged(history)
+  take tracker.episodes
+}
+
+fn Tracker.apply(edit self, stroke: Stroke) {
+  change = stroke.change
+  var added = change.inserted.map(char => Cell { char })
+  for offset in stroke.pauses { added[offset].follows_pause = true }
+
+  if not change.removed.is_empty() {
+    struck = @page.strike(change.position, change.removed.size)
+    touched = @episodes_in(struck)
+    for id in touched { @episodes[id].last_touched = change.at }
+    for edit cell in added { cell.episode = touched.first() }  // A suggestion continues its word.
+  }
+
+  if not added.is_empty() {
+    span = @page.insert(change.position, added)
+    @reread(@page.widen_to_words(span), Writing { span, kind: change.kind, at: change.at })
+  }
+}
+
+// Deleting never makes an attempt by itself, since the rest of the word or of its sentence may be
+// about to go too. So the words that were only shortened are read here.
+fn Tracker.finish(edit self, at: Moment) {
+  nothing = Writing { span: Span { start: 0, end: 0 }, kind: :typed, at }
+  @reread(Span { start: 0, end: @page.cells.size }, nothing)
+  for cell in @page.cells {
+    if not cell.is_struck and cell.episode is some(id) { @episodes[id].fate = :kept }
+  }
+}
+
+// A checker's opinion of a spelling holds wherever that spelling was tried.
+fn Tracker.mark_flagged(edit self, history: [Edit]) {
+  flags = history.filter(change => change.kind == :flagged)
+  flagged = Set.of(flags.map(flag => Text.from_chars(flag.removed)))
+  for edit episode in @episodes {
+    for edit attempt in episode.attempts { attempt.is_flagged = flagged.has(attempt.spelling) }
+  }
+}
+
+// Finds the episode of each word in the span, and records how it's spelled now.
+fn Tracker.reread(edit self, span: Span, writing: Writing) {
+  words = @page.words(span)
+  heirs = @heirs(words)
+  var ids = List<EpisodeId>()
+  for number, word in words {
+    id = heirs[number] else @begin_episode(writing.at)
+    @record(id, word, writing)
+    ids.push(id)
+  }
+
+  @page.assign(span, words, ids)
+  standing = Set.of(ids)
+  @page.erase(span, cell => cell.episode is some(id) and standing.has(id))
+}
+
+// Each episode goes on in the word that holds most of its letters.
+fn Tracker.heirs(self, words: [Word]) -> List<EpisodeId?> {
+  var shares = Map<(Int, EpisodeId), Int>()
+  for number, word in words {
+    for index in word.indexes {
+      if @page.cells[index].episode is some(id) { shares.increment((number, id)) }
+    }
+  }
+
+  var heirs: List<EpisodeId?> = words.map(_ => none), taken = Set<EpisodeId>()
+  for share in shares.entry_list().sorted_by(entry => -entry.value) {
+    (number, id) = share.key
+    if heirs[number] is not none or taken.has(id) { continue }
+    heirs[number] = id
+    taken.add(id)
+  }
+
+  heirs
+}
+
+fn Tracker.begin_episode(edit self, at: Moment) -> EpisodeId {
+  @episodes.push(Episode { began: at, last_touched: at })
+  @episodes.size - 1
+}
+
+fn Tracker.record(edit self, id: EpisodeId, word: Word, writing: Writing) {
+  is_written = word.indexes.any(index => writing.covers(index))
+  if is_written { @episodes[id].last_touched = writing.at }
+  @episodes[id].record(Attempt {
+    spelling: word.spelling,
+    kind: if is_written { writing.kind } else { :typed },
+    // A pause before the first letter is spent on what to say, and not on how to spell it.
+    pauses: word.indexes[1..].count(index => @page.cells[index].follows_pause),
+    is_finished: @is_typed_past(word, writing),
+  })
+}
+
+fn Tracker.is_typed_past(self, word: Word, writing: Writing) -> Bool {
+  next = word.indexes[word.indexes.size - 1] + 1
+  writing.covers(next) and not page.is_apostrophe(@page.cells[next].char)
+}
+
+fn Writing.covers(self, index: Int) -> Bool { @span.start <= index < @span.end }
+
+fn Tracker.episodes_in(self, span: Span) -> List<EpisodeId> {
+  Set.of(@page.in_span(span).filter_map(cell => cell.episode)).keys()
+}

@@ -1,0 +1,84 @@
+import unicode
+import ./typist { Action, Piece, Typist, typing }
+
+// Each episode's attempts, as in "teh>the", with its fate unless it was kept.
+fn trails(student: Typist) -> List<Text> {
+  follow(student.edits).map(episode => {
+    trail = episode.attempts.map(attempt => attempt.spelling).join(">")
+    if episode.fate == :kept { trail } else { "{trail} ({episode.fate.name})" }
+  })
+}
+
+test "backspacing and retyping make attempts, and the steps between them don't" {
+  expect trails(typing("I don't, becos<<uase<<<<ause 'café'"))
+    == ["I", "don't", "becos>becuase>because", "café"]
+}
+
+test "a word can be mended by deleting alone, or at its front" {
+  var student = typing("untill the nife")
+  student.press_after("until", ">")
+  student.press_after("the ", "k")
+  expect trails(student) == ["untill>until", "the", "nife>knife", "k (removed)"]
+}
+
+test "a word that's typed in front of another leaves it alone" {
+  var student = typing("a dog")
+  student.press_after("a ", "hue<ge ")
+  expect trails(student) == ["a", "dog", "hue>huge"]
+}
+
+test "a change of case isn't another attempt" {
+  var student = typing("on monday.")
+  student.press_after("on ", ">M")
+  expect trails(student) == ["on", "Monday"]
+}
+
+test "pauses, flags and suggestions are recorded" {
+  var student = typing("my ~no~lij ")
+  student.flag("nolij")
+  student.accept("nolij", "knowledge")
+  expect follow(student.edits)[1].attempts == [
+    Attempt { spelling: "nolij", pauses: 1, is_finished: true, is_flagged: true },
+    Attempt { spelling: "knowledge", kind: :suggested },
+  ]
+}
+
+test "a flag on a word that's still being typed is forgotten" {
+  var student = typing("nec")
+  student.flag("nec")
+  student.now += 1h
+  student.press("essary")
+  expect follow(student.edits)[0].attempts == [Attempt { spelling: "necessary" }]
+}
+
+// Makes the edits that the actions would make to an empty page, at this offset.
+fn Typist.act_at(edit self, offset: Int, actions: [Action]) {
+  var other = typing("")
+  other.act(actions)
+  for change in other.edits {
+    inserted = Text.from_chars(change.inserted)
+    @change(change.kind, offset + change.position, change.removed.size, inserted)
+  }
+}
+
+test "coming back to a word continues its episode, whatever is edited around it" (
+  in_front: List<Action>,
+  behind: List<Action>,
+) {
+  var student = typing(" nesesary ")
+  student.act_at(student.text.size, behind)
+  student.press_after("neses", "s")
+  student.act_at(0, in_front)
+  student.now += 48h
+  student.press_after("nes", "<c")
+  expect trails(student).filter(trail => trail.contains("sary")) == ["nesesary>nesessary>necessary"]
+}
+
+test "the episodes that are kept are exactly the final text's words" (actions: List<Action>) {
+  var student = typing("A frend's dog. It ran off")
+  student.act(actions)
+  runs = unicode.split_where(Text.from_chars(student.text), char => " .\n~<>".contains("{char}"))
+  words = runs.map(run => "{run.trim_chars("'")}").filter(word => not word.is_empty())
+  kept = follow(student.edits).filter(episode => episode.fate == :kept)
+  expect kept.map(episode => episode.latest().spelling).sorted() == words.sorted()
+}
