@@ -16,6 +16,8 @@ pub data Cell {
 // A range of cells, which includes those that are struck out.
 pub data Span { start: Size, end: Size }
 
+pub fn Span.has(self, index: Int) -> Bool { @start <= index < @end }
+
 // A word that can be read on the page, and the indexes of its characters.
 pub data Word { spelling: Text, indexes: List<Size> }
 
@@ -88,8 +90,14 @@ pub fn Page.assign(edit self, span: Span, words: [Word], episodes: [EpisodeId]) 
 }
 
 // Rubs out the span's struck cells that are no longer needed.
-pub fn Page.erase(edit self, span: Span, is_spent: fn(Cell) -> Bool) {
-  kept = @in_span(span).filter(cell => not (cell.is_struck and is_spent(cell)))
+pub fn Page.erase(edit self, span: Span, is_spent: fn(Int, Cell) -> Bool) {
+  claim visible(@cells) == visible(old @cells)
+
+  var kept = List<Cell>()
+  for offset, cell in @in_span(span) {
+    if not (cell.is_struck and is_spent(span.start + offset, cell)) { kept.push(cell) }
+  }
+
   @cells.replace_range(span.start, span.end, kept)
 }
 

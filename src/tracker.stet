@@ -2,12 +2,13 @@
 import ./edits { Edit, Kind }
 import ./episodes { Attempt, Episode }
 import ./page { Cell, EpisodeId, Page, Span, Word }
+import ./retyping
 import ./strokes { Stroke }
 
 type Tracker { page: Page, episodes: List<Episode> = [] }
 
-// What has just been put on the page.
-type Writing { span: Span, kind: Kind, at: Moment }
+// What has just been put on the page. `gap` also covers the deleted text and spaces around it.
+type Writing { span: Span, gap: Span, kind: Kind, at: Moment }
 
 // Returns the episodes in the order that they began. The edits have to be ones that replay.
 pub fn follow(history: [Edit]) -> List<Episode> {
@@ -26,21 +27,23 @@ fn Tracker.apply(edit self, stroke: Stroke) {
 
   if not change.removed.is_empty() {
     struck = @page.strike(change.position, change.removed.size)
-    touched = @episodes_in(struck)
+    touched = @struck_episodes(struck).keys()
     for id in touched { @episodes[id].last_touched = change.at }
     for edit cell in added { cell.episode = touched.first() }  // A suggestion continues its word.
   }
 
   if not added.is_empty() {
     span = @page.insert(change.position, added)
-    @reread(@page.widen_to_words(span), Writing { span, kind: change.kind, at: change.at })
+    gap = @page.widen(span, cell => cell.is_struck or cell.char == ' ')
+    @reread(@page.widen_to_words(gap), Writing { span, gap, kind: change.kind, at: change.at })
   }
 }
 
 // Deleting never makes an attempt by itself, since the rest of the word or of its sentence may be
 // about to go too. So the words that were only shortened are read here.
 fn Tracker.finish(edit self, at: Moment) {
-  nothing = Writing { span: Span { start: 0, end: 0 }, kind: :typed, at }
+  nowhere = Span { start: 0, end: 0 }
+  nothing = Writing { span: nowhere, gap: nowhere, kind: :typed, at }
   @reread(Span { start: 0, end: @page.cells.size }, nothing)
   for cell in @page.cells {
     if not cell.is_struck and cell.episode is some(id) { @episodes[id].fate = :kept }
@@ -59,7 +62,10 @@ fn Tracker.mark_flagged(edit self, history: [Edit]) {
 // Finds the episode of each word in the span, and records how it's spelled now.
 fn Tracker.reread(edit self, span: Span, writing: Writing) {
   words = @page.words(span)
-  heirs = @heirs(words)
+  var heirs = @heirs(words)
+  has_new_word = heirs.has(none)
+  if has_new_word { @continue_deleted(edit heirs, words, writing) }
+
   var ids = List<EpisodeId>()
   for number, word in words {
     id = heirs[number] else @begin_episode(writing.at)
@@ -68,8 +74,37 @@ fn Tracker.reread(edit self, span: Span, writing: Writing) {
   }
 
   @page.assign(span, words, ids)
+
+  // Deleted words stay on the page until a new word has had the chance to take their place.
   standing = Set.of(ids)
-  @page.erase(span, cell => cell.episode is some(id) and standing.has(id))
+  @page.erase(span, (index, cell) => {
+    (has_new_word and writing.gap.has(index)) or (cell.episode is some(id) and standing.has(id))
+  })
+}
+
+// Gives the new words the episodes of the deleted words that they retry or replace.
+fn Tracker.continue_deleted(self, edit heirs: [EpisodeId?], words: [Word], writing: Writing) {
+  struck = @struck_episodes(writing.gap)
+  var new = List<Int>(), bitten = List<Int>(), standing = Set<EpisodeId>()
+  for number, word in words {
+    standing.extend(word.indexes.filter_map(index => @page.cells[index].episode))
+    match heirs[number] {
+      none => new.push(number)
+      some(id) => if struck.has(id) and writing.touches(word) { bitten.push(number) }
+    }
+  }
+
+  deleted = struck.keys().filter(id => not standing.has(id))
+  spellings = new.map(number => episodes.normalize(words[number].spelling))
+  pairing = retyping.pair(deleted.map(id => @episodes[id]), spellings, bitten.size)
+  for place, number in new {
+    heirs[number] = pairing.predecessors[place].map(was => deleted[was])
+  }
+
+  // In a rewording, it's chance that "Their dog ran" and "There was a storm" share some letters.
+  if pairing.is_rewording {
+    for number in bitten { heirs[number] = none }
+  }
 }
 
 // Each episode goes on in the word that holds most of its letters.
@@ -98,7 +133,7 @@ fn Tracker.begin_episode(edit self, at: Moment) -> EpisodeId {
 }
 
 fn Tracker.record(edit self, id: EpisodeId, word: Word, writing: Writing) {
-  is_written = word.indexes.any(index => writing.covers(index))
+  is_written = writing.touches(word)
   if is_written { @episodes[id].last_touched = writing.at }
   @episodes[id].record(Attempt {
     spelling: word.spelling,
@@ -111,11 +146,11 @@ fn Tracker.record(edit self, id: EpisodeId, word: Word, writing: Writing) {
 
 fn Tracker.is_typed_past(self, word: Word, writing: Writing) -> Bool {
   next = word.indexes[word.indexes.size - 1] + 1
-  writing.covers(next) and not page.is_apostrophe(@page.cells[next].char)
+  writing.span.has(next) and not page.is_apostrophe(@page.cells[next].char)
 }
 
-fn Writing.covers(self, index: Int) -> Bool { @span.start <= index < @span.end }
+fn Writing.touches(self, word: Word) -> Bool { word.indexes.any(index => @span.has(index)) }
 
-fn Tracker.episodes_in(self, span: Span) -> List<EpisodeId> {
-  Set.of(@page.in_span(span).filter_map(cell => cell.episode)).keys()
+fn Tracker.struck_episodes(self, span: Span) -> Set<EpisodeId> {
+  Set.of(@page.in_span(span).filter(cell => cell.is_struck).filter_map(cell => cell.episode))
 }

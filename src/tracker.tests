@@ -51,6 +51,30 @@ test "a flag on a word that's still being typed is forgotten" {
   expect follow(student.edits)[0].attempts == [Attempt { spelling: "necessary" }]
 }
 
+test "a word that's wiped out and tried again is one episode" {
+  expect trails(typing("a beu<<<buet<<<<nice day")) == ["a", "beu>buet>nice", "day"]
+}
+
+test "a replacement is found after other edits, and from either side of a space" {
+  var student = typing("It was enormus then.")
+  student.cut(each("enormus", " enormus", "enormus "))
+  student.press_after("then", " too")
+  student.press_after("was", " very big")
+  expect trails(student) == ["It", "was", "enormus>big", "then", "too", "very"]
+}
+
+test "words that are backspaced on the way to a mistake keep their episodes" {
+  student = typing("my frend was at the<<<<<<<<<<<<<<ein<<<iend was at the park")
+  expect trails(student) == ["my", "frend>frein>friend", "was", "at", "the", "park"]
+}
+
+test "a reworded phrase doesn't pair its old words with its new ones" {
+  var student = typing("Their dog ran.")
+  student.cut("ir dog ran")
+  student.press("re was snow")
+  expect trails(student).all(trail => not trail.contains(">"))
+}
+
 // Makes the edits that the actions would make to an empty page, at this offset.
 fn Typist.act_at(edit self, offset: Int, actions: [Action]) {
   var other = typing("")

@@ -1,0 +1,56 @@
+// When words are deleted and others typed in their place, decides which continues which.
+import ./episodes { Episode }
+import ./likeness
+
+// Changing this many words at once is rewording, and no new word stands for any one of them.
+const words_in_a_rewording = 3
+
+// How many places a retyped word may have moved.
+const reach = 3
+
+// In "enormus" to "very big", the word that took its place is "big".
+const fillers: List<Text> = ["a", "an", "the", "to", "very", "really", "so", "quite", "not"]
+
+pub data Pairing {
+  predecessors: List<Size?>,  // For each new word, the index of the deleted one that it continues.
+  is_rewording: Bool = false,
+}
+
+// `partly_deleted` counts the words at the edges, which the deletion only bit into.
+pub fn pair(deleted: [Episode], words: [Text], partly_deleted: Int) -> Pairing {
+  var pairing = Pairing { predecessors: words.map(_ => none) }
+  var left = List.filled_by(deleted.size, index => Size(index))
+  spellings = deleted.map(episode => episode.latest().word())
+  pairing.link(edit left, (was, now) => spellings[was] == words[now])
+  pairing.link(edit left, (was, now) => is_retry(spellings[was], words[now]))
+  pairing.is_rewording =
+    left.size + partly_deleted >= words_in_a_rewording and pairing.predecessors.has(none)
+  if pairing.is_rewording { return pairing }
+
+  // The word that was fought with is the likeliest to have been replaced.
+  left.sort_by(index => -deleted[index].attempts.size)
+  pairing.link(edit left, (_, now) => not fillers.has(words[now]))
+  pairing.link(edit left, (_, _) => true)
+  pairing
+}
+
+fn is_retry(was: Str, now: Str) -> Bool {
+  now.starts_with(was)
+    or likeness.compare(was, now, false) is not none
+    or likeness.compare(now, was, false) is not none
+}
+
+// Links each deleted word that's left to the first free new word in reach that suits it.
+fn Pairing.link(edit self, edit left: List<Size>, suits: fn(Size, Int) -> Bool) {
+  for was in left.take() {
+    if @free_place(was, suits) is some(now) { @predecessors[now] = was } else { left.push(was) }
+  }
+}
+
+fn Pairing.free_place(self, was: Size, suits: fn(Size, Int) -> Bool) -> Int? {
+  for now in max(was - reach, 0)..min(was + reach + 1, @predecessors.size) {
+    if @predecessors[now] is none and suits(was, now) { return now }
+  }
+
+  none
+}
