@@ -3,6 +3,7 @@ import ./edits { Edit, Kind }
 import ./episodes { Attempt, Episode }
 import ./page { Cell, EpisodeId, Page, Span, Word }
 import ./retyping
+import ./sentences
 import ./strokes { Stroke }
 
 type Tracker { page: Page, episodes: List<Episode> = [] }
@@ -29,7 +30,11 @@ fn Tracker.apply(edit self, stroke: Stroke) {
     struck = @page.strike(change.position, change.removed.size)
     touched = @struck_episodes(struck).keys()
     for id in touched { @episodes[id].last_touched = change.at }
-    for edit cell in added { cell.episode = touched.first() }  // A suggestion continues its word.
+    if added.is_empty() {
+      for id in sentences.deleted_with(@page, struck) { @episodes[id].fate = :rewritten }
+    } else {
+      for edit cell in added { cell.episode = touched.first() }  // A suggestion continues its word.
+    }
   }
 
   if not added.is_empty() {
@@ -94,7 +99,7 @@ fn Tracker.continue_deleted(self, edit heirs: [EpisodeId?], words: [Word], writi
     }
   }
 
-  deleted = struck.keys().filter(id => not standing.has(id))
+  deleted = struck.keys().filter(id => not standing.has(id) and @episodes[id].fate != :rewritten)
   spellings = new.map(number => episodes.normalize(words[number].spelling))
   pairing = retyping.pair(deleted.map(id => @episodes[id]), spellings, bitten.size)
   for place, number in new {

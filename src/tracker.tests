@@ -75,6 +75,33 @@ test "a reworded phrase doesn't pair its old words with its new ones" {
   expect trails(student).all(trail => not trail.contains(">"))
 }
 
+test "a sentence is rewritten in whatever order its characters are deleted" (picks: List<u8>) {
+  var student = typing("Hello. Their dog can't run. Bye.")
+  length = "Their dog can't run.".size
+  for done in 0..length {
+    pick = if done < picks.size { Int(picks[done]) } else { length - done - 1 }
+    student.change(:typed, "Hello. ".size + pick % (length - done), 1, "")
+    if pick % 3 == 0 { student.press_after("Bye.", "~.") }
+  }
+
+  student.press_after("Hello. ", "There dogs cant ran.")
+  expect trails(student).join(" ")
+    == "Hello Their (rewritten) dog (rewritten) can't (rewritten) "
+      + "run (rewritten) Bye There dogs cant ran"
+}
+
+test "a sentence is rewritten if it's one word, is unfinished, or leaves its full stop" {
+  (text, sentence) =
+    each(("Go. Wow!", "Wow!"), ("Go. We all ran", "We all ran"), ("Go. We ran.", "We ran"))
+  var student = typing(text)
+  student.cut(sentence)
+  expect trails(student).filter(trail => not trail.ends_with("(rewritten)")) == ["Go"]
+}
+
+test "retrying a sentence's first word isn't rewriting it" {
+  expect trails(typing("Go. Becos I<<<<<<<Because I")) == ["Go", "Becos>Because", "I"]
+}
+
 // Makes the edits that the actions would make to an empty page, at this offset.
 fn Typist.act_at(edit self, offset: Int, actions: [Action]) {
   var other = typing("")

@@ -1,0 +1,32 @@
+// Notices when a whole sentence has been deleted. It looks only at what's struck out on the page,
+// so it doesn't matter in how many pieces the sentence went, or in what order.
+import ./page { Cell, EpisodeId, Page, Span }
+
+// Wiping out fewer words than this, before there's a full stop, is just going back to mend one.
+const words_in_an_unfinished_sentence = 3
+
+// Returns the episodes of the sentences that have no word left, now that this span is struck out.
+pub fn deleted_with(draft: Page, struck: Span) -> List<EpisodeId> {
+  hole = draft.widen(struck, cell => cell.is_struck or not page.is_word_letter(cell.char))
+  cells = draft.in_span(hole)
+  start = if hole.start == 0 { 0 } else { (cells.find_where(is_stop) else return []) + 1 }
+  end = if cells.find_last_where(is_stop) is some(stop) { stop + 1 } else { 0 }
+
+  // A lone word that's deleted without its full stop is being retried.
+  var deleted = episodes_in(cells[start..end])
+  has_lost_stop = cells[start..end].any(cell => cell.is_struck and is_stop(cell))
+  if deleted.size == 1 and not has_lost_stop { deleted.clear() }
+
+  unfinished = episodes_in(cells[end..])
+  if hole.end == draft.cells.size and unfinished.size >= words_in_an_unfinished_sentence {
+    deleted.extend(unfinished)
+  }
+
+  deleted
+}
+
+fn is_stop(cell: Cell) -> Bool { cell.char is '.' | '!' | '?' | '…' | '\n' }
+
+fn episodes_in(cells: [Cell]) -> List<EpisodeId> {
+  Set.of(cells.filter_map(cell => cell.episode)).keys()
+}
