@@ -101,6 +101,8 @@ pub fn Page.erase(edit self, span: Span, is_spent: fn(Int, Cell) -> Bool) {
   @cells.replace_range(span.start, span.end, kept)
 }
 
+pub fn Page.whole(self) -> Span { Span { start: 0, end: @cells.size } }
+
 pub fn Page.in_span(self, span: Span) -> [Cell] { @cells[span.start..span.end] }
 
 pub fn Page.widen(self, span: Span, includes: fn(Cell) -> Bool) -> Span {

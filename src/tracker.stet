@@ -6,7 +6,13 @@ import ./retyping
 import ./sentences
 import ./strokes { Stroke }
 
-type Tracker { page: Page, episodes: List<Episode> = [] }
+type Tracker {
+  page: Page,
+  episodes: List<Episode> = [],
+
+  // For the letters of each deleted passage, their episodes, in case it's pasted back.
+  cuts: Map<List<Char>, List<EpisodeId?>> = Map(),
+}
 
 // What has just been put on the page. `gap` also covers the deleted text and spaces around it.
 type Writing { span: Span, gap: Span, kind: Kind, at: Moment }
@@ -31,6 +37,7 @@ fn Tracker.apply(edit self, stroke: Stroke) {
     touched = @struck_episodes(struck).keys()
     for id in touched { @episodes[id].last_touched = change.at }
     if added.is_empty() {
+      @remember_cut(struck)
       for id in sentences.deleted_with(@page, struck) { @episodes[id].fate = :rewritten }
     } else {
       for edit cell in added { cell.episode = touched.first() }  // A suggestion continues its word.
@@ -38,10 +45,37 @@ fn Tracker.apply(edit self, stroke: Stroke) {
   }
 
   if not added.is_empty() {
+    if change.kind == :pasted { @restore_cut(edit added) }
     span = @page.insert(change.position, added)
     gap = @page.widen(span, cell => cell.is_struck or cell.char == ' ')
     @reread(@page.widen_to_words(gap), Writing { span, gap, kind: change.kind, at: change.at })
   }
+}
+
+fn letters(cells: [Cell]) -> List<Cell> { cells.filter(cell => page.is_word_letter(cell.char)) }
+
+fn Tracker.remember_cut(edit self, struck: Span) {
+  cut = letters(@page.in_span(struck))
+  @cuts[cut.map(cell => cell.char)] = cut.map(cell => cell.episode)
+}
+
+// Text that's moved, or brought back by Undo, keeps its episodes. A second copy gets new ones.
+fn Tracker.restore_cut(edit self, edit pasted: [Cell]) {
+  cut = @cuts.get(letters(pasted).map(cell => cell.char)) else return
+  var returning = Set.of(cut.filter_map(episode => episode))
+  for cell in @page.cells {
+    if not cell.is_struck and cell.episode is some(id) { _ = returning.swap_remove(id) }
+  }
+
+  var next = 0
+  for edit cell in pasted {
+    if not page.is_word_letter(cell.char) { continue }
+    if cut[next] is some(id) and returning.has(id) { cell.episode = id }
+    next += 1
+  }
+
+  for id in returning { @episodes[id].fate = :removed }  // It's no longer rewritten.
+  @page.erase(@page.whole(), (_, cell) => cell.episode is some(id) and returning.has(id))
 }
 
 // Deleting never makes an attempt by itself, since the rest of the word or of its sentence may be
@@ -49,7 +83,7 @@ fn Tracker.apply(edit self, stroke: Stroke) {
 fn Tracker.finish(edit self, at: Moment) {
   nowhere = Span { start: 0, end: 0 }
   nothing = Writing { span: nowhere, gap: nowhere, kind: :typed, at }
-  @reread(Span { start: 0, end: @page.cells.size }, nothing)
+  @reread(@page.whole(), nothing)
   for cell in @page.cells {
     if not cell.is_struck and cell.episode is some(id) { @episodes[id].fate = :kept }
   }

@@ -102,6 +102,17 @@ test "retrying a sentence's first word isn't rewriting it" {
   expect trails(typing("Go. Becos I<<<<<<<Because I")) == ["Go", "Becos>Because", "I"]
 }
 
+test "a sentence that's cut and pasted takes its episodes along, but only once" {
+  var student = typing("My frend came. Yes. ")
+  student.cut("My frend came.")
+  student.press(">")
+  student.press_after("Yes. ", "")
+  student.paste("My frend came.")
+  student.paste("My frend came.")
+  student.press_after("fr", "i")
+  expect trails(student) == ["My", "frend>friend", "came", "Yes", "My", "frend", "came"]
+}
+
 // Makes the edits that the actions would make to an empty page, at this offset.
 fn Typist.act_at(edit self, offset: Int, actions: [Action]) {
   var other = typing("")
