@@ -126,8 +126,11 @@ pub fn compare(attempt: Str, word: Str, is_finished: Bool) -> Likeness? {
 
   // Too many words begin with the same two sounds for that to mean anything.
   (spoken_size, misheard) = closest_part(heard, spoken, is_finished or heard.size < 3)
-  difference = 50 * distance / max(typed.size, size)
-    + if misheard == 0 { 0 } else { 50 * misheard / max(heard.size, spoken_size) }
+  by_eye = 100 * distance / max(typed.size, size)
+  by_ear = if misheard == 0 { 0 } else { 100 * misheard / max(heard.size, spoken_size) }
+
+  // One wrong key can wreck a short word's sound, as in "teh".
+  difference = (by_eye + if distance == 1 { min(by_eye, by_ear) } else { by_ear }) / 2
   if difference > most_difference { return none }
 
   starts_right = misheard == 0 and typed.size >= 4 and distance * 3 <= typed.size

@@ -1,0 +1,108 @@
+// Says what kind of mistake one attempt at a word was.
+import ./episodes { Attempt }
+import ./lexicon
+import ./likeness
+
+pub type Mistake =
+  | slip         // The fingers went wrong.
+  | unclear      // It could be either.
+  | misspelling  // The student chose those letters.
+
+const keyboard: List<Text> = ["1234567890", "qwertyuiop", "asdfghjkl", "zxcvbnm"]
+const endings: List<Text> = ["ing", "est", "ed", "er", "ly", "s"]
+const shortest_attempt = 3
+
+// Returns none if the attempt wasn't a mistake in spelling this word at all.
+pub fn classify(attempt: Attempt, word: Str) -> Mistake? {
+  typed = attempt.word()
+  if attempt.kind != :typed or typed == word { return none }
+  if not attempt.is_finished and word.starts_with(typed) { return none }
+  if lexicon.are_sound_alikes(typed, word) { return :misspelling }
+  if is_change_of_mind(attempt, word) { return none }
+
+  found = likeness.compare(typed, word, attempt.is_finished) else return :unclear
+  if is_misplaced_space(attempt, word) { return :slip }
+  if by_one_key(typed.char_list(), found.aimed_at.char_list()) is some(mistake) { return mistake }
+  if found.sounds_right { :misspelling } else { :unclear }
+}
+
+fn is_change_of_mind(attempt: Attempt, word: Str) -> Bool {
+  typed = attempt.word()
+  is_false_start = typed.char_count() < shortest_attempt or lexicon.begins_a_word(typed)
+  lexicon.is_word(typed)
+    or (not attempt.is_finished and is_false_start)
+    or (not attempt.is_flagged and are_forms_of_one_word(typed, word))
+}
+
+// Such as "walks" and "walking", or "tried" and "try".
+fn are_forms_of_one_word(one: Str, other: Str) -> Bool {
+  forms = stems(other)
+  stems(one).any(((stem, ending)) => forms.any(form => form.0 == stem and form.1 != ending))
+}
+
+// Each way to read the word as a stem and an ending, without the changes that an ending brings.
+fn stems(word: Str) -> List<(Text, Text)> {
+  (endings + [""]).filter_map(ending => {
+    var stem = (try word.strip_suffix(ending)).trim_suffix("e").replace("y", "i").char_list()
+    stem.dedup()
+    some((Text.from_chars(stem), "{ending}"))
+  })
+}
+
+// The space bar came too early, or the next word began without it. A spare "e" or a doubled last
+// letter is spelling, as in "withe" and "untill".
+fn is_misplaced_space(attempt: Attempt, word: Str) -> Bool {
+  typed = attempt.word()
+  if word.starts_with(typed) { return not attempt.is_flagged }
+  extra = typed.strip_prefix(word) else return false
+  extra != "e" and not word.ends_with(extra)
+}
+
+// Judges a difference of one key, or of two that are swapped, if the keyboard can explain it.
+fn by_one_key(typed: [Char], wanted: [Char]) -> Mistake? {
+  var at = 0
+  while at < typed.size and at < wanted.size and typed[at] == wanted[at] { at += 1 }
+  key = try typed.get(at)
+  rest = typed[at + 1..]
+  if rest == wanted[at..] {
+    return if is_stray(typed, at) { :slip } else { none }
+  }
+
+  right = try wanted.get(at)
+  if rest == wanted[at + 1..] {
+    if are_mirrored(key, right) { return :misspelling }
+    return if are_neighbors(key, right) { :slip } else { none }
+  }
+
+  is_swap = rest.first() == right and wanted.get(at + 1) == key and rest[1..] == wanted[at + 2..]
+  if not is_swap { return none }
+  if "{key}{right}" is "ie" | "ei" or (key == 'e' and rest == ['l']) { :misspelling } else { :slip }
+}
+
+// A key that was brushed on the way, or that bounced where English wouldn't double a letter.
+fn is_stray(typed: [Char], at: Int) -> Bool {
+  key = typed[at]
+  if typed.get(at - 1) == key {
+    return at == 1 or typed[at - 2] == key or "ahijkquvwxy".contains("{key}")
+  }
+
+  if key == 'e' { return false }  // It's beside several common keys, but is more often spelling.
+  [at - 1, at + 1].any(index => typed.get(index) is some(other) and are_neighbors(key, other))
+}
+
+fn are_mirrored(one: Char, other: Char) -> Bool { "{one}{other}" is "bd" | "db" | "pq" | "qp" }
+
+// Each row sits half a key to the right of the one above, so columns are counted in half keys.
+fn key_place(key: Char) -> (Int, Int)? {
+  for row, keys in keyboard {
+    if keys.char_list().find(key) is some(column) { return (row, 2 * column + row) }
+  }
+
+  none
+}
+
+fn are_neighbors(one: Char, other: Char) -> Bool {
+  (row, column) = key_place(one) else return false
+  (other_row, other_column) = key_place(other) else return false
+  (row - other_row).abs() <= 1 and (column - other_column).abs() <= 2
+}
