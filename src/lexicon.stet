@@ -7,6 +7,7 @@ const sound_alikes_file: [u8] = embed "words/sound_alikes.txt"
 
 const everyday = word_list(everyday_file)
 const tricky = Set.of(word_list(tricky_file))  // Words that many people find hard.
+const tricky_by_first_sound = tricky.keys().group_by(word => likeness.first_sound(word))
 const sound_alikes = line_numbers(sound_alikes_file)
 const known = Set.of(everyday + tricky.keys() + sound_alikes.keys())
 
@@ -40,7 +41,8 @@ pub fn are_sound_alikes(one: Str, other: Str) -> Bool {
 pub fn guess(attempts: [Text]) -> Text? {
   var best: Text? = none, least = most_difference_for_a_guess + 1
   for attempt in attempts.filter(letters => letters.char_count() >= fewest_letters_for_a_guess) {
-    for word in tricky {
+    candidates = tricky_by_first_sound.get(likeness.first_sound(attempt)) else continue
+    for word in candidates {
       if likeness.compare(attempt, word, false) is some(found) and found.difference < least {
         best = word
         least = found.difference

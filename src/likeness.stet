@@ -85,6 +85,8 @@ fn sound(spelling: Str) -> List<Char> {
   key
 }
 
+pub fn first_sound(spelling: Str) -> Char? { sound(spelling).first() }
+
 // Item n is the number of letters that have to be added, dropped, changed or swapped with a
 // neighbor to turn the attempt into the word's first n letters.
 fn distances_to_beginnings(attempt: [Char], word: [Char]) -> List<Int> {

@@ -1,0 +1,53 @@
+// Sorts an episode's attempts by the word that each was aiming at. In "beu, buet, nice" there are
+// two aims, and the first was given up.
+import ./episodes { Attempt, Episode }
+import ./likeness
+
+// A student may try a few other words and then come back to the first.
+const aims_in_play = 4
+
+pub data Aim { attempts: List<Attempt> } where attempts.size > 0
+
+pub fn Aim.last(self) -> read Attempt { @attempts[@attempts.size - 1] }
+
+// The aims are in the order of their last attempts, so the last is the one that the episode ends
+// on.
+pub fn of(episode: Episode) -> List<Aim> {
+  claim if episode.attempts is [only] { result is [aim] and aim.attempts == [only] }
+
+  // Working backward meets each word's best spelling first.
+  var aims = List<Aim>(), current = 0
+  for index, attempt in reverse episode.attempts {
+    was_corrected = episode.attempts.get(index + 1) is some(next) and next.kind == :suggested
+    if not was_corrected { current = closest(aims, attempt) else aims.size }
+    if current < aims.size {
+      aims[current].attempts.insert(0, attempt)
+    } else {
+      aims.push(Aim { attempts: [attempt] })
+    }
+  }
+
+  aims.reversed()
+}
+
+fn closest(aims: [Aim], attempt: Attempt) -> Int? {
+  claim if aims.is_empty() { result is none }
+
+  var candidates = List<(Int, Int)>()
+  for index in max(aims.size - aims_in_play, 0)..aims.size {
+    aim = aims[index]
+    for later in [aim.last(), aim.attempts[0]] {
+      if difference(attempt, later) is some(percent) { candidates.push((percent, index)) }
+
+      // A later attempt may have been broken off sooner, unless the episode ends on it.
+      if index == 0 and later == aim.last() { continue }
+      if difference(later, attempt) is some(percent) { candidates.push((percent, index)) }
+    }
+  }
+
+  candidates.min().map(best => best.1)
+}
+
+fn difference(attempt: Attempt, target: Attempt) -> Int? {
+  likeness.compare(attempt.word(), target.word(), attempt.is_finished)?.difference
+}

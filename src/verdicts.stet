@@ -1,0 +1,145 @@
+// Judges an episode: was it a fight with a word's spelling, or only ordinary editing?
+import ./aims { Aim }
+import ./episodes { Attempt, Episode }
+import ./lexicon
+import ./mistakes { Mistake }
+
+// Only a plain misspelling makes a fight of a word that's shorter than this.
+const shortest_hard_word = 5
+
+// A shorter word that sounds like a tricky one is too often just another word.
+const shortest_recognized_by_ear = 7
+
+pub type Verdict =
+  | smooth
+  | slip
+  | struggle
+  | given_up(replacement: Text?)
+  | reworded   // It was replaced or removed with no sign of trouble.
+  | rewritten  // It went with its sentence.
+
+pub fn Verdict.is_fight(self) -> Bool { self is :struggle | :given_up(_) }
+
+// What happened to one word in one episode.
+pub data Finding {
+  verdict: Verdict,
+  attempts: List<Attempt>,
+  spelling: Text?,  // The right one, or for a word that was given up, a guess at it.
+  began: Moment,
+  ended: Moment,
+} where attempts.size > 0
+
+data Evidence {
+  slips: Int,
+  unclear: Int,
+  misspellings: Int,
+  pauses: Int,
+  discarded: Int,  // The attempts that weren't words and didn't last, including false starts.
+  is_short: Bool,
+  is_suspect: Bool,  // Something besides the attempts themselves says that the word is hard.
+}
+
+fn Evidence.shows_a_fight(self) -> Bool {
+  claim if @misspellings > 0 { result }
+
+  // A slip or two, mended without a pause, is never a fight, even if the checker did the mending.
+  claim if @misspellings == 0 and @unclear == 0 and @pauses == 0 and @discarded <= 2 { not result }
+
+  if @misspellings > 0 { return true }
+  if @is_short { return false }
+  @discarded >= 3
+    or @unclear >= 2
+    or @pauses >= 2
+    or (@slips + @unclear > 0 and @pauses > 0)
+    or (@unclear > 0 and @is_suspect)
+}
+
+fn weigh(aim: Aim, word: Str, was_replaced: Bool) -> Evidence {
+  found: List<Mistake> = aim.attempts.filter_map(attempt => mistakes.classify(attempt, word))
+  discarded = aim.attempts.filter(attempt => was_replaced or attempt.word() != word)
+  had_help = aim.attempts.any(attempt => attempt.is_flagged or attempt.kind != :typed)
+  Evidence {
+    slips: found.count(mistake => mistake == :slip),
+    unclear: found.count(mistake => mistake == :unclear),
+    misspellings: found.count(mistake => mistake == :misspelling),
+    pauses: aim.attempts.sum(attempt => attempt.pauses),
+    discarded: discarded.count(attempt => not lexicon.is_word(attempt.word())),
+    is_short: word.char_count() < shortest_hard_word,
+    is_suspect: had_help or was_replaced or lexicon.is_tricky(word),
+  }
+}
+
+// Returns a finding for each word that was aimed at.
+pub fn judge(episode: Episode) -> List<Finding> {
+  // Nothing in a deleted sentence is marked, even as a slip.
+  claim if episode.fate == :rewritten {
+    every finding in result { finding.verdict == :rewritten }
+  }
+
+  targets = aims.of(episode)
+  var findings = List<Finding>()
+  for index, aim in targets {
+    (verdict, spelling): (Verdict, Text?) = match episode.fate {
+      :rewritten => (:rewritten, none)
+      :kept if index == targets.size - 1 => (judge_kept(aim), trusted_spelling(aim.last()))
+      :kept => judge_dropped(aim, episode.latest().spelling)
+      :removed => judge_dropped(aim, none)
+    }
+
+    findings.push(Finding {
+      verdict,
+      attempts: aim.attempts,
+      spelling,
+      began: episode.began,
+      ended: episode.last_touched,
+    })
+  }
+
+  findings
+}
+
+// What was handed in is taken to be right, unless the checker objected to it.
+fn trusted_spelling(final: Attempt) -> Text? {
+  if final.is_flagged and not lexicon.is_word(final.word()) { none } else { final.spelling }
+}
+
+fn has_digit(word: Str) -> Bool { word.chars.any(char => char.is_digit()) }
+
+fn judge_kept(aim: Aim) -> Verdict {
+  word = aim.last().word()
+  evidence = weigh(aim, word, was_replaced: false)
+  if evidence.shows_a_fight() and not has_digit(word) { return :struggle }
+  if evidence.slips + evidence.unclear > 0 { :slip } else { :smooth }
+}
+
+// Judges a word that isn't in the final text, and returns its spelling if that can be told.
+fn judge_dropped(aim: Aim, replacement: Text?) -> (Verdict, Text?) {
+  last = aim.last()
+  was_replaced = replacement is not none
+
+  // Deleting a word says nothing about it, unless it was retried first or something took its place.
+  if has_digit(last.word()) or (aim.attempts.size == 1 and not was_replaced) {
+    return (:reworded, none)
+  }
+
+  if last.kind != :typed or lexicon.is_word(last.word()) {
+    if not weigh(aim, last.word(), was_replaced).shows_a_fight() { return (:reworded, none) }
+    return (if was_replaced { :given_up(replacement) } else { :struggle }, last.spelling)
+  }
+
+  guess = lexicon.guess(aim.attempts.map(attempt => attempt.word()))
+  evidence = Evidence { ..weigh(aim, last.word(), was_replaced), is_short: false }
+  if evidence.shows_a_fight() or (was_replaced and looks_misspelled(last, guess)) {
+    (:given_up(replacement), guess)
+  } else {
+    (:reworded, none)
+  }
+}
+
+// There's no later attempt to compare the last one with, so this goes by the checker and the guess.
+fn looks_misspelled(last: Attempt, guess: Text?) -> Bool {
+  mistake: Mistake? = if guess is some(word) { mistakes.classify(last, word) } else { none }
+  length = last.word().char_count()
+  if last.is_flagged { return length >= shortest_hard_word and mistake != :slip }
+  length >= shortest_recognized_by_ear and mistake == :misspelling
+}

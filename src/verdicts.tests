@@ -1,0 +1,94 @@
+import ./tracker
+import ./typist { Typist, typing }
+
+fn findings(student: Typist) -> List<Finding> {
+  tracker.follow(student.edits).flat_map(episode => judge(episode))
+}
+
+// Each fight, as in "friend", or "enormous>big" for a word that was given up.
+fn fights(student: Typist) -> List<Text> {
+  findings(student).filter(finding => finding.verdict.is_fight()).map(finding => {
+    word = finding.spelling else "?"
+    if finding.verdict is :given_up(other) { "{word}>{other else ""}" } else { word }
+  })
+}
+
+// Types each spelling in turn, wiping out the one before.
+fn trying(spellings: Str) -> Typist {
+  var student = typing("I saw ")
+  for spelling in spellings.words() {
+    student.press("<".repeat(student.text.size - "I saw ".size))
+    student.press(spelling)
+  }
+
+  student.press(".")
+  student
+}
+
+test "a misspelling is a struggle, and a slip isn't" {
+  expect fights(trying("becos because")) == ["because"]
+  expect findings(trying("becuase because"))[2].verdict == :slip
+  expect fights(trying("teh thw the")) == []
+}
+
+test "pauses, repeated tries and a tricky word each tip the balance" {
+  expect fights(trying("crocdile crocodile")) == []
+  expect fights(trying(each("crocdile croc~odile", "cro~cod~ile", "crocdile crocoile crocodile")))
+    == ["crocodile"]
+  expect fights(trying("goverment government")) == ["government"]
+}
+
+test "a suggestion shows a struggle, unless it only mends a slip" {
+  var student = typing("Teh nolij wrold.")
+  student.accept("Teh", "The")
+  student.accept("nolij", "knowledge")
+  student.accept("wrold", "world")
+  expect fights(student) == ["knowledge"]
+}
+
+test "choosing another word, form or number isn't a fight" {
+  change =
+    each("happy glad", "enormous big", "house horse", "walks walked", "19~8~45 1985", "gentle kind")
+  expect fights(trying(change)) == []
+}
+
+test "a word that's fought with and then replaced was given up" {
+  expect fights(trying("beu buet beutif nice")) == ["beautiful>nice"]
+  expect fights(trying("enormus big")) == ["enormous>big"]
+  expect fights(trying("rinos rhinoss rynoser animal")) == ["?>animal"]
+  expect fights(typing("a beutiful<<<<<<<ig dog")) == ["beautiful>big"]
+}
+
+test "one flagged try is enough to have given up" {
+  var student = typing("a rinoserus ")
+  student.flag("rinoserus")
+  student.press("<<<<<<<<<<beast")
+  expect fights(student) == ["?>beast"]
+}
+
+test "coming back to the hard word isn't giving it up" {
+  expect fights(trying("beutiful nice beautiful")) == ["beautiful"]
+}
+
+test "a spelling that the checker flagged is never offered as the right one" {
+  var student = trying("rinoserus rinoceros")
+  student.flag("rinoceros")
+  expect fights(student) == ["?"]
+}
+
+test "deleting a sentence marks none of its words, whatever is typed in its place" (
+  pieces: List<(u8, u8)>,
+) {
+  var student = typing("Hello. Thier frend<<<eind was enor~m~us. Bye.")
+  student.flag("enormus")
+  for (start, length) in pieces {
+    left = student.text.size - "Hello.  Bye.".size
+    offset = Int(start) % (left + 1)
+    student.change(:typed, "Hello. ".size + offset, Int(length) % (left - offset + 1), "")
+    student.press("~")
+  }
+
+  student.change(:typed, "Hello. ".size, student.text.size - "Hello.  Bye.".size, "")
+  student.press(each("", "Their friend was enormous.", "Big."))
+  expect findings(student).all(finding => finding.verdict is :smooth | :rewritten)
+}
