@@ -76,3 +76,15 @@ fn Passage.to_edit(self, kind: edits.Kind, removed: Str, inserted: Str) -> Edit 
     inserted: inserted.char_list(),
   }
 }
+
+// An essay that was exported twice counts once, by its longer history.
+pub fn without_repeats(take essays: List<Essay>) -> List<Essay> {
+  var distinct = List<Essay>()
+  essays.sort_by(essay => -essay.edits.size)
+  for essay in take essays {
+    is_repeat = distinct.any(longer => longer.edits.first_items(essay.edits.size) == essay.edits)
+    if not is_repeat { distinct.push(essay) }
+  }
+
+  distinct
+}

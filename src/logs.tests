@@ -44,3 +44,9 @@ test "a damaged log is refused, or still gives the final text" (position: u16, b
   essay = parse(damaged.utf8_lossy()) catch _ { return }
   expect essay.text == "Café\r\nMy 🐕 friend"
 }
+
+test "an earlier export of the same essay is dropped" {
+  draft = line("insert", 0, "cat")
+  sources = [draft, draft + line("insert", 3, "s"), line("insert", 0, "dog"), draft]
+  expect without_repeats(sources.map(log => parse(log))).map(essay => essay.text) == ["cats", "dog"]
+}

@@ -2,11 +2,17 @@
 import cli
 import io
 import system
+import ./journal
 import ./logs { Essay }
+import ./tracker
+import ./verdicts { Finding }
 
 // Replays your typing history, to find the words that took the most effort.
 type Command =
-  | text(log: cli.File)  // print the final text that a log adds up to
+  | attempts(logs: Logs)  // show the attempts at each word, and how they were judged
+  | text(log: cli.File)   // print the final text that a log adds up to
+
+type Logs = List<cli.File> where it.size > 0
 
 Command is cli.Cli
 
@@ -25,8 +31,16 @@ fn read_essay(file: cli.File) -> Essay {
   }
 }
 
+// The oldest come first, in whatever order the logs were named.
+fn read_findings(files: [cli.File]) -> List<Finding> {
+  essays = logs.without_repeats(files.map(file => read_essay(file)))
+  episodes = essays.flat_map(essay => tracker.follow(essay.edits))
+  episodes.flat_map(episode => verdicts.judge(episode)).sorted_by(finding => finding.began)
+}
+
 fn run(command: Command) {
   output = match command {
+    :attempts(files) => journal.write(read_findings(files))
     :text(log) => read_essay(log).text
   }
 

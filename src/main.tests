@@ -1,5 +1,6 @@
 // These tests run the real main on a simulated machine.
 import server/scenarios { CommandResult, run_command, write_file }
+import ./typist { typing }
 
 const hello = `{"at":"2027-01-04T16:00:00Z","op":"insert","pos":0,"text":"Hello"}`
 
@@ -23,5 +24,23 @@ test "a missing or damaged log is named" with scenarios {
       exit_code: 1,
       stderr: "fought: bad: line 1: this edit doesn't match the text so far\n",
     }
+  })
+}
+
+test "attempts shows each trail and its verdict" with scenarios {
+  var student = typing("Teh<<he enormus<<<<<<<big dog is my fr~end. It ran.<<<<<<<")
+  student.flag("frend")
+  student.accept("frend", "friend")
+  expected = """
+    finger slip         Teh → The
+    set aside           enormus, replaced by "big"
+    struggle            frend (flagged, 1 pause) → friend (suggested)
+    sentence rewritten  It
+    sentence rewritten  ran
+
+    """
+  with_tool(() => {
+    write_file("log", student.export())
+    expect run_command("attempts log hello log") == CommandResult { stdout: expected }
   })
 }

@@ -1,4 +1,6 @@
 // A pretend student, whose typing the tests turn into edits.
+import json
+import time
 import ./edits { Edit, Kind }
 
 pub data Typist {
@@ -61,6 +63,23 @@ pub fn Typist.change(edit self, kind: Kind, position: Int, count: Int, text: Str
 pub fn Typist.find(self, passage: Str) -> Int {
   (before, some(_)) = Text.from_chars(@text).cut_text(passage) else panic("it isn't in the text")
   before.char_count()
+}
+
+pub fn Typist.export(self) -> Text { @edits.map(change => log_line(change)).join("\n") }
+
+fn log_line(change: Edit) -> Text {
+  was = Text.from_chars(change.removed)
+  text = Text.from_chars(change.inserted)
+  op = match change.kind {
+    :typed => if was.is_empty() { "insert" } else { "delete" }
+    :pasted => "paste"
+    :suggested => "suggestion"
+    :flagged => "flag"
+  }
+
+  line =
+    json.object().put("at", time.format_ms(change.at)).put("op", op).put("pos", change.position)
+  line.put("was", was).put("text", if op == "delete" { was } else { text }).finish()
 }
 
 // Generated editing, with few enough pieces that they often meet.
