@@ -90,7 +90,7 @@ fn is_stray(typed: [Char], at: Int) -> Bool {
   [at - 1, at + 1].any(index => typed.get(index) is some(other) and are_neighbors(key, other))
 }
 
-fn are_mirrored(one: Char, other: Char) -> Bool { "{one}{other}" is "bd" | "db" | "pq" | "qp" }
+pub fn are_mirrored(one: Char, other: Char) -> Bool { "{one}{other}" is "bd" | "db" | "pq" | "qp" }
 
 // Each row sits half a key to the right of the one above, so columns are counted in half keys.
 fn key_place(key: Char) -> (Int, Int)? {
