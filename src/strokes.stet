@@ -12,6 +12,7 @@ const shortest_break = 1m
 
 pub data Stroke {
   change: Edit,
+  times: List<Moment>,      // When each inserted character was typed.
   pauses: List<Size> = [],  // The offsets of the inserted characters that came after a pause.
 }
 
@@ -23,7 +24,7 @@ pub fn gather(history: [Edit]) -> List<Stroke> {
   for index, change in changes {
     wait = if index > 0 { wait_in_place(changes[index - 1], change) } else { none }
     is_after_break = wait is some(long) and long >= shortest_break
-    var stroke = Stroke { change }
+    var stroke = Stroke { change, times: List.filled(change.inserted.size, change.at) }
     if wait is some(length) and length >= pause and not is_after_break { stroke.pauses.push(0) }
     if not is_after_break and edit strokes.last() is some(last) and last.absorb(stroke) { continue }
     strokes.push(stroke)
@@ -59,6 +60,7 @@ fn Stroke.absorb(edit self, next: Stroke) -> Bool {
   if is_typing(@change) and is_typing(change) and change.position == caret_after(@change) {
     for offset in next.pauses { @pauses.push(@change.inserted.size + offset) }
     @change.inserted.extend(change.inserted)
+    @times.extend(next.times)
     return true
   }
 

@@ -9,26 +9,27 @@ import ./strokes { Stroke }
 type Tracker {
   page: Page,
   episodes: List<Episode> = [],
+  now: Moment = Moment.epoch(),  // When the latest stroke began.
 
   // For the letters of each deleted passage, their episodes, in case it's pasted back.
   cuts: Map<List<Char>, List<EpisodeId?>> = Map(),
 }
 
 // What has just been put on the page. `gap` also covers the deleted text and spaces around it.
-type Writing { span: Span, gap: Span, kind: Kind, at: Moment }
+type Writing { span: Span, gap: Span, kind: Kind, times: List<Moment> }
 
 // Returns the episodes in the order that they began. The edits have to be ones that replay.
 pub fn follow(history: [Edit]) -> List<Episode> {
-  last = history.last() else return []
   var tracker = Tracker { page: Page() }
   for stroke in strokes.gather(history) { tracker.apply(stroke) }
-  tracker.finish(last.at)
+  tracker.finish()
   tracker.mark_flagged(history)
   take tracker.episodes
 }
 
 fn Tracker.apply(edit self, stroke: Stroke) {
   change = stroke.change
+  @now = change.at
   var added = change.inserted.map(char => Cell { char })
   for offset in stroke.pauses { added[offset].follows_pause = true }
 
@@ -48,7 +49,12 @@ fn Tracker.apply(edit self, stroke: Stroke) {
     if change.kind == :pasted { @restore_cut(edit added) }
     span = @page.insert(change.position, added)
     gap = @page.widen(span, cell => cell.is_struck or cell.char == ' ')
-    @reread(@page.widen_to_words(gap), Writing { span, gap, kind: change.kind, at: change.at })
+    @reread(@page.widen_to_words(gap), Writing {
+      span,
+      gap,
+      kind: change.kind,
+      times: stroke.times,
+    })
   }
 }
 
@@ -80,9 +86,9 @@ fn Tracker.restore_cut(edit self, edit pasted: [Cell]) {
 
 // Deleting never makes an attempt by itself, since the rest of the word or of its sentence may be
 // about to go too. So the words that were only shortened are read here.
-fn Tracker.finish(edit self, at: Moment) {
+fn Tracker.finish(edit self) {
   nowhere = Span { start: 0, end: 0 }
-  nothing = Writing { span: nowhere, gap: nowhere, kind: :typed, at }
+  nothing = Writing { span: nowhere, gap: nowhere, kind: :typed, times: [] }
   @reread(@page.whole(), nothing)
   for cell in @page.cells {
     if not cell.is_struck and cell.episode is some(id) { @episodes[id].fate = :kept }
@@ -107,7 +113,7 @@ fn Tracker.reread(edit self, span: Span, writing: Writing) {
 
   var ids = List<EpisodeId>()
   for number, word in words {
-    id = heirs[number] else @begin_episode(writing.at)
+    id = heirs[number] else @begin_episode(writing.times_of(word).first() else @now)
     @record(id, word, writing)
     ids.push(id)
   }
@@ -173,7 +179,7 @@ fn Tracker.begin_episode(edit self, at: Moment) -> EpisodeId {
 
 fn Tracker.record(edit self, id: EpisodeId, word: Word, writing: Writing) {
   is_written = writing.touches(word)
-  if is_written { @episodes[id].last_touched = writing.at }
+  if writing.times_of(word).last() is some(at) { @episodes[id].last_touched = at }
   @episodes[id].record(Attempt {
     spelling: word.spelling,
     kind: if is_written { writing.kind } else { :typed },
@@ -186,6 +192,10 @@ fn Tracker.record(edit self, id: EpisodeId, word: Word, writing: Writing) {
 fn Tracker.is_typed_past(self, word: Word, writing: Writing) -> Bool {
   next = word.indexes[word.indexes.size - 1] + 1
   writing.span.has(next) and not page.is_apostrophe(@page.cells[next].char)
+}
+
+fn Writing.times_of(self, word: Word) -> List<Moment> {
+  word.indexes.filter(index => @span.has(index)).map(index => @times[index - @span.start])
 }
 
 fn Writing.touches(self, word: Word) -> Bool { word.indexes.any(index => @span.has(index)) }

@@ -113,6 +113,11 @@ test "a sentence that's cut and pasted takes its episodes along, but only once" 
   expect trails(student) == ["My", "frend>friend", "came", "Yes", "My", "frend", "came"]
 }
 
+test "each word has its own times, even in one run of typing" {
+  times = follow(typing("to be").edits).map(word => (word.began.ms(), word.last_touched.ms()))
+  expect times == [(200, 400), (800, 1000)]
+}
+
 // Makes the edits that the actions would make to an empty page, at this offset.
 fn Typist.act_at(edit self, offset: Int, actions: [Action]) {
   var other = typing("")
