@@ -29,6 +29,8 @@ pub data Finding {
   ended: Moment,
 } where attempts.size > 0
 
+pub fn Finding.last(self) -> read Attempt { @attempts[@attempts.size - 1] }
+
 data Evidence {
   slips: Int,
   unclear: Int,

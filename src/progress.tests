@@ -1,0 +1,53 @@
+import ./tracker
+import ./typist { Typist, typing }
+
+const fight = "becos<<ause "
+
+fn standings(student: Typist) -> List<(Text, Standing)> {
+  findings = tracker.follow(student.edits).flat_map(episode => verdicts.judge(episode))
+  hard_words(findings).map(word => (word.spelling else "?", word.standing))
+}
+
+test "three unaided uses after a fight make a word fluent" {
+  expect standings(typing("{fight} because Because")) == [("because", :practicing)]
+  expect standings(typing("{fight} because Because because")) == [("because", :fluent(3))]
+}
+
+test "uses that came before the latest fight don't count" {
+  expect standings(typing("{fight} because because because {fight}")) == [("because", :practicing)]
+
+  var student = typing("becos because because because")
+  student.press_after("becos", "<<ause")
+  expect standings(student) == [("because", :practicing)]
+}
+
+test "a use that's pasted, suggested or hesitant doesn't count" {
+  var student = typing("{fight} because because bec~ause ")
+  student.paste("because ")
+  student.press("becuase")
+  student.accept("becuase", "because")
+  expect standings(student) == [("because", :practicing)]
+}
+
+test "a word is set aside until the student writes it" {
+  giving_up = "so enormus<<<<<<<big "
+  expect standings(typing("enormous {giving_up}")) == [("enormous", :set_aside("big"))]
+  expect standings(typing("{giving_up} enormous")) == [("enormous", :practicing)]
+}
+
+test "a flagged spelling never becomes fluent" {
+  var student = typing("rinos<ceros rinoceros rinoceros rinoceros")
+  student.flag("rinoceros")
+  expect standings(student) == [("?", :unconfirmed)]
+}
+
+test "the hardest word comes first, and a name keeps its capital" {
+  expect standings(typing("{fight} Febuary<<<<ruery<<<ary")).map(word => word.0)
+    == ["February", "because"]
+}
+
+test "text that's typed straight off has no hard words" (text: Text) {
+  var student = typing("")
+  for char in text.chars { student.change(:typed, student.caret, 0, "{char}") }
+  expect standings(student) == []
+}
