@@ -4,13 +4,20 @@ import io
 import system
 import ./journal
 import ./logs { Essay }
+import ./progress
+import ./report
 import ./tracker
 import ./verdicts { Finding }
 
 // Replays your typing history, to find the words that took the most effort.
 type Command =
-  | attempts(logs: Logs)  // show the attempts at each word, and how they were judged
-  | text(log: cli.File)   // print the final text that a log adds up to
+  | practice(logs: Logs, Practice)  // make a short practice list
+  | attempts(logs: Logs)            // show the attempts at each word, and how they were judged
+  | text(log: cli.File)             // print the final text that a log adds up to
+
+data Practice {
+  all: Bool,  // list every hard word
+}
 
 type Logs = List<cli.File> where it.size > 0
 
@@ -40,6 +47,8 @@ fn read_findings(files: [cli.File]) -> List<Finding> {
 
 fn run(command: Command) {
   output = match command {
+    :practice(files, options) =>
+      report.write(progress.hard_words(read_findings(files)), options.all)
     :attempts(files) => journal.write(read_findings(files))
     :text(log) => read_essay(log).text
   }

@@ -44,3 +44,43 @@ test "attempts shows each trail and its verdict" with scenarios {
     expect run_command("attempts log hello log") == CommandResult { stdout: expected }
   })
 }
+
+test "practice gathers several essays, in whatever order they're named" with scenarios {
+  first = typing("My frend<<<iend came becos<<ause teh<<he dog was enormus<<<<<<<big.")
+  var second = typing("")
+  second.now += 24h
+  second.press("I recieve<<<<eive it because it is nes<ces~ary<<<sary, because, because.")
+  expected = """
+    Words I fought with
+    ===================
+
+    Finished writing hides the work that went into it. Here's some of yours.
+
+    Worth a little practice
+    -----------------------
+    One letter or two
+      necessary       nece[ss]ary         3 tries, 1 pause
+      Tip: Tap the word out, with two taps for a double.
+
+    ie and ei
+      friend          fr[ie]nd            2 tries
+      receive         rec[ei]ve           2 tries
+      Tip: It's often ie, and often ei after c.
+
+    Words you set aside
+    -------------------
+    You reached for these, and they're still yours to use.
+      enormous (a guess): you wrote "big" instead
+
+    Words that come easily now
+    --------------------------
+      because: once a fight, and since then typed straight off 3 times
+
+    """
+  with_tool(() => {
+    write_file("a", first.export())
+    write_file("b", second.export())
+    expect run_command("practice a b") == CommandResult { stdout: expected }
+    expect run_command("practice --all b a") == CommandResult { stdout: expected }
+  })
+}

@@ -1,0 +1,117 @@
+// Words the practice list. It's for a reader with dyslexia, so its lines are short, it blames
+// nobody, and it shows a misspelling only where there's no other way to name the word.
+import unicode
+import ./episodes { normalize }
+import ./patterns { Pattern }
+import ./progress { HardWord }
+
+const most_to_practice = 8
+const most_in_other_sections = 4
+
+pub fn write(words: [HardWord], shows_all: Bool) -> Text {
+  var paragraphs: List<Text> = ["Words I fought with\n==================="]
+  if words.is_empty() {
+    paragraphs.push("No word put up a fight this time, so there's nothing to practice.")
+  } else {
+    paragraphs.push("Finished writing hides the work that went into it. Here's some of yours.")
+  }
+
+  shown = if shows_all { copy words } else { shortlist(words) }
+  for (heading, body) in [
+    ("Worth a little practice", practice(shown)),
+    ("Words you set aside", set_aside(shown)),
+    ("Worth looking up with someone", unconfirmed(shown)),
+    ("Words that come easily now", fluent(shown)),
+  ] {
+    if not body.is_empty() {
+      paragraphs.push("{heading}\n{"-".repeat(heading.size)}\n{body}")
+    }
+  }
+
+  if shown.size < words.size {
+    waiting = (words.size - shown.size).with_noun("more word", "more words")
+    paragraphs.push("That's plenty for now. Add --all to see {waiting}.")
+  }
+
+  "{paragraphs.join("\n\n")}\n"
+}
+
+fn shortlist(words: [HardWord]) -> List<HardWord> {
+  claim result.size <= 20
+
+  practicing = words.filter(word => word.standing is :practicing)
+  var shown = copy practicing.first_items(most_to_practice)
+  shown.extend(
+    words.filter(word => word.standing is :set_aside(_)).first_items(most_in_other_sections)
+  )
+  shown.extend(
+    words.filter(word => word.standing is :unconfirmed).first_items(most_in_other_sections)
+  )
+  shown.extend(
+    words.filter(word => word.standing is :fluent(_)).first_items(most_in_other_sections)
+  )
+  shown
+}
+
+fn practice(words: [HardWord]) -> Text {
+  var groups = Map<Pattern, List<Text>>()
+  for word in words {
+    if word.standing is not :practicing { continue }
+    spelling = word.spelling else panic("a word to practice has a confirmed spelling")
+    diagnosis = patterns.diagnose(normalize(spelling), word.attempts)
+    hard_part = diagnosis.highlight(spelling)
+    shown = if hard_part == spelling { "" } else { hard_part }
+    line = "  {unicode.pad_end(spelling, 14)}  {unicode.pad_end(shown, 18)}  {effort(word)}"
+    groups.get_or_insert(diagnosis.pattern, []).push(line)
+  }
+
+  groups
+    .map((pattern, lines) => "{pattern.title}\n{lines.join("\n")}\n  Tip: {pattern.tip}")
+    .join("\n\n")
+}
+
+fn effort(word: HardWord) -> Text {
+  var parts: List<Text> = [word.tries().with_noun("try", "tries")]
+  if word.pauses() > 0 { parts.push(word.pauses().with_noun("pause", "pauses")) }
+  if word.tries() < word.attempts.size { parts.push("a little help") }
+  parts.join(", ")
+}
+
+fn set_aside(words: [HardWord]) -> Text {
+  lines = words.filter_map(word => {
+    :set_aside(replacement) = word.standing else return none
+    outcome = if replacement is some(other) {
+      "you wrote \"{other}\" instead"
+    } else {
+      "you left it out"
+    }
+
+    some("  {name(word)}: {outcome}")
+  })
+
+  if lines.is_empty() { return "" }
+  "You reached for these, and they're still yours to use.\n{lines.join("\n")}"
+}
+
+fn unconfirmed(words: [HardWord]) -> Text {
+  doubtful = words.filter(word => word.standing is :unconfirmed)
+  doubtful.map(word => "  {name(word)}: you kept at it, but the checker wasn't sure").join("\n")
+}
+
+fn fluent(words: [HardWord]) -> Text {
+  lines = words.filter_map(word => {
+    :fluent(uses) = word.standing else return none
+    some("  {name(word)}: once a fight, and since then typed straight off {uses} times")
+  })
+
+  lines.join("\n")
+}
+
+fn name(word: HardWord) -> Text {
+  if word.spelling is some(spelling) {
+    return if word.is_guess { "{spelling} (a guess)" } else { spelling }
+  }
+
+  last = word.attempts.last() else panic("a fight has an attempt")
+  "the word you tried as \"{last.spelling}\""
+}
