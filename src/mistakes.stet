@@ -18,20 +18,27 @@ pub fn classify(attempt: Attempt, word: Str) -> Mistake? {
   if attempt.kind != :typed or typed == word { return none }
   if not attempt.is_finished and word.starts_with(typed) { return none }
   if lexicon.are_sound_alikes(typed, word) { return :misspelling }
-  if is_change_of_mind(attempt, word) { return none }
+  if is_another_word(attempt, word) or is_false_start(attempt) { return none }
 
   found = likeness.compare(typed, word, attempt.is_finished) else return :unclear
   if is_misplaced_space(attempt, word) { return :slip }
-  if by_one_key(typed.char_list(), found.aimed_at.char_list()) is some(mistake) { return mistake }
+  if by_one_key(typed.char_list(), word.char_list(), attempt.is_finished) is some(mistake) {
+    return mistake
+  }
+
   if found.sounds_right { :misspelling } else { :unclear }
 }
 
-fn is_change_of_mind(attempt: Attempt, word: Str) -> Bool {
+pub fn is_another_word(attempt: Attempt, word: Str) -> Bool {
   typed = attempt.word()
-  is_false_start = typed.char_count() < shortest_attempt or lexicon.begins_a_word(typed)
   lexicon.is_word(typed)
-    or (not attempt.is_finished and is_false_start)
-    or (not attempt.is_flagged and are_forms_of_one_word(typed, word))
+    or (not attempt.is_flagged and typed != word and are_forms_of_one_word(typed, word))
+}
+
+fn is_false_start(attempt: Attempt) -> Bool {
+  typed = attempt.word()
+  not attempt.is_finished
+    and (typed.char_count() < shortest_attempt or lexicon.begins_a_word(typed))
 }
 
 // Such as "walks" and "walking", or "tried" and "try".
@@ -43,8 +50,9 @@ fn are_forms_of_one_word(one: Str, other: Str) -> Bool {
 // Each way to read the word as a stem and an ending, without the changes that an ending brings.
 fn stems(word: Str) -> List<(Text, Text)> {
   (endings + [""]).filter_map(ending => {
-    var stem = (try word.strip_suffix(ending)).trim_suffix("e").replace("y", "i").char_list()
-    stem.dedup()
+    var stem = (try word.strip_suffix(ending)).trim_suffix("e").char_list()
+    if stem.last() == 'y' { stem[stem.size - 1] = 'i' }
+    if stem.last_items(2) is [one, other] and one == other { stem.pop() }
     some((Text.from_chars(stem), "{ending}"))
   })
 }
@@ -59,34 +67,43 @@ fn is_misplaced_space(attempt: Attempt, word: Str) -> Bool {
 }
 
 // Judges a difference of one key, or of two that are swapped, if the keyboard can explain it.
-fn by_one_key(typed: [Char], wanted: [Char]) -> Mistake? {
+fn by_one_key(typed: [Char], wanted: [Char], is_finished: Bool) -> Mistake? {
   var at = 0
   while at < typed.size and at < wanted.size and typed[at] == wanted[at] { at += 1 }
   key = try typed.get(at)
   rest = typed[at + 1..]
-  if rest == wanted[at..] {
-    return if is_stray(typed, at) { :slip } else { none }
-  }
+  if agrees(rest, wanted[at..], is_finished) and is_stray(typed, at) { return :slip }
 
   right = try wanted.get(at)
-  if rest == wanted[at + 1..] {
+  if agrees(rest, wanted[at + 1..], is_finished) {
     if are_mirrored(key, right) { return :misspelling }
-    return if are_neighbors(key, right) { :slip } else { none }
+    if are_neighbors(key, right) { return :slip }
   }
 
-  is_swap = rest.first() == right and wanted.get(at + 1) == key and rest[1..] == wanted[at + 2..]
-  if not is_swap { return none }
-  if "{key}{right}" is "ie" | "ei" or (key == 'e' and rest == ['l']) { :misspelling } else { :slip }
+  may_be_silent = right is 'g' | 'h' | 'k' | 'p' | 'w'
+  if at == 0 and not may_be_silent and agrees(typed, wanted[1..], is_finished) { return :slip }
+
+  if wanted.get(at + 1) != key { return none }
+  if not agrees(rest, [right] + wanted[at + 2..], is_finished) { return none }
+  if rest.is_empty() { return :slip }  // The fingers ran one key ahead, and were stopped at once.
+  is_hard_order = "{key}{right}" is "ie" | "ei" or (key == 'e' and wanted[at..] == ['l', 'e'])
+  if is_hard_order { :misspelling } else { :slip }
+}
+
+fn agrees(typed: [Char], wanted: [Char], is_finished: Bool) -> Bool {
+  typed == if is_finished { wanted } else { wanted.first_items(typed.size) }
 }
 
 // A key that was brushed on the way, or that bounced where English wouldn't double a letter.
 fn is_stray(typed: [Char], at: Int) -> Bool {
   key = typed[at]
   if typed.get(at - 1) == key {
-    return at == 1 or typed[at - 2] == key or "ahijkquvwxy".contains("{key}")
+    if at == 1 or typed[at - 2] == key or "ahijkquvwxy".contains("{key}") { return true }
+    return not likeness.is_vowel(key) and not likeness.is_vowel(typed[at - 2])
   }
 
-  if key == 'e' { return false }  // It's beside several common keys, but is more often spelling.
+  // An "e" at the end, or before an ending, is spelling, as in "useing".
+  if key == 'e' and typed.get(at + 1) is none | some('i' | 'a' | 'o' | 'l' | 'y') { return false }
   [at - 1, at + 1].any(index => typed.get(index) is some(other) and are_neighbors(key, other))
 }
 

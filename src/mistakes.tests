@@ -11,6 +11,11 @@ test "swapped, neighboring and bounced keys are slips" {
   expect exceptions("tthe>the thhe>the welll>well hgouse>house", :slip) == []
 }
 
+test "so are slips that were caught before the word's end" {
+  pairs = "chane>change distrubut>distribute eceiv>receive frreed>freedom woerk>work"
+  expect exceptions(pairs, :slip, is_finished: false) == []
+}
+
 test "a space in the wrong place is a slip" {
   expect exceptions("becaus>because becausei>because", :slip) == []
 }

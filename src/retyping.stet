@@ -22,10 +22,11 @@ pub fn pair(deleted: [Episode], words: [Text], partly_deleted: Int) -> Pairing {
   var left = List.filled_by(deleted.size, index => Size(index))
   spellings = deleted.map(episode => episode.latest().word())
   pairing.link(edit left, (was, now) => spellings[was] == words[now])
+  unchanged = pairing.predecessors
   pairing.link(edit left, (was, now) => is_retry(spellings[was], words[now]))
-  pairing.is_rewording =
-    left.size + partly_deleted >= words_in_a_rewording and pairing.predecessors.has(none)
-  if pairing.is_rewording { return pairing }
+  if left.size + partly_deleted >= words_in_a_rewording and pairing.predecessors.has(none) {
+    return Pairing { predecessors: unchanged, is_rewording: true }
+  }
 
   // The word that was fought with is the likeliest to have been replaced.
   left.sort_by(index => -deleted[index].attempts.size)

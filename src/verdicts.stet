@@ -2,6 +2,7 @@
 import ./aims { Aim }
 import ./episodes { Attempt, Episode }
 import ./lexicon
+import ./likeness
 import ./mistakes { Mistake }
 
 // Only a plain misspelling makes a fight of a word that's shorter than this.
@@ -65,7 +66,7 @@ fn weigh(aim: Aim, word: Str, was_replaced: Bool) -> Evidence {
     unclear: found.count(mistake => mistake == :unclear),
     misspellings: found.count(mistake => mistake == :misspelling),
     pauses: aim.attempts.sum(attempt => attempt.pauses),
-    discarded: discarded.count(attempt => not lexicon.is_word(attempt.word())),
+    discarded: discarded.count(attempt => not mistakes.is_another_word(attempt, word)),
     is_short: word.char_count() < shortest_hard_word,
     is_suspect: had_help or was_replaced or lexicon.is_tricky(word),
   }
@@ -130,7 +131,12 @@ fn judge_dropped(aim: Aim, replacement: Text?) -> (Verdict, Text?) {
   }
 
   guess = lexicon.guess(aim.attempts.map(attempt => attempt.word()))
-  evidence = Evidence { ..weigh(aim, last.word(), was_replaced), is_short: false }
+  evidence = Evidence {
+    ..weigh(aim, last.word(), was_replaced),
+    is_short: false,  // The last attempt may be only the word's beginning.
+    is_suspect: aim.attempts.any(attempt => attempt.is_flagged or is_close_miss(attempt, guess)),
+  }
+
   if evidence.shows_a_fight() or (was_replaced and looks_misspelled(last, guess)) {
     (:given_up(replacement), guess)
   } else {
@@ -143,5 +149,15 @@ fn looks_misspelled(last: Attempt, guess: Text?) -> Bool {
   mistake: Mistake? = if guess is some(word) { mistakes.classify(last, word) } else { none }
   length = last.word().char_count()
   if last.is_flagged { return length >= shortest_hard_word and mistake != :slip }
-  length >= shortest_recognized_by_ear and mistake == :misspelling
+  length >= shortest_recognized_by_ear and is_close_miss(last, guess)
+}
+
+// With no dictionary, it takes more than the sound to tell "enormus" from a word like "selling",
+// which sounds like "ceiling".
+fn is_close_miss(attempt: Attempt, guess: Text?) -> Bool {
+  word = guess else return false
+  found = likeness.compare(attempt.word(), word, attempt.is_finished) else return false
+  found.distance <= 2
+    and attempt.word()[0] == word[0]
+    and mistakes.classify(attempt, word) == :misspelling
 }

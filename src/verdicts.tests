@@ -47,8 +47,17 @@ test "a suggestion shows a struggle, unless it only mends a slip" {
 }
 
 test "choosing another word, form or number isn't a fight" {
-  change =
-    each("happy glad", "enormous big", "house horse", "walks walked", "19~8~45 1985", "gentle kind")
+  change = each(
+    "happy glad",
+    "enormous big",
+    "house horse",
+    "walks walked",
+    "19~8~45 1985",
+    "gentle kind",
+    "selling same",
+    "release free",
+    "strolls strolled strolling went",
+  )
   expect fights(trying(change)) == []
 }
 
