@@ -6,9 +6,16 @@ import ./verdicts { Finding, Verdict }
 pub fn write(findings: [Finding]) -> Text {
   var rows = List<List<Text>>()
   for finding in findings {
+    if finding.verdict == :rewritten { continue }
     if finding.verdict == :smooth and finding.attempts.size == 1 { continue }
     trail = finding.attempts.map(describe).join(" → ")
     rows.push([label(finding.verdict), trail + outcome(finding.verdict)])
+  }
+
+  // These are only counted, since a list of them would read as a list of mistakes.
+  rewritten = findings.count(finding => finding.verdict == :rewritten)
+  if rewritten > 0 {
+    rows.push([label(:rewritten), "{rewritten.with_noun("word", "words")} in deleted sentences"])
   }
 
   if rows.is_empty() { return "Every word went down in one go.\n" }
@@ -20,7 +27,7 @@ table label(verdict: Verdict) -> Str {
   :slip                => "finger slip"
   :struggle            => "struggle"
   :given_up(_)         => "set aside"
-  :rewritten           => "sentence rewritten"
+  :rewritten           => "rewritten"
 }
 
 fn describe(attempt: Attempt) -> Text {

@@ -32,11 +32,10 @@ test "attempts shows each trail and its verdict" with scenarios {
   student.flag("frend")
   student.accept("frend", "friend")
   expected = """
-    finger slip         Teh → The
-    set aside           enormus, replaced by "big"
-    struggle            frend (flagged, 1 pause) → friend (suggested)
-    sentence rewritten  It
-    sentence rewritten  ran
+    finger slip  Teh → The
+    set aside    enormus, replaced by "big"
+    struggle     frend (flagged, 1 pause) → friend (suggested)
+    rewritten    2 words in deleted sentences
 
     """
   with_tool(() => {

@@ -37,7 +37,7 @@ fn Tracker.apply(edit self, stroke: Stroke) {
     struck = @page.strike(change.position, change.removed.size)
     touched = @struck_episodes(struck).keys()
     for id in touched { @episodes[id].last_touched = change.at }
-    if added.is_empty() {
+    if added.is_empty() or touched.size > 1 {
       @remember_cut(struck)
       for id in sentences.deleted_with(@page, struck) { @episodes[id].fate = :rewritten }
     } else {

@@ -85,6 +85,12 @@ test "a spelling that the checker flagged is never offered as the right one" {
   expect fights(student) == ["?"]
 }
 
+test "a suggestion that replaces a whole sentence marks none of its words" {
+  var student = typing("Thier dog runned.")
+  student.accept("Thier dog runned.", "Their puppy scampered.")
+  expect fights(student) == []
+}
+
 test "deleting a sentence marks none of its words, whatever is typed in its place" (
   pieces: List<(u8, u8)>,
 ) {
