@@ -6,7 +6,9 @@ const tricky_file: [u8] = embed "words/tricky.txt"
 const sound_alikes_file: [u8] = embed "words/sound_alikes.txt"
 
 const everyday = word_list(everyday_file)
-const tricky = Set.of(word_list(tricky_file))  // Words that many people find hard.
+
+// Words that many people find hard, from their lower case to how they're written.
+const tricky = Map.of(word_list(tricky_file), word => (word.lower_ascii(), word))
 const tricky_by_first_sound = tricky.keys().group_by(word => likeness.first_sound(word))
 const sound_alikes = line_numbers(sound_alikes_file)
 const known = Set.of(everyday + tricky.keys() + sound_alikes.keys())
@@ -44,7 +46,7 @@ pub fn guess(attempts: [Text]) -> Text? {
     candidates = tricky_by_first_sound.get(likeness.first_sound(attempt)) else continue
     for word in candidates {
       if likeness.compare(attempt, word, false) is some(found) and found.difference < least {
-        best = word
+        best = tricky[word]
         least = found.difference
       }
     }
@@ -55,5 +57,6 @@ pub fn guess(attempts: [Text]) -> Text? {
 
 expect guess(["beu", "buetif"]) == "beautiful"
 expect guess(["enormus"]) == "enormous"
+expect guess(["wensday"]) == "Wednesday"
 expect guess(["nec", "zzzzz"]) is none
 expect are_sound_alikes("there", "they're") and not are_sound_alikes("dog", "cat")

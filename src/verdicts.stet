@@ -130,7 +130,8 @@ fn judge_dropped(aim: Aim, replacement: Text?) -> (Verdict, Text?) {
     return (if was_replaced { :given_up(replacement) } else { :struggle }, last.spelling)
   }
 
-  guess = lexicon.guess(aim.attempts.map(attempt => attempt.word()))
+  spelling = lexicon.guess(aim.attempts.map(attempt => attempt.word()))
+  guess = spelling.map(word => episodes.normalize(word))
   evidence = Evidence {
     ..weigh(aim, last.word(), was_replaced),
     is_short: false,  // The last attempt may be only the word's beginning.
@@ -138,7 +139,7 @@ fn judge_dropped(aim: Aim, replacement: Text?) -> (Verdict, Text?) {
   }
 
   if evidence.shows_a_fight() or (was_replaced and looks_misspelled(last, guess)) {
-    (:given_up(replacement), guess)
+    (:given_up(replacement), spelling)
   } else {
     (:reworded, none)
   }

@@ -15,7 +15,7 @@ disastrous discipline discussion disease does doesn't don't doubt early eight ei
 electricity embarrass embarrassed enormous enough environment equipment especially essential
 eventually evidence exaggerate excellent except excited exciting exercise exhausted existence
 experience experiment explanation extraordinary extremely familiar family famous fascinating
-favorite favourite february ferocious field fierce finally foreign fortunately forty forward
+favorite favourite February ferocious field fierce finally foreign fortunately forty forward
 frequently friend friends frightened frightening furious generally genuine gigantic gorgeous
 government grammar grateful guarantee guard guess guide happened height hilarious history honest
 horrible hospital humorous hundred imagine immediately important impossible incredible independent
@@ -28,11 +28,11 @@ parliament particular particularly peculiar people perhaps permanent persuade ph
 picture pleasant poisonous popular position possess possession possible potatoes precious preferred
 pressure privilege probably profession promise pronunciation purpose question queue realise realize
 really receipt receive received recent recognise recognize recommend regular relevant relieved
-remember responsible restaurant rhyme rhythm ridiculous rough sacrifice said sandwich saturday
+remember responsible restaurant rhyme rhythm ridiculous rough sacrifice said sandwich Saturday
 schedule school science scissors secretary sentence separate serious several should shoulder
 signature similar sincerely soldier special spectacular station stomach straight strange strength
 succeed success successful suddenly sufficient suggest suppose sure surprise surprised suspicious
 symbol system taught technique temperature terrible terrified thorough though thought through
-thursday together tomorrow tongue tough treasure tremendous tried trouble truly tuesday twelfth
+Thursday together tomorrow tongue tough treasure tremendous tried trouble truly Tuesday twelfth
 unfortunately unique until unusual useful usually valuable variety various vegetable vehicle
-vicious village wednesday weird whistle wonderful would writing written wrong yacht
+vicious village Wednesday weird whistle wonderful would writing written wrong yacht
