@@ -23,9 +23,27 @@ pub fn HardWord.tries(self) -> Int { @attempts.count(attempt => attempt.kind == 
 
 // The words that took the most effort come first.
 pub fn hard_words(findings: [Finding]) -> List<HardWord> {
+  // Slips, rewording and deleted sentences alone never put a word on the list.
+  claim if findings.all(finding => finding.verdict is :smooth | :slip | :reworded | :rewritten) {
+    result.is_empty()
+  }
+
   counted = findings.filter(finding => finding.verdict is not :rewritten | :reworded)
+  ordered = counted.sorted_by(finding => finding.ended)
+  spec is_calm =
+    findings.all(finding => finding.verdict is :smooth | :slip | :reworded | :rewritten)
+  prove if is_calm {
+    every finding in ordered { not finding.verdict.is_fight() }
+  }
+
   var words = List<HardWord>()
-  for _, history in counted.sorted_by(finding => finding.ended).group_by(key) {
+  for _, history in ordered.group_by(key) {
+    invariant if is_calm { words.is_empty() }
+
+    prove if is_calm {
+      every finding in history { not finding.verdict.is_fight() }
+    }
+
     fights = history.filter(finding => finding.verdict.is_fight())
     if fights.is_empty() { continue }
 

@@ -79,6 +79,11 @@ pub fn judge(episode: Episode) -> List<Finding> {
     every finding in result { finding.verdict == :rewritten }
   }
 
+  // Nor does deleting a word that was typed once mark it, in any other way of deleting.
+  claim if episode.fate == :removed and episode.attempts.size == 1 {
+    every finding in result { finding.verdict == :reworded }
+  }
+
   targets = aims.of(episode)
   var findings = List<Finding>()
   for index, aim in targets {
