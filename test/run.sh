@@ -23,6 +23,12 @@ printf Hello > expected
 expect_exit 0 "$PROGRAM" text log
 cmp expected out
 
+examples=$(dirname "$0")/../examples
+expect_exit 0 "$PROGRAM" practice "$examples/seaside.jsonl" "$examples/science.jsonl"
+expect_text out 'nece[ss]ary'
+expect_text out 'beautiful (a guess): you wrote "nice" instead'
+expect_text out 'because: once a fight'
+
 expect_exit 2 "$PROGRAM" text missing
 expect_text err 'no such file or folder'
 
