@@ -14,3 +14,23 @@
 4. A quickly mended finger slip, or a word that I typed straight off, is never given to me to practice.
 5. I'm only told that a word is fluent if I've typed it unaided since I last fought with it.
 6. My practice list is short, and says so when it leaves words out.
+
+## Other rules that a user would notice
+- A pause is a wait inside a word of at least 2 seconds, and at least four times the student's usual
+  wait between keys. A minute or more is a break, and doesn't count.
+- A slip is a swapped, neighboring, brushed or bounced key, or a misplaced space. But swapping ie and
+  ei or a final le, or mirroring b and d or p and q, is spelling.
+- One attempt that sounds right and is spelled wrong makes a struggle. So, in a word of five letters
+  or more, do two pauses, a mistake with a pause, three discarded tries, or two unexplained mistakes.
+  One unexplained mistake is enough if the word needed help, was flagged or is a well-known hard one.
+- Changing case, a number or an ending (walks to walked), or swapping one known word for another,
+  isn't spelling. Swapping words that sound alike (their, there) is.
+- Deleting letters makes an attempt only once something is typed in or beside the word, or the log ends.
+- A word is set aside if it showed trouble and then was deleted or replaced, until it's next written.
+  A replacement has to be typed after the deletion, or the word counts as left out.
+- Changing three or more words at once is rewording, and no new word is taken to replace an old one.
+- A sentence ends at `.`, `!`, `?`, `…` or a line break. One that has no end yet needs three words.
+- Text that's cut and pasted keeps its episodes. A deleted sentence that's typed again starts afresh.
+- The list has at most 8 words to practice and 4 in each other section, chosen by tries and pauses.
+- If one log is the beginning of another, only the longer counts.
+- A log's lines are replayed in the order that they're written, even if its clock goes backward.
