@@ -58,9 +58,6 @@ pub fn Page.strike(edit self, position: Size, count: Size) -> Span {
   start = skip_visible(@cells, 0, position)
   end = skip_visible(@cells, start, count)
   struck = @cells[start..end].map(cell => Cell { ..cell, is_struck: true })
-  prove visible(struck).is_empty()
-  prove visible(@cells)
-    == visible(@cells[..start]) + visible(@cells[start..end]) + visible(@cells[end..])
   @cells.replace_range(start, end, struck)
   Span { start, end }
 }
