@@ -6,6 +6,8 @@
 - **Does a real struggle still count once its sentence is deleted?** It doesn't today. That's the
   safer reading of "never marks its words as misspelled", but it hides a student who avoids a word
   by starting the whole sentence again.
+- **Does "words abandoned for easier ones" need the new word to be easier?** Any replacement counts
+  today, if the first word showed trouble.
 
 ## Rules that must always hold
 1. Replaying my log gives my final text exactly. A log that doesn't add up is refused.

@@ -49,12 +49,12 @@ A log is one essay's history from an empty page, with a JSON object on each line
 
 ## How far to trust it
 The judgments are rules of thumb for English on a QWERTY keyboard, and not a diagnosis. There's no
-dictionary, only about 1,100 words in src/words/, so the spelling that was handed in is taken to be
+dictionary, only about 1,200 words in src/words/, so the spelling that was handed in is taken to be
 right unless the log flags it. The rules have been tried on made-up typing, and not on real students'.
 
 **Proved**
 - Replaying gives exactly the text that the edits describe, and fails just when one doesn't fit.
-- Inserting or deleting text leaves every other letter with its episode, however far it shifts.
+- No letter loses its episode by being shifted. Rereading the words at the edit is only tested.
 - Once a sentence has been recognized as deleted, none of its words is judged a slip or a struggle.
   Nor is a word that had one attempt and was then removed.
 - What's been judged a slip, a rewording or a deleted sentence can't by itself make a hard word.
