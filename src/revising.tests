@@ -82,3 +82,83 @@ test "a word that's typed again in its place hasn't gone" {
   for (passage, keys) in steps { student.retype(passage, keys) }
   expect student.practice() == friend_to_practice
 }
+
+// Where a sentence stands in the essay.
+table Place | before: Str                  | after: Str {
+  alone     | ""                           | ""
+  first     | ""                           | " We left becos<<ause of it."
+  middle    | "I woke becos<<ause of it. " | " Becos<<ause of it we left."
+  own_line  | "I woke\n"                   | "\nWe left."
+  last      | "I woke becos<<ause of it! " | ""
+}
+
+// What's typed between two deletions.
+table Phrase  | keys: Str {
+  nothing     | ""
+  word        | " snow "
+  lookalike   | " Then "
+  sentence    | " Rain fell. "
+  fight       | " becos<<ause "
+  wiped_fight | " it rained becos<<<<<because of clouds. "
+}
+
+data Go { start: u8, length: u8, phrase: Phrase }
+
+const doomed_keys = "My frend<<<iend saw the enormus<<<<<<<big beutiful<<<<<<<<beautiful shore"
+const doomed_text = "My friend saw the big beautiful shore"
+
+// Deletes the `size` characters at `start` in these goes, and then deletes whatever they've left.
+fn Typist.delete_in_goes(edit self, start: Int, size: Int, goes: [Go]) {
+  var is_doomed = List.filled_by(@text.size, index => start <= index < start + size)
+  for go in goes + List.filled(size, Go { start: 0, length: 255, phrase: :nothing }) {
+    left = List.filled_by(@text.size, index => index).filter(index => is_doomed[index])
+    if left.is_empty() { return }
+    from = left[Int(go.start) % left.size]
+    reach = is_doomed[from..].first_items(Int(go.length) + 1)
+    count = reach.find(false) else reach.size
+    @change(:typed, from, count, "")
+    @press(go.phrase.keys)
+    is_doomed.replace_range(from, from + count, List.filled(@caret - from, false))
+  }
+}
+
+// The view names just the other fights, and counts the doomed words, with the one that was given
+// up.
+fn only_other_fights(student: Typist) -> Text {
+  fights = Text.from_chars(student.text).count("ecause")
+  "struggle   becos → because\n".repeat(fights) + "rewritten  8 words in deleted sentences\n"
+}
+
+test "a finished sentence is deleted wherever it stood, in any pieces, with typing between" (
+  place: Place,
+  goes: List<Go>,
+) {
+  var student = typing("{place.before}{doomed_keys}.{place.after}")
+  student.delete_in_goes(student.find(doomed_text), doomed_text.size + 1, goes)
+  expect student.attempts().lower_ascii() == only_other_fights(student)
+}
+
+test "a fight stays while any word of its sentence does" (
+  place: Place,
+  is_typed_last: Bool,
+  spared: u8,
+  changes: List<(u8, Bool)>,
+) {
+  var student = typing(place.before)
+  start = student.caret
+  if is_typed_last { student.press(place.after) }
+  student.caret = start
+  student.press("Once my x<old frend<<<<<friend saww< sx<ome crabs.")
+  if not is_typed_last { student.press(place.after) }
+
+  var pieces: List<Text> = ["Once", "my", "old", "friend", "saw", "some", "crabs"]
+  is_ending_changed = each(false, true)
+  if is_ending_changed { student.press_after("crabs", ">!") }
+  pieces.remove(Int(spared) % pieces.size)
+  for (pick, is_replaced) in changes.first_items(pieces.size) {
+    student.retype(pieces.remove(Int(pick) % pieces.size), if is_replaced { "blue" } else { "" })
+  }
+
+  expect student.findings()
+    .any(finding => finding.verdict.is_fight() and finding.spelling == "friend")
+}
