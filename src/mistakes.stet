@@ -42,7 +42,7 @@ fn is_false_start(attempt: Attempt) -> Bool {
 }
 
 // Such as "walks" and "walking", or "tried" and "try".
-fn are_forms_of_one_word(one: Str, other: Str) -> Bool {
+pub fn are_forms_of_one_word(one: Str, other: Str) -> Bool {
   forms = stems(other)
   stems(one).any(((stem, ending)) => forms.any(form => form.0 == stem and form.1 != ending))
 }

@@ -11,6 +11,7 @@ pub data Cell {
   episode: EpisodeId? = none,
   is_struck: Bool = false,
   follows_pause: Bool = false,
+  is_scrap: Bool = false,  // It will go with its sentence, so it isn't read as part of a word.
 }
 
 // A range of cells, which includes those that are struck out.
@@ -34,7 +35,9 @@ pub fn is_word_letter(char: Char) -> Bool {
   unicode.is_letter(char) or char.is_digit() or char is '\u{300}'..='\u{36f}'
 }
 
-fn Cell.is_in_word(self) -> Bool { is_word_letter(@char) or is_apostrophe(@char) }
+fn Cell.is_in_word(self) -> Bool {
+  not @is_scrap and (is_word_letter(@char) or is_apostrophe(@char))
+}
 
 // Returns the index that's just past `count` visible cells from `start`.
 fn skip_visible(cells: [Cell], start: Size, count: Size) -> Size {

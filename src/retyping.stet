@@ -35,6 +35,17 @@ pub fn pair(deleted: [Episode], words: [Text], partly_deleted: Int) -> Pairing {
   pairing
 }
 
+// Whether any deleted word is among the new ones, in about its old place.
+pub fn repeats_a_word(deleted: [Text], words: [Text]) -> Bool {
+  for was, word in deleted {
+    if words.first_items(was + reach + 1).find_last(word) is some(now) and now >= was - reach {
+      return true
+    }
+  }
+
+  false
+}
+
 fn is_retry(was: Str, now: Str) -> Bool {
   now.starts_with(was)
     or likeness.compare(was, now, false) is not none

@@ -162,3 +162,92 @@ test "a fight stays while any word of its sentence does" (
   expect student.findings()
     .any(finding => finding.verdict.is_fight() and finding.spelling == "friend")
 }
+
+test "a word that's typed again after a slip, corrected or pasted back hasn't gone" {
+  var student = typing("I woke. My frend<<<iend has nolij. We left.")
+  match each(0..3) {
+    0 => student.retype("friend has nolij.", "dig<<og has fleas.")
+    1 => {
+      student.retype("friend has", "dog lacks")
+      student.accept("nolij", "knowledge")
+      student.press_after("knowledge", ">!")
+    }
+    else => {
+      student.retype("friend has nolij.", "dog barks a lot at night. It ")
+      student.paste("friend has nolij.")
+    }
+  }
+
+  student.retype("My", "Our")
+  expect student.practice().contains("friend") and not student.attempts().contains("rewritten")
+}
+
+test "an ending that's pasted back hasn't gone" {
+  var student = at_the_beach()
+  student.retype("beutiful", "nice")
+  student.cut("The beach was nice today. ")
+  student.caret = 0
+  student.paste("The beach was nice today. ")
+  student.retype("The beach was", "It is")
+  student.cut(" today")
+  expect student.practice().contains(`beautiful (a guess): you wrote "nice" instead`)
+}
+
+test "what's added to a sentence after a mend is part of it" {
+  var student = typing("My frend came.")
+  student.retype("frend", "friend")
+  student.press_after("came", " and we played>!")
+  student.cut("My friend came and ")
+  expect student.practice() == friend_to_practice
+}
+
+test "a sentence is deleted even if its successor was begun in front of it" {
+  var student = typing("I woke. My frend<<<iend came. We left.")
+  student.press_after("woke. ", "Rain fell ")
+  student.retype(" My friend came.", ".")
+  expect student.attempts() == "rewritten  3 words in deleted sentences\n"
+}
+
+test "a sentence that was revised before goes with all of its words" {
+  var student = at_the_beach()
+  student.retype("beutiful", "gigantik<c")
+  student.press_after("woke. ", "Luckyly<<<ily ")
+  student.retype("gigantic today.", "Rain fell.")
+  student.cut("Luckily The beach was ")
+  expect student.attempts() == "rewritten  7 words in deleted sentences\n"
+}
+
+test "a new word can be given up between two goes" {
+  var student = at_the_beach()
+  student.retype("The beach was ", "Enormus<<<<<<<Big waves hit. ")
+  student.cut("beutiful today. ")
+  expect student.attempts()
+    == "set aside  Enormus, replaced by \"Big\"\nrewritten  5 words in deleted sentences\n"
+}
+
+test "a new word that ran into an old one is judged by itself" {
+  var student = at_the_beach()
+  (first, second) =
+    each(("tiful today.", "The beach was beu"), ("The beach was beu", "tiful today."))
+  student.retype(first, "Becos<<ause it rained. ")
+  student.cut(second)
+  expect student.attempts()
+    == "struggle   Becos → Because\nrewritten  5 words in deleted sentences\n"
+}
+
+test "a try that ran into the rest of an old word doesn't go with it" {
+  var student = typing("My beautiful shore.")
+  (first, others) = each(("M", ["y beautiful shore.", ""]), ("utif", ["ul shore.", "My bea"]))
+  student.retype(first, " It rained becos<<<<<because of clouds. ")
+  for piece in others { student.cut(piece) }
+  expect student.attempts()
+    == "struggle   becos → because\nrewritten  3 words in deleted sentences\n"
+}
+
+test "a word that's mended between two goes still goes with its sentence" {
+  var student = at_the_beach()
+  student.retype("today.", "Rain fell.")
+  student.press_after("beu", each("<ut<<au", ">>>>><<<butiful<<<<<<<beautiful"))
+  student.cut("The beach was beautiful ")
+  expect student.attempts() == "rewritten  5 words in deleted sentences\n"
+}

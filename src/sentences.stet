@@ -1,5 +1,6 @@
 // Notices when a whole sentence has been deleted. It looks only at what's struck out on the page,
-// so it doesn't matter in how many pieces the sentence went, or in what order.
+// so it doesn't matter in how many pieces the sentence went, or in what order. If other words were
+// in the way, it takes hindsight, which is rewrites.stet's job.
 import ./page { Cell, EpisodeId, Page, Span }
 
 // Wiping out fewer words than this, before there's a full stop, is just going back to mend one.
@@ -15,17 +16,23 @@ pub fn deleted_with(draft: Page, struck: Span) -> List<EpisodeId> {
   // A lone word that's deleted without its full stop is being retried.
   var deleted = episodes_in(cells[start..end])
   has_lost_stop = cells[start..end].any(cell => cell.is_struck and is_stop(cell))
-  if deleted.size == 1 and not has_lost_stop { deleted.clear() }
+  if word_count(cells[start..end]) == 1 and not has_lost_stop { deleted.clear() }
 
-  unfinished = episodes_in(cells[end..])
-  if hole.end == draft.cells.size and unfinished.size >= words_in_an_unfinished_sentence {
-    deleted.extend(unfinished)
+  unfinished = cells[end..]
+  if hole.end == draft.cells.size and word_count(unfinished) >= words_in_an_unfinished_sentence {
+    deleted.extend(episodes_in(unfinished))
   }
 
   deleted
 }
 
-fn is_stop(cell: Cell) -> Bool { cell.char is '.' | '!' | '?' | '…' | '\n' }
+pub fn is_ending(char: Char) -> Bool { char is '.' | '!' | '?' | '…' | '\n' }
+fn is_stop(cell: Cell) -> Bool { is_ending(cell.char) }
+
+// Scrap has no episodes, but it was words too.
+fn word_count(cells: [Cell]) -> Int {
+  episodes_in(cells).size + cells.chunks_by(cell => cell.is_scrap).count(run => run[0].is_scrap)
+}
 
 fn episodes_in(cells: [Cell]) -> List<EpisodeId> {
   Set.of(cells.filter_map(cell => cell.episode)).keys()

@@ -1,8 +1,10 @@
 // Follows each word through a history of edits. It records what was tried, and judges nothing.
 import ./edits { Edit, Kind }
 import ./episodes { Attempt, Episode }
+import ./hindsight { Hindsight, Origin }
 import ./page { Cell, EpisodeId, Page, Span, Word }
 import ./retyping
+import ./rewrites { Scrap }
 import ./sentences
 import ./strokes { Stroke }
 
@@ -10,6 +12,7 @@ type Tracker {
   page: Page,
   episodes: List<Episode> = [],
   now: Moment = Moment.epoch(),  // When the latest stroke began.
+  origins: List<Origin?> = [],   // For each character that's been written, in that order.
 
   // For the letters of each deleted passage, their episodes, in case it's pasted back.
   cuts: Map<List<Char>, List<EpisodeId?>> = Map(),
@@ -18,20 +21,40 @@ type Tracker {
 // What has just been put on the page. `gap` also covers the deleted text and spaces around it.
 type Writing { span: Span, gap: Span, kind: Kind, times: List<Moment> }
 
-// Returns the episodes in the order that they began. The edits have to be ones that replay.
+// Returns the episodes in the order that they began, and then those of the sentences that were
+// only seen to be deleted afterward. The edits have to be ones that replay.
 pub fn follow(history: [Edit]) -> List<Episode> {
-  var tracker = Tracker { page: Page() }
-  for stroke in strokes.gather(history) { tracker.apply(stroke) }
-  tracker.finish()
-  tracker.mark_flagged(history)
-  take tracker.episodes
+  gathered = strokes.gather(history)
+  Tracker { episodes: first_reading, origins, .. } = track(gathered, Scrap {})
+  scrap = rewrites.find(gathered, Hindsight(gathered, first_reading, origins))
+
+  // Those sentences' words may have been mixed up with new ones, so read again without them.
+  var followed = if scrap.episodes.is_empty() {
+    first_reading
+  } else {
+    track(gathered, scrap).episodes + scrap.episodes
+  }
+
+  mark_flagged(edit followed, history)
+  followed
 }
 
-fn Tracker.apply(edit self, stroke: Stroke) {
+fn track(history: [Stroke], scrap: Scrap) -> Tracker {
+  var tracker = Tracker { page: Page() }
+  for stroke in history { tracker.apply(stroke, scrap) }
+  tracker.finish()
+  tracker
+}
+
+fn Tracker.apply(edit self, stroke: Stroke, scrap: Scrap) {
   change = stroke.change
   @now = change.at
   var added = change.inserted.map(char => Cell { char })
   for offset in stroke.pauses { added[offset].follows_pause = true }
+  for edit cell in added {
+    cell.is_scrap = scrap.letters.has(@origins.size)
+    @origins.push(none)
+  }
 
   if not change.removed.is_empty() {
     struck = @page.strike(change.position, change.removed.size)
@@ -96,10 +119,10 @@ fn Tracker.finish(edit self) {
 }
 
 // A checker's opinion of a spelling holds wherever that spelling was tried.
-fn Tracker.mark_flagged(edit self, history: [Edit]) {
+fn mark_flagged(edit followed: [Episode], history: [Edit]) {
   flags = history.filter(change => change.kind == :flagged)
   flagged = Set.of(flags.map(flag => Text.from_chars(flag.removed)))
-  for edit episode in @episodes {
+  for edit episode in followed {
     for edit attempt in episode.attempts { attempt.is_flagged = flagged.has(attempt.spelling) }
   }
 }
@@ -187,6 +210,13 @@ fn Tracker.record(edit self, id: EpisodeId, word: Word, writing: Writing) {
     pauses: word.indexes[1..].count(index => @page.cells[index].follows_pause),
     is_finished: @is_typed_past(word, writing),
   })
+
+  origin = Origin { episode: id, attempt: @episodes[id].attempts.size - 1 }
+  for index in word.indexes {
+    if writing.span.has(index) {
+      @origins[@origins.size - (writing.span.end - index)] = origin
+    }
+  }
 }
 
 fn Tracker.is_typed_past(self, word: Word, writing: Writing) -> Bool {

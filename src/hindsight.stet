@@ -1,0 +1,165 @@
+// Reads the words of an earlier draft, and says what became of each: whether it was mended, typed
+// again or has gone.
+import ./episodes { Attempt, Episode }
+import ./ledger { Ledger, Serial }
+import ./lexicon
+import ./likeness
+import ./mistakes
+import ./page { EpisodeId, Span }
+import ./retyping
+import ./sentences
+import ./strokes { Stroke }
+
+// The attempt that a letter was written for.
+pub data Origin { episode: EpisodeId, attempt: Size }
+
+// A run of letters in a draft that were written for one episode.
+pub data Word {
+  span: Span,
+  letters: [Serial],
+  newest: Serial,
+  episode: EpisodeId,
+  attempt: Size,  // The one that its newest letter was written for.
+}
+
+pub type Hindsight {
+  pub readonly ledger: Ledger,
+  pub readonly episodes: [Episode],
+  origins: [Origin?],           // By serial.
+  letters: List<List<Serial>>,  // By episode, oldest first.
+}
+
+pub fn Hindsight.new(history: [Stroke], followed: [Episode], origins: [Origin?]) -> Hindsight {
+  var letters = List.filled(followed.size, List<Serial>())
+  for serial, origin in origins {
+    if origin is some(Origin { episode, .. }) { letters[episode].push(serial) }
+  }
+
+  Hindsight { ledger: Ledger(history), episodes: followed, origins, letters }
+}
+
+pub fn Hindsight.words(self, text: [Serial], span: Span) -> List<Word> {
+  var words = List<Word>(), start = span.start
+  for letters in text[span.start..span.end].chunks_by(serial => @origins[serial]?.episode) {
+    end = start + letters.size
+    if letters.max() is some(newest) and @origins[newest] is some(Origin { episode, attempt }) {
+      words.push(Word { span: Span { start, end }, letters, newest, episode, attempt })
+    }
+
+    start = end
+  }
+
+  words
+}
+
+pub fn Hindsight.attempt_at(self, word: Word) -> read Attempt {
+  @episodes[word.episode].attempts[word.attempt]
+}
+
+pub fn Hindsight.is_stop(self, serial: Serial) -> Bool {
+  sentences.is_ending(@ledger.chars[serial])
+}
+
+pub fn Hindsight.is_letter(self, serial: Serial) -> Bool { @origins[serial] is not none }
+
+pub fn Hindsight.is_lasting_letter(self, serial: Serial) -> Bool {
+  @is_letter(serial) and @ledger.gone_at(serial) is none
+}
+
+// When the last letter of these words was deleted.
+pub fn Hindsight.gone_by(self, words: [Word]) -> Serial {
+  times = words.flat_map(word => word.letters.filter_map(letter => @ledger.gone_at(letter)))
+  times.max() else panic("these words were deleted")
+}
+
+// When something was first written in the place of this letter's word.
+pub fn Hindsight.place_began(self, letter: Serial) -> Serial? {
+  @origins[letter].map(origin => @letters[origin.episode][0])
+}
+
+pub fn Hindsight.had_place_by(self, letter: Serial, time: Serial) -> Bool {
+  @place_began(letter) is some(began) and began <= time
+}
+
+fn Hindsight.is_for(self, word: Word, letter: Serial) -> Bool {
+  @origins[letter] is some(origin) and @is_attempt_at(word, origin.attempt)
+}
+
+fn Hindsight.is_attempt_at(self, word: Word, attempt: Size) -> Bool {
+  attempts = @episodes[word.episode].attempts
+  is_one_word(attempts[min(word.attempt, attempt)..=max(word.attempt, attempt)])
+}
+
+// Whether the last of these attempts is still the word that the first was.
+fn is_one_word(attempts: [Attempt]) -> Bool {
+  first = attempts[0]
+  chosen = attempts[1..].last_where(attempt => attempt.kind != :suggested) else return true
+  (was, now) = (first.word(), chosen.word())
+  if was == now or lexicon.are_sound_alikes(was, now) { return true }
+
+  // "Then" may look like another try at "The", but there was nothing to mend.
+  if lexicon.is_word(was) { return mistakes.are_forms_of_one_word(was, now) }
+  likeness.compare(was, now, first.is_finished) is not none
+}
+
+// The letters that were written in this word's place up to this draft, and that didn't last.
+pub fn Hindsight.tries(self, word: Word) -> List<Serial> {
+  @letters[word.episode].filter(letter => letter <= word.newest and not @is_lasting_letter(letter))
+}
+
+// The letters that were written later, to mend this word or type it again, and that didn't last.
+pub fn Hindsight.mends(self, word: Word) -> List<Serial> {
+  var mends = List<Serial>()
+  for letter in @letters[word.episode].filter(serial => serial > word.newest) {
+    gone_at = @ledger.gone_at(letter) else break  // What lasts belongs to a new word.
+    if @is_try_at_new_word(word, letter, gone_at) { break }
+    went_with_it = word.letters.any(own => @ledger.gone_at(own) == gone_at)
+    if went_with_it or @is_for(word, letter) { mends.push(letter) }
+  }
+
+  mends
+}
+
+// A new word may run into what's left of an old one, and so be taken for a mend of it. It shows
+// itself when it's retried, for good, while the old one is still there.
+fn Hindsight.is_try_at_new_word(self, word: Word, letter: Serial, gone_at: Serial) -> Bool {
+  @origins[letter]?.attempt != word.attempt
+    and gone_at < @gone_by([word])
+    and @is_lasting_letter(gone_at)
+    and @ledger.final_text_from(letter).first() == gone_at
+}
+
+// The part of a word's episode that these letters were written for.
+pub fn Hindsight.part_of_episode(self, word: Word, letters: [Serial]) -> Episode {
+  whole = @episodes[word.episode]
+  numbers = Set.of(letters.filter_map(letter => @origins[letter]?.attempt)).keys()
+  Episode { ..whole, attempts: numbers.map(number => whole.attempts[number]) }
+}
+
+// Whether any of these words, whose letters were all deleted, is in the final text all the same.
+pub fn Hindsight.is_any_typed_again(self, words: [Word]) -> Bool {
+  is_continued = words.any(word => {
+    episode = @episodes[word.episode]
+    episode.fate == :kept and @is_attempt_at(word, episode.attempts.size - 1)
+  })
+
+  // A deleted sentence that's typed again starts afresh.
+  others = words.filter(word => @episodes[word.episode].fate != :rewritten)
+  pieces = others.chunks_by(word => @ledger.gone_at(word.letters[0]))
+  is_continued or pieces.any(piece => @is_retyped_in_place(piece))
+}
+
+// A deleted word's episode goes on only in the first run of typing in its place. This finds the
+// words that came back after that run was broken off, say by a slip.
+fn Hindsight.is_retyped_in_place(self, piece: [Word]) -> Bool {
+  gone_at = @gone_by(piece)
+  rest = @ledger.final_text_from(piece[0].letters[0])
+  end = rest.find_where(
+    serial => @is_stop(serial) or (serial < gone_at and @is_lasting_letter(serial))
+  )
+  typed = @words(rest, Span { start: 0, end: end else rest.size })
+  retyping.repeats_a_word(
+    piece.map(word => @attempt_at(word).word()),
+    typed.map(word => @episodes[word.episode].latest().word()),
+  )
+}
