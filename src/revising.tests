@@ -251,3 +251,40 @@ test "a word that's mended between two goes still goes with its sentence" {
   student.cut("The beach was beautiful ")
   expect student.attempts() == "rewritten  5 words in deleted sentences\n"
 }
+
+test "a new sentence that's scrapped in the middle of an essay is deleted" {
+  var student = typing("I woke. We left.")
+  student.press_after("woke. ", "My frend<<<iend came home")
+  student.retype("My friend came home", each("Rain fell. ", "My friend came home. "))
+  expect student.practice() == nothing_to_practice
+  expect student.attempts() == "rewritten  4 words in deleted sentences\n"
+}
+
+test "a new sentence that's scrapped at the essay's start is deleted" {
+  var student = typing("We left.")
+  student.caret = 0
+  student.press("My frend<<<iend came ")
+  for word in ["came ", "friend ", "My "] { student.cut(word) }
+  expect student.attempts() == "rewritten  3 words in deleted sentences\n"
+}
+
+test "words in front of a sentence keep their fight unless there are three and they all go" {
+  var student = typing("I woke. We left.")
+  (rest, deleted) = each(
+    (" ", "My friend "),
+    (" came home ", "My friend came "),
+    (" came home ", "friend came home "),
+  )
+  student.press_after("woke. ", "My frend<<<iend{rest}")
+  student.cut(deleted)
+  expect student.practice() == friend_to_practice
+}
+
+test "a scrapped sentence that's pasted back keeps its fight" {
+  var student = typing("I woke. We left.")
+  student.press_after("woke. ", "My frend<<<iend came home")
+  student.cut("My friend came home")
+  student.paste("My friend came home")
+  student.press(". ")
+  expect student.practice() == friend_to_practice
+}
