@@ -288,3 +288,23 @@ test "a scrapped sentence that's pasted back keeps its fight" {
   student.press(". ")
   expect student.practice() == friend_to_practice
 }
+
+test "an unfinished sentence is deleted wherever it was begun, in any pieces" (
+  place: Place,
+  goes: List<Go>,
+) {
+  var student = typing(place.before)
+  start = student.caret
+  student.press(place.after)
+  student.caret = start
+  student.press(doomed_keys)
+
+  // Until words have gone, more typing just makes an unfinished sentence longer.
+  student.delete_in_goes(start, doomed_text.size, match each(0..3) {
+    0 => goes.map(go => Go { ..go, phrase: :nothing })
+    1 => [Go { start: 0, length: 9, phrase: :sentence }] + goes
+    else => [Go { start: 22, length: 255, phrase: :sentence }] + goes
+  })
+
+  expect student.attempts().lower_ascii() == only_other_fights(student)
+}
