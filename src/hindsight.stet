@@ -81,6 +81,12 @@ pub fn Hindsight.had_place_by(self, letter: Serial, time: Serial) -> Bool {
   @place_began(letter) is some(began) and began <= time
 }
 
+// A word that replaced another was first tried later than its place began.
+pub fn Hindsight.was_tried_before(self, word: Word, time: Serial) -> Bool {
+  word.newest < time
+    or @letters[word.episode].any(letter => letter < time and @is_for(word, letter))
+}
+
 fn Hindsight.is_for(self, word: Word, letter: Serial) -> Bool {
   @origins[letter] is some(origin) and @is_attempt_at(word, origin.attempt)
 }

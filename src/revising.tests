@@ -308,3 +308,35 @@ test "an unfinished sentence is deleted wherever it was begun, in any pieces" (
 
   expect student.attempts().lower_ascii() == only_other_fights(student)
 }
+
+test "a word that goes in pieces is counted once, whatever is typed elsewhere" {
+  var student = typing("I woke. My frend<<<iend came home")
+  for piece in ["iend", "came home", "My fr "] {
+    student.cut(piece)
+    student.press_after("I ", "so ")
+  }
+
+  expect student.attempts() == "rewritten  4 words in deleted sentences\n"
+}
+
+test "words in front of a sentence may go one at a time, with typing between" {
+  var student = typing("I woke. We left.")
+  student.press_after("woke. ", "My frend<<<iend came")
+  student.retype("came", "Rain fell. ")
+  student.cut("My friend ")
+  expect student.attempts() == "rewritten  3 words in deleted sentences\n"
+}
+
+test "a word that was given up while its sentence was being written stays given up" {
+  var student = typing("It was enormus<<<<<<<big and we loved it.")
+  student.retype("It was", "The sea looked")
+  expect student.practice().contains(`enormous (a guess): you wrote "big" instead`)
+}
+
+test "a scrapped sentence doesn't take along the opening that it replaced" {
+  var student = typing("Becos<<ause we left.")
+  student.retype("Because ", "My frend<<<iend came ")
+  student.cut("My friend came ")
+  expect student.attempts()
+    == "struggle   Becos → Because\nrewritten  3 words in deleted sentences\n"
+}

@@ -4,7 +4,11 @@ import ./episodes { Episode }
 import ./hindsight { Hindsight, Word }
 import ./ledger { Serial }
 import ./page { Span }
+import ./sentences
 import ./strokes { Stroke }
+
+// Taking this few letters back, while a sentence is still being written, isn't deleting a word.
+const most_letters_in_a_slip = 2
 
 pub data Scrap {
   // The letters of those sentences, each with the time at which its sentence began to go.
@@ -12,8 +16,13 @@ pub data Scrap {
   episodes: List<Episode> = [],
 }
 
+type Ending =
+  | stop(Serial)
+  | older_sentence(began: Serial)  // It has none, and was typed in front of this one.
+  | unfinished
+
 // Words that made a whole sentence at one time, and whose letters have all been deleted since.
-data Sentence { words: List<Word>, stop: Serial }
+data Sentence { words: List<Word>, ending: Ending }
 
 // A deletion that's about to take this span out of the text.
 data Cut { text: [Serial], span: Span, now: Serial }
@@ -58,10 +67,18 @@ fn is_boundary(past: Hindsight, serial: Serial) -> Bool {
 
 // Each way to read a whole sentence in the stretch.
 fn sentences_in(past: Hindsight, text: [Serial], stretch: Span) -> List<Sentence> {
-  stop = text.get(stretch.end) else return []
   words = past.words(text, stretch)
-  if words.is_empty() or past.ledger.gone_at(stop) is none { return [] }
-  beginnings(past, text, words, stop).map(start => Sentence { words: words[start..], stop })
+  var found = List<Sentence>()
+  for (count, ending) in endings(past, text, stretch, words) {
+    ended = if ending is :stop(serial) { serial } else { words[count - 1].newest }
+    for start in beginnings(past, text, words[..count], ended) {
+      if ending is :stop(_) or count - start >= sentences.words_in_an_unfinished_sentence {
+        found.push(Sentence { words: words[start..count], ending })
+      }
+    }
+  }
+
+  found
 }
 
 // The indexes of the words that a sentence could begin with. What's been typed in front of it since
@@ -83,10 +100,33 @@ fn has_since_last_stop(past: Hindsight, text: [Serial], is_wanted: fn(Serial) ->
   not past.is_stop(last)
 }
 
+// Each place where a sentence could end, as the number of the stretch's words up to there.
+fn endings(past: Hindsight, text: [Serial], stretch: Span, words: [Word]) -> List<(Size, Ending)> {
+  var found = List<(Size, Ending)>()
+  for count in 1..=words.size {
+    next = text.get(words.get(count)?.span.start else stretch.end)
+    if ending_of(past, words[..count], next) is some(ending) { found.push((count, ending)) }
+  }
+
+  found
+}
+
+fn ending_of(past: Hindsight, words: [Word], following: Serial?) -> Ending? {
+  next = following else return :unfinished
+  if past.is_stop(next) and past.ledger.gone_at(next) is not none { return :stop(next) }
+
+  // Typing in front of a line break is like typing at the essay's end.
+  is_line_break = past.ledger.chars[next] == '\n'
+  began = if is_line_break { next } else { try past.place_began(next) }
+  if words.any(word => past.was_tried_before(word, began)) { return none }
+  if is_line_break { :unfinished } else { :older_sentence(began) }
+}
+
 // Whether the sentence's deletion begins, or goes on, with this cut.
 fn Scrap.is_deleted_from(self, past: Hindsight, sentence: Sentence, cut: Cut) -> Bool {
   words = sentence.words
   if is_dealt_with(past, words, cut.now) { return false }
+  if is_wiped_out(past, sentence, cut.now) { return true }
   is_piece_of(past, sentence, cut)
     and not @takes_back_new_words(words, cut)
     and not past.is_any_typed_again(words)
@@ -110,18 +150,38 @@ fn Scrap.takes_back_new_words(self, words: [Word], cut: Cut) -> Bool {
     and words.all(word => @letters.has(word.newest) or cut.letters_from(word) > 0)
 }
 
+// A new sentence that goes with no typing in between is deleted there and then, as it is at the
+// essay's end. Whatever is typed next starts afresh, even if it's the same words.
+fn is_wiped_out(past: Hindsight, sentence: Sentence, now: Serial) -> Bool {
+  sentence.ending is :older_sentence(_)
+    and sentence.words.all(word => word.letters.all(letter => past.ledger.gone_at(letter) == now))
+}
+
 // Mending isn't deleting, so what's added to a sentence after a mend is still part of it.
 fn is_piece_of(past: Hindsight, sentence: Sentence, cut: Cut) -> Bool {
   bitten = sentence.words.filter(word => cut.letters_from(word) > 0)
   unmended = bitten.filter(word => not past.mends(word).any(letter => letter >= cut.now))
+  taken = unmended.count(word => {
+    count = cut.letters_from(word)
+    count > most_letters_in_a_slip
+      or (count == word.letters.size and past.attempt_at(word).is_finished)
+  })
+
   is_mend = not bitten.is_empty() and unmended.is_empty()
-  not is_mend or past.ledger.gone_at(sentence.stop) == cut.now
+  match sentence.ending {
+    :stop(serial) => not is_mend or past.ledger.gone_at(serial) == cut.now
+    :older_sentence(_) => taken >= 1
+    :unfinished => taken >= 2  // Swapping one word for another is part of writing the sentence.
+  }
 }
 
 fn Scrap.add(edit self, past: Hindsight, sentence: Sentence, now: Serial) {
+  // A new sentence doesn't take along the words that the older one used to begin with.
+  from = if sentence.ending is :older_sentence(began) { began } else { 0 }
+  until = if is_wiped_out(past, sentence, now) { now } else { past.ledger.chars.size }
   for word in sentence.words {
     var letters = past.tries(word) + past.mends(word)
-    letters.retain(letter => not @letters.has(letter))
+    letters.retain(letter => from <= letter < until and not @letters.has(letter))
     if not word.letters.any(letter => @letters.has(letter)) {
       @episodes.push(Episode { ..past.part_of_episode(word, letters), fate: :rewritten })
     }

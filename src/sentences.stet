@@ -4,7 +4,7 @@
 import ./page { Cell, EpisodeId, Page, Span }
 
 // Wiping out fewer words than this, before there's a full stop, is just going back to mend one.
-const words_in_an_unfinished_sentence = 3
+pub const words_in_an_unfinished_sentence = 3
 
 // Returns the episodes of the sentences that have no word left, now that this span is struck out.
 pub fn deleted_with(draft: Page, struck: Span) -> List<EpisodeId> {
