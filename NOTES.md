@@ -1,21 +1,21 @@
 # Notes
 
 ## Open questions about the spec
-- **Which editor's log?** SPEC.md names no format, so the program reads one of its own, which
-  README.md gives. A real editor's export will need converting to it.
-- **Does a real struggle still count once its sentence is deleted?** It doesn't today. That's the
-  safer reading of "never marks its words as misspelled", but it hides a student who avoids a word
-  by starting the whole sentence again.
-- **Does "words abandoned for easier ones" need the new word to be easier?** Any replacement counts
-  today, if the first word showed trouble.
+- **When does an unfinished sentence start to go?** Deleting some of it and typing on may be a rewrite,
+  or just writing. Today it takes a deletion of one word in front of an older sentence, and of two at
+  the end of the essay or of a line. What's typed before that is part of the sentence.
+- **How near is "typed again in its place"?** Within three words today. So a "the" that happens to
+  come back near its old place keeps a sentence that was rewritten in two goes from being deleted.
 
 ## Rules that must always hold
 1. Replaying my log gives my final text exactly. A log that doesn't add up is refused.
 2. When I come back to a word, it's the same episode, however far the text has shifted.
-3. Deleting a whole sentence never marks its words as misspelled, however I delete it.
+3. Deleting a whole sentence never marks its words as misspelled, wherever it stood, in however many
+   pieces it went, and whatever I typed between them.
 4. A quickly mended finger slip, or a word that I typed straight off, is never given to me to practice.
 5. I'm only told that a word is fluent if I've typed it unaided since I last fought with it.
 6. My practice list is short, and says so when it leaves words out.
+7. A fight in a sentence that's still on the page stays on my list.
 
 ## Other rules that a user would notice
 - A pause is a wait inside a word of at least 2 seconds, and at least four times the student's usual
@@ -29,9 +29,14 @@
   isn't spelling. Swapping words that sound alike (their, there) is.
 - Deleting letters makes an attempt only once something is typed in or beside the word, or the log ends.
 - A word is set aside if it showed trouble and then was deleted or replaced, until it's next written.
-  A replacement has to be typed after the deletion, or the word counts as left out.
+  A replacement has to be typed after the deletion, or the word counts as left out. Any replacement
+  counts as an easier word.
 - Changing three or more words at once is rewording, and no new word is taken to replace an old one.
 - A sentence ends at `.`, `!`, `?`, `…` or a line break. One that has no end yet needs three words.
+- A word hasn't gone while any of its letters is on the page, or if only its ending was changed. A
+  known word that was wiped out for a lookalike (The to Then) has.
+- Words that were added inside a sentence before it began to go are among its words. Words that were
+  added in front of it needn't go for it to be deleted.
 - Text that's cut and pasted keeps its episodes. A deleted sentence that's typed again starts afresh.
 - The list has at most 8 words to practice and 4 in each other section, chosen by tries and pauses.
 - If one log is the beginning of another, only the longer counts.

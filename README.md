@@ -47,6 +47,21 @@ A log is one essay's history from an empty page, with a JSON object on each line
   automatic.
 - `final` is optional. Without it, a log that was cut short can't be noticed.
 
+## Deleted sentences
+A struggle doesn't count once its sentence is deleted. `attempts` counts those words as rewritten,
+and names none of them.
+
+- A finished sentence is deleted once its ending and all its words have gone, whatever was typed
+  between the deletions. A word that was mended, typed again in its place or pasted back hasn't
+  gone. The new words are judged by their own attempts alone.
+- Three or more words that were typed in front of a sentence that was already there, or at the
+  essay's end, and were then all deleted, are a deleted sentence.
+
+That second rule has a limit, since a log can't tell a new sentence from a new opening for an old
+one. A scrapped opening of three or more words counts as a sentence, so a fight in it is left off the
+list. A scrapped sentence that had only one or two words and no ending doesn't, so a fight in it stays.
+And until whole words have gone from an unfinished sentence, more typing is taken to carry it on.
+
 ## How far to trust it
 The judgments are rules of thumb for English on a QWERTY keyboard, and not a diagnosis. There's no
 dictionary, only about 1,200 words in src/words/, so the spelling that was handed in is taken to be
@@ -65,5 +80,6 @@ right unless the log flags it. The rules have been tried on made-up typing, and 
 **Checked on every run:** the replayed text equals the log's `final` line, if it has one.
 
 **Only tested:** reading the log; gathering letters into words and episodes, including through cut
-and paste; recognizing a deleted sentence; telling slips from struggles; gathering a word's uses;
+and paste; recognizing a deleted sentence, and telling its words from those typed among them; keeping
+the fights in a sentence that's still there; telling slips from struggles; gathering a word's uses;
 letter patterns and guesses; and what's printed.
