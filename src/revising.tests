@@ -340,3 +340,58 @@ test "a scrapped sentence doesn't take along the opening that it replaced" {
   expect student.attempts()
     == "struggle   Becos → Because\nrewritten  3 words in deleted sentences\n"
 }
+
+fn liked_the_beach() -> Typist {
+  var student = typing("I woke. We liked the beutiful beach. Dad left.")
+  student.flag("beutiful")
+  student
+}
+
+test "a short word that comes back in a new sentence doesn't keep the old one" {
+  var student = liked_the_beach()
+  student.retype("the beutiful beach.", "Then the rain came.")
+  student.cut("We liked ")
+  expect student.practice() == nothing_to_practice
+  expect student.attempts() == "rewritten  5 words in deleted sentences\n"
+}
+
+test "a short word that comes back in a rewording doesn't keep the old sentence" {
+  var student = typing("I woke. I saw my frend<<<iend at the park. Dad left.")
+  student.retype("friend at the park.", "Rain hit the roof.")
+  student.cut("I saw my ")
+  expect student.attempts() == "rewritten  7 words in deleted sentences\n"
+}
+
+test "a word that's like a short one doesn't keep the old sentence" {
+  var student = typing("I woke. My frend<<<iend has two cats at home. Dad left.")
+  student.retype("My friend has two cats ", "Mum went to bed becos<<ause of flu. ")
+  student.cut("at home. ")
+  expect student.attempts()
+    == "struggle   becos → because\nrewritten  7 words in deleted sentences\n"
+}
+
+test "a short word doesn't keep a sentence whose front went first" {
+  var student = typing("I woke. The sea scared my frend<<<iend very badly. Dad left.")
+  student.retype("The sea scared my friend ", "Then the rain came. ")
+  student.cut("very badly. ")
+  expect student.practice() == nothing_to_practice
+}
+
+test "a sentence is kept by a longer word that's typed again, or a short one that never left" {
+  (rest, deleted, keys) = each(
+    ("we liked the rain.", "we liked the rain.", "Dad hates the rain."),
+    ("I ran.", "ran.", "fell."),
+  )
+  var student = typing("I woke. My frend<<<iend said {rest}")
+  student.retype(deleted, keys)
+  student.cut("My friend said ")
+  expect student.practice() == friend_to_practice
+}
+
+test "a sentence is kept by a short word that was mended on its own" {
+  var student = typing("I woke. My frend<<<iend saw teh sea.")
+  student.retype("teh", "The")
+  student.retype("sea.", "tide rose.")
+  student.cut("My friend saw ")
+  expect student.practice() == friend_to_practice
+}
