@@ -395,3 +395,131 @@ test "a sentence is kept by a short word that was mended on its own" {
   student.cut("My friend saw ")
   expect student.practice() == friend_to_practice
 }
+
+// Sentences that share short words, or ones like them, and no longer word.
+table Everyday | keys: Str {
+  beach        | "We liked the beutiful<<<<<<<<beautiful beach."
+  park         | "I saw my frend<<<iend at teh<<<the park."
+  sea          | "The sea is too cold for me becos<<ause it's May."
+  cats         | "My two cats don't sit on a mat."
+  rain         | "Then teh<<<the rain came to<<too."
+  bus          | "It's a long way to see the enormus<<ous bus."
+  dog          | "I had to get my dog off the bed."
+}
+
+type Deleting = selecting | backspacing | every_other_word_first
+
+fn Typist.delete(edit self, start: Int, size: Int, way: Deleting) {
+  match way {
+    :selecting => @change(:typed, start, size, "")
+    :backspacing => {
+      @caret = start + size
+      @press("<".repeat(size))
+    }
+    :every_other_word_first => {
+      var end = start
+      runs = @text[start..start + size].chunks_by(char => char == ' ').map(run => run.size)
+      for index, length in runs {
+        if index % 4 < 2 { @change(:typed, end, length, "") } else { end += length }
+      }
+
+      @change(:typed, start, end - start, "")
+    }
+  }
+}
+
+// Each word that isn't in a deleted sentence, with its attempts and its verdict.
+fn Typist.judged_words(self) -> List<Text> {
+  judged = @findings().filter(finding => finding.verdict != :rewritten)
+  judged.map(word => "{word.attempts.map(attempt => attempt.spelling)} {word.verdict}").sorted()
+}
+
+test "after a rewrite in two goes, the essay is judged as if the old sentence was never there" (
+  place: Place,
+  was: Everyday,
+  pick: u8,
+  split: u8,
+  way: Deleting,
+  is_front_first: Bool,
+) {
+  others = Everyday.all.filter(sentence => sentence != was)
+  keys = others[Int(pick) % others.size].keys
+  sentence = Text.from_chars(typing(was.keys).text)
+  words = sentence.words().list()
+  count = 2 + Int(split) % (words.size - 2)  // The first go takes at least two words.
+  first =
+    (if is_front_first { words.first_items(count) } else { words.last_items(count) }).join(" ")
+  rest = sentence.size - first.size
+
+  var student = typing("{place.before}{was.keys}{place.after}")
+  start = student.find(sentence)
+  student.delete(if is_front_first { start } else { start + rest }, first.size, way)
+  student.press(keys)
+  student.delete(if is_front_first { student.caret } else { start }, rest, way)
+  expect student.judged_words() == typing("{place.before}{keys}{place.after}").judged_words()
+  expect student.findings().count(finding => finding.verdict == :rewritten) == words.size
+}
+
+// Ways for "the" to come back in "saw the sea", in which it hasn't gone.
+type Comeback =
+  | mended_alone
+  | with_part_of_a_word
+  | with_the_rest_of_a_word
+  | with_a_stray_key
+  | after_typing_between
+  | corrected
+  | beside_a_correction
+  | pasted_back
+  | partly_pasted_back
+  | mended_after_a_paste
+
+fn Typist.bring_back_the(edit self, way: Comeback) {
+  match way {
+    :mended_alone => @retype("the", "the")
+    :with_part_of_a_word => @retype("aw the", "aw the")
+    :with_the_rest_of_a_word => {
+      @cut("ea")
+      @press_after("My friend", ",")
+      @retype("the s", "the")
+    }
+    :with_a_stray_key => {
+      @press_after("saw ", "x<")
+      @retype("the", "the")
+    }
+    :after_typing_between => {
+      @retype("sea", "tide")
+      @retype("the", "the")
+    }
+    :corrected => {
+      @retype("the", "teh")
+      @cut(" sea")
+      @accept("teh", "the")
+    }
+    :beside_a_correction => {
+      @cut("the ")
+      @cut("?")
+      @accept("Helo", "Hello")
+      @press_after("saw ", "the ")
+    }
+    :pasted_back | :partly_pasted_back | :mended_after_a_paste => {
+      @cut("the sea")
+      @paste(if way == :partly_pasted_back { "the" } else { "the sea" })
+      if way == :mended_after_a_paste { @retype("the", "the") }
+    }
+  }
+}
+
+test "a fight stays while a short word of its sentence does" (
+  place: Place,
+  comeback: Comeback,
+  way: Deleting,
+) {
+  var student = typing("Helo?! {place.before}My frend<<<iend saw the sea.{place.after}")
+  student.bring_back_the(comeback)
+  (start, spared) = (student.find("My friend"), student.find("the"))
+  end = spared + "the".size
+  student.delete(end, (student.text[end..].find('.') else panic("it has a stop")) + 1, way)
+  student.press(" wind rose.")
+  student.delete(start, spared - start, way)
+  expect student.practice().contains("fr[ie]nd") and not student.attempts().contains("rewritten")
+}
