@@ -9,6 +9,7 @@ import ./page { EpisodeId, Span }
 import ./retyping
 import ./sentences
 import ./strokes { Stroke }
+import ./sweeps
 
 // The attempt that a letter was written for.
 pub data Origin { episode: EpisodeId, attempt: Size }
@@ -27,6 +28,7 @@ pub type Hindsight {
   pub readonly episodes: [Episode],
   origins: [Origin?],           // By serial.
   letters: List<List<Serial>>,  // By episode, oldest first.
+  swept: Set<Serial>,           // The letters of the short words that were swept away.
 }
 
 pub fn Hindsight.new(history: [Stroke], followed: [Episode], origins: [Origin?]) -> Hindsight {
@@ -35,7 +37,13 @@ pub fn Hindsight.new(history: [Stroke], followed: [Episode], origins: [Origin?])
     if origin is some(Origin { episode, .. }) { letters[episode].push(serial) }
   }
 
-  Hindsight { ledger: Ledger(history), episodes: followed, origins, letters }
+  book = Ledger(history)
+  swept = sweeps.find(history, book, letter => {
+    origin = origins[letter] else panic("every letter is written for an attempt")
+    followed[origin.episode].attempts[origin.attempt]
+  })
+
+  Hindsight { ledger: book, episodes: followed, origins, letters, swept }
 }
 
 pub fn Hindsight.words(self, text: [Serial], span: Span) -> List<Word> {
@@ -142,11 +150,40 @@ pub fn Hindsight.part_of_episode(self, word: Word, letters: [Serial]) -> Episode
   Episode { ..whole, attempts: numbers.map(number => whole.attempts[number]) }
 }
 
+// When this short word was swept away, as it is here or after a mend. What's written in its place
+// from then on is a new word.
+pub fn Hindsight.swept_at(self, word: Word) -> Serial? {
+  own = word.letters.filter(letter => page.is_word_letter(@ledger.chars[letter]))
+  if own.all(letter => @swept.has(letter)) { return @ledger.gone_at(word.newest) }
+
+  // A longer word that's typed again was short only on the way.
+  latest = @episodes[word.episode].latest().word()
+  if min(own.size, latest.char_count()) > sweeps.longest_short_word { return none }
+  mend = try @letters[word.episode].first_where(
+    letter => letter > word.newest and @swept.has(letter) and @is_for(word, letter)
+  )
+  @ledger.gone_at(mend)
+}
+
+// The letters that were written in this word's place after it was swept away.
+pub fn Hindsight.successors(self, word: Word) -> List<Serial> {
+  time = @swept_at(word) else return []
+  @letters[word.episode].filter(letter => letter >= time)
+}
+
+pub fn Hindsight.has_like_successor(self, word: Word) -> Bool {
+  was = @attempt_at(word)
+  @part_of_episode(word, @successors(word)).attempts
+    .any(attempt => likeness.compare(was.word(), attempt.word(), was.is_finished) is not none)
+}
+
 // Whether any of these words, whose letters were all deleted, is in the final text all the same.
 pub fn Hindsight.is_any_typed_again(self, words: [Word]) -> Bool {
   is_continued = words.any(word => {
     episode = @episodes[word.episode]
-    episode.fate == :kept and @is_attempt_at(word, episode.attempts.size - 1)
+    episode.fate == :kept
+      and @is_attempt_at(word, episode.attempts.size - 1)
+      and @swept_at(word) is none
   })
 
   // A deleted sentence that's typed again starts afresh.
@@ -165,7 +202,7 @@ fn Hindsight.is_retyped_in_place(self, piece: [Word]) -> Bool {
   )
   typed = @words(rest, Span { start: 0, end: end else rest.size })
   retyping.repeats_a_word(
-    piece.map(word => @attempt_at(word).word()),
+    piece.map(word => if @swept_at(word) is none { some(@attempt_at(word).word()) } else { none }),
     typed.map(word => @episodes[word.episode].latest().word()),
   )
 }

@@ -55,7 +55,7 @@ pub fn Ledger.new(history: [Stroke]) -> Ledger {
   book
 }
 
-fn Ledger.chars_of(self, text: [Serial]) -> List<Char> { text.map(serial => @chars[serial]) }
+pub fn Ledger.chars_of(self, text: [Serial]) -> List<Char> { text.map(serial => @chars[serial]) }
 
 fn Ledger.without_spaces(self, text: [Serial]) -> List<Serial> {
   text.filter(serial => not @chars[serial].is_space())

@@ -35,9 +35,11 @@ pub fn pair(deleted: [Episode], words: [Text], partly_deleted: Int) -> Pairing {
   pairing
 }
 
-// Whether any deleted word is among the new ones, in about its old place.
-pub fn repeats_a_word(deleted: [Text], words: [Text]) -> Bool {
-  for was, word in deleted {
+// Whether any deleted word is among the new ones, in about its old place. One that's none only
+// takes up a place.
+pub fn repeats_a_word(deleted: [Text?], words: [Text]) -> Bool {
+  for was, sought in deleted {
+    word = sought else continue
     if words.first_items(was + reach + 1).find_last(word) is some(now) and now >= was - reach {
       return true
     }

@@ -164,17 +164,17 @@ test "a fight stays while any word of its sentence does" (
 }
 
 test "a word that's typed again after a slip, corrected or pasted back hasn't gone" {
-  var student = typing("I woke. My frend<<<iend has nolij. We left.")
+  var student = typing("I woke. My frend<<<iend gets nolij. We left.")
   match each(0..3) {
-    0 => student.retype("friend has nolij.", "dig<<og has fleas.")
+    0 => student.retype("friend gets nolij.", "dig<<og gets fleas.")
     1 => {
-      student.retype("friend has", "dog lacks")
+      student.retype("friend gets", "dog lacks")
       student.accept("nolij", "knowledge")
       student.press_after("knowledge", ">!")
     }
     else => {
-      student.retype("friend has nolij.", "dog barks a lot at night. It ")
-      student.paste("friend has nolij.")
+      student.retype("friend gets nolij.", "dog barks a lot at night. It ")
+      student.paste("friend gets nolij.")
     }
   }
 
@@ -522,4 +522,95 @@ test "a fight stays while a short word of its sentence does" (
   student.press(" wind rose.")
   student.delete(start, spared - start, way)
   expect student.practice().contains("fr[ie]nd") and not student.attempts().contains("rewritten")
+}
+
+test "a short word that comes back after a slip has still gone" {
+  var student = typing("I woke. My frend<<<iend has nolij. We left.")
+  student.retype("friend has nolij.", "dig<<og has fleas.")
+  student.retype("My", "Our")
+  expect student.practice() == nothing_to_practice
+}
+
+test "a short word goes along with a word of another sentence, or one that's mended by deleting" {
+  var student = typing("My frend<<<iend liked it. Crabbs hid.")
+  student.press_after("Crabb", "<")
+  student.press_after("hid.", " Dad left.")
+  student.retype("it. Crabs", "It all")
+  student.cut("My friend liked ")
+  expect student.practice() == nothing_to_practice
+}
+
+test "a short word that's mended between two goes, and then swept away, has gone" {
+  var student = typing("I woke. We liked teh beutiful beach. Dad left.")
+  student.retype("beach.", "rain came.")
+  student.retype("teh", "the")
+  student.retype("We liked the beutiful ", "Then the ")
+  expect student.attempts() == "rewritten  5 words in deleted sentences\n"
+}
+
+test "a short word has gone even if a new one ran into it" {
+  var student = liked_the_beach()
+  student.retype(" beutiful beach.", "The rain came.")
+  student.cut("We liked the")
+  expect student.attempts() == "rewritten  5 words in deleted sentences\n"
+}
+
+test "pasting a new sentence doesn't paste the old one's short words back" {
+  var student = liked_the_beach()
+  student.cut("the beutiful beach.")
+  student.paste("Then the rain came.")
+  student.cut("We liked ")
+  expect student.attempts() == "rewritten  5 words in deleted sentences\n"
+}
+
+test "a short word is counted in each sentence that it's deleted with" {
+  var student = liked_the_beach()
+  student.retype("the beutiful beach.", "Then the rain came.")
+  student.cut("We liked ")
+  student.cut("Then the rain came. ")
+  expect student.attempts() == "rewritten  9 words in deleted sentences\n"
+}
+
+test "rewording short words doesn't change the count when the whole sentence goes" {
+  var student = typing("I woke. Big waves came. Dad left.")
+  student.retype("Big waves ", "Then my dog ")
+  student.retype("my dog ", "rain fell. ")
+  student.cut("Then rain fell. came. ")
+  expect student.attempts() == "rewritten  8 words in deleted sentences\n"
+}
+
+test "short words don't keep an unfinished sentence, whatever the new ones' attempts" (
+  place: Place,
+) {
+  var student = typing("{place.before}{place.after}")
+  student.caret = typing(place.before).caret
+  student.press("My frend<<<iend saw the sea")
+  keys = each("Then the sea rose.", "Then the<<<the sea<<<sea rose.")
+  student.retype("the sea", keys)
+  student.cut("My friend saw ")
+  expect student.judged_words() == typing("{place.before}{keys}{place.after}").judged_words()
+}
+
+test "what's added after short words were typed again is part of their sentence" {
+  var student = typing("I woke. My frend<<<iend saw teh sea.")
+  student.retype(each("teh", "saw teh"), "saw the")
+  student.press_after("the ", "calm ")
+  student.retype("sea.", "came.")
+  student.delete(student.find("My"), student.find("calm") - student.find("My"), :selecting)
+  expect student.practice() == friend_to_practice
+}
+
+test "a longer word that's typed again keeps its sentence, even if it was short on the way" {
+  var student = typing("I woke. My frend<<<iend saw the crab.")
+  student.retype("the crab.", "The cra<<<<<<<A crab hid.")
+  student.cut("My friend saw ")
+  expect student.practice() == friend_to_practice
+}
+
+test "a word's length is its letters, without apostrophes or accents" {
+  (word, is_short) = each(("it’s", true), ("e\u{301}te\u{301}", true), ("don't", false))
+  var student = typing("I woke. My frend<<<iend said {word} again.")
+  student.retype("{word} again.", "So {word} stop.")
+  student.cut("My friend said ")
+  expect student.practice() == if is_short { nothing_to_practice } else { friend_to_practice }
 }

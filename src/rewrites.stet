@@ -6,9 +6,7 @@ import ./ledger { Serial }
 import ./page { Span }
 import ./sentences
 import ./strokes { Stroke }
-
-// Taking this few letters back, while a sentence is still being written, isn't deleting a word.
-const most_letters_in_a_slip = 2
+import ./sweeps { most_letters_in_a_slip }
 
 pub data Scrap {
   // The letters of those sentences, each with the time at which its sentence began to go.
@@ -132,9 +130,11 @@ fn Scrap.is_deleted_from(self, past: Hindsight, sentence: Sentence, cut: Cut) ->
     and not past.is_any_typed_again(words)
 }
 
-// The tracker saw these words go, and can't have mixed them up with any that last.
+// The tracker saw these words go, and can't have mixed them up with any that last, or with a new
+// word that's like one that was swept away.
 fn is_dealt_with(past: Hindsight, words: [Word], now: Serial) -> Bool {
   if words.any(word => past.episodes[word.episode].fate != :rewritten) { return false }
+  if words.any(word => past.has_like_successor(word)) { return false }
   for serial in now..past.gone_by(words) {
     if past.is_lasting_letter(serial) { return false }
   }
@@ -160,7 +160,7 @@ fn is_wiped_out(past: Hindsight, sentence: Sentence, now: Serial) -> Bool {
 // Mending isn't deleting, so what's added to a sentence after a mend is still part of it.
 fn is_piece_of(past: Hindsight, sentence: Sentence, cut: Cut) -> Bool {
   bitten = sentence.words.filter(word => cut.letters_from(word) > 0)
-  unmended = bitten.filter(word => not past.mends(word).any(letter => letter >= cut.now))
+  unmended = bitten.filter(word => not is_mended(past, sentence, word, cut.now))
   taken = unmended.count(word => {
     count = cut.letters_from(word)
     count > most_letters_in_a_slip
@@ -175,13 +175,26 @@ fn is_piece_of(past: Hindsight, sentence: Sentence, cut: Cut) -> Bool {
   }
 }
 
+// A short word that was swept away and typed again is taken for a mend only if it didn't outlast
+// the rest of the sentence.
+fn is_mended(past: Hindsight, sentence: Sentence, word: Word, now: Serial) -> Bool {
+  mend = past.mends(word).filter(letter => letter >= now).min() else return false
+  successors = past.successors(word)
+  if not successors.has(mend) { return true }
+  end = past.gone_by(sentence.words)
+  successors.all(
+    letter => letter >= end or (past.ledger.gone_at(letter) is some(time) and time <= end)
+  )
+}
+
 fn Scrap.add(edit self, past: Hindsight, sentence: Sentence, now: Serial) {
   // A new sentence doesn't take along the words that the older one used to begin with.
   from = if sentence.ending is :older_sentence(began) { began } else { 0 }
   until = if is_wiped_out(past, sentence, now) { now } else { past.ledger.chars.size }
   for word in sentence.words {
     var letters = past.tries(word) + past.mends(word)
-    letters.retain(letter => from <= letter < until and not @letters.has(letter))
+    end = min(until, past.swept_at(word) else until)
+    letters.retain(letter => from <= letter < end and not @letters.has(letter))
     if not word.letters.any(letter => @letters.has(letter)) {
       @episodes.push(Episode { ..past.part_of_episode(word, letters), fate: :rewritten })
     }
