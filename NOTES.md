@@ -1,17 +1,13 @@
 # Notes
 
 ## Open questions about the spec
-- **When does an unfinished sentence start to go?** Deleting some of it and typing on may be a rewrite,
-  or just writing. Today it takes a deletion of one word in front of an older sentence, and of two at
-  the end of the essay or of a line. What's typed before that is part of the sentence.
-- **How near is "typed again in its place"?** Within three words today. So a "the" that happens to
-  come back near its old place keeps a sentence that was rewritten in two goes from being deleted.
+None.
 
 ## Rules that must always hold
 1. Replaying my log gives my final text exactly. A log that doesn't add up is refused.
 2. When I come back to a word, it's the same episode, however far the text has shifted.
 3. Deleting a whole sentence never marks its words as misspelled, wherever it stood, in however many
-   pieces it went, and whatever I typed between them.
+   pieces it went, and whatever I typed between them, even if my new sentence shares short words with it.
 4. A quickly mended finger slip, or a word that I typed straight off, is never given to me to practice.
 5. I'm only told that a word is fluent if I've typed it unaided since I last fought with it.
 6. My practice list is short, and says so when it leaves words out.
@@ -33,8 +29,15 @@
   counts as an easier word.
 - Changing three or more words at once is rewording, and no new word is taken to replace an old one.
 - A sentence ends at `.`, `!`, `?`, `…` or a line break. One that has no end yet needs three words.
+- An unfinished sentence starts to go with a deletion of one word in front of an older sentence, or of
+  two at the end of the essay or of a line. What's typed before that is part of the sentence.
 - A word hasn't gone while any of its letters is on the page, or if only its ending was changed. A
   known word that was wiped out for a lookalike (The to Then) has.
+- The whole word that a short one is deleted along with may be anywhere in the essay. Part of a word, a
+  stray key or two, and a word that's corrected or pasted back don't count. An apostrophe isn't a
+  letter. A paste or a suggestion between two deletions parts them, as typing does.
+- A short word that was typed again before its sentence began to go is counted once among the rewritten
+  words. So are words that were all typed again, and then went with the rest of the same sentence.
 - Words that were added inside a sentence before it began to go are among its words. Words that were
   added in front of it needn't go for it to be deleted.
 - Text that's cut and pasted keeps its episodes. A deleted sentence that's typed again starts afresh.

@@ -52,15 +52,24 @@ A struggle doesn't count once its sentence is deleted. `attempts` counts those w
 and names none of them.
 
 - A finished sentence is deleted once its ending and all its words have gone, whatever was typed
-  between the deletions. A word that was mended, typed again in its place or pasted back hasn't
-  gone. The new words are judged by their own attempts alone.
+  between the deletions. A word that was mended, typed again in its place (within three words) or
+  pasted back hasn't gone. The new words are judged by their own attempts alone.
+- But a word of three letters or fewer has gone if it was deleted along with another whole word, with
+  no typing between, even if that word or one like it is then typed in its place.
 - Three or more words that were typed in front of a sentence that was already there, or at the
   essay's end, and were then all deleted, are a deleted sentence.
 
-That second rule has a limit, since a log can't tell a new sentence from a new opening for an old
+The second rule has a limit, since a log can't tell whether a word came back by chance. Short words
+that were typed again on purpose have gone too, so if nothing else is left of their sentence, a fight
+in it is left off the list. A longer word that comes back by chance still keeps the old sentence, and
+its fights. So does a short one that was deleted on its own.
+
+The third rule has a limit, since a log can't tell a new sentence from a new opening for an old
 one. A scrapped opening of three or more words counts as a sentence, so a fight in it is left off the
 list. A scrapped sentence that had only one or two words and no ending doesn't, so a fight in it stays.
 And until whole words have gone from an unfinished sentence, more typing is taken to carry it on.
+Once they have, what's typed next is taken for a new sentence. So a word that you gave up while writing
+a sentence can drop off the list if you later reword everything before it.
 
 ## How far to trust it
 The judgments are rules of thumb for English on a QWERTY keyboard, and not a diagnosis. There's no
@@ -80,6 +89,6 @@ right unless the log flags it. The rules have been tried on made-up typing, and 
 **Checked on every run:** the replayed text equals the log's `final` line, if it has one.
 
 **Only tested:** reading the log; gathering letters into words and episodes, including through cut
-and paste; recognizing a deleted sentence, and telling its words from those typed among them; keeping
-the fights in a sentence that's still there; telling slips from struggles; gathering a word's uses;
-letter patterns and guesses; and what's printed.
+and paste; recognizing a deleted sentence, including when a short word has gone, and telling its words
+from those typed among them; keeping the fights in a sentence that's still there; telling slips from
+struggles; gathering a word's uses; letter patterns and guesses; and what's printed.
