@@ -21,8 +21,19 @@ pub data HardWord {
 pub fn HardWord.pauses(self) -> Int { @attempts.sum(attempt => attempt.pauses) }
 pub fn HardWord.tries(self) -> Int { @attempts.count(attempt => attempt.kind == :typed) }
 
-// The words that took the most effort come first.
+pub spec fn difficulty(word: HardWord) -> Int {
+  word.attempts.size + word.attempts.sum(attempt => attempt.pauses)
+}
+
+pub spec fn is_hardest_first(words: [HardWord]) -> Bool {
+  every later in 0..words.size {
+    every earlier in 0..later { difficulty(words[earlier]) >= difficulty(words[later]) }
+  }
+}
+
 pub fn hard_words(findings: [Finding]) -> List<HardWord> {
+  claim is_hardest_first(result)
+
   // Slips, rewording and deleted sentences alone never put a word on the list.
   claim if findings.all(finding => finding.verdict is :smooth | :slip | :reworded | :rewritten) {
     result.is_empty()

@@ -8,7 +8,45 @@ import ./progress { HardWord }
 const most_to_practice = 8
 const most_in_other_sections = 4
 
+type Section = practicing | set_aside | unconfirmed | fluent
+
+spec fn section_of(word: HardWord) -> Section {
+  match word.standing {
+    :practicing => :practicing
+    :set_aside(_) => :set_aside
+    :unconfirmed => :unconfirmed
+    :fluent(_) => :fluent
+  }
+}
+
+spec fn words_in(words: [HardWord], section: Section) -> [HardWord] {
+  words.filter(word => section_of(word) == section)
+}
+
+// A section's first words: up to 8 to practice, and up to 4 of any other kind.
+spec fn top_of(words: [HardWord], section: Section) -> [HardWord] {
+  claim every word in result { section_of(word) == section }
+
+  all = words_in(words, section)
+  all[..min(all.size, if section == :practicing { 8 } else { 4 })]
+}
+
+spec fn left_out(words: [HardWord]) -> Int {
+  words.size
+    - top_of(words, :practicing).size
+    - top_of(words, :set_aside).size
+    - top_of(words, :unconfirmed).size
+    - top_of(words, :fluent).size
+}
+
 pub fn write(words: [HardWord], shows_all: Bool) -> Text {
+  "{paragraphs_for(words, shows_all).join("\n\n")}\n"
+}
+
+fn paragraphs_for(words: [HardWord], shows_all: Bool) -> List<Text> {
+  // A list that leaves words out ends by saying how many.
+  claim if not shows_all and left_out(words) > 0 { result.last() == more_to_see(left_out(words)) }
+
   var paragraphs: List<Text> = ["Words I fought with\n==================="]
   if words.is_empty() {
     paragraphs.push("No word put up a fight this time, so there's nothing to practice.")
@@ -28,16 +66,34 @@ pub fn write(words: [HardWord], shows_all: Bool) -> Text {
     }
   }
 
-  if shown.size < words.size {
-    waiting = (words.size - shown.size).with_noun("more word", "more words")
-    paragraphs.push("That's plenty for now. Add --all to see {waiting}.")
-  }
+  if shown.size < words.size { paragraphs.push(more_to_see(words.size - shown.size)) }
+  paragraphs
+}
 
-  "{paragraphs.join("\n\n")}\n"
+fn more_to_see(count: Int) -> Text {
+  "That's plenty for now. Add --all to see {count.with_noun("more word", "more words")}."
 }
 
 fn shortlist(words: [HardWord]) -> List<HardWord> {
   claim result.size <= 20
+
+  claim result
+    == top_of(words, :practicing)
+      + top_of(words, :set_aside)
+      + top_of(words, :unconfirmed)
+      + top_of(words, :fluent)
+
+  // No word is left out while an easier one of its kind is shown.
+  claim if progress.is_hardest_first(words) {
+    every word in words {
+      every shown in result {
+        if section_of(word) == section_of(shown)
+            and progress.difficulty(word) > progress.difficulty(shown) {
+          result.has(word)
+        }
+      }
+    }
+  }
 
   practicing = words.filter(word => word.standing is :practicing)
   var shown = copy practicing.first_items(most_to_practice)

@@ -28,3 +28,36 @@ test "every word is either shown or counted as waiting" (practicing: Count, othe
   expect text.count("  zebra") == shown
   expect text.contains("Add --all to see {words.size - shown} more") == (shown < words.size)
 }
+
+test "each section prints its first words, under its own heading" (counts: [Count; 4]) {
+  sections = [
+    ("Worth a little practice", Standing.practicing, 8),
+    ("Words you set aside", Standing.set_aside("big"), 4),
+    ("Worth looking up with someone", Standing.unconfirmed, 4),
+    ("Words that come easily now", Standing.fluent(3), 4),
+  ]
+
+  var words = List<HardWord>(), expected = List<Text>(), waiting = 0
+  for rank in 0..12 {
+    for index, (_, standing, _) in sections {
+      if rank < counts[index] { words.push(word("zebra{index}x{rank}", standing)) }
+    }
+  }
+
+  for index, (heading, _, room) in sections {
+    if counts[index] > 0 { expected.push(heading) }
+    for rank in 0..counts[index] {
+      if rank < room { expected.push("zebra{index}x{rank}") } else { waiting += 1 }
+    }
+  }
+
+  text = write(words, false)
+  var printed = List<Text>()
+  for line in text.lines() {
+    if sections.any(section => section.0 == line) { printed.push(line) }
+    if line.starts_with("  zebra") { printed.push(line.trim().cut(' ').0.trim_suffix(":")) }
+  }
+
+  expect printed == expected
+  expect if waiting == 0 { not text.contains("--all") } else { text.contains("see {waiting} more") }
+}
