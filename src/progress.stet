@@ -31,6 +31,41 @@ pub spec fn is_hardest_first(words: [HardWord]) -> Bool {
   }
 }
 
+spec fn was_fought(finding: Finding) -> Bool { finding.verdict is :struggle | :given_up(_) }
+
+// It was typed in one go, with no pause or help, and its spelling stands.
+spec fn was_unaided(use: Finding) -> Bool {
+  use.verdict == :smooth
+    and use.attempts is [only]
+    and only.kind == :typed
+    and only.pauses == 0
+    and use.spelling == only.spelling
+}
+
+spec fn uses_of(findings: [Finding], name: Text) -> [Finding] {
+  counted = findings.filter(finding => finding.verdict is not :rewritten | :reworded)
+  counted.filter(finding => key(finding) == name)
+}
+
+spec fn unaided_since_last_fight(uses: [Finding]) -> Int {
+  uses.count(use => was_unaided(use) and follows_every_fight(uses, use))
+}
+
+spec fn follows_every_fight(uses: [Finding], use: Finding) -> Bool {
+  every other in uses {
+    if was_fought(other) { other.ended < use.began }
+  }
+}
+
+// Whether this entry on the list is true to all that happened to one word.
+spec fn sums_up(word: HardWord, uses: [Finding]) -> Bool {
+  opaque
+  successes = unaided_since_last_fight(uses)
+  (any use in uses { use.spelling == word.spelling })
+    and word.attempts.size == uses.filter(was_fought).sum(fight => fight.attempts.size)
+    and if word.standing is :fluent(count) { count == successes >= 3 } else { successes < 3 }
+}
+
 pub fn hard_words(findings: [Finding]) -> List<HardWord> {
   claim is_hardest_first(result)
 
@@ -39,39 +74,122 @@ pub fn hard_words(findings: [Finding]) -> List<HardWord> {
     result.is_empty()
   }
 
+  // A word is listed only for a fight with that very word, and none of its uses is overlooked.
+  claim every word in result {
+    any fight in findings {
+      was_fought(fight) and sums_up(word, uses_of(findings, key(fight)))
+    }
+  }
+
+  // No fight is left off.
+  claim every fight in findings {
+    if was_fought(fight) {
+      any word in result { sums_up(word, uses_of(findings, key(fight))) }
+    }
+  }
+
   counted = findings.filter(finding => finding.verdict is not :rewritten | :reworded)
+  spec unordered = counted
   ordered = counted.sorted_by(finding => finding.ended)
-  spec is_calm =
-    findings.all(finding => finding.verdict is :smooth | :slip | :reworded | :rewritten)
-  prove if is_calm {
-    every finding in ordered { not finding.verdict.is_fight() }
+  groups = ordered.group_by(key).entry_list()
+  prove is_permutation(ordered, unordered)
+  prove every group in groups {
+    identical(group.value, ordered.filter(finding => key(finding) == group.key))
+  }
+
+  prove every group in groups { is_permutation(group.value, uses_of(findings, group.key)) } by {
+    permutation_filter(ordered, unordered, finding => key(finding) == group.key)
   }
 
   var words = List<HardWord>()
-  for _, history in ordered.group_by(key) {
-    invariant if is_calm { words.is_empty() }
-
-    prove if is_calm {
-      every finding in history { not finding.verdict.is_fight() }
+  for done, group in groups {
+    invariant every word in words {
+      any fight in findings {
+        was_fought(fight) and sums_up(word, uses_of(findings, key(fight)))
+      }
     }
 
-    fights = history.filter(finding => finding.verdict.is_fight())
-    if fights.is_empty() { continue }
+    invariant every earlier in groups[..done] {
+      if any use in earlier.value { was_fought(use) } {
+        any word in words { sums_up(word, uses_of(findings, earlier.key)) }
+      }
+    }
 
-    // Small letters sort last, so a capital is kept only if the word always had one.
-    confirmed = history.filter_map(confirmed_spelling).max()
-    words.push(HardWord {
-      spelling: confirmed else history[0].spelling,
-      is_guess: confirmed is none,
-      standing: standing(history),
-      attempts: fights.flat_map(fight => fight.attempts),
-    })
+    word = hard_word(group.value) else continue
+    proof order_is_ignored(word, group.value, uses_of(findings, group.key))
+    prove every use in group.value {
+      key(use) == group.key and any finding in findings { identical(finding, use) }
+    }
+
+    prove any fight in findings { was_fought(fight) and key(fight) == group.key }
+    words.push(word)
+  }
+
+  prove every fight in findings {
+    if was_fought(fight) {
+      any use in ordered { identical(use, fight) }
+    }
+  }
+
+  prove every fight in ordered {
+    any group in groups {
+      group.key == key(fight) and any use in group.value { identical(use, fight) }
+    }
+  }
+
+  prove every fight in findings {
+    if was_fought(fight) {
+      any word in words { sums_up(word, uses_of(findings, key(fight))) }
+    }
   }
 
   words.sorted_by(word => -(word.attempts.size + word.pauses()))
 }
 
-fn key(finding: Finding) -> Text { normalize(finding.spelling else finding.last().spelling) }
+proof fn order_is_ignored(word: HardWord, one: [Finding], other: [Finding]) {
+  require is_permutation(one, other)
+  claim sums_up(word, one) == sums_up(word, other)
+
+  permutation_filter(one, other, was_fought)
+  prove every use in one {
+    follows_every_fight(one, use) == follows_every_fight(other, use)
+  }
+
+  prove unaided_since_last_fight(one)
+    == one.count(use => was_unaided(use) and follows_every_fight(other, use))
+  prove unaided_since_last_fight(one) == unaided_since_last_fight(other)
+}
+
+proof fn attempts_add_up(fights: [Finding]) {
+  claim fights.flat_map(fight => fight.attempts).size == fights.sum(fight => fight.attempts.size)
+}
+
+// Takes one word's uses, oldest first.
+fn hard_word(history: [Finding]) -> HardWord? {
+  claim (result is not none) == any use in history { was_fought(use) }
+  claim if result is some(word) { sums_up(word, history) }
+
+  fights = history.filter(finding => finding.verdict.is_fight())
+  prove identical(fights, history.filter(was_fought))
+  proof attempts_add_up(fights)
+  if fights.is_empty() { return none }
+
+  // Small letters sort last, so a capital is kept only if the word always had one.
+  confirmed = history.filter_map(confirmed_spelling).max()
+  HardWord {
+    spelling: confirmed else history[0].spelling,
+    is_guess: confirmed is none,
+    standing: standing(history),
+    attempts: fights.flat_map(fight => fight.attempts),
+  }
+}
+
+fn key(finding: Finding) -> Text {
+  // Uses are gathered by the word's right spelling, however they were judged or first typed.
+  claim if finding.spelling is some(spelling) { result == normalize(spelling) }
+
+  normalize(finding.spelling else finding.last().spelling)
+}
 
 // The right spelling, if the student got as far as having it on the page.
 fn confirmed_spelling(finding: Finding) -> Text? {
@@ -80,7 +198,8 @@ fn confirmed_spelling(finding: Finding) -> Text? {
 
 fn standing(history: [Finding]) -> Standing {
   // A word is fluent just when it's been typed unaided three times after every fight with it.
-  claim (result is :fluent(_)) == (history.count(use => is_new_success(history, use)) >= 3)
+  claim (result is :fluent(_)) == (unaided_since_last_fight(history) >= 3)
+  claim if result is :fluent(count) { count == unaided_since_last_fight(history) }
 
   successes = history.count(use => is_new_success(history, use))
   if successes >= uses_to_be_fluent { return :fluent(successes) }
@@ -89,6 +208,7 @@ fn standing(history: [Finding]) -> Standing {
 }
 
 fn is_new_success(history: [Finding], use: Finding) -> Bool {
+  claim result == (was_unaided(use) and follows_every_fight(history, use))
   claim if result { use.verdict == :smooth }
   claim if result {
     every attempt in use.attempts { attempt.kind == :typed and attempt.pauses == 0 }

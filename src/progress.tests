@@ -51,3 +51,18 @@ test "text that's typed straight off has no hard words" (text: Text) {
   for char in text.chars { student.change(:typed, student.caret, 0, "{char}") }
   expect standings(student) == []
 }
+
+test "a later fight counts, whatever its case, apostrophe or way of writing an accent" {
+  (word, keys) = each(
+    ("because", "BECOS<<AUSE"),
+    ("doesn't", "dusn’t<<<<<oesn’t"),
+    ("café", "caffay<<<e\u{301}"),
+    ("enormous", "enormus<<<<<<<big"),
+  )
+  found = standings(typing("{word} {word} {word} so {keys} "))
+  expect found is [(_, :practicing | :set_aside(_))]
+}
+
+test "a slip stays off the list when another word was a fight" {
+  expect standings(typing("teh<<he {fight} wrold<<<<orld")) == [("because", :practicing)]
+}
