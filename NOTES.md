@@ -43,4 +43,6 @@ None.
 - Text that's cut and pasted keeps its episodes. A deleted sentence that's typed again starts afresh.
 - The list has at most 8 words to practice and 4 in each other section, chosen by tries and pauses.
 - If one log is the beginning of another, only the longer counts.
-- A log's lines are replayed in the order that they're written, even if its clock goes backward.
+- A log's lines are replayed in the order that they're written, even if its clock goes backward. A
+  use then counts toward fluency only once the clock has passed every time that it showed before the fight.
+- A word that's parted from another by a space counts as written when, and how, its letters were.

@@ -2,12 +2,14 @@
 // positions to keep up to date. Deleted text is only struck out, as on paper, which lets the
 // tracker see what a new word took the place of.
 import unicode
+import ./edits { Kind }
 
 // An index into the tracker's list of episodes.
 pub type EpisodeId = Size
 
 pub data Cell {
   char: Char,
+  kind: Kind = :typed,
   episode: EpisodeId? = none,
   is_struck: Bool = false,
   follows_pause: Bool = false,

@@ -66,3 +66,47 @@ test "a later fight counts, whatever its case, apostrophe or way of writing an a
 test "a slip stays off the list when another word was a fight" {
   expect standings(typing("teh<<he {fight} wrold<<<<orld")) == [("because", :practicing)]
 }
+
+test "uses from before a fight don't count after the clock is set back" {
+  var student = typing("because because because ")
+  student.now -= 1h
+  student.press(fight)
+  expect standings(student) == [("because", :practicing)]
+}
+
+test "a word that's parted from another hasn't just been typed" {
+  var student = typing("wonderfulbecause {fight} because because beautiful")
+  student.paste("because")
+  student.press_after(each("wonderful", "beautiful"), " ")
+  expect standings(student).has(("because", :practicing))
+}
+
+table Use    | keys: Str {
+  unaided    | "because "
+  in_a_row   | "Because because "
+  fought     | "becos<<ause "
+  slipped    | "becuase<<<<ause "
+  hesitant   | "bec~ause "
+  pasted     | ""
+  other_word | "frend<<<iend "
+}
+
+test "a word is fluent only after three unaided uses that the log has after its last fight" (
+  uses: List<(Use, i8)>,
+  is_clock_steady: Bool,
+) {
+  var student = typing(fight), unaided = 0
+  for (use, hours) in uses {
+    if not is_clock_steady { student.now += 1h * Int(hours) }
+    if use == :pasted { student.paste("because ") } else { student.press(use.keys) }
+    if use == :fought { unaided = 0 }
+    if use is :unaided | :in_a_row { unaided += use.keys.count("ecause") }
+  }
+
+  deserved: Standing = if unaided >= 3 { :fluent(unaided) } else { :practicing }
+  found = standings(student).first_where(word => word.0 == "because") else panic("it was a fight")
+
+  // A clock that was set back can hide a success, but can't make one up.
+  if is_clock_steady { expect found.1 == deserved }
+  if found.1 is :fluent(count) { expect 3 <= count <= unaided }
+}

@@ -11,15 +11,19 @@ import ./strokes { Stroke }
 type Tracker {
   page: Page,
   episodes: List<Episode> = [],
-  now: Moment = Moment.epoch(),  // When the latest stroke began.
-  origins: List<Origin?> = [],   // For each character that's been written, in that order.
+  latest: Moment? = none,       // The latest time that the log's clock has shown.
+  origins: List<Origin?> = [],  // For each character that's been written, in that order.
 
   // For the letters of each deleted passage, their episodes, in case it's pasted back.
   cuts: Map<List<Char>, List<EpisodeId?>> = Map(),
 }
 
 // What has just been put on the page. `gap` also covers the deleted text and spaces around it.
-type Writing { span: Span, gap: Span, kind: Kind, times: List<Moment> }
+type Writing { span: Span, gap: Span, kind: Kind, times: List<KeyTime> }
+
+// The two differ if the clock was set back. An episode begins by the first and ends by the second,
+// so that no use can seem to follow a fight that came later in the log.
+data KeyTime { shown: Moment, latest: Moment }
 
 // Returns the episodes in the order that they began, and then those of the sentences that were
 // only seen to be deleted afterward. The edits have to be ones that replay.
@@ -48,8 +52,8 @@ fn track(history: [Stroke], scrap: Scrap) -> Tracker {
 
 fn Tracker.apply(edit self, stroke: Stroke, scrap: Scrap) {
   change = stroke.change
-  @now = change.at
-  var added = change.inserted.map(char => Cell { char })
+  now = @read_clock(change.at)
+  var added = change.inserted.map(char => Cell { char, kind: change.kind })
   for offset in stroke.pauses { added[offset].follows_pause = true }
   for edit cell in added {
     cell.is_scrap = scrap.letters.has(@origins.size)
@@ -59,7 +63,7 @@ fn Tracker.apply(edit self, stroke: Stroke, scrap: Scrap) {
   if not change.removed.is_empty() {
     struck = @page.strike(change.position, change.removed.size)
     touched = @struck_episodes(struck).keys()
-    for id in touched { @episodes[id].last_touched = change.at }
+    for id in touched { @episodes[id].last_touched = now.latest }
     if added.is_empty() or touched.size > 1 {
       @remember_cut(struck)
       for id in sentences.deleted_with(@page, struck) { @episodes[id].fate = :rewritten }
@@ -72,13 +76,18 @@ fn Tracker.apply(edit self, stroke: Stroke, scrap: Scrap) {
     if change.kind == :pasted { @restore_cut(edit added) }
     span = @page.insert(change.position, added)
     gap = @page.widen(span, cell => cell.is_struck or cell.char == ' ')
-    @reread(@page.widen_to_words(gap), Writing {
-      span,
-      gap,
-      kind: change.kind,
-      times: stroke.times,
-    })
+    times = stroke.times.map(at => @read_clock(at))
+    @reread(@page.widen_to_words(gap), Writing { span, gap, kind: change.kind, times })
   }
+}
+
+fn Tracker.read_clock(edit self, shown: Moment) -> KeyTime {
+  claim @latest == result.latest and result.shown == shown <= result.latest
+  claim if old @latest is some(before) { before <= result.latest }
+
+  latest = max(@latest else shown, shown)
+  @latest = latest
+  KeyTime { shown, latest }
 }
 
 fn letters(cells: [Cell]) -> List<Cell> { cells.filter(cell => page.is_word_letter(cell.char)) }
@@ -136,7 +145,7 @@ fn Tracker.reread(edit self, span: Span, writing: Writing) {
 
   var ids = List<EpisodeId>()
   for number, word in words {
-    id = heirs[number] else @begin_episode(writing.times_of(word).first() else @now)
+    id = heirs[number] else @begin_episode(word, writing)
     @record(id, word, writing)
     ids.push(id)
   }
@@ -195,17 +204,24 @@ fn Tracker.heirs(self, words: [Word]) -> List<EpisodeId?> {
   heirs
 }
 
-fn Tracker.begin_episode(edit self, at: Moment) -> EpisodeId {
-  @episodes.push(Episode { began: at, last_touched: at })
+// A word that has only been parted from another is as old as that one.
+fn Tracker.begin_episode(edit self, word: Word, writing: Writing) -> EpisodeId {
+  began = if writing.times_of(word).first() is some(time) {
+    time.shown
+  } else {
+    parent = @page.cells[word.indexes[0]].episode else panic("an older letter has an episode")
+    @episodes[parent].began
+  }
+
+  @episodes.push(Episode { began, last_touched: began })
   @episodes.size - 1
 }
 
 fn Tracker.record(edit self, id: EpisodeId, word: Word, writing: Writing) {
-  is_written = writing.touches(word)
-  if writing.times_of(word).last() is some(at) { @episodes[id].last_touched = at }
+  if writing.times_of(word).last() is some(time) { @episodes[id].last_touched = time.latest }
   @episodes[id].record(Attempt {
     spelling: word.spelling,
-    kind: if is_written { writing.kind } else { :typed },
+    kind: @kind_of_attempt(id, word, writing),
     // A pause before the first letter is spent on what to say, and not on how to spell it.
     pauses: word.indexes[1..].count(index => @page.cells[index].follows_pause),
     is_finished: @is_typed_past(word, writing),
@@ -219,12 +235,18 @@ fn Tracker.record(edit self, id: EpisodeId, word: Word, writing: Writing) {
   }
 }
 
+// Parting a pasted word from its neighbor isn't typing it.
+fn Tracker.kind_of_attempt(self, id: EpisodeId, word: Word, writing: Writing) -> Kind {
+  if writing.touches(word) { return writing.kind }
+  if @episodes[id].attempts.is_empty() { @page.cells[word.indexes[0]].kind } else { :typed }
+}
+
 fn Tracker.is_typed_past(self, word: Word, writing: Writing) -> Bool {
   next = word.indexes[word.indexes.size - 1] + 1
   writing.span.has(next) and not page.is_apostrophe(@page.cells[next].char)
 }
 
-fn Writing.times_of(self, word: Word) -> List<Moment> {
+fn Writing.times_of(self, word: Word) -> List<KeyTime> {
   word.indexes.filter(index => @span.has(index)).map(index => @times[index - @span.start])
 }
 
