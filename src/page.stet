@@ -55,16 +55,19 @@ fn skip_visible(cells: [Cell], start: Size, count: Size) -> Size {
   index
 }
 
-pub fn Page.strike(edit self, position: Size, count: Size) -> Span {
+// Returns where the cells are, which may be among some that were struck before, and what they were.
+pub fn Page.strike(edit self, position: Size, count: Size) -> (Span, List<Cell>) {
   // Every other letter keeps its episode, however far it shifts.
   spec before = visible(old @cells)
   claim visible(@cells) == before[..position] + before[position + count..]
+  claim result.1 == before[position..position + count]
 
   start = skip_visible(@cells, 0, position)
   end = skip_visible(@cells, start, count)
+  taken = @cells[start..end].filter(cell => not cell.is_struck)
   struck = @cells[start..end].map(cell => Cell { ..cell, is_struck: true })
   @cells.replace_range(start, end, struck)
-  Span { start, end }
+  (Span { start, end }, taken)
 }
 
 pub fn Page.insert(edit self, position: Size, added: [Cell]) -> Span {

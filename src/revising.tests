@@ -614,3 +614,31 @@ test "a word's length is its letters, without apostrophes or accents" {
   student.cut("My friend said ")
   expect student.practice() == if is_short { nothing_to_practice } else { friend_to_practice }
 }
+
+// Cuts a passage, and pastes it at the essay's end.
+fn Typist.move(edit self, passage: Str) {
+  @cut(passage)
+  @caret = @text.size
+  @paste(passage)
+}
+
+test "a sentence that's moved keeps its fights, whatever was deleted from it before" {
+  (deleted, rest) = each(("old ", "My friend came. "), ("friend ", "My old came. "))
+  var student = typing("I woke. My old frend<<<iend came. We left. ")
+  student.cut(deleted)
+  student.press_after("left", " then")
+  student.move(rest)
+  expect student.practice() == friend_to_practice
+
+  student.cut(rest)
+  expect student.attempts() == "rewritten  4 words in deleted sentences\n"
+}
+
+test "a sentence isn't deleted if a part of it is pasted back, but its neighbor still is" {
+  var student = typing("It rained becos<<ause of me. My frend<<<iend came home. We left. ")
+  student.cut("came home. ")
+  student.press_after("left", " then")
+  student.cut("It rained because of me. My friend ")
+  student.paste("came home. ")
+  expect student.practice() == friend_to_practice
+}

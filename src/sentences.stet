@@ -6,24 +6,35 @@ import ./page { Cell, EpisodeId, Page, Span }
 // Wiping out fewer words than this, before there's a full stop, is just going back to mend one.
 pub const words_in_an_unfinished_sentence = 3
 
-// Returns the episodes of the sentences that have no word left, now that this span is struck out.
-pub fn deleted_with(draft: Page, struck: Span) -> List<EpisodeId> {
+// Returns the sentences that have no word left, now that this span is struck out.
+pub fn deleted_with(draft: Page, struck: Span) -> Span {
   hole = draft.widen(struck, cell => cell.is_struck or not page.is_word_letter(cell.char))
-  cells = draft.in_span(hole)
-  start = if hole.start == 0 { 0 } else { (cells.find_where(is_stop) else return []) + 1 }
-  end = if cells.find_last_where(is_stop) is some(stop) { stop + 1 } else { 0 }
+  part = deleted_part(draft.in_span(hole), hole.start == 0, hole.end == draft.cells.size)
+  Span { start: hole.start + part.start, end: hole.start + part.end }
+}
 
-  // A lone word that's deleted without its full stop is being retried.
-  var deleted = episodes_in(cells[start..end])
-  has_lost_stop = cells[start..end].any(cell => cell.is_struck and is_stop(cell))
-  if word_count(cells[start..end]) == 1 and not has_lost_stop { deleted.clear() }
-
-  unfinished = cells[end..]
-  if hole.end == draft.cells.size and word_count(unfinished) >= words_in_an_unfinished_sentence {
-    deleted.extend(episodes_in(unfinished))
+// A hole's first and last sentences have words outside it, unless it reaches the essay's edge.
+fn deleted_part(hole: [Cell], is_at_start: Bool, is_at_end: Bool) -> Span {
+  start = if is_at_start {
+    0
+  } else {
+    (hole.find_where(is_stop) else return Span { start: 0, end: 0 }) + 1
   }
 
-  deleted
+  end = if hole.find_last_where(is_stop) is some(stop) { stop + 1 } else { 0 }
+
+  // A lone word that's deleted without its full stop is being retried.
+  has_lost_stop = hole[start..end].any(cell => cell.is_struck and is_stop(cell))
+  is_retry = not has_lost_stop and word_count(hole[start..end]) == 1
+  has_unfinished = is_at_end and word_count(hole[end..]) >= words_in_an_unfinished_sentence
+  Span {
+    start: if is_retry { end } else { start },
+    end: if has_unfinished { hole.size } else { end },
+  }
+}
+
+pub fn episodes_of_each(cells: [Cell]) -> List<List<EpisodeId>> {
+  cells.split_where(is_stop).map(sentence => episodes_in(sentence))
 }
 
 pub fn is_ending(char: Char) -> Bool { char is '.' | '!' | '?' | '…' | '\n' }

@@ -16,6 +16,9 @@ type Tracker {
 
   // For the letters of each deleted passage, their episodes, in case it's pasted back.
   cuts: Map<List<Char>, List<EpisodeId?>> = Map(),
+
+  // For each word of a deleted sentence, that sentence's first word.
+  went_with: Map<EpisodeId, EpisodeId> = Map(),
 }
 
 // What has just been put on the page. `gap` also covers the deleted text and spaces around it.
@@ -61,12 +64,13 @@ fn Tracker.apply(edit self, stroke: Stroke, scrap: Scrap) {
   }
 
   if not change.removed.is_empty() {
-    struck = @page.strike(change.position, change.removed.size)
+    (struck, taken) = @page.strike(change.position, change.removed.size)
     touched = @struck_episodes(struck).keys()
     for id in touched { @episodes[id].last_touched = now.latest }
     if added.is_empty() or touched.size > 1 {
-      @remember_cut(struck)
-      for id in sentences.deleted_with(@page, struck) { @episodes[id].fate = :rewritten }
+      @remember_cut(letters(@page.in_span(struck)))  // It may have been copied while it was whole.
+      @remember_cut(letters(taken))
+      @mark_rewritten(sentences.deleted_with(@page, struck))
     } else {
       for edit cell in added { cell.episode = touched.first() }  // A suggestion continues its word.
     }
@@ -92,8 +96,29 @@ fn Tracker.read_clock(edit self, shown: Moment) -> KeyTime {
 
 fn letters(cells: [Cell]) -> List<Cell> { cells.filter(cell => page.is_word_letter(cell.char)) }
 
-fn Tracker.remember_cut(edit self, struck: Span) {
-  cut = letters(@page.in_span(struck))
+fn Tracker.mark_rewritten(edit self, deleted: Span) {
+  for words in sentences.episodes_of_each(@page.in_span(deleted)) {
+    for id in words {
+      @episodes[id].fate = :rewritten
+      @went_with[id] = words[0]
+    }
+  }
+}
+
+// A sentence isn't deleted after all if any of its words comes back. Returns all of its words.
+fn Tracker.revive_sentences(edit self, returning: Set<EpisodeId>) -> Set<EpisodeId> {
+  first_words = Set.of(returning.filter_map(id => @went_with.get(id)))
+  revived =
+    @went_with.filter_map((id, first) => if first_words.has(first) { some(id) } else { none })
+  for id in revived {
+    @episodes[id].fate = :removed
+    _ = @went_with.swap_remove(id)
+  }
+
+  Set.of(revived)
+}
+
+fn Tracker.remember_cut(edit self, cut: [Cell]) {
   @cuts[cut.map(cell => cell.char)] = cut.map(cell => cell.episode)
 }
 
@@ -112,8 +137,8 @@ fn Tracker.restore_cut(edit self, edit pasted: [Cell]) {
     next += 1
   }
 
-  for id in returning { @episodes[id].fate = :removed }  // It's no longer rewritten.
-  @page.erase(@page.whole(), (_, cell) => cell.episode is some(id) and returning.has(id))
+  settled = returning.union(@revive_sentences(returning))
+  @page.erase(@page.whole(), (_, cell) => cell.episode is some(id) and settled.has(id))
 }
 
 // Deleting never makes an attempt by itself, since the rest of the word or of its sentence may be
