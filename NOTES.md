@@ -40,7 +40,8 @@ None.
   words. So are words that were all typed again, and then went with the rest of the same sentence.
 - Words that were added inside a sentence before it began to go are among its words. Words that were
   added in front of it needn't go for it to be deleted.
-- Text that's cut and pasted keeps its episodes. A deleted sentence that's typed again starts afresh.
+- Text that's cut and pasted keeps its episodes, and so does what Undo brings back, even a piece at a
+  time. A deleted sentence that's typed again starts afresh.
 - The list has at most 8 words to practice and 4 in each other section, chosen by tries and pauses.
 - If one log is the beginning of another, only the longer counts.
 - A log's lines are replayed in the order that they're written, even if its clock goes backward. A

@@ -642,3 +642,35 @@ test "a sentence isn't deleted if a part of it is pasted back, but its neighbor 
   student.paste("came home. ")
   expect student.practice() == friend_to_practice
 }
+
+test "a sentence that's moved keeps its fights, whatever is deleted beside it" {
+  var student = typing("I woke. My frend<<<iend came. It rained becos<<ause of me. We left. ")
+  var passages = ["It rained because of me. ", "My friend came. "]
+  if each(false, true) { passages.reverse() }
+  for passage in passages { student.cut(passage) }
+  student.press_after("left. ", "So. ")
+  student.paste("My friend came. ")
+  expect student.practice() == friend_to_practice
+}
+
+test "Undo can bring back some of a run of deleting, a piece at a time" {
+  fought = ["My ", "fri", "end came. "]
+  is_backward = each(false, true)
+  other = "It rained becos<<ause of me. "
+  var student = typing("{other}My frend<<<iend came. {other}")
+  start = student.find("My")
+  student.change(:typed, if is_backward { student.text.size - start } else { 0 }, start, "")
+  pieces = if is_backward { fought.reversed() } else { copy fought[..] }
+  for piece in pieces { student.cut(piece) }
+  for piece in reverse pieces {
+    if not is_backward { student.caret = 0 }
+    student.paste(piece)
+  }
+
+  lines = student.attempts().lines().map(line => "{line}").sorted()
+  expect lines == [
+    "rewritten  5 words in deleted sentences",
+    "struggle   becos → because",
+    "struggle   frend → friend",
+  ]
+}

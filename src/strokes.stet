@@ -20,17 +20,36 @@ pub data Stroke {
 pub fn gather(history: [Edit]) -> List<Stroke> {
   changes = history.filter(change => change.removed != change.inserted)
   pause = pause_length(changes)
+  moved = cuts_to_paste(changes)
   var strokes = List<Stroke>()
   for index, change in changes {
     wait = if index > 0 { wait_in_place(changes[index - 1], change) } else { none }
     is_after_break = wait is some(long) and long >= shortest_break
     var stroke = Stroke { change, times: List.filled(change.inserted.size, change.at) }
     if wait is some(length) and length >= pause and not is_after_break { stroke.pauses.push(0) }
-    if not is_after_break and edit strokes.last() is some(last) and last.absorb(stroke) { continue }
+    is_apart = is_after_break or moved.has(index) or moved.has(index - 1)
+    if not is_apart and edit strokes.last() is some(last) and last.absorb(stroke) { continue }
     strokes.push(stroke)
   }
 
   strokes
+}
+
+// The indexes of the deletions that the next paste moves. Each is a stroke of its own, or its text
+// wouldn't be recognized. A paste that comes at once, in the same place, is Undo and moves nothing.
+fn cuts_to_paste(changes: [Edit]) -> Set<Int> {
+  var cuts = Set<Int>(), start = 0
+  for index, paste in changes {
+    if paste.kind != :pasted { continue }
+    if changes[start..index].find_last_where(cut => cut.removed == paste.inserted) is some(offset) {
+      at = start + offset
+      if at + 1 < index or changes[at].position != paste.position { cuts.add(at) }
+    }
+
+    start = index + 1
+  }
+
+  cuts
 }
 
 fn is_typing(change: Edit) -> Bool { change.kind == :typed and change.removed.is_empty() }
@@ -64,12 +83,37 @@ fn Stroke.absorb(edit self, next: Stroke) -> Bool {
     return true
   }
 
-  if not is_deleting(@change) or not is_deleting(change) { return false }
+  if not is_deleting(@change) { return false }
+  if change.kind == :pasted { return undo_part(edit @change, change) }
+  if not is_deleting(change) { return false }
   if change.position == @change.position {
     @change.removed.extend(change.removed)
   } else if change.position + change.removed.size == @change.position {
     @change.position = change.position
     @change.removed.replace_range(0, 0, change.removed)
+  } else {
+    return false
+  }
+
+  true
+}
+
+// Shortens a deletion, and returns true, if the paste puts one end of it back where it was.
+fn undo_part(edit deletion: Edit, paste: Edit) -> Bool {
+  (size, back) = (deletion.removed.size, paste.inserted.size)
+  if paste.position != deletion.position or not paste.removed.is_empty() or back >= size {
+    return false
+  }
+
+  // Pasting "until" in place of "untill" is an attempt at the word.
+  words = deletion.removed.split_where(char => char.is_space()).count(run => not run.is_empty())
+  if back > 1 and words == 1 { return false }
+
+  if deletion.removed[..back] == paste.inserted {
+    deletion.position += back
+    deletion.removed.remove_range(0, back)
+  } else if deletion.removed[size - back..] == paste.inserted {
+    deletion.removed.truncate(size - back)
   } else {
     return false
   }
