@@ -674,3 +674,26 @@ test "Undo can bring back some of a run of deleting, a piece at a time" {
     "struggle   frend → friend",
   ]
 }
+
+fn after_deleting_a_neighbor() -> Typist {
+  var student = typing("I woke. The dog came home. We left.")
+  student.cut("I woke. ")
+  student
+}
+
+test "words added after a neighbor was deleted go with their sentence" {
+  var student = after_deleting_a_neighbor()
+  student.press_after("The ", "frendly<<<<<iendly ")
+  student.retype("friendly ", "Rain fell. ")
+  for piece in ["The ", "dog came home. "] { student.cut(piece) }
+  expect student.attempts() == "rewritten  7 words in deleted sentences\n"
+}
+
+test "words added after a neighbor was deleted keep their sentence" {
+  var student = after_deleting_a_neighbor()
+  student.press_after("came", " running")
+  student.retype("home.", "fast.")
+  student.retype("The dog came", "Rats were")
+  rewritten = student.findings().filter(finding => finding.verdict == :rewritten)
+  expect rewritten.map(finding => finding.last().spelling) == ["I", "woke"]
+}

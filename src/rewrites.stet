@@ -123,6 +123,7 @@ fn ending_of(past: Hindsight, words: [Word], following: Serial?) -> Ending? {
 // Whether the sentence's deletion begins, or goes on, with this cut.
 fn Scrap.is_deleted_from(self, past: Hindsight, sentence: Sentence, cut: Cut) -> Bool {
   words = sentence.words
+  if cut.span.end <= words[0].span.start { return false }  // Only what's in front of it is going.
   if is_dealt_with(past, words, cut.now) { return false }
   if is_wiped_out(past, sentence, cut.now) { return true }
   is_piece_of(past, sentence, cut)
