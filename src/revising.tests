@@ -697,3 +697,19 @@ test "words added after a neighbor was deleted keep their sentence" {
   rewritten = student.findings().filter(finding => finding.verdict == :rewritten)
   expect rewritten.map(finding => finding.last().spelling) == ["I", "woke"]
 }
+
+test "a stray key between two goes doesn't make the new words part of the old sentence" {
+  var student = typing("I woke. The dog ran off. We left.")
+  student.retype("The dog ", "My frend<<<iend camex< home early. ")
+  student.cut("ran off. ")
+  student.cut("My friend came ")
+  expect student.practice() == friend_to_practice
+}
+
+test "a sentence that was typed between two goes can be deleted in its turn" {
+  var student = typing("I woke. The dog ran off. We left.")
+  student.retype("ran off.", "My frend<<<iend came home.")
+  student.retype("My friend came home.", "Rain fell.")
+  student.cut("The dog ")
+  expect student.attempts() == "rewritten  8 words in deleted sentences\n"
+}

@@ -127,7 +127,7 @@ fn Scrap.is_deleted_from(self, past: Hindsight, sentence: Sentence, cut: Cut) ->
   if is_dealt_with(past, words, cut.now) { return false }
   if is_wiped_out(past, sentence, cut.now) { return true }
   is_piece_of(past, sentence, cut)
-    and not @takes_back_new_words(words, cut)
+    and not @takes_back_new_words(sentence, cut)
     and not past.is_any_typed_again(words)
 }
 
@@ -144,11 +144,17 @@ fn is_dealt_with(past: Hindsight, words: [Word], now: Serial) -> Bool {
 }
 
 // Going back over just what was typed since a sentence began to go doesn't make that part of it.
-fn Scrap.takes_back_new_words(self, words: [Word], cut: Cut) -> Bool {
+// But new words that had an ending of their own, and lost it, were another deleted sentence.
+fn Scrap.takes_back_new_words(self, sentence: Sentence, cut: Cut) -> Bool {
+  words = sentence.words
   times = words.flat_map(word => word.letters.filter_map(letter => @letters.get(letter)))
   since = times.min() else return false
-  cut.text[cut.span.start..cut.span.end].all(serial => serial >= since)
-    and words.all(word => @letters.has(word.newest) or cut.letters_from(word) > 0)
+  if sentence.ending is :stop(serial) and serial >= since { return false }
+
+  taken = cut.text[cut.span.start..cut.span.end]
+  if taken.any(serial => serial < since) { return false }
+  taken.size <= most_letters_in_a_slip
+    or words.all(word => @letters.has(word.newest) or cut.letters_from(word) > 0)
 }
 
 // A new sentence that goes with no typing in between is deleted there and then, as it is at the
