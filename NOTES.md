@@ -39,7 +39,8 @@ None.
 - A short word that was typed again before its sentence began to go is counted once among the rewritten
   words. So are words that were all typed again, and then went with the rest of the same sentence.
 - Words that were added inside a sentence before it began to go are among its words. Words that were
-  added in front of it needn't go for it to be deleted.
+  added in front of it needn't go for it to be deleted. It doesn't begin to go with the space in front of
+  it, or with a stray key or two in the word that's being typed.
 - Text that's cut and pasted keeps its episodes, and so does what Undo brings back, even a piece at a
   time. A deleted sentence that's typed again starts afresh.
 - The list has at most 8 words to practice and 4 in each other section, chosen by tries and pauses.

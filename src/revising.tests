@@ -713,3 +713,10 @@ test "a sentence that was typed between two goes can be deleted in its turn" {
   student.cut("The dog ")
   expect student.attempts() == "rewritten  8 words in deleted sentences\n"
 }
+
+test "what's added to a sentence after a stray key is part of it" {
+  var student = typing("My frend<<<iend came.")
+  student.press_after("came", each(" homex< with gifts>!", " x<home with gifts>!"))
+  student.cut("My friend came home ")
+  expect student.practice() == friend_to_practice
+}

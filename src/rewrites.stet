@@ -167,19 +167,28 @@ fn is_wiped_out(past: Hindsight, sentence: Sentence, now: Serial) -> Bool {
 // Mending isn't deleting, so what's added to a sentence after a mend is still part of it.
 fn is_piece_of(past: Hindsight, sentence: Sentence, cut: Cut) -> Bool {
   bitten = sentence.words.filter(word => cut.letters_from(word) > 0)
-  unmended = bitten.filter(word => not is_mended(past, sentence, word, cut.now))
-  taken = unmended.count(word => {
-    count = cut.letters_from(word)
-    count > most_letters_in_a_slip
-      or (count == word.letters.size and past.attempt_at(word).is_finished)
-  })
-
+  unmended = bitten.filter(
+    word => not cut.takes_stray_keys_from(past, word)
+      and not is_mended(past, sentence, word, cut.now)
+  )
+  taken = unmended.count(word => cut.takes(past, word))
   is_mend = not bitten.is_empty() and unmended.is_empty()
   match sentence.ending {
     :stop(serial) => not is_mend or past.ledger.gone_at(serial) == cut.now
     :older_sentence(_) => taken >= 1
     :unfinished => taken >= 2  // Swapping one word for another is part of writing the sentence.
   }
+}
+
+fn Cut.takes(self, past: Hindsight, word: Word) -> Bool {
+  count = @letters_from(word)
+  count > most_letters_in_a_slip
+    or (count == word.letters.size and past.attempt_at(word).is_finished)
+}
+
+fn Cut.takes_stray_keys_from(self, past: Hindsight, word: Word) -> Bool {
+  is_being_typed = word.newest + 1 == @now
+  is_being_typed and not @takes(past, word)
 }
 
 // A short word that was swept away and typed again is taken for a mend only if it didn't outlast
