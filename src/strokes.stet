@@ -1,6 +1,7 @@
 // Gathers keystrokes into strokes: a run of typing, or a run of deleting. After this, it doesn't
 // matter whether the editor logged each key, or whether a word was backspaced or selected.
 import ./edits { Edit }
+import ./page
 
 const shortest_pause = 2s
 
@@ -107,7 +108,7 @@ fn undo_part(edit deletion: Edit, paste: Edit) -> Bool {
 
   // Pasting "until" in place of "untill" is an attempt at the word.
   words = deletion.removed.split_where(char => char.is_space()).count(run => not run.is_empty())
-  if back > 1 and words == 1 { return false }
+  if back > 1 and words == 1 and paste.inserted.all(page.is_word_letter) { return false }
 
   if deletion.removed[..back] == paste.inserted {
     deletion.position += back

@@ -43,3 +43,12 @@ test "strokes add up to the same text as the keys" (actions: List<Action>) {
   expect edits.replay(student.edits) == student.text
   expect edits.replay(gather(student.edits).map(stroke => stroke.change)) == student.text
 }
+
+test "Undo shortens a deletion, but pasting a shorter spelling doesn't" {
+  var student = typing("xWow. untill")
+  for piece in ["x", "Wow. "] { student.cut(piece) }
+  student.paste("Wow. ")
+  student.cut("untill")
+  student.paste("until")
+  expect summary(student.edits)[1..] == ["0 -x +", "5 -untill +", "5 - +until"]
+}
