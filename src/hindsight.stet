@@ -7,7 +7,6 @@ import ./likeness
 import ./mistakes
 import ./page { EpisodeId, Span }
 import ./retyping
-import ./sentences
 import ./strokes { Stroke }
 import ./sweeps
 
@@ -64,9 +63,7 @@ pub fn Hindsight.attempt_at(self, word: Word) -> read Attempt {
   @episodes[word.episode].attempts[word.attempt]
 }
 
-pub fn Hindsight.is_stop(self, serial: Serial) -> Bool {
-  sentences.is_ending(@ledger.chars[serial])
-}
+pub fn Hindsight.is_stop(self, serial: Serial) -> Bool { page.is_ending(@ledger.chars[serial]) }
 
 pub fn Hindsight.is_letter(self, serial: Serial) -> Bool { @origins[serial] is not none }
 

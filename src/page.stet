@@ -37,6 +37,9 @@ pub fn is_word_letter(char: Char) -> Bool {
   unicode.is_letter(char) or char.is_digit() or char is '\u{300}'..='\u{36f}'
 }
 
+pub fn is_ending(char: Char) -> Bool { char is '.' | '!' | '?' | '…' | '\n' }
+pub fn Cell.is_stop(self) -> Bool { is_ending(@char) }
+
 fn Cell.is_in_word(self) -> Bool {
   not @is_scrap and (is_word_letter(@char) or is_apostrophe(@char))
 }
@@ -75,9 +78,20 @@ pub fn Page.insert(edit self, position: Size, added: [Cell]) -> Span {
   spec before = visible(old @cells)
   claim visible(@cells) == before[..position] + visible(added) + before[position..]
 
-  start = skip_visible(@cells, 0, position)
+  caret = skip_visible(@cells, 0, position)
+  start = if added.any(cell => cell.is_stop()) { place_for_a_stop(@cells, caret) } else { caret }
   @cells.replace_range(start, start, added)
   Span { start, end: start + added.size }
+}
+
+// A new stop goes behind the last words that its sentence lost, or they'd look like a sentence.
+fn place_for_a_stop(cells: [Cell], caret: Size) -> Size {
+  require caret <= cells.size
+  claim caret <= result <= cells.size and visible(cells[caret..result]).is_empty()
+
+  passed =
+    cells[caret..].find_where(cell => not cell.is_struck or cell.is_stop()) else return cells.size
+  if cells[caret + passed].is_stop() { caret + passed } else { caret }
 }
 
 // Gives these words to these episodes, and the span's other visible cells to none.

@@ -720,3 +720,10 @@ test "what's added to a sentence after a stray key is part of it" {
   student.cut("My friend came home ")
   expect student.practice() == friend_to_practice
 }
+
+test "the words that a sentence lost before it got a new ending aren't a sentence" {
+  rest = each(" with my friend.", " with my friend")
+  var student = typing("I went out{rest.replace("friend", "frend<<<iend")}")
+  student.retype(rest, ".  <")
+  expect student.practice() == friend_to_practice
+}

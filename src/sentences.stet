@@ -18,13 +18,13 @@ fn deleted_part(hole: [Cell], is_at_start: Bool, is_at_end: Bool) -> Span {
   start = if is_at_start {
     0
   } else {
-    (hole.find_where(is_stop) else return Span { start: 0, end: 0 }) + 1
+    (hole.find_where(cell => cell.is_stop()) else return Span { start: 0, end: 0 }) + 1
   }
 
-  end = if hole.find_last_where(is_stop) is some(stop) { stop + 1 } else { 0 }
+  end = if hole.find_last_where(cell => cell.is_stop()) is some(stop) { stop + 1 } else { 0 }
 
   // A lone word that's deleted without its full stop is being retried.
-  has_lost_stop = hole[start..end].any(cell => cell.is_struck and is_stop(cell))
+  has_lost_stop = hole[start..end].any(cell => cell.is_struck and cell.is_stop())
   is_retry = not has_lost_stop and word_count(hole[start..end]) == 1
   has_unfinished = is_at_end and word_count(hole[end..]) >= words_in_an_unfinished_sentence
   Span {
@@ -34,11 +34,8 @@ fn deleted_part(hole: [Cell], is_at_start: Bool, is_at_end: Bool) -> Span {
 }
 
 pub fn episodes_of_each(cells: [Cell]) -> List<List<EpisodeId>> {
-  cells.split_where(is_stop).map(sentence => episodes_in(sentence))
+  cells.split_where(cell => cell.is_stop()).map(sentence => episodes_in(sentence))
 }
-
-pub fn is_ending(char: Char) -> Bool { char is '.' | '!' | '?' | '…' | '\n' }
-fn is_stop(cell: Cell) -> Bool { is_ending(cell.char) }
 
 // Scrap has no episodes, but it was words too.
 fn word_count(cells: [Cell]) -> Int {

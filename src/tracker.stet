@@ -97,7 +97,8 @@ fn Tracker.read_clock(edit self, shown: Moment) -> KeyTime {
 fn letters(cells: [Cell]) -> List<Cell> { cells.filter(cell => page.is_word_letter(cell.char)) }
 
 fn Tracker.mark_rewritten(edit self, deleted: Span) {
-  for words in sentences.episodes_of_each(@page.in_span(deleted)) {
+  for sentence in sentences.episodes_of_each(@page.in_span(deleted)) {
+    words = sentence.filter(id => @episodes[id].fate != :rewritten)  // The others went earlier.
     for id in words {
       @episodes[id].fate = :rewritten
       @went_with[id] = words[0]
