@@ -1,0 +1,292 @@
+// Drawn essays, revised in many ways, against a model that knows only sentences and words. It says
+// which words are on the list: those that were fought with, in the sentences that are still there.
+import ./likeness
+import ./progress
+import ./tracker
+import ./typist { Typist }
+import ./verdicts
+
+// No two of these words are alike, and none is used twice, so none can come back by chance.
+const plain_words = """
+  garden window yellow market pocket button silver rabbit candle forest chalk sphinx umbrella
+  lemon brush piano oxygen cloud bridge jigsaw queen zebra igloo violin shrimp scarf whisk onion
+  desk flask nest jump kite harp dragon cactus helmet insect ocean puzzle tulip walnut
+  acorn giraffe squid yacht vulture
+  """
+
+const hard_words: List<(Text, Text)> = [
+  ("frend", "friend"),
+  ("becos", "because"),
+  ("untill", "until"),
+  ("tomorow", "tomorrow"),
+  ("beleive", "believe"),
+  ("crocadile", "crocodile"),
+]
+
+const slips: List<(Text, Text)> = [("wrold", "world"), ("hgouse", "house"), ("musoc", "music")]
+
+test "no two of the model's words are alike" {
+  words = plain_words.words().map(word => ("{word}", "{word}")) + hard_words + slips
+  var alike = List<Text>()
+  for one in words {
+    for other in words.filter(word => word != one) {
+      is_alike = [one.0, one.1].any(
+        was => [other.0, other.1].any(now => likeness.compare(was, now, false) is not none)
+      )
+      if is_alike { alike.push("{one.1} {other.1}") }
+    }
+  }
+
+  expect alike.join(", ") == ""
+}
+
+data Word {
+  text: Text,
+  first_try: Text,
+  is_hard: Bool = false,
+  is_mended: Bool = true,
+  was_only_shortened: Bool = false,
+}
+
+// Its `anchor` is a word that goes only when the whole sentence does.
+data Sentence {
+  words: List<Word>,
+  anchor: Text,
+  fights: List<Word> = [],
+  has_lost_letters: Bool = false,
+}
+
+fn Word.shown(self) -> Text {
+  if @is_mended { @text } else { @first_try }
+}
+
+fn Sentence.shown(self) -> Text { "{@words.map(word => word.shown()).join(" ")}. " }
+
+type Spelling = plain | slip | fight | fight_left_for_later
+type Deleting = selecting | backspacing | word_by_word
+
+type Step =
+  | add_sentence(place: u8, [Spelling; 3], anchor: u8)
+  | add_word(sentence: u8, place: u8, Spelling)
+  | mend(sentence: u8)
+  | delete_word(sentence: u8, word: u8, Deleting)
+  | retype_word(sentence: u8, word: u8, Deleting)
+  | delete_sentence(sentence: u8, Deleting)
+  | rewrite_sentence(sentence: u8, split: u8, is_front_first: Bool, [Spelling; 3])
+  | move_sentence(sentence: u8, place: u8, follows_a_stray_key: Bool)
+  | delete_and_undo(sentence: u8, Deleting, is_undone_at_once: Bool)
+
+type Steps = List<Step> where it.size <= 10
+
+type Essay { student: Typist = Typist {}, sentences: List<Sentence> = [], used: Set<Text> = Set() }
+
+fn pick(choice: u8, count: Int) -> Int { Int(choice) % count }
+
+fn Essay.start_of(self, sentence: Int) -> Int {
+  @sentences[..sentence].sum(earlier => earlier.shown().size)
+}
+
+fn Essay.start_of_word(self, sentence: Int, word: Int) -> Int {
+  @start_of(sentence) + @sentences[sentence].words[..word].sum(earlier => earlier.shown().size + 1)
+}
+
+// Types a word that hasn't been used yet.
+fn Essay.type_word(edit self, spelling: Spelling) -> Word {
+  choices: List<(Text, Text)> = match spelling {
+    :plain => []
+    :slip => slips
+    :fight | :fight_left_for_later => hard_words
+  }
+
+  all = choices + plain_words.words().map(word => ("{word}", "{word}"))
+  (first_try, text) = all.first_where(pair => not @used.has(pair.1)) else panic("there are enough")
+  @used.add(text)
+  is_hard = hard_words.any(pair => pair.1 == text)
+  is_mended = not (is_hard and spelling == :fight_left_for_later)
+  @student.press(first_try)
+  if is_mended { @student.correct(first_try, text) }
+  Word { text, first_try, is_hard, is_mended }
+}
+
+// Changes just the wrong letters of the word before the caret, and goes back to its end.
+fn Typist.correct(edit self, wrong: Str, right: Str) {
+  var front = 0, back = 0
+  shortest = min(wrong.size, right.size)
+  while front < shortest and wrong[front] == right[front] { front += 1 }
+  while front + back < shortest and wrong.ends_with(right.last_bytes(back + 1)) { back += 1 }
+  @caret -= back
+  @press("<".repeat(wrong.size - front - back) + right[front..right.size - back])
+  @caret += back
+}
+
+fn Essay.type_sentence(edit self, spellings: [Spelling], anchor: u8) -> Sentence {
+  var plan = copy spellings, words = List<Word>()
+  place = pick(anchor, plan.size + 1)
+  plan.insert(place, :plain)
+  for spelling in plan {
+    words.push(@type_word(spelling))
+    @student.press(if words.size == plan.size { ". " } else { " " })
+  }
+
+  fights = words.filter(word => word.is_hard and word.is_mended)
+  Sentence { words, anchor: words[place].text, fights }
+}
+
+// Returns the pieces that the passage went in, from left to right.
+fn Typist.wipe(edit self, start: Int, passage: Str, way: Deleting) -> List<Text> {
+  var pieces: List<Text> = [""]
+  for char in passage.chars {
+    pieces[pieces.size - 1].push_char(char)
+    if way == :backspacing or (way == :word_by_word and char == ' ') { pieces.push("") }
+  }
+
+  pieces.retain(piece => not piece.is_empty())
+  @caret = start + passage.size
+  for piece in reverse pieces { @change(:typed, @caret - piece.size, piece.size, "") }
+  pieces
+}
+
+fn Essay.add_sentence(edit self, place: Int, spellings: [Spelling], anchor: u8) {
+  @student.caret = @start_of(place)
+  sentence = @type_sentence(spellings, anchor)
+  @sentences.insert(place, sentence)
+}
+
+fn Essay.add_word(edit self, sentence: Int, choice: u8, spelling: Spelling) {
+  place = pick(choice, @sentences[sentence].words.size)
+  @student.caret = @start_of_word(sentence, place)
+
+  // A word that's typed between two deletions is a new one, whose fight may outlive the sentence.
+  word = @type_word(if @sentences[sentence].has_lost_letters { :slip } else { spelling })
+  @student.press(" ")
+  @sentences[sentence].words.insert(place, word)
+  if word.is_hard and word.is_mended { @sentences[sentence].fights.push(word) }
+}
+
+fn Essay.mend(edit self, sentence: Int) {
+  place = @sentences[sentence].words.find_where(word => not word.is_mended) else return
+  word = @sentences[sentence].words[place]
+  @student.caret = @start_of_word(sentence, place) + word.first_try.size
+  @student.correct(word.first_try, word.text)
+  @sentences[sentence].words[place].is_mended = true
+  @sentences[sentence].fights.push(word)
+  if word.first_try.starts_with(word.text) {
+    @sentences[sentence].words[place].was_only_shortened = true
+    @sentences[sentence].has_lost_letters = true
+  }
+}
+
+fn Essay.delete_word(edit self, sentence: Int, choice: u8, way: Deleting) {
+  place = pick(choice, @sentences[sentence].words.size)
+  word = @sentences[sentence].words[place]
+  if word.text == @sentences[sentence].anchor or not word.is_mended { return }
+
+  // Deleting letters isn't an attempt by itself, so this would be one word deleted in two pieces.
+  if word.was_only_shortened { return }
+
+  // A new sentence would take a lost opening's place, and whose fight that is is an open question.
+  rest = @sentences[sentence].words[1..].map(other => other.text)
+  if place == 0 and @sentences[sentence].fights.any(fight => not rest.has(fight.text)) { return }
+
+  start = @start_of_word(sentence, place)
+  _ = if place == 0 {
+    @student.wipe(start, "{word.text} ", way)
+  } else {
+    @student.wipe(start - 1, " {word.text}", way)
+  }
+
+  @sentences[sentence].words.remove(place)
+  @sentences[sentence].has_lost_letters = true
+}
+
+fn Essay.retype_word(edit self, sentence: Int, choice: u8, way: Deleting) {
+  place = pick(choice, @sentences[sentence].words.size)
+  text = @sentences[sentence].words[place].shown()
+  if text == @sentences[sentence].anchor { return }
+  _ = @student.wipe(@start_of_word(sentence, place), text, way)
+  @student.press(text)
+}
+
+// Deletes one half, types a new sentence in its place, and then deletes the other half.
+fn Essay.rewrite(edit self, sentence: Int, split: u8, is_front_first: Bool, spellings: [Spelling]) {
+  (start, text) = (@start_of(sentence), @sentences[sentence].shown())
+  middle = @start_of_word(sentence, pick(split, @sentences[sentence].words.size)) - start
+  (front, back) = (text[..middle], text[middle..])
+  _ = @student.wipe(
+    if is_front_first { start } else { start + middle },
+    if is_front_first { front } else { back },
+    :selecting,
+  )
+  @sentences[sentence] = @type_sentence(spellings, split)
+  @sentences[sentence].has_lost_letters = not is_front_first  // It began with the old front.
+  _ = @student.wipe(
+    if is_front_first { @student.caret } else { start },
+    if is_front_first { back } else { front },
+    :selecting,
+  )
+}
+
+fn Essay.move(edit self, sentence: Int, place: Int, follows_a_stray_key: Bool) {
+  start = @start_of(sentence)
+  moved = @sentences.remove(sentence)
+  @student.caret = start
+  if follows_a_stray_key { @student.press("x<") }
+  _ = @student.wipe(start, moved.shown(), :selecting)
+  @student.caret = @start_of(place)
+  @student.paste(moved.shown())
+  @sentences.insert(place, moved)
+}
+
+fn Essay.revise(edit self, step: Step) {
+  if @sentences.is_empty() { @add_sentence(0, [:plain, :fight], 0) }
+  count = @sentences.size
+  match step {
+    :add_sentence(place, spellings, anchor) =>
+      @add_sentence(pick(place, count + 1), spellings, anchor)
+    :add_word(sentence, place, spelling) => @add_word(pick(sentence, count), place, spelling)
+    :mend(sentence) => @mend(pick(sentence, count))
+    :delete_word(sentence, word, way) => @delete_word(pick(sentence, count), word, way)
+    :retype_word(sentence, word, way) => @retype_word(pick(sentence, count), word, way)
+    :delete_sentence(choice, way) => {
+      sentence = pick(choice, count)
+      _ = @student.wipe(@start_of(sentence), @sentences[sentence].shown(), way)
+      @sentences.remove(sentence)
+    }
+    :rewrite_sentence(sentence, split, is_front_first, spellings) =>
+      @rewrite(pick(sentence, count), split, is_front_first, spellings)
+    :move_sentence(sentence, place, follows_a_stray_key) =>
+      @move(pick(sentence, count), pick(place, count), follows_a_stray_key)
+    :delete_and_undo(choice, way, is_undone_at_once) => {
+      sentence = pick(choice, count)
+      pieces = @student.wipe(@start_of(sentence), @sentences[sentence].shown(), way)
+      if is_undone_at_once {
+        @student.paste(pieces.join(""))
+      } else {
+        for piece in pieces { @student.paste(piece) }
+      }
+    }
+  }
+}
+
+// Each word on the list, with the attempts that its fights took.
+fn Essay.listed(self) -> List<Text> {
+  findings = tracker.follow(@student.edits).flat_map(episode => verdicts.judge(episode))
+  words = progress.hard_words(findings)
+  words.map(word => word.attempts.map(attempt => attempt.spelling).join(">")).sorted()
+}
+
+fn Essay.deserved(self) -> List<Text> {
+  fights = @sentences.flat_map(sentence => sentence.fights)
+  fights.map(word => "{word.first_try}>{word.text}").sorted()
+}
+
+test "the list has each fight of the sentences that are left, as one episode, and nothing else" (
+  steps: Steps,
+) {
+  var essay = Essay {}
+  essay.add_sentence(0, [:fight, :slip, :plain], 0)
+  essay.add_sentence(1, [:fight, :plain, :fight_left_for_later], 2)
+  for step in steps { essay.revise(step) }
+  expect Text.from_chars(essay.student.text) == essay.sentences.map(left => left.shown()).join("")
+  expect essay.listed() == essay.deserved()
+}
