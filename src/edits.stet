@@ -15,23 +15,36 @@ pub data Edit {
 // The edit at this index is about text that wasn't there.
 pub data Misfit { index: Size }
 
-spec fn fits(text: [Char], change: Edit) -> Bool {
+pub spec fn fits(text: [Char], change: Edit) -> Bool {
   end = change.position + change.removed.size
   end <= text.size and text[change.position..end] == change.removed
 }
 
-spec fn edited(text: [Char], change: Edit) -> [Char] {
+pub spec fn edited(text: [Char], change: Edit) -> [Char] {
   if not fits(text, change) { return text }
   text[..change.position] + change.inserted + text[change.position + change.removed.size..]
 }
 
-spec fn text_after(edits: [Edit]) -> [Char] {
+pub spec fn text_after(edits: [Edit]) -> [Char] {
   last = edits.last() else return []
   edited(text_after(edits[..edits.size - 1]), last)
 }
 
-spec fn all_fit(edits: [Edit]) -> Bool {
+pub spec fn all_fit(edits: [Edit]) -> Bool {
   every index in 0..edits.size { fits(text_after(edits[..index]), edits[index]) }
+}
+
+// Whether these edits all fit, and make this text of an empty page.
+pub spec fn add_up_to(edits: [Edit], text: [Char]) -> Bool {
+  all_fit(edits) and text_after(edits) == text
+}
+
+pub proof fn one_more_edit(edits: [Edit], change: Edit) {
+  claim text_after(edits + [change]) == edited(text_after(edits), change)
+  claim all_fit(edits + [change]) == (all_fit(edits) and fits(text_after(edits), change))
+
+  prove every index in 0..=edits.size { identical((edits + [change])[..index], edits[..index]) }
+  prove identical((edits + [change])[..edits.size], edits)
 }
 
 // Returns false if the edit doesn't fit the text.

@@ -1,7 +1,9 @@
 // Gathers keystrokes into strokes: a run of typing, or a run of deleting. After this, it doesn't
 // matter whether the editor logged each key, or whether a word was backspaced or selected.
-import ./edits { Edit }
+import ./edits { Edit, add_up_to, all_fit, edited, fits, text_after }
 import ./page
+
+part proofs/strokes
 
 const shortest_pause = 2s
 
@@ -17,23 +19,55 @@ pub data Stroke {
   pauses: List<Size> = [],  // The offsets of the inserted characters that came after a pause.
 }
 
-// Edits that change nothing, such as the checker's flags, don't interrupt the student's typing.
+pub spec fn changes_of(history: [Stroke]) -> [Edit] { history.map(stroke => stroke.change) }
+
 pub fn gather(history: [Edit]) -> List<Stroke> {
+  // The strokes make just the text that the keys did.
+  claim if all_fit(history) { add_up_to(changes_of(result), text_after(history)) }
+
+  // Edits that change nothing, such as the checker's flags, don't interrupt the student's typing.
   changes = history.filter(change => change.removed != change.inserted)
+  proof idle_edits_can_go(history)
   pause = pause_length(changes)
   moved = cuts_to_paste(changes)
   var strokes = List<Stroke>()
   for index, change in changes {
+    invariant if all_fit(changes) { add_up_to(changes_of(strokes), text_after(changes[..index])) }
+
     wait = if index > 0 { wait_in_place(changes[index - 1], change) } else { none }
     is_after_break = wait is some(long) and long >= shortest_break
     var stroke = Stroke { change, times: List.filled(change.inserted.size, change.at) }
     if wait is some(length) and length >= pause and not is_after_break { stroke.pauses.push(0) }
     is_apart = is_after_break or moved.has(index) or moved.has(index - 1)
-    if not is_apart and edit strokes.last() is some(last) and last.absorb(stroke) { continue }
-    strokes.push(stroke)
+    add_stroke(edit strokes, stroke, is_apart)
+    prove text_after(changes[..index + 1]) == edited(text_after(changes[..index]), change)
   }
 
   strokes
+}
+
+fn add_stroke(edit strokes: List<Stroke>, take next: Stroke, is_apart: Bool) {
+  spec before = changes_of(old strokes)
+  spec change = (old next).change
+  claim if all_fit(before) and fits(text_after(before), change) {
+    add_up_to(changes_of(strokes), edited(text_after(before), change))
+  }
+
+  if not is_apart and not strokes.is_empty() and strokes[strokes.size - 1].absorb(next) {
+    spec earlier = before[..before.size - 1]
+    spec joined = strokes[strokes.size - 1].change
+    prove identical(before, earlier + [before[before.size - 1]])
+    prove identical(changes_of(strokes), earlier + [joined])
+    proof edits.one_more_edit(earlier, before[before.size - 1])
+    proof edits.one_more_edit(earlier, joined)
+    proof joining_keeps_the_text(text_after(earlier), before[before.size - 1], change, joined)
+    return
+  }
+
+  prove identical(changes_of(strokes), before)
+  strokes.push(next)
+  prove identical(changes_of(strokes), before + [change])
+  proof edits.one_more_edit(before, change)
 }
 
 // The indexes of the deletions that the next paste moves. Each is a stroke of its own, or its text
@@ -76,6 +110,12 @@ fn pause_length(changes: [Edit]) -> Duration {
 
 // Makes `next` part of this stroke, and returns true, if it carries straight on from it.
 fn Stroke.absorb(edit self, next: Stroke) -> Bool {
+  claim if result {
+    joins(old @change, next.change, @change)
+  } else {
+    identical(@change, old @change)
+  }
+
   change = next.change
   if is_typing(@change) and is_typing(change) and change.position == caret_after(@change) {
     for offset in next.pauses { @pauses.push(@change.inserted.size + offset) }
