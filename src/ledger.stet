@@ -1,6 +1,8 @@
 // Every character that was ever on the page, and what became of it in the end.
-import ./edits { Edit }
-import ./strokes { Stroke }
+import ./edits { Edit, all_fit, edited, fits, text_after }
+import ./strokes { Stroke, changes_of }
+
+part proofs/ledger
 
 // Characters are numbered in the order that they were written. So a serial also serves as a time:
 // the one just before that character was written.
@@ -13,20 +15,88 @@ pub type Ledger {
   pub readonly chars: List<Char>,
   deletions: Map<Serial, Deletion> = Map(),
   copies: Map<Serial, Serial> = Map(),  // What was cut and pasted back lives on in its last copy.
-  final: List<Serial> = [],
+  pub readonly final: List<Serial> = [],
+}
+  claim is_accounted_for(@chars.size, @final, @deletions)
+  claim every original, pasted in @copies { is_move(@chars, @deletions, original, pasted) }
+
+// Only a character that was deleted can come back, and only as the same character.
+spec fn is_move(
+  chars: [Char],
+  deletions: Map<Serial, Deletion>,
+  original: Serial,
+  pasted: Serial,
+) -> Bool {
+  deletions.has(original)
+    and max(original, pasted) < chars.size
+    and chars[original] == chars[pasted]
+}
+
+// Each character that was written is either in the text, once, or else has been deleted.
+spec fn is_accounted_for(written: Int, text: [Serial], deletions: Map<Serial, Deletion>) -> Bool {
+  (every serial: Serial {
+    text.has(serial) == (serial < written and not deletions.has(serial))
+  })
+    and (every serial: Serial {
+      if deletions.has(serial) { serial < written }
+    })
+    and every later in 0..text.size {
+      every earlier in 0..later { text[earlier] != text[later] }
+    }
+}
+
+spec fn written_in(history: [Stroke]) -> [Char] {
+  history.flat_map(stroke => stroke.change.inserted)
+}
+
+spec fn spells(serials: [Serial], chars: [Char], text: [Char]) -> Bool {
+  serials.size == text.size and every index in 0..text.size {
+    serials[index] < chars.size and chars[serials[index]] == text[index]
+  }
 }
 
 // Shows `visit` each change, with the text and the time just before it. Returns the final text.
 pub fn replay(history: [Stroke], visit: fn(Edit, [Serial], Serial)) -> List<Serial> {
+  // It agrees with edits.replay, at the end and at each visit.
+  spec changes = changes_of(history)
+  claim if all_fit(changes) { spells(result, written_in(history), text_after(changes)) }
+  claim before show(change, text, now, _) {
+    any done in 0..history.size {
+      change == changes[done]
+        and now == written_in(history[..done]).size
+        and if all_fit(changes) {
+          spells(text, written_in(history[..done]), text_after(changes[..done]))
+        }
+    }
+  }
+
   var text = List<Serial>(), now: Serial = 0
-  for stroke in history {
+  for done, stroke in history {
+    invariant now == written_in(history[..done]).size
+    invariant if all_fit(changes) {
+      spells(text, written_in(history[..done]), text_after(changes[..done]))
+    }
+
     change = stroke.change
-    visit(change, text, now)
-    text.replace_range(change.position, change.position + change.removed.size, added(change, now))
+    show(change, text, now, visit)
+    spec before = text
+    splice(edit text, change, now)
+    proof one_more_stroke(history, done, before, text)
     now += change.inserted.size
   }
 
   text
+}
+
+// A claim can speak of this function's calls, and not of a closure's.
+fn show(change: Edit, text: [Serial], now: Serial, visit: fn(Edit, [Serial], Serial)) {
+  visit(change, text, now)
+}
+
+fn splice(edit text: List<Serial>, change: Edit, now: Serial) {
+  claim is_spliced(old text, change, now, text)
+
+  text.replace_range(change.position, change.position + change.removed.size, added(change, now))
 }
 
 fn added(change: Edit, now: Serial) -> List<Serial> {
@@ -34,25 +104,95 @@ fn added(change: Edit, now: Serial) -> List<Serial> {
 }
 
 pub fn Ledger.new(history: [Stroke]) -> Ledger {
-  var book = Ledger { chars: history.flat_map(stroke => stroke.change.inserted) }
+  spec changes = changes_of(history)
+  claim result.chars == written_in(history)
+  claim if changes.all(change => change.kind != :pasted) { result.copies.is_empty() }
+  claim if all_fit(changes) { spells(result.final, result.chars, text_after(changes)) }
+
+  var book = Ledger { chars: [] }
   var cuts = Map<List<Char>, List<Serial>>(), moves = List<(Serial, Serial)>()
-  book.final = replay(history, (change, text, now) => {
-    removed = text[change.position..change.position + change.removed.size]
-    for serial in removed {
-      book.deletions[serial] = Deletion { at: now, behind: text.get(change.position - 1) }
+  for done, stroke in history {
+    invariant book.chars == written_in(history[..done])
+    invariant if all_fit(changes) {
+      spells(book.final, written_in(history[..done]), text_after(changes[..done]))
     }
 
-    // Spaces are left out, since a cut and the tidying up after it are one stroke.
-    cut = book.without_spaces(removed)
-    cuts[book.chars_of(cut)] = cut
-    if change.kind != :pasted { return }
-    pasted = book.without_spaces(added(change, now))
-    originals = cuts.swap_remove(book.chars_of(pasted)) else return
-    for index, original in originals { moves.push((original, pasted[index])) }
-  })
+    invariant every text, cut in cuts { book.is_cut(cut, text) }
+    invariant every move in moves { is_move(book.chars, book.deletions, move.0, move.1) }
+    invariant if changes.all(change => change.kind != :pasted) { moves.is_empty() }
 
-  for (original, pasted) in reverse moves { book.copies[original] = book.last_copy(pasted) }
+    (change, now) = (stroke.change, book.chars.size)
+
+    // Spaces are left out, since a cut and the tidying up after it may be one stroke.
+    cut = book.without_spaces(book.final[change.position..change.position + change.removed.size])
+    spec before = book.final
+    book.record(change)
+    proof one_more_stroke(history, done, before, book.final)
+    prove every text, earlier in cuts { book.is_cut(earlier, text) }
+    prove every move in moves { is_move(book.chars, book.deletions, move.0, move.1) }
+    prove every serial in cut { book.deletions.has(serial) }
+    cuts[book.chars_of(cut)] = cut
+    prove every text, earlier in cuts { book.is_cut(earlier, text) }
+    if change.kind == :pasted { moves.append(book.paste_back(edit cuts, added(change, now))) }
+  }
+
+  book.copies = book.last_copies(moves)
   book
+}
+
+spec fn Ledger.is_cut(self, cut: [Serial], text: [Char]) -> Bool {
+  spells(cut, @chars, text) and every serial in cut { @deletions.has(serial) }
+}
+
+// Uses up the cut that has this text, and pairs each of its characters with its copy.
+fn Ledger.paste_back(
+  self,
+  edit cuts: Map<List<Char>, List<Serial>>,
+  paste: [Serial],
+) -> List<(Serial, Serial)> {
+  proved require every text, cut in cuts { @is_cut(cut, text) }
+  claim every text, cut in cuts { @is_cut(cut, text) }
+  claim every move in result { is_move(@chars, @deletions, move.0, move.1) }
+
+  pasted = @without_spaces(paste)
+  originals = cuts.swap_remove(@chars_of(pasted)) else return []
+  List.filled_by(originals.size, index => (originals[index], pasted[index]))
+}
+
+fn Ledger.last_copies(self, moves: [(Serial, Serial)]) -> Map<Serial, Serial> {
+  proved require every move in moves { is_move(@chars, @deletions, move.0, move.1) }
+  claim every original, pasted in result { is_move(@chars, @deletions, original, pasted) }
+
+  var copies = Map<Serial, Serial>()
+  for (original, pasted) in reverse moves { copies[original] = copies.get(pasted) else pasted }
+  copies
+}
+
+fn Ledger.record(edit self, change: Edit) {
+  claim @chars == old @chars + change.inserted
+  claim is_spliced(old @final, change, old @chars.size, @final)
+  claim every serial: Serial {
+    @deletions.has(serial)
+      == ((old @deletions).has(serial)
+        or (old @final)[change.position..change.position + change.removed.size].has(serial))
+  }
+
+  (start, now) = (change.position, @chars.size)
+  spec before = @final
+  spec deleted = @deletions
+  deletion = Deletion { at: now, behind: @final.get(start - 1) }
+  note_all(edit @deletions, @final[start..start + change.removed.size], deletion)
+  splice(edit @final, change, now)
+  @chars.extend(change.inserted)
+  proof splicing_keeps_account(before, deleted, change, now, @final, @deletions)
+}
+
+fn note_all(edit deletions: Map<Serial, Deletion>, removed: [Serial], deletion: Deletion) {
+  claim every serial: Serial {
+    deletions.has(serial) == ((old deletions).has(serial) or removed.has(serial))
+  }
+
+  for serial in removed { deletions[serial] = deletion }
 }
 
 pub fn Ledger.chars_of(self, text: [Serial]) -> List<Char> { text.map(serial => @chars[serial]) }
@@ -64,7 +204,14 @@ fn Ledger.without_spaces(self, text: [Serial]) -> List<Serial> {
 fn Ledger.last_copy(self, serial: Serial) -> Serial { @copies.get(serial) else serial }
 
 // When the character left the page for good, or none if it's in the final text.
-pub fn Ledger.gone_at(self, serial: Serial) -> Serial? { @deletions.get(@last_copy(serial))?.at }
+pub fn Ledger.gone_at(self, serial: Serial) -> Serial? {
+  // It has gone just when neither it nor a pasted copy of it is in the final text.
+  spec is_pasted_back = @copies.get(serial) is some(pasted) and @final.has(pasted)
+  claim if serial < @chars.size { (result is none) == (@final.has(serial) or is_pasted_back) }
+  claim if @final.has(serial) { result is none }
+
+  @deletions.get(@last_copy(serial))?.at
+}
 
 // The final text, from where this character's passage was deleted.
 pub fn Ledger.final_text_from(self, deleted: Serial) -> [Serial] {
