@@ -32,6 +32,15 @@ pub fn Episode.latest(self) -> read Attempt {
 }
 
 pub fn Episode.record(edit self, attempt: Attempt) {
+  // No earlier attempt is lost, though the latest may be repeated or, if unfinished, carried on.
+  spec before = old @attempts
+  claim @attempts.last() is some(latest) and latest.spelling == attempt.spelling
+  claim before.size <= @attempts.size <= before.size + 1
+  claim @attempts[..@attempts.size - 1] == before[..@attempts.size - 1]
+  claim if before.last() is some(was) and was.is_finished and was.word() != attempt.word() {
+    @attempts == before + [attempt]
+  }
+
   if edit @attempts.last() is some(latest) {
     if latest.word() == attempt.word() {
       latest.spelling = attempt.spelling

@@ -94,17 +94,79 @@ fn place_for_a_stop(cells: [Cell], caret: Size) -> Size {
   if cells[caret + passed].is_stop() { caret + passed } else { caret }
 }
 
+// Each word is made of the span's visible cells, and comes after the one before it.
+pub spec fn are_words_in(words: [Word], cells: [Cell], span: Span) -> Bool {
+  (every word in words {
+    every index in word.indexes {
+      span.start <= index < span.end and index < cells.size and not cells[index].is_struck
+    }
+  })
+    and every later in 0..words.size {
+      every earlier in 0..later { precedes(words[earlier].indexes, words[later].indexes) }
+    }
+}
+
+spec fn precedes(earlier: [Size], later: [Size]) -> Bool {
+  every one in earlier {
+    every other in later { one < other }
+  }
+}
+
 // Gives these words to these episodes, and the span's other visible cells to none.
 pub fn Page.assign(edit self, span: Span, words: [Word], episodes: [EpisodeId]) {
+  proved require are_words_in(words, @cells, span)
+  spec before = old @cells
+  claim is_same_writing(@cells, before)
+  claim every number, word in words {
+    every index in word.indexes { @cells[index].episode == episodes.get(number) }
+  }
+
+  // Nothing else is given an episode, and nothing outside the span or struck out loses one.
+  claim every index, cell in before {
+    if cell.is_struck or not span.has(index) {
+      @cells[index] == cell
+    } else {
+      @cells[index].episode is none or any word in words { word.indexes.has(index) }
+    }
+  }
+
   for edit cell in @cells[span.start..span.end] {
     if not cell.is_struck { cell.episode = none }
   }
 
   for number, word in words {
-    for index in word.indexes {
-      @cells[index].episode = episodes[number]
-      @cells[index].follows_pause = false  // The episode has counted it.
+    invariant is_same_writing(@cells, before)
+    invariant every earlier in 0..number {
+      every index in words[earlier].indexes { @cells[index].episode == episodes.get(earlier) }
     }
+
+    invariant every index, cell in before {
+      if cell.is_struck or not span.has(index) {
+        @cells[index] == cell
+      } else {
+        @cells[index].episode is none or any other in words { other.indexes.has(index) }
+      }
+    }
+
+    give(edit @cells, word, episodes[number])
+  }
+}
+
+pub spec fn is_same_writing(cells: [Cell], before: [Cell]) -> Bool {
+  cells.size == before.size and every index in 0..cells.size {
+    cells[index].char == before[index].char and cells[index].is_struck == before[index].is_struck
+  }
+}
+
+fn give(edit cells: [Cell], word: Word, episode: EpisodeId) {
+  claim every index, cell in old cells {
+    cells[index]
+      == if word.indexes.has(index) { Cell { ..cell, episode, follows_pause: false } } else { cell }
+  }
+
+  for index in word.indexes {
+    cells[index].episode = episode
+    cells[index].follows_pause = false  // The episode has counted it.
   }
 }
 
@@ -147,15 +209,64 @@ pub fn Page.widen_to_words(self, span: Span) -> Span {
   Span { start, end }
 }
 
+spec fn is_to_be_read(cell: Cell) -> Bool {
+  is_word_letter(cell.char) and not cell.is_struck and not cell.is_scrap
+}
+
 // An apostrophe is part of a word only between letters.
 pub fn Page.words(self, span: Span) -> List<Word> {
+  claim are_words_in(result, @cells, span)
+
+  // No letter is left out, and so none is left without an episode.
+  claim every index, cell in @cells {
+    if span.has(index) and is_to_be_read(cell) {
+      any word in result { word.indexes.has(index) }
+    }
+  }
+
   var shown = List<Size>()
   for index in span.start..span.end {
     if not @cells[index].is_struck { shown.push(index) }
   }
 
   var words = List<Word>()
-  for run in shown.split_where(index => not @cells[index].is_in_word()) {
+  prove every later in 0..shown.size {
+    every earlier in 0..later { shown[earlier] < shown[later] }
+  }
+
+  prove every index in shown {
+    span.start <= index < span.end and index < @cells.size and not @cells[index].is_struck
+  }
+
+  runs = shown.split_where(index => not @cells[index].is_in_word())
+  prove every later in 0..runs.size {
+    every earlier in 0..later { precedes(runs[earlier], runs[later]) }
+  }
+
+  prove every index, cell in @cells {
+    if span.has(index) and not cell.is_struck { shown.has(index) }
+  }
+
+  prove every index in shown {
+    if is_to_be_read(@cells[index]) {
+      any run in runs { run.has(index) }
+    }
+  }
+
+  for number, run in runs {
+    invariant every earlier in runs[..number] {
+      every index in earlier {
+        if is_to_be_read(@cells[index]) {
+          any word in words { word.indexes.has(index) }
+        }
+      }
+    }
+
+    invariant are_words_in(words, @cells, span)
+    invariant every word in words {
+      every later in number..runs.size { precedes(word.indexes, runs[later]) }
+    }
+
     first = run.find_where(index => is_word_letter(@cells[index].char)) else continue
     last = run.find_last_where(index => is_word_letter(@cells[index].char)) else continue
     indexes = run[first..=last]

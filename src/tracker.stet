@@ -162,21 +162,37 @@ fn mark_flagged(edit followed: [Episode], history: [Edit]) {
   }
 }
 
-// Finds the episode of each word in the span, and records how it's spelled now.
-fn Tracker.reread(edit self, span: Span, writing: Writing) {
-  words = @page.words(span)
-  var heirs = @heirs(words)
-  has_new_word = heirs.has(none)
-  if has_new_word { @continue_deleted(edit heirs, words, writing) }
+spec fn holds(cells: [Cell], word: Word, id: EpisodeId) -> Bool {
+  any index in word.indexes { index < cells.size and cells[index].episode == id }
+}
 
-  var ids = List<EpisodeId>()
-  for number, word in words {
-    id = heirs[number] else @begin_episode(word, writing)
-    @record(id, word, writing)
-    ids.push(id)
+// This word has letters of this episode and of no other, and no other word has any of them.
+spec fn is_sole_holder(cells: [Cell], words: [Word], number: Int, id: EpisodeId) -> Bool {
+  0 <= number < words.size
+    and (every other: EpisodeId { holds(cells, words[number], other) == (other == id) })
+    and every other in 0..words.size { holds(cells, words[other], id) == (other == number) }
+}
+
+spec fn has_lost_letters(cells: [Cell], gap: Span, id: EpisodeId) -> Bool {
+  any index in 0..cells.size {
+    gap.has(index) and cells[index].is_struck and cells[index].episode == id
   }
+}
 
-  @page.assign(span, words, ids)
+spec fn has_no_new_word(cells: [Cell], words: [Word]) -> Bool {
+  every number in 0..words.size {
+    any id: EpisodeId { is_sole_holder(cells, words, number, id) }
+  }
+}
+
+// The student has come back to this word. If it lost letters to new words, it may be a rewording.
+spec fn is_return_to(cells: [Cell], words: [Word], gap: Span, number: Int, id: EpisodeId) -> Bool {
+  is_sole_holder(cells, words, number, id)
+    and (has_no_new_word(cells, words) or not has_lost_letters(cells, gap, id))
+}
+
+fn Tracker.reread(edit self, span: Span, writing: Writing) {
+  (ids, has_new_word) = @read_words(span, @page.words(span), writing)
 
   // Deleted words stay on the page until a new word has had the chance to take their place.
   standing = Set.of(ids)
@@ -185,11 +201,103 @@ fn Tracker.reread(edit self, span: Span, writing: Writing) {
   })
 }
 
+// Finds the episode of each word in the span, and records how it's spelled now. Returns those
+// episodes, and whether any word is new.
+fn Tracker.read_words(
+  edit self,
+  span: Span,
+  words: [Word],
+  writing: Writing,
+) -> (List<EpisodeId>, Bool) {
+  proved require page.are_words_in(words, @page.cells, span)
+  spec before = old @page.cells
+  claim page.is_same_writing(@page.cells, before)
+  claim every index, cell in before {
+    if not span.has(index) { @page.cells[index] == cell }
+  }
+
+  // Coming back to a word continues its episode, in its old letters and its new ones.
+  claim every number, word in words {
+    every id: EpisodeId {
+      if is_return_to(before, words, writing.gap, number, id) {
+        result.0.get(number) == id
+          and every index in word.indexes { @page.cells[index].episode == id }
+      }
+    }
+  }
+
+  (heirs, has_new_word) = @continued_episodes(words, writing)
+  ids = @record_all(words, heirs, writing)
+  @page.assign(span, words, ids)
+  (ids, has_new_word)
+}
+
+fn Tracker.continued_episodes(self, words: [Word], writing: Writing) -> (List<EpisodeId?>, Bool) {
+  claim result.0.size == words.size
+  claim every number in 0..words.size {
+    every id: EpisodeId {
+      if is_return_to(@page.cells, words, writing.gap, number, id) { result.0[number] == id }
+    }
+  }
+
+  var heirs = @heirs(words)
+  has_new_word = heirs.has(none)
+  prove if has_no_new_word(@page.cells, words) { not has_new_word }
+  if has_new_word { @continue_deleted(edit heirs, words, writing) }
+  (heirs, has_new_word)
+}
+
+fn Tracker.record_all(
+  edit self,
+  words: [Word],
+  heirs: [EpisodeId?],
+  writing: Writing,
+) -> List<EpisodeId> {
+  claim identical(@page, old @page) and result.size == words.size
+  claim every number, id in result {
+    if heirs.get(number) is some(some(heir)) { id == heir }
+  }
+
+  // Each of those episodes now ends on the spelling of a word that it was given.
+  claim every id in result {
+    id < @episodes.size and any number, word in words {
+      result[number] == id and @episodes[id].attempts.last()?.spelling == word.spelling
+    }
+  }
+
+  var ids = List<EpisodeId>()
+  for number, word in words {
+    invariant ids.size == number
+    invariant every id in ids {
+      id < @episodes.size and any earlier in 0..number {
+        ids[earlier] == id and @episodes[id].attempts.last()?.spelling == words[earlier].spelling
+      }
+    }
+
+    id = heirs[number] else @begin_episode(word, writing)
+    @record(id, word, writing)
+    ids.push(id)
+  }
+
+  ids
+}
+
 // Gives the new words the episodes of the deleted words that they retry or replace.
 fn Tracker.continue_deleted(self, edit heirs: [EpisodeId?], words: [Word], writing: Writing) {
+  claim every number, heir in old heirs {
+    if heir is some(id) and not has_lost_letters(@page.cells, writing.gap, id) {
+      heirs[number] == id
+    }
+  }
+
   struck = @struck_episodes(writing.gap)
   var new = List<Int>(), bitten = List<Int>(), standing = Set<EpisodeId>()
   for number, word in words {
+    invariant every place in new { 0 <= place < heirs.size and heirs[place] is none }
+    invariant every place in bitten {
+      0 <= place < heirs.size and heirs[place] is some(id) and struck.has(id)
+    }
+
     standing.extend(word.indexes.filter_map(index => @page.cells[index].episode))
     match heirs[number] {
       none => new.push(number)
@@ -212,15 +320,107 @@ fn Tracker.continue_deleted(self, edit heirs: [EpisodeId?], words: [Word], writi
 
 // Each episode goes on in the word that holds most of its letters.
 fn Tracker.heirs(self, words: [Word]) -> List<EpisodeId?> {
+  claim result.size == words.size
+  claim every number, heir in result {
+    if heir is some(id) { holds(@page.cells, words[number], id) }
+  }
+
+  claim every number in 0..words.size {
+    every id: EpisodeId {
+      if is_sole_holder(@page.cells, words, number, id) { result[number] == id }
+    }
+  }
+
+  shares = @shares(words)
+  ranked = shares.entry_list().sorted_by(entry => -entry.value)
+  prove every share in ranked { shares.has(share.key) }
+  prove every key: (Int, EpisodeId) {
+    if shares.has(key) {
+      any share in ranked { share.key == key }
+    }
+  }
+
+  heirs = first_come(ranked, words.size)
+  prove every number, heir in heirs {
+    if heir is some(id) { holds(@page.cells, words[number], id) }
+  }
+
+  prove every key: (Int, EpisodeId) {
+    if shares.has(key) { heirs[key.0] is not none or heirs.has(key.1) }
+  }
+
+  prove every number in 0..words.size {
+    every id: EpisodeId {
+      if is_sole_holder(@page.cells, words, number, id) { heirs[number] == id }
+    }
+  } by {
+    prove holds(@page.cells, words[number], id)
+    prove shares.has((number, id))
+    prove heirs[number] is not none or heirs.has(id)
+  }
+
+  heirs
+}
+
+// How many letters each word has of each episode.
+fn Tracker.shares(self, words: [Word]) -> Map<(Int, EpisodeId), Int> {
+  claim every key: (Int, EpisodeId) {
+    result.has(key) == (0 <= key.0 < words.size and holds(@page.cells, words[key.0], key.1))
+  }
+
   var shares = Map<(Int, EpisodeId), Int>()
   for number, word in words {
-    for index in word.indexes {
+    invariant every key: (Int, EpisodeId) {
+      shares.has(key) == (0 <= key.0 < number and holds(@page.cells, words[key.0], key.1))
+    }
+
+    spec before = shares
+    for done, index in word.indexes {
+      invariant every key: (Int, EpisodeId) {
+        shares.has(key)
+          == (before.has(key)
+            or (key.0 == number and any at in word.indexes[..done] {
+              at < @page.cells.size and @page.cells[at].episode == key.1
+            }))
+      }
+
       if @page.cells[index].episode is some(id) { shares.increment((number, id)) }
     }
   }
 
-  var heirs: List<EpisodeId?> = words.map(_ => none), taken = Set<EpisodeId>()
-  for share in shares.entry_list().sorted_by(entry => -entry.value) {
+  shares
+}
+
+// Grants each share in turn, unless its word or its episode has been spoken for.
+fn first_come(shares: [MapEntry<(Int, EpisodeId), Int>], word_count: Size) -> List<EpisodeId?> {
+  claim result.size == word_count
+  claim every number, heir in result {
+    if heir is some(id) {
+      any share in shares { share.key.0 == number and share.key.1 == id }
+    }
+  }
+
+  claim every share in shares {
+    0 <= share.key.0 < word_count and (result[share.key.0] is not none or result.has(share.key.1))
+  }
+
+  var heirs: List<EpisodeId?> = List.filled(word_count, none), taken = Set<EpisodeId>()
+  for done, share in shares {
+    invariant heirs.size == word_count
+    invariant every number, heir in heirs {
+      if heir is some(id) {
+        any other in shares { other.key.0 == number and other.key.1 == id }
+      }
+    }
+
+    invariant every id: EpisodeId {
+      if taken.has(id) { heirs.has(id) }
+    }
+
+    invariant every other in shares[..done] {
+      0 <= other.key.0 < word_count and (heirs[other.key.0] is not none or taken.has(other.key.1))
+    }
+
     (number, id) = share.key
     if heirs[number] is not none or taken.has(id) { continue }
     heirs[number] = id
@@ -244,6 +444,12 @@ fn Tracker.begin_episode(edit self, word: Word, writing: Writing) -> EpisodeId {
 }
 
 fn Tracker.record(edit self, id: EpisodeId, word: Word, writing: Writing) {
+  claim id < @episodes.size == old @episodes.size
+  claim @episodes[id].attempts.last()?.spelling == word.spelling
+  claim every other, episode in old @episodes {
+    other == id or identical(@episodes[other], episode)
+  }
+
   if writing.times_of(word).last() is some(time) { @episodes[id].last_touched = time.latest }
   @episodes[id].record(Attempt {
     spelling: word.spelling,
@@ -279,5 +485,9 @@ fn Writing.times_of(self, word: Word) -> List<KeyTime> {
 fn Writing.touches(self, word: Word) -> Bool { word.indexes.any(index => @span.has(index)) }
 
 fn Tracker.struck_episodes(self, span: Span) -> Set<EpisodeId> {
+  claim every id: EpisodeId {
+    if result.has(id) { has_lost_letters(@page.cells, span, id) }
+  }
+
   Set.of(@page.in_span(span).filter(cell => cell.is_struck).filter_map(cell => cell.episode))
 }
