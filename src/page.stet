@@ -64,6 +64,8 @@ pub fn Page.strike(edit self, position: Size, count: Size) -> (Span, List<Cell>)
   spec before = visible(old @cells)
   claim visible(@cells) == before[..position] + before[position + count..]
   claim result.1 == before[position..position + count]
+  claim result.0.start <= result.0.end <= @cells.size
+    and every index in result.0.start..result.0.end { @cells[index].is_struck }
 
   start = skip_visible(@cells, 0, position)
   end = skip_visible(@cells, start, count)

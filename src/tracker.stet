@@ -46,7 +46,16 @@ pub fn follow(history: [Edit]) -> List<Episode> {
   followed
 }
 
+// No word that's on the page is taken to have been removed, or to have gone with a sentence.
+spec fn Tracker.keeps_what_shows(self) -> Bool {
+  every cell in @page.cells {
+    if not cell.is_struck and cell.episode is some(id) { @episodes.get(id)?.fate == :kept }
+  }
+}
+
 fn track(history: [Stroke], scrap: Scrap) -> Tracker {
+  claim result.keeps_what_shows()
+
   var tracker = Tracker { page: Page() }
   for stroke in history { tracker.apply(stroke, scrap) }
   tracker.finish()
@@ -64,16 +73,8 @@ fn Tracker.apply(edit self, stroke: Stroke, scrap: Scrap) {
   }
 
   if not change.removed.is_empty() {
-    (struck, taken) = @page.strike(change.position, change.removed.size)
-    touched = @struck_episodes(struck).keys()
-    for id in touched { @episodes[id].last_touched = now.latest }
-    if added.is_empty() or touched.size > 1 {
-      @remember_cut(letters(@page.in_span(struck)))  // It may have been copied while it was whole.
-      @remember_cut(letters(taken))
-      @mark_rewritten(sentences.deleted_with(@page, struck))
-    } else {
-      for edit cell in added { cell.episode = touched.first() }  // A suggestion continues its word.
-    }
+    continued = @delete(change, now)
+    for edit cell in added { cell.episode = continued }
   }
 
   if not added.is_empty() {
@@ -83,6 +84,61 @@ fn Tracker.apply(edit self, stroke: Stroke, scrap: Scrap) {
     times = stroke.times.map(at => @read_clock(at))
     @reread(@page.widen_to_words(gap), Writing { span, gap, kind: change.kind, times })
   }
+}
+
+// Returns the episode that the change's new text continues, as a suggestion does its word's.
+fn Tracker.delete(edit self, change: Edit, now: KeyTime) -> EpisodeId? {
+  // Every deletion is followed by a search for the sentences that went with it.
+  claim if change.inserted.is_empty() {
+    any Page.strike(_, position, count) returned struck {
+      position == change.position
+        and count == change.removed.size
+        and any Tracker.notice_deleted_sentences(_, span) returned _ { span == struck.0 }
+    }
+  }
+
+  (struck, taken) = @page.strike(change.position, change.removed.size)
+  touched = @struck_episodes(struck).keys()
+  for id in touched { @episodes[id].last_touched = now.latest }
+  if not change.inserted.is_empty() and touched.size <= 1 { return touched.first() }
+
+  @remember_cut(letters(@page.in_span(struck)))  // It may have been copied while it was whole.
+  @remember_cut(letters(taken))
+  @notice_deleted_sentences(struck)
+  none
+}
+
+fn Tracker.notice_deleted_sentences(edit self, struck: Span) {
+  proved require struck.start <= struck.end <= @page.cells.size
+    and every index in struck.start..struck.end { @page.cells[index].is_struck }
+  spec cells = old @page.cells
+
+  // Every word of a sentence that has been wiped out is marked as rewritten.
+  claim every sentence: Span {
+    if sentences.is_wiped_out(cells, sentence) and sentences.overlaps(sentence, struck) {
+      every index in sentence.start..sentence.end {
+        if cells[index].episode is some(id) and not cells[index].is_stop() {
+          @episodes.get(id)?.fate == :rewritten
+        }
+      }
+    }
+  }
+
+  // No other word's episode is touched.
+  claim any gone: Span {
+    sentences.is_whole_and_gone(cells, gone) and every id, episode in old @episodes {
+      identical(@episodes[id], episode) or sentences.has_word(cells[gone.start..gone.end], id)
+    }
+  }
+
+  deleted = sentences.deleted_with(@page, struck)
+  prove every index in deleted.start..deleted.end {
+    if cells[index].episode is some(id) {
+      sentences.has_word(cells[deleted.start..deleted.end], id)
+    }
+  }
+
+  @mark_all_rewritten(sentences.episodes_of_each(@page.in_span(deleted)))
 }
 
 fn Tracker.read_clock(edit self, shown: Moment) -> KeyTime {
@@ -96,13 +152,30 @@ fn Tracker.read_clock(edit self, shown: Moment) -> KeyTime {
 
 fn letters(cells: [Cell]) -> List<Cell> { cells.filter(cell => page.is_word_letter(cell.char)) }
 
-fn Tracker.mark_rewritten(edit self, deleted: Span) {
-  for sentence in sentences.episodes_of_each(@page.in_span(deleted)) {
-    words = sentence.filter(id => @episodes[id].fate != :rewritten)  // The others went earlier.
-    for id in words {
-      @episodes[id].fate = :rewritten
-      @went_with[id] = words[0]
-    }
+fn Tracker.mark_all_rewritten(edit self, deleted: [List<EpisodeId>]) {
+  claim @episodes.size == old @episodes.size
+  claim every sentence in deleted {
+    every id in sentence { @episodes.get(id)?.fate == :rewritten }
+  }
+
+  claim every id, episode in old @episodes {
+    identical(@episodes[id], episode) or any sentence in deleted { sentence.has(id) }
+  }
+
+  for sentence in deleted { @mark_rewritten(sentence) }
+}
+
+fn Tracker.mark_rewritten(edit self, sentence: [EpisodeId]) {
+  claim @episodes.size == old @episodes.size
+  claim every id in sentence { @episodes.get(id)?.fate == :rewritten }
+  claim every id, episode in old @episodes { identical(@episodes[id], episode) or sentence.has(id) }
+
+  var first: EpisodeId? = none
+  for id in sentence {
+    if @episodes[id].fate == :rewritten { continue }  // It went with an earlier sentence.
+    if first is none { first = id }
+    @episodes[id].fate = :rewritten
+    @went_with[id] = first else id
   }
 }
 
@@ -145,6 +218,8 @@ fn Tracker.restore_cut(edit self, edit pasted: [Cell]) {
 // Deleting never makes an attempt by itself, since the rest of the word or of its sentence may be
 // about to go too. So the words that were only shortened are read here.
 fn Tracker.finish(edit self) {
+  claim @keeps_what_shows()
+
   nowhere = Span { start: 0, end: 0 }
   nothing = Writing { span: nowhere, gap: nowhere, kind: :typed, times: [] }
   @reread(@page.whole(), nothing)
