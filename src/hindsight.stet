@@ -29,10 +29,36 @@ pub type Hindsight {
   letters: List<List<Serial>>,  // By episode, oldest first.
   swept: Set<Serial>,           // The letters of the short words that were swept away.
 }
+  claim lists_each_letter(@letters, @origins)
+
+spec fn lists_each_letter(letters: [List<Serial>], origins: [Origin?]) -> Bool {
+  every serial, origin in origins {
+    if origin is some(found) {
+      found.episode < letters.size and any letter in letters[found.episode] { letter == serial }
+    }
+  }
+}
+
+pub spec fn Hindsight.is_written_for(self, word: Word, letter: Serial) -> Bool {
+  letter <= word.newest
+    and @origins.get(letter) is some(some(origin))
+    and origin.episode == word.episode
+}
+
+// It's a word's letter, and it or a pasted copy of it is in the final text.
+pub spec fn Hindsight.lasts(self, serial: Serial) -> Bool {
+  @origins.get(serial) is some(some(_)) and not @ledger.has_gone(serial)
+}
+
+pub spec fn Hindsight.ends_a_sentence(self, serial: Serial) -> Bool {
+  @ledger.chars.get(serial) is some('.' | '!' | '?' | '…' | '\n')
+}
 
 pub fn Hindsight.new(history: [Stroke], followed: [Episode], origins: [Origin?]) -> Hindsight {
   var letters = List.filled(followed.size, List<Serial>())
   for serial, origin in origins {
+    invariant lists_each_letter(letters, origins[..serial])
+
     if origin is some(Origin { episode, .. }) { letters[episode].push(serial) }
   }
 
@@ -45,11 +71,65 @@ pub fn Hindsight.new(history: [Stroke], followed: [Episode], origins: [Origin?])
   Hindsight { ledger: book, episodes: followed, origins, letters, swept }
 }
 
+spec fn Hindsight.has_letter_at(self, text: [Serial], index: Int) -> Bool {
+  0 <= index < text.size and @origins.get(text[index]) is some(some(_))
+}
+
+pub spec fn Hindsight.has_a_letter(self, text: [Serial], span: Span) -> Bool {
+  any index in span.start..span.end { @has_letter_at(text, index) }
+}
+
+pub spec fn Hindsight.are_all_words_of(self, words: [Word], text: [Serial], span: Span) -> Bool {
+  every index in span.start..span.end {
+    if @has_letter_at(text, index) {
+      any word in words { word.letters.has(text[index]) }
+    }
+  }
+}
+
+// Every letter in front of this place has a stop after it.
+pub spec fn Hindsight.opens_a_sentence(self, text: [Serial], place: Int) -> Bool {
+  place <= text.size and every index in 0..place {
+    if @has_letter_at(text, index) {
+      any stop in index..place { @ends_a_sentence(text[stop]) }
+    }
+  }
+}
+
 pub fn Hindsight.words(self, text: [Serial], span: Span) -> List<Word> {
+  require span.start <= span.end <= text.size
+  claim every word in result {
+    every letter in word.letters {
+      text[span.start..span.end].has(letter) and @is_written_for(word, letter)
+    }
+  }
+
+  claim @are_all_words_of(result, text, span)
+  claim if result.first() is some(first) {
+    span.start <= first.span.start <= span.end
+      and every index in span.start..first.span.start { not @has_letter_at(text, index) }
+  }
+
   var words = List<Word>(), start = span.start
-  for letters in text[span.start..span.end].chunks_by(serial => @origins[serial]?.episode) {
-    end = start + letters.size
+  while start < span.end {
+    invariant span.start <= start <= span.end
+    invariant every word in words {
+      every letter in word.letters {
+        text[span.start..span.end].has(letter) and @is_written_for(word, letter)
+      }
+    }
+
+    invariant @are_all_words_of(words, text, Span { start: span.start, end: start })
+    invariant every index in span.start..(words.first()?.span.start else start) {
+      not @has_letter_at(text, index)
+    }
+
+    invariant if words.first() is some(first) { span.start <= first.span.start <= span.end }
+
+    end = @end_of_run(text, start, span.end)
+    letters = text[start..end]
     if letters.max() is some(newest) and @origins[newest] is some(Origin { episode, attempt }) {
+      prove every index in start..end { letters.has(text[index]) }
       words.push(Word { span: Span { start, end }, letters, newest, episode, attempt })
     }
 
@@ -57,6 +137,22 @@ pub fn Hindsight.words(self, text: [Serial], span: Span) -> List<Word> {
   }
 
   words
+}
+
+spec fn Hindsight.episode_of(self, serial: Serial) -> EpisodeId? {
+  if @origins.get(serial) is some(some(origin)) { origin.episode } else { none }
+}
+
+// Where the characters from `start` stop being for one episode, or for none.
+fn Hindsight.end_of_run(self, text: [Serial], start: Size, limit: Size) -> Size {
+  require start < limit <= text.size
+  claim start < result <= limit
+  claim every serial in text[start..result] { @episode_of(serial) == @episode_of(text[start]) }
+
+  episode = @origins[text[start]]?.episode
+  start
+    + (text[start..limit].find_where(serial => @origins[serial]?.episode != episode)
+      else limit - start)
 }
 
 pub fn Hindsight.attempt_at(self, word: Word) -> read Attempt {
@@ -115,11 +211,18 @@ fn is_one_word(attempts: [Attempt]) -> Bool {
 
 // The letters that were written in this word's place up to this draft, and that didn't last.
 pub fn Hindsight.tries(self, word: Word) -> List<Serial> {
+  claim every letter in result { not @lasts(letter) }
+  claim every letter: Serial {
+    if @is_written_for(word, letter) and not @lasts(letter) { result.has(letter) }
+  }
+
   @letters[word.episode].filter(letter => letter <= word.newest and not @is_lasting_letter(letter))
 }
 
 // The letters that were written later, to mend this word or type it again, and that didn't last.
 pub fn Hindsight.mends(self, word: Word) -> List<Serial> {
+  claim every letter in result { not @lasts(letter) }
+
   var mends = List<Serial>()
   for letter in @letters[word.episode].filter(serial => serial > word.newest) {
     gone_at = @ledger.gone_at(letter) else break  // What lasts belongs to a new word.

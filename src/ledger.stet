@@ -203,12 +203,17 @@ fn Ledger.without_spaces(self, text: [Serial]) -> List<Serial> {
 
 fn Ledger.last_copy(self, serial: Serial) -> Serial { @copies.get(serial) else serial }
 
+pub spec fn Ledger.has_gone(self, serial: Serial) -> Bool {
+  @deletions.has(@copies.get(serial) else serial)
+}
+
 // When the character left the page for good, or none if it's in the final text.
 pub fn Ledger.gone_at(self, serial: Serial) -> Serial? {
   // It has gone just when neither it nor a pasted copy of it is in the final text.
   spec is_pasted_back = @copies.get(serial) is some(pasted) and @final.has(pasted)
   claim if serial < @chars.size { (result is none) == (@final.has(serial) or is_pasted_back) }
   claim if @final.has(serial) { result is none }
+  claim (result is not none) == @has_gone(serial)
 
   @deletions.get(@last_copy(serial))?.at
 }

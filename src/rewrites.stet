@@ -29,27 +29,123 @@ fn Cut.letters_from(self, word: Word) -> Int {
   max(min(@span.end, word.span.end) - max(@span.start, word.span.start), 0)
 }
 
+spec fn Scrap.spares_what_lasts(self, past: Hindsight) -> Bool {
+  (every letter, _ in @letters { not past.lasts(letter) })
+    and every episode in @episodes { episode.fate == :rewritten }
+}
+
+// None of its words' letters lasts, and its stop has gone too, or else it had three words.
+spec fn Sentence.has_gone(self, past: Hindsight) -> Bool {
+  (every word in @words {
+    every letter in word.letters { not past.lasts(letter) }
+  })
+    and if @ending is :stop(serial) {
+      past.ends_a_sentence(serial) and past.ledger.has_gone(serial)
+    } else {
+      @words.size >= 3
+    }
+}
+
+spec fn is_doomed(past: Hindsight, text: [Serial], span: Span) -> Bool {
+  span.start <= span.end <= text.size and every index in span.start..span.end {
+    not past.ends_a_sentence(text[index]) and not past.lasts(text[index])
+  }
+}
+
+// The span is a sentence up to its stop, the cut takes some of that, and none of it will last.
+spec fn is_doomed_sentence(past: Hindsight, cut: Cut, span: Span) -> Bool {
+  is_doomed(past, cut.text, span)
+    and is_finished(past, cut.text, span)
+    and span.start < cut.span.end
+    and cut.span.start <= span.end
+}
+
+spec fn is_finished(past: Hindsight, text: [Serial], span: Span) -> Bool {
+  span.start <= span.end < text.size
+    and (span.start == 0 or past.ends_a_sentence(text[span.start - 1]))
+    and past.ends_a_sentence(text[span.end])
+    and past.ledger.has_gone(text[span.end])
+}
+
+// The sentence has this span's stop, and a word for each of its letters.
+spec fn Sentence.is_all_of(self, past: Hindsight, text: [Serial], span: Span) -> Bool {
+  @ending is :stop(serial)
+    and text.get(span.end) == serial
+    and past.are_all_words_of(@words, text, span)
+}
+
 pub fn find(history: [Stroke], past: Hindsight) -> Scrap {
+  // No letter of the final text is scrapped, and nor is a sentence that has such a letter.
+  claim result.spares_what_lasts(past)
+  claim before Scrap.add(_, _, sentence, _) { sentence.has_gone(past) }
+
   var scrap = Scrap {}
   _ = ledger.replay(history, (change, text, now) => {
+    invariant scrap.spares_what_lasts(past)
+
     if change.removed.is_empty() { return }
     span = Span { start: change.position, end: change.position + change.removed.size }
-    cut = Cut { text, span, now }
-    for stretch in doomed_stretches(past, cut) {
-      for sentence in sentences_in(past, text, stretch) {
-        if scrap.is_deleted_from(past, sentence, cut) { scrap.add(past, sentence, now) }
-      }
-    }
+    scrap.add_deleted(past, Cut { text, span, now })
   })
 
   scrap
 }
 
+fn Scrap.add_deleted(edit self, past: Hindsight, cut: Cut) {
+  claim if (old self).spares_what_lasts(past) { @spares_what_lasts(past) }
+
+  // Each sentence that's found is weighed, and each that counts as deleted is scrapped.
+  claim any sentences_at(_, _) returned found { Scrap.is_deleted_from.calls.size == found.size }
+  claim after Scrap.is_deleted_from(_, _, sentence, _) returned true {
+    any Scrap.add(_, _, added, _) returned _ { identical(added, sentence) }
+  }
+
+  for sentence in sentences_at(past, cut) {
+    if @is_deleted_from(past, sentence, cut) { @add(past, sentence, cut.now) }
+  }
+}
+
+fn sentences_at(past: Hindsight, cut: Cut) -> List<Sentence> {
+  claim every sentence in result { sentence.has_gone(past) }
+
+  // A finished sentence that won't last is found at each of its cuts, wherever it stands.
+  claim every span: Span {
+    if is_doomed_sentence(past, cut, span) and past.has_a_letter(cut.text, span) {
+      any sentence in result { sentence.is_all_of(past, cut.text, span) }
+    }
+  }
+
+  var found = List<Sentence>()
+  stretches = doomed_stretches(past, cut)
+  for done, stretch in stretches {
+    invariant every sentence in found { sentence.has_gone(past) }
+    invariant every span in stretches[..done] {
+      if is_finished(past, cut.text, span) and past.has_a_letter(cut.text, span) {
+        any sentence in found { sentence.is_all_of(past, cut.text, span) }
+      }
+    }
+
+    found.append(sentences_in(past, cut.text, stretch))
+  }
+
+  found
+}
+
 // The stretches of text at a cut that hold no stop, and no letter that's in the final text.
 fn doomed_stretches(past: Hindsight, cut: Cut) -> List<Span> {
+  claim every span in result { is_doomed(past, cut.text, span) }
+  claim every span: Span {
+    if is_doomed_sentence(past, cut, span) { result.has(span) }
+  }
+
   before = cut.text[..cut.span.start].find_last_where(serial => is_boundary(past, serial))
   var stretches = List<Span>(), start = if before is some(index) { index + 1 } else { 0 }
   while start < cut.span.end {
+    invariant every span in stretches { is_doomed(past, cut.text, span) }
+    invariant every span: Span {
+      if is_doomed_sentence(past, cut, span) { stretches.has(span) or start <= span.start }
+    }
+
     rest = cut.text[start..]
     end = start + (rest.find_where(serial => is_boundary(past, serial)) else rest.size)
     stretches.push(Span { start, end })
@@ -60,18 +156,44 @@ fn doomed_stretches(past: Hindsight, cut: Cut) -> List<Span> {
 }
 
 fn is_boundary(past: Hindsight, serial: Serial) -> Bool {
+  claim result == (past.ends_a_sentence(serial) or past.lasts(serial))
+
   past.is_stop(serial) or past.is_lasting_letter(serial)
 }
 
 // Each way to read a whole sentence in the stretch.
 fn sentences_in(past: Hindsight, text: [Serial], stretch: Span) -> List<Sentence> {
+  proved require is_doomed(past, text, stretch)
+  claim every sentence in result { sentence.has_gone(past) }
+  claim if is_finished(past, text, stretch) and past.has_a_letter(text, stretch) {
+    any sentence in result { sentence.is_all_of(past, text, stretch) }
+  }
+
   words = past.words(text, stretch)
   var found = List<Sentence>()
-  for (count, ending) in endings(past, text, stretch, words) {
+  ends = endings(past, text, stretch, words)
+  for done, (count, ending) in ends {
+    invariant every sentence in found { sentence.has_gone(past) }
+    invariant if is_finished(past, text, stretch) and done == ends.size and not words.is_empty() {
+      any sentence in found { sentence.is_all_of(past, text, stretch) }
+    }
+
     ended = if ending is :stop(serial) { serial } else { words[count - 1].newest }
-    for start in beginnings(past, text, words[..count], ended) {
+    starts = beginnings(past, text, words[..count], ended)
+    spec is_whole = is_finished(past, text, stretch) and done + 1 == ends.size
+    prove if is_whole { past.opens_a_sentence(text, words[0].span.start) }
+    prove if is_whole { starts.has(0) and identical(words[0..count], words) }
+    for tried, start in starts {
+      invariant every sentence in found { sentence.has_gone(past) }
+      invariant if is_whole and starts[..tried].has(0) {
+        any sentence in found { sentence.is_all_of(past, text, stretch) }
+      }
+
       if ending is :stop(_) or count - start >= sentences.words_in_an_unfinished_sentence {
-        found.push(Sentence { words: words[start..count], ending })
+        sentence = Sentence { words: words[start..count], ending }
+        prove sentence.has_gone(past)
+        prove if is_whole and start == 0 { sentence.is_all_of(past, text, stretch) }
+        found.push(sentence)
       }
     }
   }
@@ -82,6 +204,10 @@ fn sentences_in(past: Hindsight, text: [Serial], stretch: Span) -> List<Sentence
 // The indexes of the words that a sentence could begin with. What's been typed in front of it since
 // it ended may be a new opening for it, or the start of another sentence.
 fn beginnings(past: Hindsight, text: [Serial], words: [Word], ended: Serial) -> List<Int> {
+  claim if words.first() is some(first) and past.opens_a_sentence(text, first.span.start) {
+    result.has(0)
+  }
+
   var found = List<Int>()
   before = text[..words[0].span.start]
   if not has_since_last_stop(past, before, serial => past.is_letter(serial)) { found.push(0) }
@@ -100,6 +226,18 @@ fn has_since_last_stop(past: Hindsight, text: [Serial], is_wanted: fn(Serial) ->
 
 // Each place where a sentence could end, as the number of the stretch's words up to there.
 fn endings(past: Hindsight, text: [Serial], stretch: Span, words: [Word]) -> List<(Size, Ending)> {
+  claim every end in result {
+    if end.1 is :stop(serial) {
+      past.ends_a_sentence(serial) and past.ledger.has_gone(serial)
+    }
+  }
+
+  claim if is_finished(past, text, stretch) and not words.is_empty() {
+    result.last() is some((count, :stop(serial)))
+      and count == words.size
+      and serial == text[stretch.end]
+  }
+
   var found = List<(Size, Ending)>()
   for count in 1..=words.size {
     next = text.get(words.get(count)?.span.start else stretch.end)
@@ -120,8 +258,28 @@ fn ending_of(past: Hindsight, words: [Word], following: Serial?) -> Ending? {
   if is_line_break { :unfinished } else { :older_sentence(began) }
 }
 
+// It reaches into the sentence, and takes something that's no newer than the sentence's stop.
+spec fn Cut.takes_own_part_of(self, sentence: Sentence) -> Bool {
+  sentence.ending is :stop(stop)
+    and sentence.words.first() is some(first)
+    and first.span.start < @span.end
+    and any index in 0..@text.size { @span.has(index) and @text[index] <= stop }
+}
+
 // Whether the sentence's deletion begins, or goes on, with this cut.
 fn Scrap.is_deleted_from(self, past: Hindsight, sentence: Sentence, cut: Cut) -> Bool {
+  // A word that's typed again keeps its sentence, unless that was new and went all at once.
+  claim if result and sentence.ending is not :older_sentence(_) {
+    not past.is_any_typed_again(sentence.words)
+  }
+
+  // Otherwise it's enough for the cut to take a finished sentence's stop, or one of its own words.
+  claim if cut.takes_own_part_of(sentence)
+      and not is_dealt_with(past, sentence.words, cut.now)
+      and not past.is_any_typed_again(sentence.words) {
+    result == is_piece_of(past, sentence, cut)
+  }
+
   words = sentence.words
   if cut.span.end <= words[0].span.start { return false }  // Only what's in front of it is going.
   if is_dealt_with(past, words, cut.now) { return false }
@@ -166,6 +324,13 @@ fn is_wiped_out(past: Hindsight, sentence: Sentence, now: Serial) -> Bool {
 
 // Mending isn't deleting, so what's added to a sentence after a mend is still part of it.
 fn is_piece_of(past: Hindsight, sentence: Sentence, cut: Cut) -> Bool {
+  claim if sentence.ending is :stop(serial) and past.ledger.gone_at(serial) == cut.now { result }
+  claim every word in sentence.words {
+    if sentence.ending is :stop(_) and cut.letters_from(word) >= 3 and past.mends(word).is_empty() {
+      result
+    }
+  }
+
   bitten = sentence.words.filter(word => cut.letters_from(word) > 0)
   unmended = bitten.filter(
     word => not cut.takes_stray_keys_from(past, word)
@@ -204,17 +369,61 @@ fn is_mended(past: Hindsight, sentence: Sentence, word: Word, now: Serial) -> Bo
 }
 
 fn Scrap.add(edit self, past: Hindsight, sentence: Sentence, now: Serial) {
+  claim if (old self).spares_what_lasts(past) { @spares_what_lasts(past) }
+  claim every letter, _ in old @letters { @letters.has(letter) }
+
+  // Every try at a finished sentence's words goes with it, up to when a short one was swept away.
+  claim if sentence.ending is :stop(_) {
+    every word in sentence.words {
+      @has_tries(
+        past,
+        word,
+        min(past.ledger.chars.size, past.swept_at(word) else past.ledger.chars.size),
+      )
+    }
+  }
+
   // A new sentence doesn't take along the words that the older one used to begin with.
   from = if sentence.ending is :older_sentence(began) { began } else { 0 }
   until = if is_wiped_out(past, sentence, now) { now } else { past.ledger.chars.size }
-  for word in sentence.words {
-    var letters = past.tries(word) + past.mends(word)
-    end = min(until, past.swept_at(word) else until)
-    letters.retain(letter => from <= letter < end and not @letters.has(letter))
-    if not word.letters.any(letter => @letters.has(letter)) {
-      @episodes.push(Episode { ..past.part_of_episode(word, letters), fate: :rewritten })
+  for done, word in sentence.words {
+    invariant if (old self).spares_what_lasts(past) { @spares_what_lasts(past) }
+    invariant every letter, _ in old @letters { @letters.has(letter) }
+    invariant if sentence.ending is :stop(_) {
+      every earlier in sentence.words[..done] {
+        @has_tries(past, earlier, min(until, past.swept_at(earlier) else until))
+      }
     }
 
-    for letter in letters { @letters[letter] = now }
+    @add_word(past, word, from, min(until, past.swept_at(word) else until), now)
   }
+}
+
+spec fn Scrap.has_tries(self, past: Hindsight, word: Word, until: Int) -> Bool {
+  every letter: Serial {
+    if letter < until and past.is_written_for(word, letter) and not past.lasts(letter) {
+      @letters.has(letter)
+    }
+  }
+}
+
+fn Scrap.add_word(
+  edit self,
+  past: Hindsight,
+  word: Word,
+  from: Serial,
+  until: Serial,
+  now: Serial,
+) {
+  claim if (old self).spares_what_lasts(past) { @spares_what_lasts(past) }
+  claim every letter, _ in old @letters { @letters.has(letter) }
+  claim if from == 0 { @has_tries(past, word, until) }
+
+  var letters = past.tries(word) + past.mends(word)
+  letters.retain(letter => from <= letter < until and not @letters.has(letter))
+  if not word.letters.any(letter => @letters.has(letter)) {
+    @episodes.push(Episode { ..past.part_of_episode(word, letters), fate: :rewritten })
+  }
+
+  for letter in letters { @letters[letter] = now }
 }
