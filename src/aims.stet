@@ -14,6 +14,7 @@ pub fn Aim.last(self) -> read Attempt { @attempts[@attempts.size - 1] }
 // on.
 pub fn of(episode: Episode) -> List<Aim> {
   claim if episode.attempts is [only] { result is [aim] and aim.attempts == [only] }
+  claim result.sum(aim => aim.attempts.size) == episode.attempts.size
 
   // Working backward meets each word's best spelling first.
   var aims = List<Aim>(), current = 0

@@ -14,6 +14,8 @@ const shortest_attempt = 3
 
 // Returns none if the attempt wasn't a mistake in spelling this word at all.
 pub fn classify(attempt: Attempt, word: Str) -> Mistake? {
+  claim if attempt.word() == word or attempt.kind != :typed { result is none }
+
   typed = attempt.word()
   if attempt.kind != :typed or typed == word { return none }
   if not attempt.is_finished and word.starts_with(typed) { return none }

@@ -58,6 +58,16 @@ fn Evidence.shows_a_fight(self) -> Bool {
 }
 
 fn weigh(aim: Aim, word: Str, was_replaced: Bool) -> Evidence {
+  claim (result.misspellings > 0)
+    == any attempt in aim.attempts { mistakes.classify(attempt, word) == :misspelling }
+  claim (result.unclear > 0)
+    == any attempt in aim.attempts { mistakes.classify(attempt, word) == :unclear }
+  claim (result.slips > 0)
+    == any attempt in aim.attempts { mistakes.classify(attempt, word) == :slip }
+  claim if every attempt in aim.attempts { attempt.pauses == 0 } { result.pauses == 0 }
+  claim result.discarded <= aim.attempts.size
+  claim if not was_replaced and aim.last().word() == word { result.discarded < aim.attempts.size }
+
   found: List<Mistake> = aim.attempts.filter_map(attempt => mistakes.classify(attempt, word))
   discarded = aim.attempts.filter(attempt => was_replaced or attempt.word() != word)
   had_help = aim.attempts.any(attempt => attempt.is_flagged or attempt.kind != :typed)
@@ -84,9 +94,34 @@ pub fn judge(episode: Episode) -> List<Finding> {
     every finding in result { finding.verdict == :reworded }
   }
 
+  // Nothing else is written off, and every attempt is judged.
+  claim if episode.fate != :rewritten {
+    every finding in result { finding.verdict != :rewritten }
+  }
+
+  claim result.sum(finding => finding.attempts.size) == episode.attempts.size
+
+  // A known word that was typed straight off is never a fight, whatever became of it.
+  claim every finding in result {
+    if finding.attempts is [only] and only.pauses == 0 and lexicon.is_word(only.word()) {
+      finding.verdict is not :struggle | :given_up(_)
+    }
+  }
+
+  // The word that was handed in gets the verdict of all the attempts at it.
+  claim if episode.fate == :kept and result.last() is some(finding) {
+    finding.verdict == judge_kept(Aim { attempts: finding.attempts })
+  }
+
   targets = aims.of(episode)
   var findings = List<Finding>()
   for index, aim in targets {
+    invariant findings.size == index
+    invariant if episode.fate == :kept and index == targets.size and findings.last() is some(last) {
+      identical(last.attempts, targets[index - 1].attempts)
+        and last.verdict == judge_kept(targets[index - 1])
+    }
+
     (verdict, spelling): (Verdict, Text?) = match episode.fate {
       :rewritten => (:rewritten, none)
       :kept if index == targets.size - 1 => (judge_kept(aim), trusted_spelling(aim.last()))
@@ -114,6 +149,24 @@ fn trusted_spelling(final: Attempt) -> Text? {
 fn has_digit(word: Str) -> Bool { word.chars.any(char => char.is_digit()) }
 
 fn judge_kept(aim: Aim) -> Verdict {
+  // Neither a word that's typed straight off nor one or two quickly mended slips make a fight.
+  claim if aim.attempts is [only] and only.pauses == 0 { result == :smooth }
+  claim if aim.attempts.size <= 3
+      and (every attempt in aim.attempts { attempt.pauses == 0 })
+      and (every attempt in aim.attempts[..aim.attempts.size - 1] {
+        mistakes.classify(attempt, aim.last().word()) == :slip
+      }) {
+    result is :smooth | :slip
+  }
+
+  // A misspelling always does, except in a number.
+  claim every attempt in aim.attempts {
+    if mistakes.classify(attempt, aim.last().word()) == :misspelling
+        and not has_digit(aim.last().word()) {
+      result == :struggle
+    }
+  }
+
   word = aim.last().word()
   evidence = weigh(aim, word, was_replaced: false)
   if evidence.shows_a_fight() and not has_digit(word) { return :struggle }
@@ -122,6 +175,19 @@ fn judge_kept(aim: Aim) -> Verdict {
 
 // Judges a word that isn't in the final text, and returns its spelling if that can be told.
 fn judge_dropped(aim: Aim, replacement: Text?) -> (Verdict, Text?) {
+  claim result.0 != :rewritten
+  claim if aim.attempts is [only] and only.pauses == 0 and lexicon.is_word(only.word()) {
+    result.0 == :reworded
+  }
+
+  // A word that was misspelled and tried again is still a fight once it's removed or replaced.
+  claim every attempt in aim.attempts {
+    if mistakes.classify(attempt, aim.last().word()) == :misspelling
+        and not has_digit(aim.last().word()) {
+      result.0 is :struggle | :given_up(_)
+    }
+  }
+
   last = aim.last()
   was_replaced = replacement is not none
 
