@@ -16,8 +16,10 @@ data Final { text: Text }
 
 Line is Json { tag = :member("op") }
 
-// The history of one piece of writing. Only `parse` makes one, so its edits are known to fit.
+// The history of one piece of writing.
 pub type Essay { pub readonly edits: List<Edit>, pub readonly text: Text }
+  claim edits.all_fit(@edits)
+  claim utf8_chars(@text) == edits.text_after(@edits).map(char => Int(u32(char)))
 
 pub type Problem = malformed(Text) | misfit | wrong_final | after_final
 pub data BadLine { number: Int, problem: Problem }

@@ -28,7 +28,10 @@ pub type Page { pub readonly cells: List<Cell> }
 
 pub fn Page.new() -> Page { Page { cells: [] } }
 
-spec fn visible(cells: [Cell]) -> [Cell] { cells.filter(cell => not cell.is_struck) }
+pub spec fn visible(cells: [Cell]) -> [Cell] { cells.filter(cell => not cell.is_struck) }
+
+pub spec fn Page.text(self) -> [Char] { chars_of(visible(@cells)) }
+pub spec fn chars_of(cells: [Cell]) -> [Char] { cells.map(cell => cell.char) }
 
 pub fn is_apostrophe(char: Char) -> Bool { char is '\'' | '’' }
 
@@ -63,6 +66,7 @@ pub fn Page.strike(edit self, position: Size, count: Size) -> (Span, List<Cell>)
   // Every other letter keeps its episode, however far it shifts.
   spec before = visible(old @cells)
   claim visible(@cells) == before[..position] + before[position + count..]
+  claim @text() == (old self).text()[..position] + (old self).text()[position + count..]
   claim result.1 == before[position..position + count]
   claim result.0.start <= result.0.end <= @cells.size
     and every index in result.0.start..result.0.end { @cells[index].is_struck }
@@ -79,6 +83,8 @@ pub fn Page.insert(edit self, position: Size, added: [Cell]) -> Span {
   // Every other letter keeps its episode, however far it shifts.
   spec before = visible(old @cells)
   claim visible(@cells) == before[..position] + visible(added) + before[position..]
+  claim @text()
+    == (old self).text()[..position] + chars_of(visible(added)) + (old self).text()[position..]
 
   caret = skip_visible(@cells, 0, position)
   start = if added.any(cell => cell.is_stop()) { place_for_a_stop(@cells, caret) } else { caret }
@@ -157,6 +163,15 @@ pub fn Page.assign(edit self, span: Span, words: [Word], episodes: [EpisodeId]) 
 pub spec fn is_same_writing(cells: [Cell], before: [Cell]) -> Bool {
   cells.size == before.size and every index in 0..cells.size {
     cells[index].char == before[index].char and cells[index].is_struck == before[index].is_struck
+  }
+}
+
+pub proof fn same_writing_reads_the_same(cells: [Cell], before: [Cell]) {
+  require is_same_writing(cells, before)
+  claim chars_of(visible(cells)) == chars_of(visible(before))
+
+  if not cells.is_empty() {
+    same_writing_reads_the_same(cells[..cells.size - 1], before[..cells.size - 1])
   }
 }
 

@@ -1,5 +1,5 @@
 // Follows each word through a history of edits. It records what was tried, and judges nothing.
-import ./edits { Edit, Kind }
+import ./edits { Edit, Kind, all_fit, edited, fits, text_after }
 import ./episodes { Attempt, Episode }
 import ./hindsight { Hindsight, Origin }
 import ./page { Cell, EpisodeId, Page, Span, Word }
@@ -54,40 +54,62 @@ spec fn Tracker.keeps_what_shows(self) -> Bool {
 }
 
 fn track(history: [Stroke], scrap: Scrap) -> Tracker {
+  spec changes = strokes.changes_of(history)
+  claim if all_fit(changes) { result.page.text() == text_after(changes) }
   claim result.keeps_what_shows()
 
   var tracker = Tracker { page: Page() }
-  for stroke in history { tracker.apply(stroke, scrap) }
+  for done, stroke in history {
+    invariant if all_fit(changes) { tracker.page.text() == text_after(changes[..done]) }
+
+    tracker.apply(stroke, scrap)
+    prove text_after(changes[..done + 1]) == edited(text_after(changes[..done]), stroke.change)
+  }
+
   tracker.finish()
   tracker
 }
 
 fn Tracker.apply(edit self, stroke: Stroke, scrap: Scrap) {
+  spec before = (old @page).text()
+  claim if fits(before, stroke.change) { @page.text() == edited(before, stroke.change) }
+
   change = stroke.change
   now = @read_clock(change.at)
-  var added = change.inserted.map(char => Cell { char, kind: change.kind })
+  continued = if change.removed.is_empty() { none } else { @delete(change, now) }
+  if change.inserted.is_empty() { return }
+
+  var added = @new_cells(stroke, continued, scrap)
+  spec fresh = added
+  prove page.chars_of(page.visible(fresh)) == change.inserted
+  if change.kind == :pasted { @restore_cut(edit added) }
+  proof page.same_writing_reads_the_same(added, fresh)
+  span = @page.insert(change.position, added)
+  prove if fits(before, change) { @page.text() == edited(before, change) }
+  gap = @page.widen(span, cell => cell.is_struck or cell.char == ' ')
+  times = stroke.times.map(at => @read_clock(at))
+  @reread(@page.widen_to_words(gap), Writing { span, gap, kind: change.kind, times })
+}
+
+fn Tracker.new_cells(edit self, stroke: Stroke, episode: EpisodeId?, scrap: Scrap) -> List<Cell> {
+  claim page.chars_of(result) == stroke.change.inserted
+    and every cell in result { not cell.is_struck }
+
+  var added = stroke.change.inserted.map(char => Cell { char, kind: stroke.change.kind, episode })
   for offset in stroke.pauses { added[offset].follows_pause = true }
   for edit cell in added {
     cell.is_scrap = scrap.letters.has(@origins.size)
     @origins.push(none)
   }
 
-  if not change.removed.is_empty() {
-    continued = @delete(change, now)
-    for edit cell in added { cell.episode = continued }
-  }
-
-  if not added.is_empty() {
-    if change.kind == :pasted { @restore_cut(edit added) }
-    span = @page.insert(change.position, added)
-    gap = @page.widen(span, cell => cell.is_struck or cell.char == ' ')
-    times = stroke.times.map(at => @read_clock(at))
-    @reread(@page.widen_to_words(gap), Writing { span, gap, kind: change.kind, times })
-  }
+  added
 }
 
 // Returns the episode that the change's new text continues, as a suggestion does its word's.
 fn Tracker.delete(edit self, change: Edit, now: KeyTime) -> EpisodeId? {
+  spec before = (old @page).text()
+  claim @page.text() == before[..change.position] + before[change.position + change.removed.size..]
+
   // Every deletion is followed by a search for the sentences that went with it.
   claim if change.inserted.is_empty() {
     any Page.strike(_, position, count) returned struck {
@@ -198,6 +220,8 @@ fn Tracker.remember_cut(edit self, cut: [Cell]) {
 
 // Text that's moved, or brought back by Undo, keeps its episodes. A second copy gets new ones.
 fn Tracker.restore_cut(edit self, edit pasted: [Cell]) {
+  claim @page.text() == (old @page).text() and page.is_same_writing(pasted, old pasted)
+
   cut = @cuts.get(letters(pasted).map(cell => cell.char)) else return
   var returning = Set.of(cut.filter_map(episode => episode))
   for cell in @page.cells {
@@ -218,6 +242,7 @@ fn Tracker.restore_cut(edit self, edit pasted: [Cell]) {
 // Deleting never makes an attempt by itself, since the rest of the word or of its sentence may be
 // about to go too. So the words that were only shortened are read here.
 fn Tracker.finish(edit self) {
+  claim @page.text() == (old @page).text()
   claim @keeps_what_shows()
 
   nowhere = Span { start: 0, end: 0 }
@@ -267,7 +292,10 @@ spec fn is_return_to(cells: [Cell], words: [Word], gap: Span, number: Int, id: E
 }
 
 fn Tracker.reread(edit self, span: Span, writing: Writing) {
+  claim @page.text() == (old @page).text()
+
   (ids, has_new_word) = @read_words(span, @page.words(span), writing)
+  proof page.same_writing_reads_the_same(@page.cells, old @page.cells)
 
   // Deleted words stay on the page until a new word has had the chance to take their place.
   standing = Set.of(ids)
