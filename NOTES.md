@@ -17,7 +17,8 @@ None.
 - A pause is a wait inside a word of at least 2 seconds, and at least four times the student's usual
   wait between keys. A minute or more is a break, and doesn't count.
 - A slip is a swapped, neighboring, brushed or bounced key, or a misplaced space. But swapping ie and
-  ei or a final le, or mirroring b and d or p and q, is spelling.
+  ei or a final le, or mirroring b and d or p and q, is spelling. So is doubling a letter that English
+  might double, or adding an e at the end or before an ending.
 - One attempt that sounds right and is spelled wrong makes a struggle. So, in a word of five letters
   or more, do two pauses, a mistake with a pause, three discarded tries, or two unexplained mistakes.
   One unexplained mistake is enough if the word needed help, was flagged or is a well-known hard one.
@@ -25,8 +26,8 @@ None.
   isn't spelling. Swapping words that sound alike (their, there) is.
 - Deleting letters makes an attempt only once something is typed in or beside the word, or the log ends.
 - A word is set aside if it showed trouble and then was deleted or replaced, until it's next written.
-  A replacement has to be typed after the deletion, or the word counts as left out. Any replacement
-  counts as an easier word.
+  A replacement has to be typed after the deletion, and stay, or the word counts as left out. Any
+  replacement counts as an easier word.
 - Changing three or more words at once is rewording, and no new word is taken to replace an old one.
 - A sentence ends at `.`, `!`, `?`, `…` or a line break. One that has no end yet needs three words.
 - An unfinished sentence starts to go with a deletion of one word in front of an older sentence, or of

@@ -3,7 +3,7 @@ import ./journal
 import ./progress
 import ./report
 import ./tracker
-import ./typist { Typist, typing }
+import ./typist { Action, Typist, typing }
 import ./verdicts { Finding }
 
 const title = "Words I fought with\n===================\n\n"
@@ -726,4 +726,26 @@ test "the words that a sentence lost before it got a new ending aren't a sentenc
   var student = typing("I went out{rest.replace("friend", "frend<<<iend")}")
   student.retype(rest, ".  <")
   expect student.practice() == friend_to_practice
+}
+
+test "a sentence's fights go with it and only with it, whatever is edited around it" (
+  in_front: List<Action>,
+  behind: List<Action>,
+  is_deleted: Bool,
+) {
+  var student = typing("! Gran recieved<<<<<eived enormus<<<<<<<big parcels! ")
+  student.cut("received ")
+  student.act_at(student.text.size, behind)
+  student.act_at(0, in_front)
+  student.cut(if is_deleted { "Gran big parcels!" } else { " big parcels" })
+  fights = student.findings().filter(finding => finding.verdict.is_fight())
+  own = fights.count(fight => fight.attempts[0].spelling is "recieved" | "enormus")
+  expect own == if is_deleted { 0 } else { 2 }
+  expect student.practice().starts_with(title)
+}
+
+test "a word stays set aside when its replacement is deleted" {
+  var student = typing("I saw an enormus<<<<<<<big dog.")
+  student.cut("big ")
+  expect student.practice().contains("enormous (a guess): you left it out")
 }

@@ -118,16 +118,6 @@ test "each word has its own times, even in one run of typing" {
   expect times == [(200, 400), (800, 1000)]
 }
 
-// Makes the edits that the actions would make to an empty page, at this offset.
-fn Typist.act_at(edit self, offset: Int, actions: [Action]) {
-  var other = typing("")
-  other.act(actions)
-  for change in other.edits {
-    inserted = Text.from_chars(change.inserted)
-    @change(change.kind, offset + change.position, change.removed.size, inserted)
-  }
-}
-
 test "coming back to a word continues its episode, whatever is edited around it" (
   in_front: List<Action>,
   behind: List<Action>,

@@ -122,3 +122,13 @@ pub fn Typist.act(edit self, actions: [Action]) {
     }
   }
 }
+
+// Makes the edits that the actions would make to an empty page, at this offset.
+pub fn Typist.act_at(edit self, offset: Int, actions: [Action]) {
+  var other = typing("")
+  other.act(actions)
+  for change in other.edits {
+    inserted = Text.from_chars(change.inserted)
+    @change(change.kind, offset + change.position, change.removed.size, inserted)
+  }
+}

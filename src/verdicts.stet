@@ -125,8 +125,8 @@ pub fn judge(episode: Episode) -> List<Finding> {
     (verdict, spelling): (Verdict, Text?) = match episode.fate {
       :rewritten => (:rewritten, none)
       :kept if index == targets.size - 1 => (judge_kept(aim), trusted_spelling(aim.last()))
-      :kept => judge_dropped(aim, episode.latest().spelling)
-      :removed => judge_dropped(aim, none)
+      :kept => judge_dropped(aim, episode.latest().spelling, had_successor: true)
+      :removed => judge_dropped(aim, none, had_successor: index < targets.size - 1)
     }
 
     findings.push(Finding {
@@ -174,7 +174,8 @@ fn judge_kept(aim: Aim) -> Verdict {
 }
 
 // Judges a word that isn't in the final text, and returns its spelling if that can be told.
-fn judge_dropped(aim: Aim, replacement: Text?) -> (Verdict, Text?) {
+// A successor that was removed in its turn is no replacement, but still shows that it was given up.
+fn judge_dropped(aim: Aim, replacement: Text?, had_successor: Bool) -> (Verdict, Text?) {
   claim result.0 != :rewritten
   claim if aim.attempts is [only] and only.pauses == 0 and lexicon.is_word(only.word()) {
     result.0 == :reworded
@@ -192,7 +193,7 @@ fn judge_dropped(aim: Aim, replacement: Text?) -> (Verdict, Text?) {
   was_replaced = replacement is not none
 
   // Deleting a word says nothing about it, unless it was retried first or something took its place.
-  if has_digit(last.word()) or (aim.attempts.size == 1 and not was_replaced) {
+  if has_digit(last.word()) or (aim.attempts.size == 1 and not had_successor) {
     return (:reworded, none)
   }
 
@@ -209,7 +210,7 @@ fn judge_dropped(aim: Aim, replacement: Text?) -> (Verdict, Text?) {
     is_suspect: aim.attempts.any(attempt => attempt.is_flagged or is_close_miss(attempt, guess)),
   }
 
-  if evidence.shows_a_fight() or (was_replaced and looks_misspelled(last, guess)) {
+  if evidence.shows_a_fight() or (had_successor and looks_misspelled(last, guess)) {
     (:given_up(replacement), spelling)
   } else {
     (:reworded, none)
