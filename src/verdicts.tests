@@ -107,3 +107,46 @@ test "deleting a sentence marks none of its words, whatever is typed in its plac
   student.press(each("", "Their friend was enormous.", "Big."))
   expect findings(student).all(finding => finding.verdict is :smooth | :rewritten)
 }
+
+const sample = "because friend beautiful necessary government people would school garden the with"
+const key_rows: List<Text> = ["qwertyuiop", "asdfghjkl", "zxcvbnm"]
+
+// Each way to hit the key beside this letter, in its place or just after it, or to swap the letter
+// with the next. Swapping ie, ei or a final le is spelling, and so is an extra e or a doubled
+// letter.
+fn slips_at(word: Str, at: Int) -> List<Text> {
+  (before, key, after) = (word[..at], word[at..at + 1], word[at + 1..])
+  var slips = List<Text>()
+  for row in key_rows {
+    (left, some(right)) = row.cut_text(key) else continue
+    for beside in [left.last_bytes(1), right.first_bytes(1)] {
+      if not beside.is_empty() { slips.push("{before}{beside}{after}") }
+      if beside is not "" | "e" and not after.starts_with(beside) {
+        slips.push("{before}{key}{beside}{after}")
+      }
+    }
+  }
+
+  is_spelling = word[at..].first_bytes(2) is "ie" | "ei" or word[at..] == "le"
+  if not after.is_empty() and not is_spelling {
+    slips.push("{before}{after[..1]}{key}{after[1..]}")
+  }
+
+  slips
+}
+
+test "no slip of one key is a fight, whether it's mended at once or after the word" {
+  var listed = List<Text>()
+  for word in sample.words() {
+    for at in 0..word.size {
+      for slip in slips_at(word, at) {
+        for typed in ["{slip.first_bytes(at + 2)}", slip, "{slip} "] {
+          keys = "I saw {typed}{"<".repeat(typed.size - at)}{word[at..]} today."
+          if not fights(typing(keys)).is_empty() { listed.push(keys) }
+        }
+      }
+    }
+  }
+
+  expect listed == []
+}
