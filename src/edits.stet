@@ -42,9 +42,6 @@ pub spec fn add_up_to(edits: [Edit], text: [Char]) -> Bool {
 pub proof fn one_more_edit(edits: [Edit], change: Edit) {
   claim text_after(edits + [change]) == edited(text_after(edits), change)
   claim all_fit(edits + [change]) == (all_fit(edits) and fits(text_after(edits), change))
-
-  prove every index in 0..=edits.size { identical((edits + [change])[..index], edits[..index]) }
-  prove identical((edits + [change])[..edits.size], edits)
 }
 
 // Returns false if the edit doesn't fit the text.

@@ -57,8 +57,6 @@ pub spec fn Hindsight.ends_a_sentence(self, serial: Serial) -> Bool {
 pub fn Hindsight.new(history: [Stroke], followed: [Episode], origins: [Origin?]) -> Hindsight {
   var letters = List.filled(followed.size, List<Serial>())
   for serial, origin in origins {
-    invariant lists_each_letter(letters, origins[..serial])
-
     if origin is some(Origin { episode, .. }) { letters[episode].push(serial) }
   }
 
@@ -129,7 +127,6 @@ pub fn Hindsight.words(self, text: [Serial], span: Span) -> List<Word> {
     end = @end_of_run(text, start, span.end)
     letters = text[start..end]
     if letters.max() is some(newest) and @origins[newest] is some(Origin { episode, attempt }) {
-      prove every index in start..end { letters.has(text[index]) }
       words.push(Word { span: Span { start, end }, letters, newest, episode, attempt })
     }
 

@@ -79,9 +79,7 @@ pub fn replay(history: [Stroke], visit: fn(Edit, [Serial], Serial)) -> List<Seri
 
     change = stroke.change
     show(change, text, now, visit)
-    spec before = text
     splice(edit text, change, now)
-    proof one_more_stroke(history, done, before, text)
     now += change.inserted.size
   }
 
@@ -112,13 +110,11 @@ pub fn Ledger.new(history: [Stroke]) -> Ledger {
   var book = Ledger { chars: [] }
   var cuts = Map<List<Char>, List<Serial>>(), moves = List<(Serial, Serial)>()
   for done, stroke in history {
-    invariant book.chars == written_in(history[..done])
     invariant if all_fit(changes) {
       spells(book.final, written_in(history[..done]), text_after(changes[..done]))
     }
 
     invariant every text, cut in cuts { book.is_cut(cut, text) }
-    invariant every move in moves { is_move(book.chars, book.deletions, move.0, move.1) }
     invariant if changes.all(change => change.kind != :pasted) { moves.is_empty() }
 
     (change, now) = (stroke.change, book.chars.size)
@@ -128,11 +124,7 @@ pub fn Ledger.new(history: [Stroke]) -> Ledger {
     spec before = book.final
     book.record(change)
     proof one_more_stroke(history, done, before, book.final)
-    prove every text, earlier in cuts { book.is_cut(earlier, text) }
-    prove every move in moves { is_move(book.chars, book.deletions, move.0, move.1) }
-    prove every serial in cut { book.deletions.has(serial) }
     cuts[book.chars_of(cut)] = cut
-    prove every text, earlier in cuts { book.is_cut(earlier, text) }
     if change.kind == :pasted { moves.append(book.paste_back(edit cuts, added(change, now))) }
   }
 

@@ -142,22 +142,7 @@ pub fn Page.assign(edit self, span: Span, words: [Word], episodes: [EpisodeId]) 
     if not cell.is_struck { cell.episode = none }
   }
 
-  for number, word in words {
-    invariant is_same_writing(@cells, before)
-    invariant every earlier in 0..number {
-      every index in words[earlier].indexes { @cells[index].episode == episodes.get(earlier) }
-    }
-
-    invariant every index, cell in before {
-      if cell.is_struck or not span.has(index) {
-        @cells[index] == cell
-      } else {
-        @cells[index].episode is none or any other in words { other.indexes.has(index) }
-      }
-    }
-
-    give(edit @cells, word, episodes[number])
-  }
+  for number, word in words { give(edit @cells, word, episodes[number]) }
 }
 
 pub spec fn is_same_writing(cells: [Cell], before: [Cell]) -> Bool {

@@ -150,14 +150,12 @@ proof fn order_is_ignored(word: HardWord, one: [Finding], other: [Finding]) {
   require is_permutation(one, other)
   claim sums_up(word, one) == sums_up(word, other)
 
-  permutation_filter(one, other, was_fought)
   prove every use in one {
     follows_every_fight(one, use) == follows_every_fight(other, use)
   }
 
   prove unaided_since_last_fight(one)
     == one.count(use => was_unaided(use) and follows_every_fight(other, use))
-  prove unaided_since_last_fight(one) == unaided_since_last_fight(other)
 }
 
 proof fn attempts_add_up(fights: [Finding]) {

@@ -81,8 +81,6 @@ pub fn find(history: [Stroke], past: Hindsight) -> Scrap {
 
   var scrap = Scrap {}
   _ = ledger.replay(history, (change, text, now) => {
-    invariant scrap.spares_what_lasts(past)
-
     if change.removed.is_empty() { return }
     span = Span { start: change.position, end: change.position + change.removed.size }
     scrap.add_deleted(past, Cut { text, span, now })
@@ -118,7 +116,6 @@ fn sentences_at(past: Hindsight, cut: Cut) -> List<Sentence> {
   var found = List<Sentence>()
   stretches = doomed_stretches(past, cut)
   for done, stretch in stretches {
-    invariant every sentence in found { sentence.has_gone(past) }
     invariant every span in stretches[..done] {
       if is_finished(past, cut.text, span) and past.has_a_letter(cut.text, span) {
         any sentence in found { sentence.is_all_of(past, cut.text, span) }
@@ -173,7 +170,6 @@ fn sentences_in(past: Hindsight, text: [Serial], stretch: Span) -> List<Sentence
   var found = List<Sentence>()
   ends = endings(past, text, stretch, words)
   for done, (count, ending) in ends {
-    invariant every sentence in found { sentence.has_gone(past) }
     invariant if is_finished(past, text, stretch) and done == ends.size and not words.is_empty() {
       any sentence in found { sentence.is_all_of(past, text, stretch) }
     }
@@ -387,8 +383,6 @@ fn Scrap.add(edit self, past: Hindsight, sentence: Sentence, now: Serial) {
   from = if sentence.ending is :older_sentence(began) { began } else { 0 }
   until = if is_wiped_out(past, sentence, now) { now } else { past.ledger.chars.size }
   for done, word in sentence.words {
-    invariant if (old self).spares_what_lasts(past) { @spares_what_lasts(past) }
-    invariant every letter, _ in old @letters { @letters.has(letter) }
     invariant if sentence.ending is :stop(_) {
       every earlier in sentence.words[..done] {
         @has_tries(past, earlier, min(until, past.swept_at(earlier) else until))

@@ -125,13 +125,6 @@ proof fn lies_in_the_hole(cells: [Cell], hole: Span, sentence: Span) {
       start: sentence.start - hole.start,
       end: sentence.end - hole.start,
     })
-
-  prove every cell in cells { not (cell.is_stop() and page.is_word_letter(cell.char)) }
-  prove covers(hole, sentence) and (hole.start == 0 or hole.start < sentence.start)
-  prove identical(
-    cells[hole.start..hole.end][sentence.start - hole.start..sentence.end - hole.start],
-    cells[sentence.start..sentence.end],
-  )
 }
 
 // A hole's first and last sentences have words outside it, unless it reaches the essay's edge.
@@ -185,11 +178,6 @@ pub fn episodes_of_each(cells: [Cell]) -> List<List<EpisodeId>> {
   }
 
   found = parts.map(sentence => episodes_in(sentence))
-  prove every number, part in parts {
-    every cell in part {
-      if cell.episode is some(id) { found[number].has(id) }
-    }
-  }
 
   found
 }

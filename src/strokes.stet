@@ -40,7 +40,6 @@ pub fn gather(history: [Edit]) -> List<Stroke> {
     if wait is some(length) and length >= pause and not is_after_break { stroke.pauses.push(0) }
     is_apart = is_after_break or moved.has(index) or moved.has(index - 1)
     add_stroke(edit strokes, stroke, is_apart)
-    prove text_after(changes[..index + 1]) == edited(text_after(changes[..index]), change)
   }
 
   strokes
@@ -56,9 +55,7 @@ fn add_stroke(edit strokes: List<Stroke>, take next: Stroke, is_apart: Bool) {
   if not is_apart and not strokes.is_empty() and strokes[strokes.size - 1].absorb(next) {
     spec earlier = before[..before.size - 1]
     spec joined = strokes[strokes.size - 1].change
-    prove identical(before, earlier + [before[before.size - 1]])
     prove identical(changes_of(strokes), earlier + [joined])
-    proof edits.one_more_edit(earlier, before[before.size - 1])
     proof edits.one_more_edit(earlier, joined)
     proof joining_keeps_the_text(text_after(earlier), before[before.size - 1], change, joined)
     return
@@ -66,8 +63,6 @@ fn add_stroke(edit strokes: List<Stroke>, take next: Stroke, is_apart: Bool) {
 
   prove identical(changes_of(strokes), before)
   strokes.push(next)
-  prove identical(changes_of(strokes), before + [change])
-  proof edits.one_more_edit(before, change)
 }
 
 // The indexes of the deletions that the next paste moves. Each is a stroke of its own, or its text

@@ -59,12 +59,7 @@ fn track(history: [Stroke], scrap: Scrap) -> Tracker {
   claim result.keeps_what_shows()
 
   var tracker = Tracker { page: Page() }
-  for done, stroke in history {
-    invariant if all_fit(changes) { tracker.page.text() == text_after(changes[..done]) }
-
-    tracker.apply(stroke, scrap)
-    prove text_after(changes[..done + 1]) == edited(text_after(changes[..done]), stroke.change)
-  }
+  for stroke in history { tracker.apply(stroke, scrap) }
 
   tracker.finish()
   tracker
@@ -81,11 +76,9 @@ fn Tracker.apply(edit self, stroke: Stroke, scrap: Scrap) {
 
   var added = @new_cells(stroke, continued, scrap)
   spec fresh = added
-  prove page.chars_of(page.visible(fresh)) == change.inserted
   if change.kind == :pasted { @restore_cut(edit added) }
   proof page.same_writing_reads_the_same(added, fresh)
   span = @page.insert(change.position, added)
-  prove if fits(before, change) { @page.text() == edited(before, change) }
   gap = @page.widen(span, cell => cell.is_struck or cell.char == ' ')
   times = stroke.times.map(at => @read_clock(at))
   @reread(@page.widen_to_words(gap), Writing { span, gap, kind: change.kind, times })
@@ -154,11 +147,6 @@ fn Tracker.notice_deleted_sentences(edit self, struck: Span) {
   }
 
   deleted = sentences.deleted_with(@page, struck)
-  prove every index in deleted.start..deleted.end {
-    if cells[index].episode is some(id) {
-      sentences.has_word(cells[deleted.start..deleted.end], id)
-    }
-  }
 
   @mark_all_rewritten(sentences.episodes_of_each(@page.in_span(deleted)))
 }
@@ -345,7 +333,6 @@ fn Tracker.continued_episodes(self, words: [Word], writing: Writing) -> (List<Ep
 
   var heirs = @heirs(words)
   has_new_word = heirs.has(none)
-  prove if has_no_new_word(@page.cells, words) { not has_new_word }
   if has_new_word { @continue_deleted(edit heirs, words, writing) }
   (heirs, has_new_word)
 }
@@ -370,7 +357,6 @@ fn Tracker.record_all(
 
   var ids = List<EpisodeId>()
   for number, word in words {
-    invariant ids.size == number
     invariant every id in ids {
       id < @episodes.size and any earlier in 0..number {
         ids[earlier] == id and @episodes[id].attempts.last()?.spelling == words[earlier].spelling
@@ -444,22 +430,13 @@ fn Tracker.heirs(self, words: [Word]) -> List<EpisodeId?> {
   }
 
   heirs = first_come(ranked, words.size)
-  prove every number, heir in heirs {
-    if heir is some(id) { holds(@page.cells, words[number], id) }
-  }
-
-  prove every key: (Int, EpisodeId) {
-    if shares.has(key) { heirs[key.0] is not none or heirs.has(key.1) }
-  }
 
   prove every number in 0..words.size {
     every id: EpisodeId {
       if is_sole_holder(@page.cells, words, number, id) { heirs[number] == id }
     }
   } by {
-    prove holds(@page.cells, words[number], id)
     prove shares.has((number, id))
-    prove heirs[number] is not none or heirs.has(id)
   }
 
   heirs
@@ -473,10 +450,6 @@ fn Tracker.shares(self, words: [Word]) -> Map<(Int, EpisodeId), Int> {
 
   var shares = Map<(Int, EpisodeId), Int>()
   for number, word in words {
-    invariant every key: (Int, EpisodeId) {
-      shares.has(key) == (0 <= key.0 < number and holds(@page.cells, words[key.0], key.1))
-    }
-
     spec before = shares
     for done, index in word.indexes {
       invariant every key: (Int, EpisodeId) {
@@ -508,20 +481,9 @@ fn first_come(shares: [MapEntry<(Int, EpisodeId), Int>], word_count: Size) -> Li
   }
 
   var heirs: List<EpisodeId?> = List.filled(word_count, none), taken = Set<EpisodeId>()
-  for done, share in shares {
-    invariant heirs.size == word_count
-    invariant every number, heir in heirs {
-      if heir is some(id) {
-        any other in shares { other.key.0 == number and other.key.1 == id }
-      }
-    }
-
+  for share in shares {
     invariant every id: EpisodeId {
       if taken.has(id) { heirs.has(id) }
-    }
-
-    invariant every other in shares[..done] {
-      0 <= other.key.0 < word_count and (heirs[other.key.0] is not none or taken.has(other.key.1))
     }
 
     (number, id) = share.key

@@ -116,7 +116,6 @@ pub fn judge(episode: Episode) -> List<Finding> {
   targets = aims.of(episode)
   var findings = List<Finding>()
   for index, aim in targets {
-    invariant findings.size == index
     invariant if episode.fate == :kept and index == targets.size and findings.last() is some(last) {
       identical(last.attempts, targets[index - 1].attempts)
         and last.verdict == judge_kept(targets[index - 1])

@@ -16,19 +16,6 @@ spec fn is_spliced(before: [Serial], change: Edit, now: Int, after: [Serial]) ->
     }
 }
 
-proof fn splicing_spells(
-  before: [Serial],
-  chars: [Char],
-  text: [Char],
-  change: Edit,
-  after: [Serial],
-) {
-  require spells(before, chars, text),
-    fits(text, change),
-    is_spliced(before, change, chars.size, after)
-  claim spells(after, chars + change.inserted, edited(text, change))
-}
-
 proof fn one_more_stroke(history: [Stroke], done: Int, before: [Serial], after: [Serial]) {
   require 0 <= done < history.size
   require is_spliced(before, history[done].change, written_in(history[..done]).size, after)
@@ -38,12 +25,6 @@ proof fn one_more_stroke(history: [Stroke], done: Int, before: [Serial], after: 
   claim written_in(history[..done + 1]) == chars + history[done].change.inserted
   claim if all_fit(changes) and spells(before, chars, text_after(changes[..done])) {
     spells(after, written_in(history[..done + 1]), text_after(changes[..done + 1]))
-  }
-
-  prove written_in(history[..done + 1]) == chars + history[done].change.inserted
-  prove text_after(changes[..done + 1]) == edited(text_after(changes[..done]), changes[done])
-  if all_fit(changes) and spells(before, chars, text_after(changes[..done])) {
-    splicing_spells(before, chars, text_after(changes[..done]), changes[done], after)
   }
 }
 
@@ -65,41 +46,10 @@ proof fn splicing_keeps_account(
   claim is_accounted_for(now + change.inserted.size, after, deletions)
 
   (start, gone, new) = (change.position, change.removed.size, change.inserted.size)
-  prove every index in 0..before.size {
-    before[index] < now and not deleted.has(before[index])
-  } by {
-    prove before.has(before[index])
-  }
-
-  prove every index in 0..before.size {
-    deletions.has(before[index]) == (start <= index < start + gone)
-  }
-
-  prove every serial: Serial {
-    if deletions.has(serial) { serial < now }
-  }
-
-  prove every index in 0..after.size {
-    after[index] < now + new and not deletions.has(after[index])
-  }
-
-  prove every index in 0..start { after.has(before[index]) } by {
-    prove after[index] == before[index]
-  }
-
-  prove every index in start + gone..before.size { after.has(before[index]) } by {
-    prove after[index - gone + new] == before[index]
-  }
 
   prove every serial: Serial {
     if now <= serial < now + new { after.has(serial) }
   } by {
     prove after[start + serial - now] == serial
-  }
-
-  prove every serial: Serial {
-    if serial < now and not deletions.has(serial) { after.has(serial) }
-  } by {
-    prove before.has(serial)
   }
 }

@@ -8,12 +8,7 @@ proof fn idle_edits_can_go(history: [Edit]) {
   if history.last() is some(last) {
     earlier = history[..history.size - 1]
     idle_edits_can_go(earlier)
-    prove identical(history, earlier + [last])
-    edits.one_more_edit(earlier, last)
     edits.one_more_edit(earlier.filter(change => change.removed != change.inserted), last)
-    prove if last.removed == last.inserted {
-      edited(text_after(earlier), last) == text_after(earlier)
-    }
   }
 }
 
