@@ -2,6 +2,7 @@
 import ./edits { Edit, Kind, all_fit, edited, fits, text_after }
 import ./episodes { Attempt, Episode }
 import ./hindsight { Hindsight, Origin }
+import ./inheritance { is_sole_holder }
 import ./page { Cell, EpisodeId, Page, Span, Word }
 import ./retyping
 import ./rewrites { Scrap }
@@ -250,17 +251,6 @@ fn mark_flagged(edit followed: [Episode], history: [Edit]) {
   }
 }
 
-spec fn holds(cells: [Cell], word: Word, id: EpisodeId) -> Bool {
-  any index in word.indexes { index < cells.size and cells[index].episode == id }
-}
-
-// This word has letters of this episode and of no other, and no other word has any of them.
-spec fn is_sole_holder(cells: [Cell], words: [Word], number: Int, id: EpisodeId) -> Bool {
-  0 <= number < words.size
-    and (every other: EpisodeId { holds(cells, words[number], other) == (other == id) })
-    and every other in 0..words.size { holds(cells, words[other], id) == (other == number) }
-}
-
 spec fn has_lost_letters(cells: [Cell], gap: Span, id: EpisodeId) -> Bool {
   any index in 0..cells.size {
     gap.has(index) and cells[index].is_struck and cells[index].episode == id
@@ -331,7 +321,7 @@ fn Tracker.continued_episodes(self, words: [Word], writing: Writing) -> (List<Ep
     }
   }
 
-  var heirs = @heirs(words)
+  var heirs = inheritance.heirs(@page.cells, words)
   has_new_word = heirs.has(none)
   if has_new_word { @continue_deleted(edit heirs, words, writing) }
   (heirs, has_new_word)
@@ -405,94 +395,6 @@ fn Tracker.continue_deleted(self, edit heirs: [EpisodeId?], words: [Word], writi
   if pairing.is_rewording {
     for number in bitten { heirs[number] = none }
   }
-}
-
-// Each episode goes on in the word that holds most of its letters.
-fn Tracker.heirs(self, words: [Word]) -> List<EpisodeId?> {
-  claim result.size == words.size
-  claim every number, heir in result {
-    if heir is some(id) { holds(@page.cells, words[number], id) }
-  }
-
-  claim every number in 0..words.size {
-    every id: EpisodeId {
-      if is_sole_holder(@page.cells, words, number, id) { result[number] == id }
-    }
-  }
-
-  shares = @shares(words)
-  ranked = shares.entry_list().sorted_by(entry => -entry.value)
-  prove every share in ranked { shares.has(share.key) }
-  prove every key: (Int, EpisodeId) {
-    if shares.has(key) {
-      any share in ranked { share.key == key }
-    }
-  }
-
-  heirs = first_come(ranked, words.size)
-
-  prove every number in 0..words.size {
-    every id: EpisodeId {
-      if is_sole_holder(@page.cells, words, number, id) { heirs[number] == id }
-    }
-  } by {
-    prove shares.has((number, id))
-  }
-
-  heirs
-}
-
-// How many letters each word has of each episode.
-fn Tracker.shares(self, words: [Word]) -> Map<(Int, EpisodeId), Int> {
-  claim every key: (Int, EpisodeId) {
-    result.has(key) == (0 <= key.0 < words.size and holds(@page.cells, words[key.0], key.1))
-  }
-
-  var shares = Map<(Int, EpisodeId), Int>()
-  for number, word in words {
-    spec before = shares
-    for done, index in word.indexes {
-      invariant every key: (Int, EpisodeId) {
-        shares.has(key)
-          == (before.has(key)
-            or (key.0 == number and any at in word.indexes[..done] {
-              at < @page.cells.size and @page.cells[at].episode == key.1
-            }))
-      }
-
-      if @page.cells[index].episode is some(id) { shares.increment((number, id)) }
-    }
-  }
-
-  shares
-}
-
-// Grants each share in turn, unless its word or its episode has been spoken for.
-fn first_come(shares: [MapEntry<(Int, EpisodeId), Int>], word_count: Size) -> List<EpisodeId?> {
-  claim result.size == word_count
-  claim every number, heir in result {
-    if heir is some(id) {
-      any share in shares { share.key.0 == number and share.key.1 == id }
-    }
-  }
-
-  claim every share in shares {
-    0 <= share.key.0 < word_count and (result[share.key.0] is not none or result.has(share.key.1))
-  }
-
-  var heirs: List<EpisodeId?> = List.filled(word_count, none), taken = Set<EpisodeId>()
-  for share in shares {
-    invariant every id: EpisodeId {
-      if taken.has(id) { heirs.has(id) }
-    }
-
-    (number, id) = share.key
-    if heirs[number] is not none or taken.has(id) { continue }
-    heirs[number] = id
-    taken.add(id)
-  }
-
-  heirs
 }
 
 // A word that has only been parted from another is as old as that one.
