@@ -83,3 +83,19 @@ test "practice gathers several essays, in whatever order they're named" with sce
     expect run_command("practice --all b a") == CommandResult { stdout: expected }
   })
 }
+
+test "a fight in a later essay undoes fluency, in whatever order they're named" with scenarios {
+  first = typing("Becos<<ause because because because.")
+  var second = typing("")
+  second.now += 24h
+  second.press("So becos<<ause.")
+  with_tool(() => {
+    write_file("a", first.export())
+    write_file("b", second.export())
+    expect run_command("practice a").stdout.contains("come easily now")
+    for logs in ["a b", "b a"] {
+      list = run_command("practice {logs}").stdout
+      expect list.contains("bec[au]se") and not list.contains("come easily now")
+    }
+  })
+}

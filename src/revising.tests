@@ -749,3 +749,19 @@ test "a word stays set aside when its replacement is deleted" {
   student.cut("big ")
   expect student.practice().contains("enormous (a guess): you left it out")
 }
+
+test "each of the five endings ends a sentence, and no other mark does" {
+  (mark, is_ending) = each(
+    (".", true),
+    ("!", true),
+    ("?", true),
+    ("…", true),
+    ("\n", true),
+    (",", false),
+    (";", false),
+    (":", false),
+  )
+  var student = typing("I woke{mark} My frend<<<iend came{mark} We left.")
+  student.cut("My friend came{mark}")
+  expect student.practice() == if is_ending { nothing_to_practice } else { friend_to_practice }
+}

@@ -139,3 +139,10 @@ test "the episodes that are kept are exactly the final text's words" (actions: L
   kept = follow(student.edits).filter(episode => episode.fate == :kept)
   expect kept.map(episode => episode.latest().spelling).sorted() == words.sorted()
 }
+
+test "when a word is split, its episode goes on in the longer part" {
+  var student = typing("afrend frendof")
+  student.press_after("a", " ")
+  student.press_after(" frend frend", " ")
+  expect trails(student) == ["afrend>frend", "frendof>frend", "a", "of"]
+}
