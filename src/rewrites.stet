@@ -75,7 +75,7 @@ spec fn Sentence.is_all_of(self, past: Hindsight, text: [Serial], span: Span) ->
 }
 
 pub fn find(history: [Stroke], past: Hindsight) -> Scrap {
-  // No letter of the final text is scrapped, and nor is a sentence that has such a letter.
+  // No letter of the final text is scrapped, and nor is a sentence with one in its own words.
   claim result.spares_what_lasts(past)
   claim before Scrap.add(_, _, sentence, _) { sentence.has_gone(past) }
 
@@ -204,6 +204,15 @@ fn beginnings(past: Hindsight, text: [Serial], words: [Word], ended: Serial) -> 
     result.has(0)
   }
 
+  // These words aren't a whole sentence if one that's as old as their ending stands in front.
+  claim if words.first() is some(first) and not result.is_empty() {
+    every index, serial in text[..first.span.start] {
+      if past.had_place_by(serial, ended) {
+        any stop in index..first.span.start { past.ends_a_sentence(text[stop]) }
+      }
+    }
+  }
+
   var found = List<Int>()
   before = text[..words[0].span.start]
   if not has_since_last_stop(past, before, serial => past.is_letter(serial)) { found.push(0) }
@@ -288,6 +297,10 @@ fn Scrap.is_deleted_from(self, past: Hindsight, sentence: Sentence, cut: Cut) ->
 // The tracker saw these words go, and can't have mixed them up with any that last, or with a new
 // word that's like one that was swept away.
 fn is_dealt_with(past: Hindsight, words: [Word], now: Serial) -> Bool {
+  claim if result {
+    every word in words { past.episodes.get(word.episode)?.fate == :rewritten }
+  }
+
   if words.any(word => past.episodes[word.episode].fate != :rewritten) { return false }
   if words.any(word => past.has_like_successor(word)) { return false }
   for serial in now..past.gone_by(words) {

@@ -181,12 +181,11 @@ fn Tracker.mark_rewritten(edit self, sentence: [EpisodeId]) {
   claim every id in sentence { @episodes.get(id)?.fate == :rewritten }
   claim every id, episode in old @episodes { identical(@episodes[id], episode) or sentence.has(id) }
 
-  var first: EpisodeId? = none
+  first = sentence.first_where(id => @episodes[id].fate != :rewritten) else return
   for id in sentence {
     if @episodes[id].fate == :rewritten { continue }  // It went with an earlier sentence.
-    if first is none { first = id }
     @episodes[id].fate = :rewritten
-    @went_with[id] = first else id
+    @went_with[id] = first
   }
 }
 

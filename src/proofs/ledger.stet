@@ -45,8 +45,7 @@ proof fn splicing_keeps_account(
 
   claim is_accounted_for(now + change.inserted.size, after, deletions)
 
-  (start, gone, new) = (change.position, change.removed.size, change.inserted.size)
-
+  (start, new) = (change.position, change.inserted.size)
   prove every serial: Serial {
     if now <= serial < now + new { after.has(serial) }
   } by {
