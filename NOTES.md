@@ -1,7 +1,14 @@
 # Notes
 
 ## Open questions about the spec
-None.
+Each of these loses a fight that rule 7 could be read to keep. All are as the program has always had them.
+- Is a sentence moved if I paste a copy first and then delete the original? Today the original is a
+  deleted sentence, and the copy starts afresh.
+- If I delete a hard first word, type a finished sentence in its place and delete that too, whose fight
+  was it? Today it goes with the new sentence.
+- Does a fight that showed only in pauses outlast deleting the word? Today a word that was typed once and
+  removed is never marked.
+- Does the stop in "Mr." end a sentence? Today it does, so deleting what follows deletes a sentence.
 
 ## Rules that must always hold
 1. Replaying my log gives my final text exactly. A log that doesn't add up is refused.
@@ -44,7 +51,7 @@ None.
   it, or with a stray key or two in the word that's being typed.
 - Text that's cut and pasted keeps its episodes, and so does what Undo brings back, even a piece at a
   time. A deleted sentence that's typed again starts afresh.
-- The list has at most 8 words to practice and 4 in each other section, chosen by tries and pauses.
+- The list has at most 8 words to practice and 4 in each other section, chosen by attempts and pauses.
 - If one log is the beginning of another, only the longer counts.
 - A log's lines are replayed in the order that they're written, even if its clock goes backward. A
   use then counts toward fluency only once the clock has passed every time that it showed before the fight.

@@ -62,7 +62,8 @@ and names none of them.
 The second rule has a limit, since a log can't tell whether a word came back by chance. Short words
 that were typed again on purpose have gone too, so if nothing else is left of their sentence, a fight
 in it is left off the list. A longer word that comes back by chance still keeps the old sentence, and
-its fights. So does a short one that was deleted on its own.
+its fights. So does a short one that was deleted on its own, and a lookalike ("jacket") in the place of a
+word that the program doesn't know ("market").
 
 The third rule has a limit, since a log can't tell a new sentence from a new opening for an old
 one. A scrapped opening of three or more words counts as a sentence, so a fight in it is left off the
@@ -76,19 +77,43 @@ The judgments are rules of thumb for English on a QWERTY keyboard, and not a dia
 dictionary, only about 1,200 words in src/words/, so the spelling that was handed in is taken to be
 right unless the log flags it. The rules have been tried on made-up typing, and not on real students'.
 
-**Proved**
-- Replaying gives exactly the text that the edits describe, and fails just when one doesn't fit.
-- No letter loses its episode by being shifted. Rereading the words at the edit is only tested.
-- Once a sentence has been recognized as deleted, none of its words is judged a slip or a struggle.
-  Nor is a word that had one attempt and was then removed.
-- What's been judged a slip, a rewording or a deleted sentence can't by itself make a hard word.
-- A word is called fluent only after three uses that were judged smooth, were typed with no pause or
-  help, and came after every fight with it.
-- The short list is cut to at most 20 words.
+The numbers below are those of the rules in NOTES.md. Each proof covers one stage of the program, for
+runs that finish, so that a rule holds from log to list is only tested. For that, drawn essays are
+revised in many ways, and their lists are compared with a simple model's.
 
-**Checked on every run:** the replayed text equals the log's `final` line, if it has one.
-
-**Only tested:** reading the log; gathering letters into words and episodes, including through cut
-and paste; recognizing a deleted sentence, including when a short word has gone, and telling its words
-from those typed among them; keeping the fights in a sentence that's still there; telling slips from
-struggles; gathering a word's uses; letter patterns and guesses; and what's printed.
+1. **Replaying.** Proved: replaying gives exactly the text that the edits describe, and fails just when
+   one doesn't fit. Every later pass over the log arrives at that same text. A character counts as gone
+   just when neither it nor a pasted copy of it is in the final text.
+   - Checked on every run: the text equals the log's `final` line, if it has one.
+   - Only tested: reading the log's lines, and which cut a paste is taken to bring back.
+2. **Coming back to a word.** Proved: no letter loses its episode by being shifted. When a word is
+   reread, all its letters get its old episode, unless it was split, was joined to another, or lost
+   letters where a new word appeared. Recording an attempt loses no finished one, and all are judged.
+   - Only tested: those three exceptions, which words an edit has reread, and following a word that
+     was wiped out or was cut and pasted.
+3. **Deleted sentences.** Proved: when a deletion leaves a sentence with no letter, all its words are
+   marked as deleted, if its stop went too, or it had two words and a stop, or three at the essay's
+   end. If other words were typed between the deletions, a finished sentence of which nothing lasts is
+   still found. It counts as deleted, unless a word was typed again, when a deletion takes its stop or
+   three unmended letters that it was finished with. No word that's marked as deleted is judged a slip
+   or a fight. Nor is a word that had one attempt and was then removed.
+   - Only tested: which characters are letters and stops; what counts as mended or typed again,
+     including short words; other unfinished sentences; and getting the marks onto the right attempts
+     when old and new words were mixed.
+4. **Slips.** Proved: a word is listed only if a use of that same word was judged a fight. A word in
+   the final text is no fight if it was typed with no pause, straight off or after one or two slips. A
+   known word that was typed straight off is no fight, whatever became of it.
+   - Only tested: telling a slip from a misspelling, and which attempts aimed at the same word.
+5. **Fluency.** Proved: a word is called fluent just when three of its uses were typed in one go, with
+   no pause or help, and began after every fight with it ended. The count that's given is exact. No
+   use is overlooked, except those that were reworded or were in deleted sentences.
+   - Only tested: each use's times, pauses and help; ignoring case; and guessing a given-up word.
+6. **A short list.** Proved: it has the 8 hardest words to practice and the 4 hardest of each other
+   kind, or all there are, going by attempts and pauses. If it leaves any out, it ends with how many.
+   - Only tested: letter patterns, and the wording and layout of what's printed.
+7. **Fights that stay.** Proved: no letter of the final text goes with a deleted sentence, and a
+   sentence counts as deleted only when its own words have no letter left. Outside such sentences, a
+   misspelling that's tried again is a fight, unless the word has a digit. Every fight's word is on the
+   full list.
+   - Only tested: which words that were added to a sentence are its own, and bringing a sentence back
+     by a paste.
