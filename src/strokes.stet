@@ -56,7 +56,6 @@ fn add_stroke(edit strokes: List<Stroke>, take next: Stroke, is_apart: Bool) {
     spec earlier = before[..before.size - 1]
     spec joined = strokes[strokes.size - 1].change
     prove identical(changes_of(strokes), earlier + [joined])
-    proof edits.one_more_edit(earlier, joined)
     proof joining_keeps_the_text(text_after(earlier), before[before.size - 1], change, joined)
     return
   }
