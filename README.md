@@ -95,8 +95,8 @@ revised in many ways, and their lists are compared with a simple model's.
    marked as deleted, if its stop went too, or it had two words and a stop, or three at the essay's
    end. If other words were typed between the deletions, a finished sentence of which nothing lasts is
    still found. It counts as deleted, unless a word was typed again, when a deletion takes its stop or
-   three unmended letters that it was finished with. No word that's marked as deleted is judged a slip
-   or a fight. Nor is a word that had one attempt and was then removed.
+   three letters of an unmended word that it was finished with. No word that's marked as deleted is
+   judged a slip or a fight. Nor is a word that had one attempt and was then removed.
    - Only tested: which characters are letters and stops; what counts as mended or typed again,
      including short words; other unfinished sentences; and getting the marks onto the right attempts
      when old and new words were mixed.
@@ -105,8 +105,8 @@ revised in many ways, and their lists are compared with a simple model's.
    known word that was typed straight off is no fight, whatever became of it.
    - Only tested: telling a slip from a misspelling, and which attempts aimed at the same word.
 5. **Fluency.** Proved: a word is called fluent just when three of its uses were typed in one go, with
-   no pause or help, and began after every fight with it ended. The count that's given is exact. No
-   use is overlooked, except those that were reworded or were in deleted sentences.
+   no pause or help and in a spelling that's trusted, and began after every fight with it ended. The
+   count is exact. No use is overlooked, except those that were reworded or were in deleted sentences.
    - Only tested: each use's times, pauses and help; ignoring case; and guessing a given-up word.
 6. **A short list.** Proved: it has the 8 hardest words to practice and the 4 hardest of each other
    kind, or all there are, going by attempts and pauses. If it leaves any out, it ends with how many.

@@ -108,6 +108,17 @@ pub fn judge(episode: Episode) -> List<Finding> {
     }
   }
 
+  // A misspelling that was tried again is a fight, unless its sentence was deleted.
+  claim every finding in result {
+    every attempt in finding.attempts {
+      if episode.fate != :rewritten
+          and mistakes.classify(attempt, finding.last().word()) == :misspelling
+          and not has_digit(finding.last().word()) {
+        finding.verdict is :struggle | :given_up(_)
+      }
+    }
+  }
+
   // The word that was handed in gets the verdict of all the attempts at it.
   claim if episode.fate == :kept and result.last() is some(finding) {
     finding.verdict == judge_kept(Aim { attempts: finding.attempts })
