@@ -765,3 +765,9 @@ test "each of the five endings ends a sentence, and no other mark does" {
   student.cut("My friend came{mark}")
   expect student.practice() == if is_ending { nothing_to_practice } else { friend_to_practice }
 }
+
+test "a line that ends in a carriage return is a sentence" {
+  var student = typing("I woke\rMy frend<<<iend came\rWe left")
+  student.cut("My friend came\r")
+  expect student.practice() == nothing_to_practice
+}
