@@ -1,4 +1,5 @@
 // What the student is told after deleting a sentence, or only a part of one.
+import ./edits { Edit }
 import ./journal
 import ./progress
 import ./report
@@ -770,4 +771,26 @@ test "a line that ends in a carriage return is a sentence" {
   var student = typing("I woke\rMy frend<<<iend came\rWe left")
   student.cut("My friend came\r")
   expect student.practice() == nothing_to_practice
+}
+
+// The same editing, in an editor that breaks its lines with this character.
+fn Typist.with_line_break(self, mark: Char) -> Typist {
+  edits = @edits.map(change => Edit {
+    ..change,
+    removed: change.removed.map(char => if char == '\n' { mark } else { char }),
+    inserted: change.inserted.map(char => if char == '\n' { mark } else { char }),
+  })
+
+  Typist { edits }
+}
+
+test "it doesn't matter which of Unicode's line breaks an editor uses" (actions: List<Action>) {
+  var student = typing("I woke\nMy frend<<<iend came\n\nWe left\n")
+  student.press_after("came\n", "It rained becos<<ause of me")
+  student.cut("My friend came\n")
+  student.cut("It rained because of me")
+  student.act(actions)
+  for mark in "\r\u{b}\u{c}\u{85}\u{2028}\u{2029}".chars {
+    expect student.with_line_break(mark).attempts() == student.attempts()
+  }
 }
