@@ -36,7 +36,8 @@ Each of these loses a fight that rule 7 could be read to keep. All are as the pr
   A replacement has to be typed after the deletion, and stay, or the word counts as left out. Any
   replacement counts as an easier word.
 - Changing three or more words at once is rewording, and no new word is taken to replace an old one.
-- A sentence ends at `.`, `!`, `?`, `…` or a line break. One that has no end yet needs three words.
+- A sentence ends at `.`, `!`, `?`, `…` or any of Unicode's line breaks. One that has no end yet needs
+  three words.
 - An unfinished sentence starts to go with a deletion of one word in front of an older sentence, or of
   two at the end of the essay or of a line. What's typed before that is part of the sentence.
 - A word hasn't gone while any of its letters is on the page, or if only its ending was changed. A

@@ -51,7 +51,8 @@ pub spec fn Hindsight.lasts(self, serial: Serial) -> Bool {
 }
 
 pub spec fn Hindsight.ends_a_sentence(self, serial: Serial) -> Bool {
-  @ledger.chars.get(serial) is some('.' | '!' | '?' | '…' | '\n')
+  @ledger.chars.get(serial)
+    is some('.' | '!' | '?' | '…' | '\n'..='\r' | '\u{85}' | '\u{2028}' | '\u{2029}')
 }
 
 pub fn Hindsight.new(history: [Stroke], followed: [Episode], origins: [Origin?]) -> Hindsight {

@@ -40,7 +40,11 @@ pub fn is_word_letter(char: Char) -> Bool {
   unicode.is_letter(char) or char.is_digit() or char is '\u{300}'..='\u{36f}'
 }
 
-pub fn is_ending(char: Char) -> Bool { char is '.' | '!' | '?' | '…' | '\n' }
+pub fn is_line_break(char: Char) -> Bool {
+  char is '\n'..='\r' | '\u{85}' | '\u{2028}' | '\u{2029}'
+}
+
+pub fn is_ending(char: Char) -> Bool { char is '.' | '!' | '?' | '…' or is_line_break(char) }
 pub fn Cell.is_stop(self) -> Bool { is_ending(@char) }
 
 fn Cell.is_in_word(self) -> Bool {

@@ -257,7 +257,7 @@ fn ending_of(past: Hindsight, words: [Word], following: Serial?) -> Ending? {
   if past.is_stop(next) and past.ledger.gone_at(next) is not none { return :stop(next) }
 
   // Typing in front of a line break is like typing at the essay's end.
-  is_line_break = past.ledger.chars[next] == '\n'
+  is_line_break = page.is_line_break(past.ledger.chars[next])
   began = if is_line_break { next } else { try past.place_began(next) }
   if words.any(word => past.was_tried_before(word, began)) { return none }
   if is_line_break { :unfinished } else { :older_sentence(began) }
