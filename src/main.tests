@@ -99,3 +99,11 @@ test "a fight in a later essay undoes fluency, in whatever order they're named" 
     }
   })
 }
+
+test "a log that's cut off inside a character is damaged" with scenarios {
+  with_tool(() => {
+    write_file("bad", concat([hello, "\n", "é".bytes[..1]]))
+    expect run_command("text bad")
+      == CommandResult { exit_code: 1, stderr: "fought: bad: it isn't UTF-8 text\n" }
+  })
+}
