@@ -107,3 +107,16 @@ test "a log that's cut off inside a character is damaged" with scenarios {
       == CommandResult { exit_code: 1, stderr: "fought: bad: it isn't UTF-8 text\n" }
   })
 }
+
+test "whatever byte is damaged, a log gives its text or exits with 1" with scenarios {
+  log = "{hello}\n{`{"op":"final","text":"Hello"}`}".replace("Hello", "Café")
+  with_tool(() => {
+    for position in 0..log.size {
+      var damaged = copy log.bytes
+      damaged[position] = if position % 2 == 0 { 0xff } else { 'x' }
+      write_file("bad", damaged)
+      outcome = run_command("text bad")
+      expect (outcome.exit_code, outcome.stdout) is (0, "Café") | (1, "")
+    }
+  })
+}
