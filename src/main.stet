@@ -27,7 +27,8 @@ type Failure { exit_code: u8, message: Text }
 
 fn read_essay(file: cli.File) -> Essay {
   log = io.read_text(file.path()) catch e {
-    fail Failure { exit_code: 2, message: "{e.unquoted()}" }
+    is_damaged = e.reason is :not_utf8
+    fail Failure { exit_code: if is_damaged { 1 } else { 2 }, message: "{e.unquoted()}" }
   }
 
   logs.parse(log) catch bad {
