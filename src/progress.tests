@@ -110,3 +110,34 @@ test "a word is fluent only after three unaided uses that the log has after its 
   if is_clock_steady { expect found.1 == deserved }
   if found.1 is :fluent(count) { expect 3 <= count <= unaided }
 }
+
+test "moving or capitalizing an old fight doesn't undo fluency" {
+  var student = typing("So {fight}it fell. because because because. ")
+  if each(false, true) {
+    student.press_after("So ", ">B")
+  } else {
+    student.cut("So because it fell. ")
+    student.caret = student.text.size
+    student.paste("So because it fell. ")
+  }
+
+  expect standings(student) == [("because", :fluent(3))]
+}
+
+test "uses from before a word was mended at its front don't count" {
+  var student = typing("A nife. knife knife knife.")
+  student.press_after("A ", "k")
+  expect standings(student) == [("knife", :practicing)]
+}
+
+test "a use counts even if it takes the place of an older word" {
+  var student = typing("I left as it fell. So {fight} because because")
+  student.press_after("as", "<<because")
+  expect standings(student) == [("because", :fluent(3))]
+}
+
+test "changing a replacement doesn't set aside a word that's been written since" {
+  var student = typing("So enormus<<<<<<<big it is. We saw an enormous dog.")
+  student.press_after("big", "<<<tall")
+  expect standings(student) == [("enormous", :practicing)]
+}
