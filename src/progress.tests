@@ -141,3 +141,43 @@ test "changing a replacement doesn't set aside a word that's been written since"
   student.press_after("big", "<<<tall")
   expect standings(student) == [("enormous", :practicing)]
 }
+
+type Visit = write | write_over_old_word | fight | mend_front | give_up | move(u8) | capitalize(u8)
+
+test "a word's standing follows the order of the log, wherever on the page it's written" (
+  visits: List<Visit>,
+) {
+  var student = typing("a nife. a cup. ".repeat(visits.size) + "a nife<<<<knife. ")
+  var unaided = 0, deserved = Standing.practicing
+  for visit in visits {
+    student.caret = student.text.size
+    text = Text.from_chars(student.text)
+    sentences = text.trim_suffix(". ").split_text(". ").map(words => "{words}. ")
+    match visit {
+      :write => student.press("a knife. ")
+      :write_over_old_word => student.press_after("up", "<<<knife")
+      :fight => student.press("a nife<<<<knife. ")
+      :mend_front => student.change(:typed, student.find(" nife") + 1, 0, "k")
+      :give_up => student.press("a nife<<<<knife<<<<<saw. ")
+      :move(pick) | :capitalize(pick) => {
+        number = Int(pick) % sentences.size
+        (start, sentence) = (sentences[..number].sum(earlier => earlier.size), sentences[number])
+        if visit is :move(_) {
+          student.change(:typed, start, sentence.size, "")
+          student.change(:pasted, 0, 0, sentence)
+        } else if sentence != "a nife. " {
+          student.caret = start + "a ".size
+          student.press(">{sentence[2..3].upper_ascii()}")
+        }
+
+        continue
+      }
+    }
+
+    unaided = if visit is :write | :write_over_old_word { unaided + 1 } else { 0 }
+    deserved = if visit == :give_up { :set_aside("saw") } else { :practicing }
+    if unaided >= 3 { deserved = :fluent(unaided) }
+  }
+
+  expect "{standings(student)}".lower_ascii() == "{[("knife", deserved)]}"
+}
