@@ -56,4 +56,6 @@ Each of these loses a fight that rule 7 could be read to keep. All are as the pr
 - If one log is the beginning of another, only the longer counts.
 - A log's lines are replayed in the order that they're written, even if its clock goes backward. A
   use then counts toward fluency only once the clock has passed every time that it showed before the fight.
+- A fight ends with its last attempt or pause, or when its word is given up. Moving a word or changing
+  its case is neither a new fight nor a new use.
 - A word that's parted from another by a space counts as written when, and how, its letters were.

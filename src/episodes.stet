@@ -8,6 +8,8 @@ pub data Attempt {
   pauses: Int = 0,            // The pauses in the middle of the word.
   is_finished: Bool = false,  // The student typed on past its end, so it isn't just a beginning.
   is_flagged: Bool = false,
+  began: Moment = Moment.epoch(),  // None of its letters is older than this.
+  ended: Moment = Moment.epoch(),
 }
 
 pub type Fate =
@@ -31,6 +33,11 @@ pub fn Episode.latest(self) -> read Attempt {
   @attempts.last() else panic("an episode begins with an attempt")
 }
 
+// When this attempt was replaced, or else deleted.
+pub fn Episode.dropped_at(self, attempt: Attempt) -> Moment {
+  @attempts.first_where(next => next.ended > attempt.ended)?.ended else @last_touched
+}
+
 pub fn Episode.record(edit self, attempt: Attempt) {
   // No earlier attempt is lost, though the latest may be repeated or, if unfinished, carried on.
   spec before = old @attempts
@@ -45,6 +52,7 @@ pub fn Episode.record(edit self, attempt: Attempt) {
     if latest.word() == attempt.word() {
       latest.spelling = attempt.spelling
       latest.pauses += attempt.pauses
+      if attempt.pauses > 0 { latest.ended = attempt.ended }  // Moving or tidying it is no effort.
       latest.is_finished = latest.is_finished or attempt.is_finished
       return
     }

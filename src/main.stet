@@ -43,7 +43,7 @@ fn read_essay(file: cli.File) -> Essay {
 fn read_findings(files: [cli.File]) -> List<Finding> {
   essays = logs.without_repeats(files.map(file => read_essay(file)))
   episodes = essays.flat_map(essay => tracker.follow(essay.edits))
-  episodes.flat_map(episode => verdicts.judge(episode)).sorted_by(finding => finding.began)
+  episodes.sorted_by(episode => episode.began).flat_map(episode => verdicts.judge(episode))
 }
 
 fn run(command: Command) {

@@ -25,7 +25,7 @@ type Tracker {
 // What has just been put on the page. `gap` also covers the deleted text and spaces around it.
 type Writing { span: Span, gap: Span, kind: Kind, times: List<KeyTime> }
 
-// The two differ if the clock was set back. An episode begins by the first and ends by the second,
+// The two differ if the clock was set back. An attempt begins by the first and ends by the second,
 // so that no use can seem to follow a fight that came later in the log.
 data KeyTime { shown: Moment, latest: Moment }
 
@@ -416,13 +416,17 @@ fn Tracker.record(edit self, id: EpisodeId, word: Word, writing: Writing) {
     other == id or identical(@episodes[other], episode)
   }
 
-  if writing.times_of(word).last() is some(time) { @episodes[id].last_touched = time.latest }
+  times = writing.times_of(word)
+  ended = times.last()?.latest else @last_touched(word)
+  @episodes[id].last_touched = ended
   @episodes[id].record(Attempt {
     spelling: word.spelling,
     kind: @kind_of_attempt(id, word, writing),
     // A pause before the first letter is spent on what to say, and not on how to spell it.
     pauses: word.indexes[1..].count(index => @page.cells[index].follows_pause),
     is_finished: @is_typed_past(word, writing),
+    began: if times.size == word.indexes.size { times[0].shown } else { @episodes[id].began },
+    ended,
   })
 
   origin = Origin { episode: id, attempt: @episodes[id].attempts.size - 1 }
@@ -431,6 +435,12 @@ fn Tracker.record(edit self, id: EpisodeId, word: Word, writing: Writing) {
       @origins[@origins.size - (writing.span.end - index)] = origin
     }
   }
+}
+
+// Letters that were added at a word's front have an episode of their own until it's reread.
+fn Tracker.last_touched(self, word: Word) -> Moment {
+  ids = word.indexes.filter_map(index => @page.cells[index].episode)
+  ids.map(id => @episodes[id].last_touched).max() else panic("an older letter has an episode")
 }
 
 // Parting a pasted word from its neighbor isn't typing it.

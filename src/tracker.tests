@@ -37,9 +37,10 @@ test "pauses, flags and suggestions are recorded" {
   var student = typing("my ~no~lij ")
   student.flag("nolij")
   student.accept("nolij", "knowledge")
+  (began, ended) = (student.edits[3].at, student.edits[7].at)
   expect follow(student.edits)[1].attempts == [
-    Attempt { spelling: "nolij", pauses: 1, is_finished: true, is_flagged: true },
-    Attempt { spelling: "knowledge", kind: :suggested },
+    Attempt { spelling: "nolij", pauses: 1, is_finished: true, is_flagged: true, began, ended },
+    Attempt { spelling: "knowledge", kind: :suggested, began: student.now, ended: student.now },
   ]
 }
 
@@ -48,7 +49,8 @@ test "a flag on a word that's still being typed is forgotten" {
   student.flag("nec")
   student.now += 1h
   student.press("essary")
-  expect follow(student.edits)[0].attempts == [Attempt { spelling: "necessary" }]
+  expect follow(student.edits)[0].attempts
+    == [Attempt { spelling: "necessary", began: student.edits[0].at, ended: student.now }]
 }
 
 test "a word that's wiped out and tried again is one episode" {

@@ -143,8 +143,12 @@ pub fn judge(episode: Episode) -> List<Finding> {
       verdict,
       attempts: aim.attempts,
       spelling,
-      began: episode.began,
-      ended: episode.last_touched,
+      began: aim.attempts[0].began,
+      ended: if verdict is :given_up(_) {
+        episode.dropped_at(aim.last())
+      } else {
+        aim.last().ended
+      },
     })
   }
 
