@@ -150,3 +150,30 @@ test "no slip of one key is a fight, whether it's mended at once or after the wo
 
   expect listed == []
 }
+
+// Mends a word in a finished sentence, writes on, and then comes back to change it.
+fn mending_and_changing(first: Str, mended: Str, last: Str) -> Typist {
+  var student = typing("So {first} ran.")
+  student.cut(first)
+  student.press(mended)
+  student.press_after("ran.", " Yes.")
+  student.cut(mended)
+  student.press(last)
+  student
+}
+
+test "a fight that was won stays when its word is changed later" {
+  expect fights(mending_and_changing("frend", "friend", "friendly")) == ["friend"]
+  expect fights(mending_and_changing("recieve", "receive", "receiving")) == ["receive"]
+  expect fights(mending_and_changing("untill", "until", "till")) == ["until>till"]
+  expect fights(mending_and_changing("wud", "would", "could")) == ["would>could"]
+}
+
+test "a slip stays a slip when its word is changed later" {
+  expect fights(mending_and_changing("frirnd", "friend", "friends")) == []
+}
+
+test "a wrong word on the way to the right one is part of the same fight" {
+  expect fights(mending_and_changing("sed", "sad", "said")) == ["said"]
+  expect fights(mending_and_changing("thort", "though", "thought")) == ["thought"]
+}
