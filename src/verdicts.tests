@@ -177,3 +177,35 @@ test "a wrong word on the way to the right one is part of the same fight" {
   expect fights(mending_and_changing("sed", "sad", "said")) == ["said"]
   expect fights(mending_and_changing("thort", "though", "thought")) == ["thought"]
 }
+
+const won_fights = """
+  frend>friend beleive>believe recieve>receive nite>night peepel>people skool>school fone>phone
+  crocadile>crocodile goverment>government seperate>separate
+  """
+
+const mended_slips = "frirnd>friend wrold>world hgouse>house musoc>music poeple>people"
+
+test "no ending that's added later makes a fight or unmakes one" {
+  var wrong = List<Text>()
+  for pair in "{won_fights} {mended_slips}".words() {
+    (first, some(word)) = pair.cut('>') else panic("a pair has an arrow")
+    deserved: List<Text> = if won_fights.contains(pair) { [word] } else { [] }
+    for ending in ["", "s", "'s", "ed", "ing", "ly", "er", "less", "ship"] {
+      stem = if likeness.is_vowel(ending.char_list().first() else ' ') {
+        word.trim_suffix("e")
+      } else {
+        word
+      }
+
+      found = fights(mending_and_changing(first, word, stem + ending))
+
+      // With its last letter gone, there's no telling that an unknown word was spelled right.
+      is_in_doubt = stem != word and not lexicon.is_word(word) and not deserved.is_empty()
+      if found != if is_in_doubt { ["?>{stem}{ending}"] } else { deserved } {
+        wrong.push("{pair}>{stem}{ending}: {found}")
+      }
+    }
+  }
+
+  expect wrong == []
+}
