@@ -31,6 +31,8 @@ Each of these loses a fight that rule 7 could be read to keep. All are as the pr
   One unexplained mistake is enough if the word needed help, was flagged or is a well-known hard one.
 - Changing case, a number or an ending (walks to walked), or swapping one known word for another,
   isn't spelling. Swapping words that sound alike (their, there) is.
+- A word that was mended and then changed is judged as it was mended. A new ending doesn't set it aside,
+  unless the program doesn't know the word and it lost letters (stopped to stops).
 - Deleting letters makes an attempt only once something is typed in or beside the word, or the log ends.
 - A word is set aside if it showed trouble and then was deleted or replaced, until it's next written.
   A replacement has to be typed after the deletion, and stay, or the word counts as left out. Any

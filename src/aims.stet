@@ -2,6 +2,7 @@
 // two aims, and the first was given up.
 import ./episodes { Attempt, Episode }
 import ./likeness
+import ./mistakes
 
 // A student may try a few other words and then come back to the first.
 const aims_in_play = 4
@@ -21,14 +22,28 @@ pub fn of(episode: Episode) -> List<Aim> {
   for index, attempt in reverse episode.attempts {
     was_corrected = episode.attempts.get(index + 1) is some(next) and next.kind == :suggested
     if not was_corrected { current = closest(aims, attempt) else aims.size }
-    if current < aims.size {
-      aims[current].attempts.insert(0, attempt)
-    } else {
+    if current >= aims.size {
       aims.push(Aim { attempts: [attempt] })
+    } else if aims[current].attempts.size > 1 and is_mended_on_the_way(attempt, aims[current]) {
+      mended = aims[current].attempts.remove(0)
+      aims.push(Aim { attempts: [attempt, mended] })
+      current = aims.size - 1
+    } else {
+      aims[current].attempts.insert(0, attempt)
     }
   }
 
   aims.reversed()
+}
+
+// In "frend, friend, friendly" the first was aiming at the second, which was then changed.
+fn is_mended_on_the_way(attempt: Attempt, later: Aim) -> Bool {
+  (next, last) = (later.attempts[0], later.last())
+  if not mistakes.is_changed_to(next, last.word()) { return false }
+  near = difference(attempt, next) else return false
+  mistakes.classify(attempt, next.word()) is not none
+    and mistakes.classify(attempt, last.word()) != :misspelling
+    and not (difference(attempt, last) is some(far) and far <= near)
 }
 
 fn closest(aims: [Aim], attempt: Attempt) -> Int? {

@@ -1,6 +1,7 @@
 // An episode is everything that was tried in one word's place.
 import unicode
 import ./edits { Kind }
+import ./mistakes
 
 pub data Attempt {
   spelling: Text,
@@ -48,6 +49,7 @@ pub fn Episode.record(edit self, attempt: Attempt) {
     @attempts == before + [attempt]
   }
 
+  has_retries = @attempts.size > 1
   if edit @attempts.last() is some(latest) {
     if latest.word() == attempt.word() {
       latest.spelling = attempt.spelling
@@ -57,7 +59,9 @@ pub fn Episode.record(edit self, attempt: Attempt) {
       return
     }
 
-    if attempt.carries_on(latest) {
+    // A mended word is kept even if it's added to, since the earlier attempts were aiming at it.
+    is_mended = has_retries and mistakes.is_changed_to(latest, attempt.word())
+    if attempt.carries_on(latest) and not is_mended {
       latest = Attempt { ..attempt, pauses: latest.pauses + attempt.pauses }
       return
     }

@@ -10,6 +10,7 @@ pub type Mistake =
 
 const keyboard: List<Text> = ["1234567890", "qwertyuiop", "asdfghjkl", "zxcvbnm"]
 const endings: List<Text> = ["ing", "est", "ed", "er", "ly", "s"]
+const additions: List<Text> = ["'s", "ful", "less", "ment", "ness", "ship"]
 const shortest_attempt = 3
 
 // Returns none if the attempt wasn't a mistake in spelling this word at all.
@@ -35,6 +36,14 @@ pub fn is_another_word(attempt: Attempt, word: Str) -> Bool {
   typed = attempt.word()
   lexicon.is_word(typed)
     or (not attempt.is_flagged and typed != word and are_forms_of_one_word(typed, word))
+}
+
+// The attempt was a word in its own right, and going from it to this one isn't spelling.
+pub fn is_changed_to(attempt: Attempt, word: Str) -> Bool {
+  typed = attempt.word()
+  is_built_on = not attempt.is_flagged and additions.any(addition => typed + addition == word)
+  typed != word
+    and (is_built_on or (is_another_word(attempt, word) and classify(attempt, word) is none))
 }
 
 fn is_false_start(attempt: Attempt) -> Bool {

@@ -134,7 +134,8 @@ pub fn judge(episode: Episode) -> List<Finding> {
 
     (verdict, spelling): (Verdict, Text?) = match episode.fate {
       :rewritten => (:rewritten, none)
-      :kept if index == targets.size - 1 => (judge_kept(aim), trusted_spelling(aim.last()))
+      :kept if index == targets.size - 1 or lives_on_in(aim, episode.latest()) =>
+        (judge_kept(aim), trusted_spelling(aim.last()))
       :kept => judge_dropped(aim, episode.latest().spelling, had_successor: true)
       :removed => judge_dropped(aim, none, had_successor: index < targets.size - 1)
     }
@@ -153,6 +154,19 @@ pub fn judge(episode: Episode) -> List<Finding> {
   }
 
   findings
+}
+
+// A word that was worked at isn't given up by changing its ending. One that the program doesn't
+// know can only be trusted if all of it was handed in.
+fn lives_on_in(aim: Aim, final: Attempt) -> Bool {
+  if aim.attempts.size == 1 { return false }
+  word = aim.last().word()
+  is_added_to = final.word().starts_with(word)
+  if lexicon.is_word(word) {
+    is_added_to or mistakes.are_forms_of_one_word(word, final.word())
+  } else {
+    is_added_to and not final.is_flagged and mistakes.is_changed_to(aim.last(), final.word())
+  }
 }
 
 // What was handed in is taken to be right, unless the checker objected to it.

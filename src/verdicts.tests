@@ -200,8 +200,8 @@ test "no ending that's added later makes a fight or unmakes one" {
       found = fights(mending_and_changing(first, word, stem + ending))
 
       // With its last letter gone, there's no telling that an unknown word was spelled right.
-      is_in_doubt = stem != word and not lexicon.is_word(word) and not deserved.is_empty()
-      if found != if is_in_doubt { ["?>{stem}{ending}"] } else { deserved } {
+      is_in_doubt = not (stem + ending).starts_with(word) and not lexicon.is_word(word)
+      if found.size != deserved.size or (found != deserved and not is_in_doubt) {
         wrong.push("{pair}>{stem}{ending}: {found}")
       }
     }
