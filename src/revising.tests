@@ -794,3 +794,8 @@ test "it doesn't matter which of Unicode's line breaks an editor uses" (actions:
     expect student.with_line_break(mark).attempts() == student.attempts()
   }
 }
+
+test "a word that's backspaced into and mended keeps its episode, though the rest is reworded" {
+  student = typing("So my frend came home today{"<".repeat(19)}iend left.")
+  expect student.practice() == friend_to_practice
+}
