@@ -38,6 +38,7 @@ Each of these loses a fight that rule 7 could be read to keep. All are as the pr
   A replacement has to be typed after the deletion, and stay, or the word counts as left out. Any
   replacement counts as an easier word.
 - Changing three or more words at once is rewording, and no new word is taken to replace an old one.
+  A word at its edge that kept some letters goes on if it's the same word, or a misspelling put right.
 - A sentence ends at `.`, `!`, `?`, `…` or any of Unicode's line breaks. One that has no end yet needs
   three words.
 - An unfinished sentence starts to go with a deletion of one word in front of an older sentence, or of

@@ -1,6 +1,8 @@
 // When words are deleted and others typed in their place, decides which continues which.
-import ./episodes { Episode }
+import ./episodes { Attempt, Episode }
+import ./lexicon
 import ./likeness
+import ./mistakes
 
 // Changing this many words at once is rewording, and no new word stands for any one of them.
 const words_in_a_rewording = 3
@@ -46,6 +48,13 @@ pub fn repeats_a_word(deleted: [Text?], words: [Text]) -> Bool {
   }
 
   false
+}
+
+// It's the same word, or plainly a mend of it, and not one that shares some letters by chance.
+pub fn is_still(was: Attempt, spelling: Str) -> Bool {
+  now = episodes.normalize(spelling)
+  was.word() == now
+    or (not lexicon.is_word(was.word()) and mistakes.classify(was, now) == :misspelling)
 }
 
 fn is_retry(was: Str, now: Str) -> Bool {

@@ -392,7 +392,12 @@ fn Tracker.continue_deleted(self, edit heirs: [EpisodeId?], words: [Word], writi
 
   // In a rewording, it's chance that "Their dog ran" and "There was a storm" share some letters.
   if pairing.is_rewording {
-    for number in bitten { heirs[number] = none }
+    for number in bitten {
+      id = heirs[number] else panic("a word that was bitten into has an episode")
+      if not retyping.is_still(@episodes[id].latest(), words[number].spelling) {
+        heirs[number] = none
+      }
+    }
   }
 }
 
