@@ -818,3 +818,19 @@ test "a word that never left the page is one episode, however much is reworded a
   own = student.judged_words().filter(judged => judged.contains(first) or judged.contains(word))
   expect own == ["{[first, word]} struggle"]
 }
+
+test "a word that was mended at its front, or by deleting, is still a fight once it's deleted" {
+  (landmark, keys, word) = each(("A ", "k", "knife"), ("until", ">", "until"))
+  var student = typing("A nife lay there untill dark.")
+  student.press_after(landmark, keys)
+  student.press_after("dark.", " We left.")
+  student.cut("{word} ")
+  expect student.practice().contains("  {word} ")
+}
+
+test "a word that was mended by deleting and then moved had no help" {
+  var student = typing("We sat untill dark. We left. ")
+  student.press_after("until", ">")
+  student.move("We sat until dark. ")
+  expect student.attempts() == "struggle  untill → until\n"
+}
