@@ -18,6 +18,7 @@ const hard_words: List<(Text, Text)> = [
   ("frend", "friend"),
   ("becos", "because"),
   ("untill", "until"),
+  ("nuckle", "knuckle"),
   ("tomorow", "tomorrow"),
   ("beleive", "believe"),
   ("crocadile", "crocodile"),
@@ -40,13 +41,7 @@ test "no two of the model's words are alike" {
   expect alike.join(", ") == ""
 }
 
-data Word {
-  text: Text,
-  first_try: Text,
-  is_hard: Bool = false,
-  is_mended: Bool = true,
-  was_only_shortened: Bool = false,
-}
+data Word { text: Text, first_try: Text, is_hard: Bool = false, is_mended: Bool = true }
 
 // Its `anchor` is a word that goes only when the whole sentence does.
 data Sentence {
@@ -78,7 +73,12 @@ type Step =
 
 type Steps = List<Step> where it.size <= 10
 
-type Essay { student: Typist = Typist {}, sentences: List<Sentence> = [], used: Set<Text> = Set() }
+type Essay {
+  student: Typist = Typist {},
+  sentences: List<Sentence> = [],
+  used: Set<Text> = Set(),
+  first_hard_word: Int,
+}
 
 fn pick(choice: u8, count: Int) -> Int { Int(choice) % count }
 
@@ -95,7 +95,7 @@ fn Essay.type_word(edit self, spelling: Spelling) -> Word {
   choices: List<(Text, Text)> = match spelling {
     :plain => []
     :slip => slips
-    :fight | :fight_left_for_later => hard_words
+    :fight | :fight_left_for_later => hard_words[@first_hard_word..] + hard_words
   }
 
   all = choices + plain_words.words().map(word => ("{word}", "{word}"))
@@ -170,19 +170,13 @@ fn Essay.mend(edit self, sentence: Int) {
   @student.correct(word.first_try, word.text)
   @sentences[sentence].words[place].is_mended = true
   @sentences[sentence].fights.push(word)
-  if word.first_try.starts_with(word.text) {
-    @sentences[sentence].words[place].was_only_shortened = true
-    @sentences[sentence].has_lost_letters = true
-  }
+  if word.first_try.starts_with(word.text) { @sentences[sentence].has_lost_letters = true }
 }
 
 fn Essay.delete_word(edit self, sentence: Int, choice: u8, way: Deleting) {
   place = pick(choice, @sentences[sentence].words.size)
   word = @sentences[sentence].words[place]
   if word.text == @sentences[sentence].anchor or not word.is_mended { return }
-
-  // Deleting letters isn't an attempt by itself, so this would be one word deleted in two pieces.
-  if word.was_only_shortened { return }
 
   // A new sentence would take a lost opening's place, and whose fight that is is an open question.
   rest = @sentences[sentence].words[1..].map(other => other.text)
@@ -272,6 +266,7 @@ fn Essay.revise(edit self, step: Step) {
 fn Essay.listed(self) -> List<Text> {
   findings = tracker.follow(@student.edits).flat_map(episode => verdicts.judge(episode))
   words = progress.hard_words(findings)
+  expect words.all(word => word.tries() == word.attempts.size)  // Moving a word isn't help with it.
   words.map(word => word.attempts.map(attempt => attempt.spelling).join(">")).sorted()
 }
 
@@ -282,10 +277,13 @@ fn Essay.deserved(self) -> List<Text> {
 
 test "the list has each fight of the sentences that are left, as one episode, and nothing else" (
   steps: Steps,
+  first_hard_word: u8,
+  is_mended_first: Bool,
 ) {
-  var essay = Essay {}
+  var essay = Essay { first_hard_word: pick(first_hard_word, hard_words.size) }
   essay.add_sentence(0, [:fight, :slip, :plain], 0)
   essay.add_sentence(1, [:fight, :plain, :fight_left_for_later], 2)
+  if is_mended_first { essay.mend(1) }
   for step in steps { essay.revise(step) }
   expect Text.from_chars(essay.student.text) == essay.sentences.map(left => left.shown()).join("")
   expect essay.listed() == essay.deserved()
