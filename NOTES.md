@@ -33,7 +33,9 @@ Each of these loses a fight that rule 7 could be read to keep. All are as the pr
   isn't spelling. Swapping words that sound alike (their, there) is.
 - A word that was mended and then changed is judged as it was mended. A new ending doesn't set it aside,
   unless the program doesn't know the word and it lost letters (stopped to stops).
-- Deleting letters makes an attempt only once something is typed in or beside the word, or the log ends.
+- Deleting letters, or adding some at a word's front, makes an attempt once something is typed in or
+  beside the word, or the log ends. If it puts a misspelling right, moving the caret away is enough,
+  except where an unknown word has only lost its end.
 - A word is set aside if it showed trouble and then was deleted or replaced, until it's next written.
   A replacement has to be typed after the deletion, and stay, or the word counts as left out. Any
   replacement counts as an easier word.

@@ -199,6 +199,12 @@ pub fn Page.widen(self, span: Span, includes: fn(Cell) -> Bool) -> Span {
   Span { start, end }
 }
 
+// The letters on both sides of a position in the text, with what's struck out among them.
+pub fn Page.run_at(self, position: Size) -> Span {
+  caret = skip_visible(@cells, 0, position)
+  @widen(Span { start: caret, end: caret }, cell => cell.is_struck or cell.is_in_word())
+}
+
 // Widens a span until it cuts no word in two. It doesn't take in a separate word that it merely
 // runs into: someone who adds "big " in front of "dog" isn't attempting "bigdog" on the way.
 pub fn Page.widen_to_words(self, span: Span) -> Span {

@@ -57,6 +57,13 @@ pub fn is_still(was: Attempt, spelling: Str) -> Bool {
     or (not lexicon.is_word(was.word()) and mistakes.classify(was, now) == :misspelling)
 }
 
+// A word that has only lost its end may be going in pieces, unless what's left is a known word.
+pub fn puts_right(was: Attempt, spelling: Str) -> Bool {
+  now = episodes.normalize(spelling)
+  mistakes.classify(was, now) == :misspelling
+    and (lexicon.is_word(now) or not was.word().starts_with(now))
+}
+
 fn is_retry(was: Str, now: Str) -> Bool {
   now.starts_with(was)
     or likeness.compare(was, now, false) is not none

@@ -533,12 +533,13 @@ test "a short word that comes back after a slip has still gone" {
 }
 
 test "a short word goes along with a word of another sentence, or one that's mended by deleting" {
-  var student = typing("My frend<<<iend liked it. Crabbs hid.")
-  student.press_after("Crabb", "<")
+  (wrong, listed): (Str, List<Text>) = each(("Crabn", []), ("Crabb", ["Crabbs"]))
+  var student = typing("My frend<<<iend liked it. {wrong}s hid.")
+  student.press_after(wrong, "<")
   student.press_after("hid.", " Dad left.")
   student.retype("it. Crabs", "It all")
   student.cut("My friend liked ")
-  expect student.practice() == nothing_to_practice
+  expect progress.hard_words(student.findings()).map(word => word.attempts[0].spelling) == listed
 }
 
 test "a short word that's mended between two goes, and then swept away, has gone" {

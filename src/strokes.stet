@@ -19,6 +19,13 @@ pub data Stroke {
   pauses: List<Size> = [],  // The offsets of the inserted characters that came after a pause.
 }
 
+pub fn Stroke.caret(self) -> Size { caret_after(@change) }
+
+// Whether it can be made by typing, Backspace or Delete, without moving the caret.
+pub fn Stroke.starts_at(self, caret: Size) -> Bool {
+  caret == @change.position or caret == @change.position + @change.removed.size
+}
+
 pub spec fn changes_of(history: [Stroke]) -> [Edit] { history.map(stroke => stroke.change) }
 
 pub fn gather(history: [Edit]) -> List<Stroke> {

@@ -60,7 +60,12 @@ fn track(history: [Stroke], scrap: Scrap) -> Tracker {
   claim result.keeps_what_shows()
 
   var tracker = Tracker { page: Page() }
-  for stroke in history { tracker.apply(stroke, scrap) }
+  for done, stroke in history {
+    tracker.apply(stroke, scrap)
+    if history.get(done + 1) is some(next) and not next.starts_at(stroke.caret()) {
+      tracker.notice_mend(stroke.caret())
+    }
+  }
 
   tracker.finish()
   tracker
@@ -227,15 +232,29 @@ fn Tracker.restore_cut(edit self, edit pasted: [Cell]) {
   @page.erase(@page.whole(), (_, cell) => cell.episode is some(id) and settled.has(id))
 }
 
-// Deleting never makes an attempt by itself, since the rest of the word or of its sentence may be
-// about to go too. So the words that were only shortened are read here.
+// Deleting isn't an attempt by itself, since the rest of the word may be about to go too. Nor is
+// typing at a word's front, which may begin another. But it is if it leaves the word put right.
+fn Tracker.notice_mend(edit self, caret: Size) {
+  claim @page.text() == (old @page).text()
+
+  span = @page.run_at(caret)
+  [word] = @page.words(span) else return
+  last_letter = @page.cells[word.indexes[word.indexes.size - 1]]
+  id = last_letter.episode else panic("an older letter has an episode")
+  if retyping.puts_right(@episodes[id].latest(), word.spelling) { @reread(span, no_writing()) }
+}
+
+fn no_writing() -> Writing {
+  nowhere = Span { start: 0, end: 0 }
+  Writing { span: nowhere, gap: nowhere, kind: :typed, times: [] }
+}
+
+// Reads the other words that were only shortened, or were added to at the front.
 fn Tracker.finish(edit self) {
   claim @page.text() == (old @page).text()
   claim @keeps_what_shows()
 
-  nowhere = Span { start: 0, end: 0 }
-  nothing = Writing { span: nowhere, gap: nowhere, kind: :typed, times: [] }
-  @reread(@page.whole(), nothing)
+  @reread(@page.whole(), no_writing())
   for cell in @page.cells {
     if not cell.is_struck and cell.episode is some(id) { @episodes[id].fate = :kept }
   }
