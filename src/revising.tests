@@ -835,3 +835,9 @@ test "a word that was mended by deleting and then moved had no help" {
   student.move("We sat until dark. ")
   expect student.attempts() == "struggle  untill → until\n"
 }
+
+test "a suggestion that adds a comma to a sentence doesn't delete it" {
+  var student = typing("I woke. Today my frend<<<iend came.")
+  student.accept("Today my friend came.", "Today, my friend came.")
+  expect student.practice() == friend_to_practice
+}
