@@ -55,6 +55,8 @@ Each of these loses a fight that rule 7 could be read to keep. All are as the pr
 - Words that were added inside a sentence before it began to go are among its words. Words that were
   added in front of it needn't go for it to be deleted. It doesn't begin to go with the space in front of
   it, or with a stray key or two in the word that's being typed.
+- A suggestion that replaces a whole sentence deletes it, unless it repeats half of its words, or one of
+  four letters or more.
 - Text that's cut and pasted keeps its episodes, and so does what Undo brings back, even a piece at a
   time. A deleted sentence that's typed again starts afresh.
 - The list has at most 8 words to practice and 4 in each other section, chosen by attempts and pauses.

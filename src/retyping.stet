@@ -3,6 +3,8 @@ import ./episodes { Attempt, Episode }
 import ./lexicon
 import ./likeness
 import ./mistakes
+import ./page
+import ./sweeps { longest_short_word }
 
 // Changing this many words at once is rewording, and no new word stands for any one of them.
 const words_in_a_rewording = 3
@@ -48,6 +50,30 @@ pub fn repeats_a_word(deleted: [Text?], words: [Text]) -> Bool {
   }
 
   false
+}
+
+// The words that the new text has at least as often as the old one did.
+pub fn repeated_words(was: [Char], now: [Char]) -> Set<Text> {
+  var counts = word_counts(was)
+  later = word_counts(now)
+  counts.retain((word, count) => (later.get(word) else 0) >= count)
+  Set.of(counts.keys())
+}
+
+fn word_counts(text: [Char]) -> Map<Text, Int> {
+  var counts = Map<Text, Int>()
+  for run in text.split_where(char => not (page.is_word_letter(char) or page.is_apostrophe(char))) {
+    counts.increment(episodes.normalize(Text.from_chars(run)).trim_chars("'"))
+  }
+
+  counts
+}
+
+// One of the sentence's longer words is repeated, or half of all its words are.
+pub fn is_kept_by(sentence: [Text], repeated: Set<Text>) -> Bool {
+  kept = sentence.filter(word => repeated.has(word))
+  kept.size * 2 >= sentence.size
+    or kept.any(word => word.char_list().count(page.is_word_letter) > longest_short_word)
 }
 
 // It's the same word, or plainly a mend of it, and not one that shares some letters by chance.

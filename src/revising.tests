@@ -858,3 +858,9 @@ test "a suggested sentence that shares only short words with the old one deletes
   student.accept("We liked the beutiful beach.", each("Then the rain came.", "We ran to the bus."))
   expect student.attempts() == "rewritten  5 words in deleted sentences\n"
 }
+
+test "a suggestion that drops a sentence deletes it, though another has the same words" {
+  var student = typing("My frend<<<iend came. My old friend came home.")
+  student.accept("My friend came. My old friend came home.", "My old friend came home.")
+  expect student.practice() == nothing_to_practice
+}

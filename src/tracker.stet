@@ -126,7 +126,19 @@ fn Tracker.delete(edit self, change: Edit, now: KeyTime) -> EpisodeId? {
   @remember_cut(letters(@page.in_span(struck)))  // It may have been copied while it was whole.
   @remember_cut(letters(taken))
   @notice_deleted_sentences(struck)
+  if not change.inserted.is_empty() { @revive_corrected(touched, change) }
   none
+}
+
+// A suggestion may be logged as replacing whole sentences, when it only corrects them.
+fn Tracker.revive_corrected(edit self, replaced: [EpisodeId], suggestion: Edit) {
+  repeated = retyping.repeated_words(suggestion.removed, suggestion.inserted)
+  deleted = replaced.filter(id => @went_with.has(id))
+  for _, sentence in deleted.group_by(id => @went_with[id]) {
+    if retyping.is_kept_by(sentence.map(id => @episodes[id].latest().word()), repeated) {
+      _ = @revive_sentences(Set.of(sentence))
+    }
+  }
 }
 
 fn Tracker.notice_deleted_sentences(edit self, struck: Span) {
