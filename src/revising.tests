@@ -864,3 +864,11 @@ test "a suggestion that drops a sentence deletes it, though another has the same
   student.accept("My friend came. My old friend came home.", "My old friend came home.")
   expect student.practice() == nothing_to_practice
 }
+
+test "pasting a word that was once retyped in a deleted sentence doesn't bring that back" {
+  var student = typing("I woke. My frend<<<iend saw Paris today.")
+  student.retype("Paris", "Paris")
+  student.retype("My friend saw Paris today.", "We left for ")
+  student.paste("Paris")
+  expect student.practice() == nothing_to_practice
+}
