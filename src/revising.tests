@@ -872,3 +872,22 @@ test "pasting a word that was once retyped in a deleted sentence doesn't bring t
   student.paste("Paris")
   expect student.practice() == nothing_to_practice
 }
+
+test "nothing that a sentence lost and got back can be pasted to undo its deletion" (
+  place: Place,
+  start: u8,
+  length: u8,
+  is_pasted_back: Bool,
+  goes: List<Go>,
+) {
+  var student = typing("{place.before}My frend<<<iend saw Zurich.{place.after}")
+  piece = "Zuric"[Int(start) % 4..].first_bytes(2 + Int(length) % 4)
+  student.cut(piece)
+  if is_pasted_back { student.paste(piece) } else { student.press(piece) }
+  student.cut("saw Zurich.")
+  student.delete_in_goes(student.find("My"), "My friend ".size, goes)
+  student.caret = student.text.size
+  student.press("\nLook up ")
+  student.paste(piece)
+  expect not student.attempts().contains("friend")
+}
