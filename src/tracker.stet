@@ -15,12 +15,15 @@ type Tracker {
   latest: Moment? = none,       // The latest time that the log's clock has shown.
   origins: List<Origin?> = [],  // For each character that's been written, in that order.
 
-  // For the letters of each deleted passage, their episodes, in case it's pasted back.
-  cuts: Map<List<Char>, List<EpisodeId?>> = Map(),
+  // Each deleted passage, by its letters, in case it's pasted back.
+  cuts: Map<List<Char>, Cut> = Map(),
 
   // For each word of a deleted sentence, that sentence's first word.
   went_with: Map<EpisodeId, EpisodeId> = Map(),
 }
+
+// The episodes of its letters, where it stood, and how many characters had been written by then.
+data Cut { episodes: List<EpisodeId?>, position: Size, written: Size }
 
 // What has just been put on the page. `gap` also covers the deleted text and spaces around it.
 type Writing { span: Span, gap: Span, kind: Kind, times: List<KeyTime> }
@@ -82,7 +85,7 @@ fn Tracker.apply(edit self, stroke: Stroke, scrap: Scrap) {
 
   var added = @new_cells(stroke, continued, scrap)
   spec fresh = added
-  if change.kind == :pasted { @restore_cut(edit added) }
+  if change.kind == :pasted { @restore_cut(edit added, change.position) }
   proof page.same_writing_reads_the_same(added, fresh)
   span = @page.insert(change.position, added)
   gap = @page.widen(span, cell => cell.is_struck or cell.char == ' ')
@@ -123,8 +126,9 @@ fn Tracker.delete(edit self, change: Edit, now: KeyTime) -> EpisodeId? {
   for id in touched { @episodes[id].last_touched = now.latest }
   if not change.inserted.is_empty() and touched.size <= 1 { return touched.first() }
 
-  @remember_cut(letters(@page.in_span(struck)))  // It may have been copied while it was whole.
-  @remember_cut(letters(taken))
+  // It may have been copied while it was whole.
+  @remember_cut(letters(@page.in_span(struck)), change.position)
+  @remember_cut(letters(taken), change.position)
   @notice_deleted_sentences(struck)
   if not change.inserted.is_empty() { @revive_corrected(touched, change) }
   none
@@ -219,24 +223,35 @@ fn Tracker.revive_sentences(edit self, returning: Set<EpisodeId>) -> Set<Episode
   Set.of(revived)
 }
 
-fn Tracker.remember_cut(edit self, cut: [Cell]) {
-  @cuts[cut.map(cell => cell.char)] = cut.map(cell => cell.episode)
+fn Tracker.remember_cut(edit self, cut: [Cell], position: Size) {
+  @cuts[cut.map(cell => cell.char)] = Cut {
+    episodes: cut.map(cell => cell.episode),
+    position,
+    written: @origins.size,
+  }
 }
 
 // Text that's moved, or brought back by Undo, keeps its episodes. A second copy gets new ones.
-fn Tracker.restore_cut(edit self, edit pasted: [Cell]) {
+fn Tracker.restore_cut(edit self, edit pasted: [Cell], position: Size) {
   claim @page.text() == (old @page).text() and page.is_same_writing(pasted, old pasted)
 
   cut = @cuts.get(letters(pasted).map(cell => cell.char)) else return
-  var returning = Set.of(cut.filter_map(episode => episode))
+  var returning = Set.of(cut.episodes.filter_map(episode => episode))
   for cell in @page.cells {
     if not cell.is_struck and cell.episode is some(id) { _ = returning.swap_remove(id) }
+  }
+
+  // Once a word has been written again, only Undo brings back what it lost before.
+  if position != cut.position {
+    for origin in @origins[cut.written..] {
+      if origin is some(Origin { episode, .. }) { _ = returning.swap_remove(episode) }
+    }
   }
 
   var next = 0
   for edit cell in pasted {
     if not page.is_word_letter(cell.char) { continue }
-    if cut[next] is some(id) and returning.has(id) { cell.episode = id }
+    if cut.episodes[next] is some(id) and returning.has(id) { cell.episode = id }
     next += 1
   }
 
