@@ -891,3 +891,12 @@ test "nothing that a sentence lost and got back can be pasted to undo its deleti
   student.paste(piece)
   expect not student.attempts().contains("friend")
 }
+
+test "Undo brings back several sentences in turn, though a key was typed after they went" {
+  var student = typing("I woke. Dogs bark. Cats purr. My frend<<<iend came. ")
+  passages = ["Dogs bark. ", "Cats purr. ", "My friend came. "]
+  for passage in reverse passages { student.cut(passage) }
+  student.press("x<")
+  for passage in passages { student.paste(passage) }
+  expect student.practice() == friend_to_practice
+}
