@@ -900,3 +900,33 @@ test "Undo brings back several sentences in turn, though a key was typed after t
   for passage in passages { student.paste(passage) }
   expect student.practice() == friend_to_practice
 }
+
+test "deleting and typing that are all undone leave each word's episode as it was" (
+  place: Place,
+  sizes: List<u8>,
+  is_backward: Bool,
+) {
+  var student = typing(
+    "{place.before}The dog saw the frend. It ran untill<< dark.{place.after}".replace("<< ", "< ")
+  )
+  start = student.find("The dog")
+  var left = "The dog saw the frend. It ran until dark.".size
+  done = student.edits.size
+  while left > 0 {
+    size = min(1 + Int(sizes.get(student.edits.size - done) else 0) % 12, left)
+    left -= size
+    student.change(:typed, if is_backward { start + left } else { start }, size, "")
+  }
+
+  deletions = copy student.edits[done..]
+  keys = each("", "x", "Then rain fell.")
+  student.press(keys + "<".repeat(keys.size))
+  for deletion in reverse deletions {
+    student.change(:pasted, deletion.position, 0, Text.from_chars(deletion.removed))
+  }
+
+  student.press_after("the fr", "i")
+  fights = student.findings().filter(finding => finding.verdict.is_fight())
+  trails = fights.map(fight => fight.attempts.map(attempt => attempt.word()).join(">"))
+  expect trails.filter(trail => trail != "becos>because") == ["frend>friend", "untill>until"]
+}
