@@ -12,6 +12,13 @@ pub data Edit {
   inserted: List<Char> = [],
 }
 
+pub fn Edit.caret_after(self) -> Int { @position + @inserted.size }
+
+// Whether it can be made by typing, Backspace or Delete, without moving the caret.
+pub fn Edit.starts_at(self, caret: Int) -> Bool {
+  caret == @position or caret == @position + @removed.size
+}
+
 // The edit at this index is about text that wasn't there.
 pub data Misfit { index: Size }
 

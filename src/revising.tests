@@ -930,3 +930,22 @@ test "deleting and typing that are all undone leave each word's episode as it wa
   trails = fights.map(fight => fight.attempts.map(attempt => attempt.word()).join(">"))
   expect trails.filter(trail => trail != "becos>because") == ["frend>friend", "untill>until"]
 }
+
+test "Undo can bring back some of a run of deleting, after a deletion elsewhere" {
+  var student = typing("I woke up. Dogs bark. My frend<<<iend came. ")
+  for passage in ["Dogs bark. ", "My friend came. ", " up"] { student.cut(passage) }
+  student.paste(" up")
+  student.caret = student.text.size
+  student.paste("My friend came. ")
+  expect student.practice() == friend_to_practice
+}
+
+test "a sentence that's moved back to its old place comes from its latest cut" {
+  var student = typing("My frend<<<iend came. I woke. Dogs bark. ")
+  student.move("My friend came. ")
+  for passage in ["Dogs bark. ", "My friend came. "] { student.cut(passage) }
+  student.caret = 0
+  student.paste("My friend came. ")
+  expect student.attempts()
+    == "struggle   frend → friend\nrewritten  2 words in deleted sentences\n"
+}

@@ -1,7 +1,8 @@
-// Gathers keystrokes into strokes: a run of typing, or a run of deleting. After this, it doesn't
+// Gathers keystrokes into strokes: a run of typing, deleting or undoing. After this, it doesn't
 // matter whether the editor logged each key, or whether a word was backspaced or selected.
 import ./edits { Edit, add_up_to, all_fit, edited, fits, text_after }
 import ./page
+import ./pastes
 
 part proofs/strokes
 
@@ -19,13 +20,6 @@ pub data Stroke {
   pauses: List<Size> = [],  // The offsets of the inserted characters that came after a pause.
 }
 
-pub fn Stroke.caret(self) -> Size { caret_after(@change) }
-
-// Whether it can be made by typing, Backspace or Delete, without moving the caret.
-pub fn Stroke.starts_at(self, caret: Size) -> Bool {
-  caret == @change.position or caret == @change.position + @change.removed.size
-}
-
 pub spec fn changes_of(history: [Stroke]) -> [Edit] { history.map(stroke => stroke.change) }
 
 pub fn gather(history: [Edit]) -> List<Stroke> {
@@ -36,7 +30,7 @@ pub fn gather(history: [Edit]) -> List<Stroke> {
   changes = history.filter(change => change.removed != change.inserted)
   proof idle_edits_can_go(history)
   pause = pause_length(changes)
-  moved = cuts_to_paste(changes)
+  pasting = pastes.find(changes)
   var strokes = List<Stroke>()
   for index, change in changes {
     invariant if all_fit(changes) { add_up_to(changes_of(strokes), text_after(changes[..index])) }
@@ -45,7 +39,8 @@ pub fn gather(history: [Edit]) -> List<Stroke> {
     is_after_break = wait is some(long) and long >= shortest_break
     var stroke = Stroke { change, times: List.filled(change.inserted.size, change.at) }
     if wait is some(length) and length >= pause and not is_after_break { stroke.pauses.push(0) }
-    is_apart = is_after_break or moved.has(index) or moved.has(index - 1)
+    is_after_paste = strokes.last()?.change.kind == :pasted and not pasting.sequels.has(index)
+    is_apart = is_after_break or is_after_paste or pasting.seams.has(index)
     add_stroke(edit strokes, stroke, is_apart)
   }
 
@@ -71,30 +66,12 @@ fn add_stroke(edit strokes: List<Stroke>, take next: Stroke, is_apart: Bool) {
   strokes.push(next)
 }
 
-// The indexes of the deletions that the next paste moves. Each is a stroke of its own, or its text
-// wouldn't be recognized. A paste that comes at once, in the same place, is Undo and moves nothing.
-fn cuts_to_paste(changes: [Edit]) -> Set<Int> {
-  var cuts = Set<Int>(), start = 0
-  for index, paste in changes {
-    if paste.kind != :pasted { continue }
-    if changes[start..index].find_last_where(cut => cut.removed == paste.inserted) is some(offset) {
-      at = start + offset
-      if at + 1 < index or changes[at].position != paste.position { cuts.add(at) }
-    }
-
-    start = index + 1
-  }
-
-  cuts
-}
-
 fn is_typing(change: Edit) -> Bool { change.kind == :typed and change.removed.is_empty() }
 fn is_deleting(change: Edit) -> Bool { change.kind == :typed and change.inserted.is_empty() }
-fn caret_after(change: Edit) -> Int { change.position + change.inserted.size }
 
 // How long the student waited before typing, or none if they moved the caret or didn't type.
 fn wait_in_place(previous: Edit, next: Edit) -> Duration? {
-  if not is_typing(next) or next.position != caret_after(previous) { return none }
+  if not is_typing(next) or next.position != previous.caret_after() { return none }
   next.at - previous.at
 }
 
@@ -118,9 +95,20 @@ fn Stroke.absorb(edit self, next: Stroke) -> Bool {
   }
 
   change = next.change
-  if is_typing(@change) and is_typing(change) and change.position == caret_after(@change) {
+  is_more = @change.kind == change.kind
+    and change.kind != :suggested
+    and @change.removed.is_empty()
+    and change.removed.is_empty()
+  if is_more and change.position == @change.caret_after() {
     for offset in next.pauses { @pauses.push(@change.inserted.size + offset) }
     @change.inserted.extend(change.inserted)
+    @times.extend(next.times)
+    return true
+  }
+
+  // Undo brings back what the Delete key took from right to left.
+  if is_more and change.kind == :pasted and change.position == @change.position {
+    @change.inserted.replace_range(0, 0, change.inserted)
     @times.extend(next.times)
     return true
   }

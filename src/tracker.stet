@@ -65,8 +65,9 @@ fn track(history: [Stroke], scrap: Scrap) -> Tracker {
   var tracker = Tracker { page: Page() }
   for done, stroke in history {
     tracker.apply(stroke, scrap)
-    if history.get(done + 1) is some(next) and not next.starts_at(stroke.caret()) {
-      tracker.notice_mend(stroke.caret())
+    caret = stroke.change.caret_after()
+    if history.get(done + 1) is some(next) and not next.change.starts_at(caret) {
+      tracker.notice_mend(caret)
     }
   }
 

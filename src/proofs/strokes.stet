@@ -16,12 +16,16 @@ spec fn is_edit(change: Edit, position: Int, removed: [Char], inserted: [Char]) 
   change.position == position and change.removed == removed and change.inserted == inserted
 }
 
-// The ways for two edits to make one: typing on, Delete, Backspace, and Undo at either end.
+// The ways for two edits to make one: adding at either end, Delete, Backspace, and Undo at either
+// end.
 spec fn joins(first: Edit, next: Edit, both: Edit) -> Bool {
   at = first.position
   is_typing_on = first.removed.is_empty()
     and is_edit(next, at + first.inserted.size, [], next.inserted)
     and is_edit(both, at, [], first.inserted + next.inserted)
+  is_in_front = first.removed.is_empty()
+    and is_edit(next, at, [], next.inserted)
+    and is_edit(both, at, [], next.inserted + first.inserted)
   is_delete =
     is_edit(next, at, next.removed, []) and is_edit(both, at, first.removed + next.removed, [])
   is_backspace = is_edit(next, at - next.removed.size, next.removed, [])
@@ -30,7 +34,9 @@ spec fn joins(first: Edit, next: Edit, both: Edit) -> Bool {
     and is_edit(both, at + next.inserted.size, both.removed, [])
   undoes_end = first.removed == both.removed + next.inserted and is_edit(both, at, both.removed, [])
   is_undo = is_edit(next, at, [], next.inserted) and (undoes_start or undoes_end)
-  is_typing_on or (first.inserted.is_empty() and (is_delete or is_backspace or is_undo))
+  is_typing_on
+    or is_in_front
+    or (first.inserted.is_empty() and (is_delete or is_backspace or is_undo))
 }
 
 proof fn joining_keeps_the_text(text: [Char], first: Edit, next: Edit, both: Edit) {
