@@ -49,6 +49,11 @@ pub fn Episode.record(edit self, attempt: Attempt) {
     @attempts == before + [attempt]
   }
 
+  // Writing the same word again with no pause, as a move does, is no new effort.
+  claim if before.last() is some(was) and was.word() == attempt.word() and attempt.pauses == 0 {
+    @attempts.size == before.size and @attempts.last()?.ended == was.ended
+  }
+
   has_retries = @attempts.size > 1
   if edit @attempts.last() is some(latest) {
     if latest.word() == attempt.word() {
