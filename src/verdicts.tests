@@ -209,3 +209,7 @@ test "no ending that's added later makes a fight or unmakes one" {
 
   expect wrong == []
 }
+
+test "the rest of a word that a stray space cut off isn't given up" {
+  expect fights(typing("It is a vailable<<<<<<<<<vailable today.")) == []
+}
