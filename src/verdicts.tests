@@ -213,3 +213,19 @@ test "no ending that's added later makes a fight or unmakes one" {
 test "the rest of a word that a stray space cut off isn't given up" {
   expect fights(typing("It is a vailable<<<<<<<<<vailable today.")) == []
 }
+
+test "no stray space is a fight, even if the checker flags what follows it" {
+  var listed = List<Text>()
+  for word in sample.words() {
+    for at in 1..word.size {
+      for kept in [0, at] {
+        var student = typing("I saw {word[..at]} {word[at..]} ")
+        student.flag(word[at..])
+        student.press("{"<".repeat(word.size + 2 - kept)}{word[kept..]} today.")
+        if not fights(student).is_empty() { listed.push("{word[..at]} {word[at..]}") }
+      }
+    }
+  }
+
+  expect listed == []
+}
