@@ -430,7 +430,10 @@ fn Tracker.continue_deleted(self, edit heirs: [EpisodeId?], words: [Word], writi
     }
   }
 
-  deleted = struck.keys().filter(id => not standing.has(id) and @episodes[id].fate != :rewritten)
+  var deleted =
+    struck.keys().filter(id => not standing.has(id) and @episodes[id].fate != :rewritten)
+  rejoined = @rejoined(deleted, words, heirs)
+  deleted.retain(id => not rejoined.has(id))
   spellings = new.map(number => episodes.normalize(words[number].spelling))
   pairing = retyping.pair(deleted.map(id => @episodes[id]), spellings, bitten.size)
   for place, number in new {
@@ -446,6 +449,28 @@ fn Tracker.continue_deleted(self, edit heirs: [EpisodeId?], words: [Word], writi
       }
     }
   }
+}
+
+// The deleted words that were typed again as the end of the word before, as in "ele phant".
+fn Tracker.rejoined(
+  self,
+  deleted: [EpisodeId],
+  words: [Word],
+  heirs: [EpisodeId?],
+) -> Set<EpisodeId> {
+  if deleted.is_empty() { return Set() }
+  spellings = Set.of(words.map(word => episodes.normalize(word.spelling)))
+  var found = Set<EpisodeId>(), before = heirs[0]
+  for id in deleted {
+    if before is some(front)
+        and spellings.has(@episodes[front].latest().word() + @episodes[id].latest().word()) {
+      found.add(id)
+    }
+
+    before = id
+  }
+
+  found
 }
 
 // A word that has only been parted from another is as old as that one.
