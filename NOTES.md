@@ -1,14 +1,31 @@
 # Notes
 
 ## Open questions about the spec
-Each of these loses a fight that rule 7 could be read to keep. All are as the program has always had them.
+Each of these loses a fight that rule 7 could be read to keep.
 - Is a sentence moved if I paste a copy first and then delete the original? Today the original is a
-  deleted sentence, and the copy starts afresh.
+  deleted sentence, and the copy starts afresh. So it is if I paste, somewhere else, more or less than I
+  deleted. Matching by text alone would let any pasted word bring back a deleted sentence.
 - If I delete a hard first word, type a finished sentence in its place and delete that too, whose fight
   was it? Today it goes with the new sentence.
 - Does a fight that showed only in pauses outlast deleting the word? Today a word that was typed once and
   removed is never marked.
-- Does the stop in "Mr." end a sentence? Today it does, so deleting what follows deletes a sentence.
+- Does the stop in "Mr." or "3.50" end a sentence? Today it does, so deleting what follows deletes a
+  sentence.
+- If I wipe out the last word that's left of a sentence and type it again, is the sentence still there?
+  Today it's deleted.
+- Is "friend" a retry of "frend" if I type it beside the old word before deleting that, or after wiping
+  out the old word with three others? Today it's a new word.
+
+Each of these lists a word that rule 3 or 4 could be read to leave off.
+- Should the program carry a full dictionary? Today a good word that it doesn't know can pass for a
+  misspelling: changing "battle" to "bottle" is a fight, and replacing "maintain" sets aside "mountain".
+- Are three slips in one word a fight? Today they are, since "becuase, becasue, beacuse" is one. So are
+  two, in an unknown word that's then replaced.
+- Is a slip that makes a sound-alike ("buy" for "by") spelling? Today it is.
+
+This one can call a misspelling fluent.
+- Does a flag hold in my other logs, or for the same letters in another case? Today it doesn't, since
+  the checker may have learned the word, or objected only to its case.
 
 ## Rules that must always hold
 1. Replaying my log gives my final text exactly. A log that doesn't add up is refused.
@@ -38,7 +55,8 @@ Each of these loses a fight that rule 7 could be read to keep. All are as the pr
   except where an unknown word has only lost its end.
 - A word is set aside if it showed trouble and then was deleted or replaced, until it's next written.
   A replacement has to be typed after the deletion, and stay, or the word counts as left out. Any
-  replacement counts as an easier word.
+  replacement counts as an easier word. A known word that was put right and then just deleted is one to
+  practice.
 - Changing three or more words at once is rewording, and no new word is taken to replace an old one.
   A word at its edge that kept some letters goes on if it's the same word, or a misspelling put right.
 - A sentence ends at `.`, `!`, `?`, `…` or any of Unicode's line breaks. One that has no end yet needs

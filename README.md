@@ -63,7 +63,7 @@ The second rule has a limit, since a log can't tell whether a word came back by 
 that were typed again on purpose have gone too, so if nothing else is left of their sentence, a fight
 in it is left off the list. A longer word that comes back by chance still keeps the old sentence, and
 its fights. So does a short one that was deleted on its own, and a lookalike ("jacket") in the place of a
-word that the program doesn't know ("market").
+word that the program doesn't know ("market"), or a sound-alike ("There" for "Their").
 
 The third rule has a limit, since a log can't tell a new sentence from a new opening for an old
 one. A scrapped opening of three or more words counts as a sentence, so a fight in it is left off the
@@ -75,7 +75,8 @@ a sentence can drop off the list if you later reword everything before it.
 ## How far to trust it
 The judgments are rules of thumb for English on a QWERTY keyboard, and not a diagnosis. There's no
 dictionary, only about 1,200 words in src/words/, so the spelling that was handed in is taken to be
-right unless the log flags it. The rules have been tried on made-up typing, and not on real students'.
+right unless that log flags it. And a good word that isn't among them can pass for a misspelling once
+it's replaced, by typing or by a suggestion. The rules have been tried on made-up typing, and not on real students'.
 
 The numbers below are those of the rules in NOTES.md. Each proof covers one stage of the program, for
 runs that finish, so that a rule holds from log to list is only tested. For that, drawn essays are
@@ -89,7 +90,7 @@ revised in many ways, and their lists are compared with a simple model's.
 2. **Coming back to a word.** Proved: no letter loses its episode by being shifted. When a word is
    reread, all its letters get its old episode, unless it was split, was joined to another, or lost
    letters where a new word appeared. Recording an attempt loses no finished one, and all are judged.
-   - Only tested: those three exceptions, which words an edit has reread, and following a word that
+   - Only tested: those three exceptions, which words are reread and when, and following a word that
      was wiped out or was cut and pasted.
 3. **Deleted sentences.** Proved: when a deletion leaves a sentence with no letter, all its words are
    marked as deleted, if its stop went too, or it had two words and a stop, or three at the essay's
@@ -98,8 +99,8 @@ revised in many ways, and their lists are compared with a simple model's.
    three letters of an unmended word that it was finished with. No word that's marked as deleted is
    judged a slip or a fight. Nor is a word that had one attempt and was then removed.
    - Only tested: which characters are letters and stops; what counts as mended or typed again,
-     including short words; other unfinished sentences; and getting the marks onto the right attempts
-     when old and new words were mixed.
+     including short words; other unfinished sentences; getting the marks onto the right attempts
+     when old and new words were mixed; and that a later paste or suggestion doesn't wrongly undo them.
 4. **Slips.** Proved: a word is listed only if a use of that same word was judged a fight. A word in
    the final text is no fight if it was typed with no pause, straight off or after one or two slips. A
    known word that was typed straight off is no fight, whatever became of it.
@@ -113,7 +114,8 @@ revised in many ways, and their lists are compared with a simple model's.
    - Only tested: letter patterns, and the wording and layout of what's printed.
 7. **Fights that stay.** Proved: no letter of the final text goes with a deleted sentence, and a
    sentence counts as deleted only when its own words have no letter left. Outside such sentences, a
-   misspelling that's tried again is a fight, unless the word has a digit. Every fight's word is on the
-   full list.
-   - Only tested: which words that were added to a sentence are its own, and bringing a sentence back
-     by a paste.
+   word's attempts are a fight if one is a misspelling of the last, unless that has a digit. Every
+   fight's word is on the full list.
+   - Only tested: what counts as a misspelling; which attempts aimed at the same word, as when it's
+     mended and later changed; which words that were added to a sentence are its own; and bringing a
+     sentence back by a paste, by Undo or by a suggestion that repeats it.
