@@ -178,6 +178,12 @@ fn Essay.delete_word(edit self, sentence: Int, choice: u8, way: Deleting) {
   word = @sentences[sentence].words[place]
   if word.text == @sentences[sentence].anchor or not word.is_mended { return }
 
+  // Taking off its last letter, and then the rest at once, is just how any word is backspaced.
+  is_still_deleting = @student.edits.last() is some(last)
+    and last.inserted.is_empty()
+    and last.position == @start_of_word(sentence, place) + word.text.size
+  if is_still_deleting and word.is_hard and word.first_try.starts_with(word.text) { return }
+
   // A new sentence would take a lost opening's place, and whose fight that is is an open question.
   rest = @sentences[sentence].words[1..].map(other => other.text)
   if place == 0 and @sentences[sentence].fights.any(fight => not rest.has(fight.text)) { return }

@@ -158,7 +158,7 @@ test "a word's standing follows the order of the log, wherever on the page it's 
       :write_over_old_word => student.press_after("up", "<<<knife")
       :fight => student.press("a nife<<<<knife. ")
       :mend_front => student.change(:typed, student.find(" nife") + 1, 0, "k")
-      :give_up => student.press("a nife<<<<knife<<<<<saw. ")
+      :give_up => student.press("a nife<<<<knife<<<<<saw fell on my toe. ")
       :move(pick) | :capitalize(pick) => {
         number = Int(pick) % sentences.size
         (start, sentence) = (sentences[..number].sum(earlier => earlier.size), sentences[number])
