@@ -76,8 +76,8 @@ This one can call a misspelling fluent.
 - A suggestion that replaces a whole sentence deletes it, unless it repeats half of its words, or one of
   four letters or more.
 - Text that's cut and pasted keeps its episodes, and so does what Undo brings back, even a piece at a
-  time. But once a word has been written again, only a paste in the same place brings back what it lost
-  before. A deleted sentence that's typed again starts afresh.
+  time. But once a word has been written again, only Undo brings back what it lost before. A deleted
+  sentence that's typed again starts afresh.
 - The list has at most 8 words to practice and 4 in each other section, chosen by attempts and pauses.
 - If one log is the beginning of another, only the longer counts.
 - A log's lines are replayed in the order that they're written, even if its clock goes backward. A

@@ -880,11 +880,11 @@ test "nothing that a sentence lost and got back can be pasted to undo its deleti
   is_pasted_back: Bool,
   goes: List<Go>,
 ) {
-  var student = typing("{place.before}My frend<<<iend saw Zurich.{place.after}")
-  piece = "Zuric"[Int(start) % 4..].first_bytes(2 + Int(length) % 4)
+  var student = typing("{place.before}My frend<<<iend saw Moscow.{place.after}")
+  piece = "Mosco"[Int(start) % 4..].first_bytes(2 + Int(length) % 4)
   student.cut(piece)
   if is_pasted_back { student.paste(piece) } else { student.press(piece) }
-  student.cut("saw Zurich.")
+  student.cut("saw Moscow.")
   student.delete_in_goes(student.find("My"), "My friend ".size, goes)
   student.caret = student.text.size
   student.press("\nLook up ")
@@ -948,4 +948,11 @@ test "a sentence that's moved back to its old place comes from its latest cut" {
   student.paste("My friend came. ")
   expect student.attempts()
     == "struggle   frend → friend\nrewritten  2 words in deleted sentences\n"
+}
+
+test "a paste isn't Undo just because it's as far into the essay as an old cut" {
+  var student = typing("I woke. My frend<<<iend saw Paris<<<<<Paris.")
+  student.retype("My friend saw Paris.", "Our dad likes ")
+  student.paste("Paris")
+  expect student.practice() == nothing_to_practice
 }

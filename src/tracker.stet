@@ -12,6 +12,7 @@ import ./strokes { Stroke }
 type Tracker {
   page: Page,
   episodes: List<Episode> = [],
+  text_size: Int = 0,           // Before the stroke that's being applied.
   latest: Moment? = none,       // The latest time that the log's clock has shown.
   origins: List<Origin?> = [],  // For each character that's been written, in that order.
 
@@ -23,7 +24,10 @@ type Tracker {
 }
 
 // The episodes of its letters, where it stood, and how many characters had been written by then.
-data Cut { episodes: List<EpisodeId?>, position: Size, written: Size }
+data Cut { episodes: List<EpisodeId?>, place: Place, written: Size }
+
+// How many characters are on each side.
+data Place { before: Int, after: Int }
 
 // What has just been put on the page. `gap` also covers the deleted text and spaces around it.
 type Writing { span: Span, gap: Span, kind: Kind, times: List<KeyTime> }
@@ -65,6 +69,7 @@ fn track(history: [Stroke], scrap: Scrap) -> Tracker {
   var tracker = Tracker { page: Page() }
   for done, stroke in history {
     tracker.apply(stroke, scrap)
+    tracker.text_size += stroke.change.inserted.size - stroke.change.removed.size
     caret = stroke.change.caret_after()
     if history.get(done + 1) is some(next) and not next.change.starts_at(caret) {
       tracker.notice_mend(caret)
@@ -86,7 +91,7 @@ fn Tracker.apply(edit self, stroke: Stroke, scrap: Scrap) {
 
   var added = @new_cells(stroke, continued, scrap)
   spec fresh = added
-  if change.kind == :pasted { @restore_cut(edit added, change.position) }
+  if change.kind == :pasted { @restore_cut(edit added, @place_of(change)) }
   proof page.same_writing_reads_the_same(added, fresh)
   span = @page.insert(change.position, added)
   gap = @page.widen(span, cell => cell.is_struck or cell.char == ' ')
@@ -128,8 +133,8 @@ fn Tracker.delete(edit self, change: Edit, now: KeyTime) -> EpisodeId? {
   if not change.inserted.is_empty() and touched.size <= 1 { return touched.first() }
 
   // It may have been copied while it was whole.
-  @remember_cut(letters(@page.in_span(struck)), change.position)
-  @remember_cut(letters(taken), change.position)
+  @remember_cut(letters(@page.in_span(struck)), @place_of(change))
+  @remember_cut(letters(taken), @place_of(change))
   @notice_deleted_sentences(struck)
   if not change.inserted.is_empty() { @revive_corrected(touched, change) }
   none
@@ -224,16 +229,20 @@ fn Tracker.revive_sentences(edit self, returning: Set<EpisodeId>) -> Set<Episode
   Set.of(revived)
 }
 
-fn Tracker.remember_cut(edit self, cut: [Cell], position: Size) {
+fn Tracker.place_of(self, change: Edit) -> Place {
+  Place { before: change.position, after: @text_size - change.position - change.removed.size }
+}
+
+fn Tracker.remember_cut(edit self, cut: [Cell], place: Place) {
   @cuts[cut.map(cell => cell.char)] = Cut {
     episodes: cut.map(cell => cell.episode),
-    position,
+    place,
     written: @origins.size,
   }
 }
 
 // Text that's moved, or brought back by Undo, keeps its episodes. A second copy gets new ones.
-fn Tracker.restore_cut(edit self, edit pasted: [Cell], position: Size) {
+fn Tracker.restore_cut(edit self, edit pasted: [Cell], place: Place) {
   claim @page.text() == (old @page).text() and page.is_same_writing(pasted, old pasted)
 
   cut = @cuts.get(letters(pasted).map(cell => cell.char)) else return
@@ -242,11 +251,11 @@ fn Tracker.restore_cut(edit self, edit pasted: [Cell], position: Size) {
     if not cell.is_struck and cell.episode is some(id) { _ = returning.swap_remove(id) }
   }
 
-  // Once a word has been written again, only Undo brings back what it lost before.
-  if position != cut.position {
-    for origin in @origins[cut.written..] {
-      if origin is some(Origin { episode, .. }) { _ = returning.swap_remove(episode) }
-    }
+  // Once a word has been written again, only Undo brings back what it lost before. That finds the
+  // text as the cut left it, so the word's sentence would be back already.
+  for origin in @origins[cut.written..] {
+    id = origin?.episode else continue
+    if place != cut.place or @episodes[id].fate == :rewritten { _ = returning.swap_remove(id) }
   }
 
   var next = 0
