@@ -32,6 +32,16 @@ pub fn find(changes: [Edit]) -> Pasting {
       found.seams.extend([start + offset, start + offset + 1])
     }
 
+    // No deletion is undone twice.
+    var spent = if undo is some(run) {
+      List.filled_by(run.count, back => run.last - back)
+    } else {
+      List<Int>()
+    }
+
+    if undo is none and cut is some(offset) { spent.push(start + offset) }
+    for at in spent { deletions[changes[at].position].retain(other => other != at) }
+
     start = index + (undo?.count else 1)
   }
 

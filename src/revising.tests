@@ -956,3 +956,12 @@ test "a paste isn't Undo just because it's as far into the essay as an old cut" 
   student.paste("Paris")
   expect student.practice() == nothing_to_practice
 }
+
+test "a deletion that's been undone isn't undone again by a later paste" {
+  var student = typing("My frend<<<iend came. We left.")
+  student.cut("My friend came. ")
+  student.paste("My friend came. ")
+  student.press("x<" + "<".repeat("My friend came. ".size))
+  student.paste("My friend came. ")
+  expect student.practice() == friend_to_practice
+}
