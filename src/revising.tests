@@ -965,3 +965,17 @@ test "a deletion that's been undone isn't undone again by a later paste" {
   student.paste("My friend came. ")
   expect student.practice() == friend_to_practice
 }
+
+test "a sentence stays deleted when the one that was typed between its two goes is deleted too" {
+  var student = typing("Dogs bark very loudly. Becos<<ause rain kept falling. ")
+  student.press_after("loudly. ", "x<")
+  student.retype("bark very loudly. ", "Cats purr softly. ")
+  student.cut("Dogs ")
+  student.retype("Because rain ", "Snow melts quickly. ")
+  student.cut("kept falling. ")
+  student.caret = 0
+  student.press("Owls hoot. ")
+  student.cut("Cats purr softly. ")
+  student.retype("Snow melts quickly. ", "We left.")
+  expect student.practice() == nothing_to_practice
+}
