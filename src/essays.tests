@@ -294,3 +294,14 @@ test "the list has each fight of the sentences that are left, as one episode, an
   expect Text.from_chars(essay.student.text) == essay.sentences.map(left => left.shown()).join("")
   expect essay.listed() == essay.deserved()
 }
+
+test "however two sentences are each rewritten twice, none of their fights is left" {
+  var essay = Essay { first_hard_word: 0 }
+  for place in 0..2 { essay.add_sentence(place, [:fight, :plain, :plain], 2) }
+  essay.move(1, 1, follows_a_stray_key: true)
+  for sentence in [0, 1, 0, 1] {
+    essay.rewrite(sentence, each(0, 2), each(false, true), [:plain, :plain, :plain])
+  }
+
+  expect essay.listed() == []
+}
