@@ -294,8 +294,8 @@ fn Scrap.is_deleted_from(self, past: Hindsight, sentence: Sentence, cut: Cut) ->
     and not past.is_any_typed_again(words)
 }
 
-// The tracker saw these words go, and can't have mixed them up with any that last, or with a new
-// word that's like one that was swept away.
+// The tracker saw these words go, and can't have mixed them up with any that were typed meanwhile,
+// or with a new word that's like one that was swept away.
 fn is_dealt_with(past: Hindsight, words: [Word], now: Serial) -> Bool {
   claim if result {
     every word in words { past.episodes.get(word.episode)?.fate == :rewritten }
@@ -304,7 +304,7 @@ fn is_dealt_with(past: Hindsight, words: [Word], now: Serial) -> Bool {
   if words.any(word => past.episodes[word.episode].fate != :rewritten) { return false }
   if words.any(word => past.has_like_successor(word)) { return false }
   for serial in now..past.gone_by(words) {
-    if past.is_lasting_letter(serial) { return false }
+    if past.is_letter(serial) { return false }
   }
 
   true
