@@ -979,3 +979,11 @@ test "a sentence stays deleted when the one that was typed between its two goes 
   student.retype("Snow melts quickly. ", "We left.")
   expect student.practice() == nothing_to_practice
 }
+
+test "two words aren't a sentence because one was mended at its front" {
+  var student = typing("I woke. We left.")
+  student.press_after("woke. ", "A nife ")
+  student.press_after("A ", "k")
+  student.cut("A knife ")
+  expect student.practice().contains("[kn]ife")
+}
