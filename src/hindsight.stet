@@ -153,6 +153,19 @@ fn Hindsight.end_of_run(self, text: [Serial], start: Size, limit: Size) -> Size 
       else limit - start)
 }
 
+// How many words a reader would see, since some of these may run together.
+pub fn Hindsight.count_apart(self, text: [Serial], words: [Word]) -> Int {
+  claim result <= words.size
+
+  var count: Int = words.size
+  for index in 1..words.size {
+    between = text[words[index - 1].span.end..words[index].span.start]
+    if between.all(serial => page.is_apostrophe(@ledger.chars[serial])) { count -= 1 }
+  }
+
+  count
+}
+
 pub fn Hindsight.attempt_at(self, word: Word) -> read Attempt {
   @episodes[word.episode].attempts[word.attempt]
 }

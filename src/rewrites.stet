@@ -185,7 +185,9 @@ fn sentences_in(past: Hindsight, text: [Serial], stretch: Span) -> List<Sentence
         any sentence in found { sentence.is_all_of(past, text, stretch) }
       }
 
-      if ending is :stop(_) or count - start >= sentences.words_in_an_unfinished_sentence {
+      if ending is :stop(_)
+          or past.count_apart(text, words[start..count])
+            >= sentences.words_in_an_unfinished_sentence {
         sentence = Sentence { words: words[start..count], ending }
         prove sentence.has_gone(past)
         prove if is_whole and start == 0 { sentence.is_all_of(past, text, stretch) }
