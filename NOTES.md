@@ -60,7 +60,7 @@ This one can call a misspelling fluent.
 - Changing three or more words at once is rewording, and no new word is taken to replace an old one.
   A word at its edge that kept some letters goes on if it's the same word, or a misspelling put right.
 - A sentence ends at `.`, `!`, `?`, `…` or any of Unicode's line breaks. One that has no end yet needs
-  three words.
+  three words, and letters that run together are one.
 - An unfinished sentence starts to go with a deletion of one word in front of an older sentence, or of
   two at the end of the essay or of a line. What's typed before that is part of the sentence.
 - A word hasn't gone while any of its letters is on the page, or if only its ending was changed. A

@@ -76,7 +76,8 @@ a sentence can drop off the list if you later reword everything before it.
 The judgments are rules of thumb for English on a QWERTY keyboard, and not a diagnosis. There's no
 dictionary, only about 1,200 words in src/words/, so the spelling that was handed in is taken to be
 right unless that log flags it. And a good word that isn't among them can pass for a misspelling once
-it's replaced, by typing or by a suggestion. The rules have been tried on made-up typing, and not on real students'.
+it's replaced, by typing or by a suggestion. The rules have been tried on made-up typing, and not on
+real students'.
 
 The numbers below are those of the rules in NOTES.md. Each proof covers one stage of the program, for
 runs that finish, so that a rule holds from log to list is only tested. For that, drawn essays are
