@@ -120,3 +120,26 @@ test "whatever byte is damaged, a log gives its text or exits with 1" with scena
     }
   })
 }
+
+test "a spelling that one essay flags isn't praised for being typed in the next" with scenarios {
+  var first = typing("It was definatly<<ely good."), second = typing("")
+  first.flag("definately")
+  second.now += 24h
+  second.press("Definately yes. Definately no. Definately not.")
+  expected = """
+    Words I fought with
+    ===================
+
+    Finished writing hides the work that went into it. Here's some of yours.
+
+    Worth looking up with someone
+    -----------------------------
+      the word you tried as "definately": you kept at it, but the checker wasn't sure
+
+    """
+  with_tool(() => {
+    write_file("a", first.export())
+    write_file("b", second.export())
+    expect run_command("practice {each("a b", "b a")}") == CommandResult { stdout: expected }
+  })
+}
