@@ -23,10 +23,6 @@ Each of these lists a word that rule 3 or 4 could be read to leave off.
   two, in an unknown word that's then replaced.
 - Is a slip that makes a sound-alike ("buy" for "by") spelling? Today it is.
 
-This one can call a misspelling fluent.
-- Does a flag hold in my other logs, or for the same letters in another case? Today it doesn't, since
-  the checker may have learned the word, or objected only to its case.
-
 ## Rules that must always hold
 1. Replaying my log gives my final text exactly. A log that doesn't add up is refused.
 2. When I come back to a word, it's the same episode, however far the text has shifted.
@@ -36,6 +32,8 @@ This one can call a misspelling fluent.
 5. I'm only told that a word is fluent if I've typed it unaided since I last fought with it.
 6. My practice list is short, and says so when it leaves words out.
 7. A fight in a sentence that's still on the page stays on my list.
+8. A flagged spelling that the program doesn't know is never praised or taught, in whatever order I name
+   my logs.
 
 ## Other rules that a user would notice
 - A pause is a wait inside a word of at least 2 seconds, and at least four times the student's usual
@@ -78,6 +76,8 @@ This one can call a misspelling fluent.
 - Text that's cut and pasted keeps its episodes, and so does what Undo brings back, even a piece at a
   time. But once a word has been written again, only Undo brings back what it lost before. A deleted
   sentence that's typed again starts afresh.
+- A flag is answered by case alone if that very word was last seen in another case, and its letters
+  weren't put right afterward.
 - The list has at most 8 words to practice and 4 in each other section, chosen by attempts and pauses.
 - If one log is the beginning of another, only the longer counts.
 - A log's lines are replayed in the order that they're written, even if its clock goes backward. A

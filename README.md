@@ -72,10 +72,24 @@ And until whole words have gone from an unfinished sentence, more typing is take
 Once they have, what's typed next is taken for a new sentence. So a word that you gave up while writing
 a sentence can drop off the list if you later reword everything before it.
 
+## Flagged spellings
+A spelling that the program doesn't know is never called fluent, or given to you to practice, if any
+log that you name flags it, in any case. A fight with it goes under "Worth looking up with someone",
+unless you set the word aside. A flag that you answered by changing case alone ("paris" to "Paris")
+doesn't count for this.
+
+That has limits, since a log doesn't say why a word was flagged, or when a flag was lifted.
+- A good word, such as a name, stays in doubt for as long as you name a log that flags it, even if the
+  checker has learned it since. So does one that was flagged for its case, if you left it, deleted it,
+  or deleted its sentence and typed that again.
+- A misspelling whose case you changed is trusted, unless it's flagged again or you go on to mend it.
+- A misspelling is trusted if none of the logs that you name flags just that word. A flag on
+  "definately" says nothing about "definately's", and a flag on a phrase says nothing about its words.
+
 ## How far to trust it
 The judgments are rules of thumb for English on a QWERTY keyboard, and not a diagnosis. There's no
 dictionary, only about 1,200 words in src/words/, so the spelling that was handed in is taken to be
-right unless that log flags it. And a good word that isn't among them can pass for a misspelling once
+right unless a log flags it. And a good word that isn't among them can pass for a misspelling once
 it's replaced, by typing or by a suggestion. The rules have been tried on made-up typing, and not on
 real students'.
 
@@ -120,3 +134,6 @@ revised in many ways, and their lists are compared with a simple model's.
    - Only tested: what counts as a misspelling; which attempts aimed at the same word, as when it's
      mended and later changed; which words that were added to a sentence are its own; and bringing a
      sentence back by a paste, by Undo or by a suggestion that repeats it.
+8. **Flagged spellings.** Proved: a spelling that's been put in doubt is never listed as the right one,
+   and a word with no right spelling is never fluent or given to practice.
+   - Only tested: which flags put a spelling in doubt, and gathering them from all the logs.

@@ -28,6 +28,11 @@ pub data Episode {
 // The form in which words are compared: neither case nor the style of apostrophe is spelling.
 pub fn normalize(spelling: Str) -> Text { unicode.nfc(unicode.lower(spelling)).replace("’", "'") }
 
+pub fn differ_only_in_case(one: Str, other: Str) -> Bool {
+  normalize(one) == normalize(other)
+    and unicode.nfc(one).replace("’", "'") != unicode.nfc(other).replace("’", "'")
+}
+
 pub fn Attempt.word(self) -> Text { normalize(@spelling) }
 
 pub fn Episode.latest(self) -> read Attempt {

@@ -270,7 +270,7 @@ fn Essay.revise(edit self, step: Step) {
 
 // Each word on the list, with the attempts that its fights took.
 fn Essay.listed(self) -> List<Text> {
-  findings = tracker.follow(@student.edits).flat_map(episode => verdicts.judge(episode))
+  findings = tracker.follow(@student.edits).episodes.flat_map(episode => verdicts.judge(episode))
   words = progress.hard_words(findings)
   expect words.all(word => word.tries() == word.attempts.size)  // Moving a word isn't help with it.
   words.map(word => word.attempts.map(attempt => attempt.spelling).join(">")).sorted()

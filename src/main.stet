@@ -6,7 +6,7 @@ import ./journal
 import ./logs { Essay }
 import ./progress
 import ./report
-import ./tracker
+import ./tracker { Followed }
 import ./verdicts { Finding }
 
 // Replays your typing history, to find the words that took the most effort.
@@ -39,18 +39,25 @@ fn read_essay(file: cli.File) -> Essay {
   }
 }
 
-// The oldest come first, in whatever order the logs were named.
-fn read_findings(files: [cli.File]) -> List<Finding> {
+fn follow_each(files: [cli.File]) -> List<Followed> {
   essays = logs.without_repeats(files.map(file => read_essay(file)))
-  episodes = essays.flat_map(essay => tracker.follow(essay.edits))
+  essays.map(essay => tracker.follow(essay.edits))
+}
+
+// The oldest come first, in whatever order the logs were named.
+fn findings_in(essays: [Followed]) -> List<Finding> {
+  episodes = essays.flat_map(essay => essay.episodes)
   episodes.sorted_by(episode => episode.began).flat_map(episode => verdicts.judge(episode))
 }
 
 fn run(command: Command) {
   output = match command {
-    :practice(files, options) =>
-      report.write(progress.hard_words(read_findings(files)), options.all)
-    :attempts(files) => journal.write(read_findings(files))
+    :practice(files, options) => {
+      essays = follow_each(files)
+      doubted = Set.of(essays.flat_map(essay => essay.doubted.keys()))
+      report.write(progress.words_to_list(findings_in(essays), doubted), options.all)
+    }
+    :attempts(files) => journal.write(findings_in(follow_each(files)))
     :text(log) => read_essay(log).text
   }
 

@@ -62,8 +62,52 @@ spec fn sums_up(word: HardWord, uses: [Finding]) -> Bool {
   opaque
   successes = unaided_since_last_fight(uses)
   (any use in uses { use.spelling == word.spelling })
+    and (word.spelling is not none or word.standing is :set_aside(_) | :unconfirmed)
     and word.attempts.size == uses.filter(was_fought).sum(fight => fight.attempts.size)
     and if word.standing is :fluent(count) { count == successes >= 3 } else { successes < 3 }
+}
+
+// A spelling that's in doubt is taken for the right one nowhere, whichever log it's in.
+pub fn words_to_list(findings: [Finding], doubted: Set<Text>) -> List<HardWord> {
+  claim is_hardest_first(result)
+  claim every word in result {
+    if word.spelling is some(spelling) {
+      not doubted.has(normalize(spelling))
+    } else {
+      word.standing is :set_aside(_) | :unconfirmed
+    }
+  }
+
+  trusted = findings.map(finding => without_doubted(finding, doubted))
+  prove every use in trusted {
+    if use.spelling is some(spelling) { not doubted.has(normalize(spelling)) }
+  }
+
+  words = hard_words(trusted)
+  prove every word in words {
+    any use in trusted { use.spelling == word.spelling }
+  } by {
+    spelling_is_from_a_use(word, trusted)
+  }
+
+  words
+}
+
+proof fn spelling_is_from_a_use(word: HardWord, findings: [Finding]) {
+  require any fight in findings { sums_up(word, uses_of(findings, key(fight))) }
+  claim any use in findings { use.spelling == word.spelling }
+}
+
+fn without_doubted(finding: Finding, doubted: Set<Text>) -> Finding {
+  claim if result.spelling is some(spelling) { not doubted.has(normalize(spelling)) }
+
+  // Nothing else changes.
+  claim identical(result, Finding { ..finding, spelling: result.spelling })
+  claim result.spelling == finding.spelling
+    or (finding.spelling is some(spelling) and doubted.has(normalize(spelling)))
+
+  is_doubted = finding.spelling is some(spelling) and doubted.has(normalize(spelling))
+  Finding { ..finding, spelling: if is_doubted { none } else { finding.spelling } }
 }
 
 pub fn hard_words(findings: [Finding]) -> List<HardWord> {

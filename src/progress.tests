@@ -4,7 +4,7 @@ import ./typist { Typist, typing }
 const fight = "becos<<ause "
 
 fn standings(student: Typist) -> List<(Text, Standing)> {
-  findings = tracker.follow(student.edits).flat_map(episode => verdicts.judge(episode))
+  findings = tracker.follow(student.edits).episodes.flat_map(episode => verdicts.judge(episode))
   hard_words(findings).map(word => (word.spelling else "?", word.standing))
 }
 

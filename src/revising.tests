@@ -25,7 +25,7 @@ const friend_to_practice = preamble + """
   """
 
 fn Typist.findings(self) -> List<Finding> {
-  tracker.follow(@edits).flat_map(episode => verdicts.judge(episode))
+  tracker.follow(@edits).episodes.flat_map(episode => verdicts.judge(episode))
 }
 
 fn Typist.practice(self) -> Text { report.write(progress.hard_words(@findings()), false) }

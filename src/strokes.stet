@@ -18,6 +18,7 @@ pub data Stroke {
   change: Edit,
   times: List<Moment>,      // When each inserted character was typed.
   pauses: List<Size> = [],  // The offsets of the inserted characters that came after a pause.
+  edit_count: Int = 1,      // How many of the log's edits were gathered into it.
 }
 
 pub spec fn changes_of(history: [Stroke]) -> [Edit] { history.map(stroke => stroke.change) }
@@ -55,6 +56,7 @@ fn add_stroke(edit strokes: List<Stroke>, take next: Stroke, is_apart: Bool) {
   }
 
   if not is_apart and not strokes.is_empty() and strokes[strokes.size - 1].absorb(next) {
+    strokes[strokes.size - 1].edit_count += 1
     spec earlier = before[..before.size - 1]
     spec joined = strokes[strokes.size - 1].change
     prove identical(changes_of(strokes), earlier + [joined])

@@ -1,6 +1,7 @@
 // Follows each word through a history of edits. It records what was tried, and judges nothing.
 import ./edits { Edit, Kind, all_fit, edited, fits, text_after }
 import ./episodes { Attempt, Episode }
+import ./flags
 import ./hindsight { Hindsight, Origin }
 import ./inheritance { is_sole_holder }
 import ./page { Cell, EpisodeId, Page, Span, Word }
@@ -36,12 +37,22 @@ type Writing { span: Span, gap: Span, kind: Kind, times: List<KeyTime> }
 // so that no use can seem to follow a fight that came later in the log.
 data KeyTime { shown: Moment, latest: Moment }
 
-// Returns the episodes in the order that they began, and then those of the sentences that were
-// only seen to be deleted afterward. The edits have to be ones that replay.
-pub fn follow(history: [Edit]) -> List<Episode> {
+pub data Followed {
+  // In the order that they began, and then those of the sentences that were only seen to be deleted
+  // afterward.
+  episodes: List<Episode>,
+  doubted: Set<Text>,  // The spellings that this log's flags put in doubt.
+}
+
+// The edits have to be ones that replay.
+pub fn follow(history: [Edit]) -> Followed {
   gathered = strokes.gather(history)
   Tracker { episodes: first_reading, origins, .. } = track(gathered, Scrap {})
   scrap = rewrites.find(gathered, Hindsight(gathered, first_reading, origins))
+  doubted = flags.doubted(history, gathered, letter => {
+    origin = origins[letter] else return []
+    copy first_reading[origin.episode].attempts[origin.attempt..]
+  })
 
   // Those sentences' words may have been mixed up with new ones, so read again without them.
   var followed = if scrap.episodes.is_empty() {
@@ -51,7 +62,7 @@ pub fn follow(history: [Edit]) -> List<Episode> {
   }
 
   mark_flagged(edit followed, history)
-  followed
+  Followed { episodes: followed, doubted }
 }
 
 // No word that's on the page is taken to have been removed, or to have gone with a sentence.
@@ -299,8 +310,7 @@ fn Tracker.finish(edit self) {
 
 // A checker's opinion of a spelling holds wherever that spelling was tried.
 fn mark_flagged(edit followed: [Episode], history: [Edit]) {
-  flags = history.filter(change => change.kind == :flagged)
-  flagged = Set.of(flags.map(flag => Text.from_chars(flag.removed)))
+  flagged = flags.spellings(history)
   for edit episode in followed {
     for edit attempt in episode.attempts { attempt.is_flagged = flagged.has(attempt.spelling) }
   }

@@ -2,7 +2,7 @@ import ./tracker
 import ./typist { Typist, typing }
 
 fn findings(student: Typist) -> List<Finding> {
-  tracker.follow(student.edits).flat_map(episode => judge(episode))
+  tracker.follow(student.edits).episodes.flat_map(episode => judge(episode))
 }
 
 // Each fight, as in "friend", or "enormous>big" for a word that was given up.

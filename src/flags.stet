@@ -1,0 +1,78 @@
+// Decides which spellings the checker's flags put in doubt, in this log and in every other.
+import ./edits { Edit }
+import ./episodes { Attempt, normalize }
+import ./ledger { Serial }
+import ./lexicon
+import ./retyping
+import ./strokes { Stroke }
+
+// `letter` is the one in the middle of the word, or none if the log has no edit after the flag.
+data Flag { spelling: Text, letter: Serial? }
+
+// Each spelling that was flagged, exactly as it was written.
+pub fn spellings(history: [Edit]) -> Set<Text> {
+  flags = history.filter(change => change.kind == :flagged)
+  Set.of(flags.map(flag => Text.from_chars(flag.removed)))
+}
+
+// Returns them normalized. `attempts_from` gives the attempt that a letter was written for, and
+// those that followed it in its episode.
+pub fn doubted(
+  history: [Edit],
+  gathered: [Stroke],
+  attempts_from: fn(Serial) -> List<Attempt>,
+) -> Set<Text> {
+  var found = Set<Text>()
+  for Flag { spelling, letter } in locate(history, gathered) {
+    word = normalize(spelling)
+    if lexicon.is_word(word) or found.has(word) { continue }
+    is_answered = letter is some(serial) and is_answered_by_case(spelling, attempts_from(serial))
+    if not is_answered { found.add(word) }
+  }
+
+  found
+}
+
+// The word was left in another case, and its letters weren't put right after that.
+fn is_answered_by_case(flagged: Str, attempts: [Attempt]) -> Bool {
+  last = attempts.find_last_where(attempt => attempt.word() == normalize(flagged)) else return false
+  episodes.differ_only_in_case(attempts[last].spelling, flagged)
+    and not attempts[last + 1..].any(later => retyping.puts_right(attempts[last], later.spelling))
+}
+
+fn locate(history: [Edit], gathered: [Stroke]) -> List<Flag> {
+  if not history.any(is_flag) { return [] }
+
+  // A flag can come in the middle of a stroke, so each stroke is gone through an edit at a time.
+  var found = List<Flag>(), next = 0, done = 0
+  _ = ledger.replay(gathered, (stroke, text, now) => {
+    var left = gathered[done].edit_count, grown = 0, caret: Int = stroke.position
+    done += 1
+    while left > 0 {
+      change = history[next]
+      next += 1
+      if is_flag(change) {
+        at = change.position + change.removed.size / 2
+        letter = if stroke.position <= at < stroke.position + grown {
+          Serial(now + at - stroke.position)
+        } else {
+          text[if at < caret { at } else { at - grown }]
+        }
+
+        found.push(Flag { spelling: Text.from_chars(change.removed), letter })
+      } else if change.removed != change.inserted {
+        left -= 1
+        grown += change.inserted.size - change.removed.size
+        caret = change.caret_after()
+      }
+    }
+  })
+
+  for flag in history[next..].filter(is_flag) {
+    found.push(Flag { spelling: Text.from_chars(flag.removed), letter: none })
+  }
+
+  found
+}
+
+fn is_flag(change: Edit) -> Bool { change.kind == :flagged and not change.removed.is_empty() }
