@@ -987,3 +987,19 @@ test "two words aren't a sentence because one was mended at its front" {
   student.cut("A knife ")
   expect student.practice().contains("[kn]ife")
 }
+
+test "the stop in Mr. or in a price doesn't end a sentence" {
+  var student = typing("We saw Mr. Lee's enormus dog. ")
+  student.flag("enormus")
+  student.retype("Lee's enormus dog", "Lee's big dog")
+  student.press_after("dog. ", "It cost 3.50 for my frend<<<iend to go.")
+  student.retype("50 for my friend to go.", "75.")
+  expect student.practice() == friend_to_practice + """
+
+    Words you set aside
+    -------------------
+    You reached for these, and they're still yours to use.
+      enormous (a guess): you wrote "big" instead
+
+    """
+}
