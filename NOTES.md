@@ -9,8 +9,6 @@ Each of these loses a fight that rule 7 could be read to keep.
   was it? Today it goes with the new sentence.
 - Does a fight that showed only in pauses outlast deleting the word? Today a word that was typed once and
   removed is never marked.
-- Does the stop in "Mr." or "3.50" end a sentence? Today it does, so deleting what follows deletes a
-  sentence.
 - If I wipe out the last word that's left of a sentence and type it again, is the sentence still there?
   Today it's deleted.
 - Is "friend" a retry of "frend" if I type it beside the old word before deleting that, or after wiping
@@ -57,8 +55,8 @@ Each of these lists a word that rule 3 or 4 could be read to leave off.
   practice.
 - Changing three or more words at once is rewording, and no new word is taken to replace an old one.
   A word at its edge that kept some letters goes on if it's the same word, or a misspelling put right.
-- A sentence ends at `.`, `!`, `?`, `…` or any of Unicode's line breaks. One that has no end yet needs
-  three words, and letters that run together are one.
+- A sentence ends at `.`, `!`, `?`, `…` or any of Unicode's line breaks, except for the full stops that
+  README.md gives. One that has no end yet needs three words, and letters that run together are one.
 - An unfinished sentence starts to go with a deletion of one word in front of an older sentence, or of
   two at the end of the essay or of a line. What's typed before that is part of the sentence.
 - A word hasn't gone while any of its letters is on the page, or if only its ending was changed. A

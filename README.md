@@ -72,6 +72,16 @@ And until whole words have gone from an unfinished sentence, more typing is take
 Once they have, what's typed next is taken for a new sentence. So a word that you gave up while writing
 a sentence can drop off the list if you later reword everything before it.
 
+### Where a sentence ends
+A full stop doesn't end a sentence between two digits, or in Mr., Mrs., Ms., Dr., e.g. or i.e., in any
+case. Other stops do. That has limits.
+- Any other abbreviation ("Prof.", "a.m.", "e.g" without its last stop) ends a sentence, so deleting all
+  that follows it leaves a fight there off the list.
+- A sentence that really ends in one of those six ("I saw the Dr.") runs on into the next, so a fight
+  in either stays until both have gone.
+- A stop is judged by the text as it is just before each deletion. Once the "50" of "3.50" has been
+  deleted on its own, what follows "3." is a sentence.
+
 ## Flagged spellings
 A spelling that the program doesn't know is never called fluent, or given to you to practice, if any
 log that you name flags it, in any case. A fight with it goes under "Worth looking up with someone",

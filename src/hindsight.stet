@@ -7,6 +7,7 @@ import ./likeness
 import ./mistakes
 import ./page { EpisodeId, Span }
 import ./retyping
+import ./stops
 import ./strokes { Stroke }
 import ./sweeps
 
@@ -50,9 +51,11 @@ pub spec fn Hindsight.lasts(self, serial: Serial) -> Bool {
   @origins.get(serial) is some(some(_)) and not @ledger.has_gone(serial)
 }
 
-pub spec fn Hindsight.ends_a_sentence(self, serial: Serial) -> Bool {
-  @ledger.chars.get(serial)
-    is some('.' | '!' | '?' | '…' | '\n'..='\r' | '\u{85}' | '\u{2028}' | '\u{2029}')
+pub spec fn Hindsight.ends_a_sentence(self, text: [Serial], index: Int) -> Bool {
+  0 <= index < text.size
+    and @ledger.chars.get(text[index])
+      is some('.' | '!' | '?' | '…' | '\n'..='\r' | '\u{85}' | '\u{2028}' | '\u{2029}')
+    and not @is_inner_stop(text, index)
 }
 
 pub fn Hindsight.new(history: [Stroke], followed: [Episode], origins: [Origin?]) -> Hindsight {
@@ -90,7 +93,7 @@ pub spec fn Hindsight.are_all_words_of(self, words: [Word], text: [Serial], span
 pub spec fn Hindsight.opens_a_sentence(self, text: [Serial], place: Int) -> Bool {
   place <= text.size and every index in 0..place {
     if @has_letter_at(text, index) {
-      any stop in index..place { @ends_a_sentence(text[stop]) }
+      any stop in index..place { @ends_a_sentence(text, stop) }
     }
   }
 }
@@ -170,7 +173,44 @@ pub fn Hindsight.attempt_at(self, word: Word) -> read Attempt {
   @episodes[word.episode].attempts[word.attempt]
 }
 
-pub fn Hindsight.is_stop(self, serial: Serial) -> Bool { page.is_ending(@ledger.chars[serial]) }
+pub fn Hindsight.is_stop(self, text: [Serial], index: Size) -> Bool {
+  claim result == @ends_a_sentence(text, index)
+
+  page.is_ending(@ledger.chars[text[index]]) and not @is_inner_stop(text, index)
+}
+
+fn Hindsight.is_inner_stop(self, text: [Serial], index: Size) -> Bool {
+  start = max(index - stops.reach, 0)
+  stops.is_inner(@ledger.chars_of(text[start..].first_items(2 * stops.reach)), index - start)
+}
+
+// The first place from `start` that holds a stop or a wanted character, or else the text's end.
+pub fn Hindsight.next_stop_or(
+  self,
+  text: [Serial],
+  start: Size,
+  is_wanted: fn(Serial) -> Bool,
+) -> Size {
+  for index in start..text.size {
+    if @is_stop(text, index) or is_wanted(text[index]) { return index }
+  }
+
+  text.size
+}
+
+// The last such place in front of `end`.
+pub fn Hindsight.last_stop_or(
+  self,
+  text: [Serial],
+  end: Size,
+  is_wanted: fn(Serial) -> Bool,
+) -> Size? {
+  for index in reverse 0..end {
+    if @is_stop(text, index) or is_wanted(text[index]) { return index }
+  }
+
+  none
+}
 
 pub fn Hindsight.is_letter(self, serial: Serial) -> Bool { @origins[serial] is not none }
 
@@ -307,11 +347,10 @@ pub fn Hindsight.is_any_typed_again(self, words: [Word]) -> Bool {
 // words that came back after that run was broken off, say by a slip.
 fn Hindsight.is_retyped_in_place(self, piece: [Word]) -> Bool {
   gone_at = @gone_by(piece)
-  rest = @ledger.final_text_from(piece[0].letters[0])
-  end = rest.find_where(
-    serial => @is_stop(serial) or (serial < gone_at and @is_lasting_letter(serial))
-  )
-  typed = @words(rest, Span { start: 0, end: end else rest.size })
+  text = @ledger.final
+  start = text.size - @ledger.final_text_from(piece[0].letters[0]).size
+  end = @next_stop_or(text, start, serial => serial < gone_at and @is_lasting_letter(serial))
+  typed = @words(text, Span { start, end })
   retyping.repeats_a_word(
     piece.map(word => if @swept_at(word) is none { some(@attempt_at(word).word()) } else { none }),
     typed.map(word => @episodes[word.episode].latest().word()),

@@ -3,6 +3,7 @@
 // tracker see what a new word took the place of.
 import unicode
 import ./edits { Kind }
+import ./stops
 
 // An index into the tracker's list of episodes.
 pub type EpisodeId = Size
@@ -14,6 +15,7 @@ pub data Cell {
   is_struck: Bool = false,
   follows_pause: Bool = false,
   is_scrap: Bool = false,  // It will go with its sentence, so it isn't read as part of a word.
+  is_inner: Bool = false,  // It's a full stop that doesn't end a sentence.
 }
 
 // A range of cells, which includes those that are struck out.
@@ -45,7 +47,7 @@ pub fn is_line_break(char: Char) -> Bool {
 }
 
 pub fn is_ending(char: Char) -> Bool { char is '.' | '!' | '?' | '…' or is_line_break(char) }
-pub fn Cell.is_stop(self) -> Bool { is_ending(@char) }
+pub fn Cell.is_stop(self) -> Bool { is_ending(@char) and not @is_inner }
 
 fn Cell.is_in_word(self) -> Bool {
   not @is_scrap and (is_word_letter(@char) or is_apostrophe(@char))
@@ -104,6 +106,26 @@ fn place_for_a_stop(cells: [Cell], caret: Size) -> Size {
   passed =
     cells[caret..].find_where(cell => not cell.is_struck or cell.is_stop()) else return cells.size
   if cells[caret + passed].is_stop() { caret + passed } else { caret }
+}
+
+// Decides again which full stops end a sentence, around a span that has just been edited.
+pub fn Page.judge_stops(edit self, edited: Span) {
+  claim is_same_writing(@cells, old @cells)
+
+  gap = @widen(edited, cell => cell.is_struck or cell.char == ' ')
+  span = @widen(gap, cell => cell.is_struck or not cell.char.is_space())
+  shown = List
+    .filled_by(span.end - span.start, offset => span.start + offset)
+    .filter(index => not @cells[index].is_struck)
+  text = shown.map(index => @cells[index].char)
+  for at, index in shown {
+    if text[at] != '.' { continue }
+
+    // The words that "3." has lost along with its "50" mustn't look like a sentence.
+    is_holding = @cells[index].is_inner
+      and @cells[index..].first_where(cell => is_word_letter(cell.char))?.is_struck == true
+    @cells[index].is_inner = is_holding or stops.is_inner(text, at)
+  }
 }
 
 // Each word is made of the span's visible cells, and comes after the one before it.

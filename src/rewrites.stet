@@ -19,8 +19,8 @@ type Ending =
   | older_sentence(began: Serial)  // It has none, and was typed in front of this one.
   | unfinished
 
-// Words that made a whole sentence at one time, and whose letters have all been deleted since.
-data Sentence { words: List<Word>, ending: Ending }
+// Words that made a whole sentence in this text, and whose letters have all been deleted since.
+data Sentence { text: [Serial], words: List<Word>, ending: Ending }
 
 // A deletion that's about to take this span out of the text.
 data Cut { text: [Serial], span: Span, now: Serial }
@@ -38,17 +38,17 @@ spec fn Scrap.spares_what_lasts(self, past: Hindsight) -> Bool {
 spec fn Sentence.has_gone(self, past: Hindsight) -> Bool {
   (every word in @words {
     every letter in word.letters { not past.lasts(letter) }
-  })
-    and if @ending is :stop(serial) {
-      past.ends_a_sentence(serial) and past.ledger.has_gone(serial)
-    } else {
-      @words.size >= 3
-    }
+  }) and if @ending is :stop(serial) { is_lost_stop(past, @text, serial) } else { @words.size >= 3 }
+}
+
+spec fn is_lost_stop(past: Hindsight, text: [Serial], serial: Serial) -> Bool {
+  past.ledger.has_gone(serial)
+    and any index in 0..text.size { text[index] == serial and past.ends_a_sentence(text, index) }
 }
 
 spec fn is_doomed(past: Hindsight, text: [Serial], span: Span) -> Bool {
   span.start <= span.end <= text.size and every index in span.start..span.end {
-    not past.ends_a_sentence(text[index]) and not past.lasts(text[index])
+    not past.ends_a_sentence(text, index) and not past.lasts(text[index])
   }
 }
 
@@ -62,8 +62,8 @@ spec fn is_doomed_sentence(past: Hindsight, cut: Cut, span: Span) -> Bool {
 
 spec fn is_finished(past: Hindsight, text: [Serial], span: Span) -> Bool {
   span.start <= span.end < text.size
-    and (span.start == 0 or past.ends_a_sentence(text[span.start - 1]))
-    and past.ends_a_sentence(text[span.end])
+    and (span.start == 0 or past.ends_a_sentence(text, span.start - 1))
+    and past.ends_a_sentence(text, span.end)
     and past.ledger.has_gone(text[span.end])
 }
 
@@ -135,7 +135,7 @@ fn doomed_stretches(past: Hindsight, cut: Cut) -> List<Span> {
     if is_doomed_sentence(past, cut, span) { result.has(span) }
   }
 
-  before = cut.text[..cut.span.start].find_last_where(serial => is_boundary(past, serial))
+  before = past.last_stop_or(cut.text, cut.span.start, serial => past.is_lasting_letter(serial))
   var stretches = List<Span>(), start = if before is some(index) { index + 1 } else { 0 }
   while start < cut.span.end {
     invariant every span in stretches { is_doomed(past, cut.text, span) }
@@ -143,19 +143,12 @@ fn doomed_stretches(past: Hindsight, cut: Cut) -> List<Span> {
       if is_doomed_sentence(past, cut, span) { stretches.has(span) or start <= span.start }
     }
 
-    rest = cut.text[start..]
-    end = start + (rest.find_where(serial => is_boundary(past, serial)) else rest.size)
+    end = past.next_stop_or(cut.text, start, serial => past.is_lasting_letter(serial))
     stretches.push(Span { start, end })
     start = end + 1
   }
 
   stretches
-}
-
-fn is_boundary(past: Hindsight, serial: Serial) -> Bool {
-  claim result == (past.ends_a_sentence(serial) or past.lasts(serial))
-
-  past.is_stop(serial) or past.is_lasting_letter(serial)
 }
 
 // Each way to read a whole sentence in the stretch.
@@ -188,7 +181,7 @@ fn sentences_in(past: Hindsight, text: [Serial], stretch: Span) -> List<Sentence
       if ending is :stop(_)
           or past.count_apart(text, words[start..count])
             >= sentences.words_in_an_unfinished_sentence {
-        sentence = Sentence { words: words[start..count], ending }
+        sentence = Sentence { text, words: words[start..count], ending }
         prove sentence.has_gone(past)
         prove if is_whole and start == 0 { sentence.is_all_of(past, text, stretch) }
         found.push(sentence)
@@ -210,15 +203,15 @@ fn beginnings(past: Hindsight, text: [Serial], words: [Word], ended: Serial) -> 
   claim if words.first() is some(first) and not result.is_empty() {
     every index, serial in text[..first.span.start] {
       if past.had_place_by(serial, ended) {
-        any stop in index..first.span.start { past.ends_a_sentence(text[stop]) }
+        any stop in index..first.span.start { past.ends_a_sentence(text, stop) }
       }
     }
   }
 
   var found = List<Int>()
-  before = text[..words[0].span.start]
-  if not has_since_last_stop(past, before, serial => past.is_letter(serial)) { found.push(0) }
-  if not has_since_last_stop(past, before, serial => past.had_place_by(serial, ended)) {
+  start = words[0].span.start
+  if not has_since_last_stop(past, text, start, serial => past.is_letter(serial)) { found.push(0) }
+  if not has_since_last_stop(past, text, start, serial => past.had_place_by(serial, ended)) {
     own = words.find_where(word => past.had_place_by(word.newest, ended))
     if own is some(first) { found.push_unique(first) }
   }
@@ -226,17 +219,20 @@ fn beginnings(past: Hindsight, text: [Serial], words: [Word], ended: Serial) -> 
   found
 }
 
-fn has_since_last_stop(past: Hindsight, text: [Serial], is_wanted: fn(Serial) -> Bool) -> Bool {
-  last = text.last_where(serial => past.is_stop(serial) or is_wanted(serial)) else return false
-  not past.is_stop(last)
+fn has_since_last_stop(
+  past: Hindsight,
+  text: [Serial],
+  end: Size,
+  is_wanted: fn(Serial) -> Bool,
+) -> Bool {
+  last = past.last_stop_or(text, end, is_wanted) else return false
+  not past.is_stop(text, last)
 }
 
 // Each place where a sentence could end, as the number of the stretch's words up to there.
 fn endings(past: Hindsight, text: [Serial], stretch: Span, words: [Word]) -> List<(Size, Ending)> {
   claim every end in result {
-    if end.1 is :stop(serial) {
-      past.ends_a_sentence(serial) and past.ledger.has_gone(serial)
-    }
+    if end.1 is :stop(serial) { is_lost_stop(past, text, serial) }
   }
 
   claim if is_finished(past, text, stretch) and not words.is_empty() {
@@ -247,16 +243,16 @@ fn endings(past: Hindsight, text: [Serial], stretch: Span, words: [Word]) -> Lis
 
   var found = List<(Size, Ending)>()
   for count in 1..=words.size {
-    next = text.get(words.get(count)?.span.start else stretch.end)
-    if ending_of(past, words[..count], next) is some(ending) { found.push((count, ending)) }
+    next = words.get(count)?.span.start else stretch.end
+    if ending_of(past, words[..count], text, next) is some(ending) { found.push((count, ending)) }
   }
 
   found
 }
 
-fn ending_of(past: Hindsight, words: [Word], following: Serial?) -> Ending? {
-  next = following else return :unfinished
-  if past.is_stop(next) and past.ledger.gone_at(next) is not none { return :stop(next) }
+fn ending_of(past: Hindsight, words: [Word], text: [Serial], following: Size) -> Ending? {
+  next = text.get(following) else return :unfinished
+  if past.is_stop(text, following) and past.ledger.gone_at(next) is not none { return :stop(next) }
 
   // Typing in front of a line break is like typing at the essay's end.
   is_line_break = page.is_line_break(past.ledger.chars[next])

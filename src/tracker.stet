@@ -107,7 +107,17 @@ fn Tracker.apply(edit self, stroke: Stroke, scrap: Scrap) {
   span = @page.insert(change.position, added)
   gap = @page.widen(span, cell => cell.is_struck or cell.char == ' ')
   times = stroke.times.map(at => @read_clock(at))
-  @reread(@page.widen_to_words(gap), Writing { span, gap, kind: change.kind, times })
+  words = @page.widen_to_words(gap)
+  cells_after = @page.cells.size - words.end
+  @reread(words, Writing { span, gap, kind: change.kind, times })
+  @judge_stops(Span { start: words.start, end: @page.cells.size - cells_after })
+}
+
+fn Tracker.judge_stops(edit self, edited: Span) {
+  claim @page.text() == (old @page).text()
+
+  @page.judge_stops(edited)
+  proof page.same_writing_reads_the_same(@page.cells, old @page.cells)
 }
 
 fn Tracker.new_cells(edit self, stroke: Stroke, episode: EpisodeId?, scrap: Scrap) -> List<Cell> {
@@ -147,7 +157,7 @@ fn Tracker.delete(edit self, change: Edit, now: KeyTime) -> EpisodeId? {
   @remember_cut(letters(@page.in_span(struck)), @place_of(change))
   @remember_cut(letters(taken), @place_of(change))
   @notice_deleted_sentences(struck)
-  if not change.inserted.is_empty() { @revive_corrected(touched, change) }
+  if change.inserted.is_empty() { @judge_stops(struck) } else { @revive_corrected(touched, change) }
   none
 }
 
