@@ -229,3 +229,11 @@ test "no stray space is a fight, even if the checker flags what follows it" {
 
   expect listed == []
 }
+
+test "an unknown word that was mended and then given a new ending isn't set aside" {
+  var student = typing("I am fone <<<<<phone you.")
+  student.press_after("phone", "<ing")
+  expect fights(student) == ["phoning"]
+  expect findings(student)[2].attempts.map(attempt => attempt.spelling)
+    == ["fone", "phone", "phoning"]
+}
