@@ -201,7 +201,7 @@ test "no ending that's added later makes a fight or unmakes one" {
 
       // With its last letter gone, there's no telling that an unknown word was spelled right.
       is_in_doubt = not (stem + ending).starts_with(word) and not lexicon.is_word(word)
-      if found.size != deserved.size or (found != deserved and not is_in_doubt) {
+      if found != deserved.map(right => if is_in_doubt { stem + ending } else { right }) {
         wrong.push("{pair}>{stem}{ending}: {found}")
       }
     }
@@ -236,4 +236,43 @@ test "an unknown word that was mended and then given a new ending isn't set asid
   expect fights(student) == ["phoning"]
   expect findings(student)[2].attempts.map(attempt => attempt.spelling)
     == ["fone", "phone", "phoning"]
+}
+
+// Each line has a misspelling of its second word, and then that word with other endings.
+const families = """
+  fone phone phoning phoned phones phone's phoneless
+  fones phones phone phoning phone's
+  stopt stopped stops stop stopping
+  skweez squeeze squeezing squeezed squeezer
+  hurrys hurries hurried hurry hurrying
+  happee happy happiness happily happiest
+  beutiful beautiful beauty beautifully
+  pavemunt pavement pave paving
+  """
+
+test "a retried word whose ending is changed is one fight, and is never set aside" (
+  family: u8,
+  picks: List<u8>,
+  is_suggested: Bool,
+  flagged: u8?,
+) {
+  forms = families.lines()[Int(family) % families.lines().size].words().list()
+  trail = forms[..2].map(word => "{word}")
+    + picks.first_items(3).map(pick => "{forms[1 + Int(pick) % (forms.size - 1)]}")
+  var student = typing("So {trail[0]} ran.")
+  for index in 1..trail.size {
+    if flagged is some(pick) and Int(pick) % trail.size == index - 1 {
+      student.flag(trail[index - 1])
+    }
+
+    if is_suggested and index == 1 {
+      student.accept(trail[0], trail[1])
+    } else {
+      student.press_after("So ", ">".repeat(trail[index - 1].size) + trail[index])
+    }
+  }
+
+  fought = findings(student).filter(finding => finding.verdict.is_fight())
+  expect (trail, fought.map(finding => finding.verdict)) == (trail, [:struggle])
+  expect fought[0].attempts[0].spelling == trail[0]
 }
