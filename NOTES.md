@@ -44,8 +44,10 @@ Each of these lists a word that rule 3 or 4 could be read to leave off.
   One unexplained mistake is enough if the word needed help, was flagged or is a well-known hard one.
 - Changing case, a number or an ending (walks to walked), or swapping one known word for another,
   isn't spelling. Swapping words that sound alike (their, there) is.
-- A word that was mended and then changed is judged as it was mended. A new ending doesn't set it aside,
-  unless the program doesn't know the word and it lost letters (stopped to stops).
+- A word that was mended and then changed is judged as it was mended. A new ending doesn't set it aside.
+  If the program doesn't know the word and it lost letters (phone to phoning), or the checker objects to
+  either form, its attempts count as attempts at the word that was handed in, and a fight stays one. The
+  endings are -s, -'s, -ed, -ing, -er, -est, -ly, -ful, -less, -ment, -ness and -ship.
 - Deleting letters, or adding some at a word's front, makes an attempt once something is typed in or
   beside the word, or the log ends. If it puts a misspelling right, moving the caret away is enough,
   except where an unknown word has only lost its end.

@@ -127,8 +127,9 @@ revised in many ways, and their lists are compared with a simple model's.
      including short words; other unfinished sentences; getting the marks onto the right attempts
      when old and new words were mixed; and that a later paste or suggestion doesn't wrongly undo them.
 4. **Slips.** Proved: a word is listed only if a use of that same word was judged a fight. A word in
-   the final text is no fight if it was typed with no pause, straight off or after one or two slips. A
-   known word that was typed straight off is no fight, whatever became of it.
+   the final text is no fight if it was typed with no pause, straight off or after one or two slips, and
+   never had another ending. A known word that was typed straight off is no fight, whatever became of
+   it.
    - Only tested: telling a slip from a misspelling, and which attempts aimed at the same word.
 5. **Fluency.** Proved: a word is called fluent just when three of its uses were typed in one go, with
    no pause or help and in a spelling that's trusted, and began after every fight with it ended. The

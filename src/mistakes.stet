@@ -54,13 +54,23 @@ fn is_false_start(attempt: Attempt) -> Bool {
 
 // Such as "walks" and "walking", or "tried" and "try".
 pub fn are_forms_of_one_word(one: Str, other: Str) -> Bool {
-  forms = stems(other)
-  stems(one).any(((stem, ending)) => forms.any(form => form.0 == stem and form.1 != ending))
+  share_a_stem(one, other, endings)
+}
+
+// Those, and words that are built on the same one, such as "happy" and "happiness".
+pub fn differ_only_in_ending(one: Str, other: Str) -> Bool {
+  share_a_stem(one, other, endings + additions)
+}
+
+fn share_a_stem(one: Str, other: Str, suffixes: [Text]) -> Bool {
+  forms = stems(other, suffixes)
+  stems(one, suffixes)
+    .any(((stem, ending)) => forms.any(form => form.0 == stem and form.1 != ending))
 }
 
 // Each way to read the word as a stem and an ending, without the changes that an ending brings.
-fn stems(word: Str) -> List<(Text, Text)> {
-  (endings + [""]).filter_map(ending => {
+fn stems(word: Str, suffixes: [Text]) -> List<(Text, Text)> {
+  (suffixes + [""]).filter_map(ending => {
     var stem = (try word.strip_suffix(ending)).trim_suffix("e").char_list()
     if stem.last() == 'y' { stem[stem.size - 1] = 'i' }
     if stem.last_items(2) is [one, other] and one == other { stem.pop() }

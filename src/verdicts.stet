@@ -119,21 +119,25 @@ pub fn judge(episode: Episode) -> List<Finding> {
     }
   }
 
-  // The word that was handed in gets the verdict of all the attempts at it.
+  // The word that was handed in gets the verdict of all the attempts at it, unless it was a fight
+  // already, when it had another ending.
   claim if episode.fate == :kept and result.last() is some(finding) {
     finding.verdict == judge_kept(Aim { attempts: finding.attempts })
+      or (finding.verdict == :struggle
+        and any attempt in episode.attempts { has_other_ending(attempt, episode.latest()) })
   }
 
-  targets = aims.of(episode)
+  (targets, was_fought) = aims_with_endings_joined(episode)
   var findings = List<Finding>()
   for index, aim in targets {
     invariant if episode.fate == :kept and index == targets.size and findings.last() is some(last) {
       identical(last.attempts, targets[index - 1].attempts)
-        and last.verdict == judge_kept(targets[index - 1])
+        and last.verdict == if was_fought { :struggle } else { judge_kept(targets[index - 1]) }
     }
 
     (verdict, spelling): (Verdict, Text?) = match episode.fate {
       :rewritten => (:rewritten, none)
+      :kept if index == targets.size - 1 and was_fought => (:struggle, trusted_spelling(aim.last()))
       :kept if index == targets.size - 1 or lives_on_in(aim, episode.latest()) =>
         (judge_kept(aim), trusted_spelling(aim.last()))
       :kept => judge_dropped(aim, episode.latest().spelling, had_successor: true)
@@ -156,8 +160,59 @@ pub fn judge(episode: Episode) -> List<Finding> {
   findings
 }
 
-// A word that was worked at isn't given up by changing its ending. One that the program doesn't
-// know can only be trusted if all of it was handed in.
+// A word that was retried isn't given up by changing its ending, so where it would be, its attempts
+// join those at the word that was handed in. Also returns whether that was a fight before its
+// ending was changed.
+fn aims_with_endings_joined(episode: Episode) -> (List<Aim>, Bool) {
+  targets = aims.of(episode)
+  if episode.fate != :kept or episode.attempts.size < 3 { return (targets, false) }
+  (earlier, final) = (targets[..targets.size - 1], episode.latest())
+  forms = targets.filter(aim => aim.last() == final or has_other_ending(aim.last(), final))
+  retried_at = forms.filter_map(aim => aim.attempts.get(1)?.ended).min()
+
+  var apart = List<Aim>(), joined = List<Attempt>()
+  var was_fought = was_mended_with_other_ending(episode, targets[targets.size - 1])
+  for aim in earlier {
+    is_retried = retried_at is some(time) and time <= aim.last().ended
+    if is_retried and has_other_ending(aim.last(), final) and would_be_given_up(aim, final) {
+      joined.extend(aim.attempts)
+      was_fought = was_fought or judge_kept(aim) == :struggle
+    } else {
+      apart.push(aim)
+    }
+  }
+
+  joined.extend(targets[targets.size - 1].attempts)
+  apart.push(Aim { attempts: joined.sorted_by(attempt => attempt.ended) })
+  (apart, was_fought)
+}
+
+fn has_other_ending(attempt: Attempt, final: Attempt) -> Bool {
+  mistakes.differ_only_in_ending(attempt.word(), final.word())
+}
+
+// In "stopt, stopped, stops" the first is taken for a try at the last, but misspells the second.
+fn was_mended_with_other_ending(episode: Episode, handed_in: Aim) -> Bool {
+  for index in 1..episode.attempts.size {
+    (first, mended) = (episode.attempts[index - 1], episode.attempts[index])
+    if has_other_ending(mended, episode.latest())
+        and mistakes.classify(first, mended.word()) == :misspelling
+        and not has_digit(mended.word())
+        and handed_in.attempts.has(first) {
+      return true
+    }
+  }
+
+  false
+}
+
+fn would_be_given_up(aim: Aim, final: Attempt) -> Bool {
+  not lives_on_in(aim, final)
+    and judge_dropped(aim, final.spelling, had_successor: true).0 is :given_up(_)
+}
+
+// Whether a word that was worked at is still judged as itself, after a change of ending. One that
+// the program doesn't know can only be trusted if all of it was handed in.
 fn lives_on_in(aim: Aim, final: Attempt) -> Bool {
   if aim.attempts.size == 1 { return false }
   word = aim.last().word()

@@ -250,7 +250,7 @@ const families = """
   pavemunt pavement pave paving
   """
 
-test "a retried word whose ending is changed is one fight, and is never set aside" (
+test "a retried word whose ending is changed is still a fight, and is never set aside" (
   family: u8,
   picks: List<u8>,
   is_suggested: Bool,
@@ -273,6 +273,16 @@ test "a retried word whose ending is changed is one fight, and is never set asid
   }
 
   fought = findings(student).filter(finding => finding.verdict.is_fight())
-  expect (trail, fought.map(finding => finding.verdict)) == (trail, [:struggle])
-  expect fought[0].attempts[0].spelling == trail[0]
+  expect (trail, fought.filter(finding => finding.verdict != :struggle)) == (trail, [])
+  expect (trail, fought.count(finding => finding.attempts[0].spelling == trail[0])) == (trail, 1)
+}
+
+test "a fight stays when a new ending makes its misspelling look like a slip" {
+  expect fights(mending_and_changing("stopt", "stopped", "stops")) == ["stops"]
+  expect fights(trying("pavemunt pavement pave pavement pave")) == ["pave"]
+}
+
+test "a slip, or a word that's changed by more than its ending, isn't joined to the last word" {
+  expect fights(mending_and_changing("phnoe", "phone", "phoning")) == []
+  expect fights(mending_and_changing("skweez", "squeeze", "press")) == ["?>press"]
 }
