@@ -53,9 +53,7 @@ fn is_false_start(attempt: Attempt) -> Bool {
 }
 
 // Such as "walks" and "walking", or "tried" and "try".
-pub fn are_forms_of_one_word(one: Str, other: Str) -> Bool {
-  share_a_stem(one, other, endings)
-}
+pub fn are_forms_of_one_word(one: Str, other: Str) -> Bool { share_a_stem(one, other, endings) }
 
 // Those, and words that are built on the same one, such as "happy" and "happiness".
 pub fn differ_only_in_ending(one: Str, other: Str) -> Bool {

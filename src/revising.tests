@@ -1087,3 +1087,14 @@ test "the words that followed a decimal point aren't a sentence once its digits 
   student.cut("Dogs bark. ")
   expect student.practice() == friend_to_practice
 }
+
+test "a sentence that's worn down to what looks like an abbreviation is still deleted" {
+  var student = typing("I woke. Thier frend<<<iend had items. We left.")
+  for piece in each(["Thier friend had ite", ""], ["ite", "Thier friend had "]) {
+    student.cut(piece)
+    student.press_after("left", "~ <")
+  }
+
+  student.retype("ms.", each("", "Their friend had items."))
+  expect student.attempts() == "rewritten  4 words in deleted sentences\n"
+}
