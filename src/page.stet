@@ -109,7 +109,7 @@ fn place_for_a_stop(cells: [Cell], caret: Size) -> Size {
 }
 
 // Decides again which full stops end a sentence, around a span that has just been edited.
-pub fn Page.judge_stops(edit self, edited: Span) {
+pub fn Page.judge_stops(edit self, edited: Span, was_deleted: Bool) {
   claim is_same_writing(@cells, old @cells)
 
   gap = @widen(edited, cell => cell.is_struck or cell.char == ' ')
@@ -120,12 +120,19 @@ pub fn Page.judge_stops(edit self, edited: Span) {
   text = shown.map(index => @cells[index].char)
   for at, index in shown {
     if text[at] != '.' { continue }
+    if was_deleted and @cells[index].is_stop() and @is_worn_down(index) { continue }
 
     // The words that "3." has lost along with its "50" mustn't look like a sentence.
     is_holding = @cells[index].is_inner
       and @cells[index..].first_where(cell => is_word_letter(cell.char))?.is_struck == true
     @cells[index].is_inner = is_holding or stops.is_inner(text, at)
   }
+}
+
+// The word in front of this place has lost more than a stray key, like "items" on its way to "ms".
+fn Page.is_worn_down(self, end: Size) -> Bool {
+  word = @widen(Span { start: end, end }, cell => cell.is_struck or is_word_letter(cell.char))
+  @cells[word.start..end].count(cell => cell.is_struck and is_word_letter(cell.char)) > 1
 }
 
 // Each word is made of the span's visible cells, and comes after the one before it.

@@ -110,13 +110,13 @@ fn Tracker.apply(edit self, stroke: Stroke, scrap: Scrap) {
   words = @page.widen_to_words(gap)
   cells_after = @page.cells.size - words.end
   @reread(words, Writing { span, gap, kind: change.kind, times })
-  @judge_stops(Span { start: words.start, end: @page.cells.size - cells_after })
+  @judge_stops(Span { start: words.start, end: @page.cells.size - cells_after }, was_deleted: false)
 }
 
-fn Tracker.judge_stops(edit self, edited: Span) {
+fn Tracker.judge_stops(edit self, edited: Span, was_deleted: Bool) {
   claim @page.text() == (old @page).text()
 
-  @page.judge_stops(edited)
+  @page.judge_stops(edited, was_deleted)
   proof page.same_writing_reads_the_same(@page.cells, old @page.cells)
 }
 
@@ -157,7 +157,12 @@ fn Tracker.delete(edit self, change: Edit, now: KeyTime) -> EpisodeId? {
   @remember_cut(letters(@page.in_span(struck)), @place_of(change))
   @remember_cut(letters(taken), @place_of(change))
   @notice_deleted_sentences(struck)
-  if change.inserted.is_empty() { @judge_stops(struck) } else { @revive_corrected(touched, change) }
+  if change.inserted.is_empty() {
+    @judge_stops(struck, was_deleted: true)
+  } else {
+    @revive_corrected(touched, change)
+  }
+
   none
 }
 
