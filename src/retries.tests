@@ -29,3 +29,105 @@ test "a word that's typed after its misspelling was wiped out with later words i
   student.press("knife at home.")
   expect student.fights() == ["nife>knife"]
 }
+
+const misspellings: List<(Text, Text)> = [
+  ("frend", "friend"),
+  ("nife", "knife"),
+  ("untill", "until"),
+  ("becos", "because"),
+  ("goverment", "government"),
+  ("crocadile", "crocodile"),
+  ("dont", "don't"),
+]
+
+// How the right spelling is typed.
+type Manner = straight_off | with_a_slip | after_a_stray_key | with_a_pause | with_a_break
+
+fn Typist.write(edit self, word: Str, manner: Manner) {
+  match manner {
+    :straight_off => @press(word)
+    :with_a_slip => @press("{word[..3]}q<{word[3..]}")
+    :after_a_stray_key => @press("x<{word}")
+    :with_a_pause => @press("~{word[..3]}~{word[3..]}")
+    :with_a_break => @press("{word[..3]}{"~".repeat(30)}{word[3..]}")
+  }
+}
+
+// What stands on each side of the word.
+table Setting | before: Str      | after: Str {
+  middle      | "I woke. So my " | " came home. We left."
+  first       | "I woke. "       | " came home."
+  last        | "We saw Mr. "    | ". We left."
+  at_the_end  | "I woke. So my " | ""
+}
+
+fn fought_words(student: Typist) -> List<Text> {
+  fought = student.findings().filter(finding => finding.verdict.is_fight())
+  fought.map(fight => {
+    trail = fight.attempts.map(attempt => "{attempt.spelling} {attempt.pauses}")
+    "{fight.verdict} {trail.join(", ")}"
+  })
+}
+
+test "typing a word beside its misspelling and deleting that is like deleting it first" (
+  pick: u8,
+  setting: Setting,
+  manner: Manner,
+  is_in_front: Bool,
+  is_space_deleted: Bool,
+  is_backspaced: Bool,
+  is_reworded_later: Bool,
+) {
+  (wrong, right) = misspellings[Int(pick) % misspellings.size]
+  space = each("", " ")
+  var student = typing("{setting.before}{wrong}{setting.after}")
+  var plain = copy student
+  plain.cut(wrong)
+  plain.write(right, manner)
+
+  start = setting.before.size
+  student.caret = if is_in_front { start } else { start + wrong.size }
+  if not is_in_front { student.press(space) }
+  student.write(right, manner)
+  if is_in_front { student.press(space) }
+
+  size = wrong.size + if is_space_deleted { space.size } else { 0 }
+  from = if is_in_front { start + right.size + space.size + wrong.size - size } else { start }
+  student.caret = if is_backspaced { from + size } else { from }
+  student.press((if is_backspaced { "<" } else { ">" }).repeat(size))
+  student.press_after(right, " Sam")
+  if is_reworded_later and setting == :first {
+    student.cut(" Sam")
+    student.cut("came home.")
+    student.press("sang.")
+  }
+
+  expect fought_words(student) == fought_words(plain)
+  expect student.fights() is [fight] and fight.starts_with(wrong) and fight.ends_with(right)
+}
+
+type WordCount = Int where 0 <= it <= 7
+
+test "the first word that's typed after a wipe is a retry, however many words went and came" (
+  pick: u8,
+  manner: Manner,
+  deleted: WordCount,
+  added: WordCount,
+  is_backspaced: Bool,
+  is_first_word: Bool,
+) {
+  (wrong, right) = misspellings[Int(pick) % misspellings.size]
+  later = [" came", " home", " with", " ripe", " plums", " last", " week"][..deleted].join("")
+  var student = typing("I woke. {if is_first_word { "" } else { "So old my " }}{wrong}{later} now.")
+  if not is_first_word and each(false, true) { student.cut("my ") }
+  passage = wrong + later
+  if is_backspaced {
+    student.press_after(passage, "<".repeat(passage.size))
+  } else {
+    student.cut(passage)
+  }
+
+  student.write(right, manner)
+  student.press([" sang", " ten", " jolly", " odd", " tunes", " all", " day"][..added].join(""))
+  expect student.fights() is [fight] and fight.starts_with(wrong) and fight.ends_with(right)
+}
