@@ -11,8 +11,8 @@ Each of these loses a fight that rule 7 could be read to keep.
   removed is never marked.
 - If I wipe out the last word that's left of a sentence and type it again, is the sentence still there?
   Today it's deleted.
-- Is "friend" a retry of "frend" if I type it beside the old word before deleting that, or after wiping
-  out the old word with three others? Today it's a new word.
+- Is "friend" a retry of "frend" if I type it after wiping out the old word with three others? Today it's
+  a new word.
 
 Each of these lists a word that rule 3 or 4 could be read to leave off.
 - Should the program carry a full dictionary? Today a good word that it doesn't know can pass for a
@@ -57,6 +57,12 @@ Each of these lists a word that rule 3 or 4 could be read to leave off.
   practice.
 - Changing three or more words at once is rewording, and no new word is taken to replace an old one.
   A word at its edge that kept some letters goes on if it's the same word, or a misspelling put right.
+- A word that's typed beside a misspelling and puts it right is a retry, if the misspelling is deleted
+  next. It may be on either side, with a space or without, and the same run of typing may go on past it.
+  The deletion may take other words too, but not the whole sentence.
+- For that, a word puts a misspelling right if the two sound the same, or are very close and the old one
+  was flagged or the new one is a well-known hard word. A finger slip isn't a misspelling, and an
+  unknown spelling that the log flags puts nothing right.
 - A sentence ends at `.`, `!`, `?`, `…` or any of Unicode's line breaks, except for the full stops that
   README.md gives. One that has no end yet needs three words, and letters that run together are one.
 - An unfinished sentence starts to go with a deletion of one word in front of an older sentence, or of

@@ -110,7 +110,8 @@ revised in many ways, and their lists are compared with a simple model's.
 1. **Replaying.** Proved: replaying gives exactly the text that the edits describe, and fails just when
    one doesn't fit. Every later pass over the log arrives at that same text. A character counts as gone
    just when neither it nor a pasted copy of it is in the final text.
-   - Checked on every run: the text equals the log's `final` line, if it has one.
+   - Checked on every run: the text equals the log's `final` line, if it has one. And it's unchanged by
+     reading a retry that was typed beside its misspelling as if that had been deleted first.
    - Only tested: reading the log's lines, and which cut a paste is taken to bring back.
 2. **Coming back to a word.** Proved: no letter loses its episode by being shifted. When a word is
    reread, all its letters get its old episode, unless it was split, was joined to another, or lost

@@ -1,5 +1,6 @@
 // Reads the words of an earlier draft, and says what became of each: whether it was mended, typed
 // again or has gone.
+import ./drafts { Draft }
 import ./episodes { Attempt, Episode }
 import ./ledger { Ledger, Serial }
 import ./lexicon
@@ -7,7 +8,6 @@ import ./likeness
 import ./mistakes
 import ./page { EpisodeId, Span }
 import ./retyping
-import ./stops
 import ./strokes { Stroke }
 import ./sweeps
 
@@ -180,8 +180,7 @@ pub fn Hindsight.is_stop(self, text: [Serial], index: Size) -> Bool {
 }
 
 fn Hindsight.is_inner_stop(self, text: [Serial], index: Size) -> Bool {
-  start = max(index - stops.reach, 0)
-  stops.is_inner(@ledger.chars_of(text[start..].first_items(2 * stops.reach)), index - start)
+  Draft { written: @ledger.chars, text }.is_inner_stop(index)
 }
 
 // The first place from `start` that holds a stop or a wanted character, or else the text's end.

@@ -4,13 +4,16 @@ import ./lexicon
 import ./likeness
 import ./mistakes
 import ./page
-import ./sweeps { longest_short_word }
+import ./sweeps { longest_short_word, most_letters_in_a_slip }
 
 // Changing this many words at once is rewording, and no new word stands for any one of them.
 const words_in_a_rewording = 3
 
 // How many places a retyped word may have moved.
 const reach = 3
+
+// A spelling that differs from a word by more than this percentage may well be another word.
+const most_difference_for_a_miss = 25
 
 // In "enormus" to "very big", the word that took its place is "big".
 const fillers: List<Text> = ["a", "an", "the", "to", "very", "really", "so", "quite", "not"]
@@ -88,6 +91,27 @@ pub fn puts_right(was: Attempt, spelling: Str) -> Bool {
   now = episodes.normalize(spelling)
   mistakes.classify(was, now) == :misspelling
     and (lexicon.is_word(now) or not was.word().starts_with(now))
+}
+
+// Whether this spelling plainly puts a misspelling right, when their places alone don't show that
+// it's a retry. `flagged` has the spellings that the log flags.
+pub fn is_put_right(was: Attempt, spelling: Str, flagged: Set<Text>) -> Bool {
+  now = episodes.normalize(spelling)
+  if flagged.has(spelling) and not lexicon.is_word(now) { return false }
+  is_flagged = flagged.has(was.spelling)
+  match mistakes.classify(Attempt { ..was, is_flagged }, now) {
+    some(:misspelling) => true
+    some(:unclear) => (is_flagged or lexicon.is_tricky(now))
+      and likeness.compare(was.word(), now, was.is_finished) is some(found)
+      and found.difference <= most_difference_for_a_miss
+    some(:slip) | none => false
+  }
+}
+
+// Whether this was a stray key or two, or a try at the word, and not some other word.
+pub fn leads_to(tried: Attempt, word: Str) -> Bool {
+  (not tried.is_finished and tried.word().char_count() <= most_letters_in_a_slip)
+    or likeness.compare(tried.word(), word, tried.is_finished) is not none
 }
 
 fn is_retry(was: Str, now: Str) -> Bool {

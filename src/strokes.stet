@@ -18,7 +18,7 @@ pub data Stroke {
   change: Edit,
   times: List<Moment>,      // When each inserted character was typed.
   pauses: List<Size> = [],  // The offsets of the inserted characters that came after a pause.
-  edit_count: Int = 1,      // How many of the log's edits were gathered into it.
+  edit_count: Int = 1,      // How many of the log's edits `gather` made it of.
 }
 
 pub spec fn changes_of(history: [Stroke]) -> [Edit] { history.map(stroke => stroke.change) }
@@ -66,6 +66,28 @@ fn add_stroke(edit strokes: List<Stroke>, take next: Stroke, is_apart: Bool) {
 
   prove identical(changes_of(strokes), before)
   strokes.push(next)
+}
+
+// Parts a run of typing in two, of which the first has `count` characters.
+pub fn Stroke.split_at(self, count: Size) -> (Stroke, Stroke) {
+  front = Stroke {
+    change: Edit { ..@change, inserted: @change.inserted[..count] },
+    times: @times[..count],
+    pauses: @pauses.filter(offset => offset < count),
+  }
+
+  back = Stroke {
+    change: Edit {
+      ..@change,
+      at: @times[count],
+      position: @change.position + count,
+      inserted: @change.inserted[count..],
+    },
+    times: @times[count..],
+    pauses: @pauses.filter_map(offset => Size.of(offset - count)),
+  }
+
+  (front, back)
 }
 
 fn is_typing(change: Edit) -> Bool { change.kind == :typed and change.removed.is_empty() }

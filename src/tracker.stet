@@ -1,4 +1,5 @@
 // Follows each word through a history of edits. It records what was tried, and judges nothing.
+import ./beside
 import ./edits { Edit, Kind, all_fit, edited, fits, text_after }
 import ./episodes { Attempt, Episode }
 import ./flags
@@ -47,8 +48,10 @@ pub data Followed {
 // The edits have to be ones that replay.
 pub fn follow(history: [Edit]) -> Followed {
   gathered = strokes.gather(history)
-  Tracker { episodes: first_reading, origins, .. } = track(gathered, Scrap {})
-  scrap = rewrites.find(gathered, Hindsight(gathered, first_reading, origins))
+  flagged = flags.spellings(history)
+  ordered = beside.reorder(gathered, flagged)
+  Tracker { episodes: first_reading, origins, .. } = track(ordered, Scrap {})
+  scrap = rewrites.find(ordered, Hindsight(ordered, first_reading, origins))
   doubted = flags.doubted(history, gathered, letter => {
     origin = origins[letter] else return []
     copy first_reading[origin.episode].attempts[origin.attempt..]
@@ -58,10 +61,10 @@ pub fn follow(history: [Edit]) -> Followed {
   var followed = if scrap.episodes.is_empty() {
     first_reading
   } else {
-    track(gathered, scrap).episodes + scrap.episodes
+    track(ordered, scrap).episodes + scrap.episodes
   }
 
-  mark_flagged(edit followed, history)
+  mark_flagged(edit followed, flagged)
   Followed { episodes: followed, doubted }
 }
 
@@ -324,8 +327,7 @@ fn Tracker.finish(edit self) {
 }
 
 // A checker's opinion of a spelling holds wherever that spelling was tried.
-fn mark_flagged(edit followed: [Episode], history: [Edit]) {
-  flagged = flags.spellings(history)
+fn mark_flagged(edit followed: [Episode], flagged: Set<Text>) {
   for edit episode in followed {
     for edit attempt in episode.attempts { attempt.is_flagged = flagged.has(attempt.spelling) }
   }

@@ -1,0 +1,189 @@
+// A student may type the right spelling beside the wrong one, and only then delete that. This moves
+// such a deletion ahead of the typing, so that later passes see a retry like any other.
+import ./drafts { Draft }
+import ./edits { Edit, add_up_to, all_fit, text_after }
+import ./episodes { Attempt, normalize }
+import ./ledger
+import ./page { Span }
+import ./retyping
+import ./strokes { Stroke, changes_of }
+
+// Where the two words are in the text.
+data Pair { wrong: Span, right: Span }
+
+// `flagged` has the spellings that this log flags.
+pub fn reorder(history: [Stroke], flagged: Set<Text>) -> List<Stroke> {
+  claim if all_fit(changes_of(history)) {
+    add_up_to(changes_of(result), text_after(changes_of(history)))
+  }
+
+  proposed = with_deletions_first(history, flagged) else return copy history
+  if text_of(proposed) != text_of(history) { panic("reordering leaves the text as it was") }
+  proposed
+}
+
+fn text_of(history: [Stroke]) -> List<Char> {
+  claim add_up_to(changes_of(history), result)
+
+  edits.replay(history.map(stroke => stroke.change)) catch _ { panic("the strokes fit") }
+}
+
+// Returns none if there's no deletion to move.
+fn with_deletions_first(history: [Stroke], flagged: Set<Text>) -> List<Stroke>? {
+  written = history.flat_map(stroke => stroke.change.inserted)
+  var ordered = List<Stroke>(), done = 0, is_changed = false
+  _ = ledger.replay(history, (change, text, _) => {
+    stroke = history[done]
+    done += 1
+    draft = Draft { written, text }
+    for pair in pairs_at(draft, change) {
+      if is_retry(draft, pair, change, flagged)
+          and delete_first(edit ordered, draft, pair, change) {
+        is_changed = true
+        return
+      }
+    }
+
+    ordered.push(stroke)
+  })
+
+  if is_changed { ordered } else { none }
+}
+
+fn is_in_word(char: Char) -> Bool { page.is_word_letter(char) or page.is_apostrophe(char) }
+fn is_space(char: Char) -> Bool { char == ' ' }
+
+// The deletion's first word with the one in front of it, and its last with the one behind it.
+fn pairs_at(draft: Draft, change: Edit) -> List<Pair> {
+  if change.kind != :typed or change.removed.is_empty() { return [] }
+  (start, end) = (change.position, change.position + change.removed.size)
+  first = draft.skip(start, is_space)
+  last = draft.skip_back(end, is_space)
+  before = draft.skip_back(start, is_space)
+  after = draft.skip(end, is_space)
+  pairs = [
+    Pair {
+      wrong: Span { start: first, end: draft.skip(first, is_in_word) },
+      right: Span { start: draft.skip_back(before, is_in_word), end: before },
+    },
+    Pair {
+      wrong: Span { start: draft.skip_back(last, is_in_word), end: last },
+      right: Span { start: after, end: draft.skip(after, is_in_word) },
+    },
+  ]
+  pairs.filter(pair => start <= pair.wrong.start < pair.wrong.end <= end)
+}
+
+fn is_retry(draft: Draft, pair: Pair, deletion: Edit, flagged: Set<Text>) -> Bool {
+  began = draft.text[pair.right.start..pair.right.end].min() else return false
+  if draft.text[pair.wrong.start..pair.wrong.end].any(serial => serial > began) { return false }
+
+  (wrong, right) = (spelling_in(draft, pair.wrong), spelling_in(draft, pair.right))
+  is_recased = flagged.has(wrong) and episodes.differ_only_in_case(wrong, right)
+  was = Attempt { spelling: wrong, is_finished: true }
+  (is_recased or retyping.is_put_right(was, right, flagged))
+    and not takes_its_sentence(draft, pair, deletion, began)
+}
+
+fn spelling_in(draft: Draft, span: Span) -> Text {
+  var chars = draft.chars_in(span)
+  while chars.last() is some(char) and page.is_apostrophe(char) { chars.pop() }
+  Text.from_chars(chars[chars.find_where(page.is_word_letter) else 0..])
+}
+
+// Other words go too, and nothing is left of the sentence as it was before the new word began.
+fn takes_its_sentence(draft: Draft, pair: Pair, deletion: Edit, began: ledger.Serial) -> Bool {
+  own = draft.chars_in(pair.wrong).count(page.is_word_letter)
+  if deletion.removed.count(page.is_word_letter) == own { return false }
+
+  cut = Span { start: deletion.position, end: deletion.position + deletion.removed.size }
+  sentence = draft.sentence_at(pair.wrong.start)
+  for index in sentence.start..min(sentence.end + 1, draft.text.size) {
+    is_part = draft.is_letter(index)
+      or (index == sentence.end and not page.is_line_break(draft.char_at(index)))
+    if is_part and not cut.has(index) and draft.text[index] < began { return false }
+  }
+
+  true
+}
+
+// Returns false, and changes nothing, unless the latest strokes are those that typed the new word.
+fn delete_first(edit history: List<Stroke>, draft: Draft, pair: Pair, deletion: Edit) -> Bool {
+  rewound = rewind(history, pair, normalize(spelling_in(draft, pair.right))) else return false
+  misspelling = draft.chars_in(pair.wrong)
+  typing = rewound.undone.reversed()
+  history.truncate(history.size - typing.size)
+  if rewound.opening is some(opening) { history.push(opening) }
+  history.push(Stroke {
+    change: Edit {
+      at: typing[0].change.at,
+      kind: :typed,
+      position: rewound.pair.wrong.start,
+      removed: misspelling,
+    },
+    times: [],
+  })
+
+  history.append(typing)
+  var rest = copy deletion
+  rest.removed.remove_range(pair.wrong.start - rest.position, pair.wrong.end - rest.position)
+  if not rest.removed.is_empty() { history.push(Stroke { change: rest, times: [] }) }
+  true
+}
+
+data Rewound {
+  pair: Pair,                 // Where the words were before these strokes.
+  undone: List<Stroke> = [],  // The latest first, as they'd have been with the misspelling gone.
+  opening: Stroke? = none,    // What the earliest of them typed before it came to the new word.
+}
+
+// Goes back to just before the new word was first tried.
+fn rewind(history: [Stroke], pair: Pair, word: Str) -> Rewound? {
+  var state = Rewound { pair }, found: Rewound? = none
+  for stroke in reverse history {
+    is_unwritten = state.pair.right.start == state.pair.right.end
+    if is_unwritten and not deletes_a_try_at(stroke.change, word) { break }
+    if not state.undo(stroke) { break }
+    if state.pair.right.start == state.pair.right.end { found = state }
+    if state.opening is not none { break }
+  }
+
+  found
+}
+
+fn deletes_a_try_at(change: Edit, word: Str) -> Bool {
+  tried = Attempt { spelling: Text.from_chars(change.removed) }
+  not change.removed.is_empty()
+    and change.removed.all(is_in_word)
+    and retyping.leads_to(tried, word)
+}
+
+// Returns false unless the stroke is typing or deleting at the new word, and spares the old one.
+fn Rewound.undo(edit self, take stroke: Stroke) -> Bool {
+  Pair { wrong, right } = @pair
+  if stroke.change.kind != :typed
+      or stroke.change.position > right.end
+      or stroke.change.caret_after() < right.start {
+    return false
+  }
+
+  var part = stroke
+  if part.change.position < right.start < part.change.caret_after() {
+    (opening, rest) = part.split_at(right.start - part.change.position)
+    (@opening, part) = (opening, rest)
+  }
+
+  (start, end) = (part.change.position, part.change.caret_after())
+  grown = part.change.inserted.size - part.change.removed.size
+  if start >= wrong.end {
+    part.change.position -= wrong.end - wrong.start
+  } else if end <= wrong.start {
+    @pair.wrong = Span { start: wrong.start - grown, end: wrong.end - grown }
+  } else {
+    return false
+  }
+
+  @pair.right = Span { start: min(right.start, start), end: max(right.end, end) - grown }
+  @undone.push(part)
+  true
+}
