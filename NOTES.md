@@ -11,8 +11,6 @@ Each of these loses a fight that rule 7 could be read to keep.
   removed is never marked.
 - If I wipe out the last word that's left of a sentence and type it again, is the sentence still there?
   Today it's deleted.
-- Is "friend" a retry of "frend" if I type it after wiping out the old word with three others? Today it's
-  a new word.
 
 Each of these lists a word that rule 3 or 4 could be read to leave off.
 - Should the program carry a full dictionary? Today a good word that it doesn't know can pass for a
@@ -60,7 +58,10 @@ Each of these lists a word that rule 3 or 4 could be read to leave off.
 - A word that's typed beside a misspelling and puts it right is a retry, if the misspelling is deleted
   next. It may be on either side, with a space or without, and the same run of typing may go on past it.
   The deletion may take other words too, but not the whole sentence.
-- For that, a word puts a misspelling right if the two sound the same, or are very close and the old one
+- So is the first word that's typed in a misspelling's place, after that was wiped out with any number of
+  later words, if it puts it right and its sentence stays. In a rewording, a known word ("their") counts
+  as a misspelling only if it's flagged, and the retry keeps its sentence unless it ends up opening one.
+- For those two, a word puts a misspelling right if the two sound the same, or are very close and the old one
   was flagged or the new one is a well-known hard word. A finger slip isn't a misspelling, and an
   unknown spelling that the log flags puts nothing right.
 - A sentence ends at `.`, `!`, `?`, `…` or any of Unicode's line breaks, except for the full stops that

@@ -217,6 +217,18 @@ pub fn Page.erase(edit self, span: Span, is_spent: fn(Int, Cell) -> Bool) {
   @cells.replace_range(span.start, span.end, kept)
 }
 
+// The episodes of the words that sentences begin with.
+pub fn Page.opening_words(self) -> Set<EpisodeId> {
+  var found = Set<EpisodeId>(), is_opening = true
+  for cell in @cells {
+    if cell.is_struck { continue }
+    if is_opening and cell.episode is some(id) { found.add(id) }
+    is_opening = cell.is_stop() or (is_opening and cell.episode is none)
+  }
+
+  found
+}
+
 pub fn Page.whole(self) -> Span { Span { start: 0, end: @cells.size } }
 
 pub fn Page.in_span(self, span: Span) -> [Cell] { @cells[span.start..span.end] }

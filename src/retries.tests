@@ -124,7 +124,11 @@ test "the first word that's typed after a wipe is a retry, however many words we
   (wrong, right) = misspellings[Int(pick) % misspellings.size]
   later = [" came", " home", " with", " ripe", " plums", " last", " week"][..deleted].join("")
   var student = typing("I woke. {if is_first_word { "" } else { "So old my " }}{wrong}{later} now.")
-  if not is_first_word and each(false, true) { student.cut("my ") }
+  if not is_first_word and each(false, true) {
+    student.cut("my ")
+    student.press_after("woke", " up")
+  }
+
   passage = wrong + later
   if is_backspaced {
     student.press_after(passage, "<".repeat(passage.size))
@@ -185,4 +189,42 @@ test "a flag can be answered by typing the word beside itself in another case" {
   student.press_after("paris", " Paris")
   student.cut("paris ")
   expect tracker.follow(student.edits).doubted.is_empty()
+}
+
+test "after a wipe, only the first word is a retry, and only if it puts the first old one right" {
+  (deleted, keys) = each(
+    ("frend came home early", "dog and friend left"),
+    ("frend came home early", "found nothing much"),
+    ("frend came home early", "sword<<<<<friend left"),
+    ("my frend came home", "friend Jo left"),
+    ("their was my frend", "there is no"),
+  )
+  var student = typing("I woke. So their was my frend came home early.")
+  student.cut(deleted)
+  student.press(keys)
+  expect student.fights() == []
+}
+
+test "a retry after a wipe goes with a deleted sentence, and keeps one that's only reworded" {
+  var student = typing("I woke. My frend came home early. We left.")
+  (deleted, keys, rest, opening, is_kept) = each(
+    ("frend came home early.", "friend sang.", "My", "Our", true),
+    ("frend came home early.", "Friend ships sail.", "My ", "", false),
+    ("frend came home early.", "friend sang.", "My friend sang.", "", false),
+    ("frend came home", "friend sang", "My friend sang early.", "Rain fell.", false),
+  )
+  for (passage, typed) in [(deleted, keys), (rest, opening)] {
+    student.cut(passage)
+    student.press(typed)
+  }
+
+  expect student.fights() == if is_kept { ["frend>friend"] } else { List<Text>() }
+}
+
+test "a sentence that's wiped out whole starts afresh, even if its first word is put right" {
+  ending = each(". We left.", "")
+  var student = typing("I woke. Frend came home early{ending}")
+  student.cut("Frend came home early")
+  student.press("Friend sang")
+  expect journal.write(student.findings()) == "rewritten  4 words in deleted sentences\n"
 }

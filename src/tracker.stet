@@ -9,6 +9,7 @@ import ./page { Cell, EpisodeId, Page, Span, Word }
 import ./retyping
 import ./rewrites { Scrap }
 import ./sentences
+import ./sequels { Sequel, Trails }
 import ./strokes { Stroke }
 
 type Tracker {
@@ -23,6 +24,9 @@ type Tracker {
 
   // For each word of a deleted sentence, that sentence's first word.
   went_with: Map<EpisodeId, EpisodeId> = Map(),
+
+  wiped_first: Set<EpisodeId> = Set(),  // The words that their latest deletion began with.
+  sequels: List<Sequel> = [],
 }
 
 // The episodes of its letters, where it stood, and how many characters had been written by then.
@@ -50,7 +54,14 @@ pub fn follow(history: [Edit]) -> Followed {
   gathered = strokes.gather(history)
   flagged = flags.spellings(history)
   ordered = beside.reorder(gathered, flagged)
-  Tracker { episodes: first_reading, origins, .. } = track(ordered, Scrap {})
+  first = track(ordered, Scrap {})
+
+  // A retry doesn't keep its sentence if it has ended up opening one, which may well be a new one.
+  openers = first.page.opening_words()
+  inside = first.sequels.filter(
+    sequel => not (first.origins[sequel.letter] is some(origin) and openers.has(origin.episode))
+  )
+  Trails { episodes: first_reading, origins } = first.trails(inside, flagged)
   scrap = rewrites.find(ordered, Hindsight(ordered, first_reading, origins))
   doubted = flags.doubted(history, gathered, letter => {
     origin = origins[letter] else return []
@@ -59,13 +70,19 @@ pub fn follow(history: [Edit]) -> Followed {
 
   // Those sentences' words may have been mixed up with new ones, so read again without them.
   var followed = if scrap.episodes.is_empty() {
-    first_reading
+    first.trails(first.sequels, flagged).episodes
   } else {
-    track(ordered, scrap).episodes + scrap.episodes
+    second = track(ordered, scrap)
+    second.trails(second.sequels, flagged).episodes + scrap.episodes
   }
 
+  followed.retain(episode => not episode.attempts.is_empty())
   mark_flagged(edit followed, flagged)
   Followed { episodes: followed, doubted }
+}
+
+fn Tracker.trails(self, joins: [Sequel], flagged: Set<Text>) -> Trails {
+  sequels.join(Trails { episodes: @episodes, origins: @origins }, joins, flagged)
 }
 
 // No word that's on the page is taken to have been removed, or to have gone with a sentence.
@@ -110,10 +127,49 @@ fn Tracker.apply(edit self, stroke: Stroke, scrap: Scrap) {
   span = @page.insert(change.position, added)
   gap = @page.widen(span, cell => cell.is_struck or cell.char == ' ')
   times = stroke.times.map(at => @read_clock(at))
+  if change.kind == :typed { @note_first_word(span, gap) }
   words = @page.widen_to_words(gap)
   cells_after = @page.cells.size - words.end
   @reread(words, Writing { span, gap, kind: change.kind, times })
   @judge_stops(Span { start: words.start, end: @page.cells.size - cells_after }, was_deleted: false)
+}
+
+// The first word that's typed after a wipe may turn out to put right the word that the wipe began
+// with, however many others go and come.
+fn Tracker.note_first_word(edit self, span: Span, gap: Span) {
+  claim identical(@page, old @page)
+
+  wiped = @struck_episodes(gap).filter(id => @wiped_first.has(id))
+  if wiped.is_empty() { return }
+  cells = @page.cells
+  before = cells[..span.start].last_where(cell => not cell.is_struck)
+  var is_in_word = before?.episode is not none
+  for index in span.start..span.end {
+    is_letter = page.is_word_letter(cells[index].char)
+    if is_letter and not is_in_word {
+      for id in wiped {
+        @sequels.push(Sequel {
+          earlier: Origin { episode: id, attempt: @episodes[id].attempts.size - 1 },
+          letter: @origins.size - (span.end - index),
+        })
+      }
+
+      return
+    }
+
+    is_in_word = is_in_word and (is_letter or page.is_apostrophe(cells[index].char))
+  }
+}
+
+// If the deletion only bit into its first word, the next one counts too.
+fn Tracker.note_wipe(edit self, struck: Span, taken: [Cell]) {
+  claim identical(@page, old @page)
+
+  var ids = taken.filter_map(cell => cell.episode)
+  ids.dedup()
+  is_bitten = @page.cells.get(struck.start - 1)?.episode == ids.first()
+  for id in ids { _ = @wiped_first.swap_remove(id) }
+  @wiped_first.extend(ids.first_items(if is_bitten { 2 } else { 1 }))
 }
 
 fn Tracker.judge_stops(edit self, edited: Span, was_deleted: Bool) {
@@ -155,6 +211,8 @@ fn Tracker.delete(edit self, change: Edit, now: KeyTime) -> EpisodeId? {
   touched = @struck_episodes(struck).keys()
   for id in touched { @episodes[id].last_touched = now.latest }
   if not change.inserted.is_empty() and touched.size <= 1 { return touched.first() }
+
+  @note_wipe(struck, taken)
 
   // It may have been copied while it was whole.
   @remember_cut(letters(@page.in_span(struck)), @place_of(change))

@@ -1,0 +1,92 @@
+// Joins episodes that the tracker took for two words, once it's known that they were one.
+import ./episodes { Episode }
+import ./hindsight { Origin }
+import ./ledger { Serial }
+import ./lexicon
+import ./page { EpisodeId }
+import ./retyping
+
+// An episode that has been joined to another is left with no attempts.
+pub data Trails {
+  episodes: List<Episode>,
+  origins: List<Origin?>,  // By serial.
+}
+
+// The word that has this letter may carry on from that attempt, which is no longer on the page.
+pub data Sequel { earlier: Origin, letter: Serial }
+
+type Joiner {
+  episodes: List<Episode>,
+  places: List<Origin?>,     // Each letter's origin, and then each sequel's earlier attempt.
+  holders: List<List<Int>>,  // By episode, the places that are in it.
+}
+
+// `flagged` has the spellings that the log flags.
+pub fn join(take trails: Trails, sequels: [Sequel], flagged: Set<Text>) -> Trails {
+  open = sequels.filter(sequel => ends_on(trails.episodes, sequel.earlier))
+  if open.is_empty() { return trails }
+
+  letter_count = trails.origins.size
+  var joiner = Joiner(take trails, open)
+  for number, sequel in open {
+    earlier = joiner.places[letter_count + number] else panic("a sequel has an earlier attempt")
+    later = joiner.places[sequel.letter] else continue  // It's scrap.
+    if earlier.episode == later.episode or not ends_on(joiner.episodes, earlier) { continue }
+    if is_retry(joiner.episodes, earlier, later, flagged) {
+      joiner.carry_on(earlier.episode, later)
+    }
+  }
+
+  Joiner { episodes: joined, places, .. } = take joiner
+  Trails { episodes: joined, origins: places[..letter_count] }
+}
+
+// Nothing took this attempt's place, and its sentence wasn't deleted.
+fn ends_on(all: [Episode], last: Origin) -> Bool {
+  all[last.episode].fate == :removed and last.attempt + 1 == all[last.episode].attempts.size
+}
+
+// The new word puts the old one right, if not at the first try.
+fn is_retry(all: [Episode], earlier: Origin, later: Origin, flagged: Set<Text>) -> Bool {
+  was = all[earlier.episode].latest()
+
+  // In a rewording, it's chance that "their dog ran" and "there was snow" begin alike.
+  if lexicon.is_word(was.word()) and not flagged.has(was.spelling) { return false }
+  tries = all[later.episode].attempts[later.attempt..]
+  right =
+    tries.find_where(next => retyping.is_put_right(was, next.spelling, flagged)) else return false
+  tries[..right].all(tried => retyping.leads_to(tried, tries[right].word()))
+}
+
+fn Joiner.new(take trails: Trails, sequels: [Sequel]) -> Joiner {
+  var places = take trails.origins, holders = List.filled(trails.episodes.size, List<Int>())
+  for sequel in sequels { places.push(sequel.earlier) }
+  for index, place in places {
+    if place is some(origin) { holders[origin.episode].push(index) }
+  }
+
+  Joiner { episodes: take trails.episodes, places, holders }
+}
+
+// Moves this attempt, and those that followed it, to the end of that episode.
+fn Joiner.carry_on(edit self, id: EpisodeId, from: Origin) {
+  var numbers = List<Size>()
+  for attempt in @episodes[from.episode].attempts.split_off(from.attempt) {
+    @episodes[id].record(attempt)
+    numbers.push(@episodes[id].attempts.size - 1)
+  }
+
+  @episodes[id].last_touched = @episodes[from.episode].last_touched
+  @episodes[id].fate = @episodes[from.episode].fate
+  if @episodes[id].fate == :kept { @episodes[from.episode].fate = :removed }
+
+  for index in @holders[from.episode].take() {
+    place = @places[index] else panic("it holds an attempt")
+    if place.attempt < from.attempt {
+      @holders[from.episode].push(index)
+    } else {
+      @places[index] = Origin { episode: id, attempt: numbers[place.attempt - from.attempt] }
+      @holders[id].push(index)
+    }
+  }
+}
