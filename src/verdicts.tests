@@ -280,6 +280,12 @@ test "a retried word whose ending is changed is still a fight, and is never set 
 test "a fight stays when a new ending makes its misspelling look like a slip" {
   expect fights(mending_and_changing("stopt", "stopped", "stops")) == ["stops"]
   expect fights(trying("pavemunt pavement pave pavement pave")) == ["pave"]
+
+  var student = trying("hurrys hurries")
+  student.flag("hurries")
+  student.press_after("hurrie", ">d")
+  student.press_after("hurr", ">>>y")
+  expect fights(student) == ["hurry"]
 }
 
 test "a slip, or a word that's changed by more than its ending, isn't joined to the last word" {
