@@ -170,11 +170,10 @@ fn aims_with_endings_joined(episode: Episode) -> (List<Aim>, Bool) {
   forms = targets.filter(aim => aim.last() == final or has_other_ending(aim.last(), final))
   retried_at = forms.filter_map(aim => aim.attempts.get(1)?.ended).min()
 
-  var apart = List<Aim>(), joined = List<Attempt>()
-  var was_fought = was_mended_with_other_ending(episode, targets[targets.size - 1])
+  var apart = List<Aim>(), joined = List<Attempt>(), was_fought = false
   for aim in earlier {
     is_retried = retried_at is some(time) and time <= aim.last().ended
-    if is_retried and has_other_ending(aim.last(), final) and would_be_given_up(aim, final) {
+    if is_retried and has_other_ending(aim.last(), final) and would_be_lost(episode, aim) {
       joined.extend(aim.attempts)
       was_fought = was_fought or judge_kept(aim) == :struggle
     } else {
@@ -183,8 +182,8 @@ fn aims_with_endings_joined(episode: Episode) -> (List<Aim>, Bool) {
   }
 
   joined.extend(targets[targets.size - 1].attempts)
-  apart.push(Aim { attempts: joined.sorted_by(attempt => attempt.ended) })
-  (apart, was_fought)
+  handed_in = Aim { attempts: joined.sorted_by(attempt => attempt.ended) }
+  (apart + [handed_in], was_fought or was_mended_with_other_ending(episode, handed_in))
 }
 
 fn has_other_ending(attempt: Attempt, final: Attempt) -> Bool {
@@ -192,13 +191,13 @@ fn has_other_ending(attempt: Attempt, final: Attempt) -> Bool {
 }
 
 // In "stopt, stopped, stops" the first is taken for a try at the last, but misspells the second.
-fn was_mended_with_other_ending(episode: Episode, handed_in: Aim) -> Bool {
+fn was_mended_with_other_ending(episode: Episode, aim: Aim) -> Bool {
   for index in 1..episode.attempts.size {
     (first, mended) = (episode.attempts[index - 1], episode.attempts[index])
     if has_other_ending(mended, episode.latest())
         and mistakes.classify(first, mended.word()) == :misspelling
         and not has_digit(mended.word())
-        and handed_in.attempts.has(first) {
+        and aim.attempts.has(first) {
       return true
     }
   }
@@ -206,9 +205,12 @@ fn was_mended_with_other_ending(episode: Episode, handed_in: Aim) -> Bool {
   false
 }
 
-fn would_be_given_up(aim: Aim, final: Attempt) -> Bool {
+// By itself it would be set aside, or its fight would pass for a change of mind.
+fn would_be_lost(episode: Episode, aim: Aim) -> Bool {
+  final = episode.latest()
   not lives_on_in(aim, final)
-    and judge_dropped(aim, final.spelling, had_successor: true).0 is :given_up(_)
+    and (judge_dropped(aim, final.spelling, had_successor: true).0 is :given_up(_)
+      or was_mended_with_other_ending(episode, aim))
 }
 
 // Whether a word that was worked at is still judged as itself, after a change of ending. One that
