@@ -69,6 +69,7 @@ type Step =
   | delete_sentence(sentence: u8, Deleting)
   | rewrite_sentence(sentence: u8, split: u8, is_front_first: Bool, [Spelling; 3])
   | move_sentence(sentence: u8, place: u8, follows_a_stray_key: Bool)
+  | copy_then_delete(sentence: u8, place: u8, Deleting, split: u8?)
   | delete_and_undo(sentence: u8, Deleting, is_undone_at_once: Bool)
 
 type Steps = List<Step> where it.size <= 10
@@ -237,6 +238,21 @@ fn Essay.move(edit self, sentence: Int, place: Int, follows_a_stray_key: Bool) {
   @sentences.insert(place, moved)
 }
 
+// With a `split`, the original goes in two pieces, and a new sentence is typed between them.
+fn Essay.copy_then_delete(edit self, sentence: Int, place: Int, way: Deleting, split: u8?) {
+  moved = @sentences[sentence]
+  @student.caret = @start_of(place)
+  @student.paste(moved.shown())
+  @sentences.insert(place, moved)
+  original = if place <= sentence { sentence + 1 } else { sentence }
+  if split is some(choice) {
+    @rewrite(original, choice, choice % 2 == 0, [:plain, :plain, :plain])
+  } else {
+    _ = @student.wipe(@start_of(original), moved.shown(), way)
+    @sentences.remove(original)
+  }
+}
+
 fn Essay.revise(edit self, step: Step) {
   if @sentences.is_empty() { @add_sentence(0, [:plain, :fight], 0) }
   count = @sentences.size
@@ -256,6 +272,8 @@ fn Essay.revise(edit self, step: Step) {
       @rewrite(pick(sentence, count), split, is_front_first, spellings)
     :move_sentence(sentence, place, follows_a_stray_key) =>
       @move(pick(sentence, count), pick(place, count), follows_a_stray_key)
+    :copy_then_delete(sentence, place, way, split) =>
+      @copy_then_delete(pick(sentence, count), pick(place, count + 1), way, split)
     :delete_and_undo(choice, way, is_undone_at_once) => {
       sentence = pick(choice, count)
       pieces = @student.wipe(@start_of(sentence), @sentences[sentence].shown(), way)
