@@ -2,9 +2,6 @@
 
 ## Open questions about the spec
 Each of these loses a fight that rule 7 could be read to keep.
-- Is a sentence moved if I paste a copy first and then delete the original? Today the original is a
-  deleted sentence, and the copy starts afresh. So it is if I paste, somewhere else, more or less than I
-  deleted. Matching by text alone would let any pasted word bring back a deleted sentence.
 - If I delete a hard first word, type a finished sentence in its place and delete that too, whose fight
   was it? Today it goes with the new sentence.
 - Does a fight that showed only in pauses outlast deleting the word? Today a word that was typed once and
@@ -22,8 +19,9 @@ Each of these lists a word that rule 3 or 4 could be read to leave off.
 ## Rules that must always hold
 1. Replaying my log gives my final text exactly. A log that doesn't add up is refused.
 2. When I come back to a word, it's the same episode, however far the text has shifted.
-3. Deleting a whole sentence never marks its words as misspelled, wherever it stood, in however many
-   pieces it went, and whatever I typed between them, even if my new sentence shares short words with it.
+3. Deleting a whole sentence, with no copy of it left, never marks its words as misspelled, wherever it
+   stood, in however many pieces it went, and whatever I typed between them, even if my new sentence
+   shares short words with it.
 4. A quickly mended finger slip, or a word that I typed straight off, is never given to me to practice.
 5. I'm only told that a word is fluent if I've typed it unaided since I last fought with it.
 6. My practice list is short, and says so when it leaves words out.
@@ -83,6 +81,9 @@ Each of these lists a word that rule 3 or 4 could be read to leave off.
 - Text that's cut and pasted keeps its episodes, and so does what Undo brings back, even a piece at a
   time. But once a word has been written again, only Undo brings back what it lost before. A deleted
   sentence that's typed again starts afresh.
+- Of several unchanged copies, a sentence moves into the first that stays. If two sentences move into one
+  copy, each word's attempts are put together. An original that comes back, by Undo or a paste, keeps its
+  fights if the copy is deleted. After Undo, it keeps them in any case.
 - A flag is answered by case alone if that very word was last seen in another case, and its letters
   weren't put right afterward.
 - The list has at most 8 words to practice and 4 in each other section, chosen by attempts and pauses.

@@ -72,6 +72,20 @@ And until whole words have gone from an unfinished sentence, more typing is take
 Once they have, what's typed next is taken for a new sentence. So a word that you gave up while writing
 a sentence can drop off the list if you later reword everything before it.
 
+### Moved sentences
+A sentence that's cut and pasted keeps its fights. A finished sentence has also moved if a whole copy,
+pasted while it was on the page, is there unchanged when it's deleted. Its fights go on in the copy,
+and count once. Any other copy starts afresh.
+
+That has limits, since a log doesn't say where a paste came from.
+- A copy is known by its text, which has to match from the first letter through the stop, even in case
+  and spacing. It may be part of a longer paste, and may have come from anywhere.
+- So a fight is left off the list if you delete the original after changing the copy, or if the copy
+  was typed, lacks its stop, or is of an unfinished sentence.
+- It's left off too if you delete first, and then paste more or less than you deleted somewhere else.
+- What you change in the original after copying it isn't in the copy, so a fight that you have in
+  making that change is deleted along with the original.
+
 ### Where a sentence ends
 A full stop doesn't end a sentence between two digits, or in Mr., Mrs., Ms., Dr., e.g. or i.e., in any
 case. Other stops do. That has limits.
@@ -112,7 +126,7 @@ revised in many ways, and their lists are compared with a simple model's.
    just when neither it nor a pasted copy of it is in the final text.
    - Checked on every run: the text equals the log's `final` line, if it has one. And it's unchanged by
      reading a retry that was typed beside its misspelling as if that had been deleted first.
-   - Only tested: reading the log's lines, and which cut a paste is taken to bring back.
+   - Only tested: reading the log's lines, and which cut or original a paste is taken to be a copy of.
 2. **Coming back to a word.** Proved: no letter loses its episode by being shifted. When a word is
    reread, all its letters get its old episode, unless it was split, was joined to another, or lost
    letters where a new word appeared. Recording an attempt loses no finished one, and all are judged.
@@ -145,7 +159,8 @@ revised in many ways, and their lists are compared with a simple model's.
    fight's word is on the full list.
    - Only tested: what counts as a misspelling; which attempts aimed at the same word, as when it's
      mended and later changed; which words that were added to a sentence are its own; and bringing a
-     sentence back by a paste, by Undo or by a suggestion that repeats it.
+     sentence back by a paste, by Undo or by a suggestion that repeats it; moving it into a copy; and
+     seeing a retry beside its misspelling, or after a wipe.
 8. **Flagged spellings.** Proved: a spelling that's been put in doubt is never listed as the right one,
    and a word with no right spelling is never fluent or given to practice.
    - Only tested: which flags put a spelling in doubt, and gathering them from all the logs.

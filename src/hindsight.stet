@@ -2,7 +2,7 @@
 // again or has gone.
 import ./drafts { Draft }
 import ./episodes { Attempt, Episode }
-import ./ledger { Ledger, Serial }
+import ./ledger { Ledger, Serial, Transfer }
 import ./lexicon
 import ./likeness
 import ./mistakes
@@ -58,13 +58,18 @@ pub spec fn Hindsight.ends_a_sentence(self, text: [Serial], index: Int) -> Bool 
     and not @is_inner_stop(text, index)
 }
 
-pub fn Hindsight.new(history: [Stroke], followed: [Episode], origins: [Origin?]) -> Hindsight {
+pub fn Hindsight.new(
+  history: [Stroke],
+  followed: [Episode],
+  origins: [Origin?],
+  transfers: [Transfer],
+) -> Hindsight {
   var letters = List.filled(followed.size, List<Serial>())
   for serial, origin in origins {
     if origin is some(Origin { episode, .. }) { letters[episode].push(serial) }
   }
 
-  book = Ledger(history)
+  book = Ledger(history, transfers)
   swept = sweeps.find(history, book, letter => {
     origin = origins[letter] else panic("every letter is written for an attempt")
     followed[origin.episode].attempts[origin.attempt]

@@ -11,10 +11,13 @@ pub type Serial = Size
 // `behind` is the character that the deleted passage followed.
 data Deletion { at: Serial, behind: Serial? }
 
+// With this stroke, deleted characters went on in copies of them that had been pasted before.
+pub data Transfer { stroke: Size, pairs: List<(Serial, Serial)> }
+
 pub type Ledger {
   pub readonly chars: List<Char>,
   deletions: Map<Serial, Deletion> = Map(),
-  copies: Map<Serial, Serial> = Map(),  // What was cut and pasted back lives on in its last copy.
+  copies: Map<Serial, Serial> = Map(),  // What was moved lives on in its last copy.
   pub readonly final: List<Serial> = [],
 }
   claim is_accounted_for(@chars.size, @final, @deletions)
@@ -101,13 +104,17 @@ fn added(change: Edit, now: Serial) -> List<Serial> {
   List.filled_by(change.inserted.size, offset => Serial(now + offset))
 }
 
-pub fn Ledger.new(history: [Stroke]) -> Ledger {
+pub fn Ledger.new(history: [Stroke], transfers: [Transfer] = []) -> Ledger {
   spec changes = changes_of(history)
   claim result.chars == written_in(history)
-  claim if changes.all(change => change.kind != :pasted) { result.copies.is_empty() }
+  claim if transfers.is_empty() and changes.all(change => change.kind != :pasted) {
+    result.copies.is_empty()
+  }
+
   claim if all_fit(changes) { spells(result.final, result.chars, text_after(changes)) }
 
   var book = Ledger { chars: [] }
+  by_stroke = transfers.group_by(transfer => transfer.stroke)
   var cuts = Map<List<Char>, List<Serial>>(), moves = List<(Serial, Serial)>()
   for done, stroke in history {
     invariant if all_fit(changes) {
@@ -115,7 +122,9 @@ pub fn Ledger.new(history: [Stroke]) -> Ledger {
     }
 
     invariant every text, cut in cuts { book.is_cut(cut, text) }
-    invariant if changes.all(change => change.kind != :pasted) { moves.is_empty() }
+    invariant if transfers.is_empty() and changes.all(change => change.kind != :pasted) {
+      moves.is_empty()
+    }
 
     (change, now) = (stroke.change, book.chars.size)
 
@@ -125,6 +134,7 @@ pub fn Ledger.new(history: [Stroke]) -> Ledger {
     book.record(change)
     proof one_more_stroke(history, done, before, book.final)
     cuts[book.chars_of(cut)] = cut
+    if by_stroke.get(done) is some(here) { moves.append(book.moves_in(here)) }
     if change.kind == :pasted { moves.append(book.paste_back(edit cuts, added(change, now))) }
   }
 
@@ -149,6 +159,14 @@ fn Ledger.paste_back(
   pasted = @without_spaces(paste)
   originals = cuts.swap_remove(@chars_of(pasted)) else return []
   List.filled_by(originals.size, index => (originals[index], pasted[index]))
+}
+
+// A sentence may move and leave its stop or a space behind.
+fn Ledger.moves_in(self, transfers: [Transfer]) -> List<(Serial, Serial)> {
+  claim every move in result { is_move(@chars, @deletions, move.0, move.1) }
+
+  pairs = transfers.flat_map(transfer => transfer.pairs)
+  pairs.filter(pair => @deletions.has(pair.0) and @chars[pair.0] == @chars[pair.1])
 }
 
 fn Ledger.last_copies(self, moves: [(Serial, Serial)]) -> Map<Serial, Serial> {

@@ -240,6 +240,29 @@ pub fn Page.widen(self, span: Span, includes: fn(Cell) -> Bool) -> Span {
   Span { start, end }
 }
 
+// The cells of this part of the text, with what's struck out among them and just in front.
+pub fn Page.locate(self, part: Span) -> Span {
+  start = skip_visible(@cells, 0, part.start)
+  Span { start, end: skip_visible(@cells, start, part.end - part.start) }
+}
+
+// From now on a sentence's words aren't read, and nor are those that it has lost.
+pub fn Page.scrap(edit self, sentence: Span) {
+  claim is_same_writing(@cells, old @cells)
+
+  // What's struck out in front of it is its own as far back as a stop.
+  shown = sentence.start + (@in_span(sentence).find_where(cell => not cell.is_struck) else 0)
+  front = @widen(
+    Span { start: shown, end: shown },
+    cell => not cell.is_stop() and (cell.is_struck or cell.episode is none),
+  )
+  for edit cell in @cells[front.start..sentence.end] {
+    if cell.episode is none { continue }
+    cell.episode = none
+    cell.is_scrap = true
+  }
+}
+
 // The letters on both sides of a position in the text, with what's struck out among them.
 pub fn Page.run_at(self, position: Size) -> Span {
   caret = skip_visible(@cells, 0, position)

@@ -13,7 +13,11 @@ pub data Trails {
 }
 
 // The word that has this letter may carry on from that attempt, which is no longer on the page.
-pub data Sequel { earlier: Origin, letter: Serial }
+pub data Sequel { earlier: Origin, letter: Serial, link: Link }
+
+pub type Link =
+  | first_after_wipe  // It does if it puts that right.
+  | copied            // It does, since that word's sentence has moved here.
 
 type Joiner {
   episodes: List<Episode>,
@@ -32,8 +36,11 @@ pub fn join(take trails: Trails, sequels: [Sequel], flagged: Set<Text>) -> Trail
     earlier = joiner.places[letter_count + number] else panic("a sequel has an earlier attempt")
     later = joiner.places[sequel.letter] else continue  // It's scrap.
     if earlier.episode == later.episode or not ends_on(joiner.episodes, earlier) { continue }
-    if is_retry(joiner.episodes, earlier, later, flagged) {
-      joiner.carry_on(earlier.episode, later)
+    match sequel.link {
+      :first_after_wipe => if is_retry(joiner.episodes, earlier, later, flagged) {
+        joiner.carry_on(earlier.episode, later)
+      }
+      :copied => joiner.move_into_copy(earlier.episode, later)
     }
   }
 
@@ -68,6 +75,28 @@ fn Joiner.new(take trails: Trails, sequels: [Sequel]) -> Joiner {
   Joiner { episodes: take trails.episodes, places, holders }
 }
 
+fn Joiner.move_into_copy(edit self, id: EpisodeId, later: Origin) {
+  moved = copy @episodes[id].latest()
+  so_far = @episodes[later.episode].attempts[..=later.attempt]
+  pasted = so_far.find_last_where(tried => tried.kind == :pasted and tried.word() == moved.word())
+  if pasted is some(attempt) {
+    return @carry_on(id, Origin { episode: later.episode, attempt })
+  }
+
+  if not so_far.any(tried => tried.word() == moved.word()) { return }  // It ran into another word.
+
+  // The copy has a history of its own, as when another sentence has moved into it.
+  if @episodes[id].attempts.size == 1 and moved.pauses == 0 {
+    @episodes[id].attempts.clear()
+    @redirect(Origin { episode: id, attempt: 0 }, later.episode, [later.attempt])
+  } else {
+    @carry_on(id, Origin { episode: later.episode, attempt: 0 })
+    if edit @episodes[id].attempts.last() is some(last) {
+      last.ended = max(last.ended, moved.ended)
+    }
+  }
+}
+
 // Moves this attempt, and those that followed it, to the end of that episode.
 fn Joiner.carry_on(edit self, id: EpisodeId, from: Origin) {
   var numbers = List<Size>()
@@ -79,7 +108,11 @@ fn Joiner.carry_on(edit self, id: EpisodeId, from: Origin) {
   @episodes[id].last_touched = @episodes[from.episode].last_touched
   @episodes[id].fate = @episodes[from.episode].fate
   if @episodes[id].fate == :kept { @episodes[from.episode].fate = :removed }
+  @redirect(from, id, numbers)
+}
 
+// The places in this attempt, and in those that followed it, are now in these of that episode.
+fn Joiner.redirect(edit self, from: Origin, id: EpisodeId, numbers: [Size]) {
   for index in @holders[from.episode].take() {
     place = @places[index] else panic("it holds an attempt")
     if place.attempt < from.attempt {

@@ -1,7 +1,7 @@
 // Gathers keystrokes into strokes: a run of typing, deleting or undoing. After this, it doesn't
 // matter whether the editor logged each key, or whether a word was backspaced or selected.
 import ./edits { Edit, add_up_to, all_fit, edited, fits, text_after }
-import ./page
+import ./page { Span }
 import ./pastes
 
 part proofs/strokes
@@ -19,6 +19,7 @@ pub data Stroke {
   times: List<Moment>,      // When each inserted character was typed.
   pauses: List<Size> = [],  // The offsets of the inserted characters that came after a pause.
   edit_count: Int = 1,      // How many of the log's edits `gather` made it of.
+  stages: List<Span> = [],  // What a run of deleting had taken before each edit after its first.
 }
 
 pub spec fn changes_of(history: [Stroke]) -> [Edit] { history.map(stroke => stroke.change) }
@@ -55,8 +56,9 @@ fn add_stroke(edit strokes: List<Stroke>, take next: Stroke, is_apart: Bool) {
     add_up_to(changes_of(strokes), edited(text_after(before), change))
   }
 
+  stage = if strokes.is_empty() { none } else { some(strokes[strokes.size - 1].cut()) }
   if not is_apart and not strokes.is_empty() and strokes[strokes.size - 1].absorb(next) {
-    strokes[strokes.size - 1].edit_count += 1
+    strokes[strokes.size - 1].note_edit(stage)
     spec earlier = before[..before.size - 1]
     spec joined = strokes[strokes.size - 1].change
     prove identical(changes_of(strokes), earlier + [joined])
@@ -66,6 +68,18 @@ fn add_stroke(edit strokes: List<Stroke>, take next: Stroke, is_apart: Bool) {
 
   prove identical(changes_of(strokes), before)
   strokes.push(next)
+}
+
+// What it takes out of the text.
+pub fn Stroke.cut(self) -> Span {
+  Span { start: @change.position, end: @change.position + @change.removed.size }
+}
+
+fn Stroke.note_edit(edit self, stage: Span?) {
+  claim identical(@change, old @change)
+
+  @edit_count += 1
+  if stage is some(taken) and taken.start < taken.end { @stages.push(taken) }
 }
 
 // Parts a run of typing in two, of which the first has `count` characters.

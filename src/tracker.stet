@@ -5,6 +5,8 @@ import ./episodes { Attempt, Episode }
 import ./flags
 import ./hindsight { Hindsight, Origin }
 import ./inheritance { is_sole_holder }
+import ./ledger { Serial }
+import ./moves { Move }
 import ./page { Cell, EpisodeId, Page, Span, Word }
 import ./retyping
 import ./rewrites { Scrap }
@@ -27,6 +29,9 @@ type Tracker {
 
   wiped_first: Set<EpisodeId> = Set(),  // The words that their latest deletion began with.
   sequels: List<Sequel> = [],
+
+  // For each word of a copy that a sentence has moved into, its original's latest attempt.
+  originals: Map<Origin, Attempt> = Map(),
 }
 
 // The episodes of its letters, where it stood, and how many characters had been written by then.
@@ -54,31 +59,48 @@ pub fn follow(history: [Edit]) -> Followed {
   gathered = strokes.gather(history)
   flagged = flags.spellings(history)
   ordered = beside.reorder(gathered, flagged)
-  first = track(ordered, Scrap {})
+  var reading = read_through(ordered, flagged, [])
+  moved = moves.find(ordered, letter => reading.is_in_deleted_sentence(letter))
+  if not moved.is_empty() { reading = read_through(ordered, flagged, moved) }
 
-  // A retry doesn't keep its sentence if it has ended up opening one, which may well be a new one.
-  openers = first.page.opening_words()
-  inside = first.sequels.filter(
-    sequel => not (first.origins[sequel.letter] is some(origin) and openers.has(origin.episode))
-  )
-  Trails { episodes: first_reading, origins } = first.trails(inside, flagged)
-  scrap = rewrites.find(ordered, Hindsight(ordered, first_reading, origins))
   doubted = flags.doubted(history, gathered, letter => {
-    origin = origins[letter] else return []
-    copy first_reading[origin.episode].attempts[origin.attempt..]
+    origin = reading.first.origins[letter] else return []
+    copy reading.first.episodes[origin.episode].attempts[origin.attempt..]
   })
 
-  // Those sentences' words may have been mixed up with new ones, so read again without them.
-  var followed = if scrap.episodes.is_empty() {
-    first.trails(first.sequels, flagged).episodes
-  } else {
-    second = track(ordered, scrap)
-    second.trails(second.sequels, flagged).episodes + scrap.episodes
-  }
-
+  var followed = take reading.last.episodes + take reading.scrap.episodes
   followed.retain(episode => not episode.attempts.is_empty())
   mark_flagged(edit followed, flagged)
   Followed { episodes: followed, doubted }
+}
+
+// The history as it was first read, the deleted sentences that hindsight found in that, and the
+// history without those.
+data Reading { first: Trails, scrap: Scrap, last: Trails }
+
+fn read_through(history: [Stroke], flagged: Set<Text>, moved: [Move]) -> Reading {
+  var tracker = track(history, Scrap {}, moved)
+  first = tracker.trails(tracker.sequels_that_keep_sentences(), flagged)
+  transfers = moved.map(move => move.transfer)
+  scrap = rewrites.find(history, Hindsight(history, first.episodes, first.origins, transfers))
+
+  // Those sentences' words may have been mixed up with new ones, so read again without them.
+  if not scrap.episodes.is_empty() { tracker = track(history, scrap, moved) }
+  Reading { first, scrap, last: tracker.trails(tracker.sequels, flagged) }
+}
+
+fn Reading.is_in_deleted_sentence(self, letter: Serial) -> Bool {
+  @scrap.letters.has(letter)
+    or (@last.origins[letter] is some(origin) and @last.episodes[origin.episode].fate == :rewritten)
+}
+
+// A retry doesn't keep its sentence if it has ended up opening one, which may well be a new one.
+fn Tracker.sequels_that_keep_sentences(self) -> List<Sequel> {
+  openers = @page.opening_words()
+  @sequels.filter(
+    sequel => sequel.link == :copied
+      or not (@origins[sequel.letter] is some(origin) and openers.has(origin.episode))
+  )
 }
 
 fn Tracker.trails(self, joins: [Sequel], flagged: Set<Text>) -> Trails {
@@ -92,13 +114,15 @@ spec fn Tracker.keeps_what_shows(self) -> Bool {
   }
 }
 
-fn track(history: [Stroke], scrap: Scrap) -> Tracker {
+fn track(history: [Stroke], scrap: Scrap, moved: [Move]) -> Tracker {
   spec changes = strokes.changes_of(history)
   claim if all_fit(changes) { result.page.text() == text_after(changes) }
   claim result.keeps_what_shows()
 
   var tracker = Tracker { page: Page() }
+  leaving = moved.group_by(move => move.began)
   for done, stroke in history {
+    if leaving.get(done) is some(here) { tracker.hand_over_all(here) }
     tracker.apply(stroke, scrap)
     tracker.text_size += stroke.change.inserted.size - stroke.change.removed.size
     caret = stroke.change.caret_after()
@@ -109,6 +133,50 @@ fn track(history: [Stroke], scrap: Scrap) -> Tracker {
 
   tracker.finish()
   tracker
+}
+
+fn Tracker.hand_over_all(edit self, moved: [Move]) {
+  claim @page.text() == (old @page).text()
+
+  for move in moved { @hand_over(move) }
+}
+
+// The sentence's words will go on in its copy, so what's done to the original no longer counts.
+fn Tracker.hand_over(edit self, move: Move) {
+  claim @page.text() == (old @page).text()
+
+  span = @reread_in_place(@page.locate(move.span), no_writing())
+  var last: EpisodeId? = none
+  for offset, cell in @page.in_span(span).filter(cell => not cell.is_struck) {
+    if cell.episode is some(id) and id != last {
+      letter = move.transfer.pairs[offset].1
+      @sequels.push(Sequel { earlier: @latest_attempt(id), letter, link: :copied })
+      if @origins.get(letter) is some(some(pasted)) { @originals[pasted] = @last_try(id) }
+      last = id
+    }
+  }
+
+  spec before = @page.cells
+  @page.scrap(span)
+  proof page.same_writing_reads_the_same(@page.cells, before)
+}
+
+// A word's latest attempt, or if it's just a copy that a word has moved into, that word's.
+fn Tracker.last_try(self, id: EpisodeId) -> Attempt {
+  @originals.get(@latest_attempt(id)) else @episodes[id].latest()
+}
+
+fn Tracker.latest_attempt(self, id: EpisodeId) -> Origin {
+  Origin { episode: id, attempt: @episodes[id].attempts.size - 1 }
+}
+
+// Returns where the span's cells are once the spent ones have been rubbed out.
+fn Tracker.reread_in_place(edit self, span: Span, writing: Writing) -> Span {
+  claim @page.text() == (old @page).text()
+
+  cells_after = @page.cells.size - span.end
+  @reread(span, writing)
+  Span { start: span.start, end: @page.cells.size - cells_after }
 }
 
 fn Tracker.apply(edit self, stroke: Stroke, scrap: Scrap) {
@@ -128,10 +196,9 @@ fn Tracker.apply(edit self, stroke: Stroke, scrap: Scrap) {
   gap = @page.widen(span, cell => cell.is_struck or cell.char == ' ')
   times = stroke.times.map(at => @read_clock(at))
   if change.kind == :typed { @note_first_word(span, gap) }
-  words = @page.widen_to_words(gap)
-  cells_after = @page.cells.size - words.end
-  @reread(words, Writing { span, gap, kind: change.kind, times })
-  @judge_stops(Span { start: words.start, end: @page.cells.size - cells_after }, was_deleted: false)
+  writing = Writing { span, gap, kind: change.kind, times }
+  words = @reread_in_place(@page.widen_to_words(gap), writing)
+  @judge_stops(words, was_deleted: false)
 }
 
 // The first word that's typed after a wipe may turn out to put right the word that the wipe began
@@ -149,8 +216,9 @@ fn Tracker.note_first_word(edit self, span: Span, gap: Span) {
     if is_letter and not is_in_word {
       for id in wiped {
         @sequels.push(Sequel {
-          earlier: Origin { episode: id, attempt: @episodes[id].attempts.size - 1 },
+          earlier: @latest_attempt(id),
           letter: @origins.size - (span.end - index),
+          link: :first_after_wipe,
         })
       }
 
@@ -365,7 +433,7 @@ fn Tracker.notice_mend(edit self, caret: Size) {
   [word] = @page.words(span) else return
   last_letter = @page.cells[word.indexes[word.indexes.size - 1]]
   id = last_letter.episode else panic("an older letter has an episode")
-  if retyping.puts_right(@episodes[id].latest(), word.spelling) { @reread(span, no_writing()) }
+  if retyping.puts_right(@last_try(id), word.spelling) { @reread(span, no_writing()) }
 }
 
 fn no_writing() -> Writing {
@@ -538,9 +606,7 @@ fn Tracker.continue_deleted(self, edit heirs: [EpisodeId?], words: [Word], writi
   if pairing.is_rewording {
     for number in bitten {
       id = heirs[number] else panic("a word that was bitten into has an episode")
-      if not retyping.is_still(@episodes[id].latest(), words[number].spelling) {
-        heirs[number] = none
-      }
+      if not retyping.is_still(@last_try(id), words[number].spelling) { heirs[number] = none }
     }
   }
 }
@@ -600,7 +666,7 @@ fn Tracker.record(edit self, id: EpisodeId, word: Word, writing: Writing) {
     ended,
   })
 
-  origin = Origin { episode: id, attempt: @episodes[id].attempts.size - 1 }
+  origin = @latest_attempt(id)
   for index in word.indexes {
     if writing.span.has(index) {
       @origins[@origins.size - (writing.span.end - index)] = origin

@@ -181,8 +181,13 @@ fn aims_with_endings_joined(episode: Episode) -> (List<Aim>, Bool) {
     }
   }
 
-  joined.extend(targets[targets.size - 1].attempts)
-  handed_in = Aim { attempts: joined.sorted_by(attempt => attempt.ended) }
+  var handed_in = copy targets[targets.size - 1]
+  if not joined.is_empty() {
+    last = copy handed_in.last()
+    joined.extend(handed_in.attempts[..handed_in.attempts.size - 1])
+    handed_in = Aim { attempts: joined.sorted_by(attempt => attempt.ended) + [last] }
+  }
+
   (apart + [handed_in], was_fought or was_mended_with_other_ending(episode, handed_in))
 }
 

@@ -1,0 +1,171 @@
+// Finds the sentences that were moved by pasting a copy, and only then deleting the original.
+import ./drafts { Draft }
+import ./edits { Edit }
+import ./ledger { Serial, Transfer }
+import ./page { Span }
+import ./strokes { Stroke }
+
+// A sentence runs from its first letter through its stop.
+pub data Move {
+  began: Size,  // The stroke before which the original last read as its copy does.
+  span: Span,   // Where it stood then.
+  transfer: Transfer,
+}
+
+// A sentence that was pasted. It's known by its stop, and it may have been changed since.
+data Copy { stop: Serial, first: Serial, is_taken: Bool = false }
+
+// A sentence with a copy, as it was just before a stroke reached into it.
+data Original {
+  began: Size,
+  span: Span,
+  serials: List<Serial>,
+  chars: List<Char>,
+  since: Serial,  // When it was first on the page.
+  letters_left: Int,
+}
+
+type Finder {
+  copies: Map<List<Char>, List<Copy>> = Map(),
+  originals: List<Original> = [],
+  owners: Map<Serial, Size> = Map(),  // For each of their letters, the latest original that has it.
+  ages: Map<Serial, Serial> = Map(),  // A copy that's been moved into is as old as its original.
+  moves: List<Move> = [],
+}
+
+// `is_deleted` says whether a letter goes with its sentence when copies aren't taken into account.
+pub fn find(history: [Stroke], is_deleted: fn(Serial) -> Bool) -> List<Move> {
+  if not history.any(stroke => stroke.change.kind == :pasted) { return [] }
+
+  written = history.flat_map(stroke => stroke.change.inserted)
+  var finder = Finder {}, done = 0
+  _ = ledger.replay(history, (change, text, now) => {
+    draft = Draft { written, text }
+    cut = history[done].cut()
+    finder.note_originals(draft, cut, done)
+    for number in finder.take_letters(text[cut.start..cut.end]) {
+      // A sentence that lives on in some other way mustn't lose its fights along with a copy.
+      serials = finder.originals[number].serials
+      lives_on = not serials.any(is_deleted)
+      if lives_on and not is_cut_for_good(serials, text[cut.start..cut.end], history[done..]) {
+        continue
+      }
+
+      taken = taken_with(serials, draft, history[done])
+      finder.move_to_a_copy(number, draft, taken, done, is_deleted, must_stay: lives_on)
+    }
+
+    if change.kind == :pasted { finder.note_copies(written, change, now) }
+    done += 1
+  })
+
+  take finder.moves
+}
+
+// The first of these strokes takes the whole sentence, and the next doesn't undo that.
+fn is_cut_for_good(sentence: [Serial], taken: [Serial], history: [Stroke]) -> Bool {
+  cut = history[0].change
+  is_undone = history.get(1) is some(next)
+    and next.change.kind == :pasted
+    and next.change.position == cut.position
+  cut.inserted.is_empty()
+    and not is_undone
+    and taken.has(sentence[0])
+    and taken.has(sentence[sentence.size - 1])
+}
+
+// What the stroke had taken when the sentence's last letter went, since it may run on into a copy.
+fn taken_with(sentence: [Serial], draft: Draft, stroke: Stroke) -> Span {
+  cut = stroke.cut()
+  if stroke.stages.is_empty() { return cut }
+  letters = Set.of(sentence.filter(serial => page.is_word_letter(draft.written[serial])))
+  taken = draft.text[cut.start..cut.end]
+  first = taken.find_where(serial => letters.has(serial)) else return cut
+  last = taken.find_last_where(serial => letters.has(serial)) else return cut
+  stroke.stages.first_where(stage => stage.has(cut.start + first) and stage.has(cut.start + last))
+    else cut
+}
+
+// The finished sentences that this span reaches into, or touches.
+fn sentences_at(draft: Draft, span: Span) -> List<Span> {
+  var found = List<Span>(), place = span.start
+  while place <= span.end {
+    Span { start, end } = draft.sentence_at(place)
+    if end == draft.text.size { break }
+    first = draft.skip(start, char => not page.is_word_letter(char) and not page.is_ending(char))
+    if first < end { found.push(Span { start: first, end: end + 1 }) }
+    place = end + 1
+  }
+
+  found
+}
+
+fn Finder.note_copies(edit self, written: [Char], paste: Edit, now: Serial) {
+  text = List.filled_by(paste.inserted.size, offset => Serial(now + offset))
+  pasted = Draft { written, text }
+  for span in sentences_at(pasted, Span { start: 0, end: text.size }) {
+    new = Copy { stop: text[span.end - 1], first: text[span.start] }
+    @copies.get_or_insert(pasted.chars_in(span), []).push(new)
+  }
+}
+
+fn Finder.note_originals(edit self, draft: Draft, cut: Span, began: Size) {
+  if @copies.is_empty() { return }
+  for span in sentences_at(draft, cut) {
+    chars = draft.chars_in(span)
+    latest = @copies.get(chars)?.last() else continue
+    serials = draft.text[span.start..span.end]
+    letters = serials.filter(serial => page.is_word_letter(draft.written[serial]))
+    stop = serials[serials.size - 1]
+    since = @ages.get(stop) else max(stop, letters.min() else stop)
+    if latest.first < since { continue }
+    for letter in letters { @owners[letter] = @originals.size }
+    @originals.push(Original { began, span, serials, chars, since, letters_left: letters.size })
+  }
+}
+
+// Returns the originals that have now lost their last letter.
+fn Finder.take_letters(edit self, removed: [Serial]) -> List<Size> {
+  var gone = List<Size>()
+  for serial in removed {
+    number = @owners.swap_remove(serial) else continue
+    @originals[number].letters_left -= 1
+    if @originals[number].letters_left == 0 { gone.push(number) }
+  }
+
+  gone
+}
+
+// The best copy is one that will stay, and that no other sentence has moved into.
+fn Finder.move_to_a_copy(
+  edit self,
+  number: Size,
+  draft: Draft,
+  cut: Span,
+  ended: Size,
+  is_deleted: fn(Serial) -> Bool,
+  must_stay: Bool,
+) {
+  Original { began, span, serials, chars, since, .. } = @originals[number]
+  edit copies = @copies[chars]
+  var later = List.filled_by(copies.size, index => index)
+  later.retain(
+    index => copies[index].first > since and not (must_stay and is_deleted(copies[index].first))
+  )
+  later.sort_by(index => (is_deleted(copies[index].first), copies[index].is_taken))
+  for index in later {
+    place = place_if_unchanged(draft, copies[index], chars) else continue
+    if place.start < cut.end and cut.start < place.end { continue }  // It's going too.
+    copies[index].is_taken = true
+    @ages[copies[index].stop] = since
+    pairs = List.filled_by(chars.size, at => (serials[at], draft.text[place.start + at]))
+    @moves.push(Move { began, span, transfer: Transfer { stroke: ended, pairs } })
+    return
+  }
+}
+
+fn place_if_unchanged(draft: Draft, pasted: Copy, chars: [Char]) -> Span? {
+  end = (try draft.text.find(pasted.stop)) + 1
+  place = Span { start: try Size.of(end - chars.size), end }
+  if draft.chars_in(place) == chars { place } else { none }
+}
