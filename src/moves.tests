@@ -204,3 +204,16 @@ test "a misspelling that has moved can be mended in any way that it could have b
 
   expect student.attempts().contains("untill → until\n")
 }
+
+test "Undo brings back part of a deleted copy, and not the original that once stood there" {
+  var student = typing("My frend<<<iend came round. ")
+  student.paste(sentence)
+  student.cut(sentence)
+  student.press_after("round. ", "We ate. ")
+  student.press("<".repeat(student.text.size))
+  student.paste(sentence)
+  student.caret = 0
+  student.paste(sentence)
+  student.change(:typed, sentence.size, sentence.size, "")
+  expect student.attempts().contains("frend → friend")
+}
