@@ -1,6 +1,7 @@
 // Matches pastes with the deletions that they bring back. What's brought back has to be a stroke of
 // its own, and so does its return, or its text wouldn't be recognized.
 import ./edits { Edit }
+import ./page
 
 // Both hold the indexes of edits.
 pub data Pasting {
@@ -17,6 +18,12 @@ pub fn find(changes: [Edit]) -> Pasting {
   for index, change in changes {
     if not change.removed.is_empty() { deletions.get_or_insert(change.position, []).push(index) }
     if change.kind != :pasted or index < start { continue }
+
+    // An older deletion of the same text may be that of the sentence's original.
+    if undoes_sentence_of_run(changes[..index], change) {
+      start = index + 1
+      continue
+    }
 
     undo = if deletions.get(change.position) is some(here) {
       longest_undo(changes, here, index)
@@ -56,6 +63,31 @@ fn Pasting.add_undo(edit self, changes: [Edit], undo: Undo, first_paste: Int) {
   if end < first_paste or not is_one_run(changes[start..end]) {
     @seams.extend([start, end, first_paste])
   }
+}
+
+// The paste puts back a sentence at one end of the run of deleting that has just been made, which
+// took more besides.
+fn undoes_sentence_of_run(earlier: [Edit], paste: Edit) -> Bool {
+  if earlier.last()?.position != paste.position or not paste.inserted.any(page.is_ending) {
+    return false
+  }
+
+  size = paste.inserted.size
+  var run = List<Char>()
+  for deletion in reverse earlier {
+    if not deletion.inserted.is_empty() or run.size > size { break }
+    if deletion.removed == paste.inserted { return false }
+    if deletion.position == paste.position + run.size {
+      run.extend(deletion.removed)
+    } else if deletion.position == paste.position {
+      run.replace_range(0, 0, deletion.removed)
+    } else {
+      break
+    }
+  }
+
+  run.size > size
+    and (run.first_items(size) == paste.inserted or run.last_items(size) == paste.inserted)
 }
 
 fn is_one_run(deletions: [Edit]) -> Bool {
