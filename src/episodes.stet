@@ -41,6 +41,13 @@ pub fn Episode.latest(self) -> read Attempt {
 
 // When this attempt was replaced, or else deleted.
 pub fn Episode.dropped_at(self, attempt: Attempt) -> Moment {
+  // If nothing came after it, it was on the page until the episode was last touched.
+  claim if @attempts.all(other => other.ended <= attempt.ended) {
+    result == @last_touched
+  } else {
+    result > attempt.ended and any next in @attempts { next.ended == result }
+  }
+
   @attempts.first_where(next => next.ended > attempt.ended)?.ended else @last_touched
 }
 

@@ -181,3 +181,54 @@ test "a word's standing follows the order of the log, wherever on the page it's 
 
   expect "{standings(student)}".lower_ascii() == "{[("knife", deserved)]}"
 }
+
+test "uses from before a word was given up don't count" {
+  var student = typing("It was enormus<<os work.")
+  student.flag("enormos")
+  student.press(" An enormous dog. An enormous cat. An enormous rat.")
+  student.cut("enormos ")
+  expect standings(student) == [("enormous", :set_aside(none))]
+}
+
+type GivingUp = deleted | backspaced | replaced | replaced_twice | replaced_and_deleted
+type UseCount = Int where 0 <= it <= 4
+
+test "a fight ends just when its word is given up, however that's done" (
+  before: UseCount,
+  after: UseCount,
+  last: UseCount,
+  way: GivingUp,
+) {
+  var student = typing("It was enormus<<os work.")
+  student.flag("enormos")
+  student.press(" An enormous dog.".repeat(before))
+  if way == :backspaced {
+    student.press_after("enormos", "<<<<<<<")
+  } else {
+    student.cut("enormos")
+  }
+
+  if way is not :deleted | :backspaced { student.press("big") }
+  student.caret = student.text.size
+  student.press(" An enormous cat.".repeat(after))
+
+  // What becomes of the replacement is no part of the fight.
+  if way is :replaced_twice | :replaced_and_deleted { student.cut("big") }
+  if way == :replaced_twice { student.press("hard") }
+  student.caret = student.text.size
+  student.press(" An enormous rat.".repeat(last))
+
+  replacement: Text? = match way {
+    :replaced => "big"
+    :replaced_twice => "hard"
+    else => none
+  }
+
+  deserved: Standing = match after + last {
+    0 => :set_aside(replacement)
+    1 | 2 => :practicing
+    else => :fluent(after + last)
+  }
+
+  expect standings(student) == [("enormous", deserved)]
+}
