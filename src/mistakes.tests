@@ -38,3 +38,58 @@ test "another word, or another form of it, is no mistake" {
 test "nor is a false start" {
   expect exceptions("bec>because tha>the wa>we", none, is_finished: false) == []
 }
+
+const alphabet = "abcdefghijklmnopqrstuvwxyz"
+
+test "b and d, and p and q, are the only mirrored letters, whichever was typed" {
+  var pairs = List<Text>()
+  for one in alphabet.chars {
+    for other in alphabet.chars {
+      if are_mirrored(one, other) { pairs.push("{one}{other}") }
+    }
+  }
+
+  expect pairs == ["bd", "db", "pq", "qp"]
+}
+
+test "a mirrored letter is spelling wherever it is, and even if the word was broken off" {
+  var missed = List<Text>()
+  for word in "park happen sleep queen square bottle rabbit club dragon garden friend".words() {
+    for at in 0..word.size {
+      mirrored = match word[at] {
+        'b' => "d"
+        'd' => "b"
+        'p' => "q"
+        'q' => "p"
+        else => continue
+      }
+
+      spelling = word[..at] + mirrored + word[at + 1..]
+      for is_finished in [true, false] {
+        // A last key that's stopped at once may have been brushed on the way to the right one.
+        if not is_finished and at + 1 == word.size { continue }
+        if classify(Attempt { spelling, is_finished }, word) != :misspelling {
+          missed.push(spelling)
+        }
+      }
+    }
+  }
+
+  expect missed == []
+}
+
+// In each, the e is beside a key that it could have been brushed with.
+test "an e that's added at the end or before an ending is spelling, and elsewhere is a slip" {
+  spelling = """
+    useing>using confuseing>confusing adviseable>advisable desireable>desirable nerveous>nervous
+    ridiculouse>ridiculous humoreous>humorous adviseor>advisor kindely>kindly sadely>sadly
+    noisey>noisy scarey>scary windey>windy carde>card
+    """
+  expect exceptions(spelling, :misspelling) == []
+  expect exceptions("woerk>work gaerden>garden dreum>drum", :slip) == []
+}
+
+test "whether an e beside its neighbor is a stray key goes by just what follows it" {
+  begins_an_ending = alphabet.char_list().filter(next => not is_stray(['n', 'r', 'e', next], 2))
+  expect Text.from_chars(begins_an_ending) == "ailoy"
+}
