@@ -93,3 +93,26 @@ test "whether an e beside its neighbor is a stray key goes by just what follows 
   begins_an_ending = alphabet.char_list().filter(next => not is_stray(['n', 'r', 'e', next], 2))
   expect Text.from_chars(begins_an_ending) == "ailoy"
 }
+
+// These three try each letter in the other rules that tell spelling from a slip of one key.
+fn letters_that_are_spelling(pair: fn(Char) -> (Text, Text)) -> Text {
+  Text.from_chars(alphabet.char_list().filter(letter => {
+    (typed, wanted) = pair(letter)
+    by_one_key(typed.char_list(), wanted.char_list(), true) != :slip
+  }))
+}
+
+test "doubling a letter is spelling just if English might double it" {
+  expect letters_that_are_spelling(letter => ("tu{letter}{letter}1", "tu{letter}1"))
+    == "bcdefglmnoprstz"
+}
+
+test "leaving off a first letter is spelling just if it may be silent" {
+  expect letters_that_are_spelling(letter => ("12", "{letter}12")) == "ghkpw"
+}
+
+test "swapping an e with another letter is spelling just in ie, ei and a final le" {
+  expect letters_that_are_spelling(letter => ("1e{letter}9", "1{letter}e9")).replace("e", "") == "i"
+  expect letters_that_are_spelling(letter => ("1{letter}e9", "1e{letter}9")).replace("e", "") == "i"
+  expect letters_that_are_spelling(letter => ("1e{letter}", "1{letter}e")).replace("e", "") == "il"
+}
