@@ -1,20 +1,10 @@
 # Notes
 
 ## Open questions about the spec
-Each of these loses a fight that rule 7 could be read to keep.
-- If I delete a hard first word, type a finished sentence in its place and delete that too, whose fight
-  was it? Today it goes with the new sentence.
-- Does a fight that showed only in pauses outlast deleting the word? Today a word that was typed once and
-  removed is never marked.
-- If I wipe out the last word that's left of a sentence and type it again, is the sentence still there?
-  Today it's deleted.
-
-Each of these lists a word that rule 3 or 4 could be read to leave off.
-- Should the program carry a full dictionary? Today a good word that it doesn't know can pass for a
-  misspelling: changing "battle" to "bottle" is a fight, and replacing "maintain" sets aside "mountain".
-- Are three slips in one word a fight? Today they are, since "becuase, becasue, beacuse" is one. So are
-  two, in an unknown word that's then replaced.
-- Is a slip that makes a sound-alike ("buy" for "by") spelling? Today it is.
+- If I copy a sentence, cut the original and paste that elsewhere, and then change it and delete the copy,
+  is its fight gone? The rule for copies says so, but rule 7 doesn't. Today the fight stays.
+- Is "there" a retry of "their" after a wipe of three words or more? Today it is only if "their" was
+  flagged, since two sentences often begin alike by chance.
 
 ## Rules that must always hold
 1. Replaying my log gives my final text exactly. A log that doesn't add up is refused.
@@ -38,6 +28,9 @@ Each of these lists a word that rule 3 or 4 could be read to leave off.
 - One attempt that sounds right and is spelled wrong makes a struggle. So, in a word of five letters
   or more, do two pauses, a mistake with a pause, three discarded tries, or two unexplained mistakes.
   One unexplained mistake is enough if the word needed help, was flagged or is a well-known hard one.
+- Three slips in one word are a fight, and so are two in an unknown word that's then replaced. A slip
+  that makes a sound-alike ("buy" for "by") is spelling.
+- Pauses alone don't mark a word that's then just deleted.
 - Changing case, a number or an ending (walks to walked), or swapping one known word for another,
   isn't spelling. Swapping words that sound alike (their, there) is.
 - A word that was mended and then changed is judged as it was mended. A new ending doesn't set it aside.
@@ -51,16 +44,17 @@ Each of these lists a word that rule 3 or 4 could be read to leave off.
   A replacement has to be typed after the deletion, and stay, or the word counts as left out. Any
   replacement counts as an easier word. A known word that was put right and then just deleted is one to
   practice.
-- Changing three or more words at once is rewording, and no new word is taken to replace an old one.
-  A word at its edge that kept some letters goes on if it's the same word, or a misspelling put right.
+- Changing three or more words at once is rewording, and no new word is taken to replace an old one,
+  except for the retries below. A word at its edge that kept some letters goes on if it's the same word,
+  or a misspelling put right.
 - A word that's typed beside a misspelling and puts it right is a retry, if the misspelling is deleted
   next. It may be on either side, with a space or without, and the same run of typing may go on past it.
   The deletion may take other words too, but not the whole sentence.
 - So is the first word that's typed in a misspelling's place, after that was wiped out with any number of
   later words, if it puts it right and its sentence stays. In a rewording, a known word ("their") counts
   as a misspelling only if it's flagged, and the retry keeps its sentence unless it ends up opening one.
-- For those two, a word puts a misspelling right if the two sound the same, or are very close and the old one
-  was flagged or the new one is a well-known hard word. A finger slip isn't a misspelling, and an
+- For those two, a word puts a misspelling right if the two sound the same, or are very close and the
+  old one was flagged or the new one is a well-known hard word. A finger slip isn't a misspelling, and an
   unknown spelling that the log flags puts nothing right.
 - A sentence ends at `.`, `!`, `?`, `…` or any of Unicode's line breaks, except for the full stops that
   README.md gives. One that has no end yet needs three words, and letters that run together are one.
@@ -68,6 +62,8 @@ Each of these lists a word that rule 3 or 4 could be read to leave off.
   two at the end of the essay or of a line. What's typed before that is part of the sentence.
 - A word hasn't gone while any of its letters is on the page, or if only its ending was changed. A
   known word that was wiped out for a lookalike (The to Then) has.
+- Typing a sentence's last remaining word again doesn't keep the sentence.
+- A deleted first word goes with a finished sentence that's typed in its place and deleted too.
 - The whole word that a short one is deleted along with may be anywhere in the essay. Part of a word, a
   stray key or two, and a word that's corrected or pasted back don't count. An apostrophe isn't a
   letter. A paste or a suggestion between two deletions parts them, as typing does.

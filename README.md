@@ -111,10 +111,11 @@ That has limits, since a log doesn't say why a word was flagged, or when a flag 
   "definately" says nothing about "definately's", and a flag on a phrase says nothing about its words.
 
 ## How far to trust it
-The judgments are rules of thumb for English on a QWERTY keyboard, and not a diagnosis. There's no
-dictionary, only about 1,200 words in src/words/, so the spelling that was handed in is taken to be
-right unless a log flags it. And a good word that isn't among them can pass for a misspelling once
-it's replaced, by typing or by a suggestion. The rules have been tried on made-up typing, and not on
+The judgments are rules of thumb for English on a QWERTY keyboard, and not a diagnosis. The program
+carries no full dictionary, only about 1,200 words in src/words/, so the spelling that was handed in is
+taken to be right unless a log flags it. And a good word that isn't among them can pass for a
+misspelling once it's replaced, by typing or by a suggestion: changing "battle" to "bottle" is a fight,
+and replacing "maintain" sets aside "mountain". The rules have been tried on made-up typing, and not on
 real students'.
 
 The numbers below are those of the rules in NOTES.md. Each proof covers one stage of the program, for

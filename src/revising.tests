@@ -1098,3 +1098,25 @@ test "a sentence that's worn down to what looks like an abbreviation is still de
   student.retype("ms.", each("", "Their friend had items."))
   expect student.attempts() == "rewritten  4 words in deleted sentences\n"
 }
+
+test "a deleted first word goes with a sentence that's typed in its place and deleted too" {
+  var student = typing("I woke. Becos<<ause we left.")
+  student.retype("Because ", "Rain fell. ")
+  student.cut("Rain fell. ")
+  expect student.practice() == nothing_to_practice
+}
+
+test "pauses alone don't mark a word that's then just deleted" {
+  var student = typing("I saw a cro~cod~ile there.")
+  expect student.practice().contains("crocodile")
+  student.cut("crocodile ")
+  expect student.practice() == nothing_to_practice
+}
+
+test "typing a sentence's last remaining word again doesn't keep the sentence" {
+  var student = typing("I woke. My frend<<<iend came home. We left.")
+  student.cut("My friend came ")
+  student.press_after("left", " then")
+  student.retype("home", "home")
+  expect student.practice() == nothing_to_practice
+}

@@ -292,3 +292,9 @@ test "a slip, or a word that's changed by more than its ending, isn't joined to 
   expect fights(mending_and_changing("phnoe", "phone", "phoning")) == []
   expect fights(mending_and_changing("skweez", "squeeze", "press")) == ["?>press"]
 }
+
+test "three slips are a fight, and so is one that makes a sound-alike" {
+  expect fights(trying("becuase becasue because")) == []
+  expect fights(trying("becuase becasue beacuse because")) == ["because"]
+  expect fights(trying("buy by")) == ["by"]
+}
