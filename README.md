@@ -139,9 +139,11 @@ revised in many ways, and their lists are compared with a simple model's.
    still found. It counts as deleted, unless a word was typed again, when a deletion takes its stop or
    three letters of an unmended word that it was finished with. No word that's marked as deleted is
    judged a slip or a fight. Nor is a word that had one attempt and was then removed.
-   - Only tested: which characters are letters and stops; what counts as mended or typed again,
-     including short words; other unfinished sentences; getting the marks onto the right attempts
-     when old and new words were mixed; and that a later paste or suggestion doesn't wrongly undo them.
+   - Only tested: which characters are letters and stops, and which stops end a sentence; what counts as
+     mended or typed again, including short words; other unfinished sentences; getting the marks onto
+     the right attempts when old and new words were mixed; and that a paste or a suggestion doesn't
+     wrongly undo them. A sentence that has moved into a copy has no words left to mark, and which ones
+     have moved is only tested.
 4. **Slips.** Proved: a word is listed only if a use of that same word was judged a fight. A word in
    the final text is no fight if it was typed with no pause, straight off or after one or two slips, and
    never had another ending. A known word that was typed straight off is no fight, whatever became of

@@ -195,6 +195,13 @@ pub fn Hindsight.next_stop_or(
   start: Size,
   is_wanted: fn(Serial) -> Bool,
 ) -> Size {
+  require start <= text.size
+  claim start <= result <= text.size
+  claim result == text.size or @ends_a_sentence(text, result) or is_wanted(text[result])
+  claim every index in start..result {
+    not @ends_a_sentence(text, index) and not is_wanted(text[index])
+  }
+
   for index in start..text.size {
     if @is_stop(text, index) or is_wanted(text[index]) { return index }
   }
@@ -209,6 +216,15 @@ pub fn Hindsight.last_stop_or(
   end: Size,
   is_wanted: fn(Serial) -> Bool,
 ) -> Size? {
+  require end <= text.size
+  claim if result is some(found) {
+    found < end and (@ends_a_sentence(text, found) or is_wanted(text[found]))
+  }
+
+  claim every index in (result else -1) + 1..end {
+    not @ends_a_sentence(text, index) and not is_wanted(text[index])
+  }
+
   for index in reverse 0..end {
     if @is_stop(text, index) or is_wanted(text[index]) { return index }
   }

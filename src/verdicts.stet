@@ -123,8 +123,7 @@ pub fn judge(episode: Episode) -> List<Finding> {
   // already, when it had another ending.
   claim if episode.fate == :kept and result.last() is some(finding) {
     finding.verdict == judge_kept(Aim { attempts: finding.attempts })
-      or (finding.verdict == :struggle
-        and any attempt in episode.attempts { has_other_ending(attempt, episode.latest()) })
+      or (finding.verdict == :struggle and had_other_ending(episode))
   }
 
   (targets, was_fought) = aims_with_endings_joined(episode)
@@ -164,14 +163,26 @@ pub fn judge(episode: Episode) -> List<Finding> {
 // join those at the word that was handed in. Also returns whether that was a fight before its
 // ending was changed.
 fn aims_with_endings_joined(episode: Episode) -> (List<Aim>, Bool) {
+  claim if episode.attempts is [only] { result.0 is [aim] and aim.attempts == [only] }
+  claim result.0.sum(aim => aim.attempts.size) == episode.attempts.size
+  claim if result.1 {
+    result.0.last() is some(handed_in) and handed_in.attempts.size > 1 and had_other_ending(episode)
+  }
+
   targets = aims.of(episode)
-  if episode.fate != :kept or episode.attempts.size < 3 { return (targets, false) }
+  if episode.fate != :kept or episode.attempts.size < 3 or not had_other_ending(episode) {
+    return (targets, false)
+  }
+
   (earlier, final) = (targets[..targets.size - 1], episode.latest())
   forms = targets.filter(aim => aim.last() == final or has_other_ending(aim.last(), final))
   retried_at = forms.filter_map(aim => aim.attempts.get(1)?.ended).min()
 
   var apart = List<Aim>(), joined = List<Attempt>(), was_fought = false
-  for aim in earlier {
+  for done, aim in earlier {
+    invariant apart.sum(kept => kept.attempts.size) + joined.size
+      == earlier[..done].sum(seen => seen.attempts.size)
+
     is_retried = retried_at is some(time) and time <= aim.last().ended
     if is_retried and has_other_ending(aim.last(), final) and would_be_lost(episode, aim) {
       joined.extend(aim.attempts)
@@ -188,7 +199,12 @@ fn aims_with_endings_joined(episode: Episode) -> (List<Aim>, Bool) {
     handed_in = Aim { attempts: joined.sorted_by(attempt => attempt.ended) + [last] }
   }
 
-  (apart + [handed_in], was_fought or was_mended_with_other_ending(episode, handed_in))
+  was_fought = was_fought or was_mended_with_other_ending(episode, handed_in)
+  (apart + [handed_in], was_fought and handed_in.attempts.size > 1)
+}
+
+fn had_other_ending(episode: Episode) -> Bool {
+  episode.attempts.any(attempt => has_other_ending(attempt, episode.latest()))
 }
 
 fn has_other_ending(attempt: Attempt, final: Attempt) -> Bool {
