@@ -25,3 +25,11 @@ assert run("text") == "".join(text)
 assert run("attempts") == "struggle     frend → friend\nfinger slip  teh → the\n" * 2200
 listed = [line.split() for line in run("practice").splitlines() if "tries" in line]
 assert listed == [["friend", "fr[ie]nd", "4,400", "tries"]], listed
+
+# The whole essay is moved, by pasting a copy and then deleting the original.
+with open("essay.jsonl", "a") as log:
+    for op, pos in [("paste", len(text)), ("delete", 0)]:
+        event = {"at": "2027-01-04T16:00:00Z", "op": op, "pos": pos, "text": "".join(text)}
+        print(json.dumps(event), file=log)
+
+assert run("attempts") == "struggle     frend → friend\nfinger slip  teh → the\n" * 2200
