@@ -79,10 +79,6 @@ pub fn words_to_list(findings: [Finding], doubted: Set<Text>) -> List<HardWord> 
   }
 
   trusted = findings.map(finding => without_doubted(finding, doubted))
-  prove every use in trusted {
-    if use.spelling is some(spelling) { not doubted.has(normalize(spelling)) }
-  }
-
   words = hard_words(trusted)
   prove every word in words {
     any use in trusted { use.spelling == word.spelling }

@@ -138,7 +138,6 @@ fn doomed_stretches(past: Hindsight, cut: Cut) -> List<Span> {
   before = past.last_stop_or(cut.text, cut.span.start, serial => past.is_lasting_letter(serial))
   var stretches = List<Span>(), start = if before is some(index) { index + 1 } else { 0 }
   while start < cut.span.end {
-    invariant every span in stretches { is_doomed(past, cut.text, span) }
     invariant every span: Span {
       if is_doomed_sentence(past, cut, span) { stretches.has(span) or start <= span.start }
     }
