@@ -217,3 +217,15 @@ test "Undo brings back part of a deleted copy, and not the original that once st
   student.change(:typed, sentence.size, sentence.size, "")
   expect student.attempts().contains("frend → friend")
 }
+
+test "two sentences that read alike can each be cut and pasted, and neither is the other's copy" {
+  var student = typing("We ate. A nife fell. A nife fell. ")
+  for _ in 0..2 {
+    student.change(:typed, student.text.size - "A nife fell. ".size, "A nife fell. ".size, "")
+    student.caret = 0
+    student.paste("A nife fell. ")
+  }
+
+  student.press_after("A ", "k")
+  expect student.attempts().contains("nife → knife") and not student.attempts().contains("pasted")
+}
