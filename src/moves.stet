@@ -33,8 +33,13 @@ type Finder {
   moves: List<Move> = [],
 }
 
-// `is_deleted` says whether a letter goes with its sentence when copies aren't taken into account.
-pub fn find(history: [Stroke], is_deleted: fn(Serial) -> Bool) -> List<Move> {
+// What a letter seems to be when copies aren't taken into account.
+pub data Seeming {
+  is_deleted: Bool,  // It goes with its sentence.
+  is_pasted: Bool,   // Its word was new when it was pasted, and wasn't a typed one coming back.
+}
+
+pub fn find(history: [Stroke], seeming: fn(Serial) -> Seeming) -> List<Move> {
   if not history.any(stroke => stroke.change.kind == :pasted) { return [] }
 
   written = history.flat_map(stroke => stroke.change.inserted)
@@ -44,15 +49,14 @@ pub fn find(history: [Stroke], is_deleted: fn(Serial) -> Bool) -> List<Move> {
     cut = history[done].cut()
     finder.note_originals(draft, cut, done)
     for number in finder.take_letters(text[cut.start..cut.end]) {
-      // A sentence that lives on in some other way mustn't lose its fights along with a copy.
       serials = finder.originals[number].serials
-      lives_on = not serials.any(is_deleted)
+      lives_on = not serials.any(serial => seeming(serial).is_deleted)
       if lives_on and not is_cut_for_good(serials, text[cut.start..cut.end], history[done..]) {
         continue
       }
 
       taken = taken_with(serials, draft, history[done])
-      finder.move_to_a_copy(number, draft, taken, done, is_deleted, must_stay: lives_on)
+      finder.move_to_a_copy(number, draft, taken, done, seeming, lives_on)
     }
 
     if change.kind == :pasted { finder.note_copies(written, change, now) }
@@ -136,23 +140,28 @@ fn Finder.take_letters(edit self, removed: [Serial]) -> List<Size> {
   gone
 }
 
-// The best copy is one that will stay, and that no other sentence has moved into.
+// The best copy is one that will stay, and that no other sentence has moved into. A sentence
+// that lives on in some other way only leaves that for a true copy that stays.
 fn Finder.move_to_a_copy(
   edit self,
   number: Size,
   draft: Draft,
   cut: Span,
   ended: Size,
-  is_deleted: fn(Serial) -> Bool,
-  must_stay: Bool,
+  seeming: fn(Serial) -> Seeming,
+  lives_on: Bool,
 ) {
   Original { began, span, serials, chars, since, .. } = @originals[number]
   edit copies = @copies[chars]
   var later = List.filled_by(copies.size, index => index)
-  later.retain(
-    index => copies[index].first > since and not (must_stay and is_deleted(copies[index].first))
-  )
-  later.sort_by(index => (is_deleted(copies[index].first), copies[index].is_taken))
+  later.retain(index => copies[index].first > since)
+  if lives_on {
+    later.retain(
+      index => seeming(copies[index].first) is Seeming { is_deleted: false, is_pasted: true }
+    )
+  }
+
+  later.sort_by(index => (seeming(copies[index].first).is_deleted, copies[index].is_taken))
   for index in later {
     place = place_if_unchanged(draft, copies[index], chars) else continue
     if place.start < cut.end and cut.start < place.end { continue }  // It's going too.

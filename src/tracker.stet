@@ -6,7 +6,7 @@ import ./flags
 import ./hindsight { Hindsight, Origin }
 import ./inheritance { is_sole_holder }
 import ./ledger { Serial }
-import ./moves { Move }
+import ./moves { Move, Seeming }
 import ./page { Cell, EpisodeId, Page, Span, Word }
 import ./retyping
 import ./rewrites { Scrap }
@@ -60,7 +60,7 @@ pub fn follow(history: [Edit]) -> Followed {
   flagged = flags.spellings(history)
   ordered = beside.reorder(gathered, flagged)
   var reading = read_through(ordered, flagged, [])
-  moved = moves.find(ordered, letter => reading.is_in_deleted_sentence(letter))
+  moved = moves.find(ordered, letter => reading.seeming(letter))
   if not moved.is_empty() { reading = read_through(ordered, flagged, moved) }
 
   doubted = flags.doubted(history, gathered, letter => {
@@ -89,9 +89,13 @@ fn read_through(history: [Stroke], flagged: Set<Text>, moved: [Move]) -> Reading
   Reading { first, scrap, last: tracker.trails(tracker.sequels, flagged) }
 }
 
-fn Reading.is_in_deleted_sentence(self, letter: Serial) -> Bool {
-  @scrap.letters.has(letter)
-    or (@last.origins[letter] is some(origin) and @last.episodes[origin.episode].fate == :rewritten)
+fn Reading.seeming(self, letter: Serial) -> Seeming {
+  Seeming {
+    is_deleted: @scrap.letters.has(letter)
+      or (@last.origins[letter] is some(last) and @last.episodes[last.episode].fate == :rewritten),
+    is_pasted: @first.origins[letter] is some(first)
+      and @first.episodes[first.episode].attempts[first.attempt].kind == :pasted,
+  }
 }
 
 // A retry doesn't keep its sentence if it has ended up opening one, which may well be a new one.
