@@ -323,3 +323,16 @@ test "however two sentences are each rewritten twice, none of their fights is le
 
   expect essay.listed() == []
 }
+
+test "a sentence that's only seen to be deleted once its neighbor has moved can move too" {
+  var essay = Essay { first_hard_word: 0 }
+  for place in 0..2 {
+    essay.add_sentence(place, [:fight, :plain, :plain], 1 + u8(place))
+  }
+
+  essay.copy_then_delete(1, 2, :selecting, 1)
+  essay.add_sentence(1, [:plain, :plain, :plain], 0)
+  essay.copy_then_delete(0, 1, :selecting, 1)
+  essay.copy_then_delete(4, 0, :selecting, none)
+  expect essay.listed() == ["becos>because", "frend>friend"]
+}
