@@ -33,13 +33,14 @@ type Finder {
   moves: List<Move> = [],
 }
 
-// What a letter seems to be when copies aren't taken into account.
+// What a letter seems to be while its sentence isn't taken to have moved.
 pub data Seeming {
   is_deleted: Bool,  // It goes with its sentence.
   is_pasted: Bool,   // Its word was new when it was pasted, and wasn't a typed one coming back.
 }
 
-pub fn find(history: [Stroke], seeming: fn(Serial) -> Seeming) -> List<Move> {
+// `seeming` goes by serial.
+pub fn find(history: [Stroke], seeming: [Seeming]) -> List<Move> {
   if not history.any(stroke => stroke.change.kind == :pasted) { return [] }
 
   written = history.flat_map(stroke => stroke.change.inserted)
@@ -50,7 +51,7 @@ pub fn find(history: [Stroke], seeming: fn(Serial) -> Seeming) -> List<Move> {
     finder.note_originals(draft, cut, done)
     for number in finder.take_letters(text[cut.start..cut.end]) {
       serials = finder.originals[number].serials
-      lives_on = not serials.any(serial => seeming(serial).is_deleted)
+      lives_on = not serials.any(serial => seeming[serial].is_deleted)
       if lives_on and not is_cut_for_good(serials, text[cut.start..cut.end], history[done..]) {
         continue
       }
@@ -148,7 +149,7 @@ fn Finder.move_to_a_copy(
   draft: Draft,
   cut: Span,
   ended: Size,
-  seeming: fn(Serial) -> Seeming,
+  seeming: [Seeming],
   lives_on: Bool,
 ) {
   Original { began, span, serials, chars, since, .. } = @originals[number]
@@ -157,11 +158,11 @@ fn Finder.move_to_a_copy(
   later.retain(index => copies[index].first > since)
   if lives_on {
     later.retain(
-      index => seeming(copies[index].first) is Seeming { is_deleted: false, is_pasted: true }
+      index => seeming[copies[index].first] is Seeming { is_deleted: false, is_pasted: true }
     )
   }
 
-  later.sort_by(index => (seeming(copies[index].first).is_deleted, copies[index].is_taken))
+  later.sort_by(index => (seeming[copies[index].first].is_deleted, copies[index].is_taken))
   for index in later {
     place = place_if_unchanged(draft, copies[index], chars) else continue
     if place.start < cut.end and cut.start < place.end { continue }  // It's going too.

@@ -59,10 +59,7 @@ pub fn follow(history: [Edit]) -> Followed {
   gathered = strokes.gather(history)
   flagged = flags.spellings(history)
   ordered = beside.reorder(gathered, flagged)
-  var reading = read_through(ordered, flagged, [])
-  moved = moves.find(ordered, letter => reading.seeming(letter))
-  if not moved.is_empty() { reading = read_through(ordered, flagged, moved) }
-
+  var reading = read_with_moves(ordered, flagged)
   doubted = flags.doubted(history, gathered, letter => {
     origin = reading.first.origins[letter] else return []
     copy reading.first.episodes[origin.episode].attempts[origin.attempt..]
@@ -77,6 +74,23 @@ pub fn follow(history: [Edit]) -> Followed {
 // The history as it was first read, the deleted sentences that hindsight found in that, and the
 // history without those.
 data Reading { first: Trails, scrap: Scrap, last: Trails }
+
+// Following one move can show that another sentence was deleted, which may then have moved too.
+fn read_with_moves(history: [Stroke], flagged: Set<Text>) -> Reading {
+  var reading = read_through(history, flagged, []), moved = List<Move>()
+  var seeming = List.filled_by(reading.first.origins.size, letter => reading.seeming(letter))
+  loop {
+    found = moves.find(history, seeming)
+    if found == moved { return reading }
+    moved = found
+    reading = read_through(history, flagged, moved)
+
+    // None is ever unmarked, so this comes to an end.
+    for letter in 0..seeming.size {
+      if reading.seeming(letter).is_deleted { seeming[letter].is_deleted = true }
+    }
+  }
+}
 
 fn read_through(history: [Stroke], flagged: Set<Text>, moved: [Move]) -> Reading {
   var tracker = track(history, Scrap {}, moved)
