@@ -229,3 +229,17 @@ test "two sentences that read alike can each be cut and pasted, and neither is t
   student.press_after("A ", "k")
   expect student.attempts().contains("nife → knife") and not student.attempts().contains("pasted")
 }
+
+test "a copy that took the place of a stray key brings no help along when it moves on" {
+  var student = typing("Becos<<ause it fell. ")
+  text = Text.from_chars(student.text)
+  student.caret = 0
+  student.press("x<")
+  for _ in 0..2 {
+    student.caret = 0
+    student.paste(text)
+    student.change(:typed, text.size, text.size, "")
+  }
+
+  expect student.attempts().contains("  Becos → Because\n")
+}
