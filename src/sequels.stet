@@ -3,6 +3,7 @@ import ./episodes { Episode }
 import ./hindsight { Origin }
 import ./ledger { Serial }
 import ./lexicon
+import ./mistakes
 import ./page { EpisodeId }
 import ./retyping
 
@@ -86,13 +87,18 @@ fn Joiner.move_into_copy(edit self, id: EpisodeId, later: Origin) {
   if not so_far.any(tried => tried.word() == moved.word()) { return }  // It ran into another word.
 
   // The copy has a history of its own, as when another sentence has moved into it.
-  if @episodes[id].attempts.size == 1 and moved.pauses == 0 {
-    @episodes[id].attempts.clear()
-    @redirect(Origin { episode: id, attempt: 0 }, later.episode, [later.attempt])
+  last = @episodes[id].attempts.size - 1
+  took_effort = moved.pauses > 0
+    or @episodes[id].attempts[..last].any(
+      tried => mistakes.classify(tried, moved.word()) is not none
+    )
+  if not took_effort {
+    @episodes[id].attempts.truncate(last)
+    @redirect(Origin { episode: id, attempt: last }, later.episode, [later.attempt])
   } else {
     @carry_on(id, Origin { episode: later.episode, attempt: 0 })
-    if edit @episodes[id].attempts.last() is some(last) {
-      last.ended = max(last.ended, moved.ended)
+    if edit @episodes[id].attempts.last() is some(final) {
+      final.ended = max(final.ended, moved.ended)
     }
   }
 }
