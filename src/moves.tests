@@ -243,3 +243,15 @@ test "a copy that took the place of a stray key brings no help along when it mov
 
   expect student.attempts().contains("  Becos → Because\n")
 }
+
+test "a sentence has moved even if another copy is then pasted where its last piece was" {
+  text = "We sat there tomorow. "
+  var student = typing(text)
+  student.caret = 0
+  student.paste(text)
+  student.change(:typed, 2 * text.size - "tomorow. ".size, "tomorow. ".size, "")
+  student.press("Rain fell. ")
+  student.change(:typed, text.size, "We sat there ".size, "")
+  student.paste(text)
+  expect student.attempts() == "Every word went down in one go.\n"
+}
