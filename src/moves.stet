@@ -1,6 +1,5 @@
 // Finds the sentences that were moved by pasting a copy, and only then deleting the original.
 import ./drafts { Draft }
-import ./edits { Edit }
 import ./ledger { Serial, Transfer }
 import ./page { Span }
 import ./strokes { Stroke }
@@ -26,7 +25,7 @@ data Original {
 }
 
 type Finder {
-  copies: Map<List<Char>, List<Copy>> = Map(),
+  copies: Map<List<Char>, List<Copy>>,
   originals: List<Original> = [],
   owners: Map<Serial, Size> = Map(),  // For each of their letters, the latest original that has it.
   ages: Map<Serial, Serial> = Map(),  // A copy that's been moved into is as old as its original.
@@ -41,42 +40,44 @@ pub data Seeming {
 
 // `seeming` goes by serial.
 pub fn find(history: [Stroke], seeming: [Seeming]) -> List<Move> {
-  if not history.any(stroke => stroke.change.kind == :pasted) { return [] }
-
   written = history.flat_map(stroke => stroke.change.inserted)
-  var finder = Finder {}, done = 0
-  _ = ledger.replay(history, (change, text, now) => {
+  var finder = Finder { copies: copies_in(history, written) }, done = 0
+  if finder.copies.is_empty() { return [] }
+  _ = ledger.replay(history, (_, text, now) => {
     draft = Draft { written, text }
     cut = history[done].cut()
-    finder.note_originals(draft, cut, done)
+    finder.note_originals(draft, cut, done, now)
     for number in finder.take_letters(text[cut.start..cut.end]) {
-      serials = finder.originals[number].serials
+      Original { serials, chars, .. } = finder.originals[number]
+      is_whole_cut = takes_all_of(serials, text[cut.start..cut.end])
+
+      // One that went in pieces doesn't live on in a copy that's pasted where they were.
+      is_pasted_later = finder.copies[chars].last() is some(last) and last.first >= now
       lives_on = not serials.any(serial => seeming[serial].is_deleted)
-      if lives_on and not is_cut_for_good(serials, text[cut.start..cut.end], history[done..]) {
-        continue
-      }
+        and (is_whole_cut or not is_pasted_later)
+      if lives_on and not (is_whole_cut and is_for_good(history[done..])) { continue }
 
       taken = taken_with(serials, draft, history[done])
-      finder.move_to_a_copy(number, draft, taken, done, seeming, lives_on)
+      finder.move_to_a_copy(number, draft, taken, done, now, seeming, lives_on)
     }
 
-    if change.kind == :pasted { finder.note_copies(written, change, now) }
     done += 1
   })
 
   take finder.moves
 }
 
-// The first of these strokes takes the whole sentence, and the next doesn't undo that.
-fn is_cut_for_good(sentence: [Serial], taken: [Serial], history: [Stroke]) -> Bool {
+fn takes_all_of(sentence: [Serial], taken: [Serial]) -> Bool {
+  taken.has(sentence[0]) and taken.has(sentence[sentence.size - 1])
+}
+
+// The first of these strokes only deletes, and the next doesn't undo that.
+fn is_for_good(history: [Stroke]) -> Bool {
   cut = history[0].change
   is_undone = history.get(1) is some(next)
     and next.change.kind == :pasted
     and next.change.position == cut.position
-  cut.inserted.is_empty()
-    and not is_undone
-    and taken.has(sentence[0])
-    and taken.has(sentence[sentence.size - 1])
+  cut.inserted.is_empty() and not is_undone
 }
 
 // What the stroke had taken when the sentence's last letter went, since it may run on into a copy.
@@ -105,20 +106,28 @@ fn sentences_at(draft: Draft, span: Span) -> List<Span> {
   found
 }
 
-fn Finder.note_copies(edit self, written: [Char], paste: Edit, now: Serial) {
-  text = List.filled_by(paste.inserted.size, offset => Serial(now + offset))
-  pasted = Draft { written, text }
-  for span in sentences_at(pasted, Span { start: 0, end: text.size }) {
-    new = Copy { stop: text[span.end - 1], first: text[span.start] }
-    @copies.get_or_insert(pasted.chars_in(span), []).push(new)
+// Each finished sentence that was ever pasted, by its text, oldest first.
+fn copies_in(history: [Stroke], written: [Char]) -> Map<List<Char>, List<Copy>> {
+  var copies = Map<List<Char>, List<Copy>>(), now = 0
+  for stroke in history {
+    size = stroke.change.inserted.size
+    now += size
+    if stroke.change.kind != :pasted { continue }
+    text = List.filled_by(size, offset => Serial(now - size + offset))
+    paste = Draft { written, text }
+    for span in sentences_at(paste, Span { start: 0, end: size }) {
+      new = Copy { stop: text[span.end - 1], first: text[span.start] }
+      copies.get_or_insert(paste.chars_in(span), []).push(new)
+    }
   }
+
+  copies
 }
 
-fn Finder.note_originals(edit self, draft: Draft, cut: Span, began: Size) {
-  if @copies.is_empty() { return }
+fn Finder.note_originals(edit self, draft: Draft, cut: Span, began: Size, now: Serial) {
   for span in sentences_at(draft, cut) {
     chars = draft.chars_in(span)
-    latest = @copies.get(chars)?.last() else continue
+    latest = @copies.get(chars)?.last_where(pasted => pasted.first < now) else continue
     serials = draft.text[span.start..span.end]
     letters = serials.filter(serial => page.is_word_letter(draft.written[serial]))
     stop = serials[serials.size - 1]
@@ -149,13 +158,14 @@ fn Finder.move_to_a_copy(
   draft: Draft,
   cut: Span,
   ended: Size,
+  now: Serial,
   seeming: [Seeming],
   lives_on: Bool,
 ) {
   Original { began, span, serials, chars, since, .. } = @originals[number]
   edit copies = @copies[chars]
   var later = List.filled_by(copies.size, index => index)
-  later.retain(index => copies[index].first > since)
+  later.retain(index => since < copies[index].first < now)
   if lives_on {
     later.retain(
       index => seeming[copies[index].first] is Seeming { is_deleted: false, is_pasted: true }
