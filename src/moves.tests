@@ -255,3 +255,15 @@ test "a sentence has moved even if another copy is then pasted where its last pi
   student.paste(text)
   expect student.attempts() == "Every word went down in one go.\n"
 }
+
+test "a copy that was added to can move in pieces, though the last reads as it once did" {
+  var student = with_a_copy()
+  student.cut(sentence)
+  student.press_after("lunch. ", "Then ")
+  student.caret = 0
+  student.paste("Then {sentence}")
+  student.change(:typed, student.find("lunch. ") + "lunch. ".size, "Then ".size, "")
+  student.press("Rain fell. ")
+  student.press(">".repeat(sentence.size))
+  expect student.attempts() == fight
+}
