@@ -127,12 +127,17 @@ fn copies_in(history: [Stroke], written: [Char]) -> Map<List<Char>, List<Copy>> 
 fn Finder.note_originals(edit self, draft: Draft, cut: Span, began: Size, now: Serial) {
   for span in sentences_at(draft, cut) {
     chars = draft.chars_in(span)
-    latest = @copies.get(chars)?.last_where(pasted => pasted.first < now) else continue
+    copies = @copies.get(chars) else continue
     serials = draft.text[span.start..span.end]
     letters = serials.filter(serial => page.is_word_letter(draft.written[serial]))
     stop = serials[serials.size - 1]
     since = @ages.get(stop) else max(stop, letters.min() else stop)
-    if latest.first < since { continue }
+    has_copy = copies.any(
+      pasted => since < pasted.first < now
+        and pasted.stop != stop
+        and place_if_unchanged(draft, pasted, chars) is not none
+    )
+    if not has_copy { continue }
     for letter in letters { @owners[letter] = @originals.size }
     @originals.push(Original { began, span, serials, chars, since, letters_left: letters.size })
   }
