@@ -252,7 +252,7 @@ test "a sentence has moved even if another copy is then pasted where its last pi
   student.change(:typed, 2 * text.size - "tomorow. ".size, "tomorow. ".size, "")
   student.press("Rain fell. ")
   student.change(:typed, text.size, "We sat there ".size, "")
-  student.paste(text)
+  student.paste(each("We sat there tomorow. ", "We sat there all day. "))
   expect student.attempts() == "Every word went down in one go.\n"
 }
 
