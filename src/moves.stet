@@ -2,6 +2,7 @@
 import ./drafts { Draft }
 import ./ledger { Serial, Transfer }
 import ./page { Span }
+import ./retyping
 import ./strokes { Stroke }
 
 // A sentence runs from its first letter through its stop.
@@ -51,10 +52,9 @@ pub fn find(history: [Stroke], seeming: [Seeming]) -> List<Move> {
       Original { serials, chars, .. } = finder.originals[number]
       is_whole_cut = takes_all_of(serials, text[cut.start..cut.end])
 
-      // One that went in pieces doesn't live on in a copy that's pasted where they were.
-      is_pasted_later = finder.copies[chars].last() is some(last) and last.first >= now
+      // One that went in pieces doesn't live on in a like one that's pasted where they were.
       lives_on = not serials.any(serial => seeming[serial].is_deleted)
-        and (is_whole_cut or not is_pasted_later)
+        and (is_whole_cut or not finder.has_like_paste_since(chars, now))
       if lives_on and not (is_whole_cut and is_for_good(history[done..])) { continue }
 
       taken = taken_with(serials, draft, history[done])
@@ -141,6 +141,17 @@ fn Finder.note_originals(edit self, draft: Draft, cut: Span, began: Size, now: S
     for letter in letters { @owners[letter] = @originals.size }
     @originals.push(Original { began, span, serials, chars, since, letters_left: letters.size })
   }
+}
+
+// A piece of the sentence doesn't count, since that may be Undo.
+fn Finder.has_like_paste_since(self, sentence: [Char], time: Serial) -> Bool {
+  text = Text.from_chars(sentence)
+  @copies.any((chars, copies) => {
+    is_piece = chars.size < sentence.size and text.contains(Text.from_chars(chars))
+    copies.any(pasted => pasted.first >= time)
+      and not is_piece
+      and retyping.repeated_words(sentence, chars).any(word => not word.is_empty())
+  })
 }
 
 // Returns the originals that have now lost their last letter.
