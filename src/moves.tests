@@ -267,3 +267,19 @@ test "a copy that was added to can move in pieces, though the last reads as it o
   student.press(">".repeat(sentence.size))
   expect student.attempts() == fight
 }
+
+test "a word that's moved twice and then mended by deleting had no help" {
+  text = "We sat untill dark. "
+  var student = typing("{text}Go. ")
+  for _ in 0..2 {
+    student.caret = 0
+    student.paste(text)
+    student.change(:typed, text.size, text.size, "")
+  }
+
+  student.press_after("until", ">")
+  student.cut("We sat until dark. ")
+  student.caret = student.text.size
+  student.paste("We sat until dark. ")
+  expect student.attempts() == "struggle  untill → until\n"
+}
