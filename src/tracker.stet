@@ -169,7 +169,10 @@ fn Tracker.hand_over(edit self, move: Move) {
     if cell.episode is some(id) and id != last {
       letter = move.transfer.pairs[offset].1
       @sequels.push(Sequel { earlier: @latest_attempt(id), letter, link: :copied })
-      if @origins.get(letter) is some(some(pasted)) { @originals[pasted] = @last_try(id) }
+      if @origins.get(letter) is some(some(pasted)) and @last_try(id).kind != :pasted {
+        @originals[pasted] = @last_try(id)
+      }
+
       last = id
     }
   }
