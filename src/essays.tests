@@ -336,3 +336,19 @@ test "a sentence that's only seen to be deleted once its neighbor has moved can 
   essay.copy_then_delete(4, 0, :selecting, none)
   expect essay.listed() == ["becos>because", "frend>friend"]
 }
+
+test "the word that a copy was pasted over doesn't move on with it" {
+  var essay = Essay { first_hard_word: 0 }
+  essay.add_sentence(0, [:fight, :slip, :plain], 0)
+  essay.add_sentence(1, [:fight, :plain, :fight_left_for_later], 2)
+  steps: List<Step> = [
+    :delete_sentence(4, :selecting),
+    :copy_then_delete(7, 2, :backspacing, 3),
+    :rewrite_sentence(11, 1, false, [:plain, :fight_left_for_later, :plain]),
+    :copy_then_delete(4, 7, :word_by_word, 4),
+    :retype_word(11, 3, :word_by_word),
+    :copy_then_delete(10, 6, :word_by_word, 1),
+  ]
+  for step in steps { essay.revise(step) }
+  expect essay.listed() == ["becos>because"]
+}
