@@ -1,5 +1,5 @@
 // Joins episodes that the tracker took for two words, once it's known that they were one.
-import ./episodes { Episode }
+import ./episodes { Attempt, Episode }
 import ./hindsight { Origin }
 import ./ledger { Serial }
 import ./lexicon
@@ -88,10 +88,8 @@ fn Joiner.move_into_copy(edit self, id: EpisodeId, later: Origin) {
 
   // The copy has a history of its own, as when another sentence has moved into it.
   last = @episodes[id].attempts.size - 1
-  took_effort = moved.pauses > 0
-    or @episodes[id].attempts[..last].any(
-      tried => mistakes.classify(tried, moved.word()) is not none
-    )
+  took_effort =
+    moved.pauses > 0 or @episodes[id].attempts[..last].any(tried => is_try_at(tried, moved.word()))
   if not took_effort {
     @episodes[id].attempts.truncate(last)
     @redirect(Origin { episode: id, attempt: last }, later.episode, [later.attempt])
@@ -101,6 +99,10 @@ fn Joiner.move_into_copy(edit self, id: EpisodeId, later: Origin) {
       final.ended = max(final.ended, moved.ended)
     }
   }
+}
+
+fn is_try_at(tried: Attempt, word: Str) -> Bool {
+  mistakes.classify(tried, word) is not none and retyping.leads_to(tried, word)
 }
 
 // Moves this attempt, and those that followed it, to the end of that episode.
