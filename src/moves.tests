@@ -283,3 +283,13 @@ test "a word that's moved twice and then mended by deleting had no help" {
   student.paste("We sat until dark. ")
   expect student.attempts() == "struggle  untill → until\n"
 }
+
+test "a word that's added to a moved sentence goes with it, in any number of goes" {
+  var student = with_a_copy()
+  student.cut(sentence)
+  student.press_after("lunch. ", "Becos<<ause ")
+  student.cut("Because ")
+  student.press("Rain fell. ")
+  student.cut(sentence)
+  expect student.attempts() == "rewritten  5 words in deleted sentences\n"
+}

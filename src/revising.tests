@@ -1120,3 +1120,15 @@ test "typing a sentence's last remaining word again doesn't keep the sentence" {
   student.retype("home", "home")
   expect student.practice() == nothing_to_practice
 }
+
+test "Undo brings back two runs of deleting that ended in the same place" {
+  var student = typing("Go away. Becos<<ause we sat. My frend<<<iend came. ")
+  student.cut("Go away. ")
+  student.press_after("came", "x<")
+  student.cut("Because we sat. ")
+  student.press_after("came. ", "<".repeat(student.text.size))
+  for char in "My friend came. ".chars { student.paste("{char}") }
+  student.caret = 0
+  student.paste("Because we sat. ")
+  expect student.attempts().count("struggle") == 2
+}
