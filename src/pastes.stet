@@ -56,7 +56,10 @@ pub fn find(changes: [Edit]) -> Pasting {
 }
 
 fn Pasting.add_undo(edit self, changes: [Edit], undo: Undo, first_paste: Int) {
-  for index in first_paste + 1..first_paste + undo.count { @sequels.add(index) }
+  // Each run of deleting comes back as a stroke of its own.
+  for back in 1..undo.count {
+    if is_one_run(changes[undo.last - back..][..2]) { @sequels.add(first_paste + back) }
+  }
 
   // An Undo that comes straight after one run of deleting just shortens that.
   (start, end) = (undo.last + 1 - undo.count, undo.last + 1)
