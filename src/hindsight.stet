@@ -26,9 +26,10 @@ pub data Word {
 pub type Hindsight {
   pub readonly ledger: Ledger,
   pub readonly episodes: [Episode],
-  origins: [Origin?],           // By serial.
-  letters: List<List<Serial>>,  // By episode, oldest first.
-  swept: Set<Serial>,           // The letters of the short words that were swept away.
+  origins: [Origin?],                    // By serial.
+  letters: List<List<Serial>>,           // By episode, oldest first.
+  swept: Set<Serial>,                    // The letters of the short words that were swept away.
+  pub readonly moved_into: Set<Serial>,  // The characters of the copies that sentences moved into.
 }
   claim lists_each_letter(@letters, @origins)
 
@@ -75,7 +76,8 @@ pub fn Hindsight.new(
     followed[origin.episode].attempts[origin.attempt]
   })
 
-  Hindsight { ledger: book, episodes: followed, origins, letters, swept }
+  moved_into = Set.of(transfers.flat_map(transfer => transfer.pairs.map(pair => pair.1)))
+  Hindsight { ledger: book, episodes: followed, origins, letters, swept, moved_into }
 }
 
 spec fn Hindsight.has_letter_at(self, text: [Serial], index: Int) -> Bool {

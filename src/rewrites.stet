@@ -287,7 +287,7 @@ fn Scrap.is_deleted_from(self, past: Hindsight, sentence: Sentence, cut: Cut) ->
   if is_dealt_with(past, words, cut.now) { return false }
   if is_wiped_out(past, sentence, cut.now) { return true }
   is_piece_of(past, sentence, cut)
-    and not @takes_back_new_words(sentence, cut)
+    and not @takes_back_new_words(past, sentence, cut)
     and not past.is_any_typed_again(words)
 }
 
@@ -309,11 +309,14 @@ fn is_dealt_with(past: Hindsight, words: [Word], now: Serial) -> Bool {
 
 // Going back over just what was typed since a sentence began to go doesn't make that part of it.
 // But new words that had an ending of their own, and lost it, were another deleted sentence.
-fn Scrap.takes_back_new_words(self, sentence: Sentence, cut: Cut) -> Bool {
+fn Scrap.takes_back_new_words(self, past: Hindsight, sentence: Sentence, cut: Cut) -> Bool {
   words = sentence.words
   times = words.flat_map(word => word.letters.filter_map(letter => @letters.get(letter)))
   since = times.min() else return false
   if sentence.ending is :stop(serial) and serial >= since { return false }
+
+  // A moved sentence didn't begin to go when its original did.
+  if sentence.ending is :stop(serial) and past.moved_into.has(serial) { return false }
 
   taken = cut.text[cut.span.start..cut.span.end]
   if taken.any(serial => serial < since) { return false }
