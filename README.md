@@ -132,7 +132,7 @@ revised in many ways, and their lists are compared with a simple model's.
    reread, all its letters get its old episode, unless it was split, was joined to another, or lost
    letters where a new word appeared. Recording an attempt loses no finished one, and all are judged.
    - Only tested: those three exceptions, which words are reread and when, and following a word that
-     was wiped out or was cut and pasted.
+     was wiped out, retried beside itself, or moved.
 3. **Deleted sentences.** Proved: when a deletion leaves a sentence with no letter, all its words are
    marked as deleted, if its stop went too, or it had two words and a stop, or three at the essay's
    end. If other words were typed between the deletions, a finished sentence of which nothing lasts is
