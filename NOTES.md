@@ -1,10 +1,12 @@
 # Notes
 
 ## Open questions about the spec
-- If I copy a sentence, cut the original and paste that elsewhere, and then change it and delete the copy,
-  is its fight gone? The rule for copies says so, but rule 7 doesn't. Today the fight stays.
-- Is "there" a retry of "their" after a wipe of three words or more? Today it is only if "their" was
-  flagged, since two sentences often begin alike by chance.
+- May the order of my logs matter without `--words`? It always has where two logs have as many edits, and
+  fights at the very same time. Rules 10 and 11 clash there, so today that tie is only settled with a list.
+- Is a suggested or pasted word "judged as today" if I also left that spelling as a leftover? That would
+  teach it, against rule 9, so today its fight counts as ending in the leftover.
+- Is the name "Zara" taught if I also left "zara"? Today it is, with its capital, unless a fight that
+  ended in "zara" is to be looked up. Then they're looked up together.
 
 ## Rules that must always hold
 1. Replaying my log gives my final text exactly. A log that doesn't add up is refused.
@@ -18,6 +20,10 @@
 7. A fight in a sentence that's still on the page stays on my list.
 8. A flagged spelling that the program doesn't know is never praised or taught, in whatever order I name
    my logs.
+9. A leftover is never praised or taught, and each is shown or counted as left out.
+10. With a word list, the order of my logs, of my lists and of the words in them never changes my practice
+    list.
+11. Without `--words`, no rule about word lists or leftovers changes any answer.
 
 ## Other rules that a user would notice
 - A pause is a wait inside a word of at least 2 seconds, and at least four times the student's usual
@@ -53,9 +59,10 @@
 - So is the first word that's typed in a misspelling's place, after that was wiped out with any number of
   later words, if it puts it right and its sentence stays. In a rewording, a known word ("their") counts
   as a misspelling only if it's flagged, and the retry keeps its sentence unless it ends up opening one.
-- For those two, a word puts a misspelling right if the two sound the same, or are very close and the
-  old one was flagged or the new one is a well-known hard word. A finger slip isn't a misspelling, and an
-  unknown spelling that the log flags puts nothing right.
+- So after a wipe of three words or more, "there" is a retry of "their" only if "their" was flagged.
+- For those two kinds of retry, a word puts a misspelling right if the two sound the same, or are very
+  close and the old one was flagged or the new one is a well-known hard word. A finger slip isn't a
+  misspelling, and an unknown spelling that the log flags puts nothing right.
 - A sentence ends at `.`, `!`, `?`, `…` or any of Unicode's line breaks, except for the full stops that
   README.md gives. One that has no end yet needs three words, and letters that run together are one.
 - An unfinished sentence starts to go with a deletion of one word in front of an older sentence, or of
@@ -80,6 +87,8 @@
 - Of several unchanged copies, a sentence moves into the first that stays. If two sentences move into one
   copy, each word's attempts are put together. An original that comes back, by Undo or a paste, keeps its
   fights if the copy is deleted. After Undo, it keeps them in any case.
+- If I copy a sentence, cut the original and paste that elsewhere, and then change it and delete the copy,
+  its fight stays.
 - A flag is answered by case alone if that very word was last seen in another case, and its letters
   weren't put right afterward.
 - The list has at most 8 words to practice and 4 in each other section, chosen by attempts and pauses.
@@ -89,3 +98,26 @@
 - A fight ends with its last attempt or pause, or when its word is given up. Moving a word or changing
   its case is neither a new fight nor a new use.
 - A word that's parted from another by a space counts as written when, and how, its letters were.
+
+### With a word list
+- A listed word is known in every rule above. It isn't a well-known hard word, and beginning one counts
+  for nothing.
+- A leftover is an unknown word that I typed and left in a final text, even if I moved it. A suggested
+  word, one pasted from elsewhere, a single letter, a word with a digit, a known word plus 's and a name
+  aren't leftovers.
+- A pasted word isn't from elsewhere if I'd typed that spelling earlier in the same log, and the one that
+  I typed has gone. A copy whose original stays adds nothing to how often I left it.
+- A suggested or pasted word becomes my own once I change its spelling, unless I change it back.
+- A word is capitalized if its first letter is a capital. "Zara's" is a name only by its own uses.
+- A guess is the known word that's fewest edits away: at most two, or one for under five letters. Ties go
+  to well-known hard words, then the program's other words, then alphabetical order. In that order an
+  apostrophe comes before a, and accented letters come after z.
+- A guess that's only known with capitals is shown as it's listed, and as "Egypt" sooner than "EGYPT".
+- A fight that ends in a leftover is a fight with its guess, if that's a well-known hard word or has eight
+  letters or more. Any other is to be looked up. A fight also ends in a leftover if its last spelling
+  would have been one, and I only added an ending ("fosel", "fossel", "fossels").
+- A guess is marked as one unless I've written the word right, and didn't reword that or delete its sentence.
+- Only uses that I began after typing a leftover count toward its guess's fluency. Moving a leftover,
+  changing its case or typing it again in its place isn't typing a new one.
+- A leftover that was no fight adds no tries, and doesn't bring back a guess that I'd set aside.
+- A set-aside word with no other spelling to show gets a guess from its last attempt.
