@@ -59,7 +59,8 @@
 - So is the first word that's typed in a misspelling's place, after that was wiped out with any number of
   later words, if it puts it right and its sentence stays. In a rewording, a known word ("their") counts
   as a misspelling only if it's flagged, and the retry keeps its sentence unless it ends up opening one.
-- So after a wipe of three words or more, "there" is a retry of "their" only if "their" was flagged.
+- So after a wipe of three words or more, "there" is a retry of "their" only if "their" was flagged. But
+  words that come back alike, as that one does, don't count toward the three.
 - For those two kinds of retry, a word puts a misspelling right if the two sound the same, or are very
   close and the old one was flagged or the new one is a well-known hard word. A finger slip isn't a
   misspelling, and an unknown spelling that the log flags puts nothing right.

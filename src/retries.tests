@@ -228,3 +228,14 @@ test "a sentence that's wiped out whole starts afresh, even if its first word is
   student.press("Friend sang")
   expect journal.write(student.findings()) == "rewritten  4 words in deleted sentences\n"
 }
+
+test "in a rewording, a sound-alike is a retry only if the old word was flagged" {
+  (deleted, is_rewording) = each(("their was snow outside", true), ("their was snow", false))
+  var student = typing("I woke. So their was snow outside today.")
+  is_flagged = each(false, true)
+  if is_flagged { student.flag("their") }
+  student.cut(deleted)
+  student.press("there fell hail")
+  expect student.fights()
+    == if is_flagged or not is_rewording { ["their>there"] } else { List<Text>() }
+}
