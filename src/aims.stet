@@ -1,6 +1,7 @@
 // Sorts an episode's attempts by the word that each was aiming at. In "beu, buet, nice" there are
 // two aims, and the first was given up.
 import ./episodes { Attempt, Episode }
+import ./lexicon { Lexicon }
 import ./likeness
 import ./mistakes
 
@@ -13,7 +14,7 @@ pub fn Aim.last(self) -> read Attempt { @attempts[@attempts.size - 1] }
 
 // The aims are in the order of their last attempts, so the last is the one that the episode ends
 // on.
-pub fn of(episode: Episode) -> List<Aim> {
+pub fn of(episode: Episode, known: Lexicon) -> List<Aim> {
   claim if episode.attempts is [only] { result is [aim] and aim.attempts == [only] }
   claim result.sum(aim => aim.attempts.size) == episode.attempts.size
 
@@ -24,7 +25,8 @@ pub fn of(episode: Episode) -> List<Aim> {
     if not was_corrected { current = closest(aims, attempt) else aims.size }
     if current >= aims.size {
       aims.push(Aim { attempts: [attempt] })
-    } else if aims[current].attempts.size > 1 and is_mended_on_the_way(attempt, aims[current]) {
+    } else if aims[current].attempts.size > 1
+        and is_mended_on_the_way(attempt, aims[current], known) {
       mended = aims[current].attempts.remove(0)
       aims.push(Aim { attempts: [attempt, mended] })
       current = aims.size - 1
@@ -37,12 +39,12 @@ pub fn of(episode: Episode) -> List<Aim> {
 }
 
 // In "frend, friend, friendly" the first was aiming at the second, which was then changed.
-fn is_mended_on_the_way(attempt: Attempt, later: Aim) -> Bool {
+fn is_mended_on_the_way(attempt: Attempt, later: Aim, known: Lexicon) -> Bool {
   (next, last) = (later.attempts[0], later.last())
-  if not mistakes.is_changed_to(next, last.word()) { return false }
+  if not mistakes.is_changed_to(next, last.word(), known) { return false }
   near = difference(attempt, next) else return false
-  mistakes.classify(attempt, next.word()) is not none
-    and mistakes.classify(attempt, last.word()) != :misspelling
+  mistakes.classify(attempt, next.word(), known) is not none
+    and mistakes.classify(attempt, last.word(), known) != :misspelling
     and not (difference(attempt, last) is some(far) and far <= near)
 }
 

@@ -4,6 +4,7 @@ import ./drafts { Draft }
 import ./edits { Edit, add_up_to, all_fit, text_after }
 import ./episodes { Attempt, normalize }
 import ./ledger
+import ./lexicon { Lexicon }
 import ./page { Span }
 import ./retyping
 import ./strokes { Stroke, changes_of }
@@ -12,12 +13,12 @@ import ./strokes { Stroke, changes_of }
 data Pair { wrong: Span, right: Span }
 
 // `flagged` has the spellings that this log flags.
-pub fn reorder(history: [Stroke], flagged: Set<Text>) -> List<Stroke> {
+pub fn reorder(history: [Stroke], flagged: Set<Text>, known: Lexicon) -> List<Stroke> {
   claim if all_fit(changes_of(history)) {
     add_up_to(changes_of(result), text_after(changes_of(history)))
   }
 
-  proposed = with_deletions_first(history, flagged) else return copy history
+  proposed = with_deletions_first(history, flagged, known) else return copy history
   if text_of(proposed) != text_of(history) { panic("reordering leaves the text as it was") }
   proposed
 }
@@ -29,7 +30,7 @@ fn text_of(history: [Stroke]) -> List<Char> {
 }
 
 // Returns none if there's no deletion to move.
-fn with_deletions_first(history: [Stroke], flagged: Set<Text>) -> List<Stroke>? {
+fn with_deletions_first(history: [Stroke], flagged: Set<Text>, known: Lexicon) -> List<Stroke>? {
   written = history.flat_map(stroke => stroke.change.inserted)
   var ordered = List<Stroke>(), done = 0, is_changed = false
   _ = ledger.replay(history, (change, text, _) => {
@@ -37,7 +38,7 @@ fn with_deletions_first(history: [Stroke], flagged: Set<Text>) -> List<Stroke>? 
     done += 1
     draft = Draft { written, text }
     for pair in pairs_at(draft, change) {
-      if is_retry(draft, pair, change, flagged)
+      if is_retry(draft, pair, change, flagged, known)
           and delete_first(edit ordered, draft, pair, change) {
         is_changed = true
         return
@@ -74,14 +75,14 @@ fn pairs_at(draft: Draft, change: Edit) -> List<Pair> {
   pairs.filter(pair => start <= pair.wrong.start < pair.wrong.end <= end)
 }
 
-fn is_retry(draft: Draft, pair: Pair, deletion: Edit, flagged: Set<Text>) -> Bool {
+fn is_retry(draft: Draft, pair: Pair, deletion: Edit, flagged: Set<Text>, known: Lexicon) -> Bool {
   began = draft.text[pair.right.start..pair.right.end].min() else return false
   if draft.text[pair.wrong.start..pair.wrong.end].any(serial => serial > began) { return false }
 
   (wrong, right) = (spelling_in(draft, pair.wrong), spelling_in(draft, pair.right))
   is_recased = flagged.has(wrong) and episodes.differ_only_in_case(wrong, right)
   was = Attempt { spelling: wrong, is_finished: true }
-  (is_recased or retyping.is_put_right(was, right, flagged))
+  (is_recased or retyping.is_put_right(was, right, flagged, known))
     and not takes_its_sentence(draft, pair, deletion, began)
 }
 

@@ -1,6 +1,7 @@
 // An episode is everything that was tried in one word's place.
 import unicode
 import ./edits { Kind }
+import ./lexicon { Lexicon }
 import ./mistakes
 
 pub data Attempt {
@@ -51,7 +52,7 @@ pub fn Episode.dropped_at(self, attempt: Attempt) -> Moment {
   @attempts.first_where(next => next.ended > attempt.ended)?.ended else @last_touched
 }
 
-pub fn Episode.record(edit self, attempt: Attempt) {
+pub fn Episode.record(edit self, attempt: Attempt, known: Lexicon) {
   // No earlier attempt is lost, though the latest may be repeated or, if unfinished, carried on.
   spec before = old @attempts
   claim @attempts.last() is some(latest) and latest.spelling == attempt.spelling
@@ -77,7 +78,7 @@ pub fn Episode.record(edit self, attempt: Attempt) {
     }
 
     // A mended word is kept even if it's added to, since the earlier attempts were aiming at it.
-    is_mended = has_retries and mistakes.is_changed_to(latest, attempt.word())
+    is_mended = has_retries and mistakes.is_changed_to(latest, attempt.word(), known)
     if attempt.carries_on(latest) and not is_mended {
       latest = Attempt { ..attempt, pauses: latest.pauses + attempt.pauses }
       return

@@ -1,5 +1,6 @@
 // Drawn essays, revised in many ways, against a model that knows only sentences and words. It says
 // which words are on the list: those that were fought with, in the sentences that are still there.
+import ./lexicon { built_in }
 import ./likeness
 import ./progress
 import ./tracker
@@ -288,7 +289,8 @@ fn Essay.revise(edit self, step: Step) {
 
 // Each word on the list, with the attempts that its fights took.
 fn Essay.listed(self) -> List<Text> {
-  findings = tracker.follow(@student.edits).episodes.flat_map(episode => verdicts.judge(episode))
+  findings = tracker.follow(@student.edits, built_in).episodes
+    .flat_map(episode => verdicts.judge(episode, built_in))
   words = progress.hard_words(findings)
   expect words.all(word => word.tries() == word.attempts.size)  // Moving a word isn't help with it.
   words.map(word => word.attempts.map(attempt => attempt.spelling).join(">")).sorted()

@@ -2,7 +2,7 @@
 import ./edits { Edit }
 import ./episodes { Attempt, normalize }
 import ./ledger { Serial }
-import ./lexicon
+import ./lexicon { Lexicon }
 import ./retyping
 import ./strokes { Stroke }
 
@@ -20,13 +20,15 @@ pub fn spellings(history: [Edit]) -> Set<Text> {
 pub fn doubted(
   history: [Edit],
   gathered: [Stroke],
+  known: Lexicon,
   attempts_from: fn(Serial) -> List<Attempt>,
 ) -> Set<Text> {
   var found = Set<Text>()
   for Flag { spelling, letter } in locate(history, gathered) {
     word = normalize(spelling)
-    if lexicon.is_word(word) or found.has(word) { continue }
-    is_answered = letter is some(serial) and is_answered_by_case(spelling, attempts_from(serial))
+    if known.is_word(word) or found.has(word) { continue }
+    is_answered =
+      letter is some(serial) and is_answered_by_case(spelling, attempts_from(serial), known)
     if not is_answered { found.add(word) }
   }
 
@@ -34,10 +36,12 @@ pub fn doubted(
 }
 
 // The word was left in another case, and its letters weren't put right after that.
-fn is_answered_by_case(flagged: Str, attempts: [Attempt]) -> Bool {
+fn is_answered_by_case(flagged: Str, attempts: [Attempt], known: Lexicon) -> Bool {
   last = attempts.find_last_where(attempt => attempt.word() == normalize(flagged)) else return false
   episodes.differ_only_in_case(attempts[last].spelling, flagged)
-    and not attempts[last + 1..].any(later => retyping.puts_right(attempts[last], later.spelling))
+    and not attempts[last + 1..].any(
+      later => retyping.puts_right(attempts[last], later.spelling, known)
+    )
 }
 
 fn locate(history: [Edit], gathered: [Stroke]) -> List<Flag> {

@@ -3,7 +3,7 @@
 import ./drafts { Draft }
 import ./episodes { Attempt, Episode }
 import ./ledger { Ledger, Serial, Transfer }
-import ./lexicon
+import ./lexicon { Lexicon }
 import ./likeness
 import ./mistakes
 import ./page { EpisodeId, Span }
@@ -30,6 +30,7 @@ pub type Hindsight {
   letters: List<List<Serial>>,           // By episode, oldest first.
   swept: Set<Serial>,                    // The letters of the short words that were swept away.
   pub readonly moved_into: Set<Serial>,  // The characters of the copies that sentences moved into.
+  known: read Lexicon,
 }
   claim lists_each_letter(@letters, @origins)
 
@@ -64,6 +65,7 @@ pub fn Hindsight.new(
   followed: [Episode],
   origins: [Origin?],
   transfers: [Transfer],
+  known: Lexicon,
 ) -> Hindsight {
   var letters = List.filled(followed.size, List<Serial>())
   for serial, origin in origins {
@@ -71,13 +73,13 @@ pub fn Hindsight.new(
   }
 
   book = Ledger(history, transfers)
-  swept = sweeps.find(history, book, letter => {
+  swept = sweeps.find(history, book, known, letter => {
     origin = origins[letter] else panic("every letter is written for an attempt")
     followed[origin.episode].attempts[origin.attempt]
   })
 
   moved_into = Set.of(transfers.flat_map(transfer => transfer.pairs.map(pair => pair.1)))
-  Hindsight { ledger: book, episodes: followed, origins, letters, swept, moved_into }
+  Hindsight { ledger: book, episodes: followed, origins, letters, swept, moved_into, known }
 }
 
 spec fn Hindsight.has_letter_at(self, text: [Serial], index: Int) -> Bool {
@@ -267,18 +269,18 @@ fn Hindsight.is_for(self, word: Word, letter: Serial) -> Bool {
 
 fn Hindsight.is_attempt_at(self, word: Word, attempt: Size) -> Bool {
   attempts = @episodes[word.episode].attempts
-  is_one_word(attempts[min(word.attempt, attempt)..=max(word.attempt, attempt)])
+  is_one_word(attempts[min(word.attempt, attempt)..=max(word.attempt, attempt)], @known)
 }
 
 // Whether the last of these attempts is still the word that the first was.
-fn is_one_word(attempts: [Attempt]) -> Bool {
+fn is_one_word(attempts: [Attempt], known: Lexicon) -> Bool {
   first = attempts[0]
   chosen = attempts[1..].last_where(attempt => attempt.kind != :suggested) else return true
   (was, now) = (first.word(), chosen.word())
   if was == now or lexicon.are_sound_alikes(was, now) { return true }
 
   // "Then" may look like another try at "The", but there was nothing to mend.
-  if lexicon.is_word(was) { return mistakes.are_forms_of_one_word(was, now) }
+  if known.is_word(was) { return mistakes.are_forms_of_one_word(was, now) }
   likeness.compare(was, now, first.is_finished) is not none
 }
 

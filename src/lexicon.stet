@@ -11,10 +11,10 @@ const everyday = word_list(everyday_file)
 const tricky = Map.of(word_list(tricky_file), word => (word.lower_ascii(), word))
 const tricky_by_first_sound = tricky.keys().group_by(word => likeness.first_sound(word))
 const sound_alikes = line_numbers(sound_alikes_file)
-const known = Set.of(everyday + tricky.keys() + sound_alikes.keys())
+const own_words = Set.of(everyday + tricky.keys() + sound_alikes.keys())
 
 const beginnings =
-  Set.of(known.keys().flat_map(word => List.filled_by(word.size, n => "{word[..n]}")))
+  Set.of(own_words.keys().flat_map(word => List.filled_by(word.size, n => "{word[..n]}")))
 
 // A guess is shown to the student, so it has to be a close one.
 const most_difference_for_a_guess = 25
@@ -31,7 +31,13 @@ fn line_numbers(file: [u8]) -> Map<Text, Int> {
   numbers
 }
 
-pub fn is_word(word: Str) -> Bool { known.has(word) }
+// The words that are known on this run.
+pub type Lexicon {}
+
+pub const built_in = Lexicon {}
+
+pub fn Lexicon.is_word(self, word: Str) -> Bool { own_words.has(word) }
+
 pub fn is_tricky(word: Str) -> Bool { tricky.has(word) }
 pub fn begins_a_word(letters: Str) -> Bool { beginnings.has(letters) }
 

@@ -3,6 +3,7 @@ import cli
 import io
 import system
 import ./journal
+import ./lexicon { Lexicon }
 import ./logs { Essay }
 import ./progress
 import ./report
@@ -39,25 +40,26 @@ fn read_essay(file: cli.File) -> Essay {
   }
 }
 
-fn follow_each(files: [cli.File]) -> List<Followed> {
+fn follow_each(files: [cli.File], known: Lexicon) -> List<Followed> {
   essays = logs.without_repeats(files.map(file => read_essay(file)))
-  essays.map(essay => tracker.follow(essay.edits))
+  essays.map(essay => tracker.follow(essay.edits, known))
 }
 
 // The oldest come first, in whatever order the logs were named.
-fn findings_in(essays: [Followed]) -> List<Finding> {
+fn findings_in(essays: [Followed], known: Lexicon) -> List<Finding> {
   episodes = essays.flat_map(essay => essay.episodes)
-  episodes.sorted_by(episode => episode.began).flat_map(episode => verdicts.judge(episode))
+  episodes.sorted_by(episode => episode.began).flat_map(episode => verdicts.judge(episode, known))
 }
 
 fn run(command: Command) {
+  known = lexicon.built_in
   output = match command {
     :practice(files, options) => {
-      essays = follow_each(files)
+      essays = follow_each(files, known)
       doubted = Set.of(essays.flat_map(essay => essay.doubted.keys()))
-      report.write(progress.words_to_list(findings_in(essays), doubted), options.all)
+      report.write(progress.words_to_list(findings_in(essays, known), doubted), options.all, known)
     }
-    :attempts(files) => journal.write(findings_in(follow_each(files)))
+    :attempts(files) => journal.write(findings_in(follow_each(files, known), known))
     :text(log) => read_essay(log).text
   }
 

@@ -1,6 +1,6 @@
 // Says what kind of mistake one attempt at a word was.
 import ./episodes { Attempt }
-import ./lexicon
+import ./lexicon { Lexicon }
 import ./likeness
 
 pub type Mistake =
@@ -14,14 +14,14 @@ const additions: List<Text> = ["'s", "ful", "less", "ment", "ness", "ship"]
 const shortest_attempt = 3
 
 // Returns none if the attempt wasn't a mistake in spelling this word at all.
-pub fn classify(attempt: Attempt, word: Str) -> Mistake? {
+pub fn classify(attempt: Attempt, word: Str, known: Lexicon) -> Mistake? {
   claim if attempt.word() == word or attempt.kind != :typed { result is none }
 
   typed = attempt.word()
   if attempt.kind != :typed or typed == word { return none }
   if not attempt.is_finished and word.starts_with(typed) { return none }
   if lexicon.are_sound_alikes(typed, word) { return :misspelling }
-  if is_another_word(attempt, word) or is_false_start(attempt) { return none }
+  if is_another_word(attempt, word, known) or is_false_start(attempt) { return none }
 
   found = likeness.compare(typed, word, attempt.is_finished) else return :unclear
   if is_misplaced_space(attempt, word) { return :slip }
@@ -32,18 +32,19 @@ pub fn classify(attempt: Attempt, word: Str) -> Mistake? {
   if found.sounds_right { :misspelling } else { :unclear }
 }
 
-pub fn is_another_word(attempt: Attempt, word: Str) -> Bool {
+pub fn is_another_word(attempt: Attempt, word: Str, known: Lexicon) -> Bool {
   typed = attempt.word()
-  lexicon.is_word(typed)
+  known.is_word(typed)
     or (not attempt.is_flagged and typed != word and are_forms_of_one_word(typed, word))
 }
 
 // The attempt was a word in its own right, and going from it to this one isn't spelling.
-pub fn is_changed_to(attempt: Attempt, word: Str) -> Bool {
+pub fn is_changed_to(attempt: Attempt, word: Str, known: Lexicon) -> Bool {
   typed = attempt.word()
   is_built_on = not attempt.is_flagged and additions.any(addition => typed + addition == word)
   typed != word
-    and (is_built_on or (is_another_word(attempt, word) and classify(attempt, word) is none))
+    and (is_built_on
+      or (is_another_word(attempt, word, known) and classify(attempt, word, known) is none))
 }
 
 fn is_false_start(attempt: Attempt) -> Bool {

@@ -1,8 +1,10 @@
+import ./lexicon { built_in }
+
 // Returns the pairs, written as in "teh>the", that aren't classified as expected.
 fn exceptions(pairs: Str, expected: Mistake?, is_finished: Bool = true) -> List<Str> {
   pairs.words().filter(pair => {
     (spelling, some(word)) = pair.cut('>') else panic("a pair has an arrow")
-    classify(Attempt { spelling, is_finished }, word) != expected
+    classify(Attempt { spelling, is_finished }, word, built_in) != expected
   })
 }
 
@@ -68,7 +70,7 @@ test "a mirrored letter is spelling wherever it is, and even if the word was bro
       for is_finished in [true, false] {
         // A last key that's stopped at once may have been brushed on the way to the right one.
         if not is_finished and at + 1 == word.size { continue }
-        if classify(Attempt { spelling, is_finished }, word) != :misspelling {
+        if classify(Attempt { spelling, is_finished }, word, built_in) != :misspelling {
           missed.push(spelling)
         }
       }

@@ -1,11 +1,14 @@
 // Sentences that are moved by pasting a copy, and then deleting the original.
 import ./journal
+import ./lexicon { built_in }
 import ./tracker
 import ./typist { Typist, typing }
 import ./verdicts
 
 fn Typist.attempts(self) -> Text {
-  journal.write(tracker.follow(@edits).episodes.flat_map(episode => verdicts.judge(episode)))
+  journal.write(
+    tracker.follow(@edits, built_in).episodes.flat_map(episode => verdicts.judge(episode, built_in))
+  )
 }
 
 const sentence = "My friend came round. "

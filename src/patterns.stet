@@ -1,7 +1,7 @@
 // Finds the letter pattern that made a word hard, from where the attempts at it went astray.
 import diff
 import ./episodes { Attempt }
-import ./lexicon
+import ./lexicon { Lexicon }
 import ./likeness { is_vowel }
 import ./mistakes
 
@@ -42,9 +42,10 @@ pub data Diagnosis { pattern: Pattern, spots: List<Spot> = [] }
 // Where an attempt has `typed` in place of the word's letters from `start` up to `end`.
 data Difference { start: Int, end: Int, typed: List<Char> = [] }
 
-pub fn diagnose(word: Str, attempts: [Attempt]) -> Diagnosis {
-  misses =
-    attempts.filter(attempt => mistakes.classify(attempt, word) is some(:misspelling | :unclear))
+pub fn diagnose(word: Str, attempts: [Attempt], known: Lexicon) -> Diagnosis {
+  misses = attempts.filter(
+    attempt => mistakes.classify(attempt, word, known) is some(:misspelling | :unclear)
+  )
   if misses.any(miss => lexicon.are_sound_alikes(miss.word(), word)) {
     return Diagnosis { pattern: :sound_alikes }
   }

@@ -1,6 +1,8 @@
+import ./lexicon { built_in }
+
 fn explained(spellings: Str, word: Str) -> Text {
   attempts = spellings.words().map(spelling => Attempt { spelling, is_finished: true })
-  diagnosis = diagnose(word, attempts)
+  diagnosis = diagnose(word, attempts, built_in)
   "{spellings}: {diagnosis.highlight(word)} {diagnosis.pattern.name}"
 }
 
@@ -40,6 +42,6 @@ test "highlighting never changes a word's letters" (cut: u8, extra: Text) {
   letters = word.char_list()
   at = Int(cut) % letters.size
   spelling = Text.from_chars(letters[..at]) + extra + Text.from_chars(letters[at + 1..])
-  shown = diagnose(word, [Attempt { spelling }]).highlight(word)
+  shown = diagnose(word, [Attempt { spelling }], built_in).highlight(word)
   expect shown.replace("[", "").replace("]", "") == word
 }

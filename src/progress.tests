@@ -1,10 +1,12 @@
+import ./lexicon { built_in }
 import ./tracker
 import ./typist { Typist, typing }
 
 const fight = "becos<<ause "
 
 fn standings(student: Typist) -> List<(Text, Standing)> {
-  findings = tracker.follow(student.edits).episodes.flat_map(episode => verdicts.judge(episode))
+  findings = tracker.follow(student.edits, built_in).episodes
+    .flat_map(episode => verdicts.judge(episode, built_in))
   hard_words(findings).map(word => (word.spelling else "?", word.standing))
 }
 

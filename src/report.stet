@@ -2,6 +2,7 @@
 // nobody, and it shows a misspelling only where there's no other way to name the word.
 import unicode
 import ./episodes { normalize }
+import ./lexicon { Lexicon }
 import ./patterns { Pattern }
 import ./progress { HardWord }
 
@@ -39,11 +40,11 @@ spec fn left_out(words: [HardWord]) -> Int {
     - top_of(words, :fluent).size
 }
 
-pub fn write(words: [HardWord], shows_all: Bool) -> Text {
-  "{paragraphs_for(words, shows_all).join("\n\n")}\n"
+pub fn write(words: [HardWord], shows_all: Bool, known: Lexicon) -> Text {
+  "{paragraphs_for(words, shows_all, known).join("\n\n")}\n"
 }
 
-fn paragraphs_for(words: [HardWord], shows_all: Bool) -> List<Text> {
+fn paragraphs_for(words: [HardWord], shows_all: Bool, known: Lexicon) -> List<Text> {
   // A list that leaves words out ends by saying how many.
   claim if not shows_all and left_out(words) > 0 { result.last() == more_to_see(left_out(words)) }
 
@@ -56,7 +57,7 @@ fn paragraphs_for(words: [HardWord], shows_all: Bool) -> List<Text> {
 
   shown = if shows_all { copy words } else { shortlist(words) }
   for (heading, body) in [
-    ("Worth a little practice", practice(shown)),
+    ("Worth a little practice", practice(shown, known)),
     ("Words you set aside", set_aside(shown)),
     ("Worth looking up with someone", unconfirmed(shown)),
     ("Words that come easily now", fluent(shown)),
@@ -109,12 +110,12 @@ fn shortlist(words: [HardWord]) -> List<HardWord> {
   shown
 }
 
-fn practice(words: [HardWord]) -> Text {
+fn practice(words: [HardWord], known: Lexicon) -> Text {
   var groups = Map<Pattern, List<Text>>()
   for word in words {
     if word.standing is not :practicing { continue }
     spelling = word.spelling else panic("a word to practice has a confirmed spelling")
-    diagnosis = patterns.diagnose(normalize(spelling), word.attempts)
+    diagnosis = patterns.diagnose(normalize(spelling), word.attempts, known)
     hard_part = diagnosis.highlight(spelling)
     shown = if hard_part == spelling { "" } else { hard_part }
     line = "  {unicode.pad_end(spelling, 14)}  {unicode.pad_end(shown, 18)}  {effort(word)}"

@@ -1,4 +1,5 @@
 import ./episodes { Attempt }
+import ./lexicon { built_in }
 import ./progress { Standing }
 
 fn word(spelling: Text?, standing: Standing) -> HardWord {
@@ -6,11 +7,11 @@ fn word(spelling: Text?, standing: Standing) -> HardWord {
 }
 
 test "with no hard words, the report says so" {
-  expect write([], false).ends_with("nothing to practice.\n")
+  expect write([], false, built_in).ends_with("nothing to practice.\n")
 }
 
 test "a word whose spelling is unknown is named by its last try" {
-  text = write([word(none, :set_aside(none)), word(none, :unconfirmed)], false)
+  text = write([word(none, :set_aside(none)), word(none, :unconfirmed)], false, built_in)
   expect text.contains("the word you tried as \"rinos\": you left it out\n")
   expect text.contains("the word you tried as \"rinos\": you kept at it")
 }
@@ -21,9 +22,9 @@ test "every word is either shown or counted as waiting" (practicing: Count, othe
   standing = each(Standing.unconfirmed, Standing.set_aside("big"), Standing.fluent(3))
   words = List.filled(others, word("zebra", standing))
     + List.filled(practicing, word("zebra", :practicing))
-  expect write(words, true).count("  zebra") == words.size
+  expect write(words, true, built_in).count("  zebra") == words.size
 
-  text = write(words, false)
+  text = write(words, false, built_in)
   shown = min(practicing, 8) + min(others, 4)
   expect text.count("  zebra") == shown
   expect text.contains("Add --all to see {words.size - shown} more") == (shown < words.size)
@@ -51,7 +52,7 @@ test "each section prints its first words, under its own heading" (counts: [Coun
     }
   }
 
-  text = write(words, false)
+  text = write(words, false, built_in)
   var printed = List<Text>()
   for line in text.lines() {
     if sections.any(section => section.0 == line) { printed.push(line) }

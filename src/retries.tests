@@ -1,11 +1,12 @@
 // Retries that aren't typed in the hole that the misspelling alone left.
 import ./journal
+import ./lexicon { built_in }
 import ./tracker
 import ./typist { Typist, typing }
 import ./verdicts { Finding }
 
 fn Typist.findings(self) -> List<Finding> {
-  tracker.follow(@edits).episodes.flat_map(episode => verdicts.judge(episode))
+  tracker.follow(@edits, built_in).episodes.flat_map(episode => verdicts.judge(episode, built_in))
 }
 
 // Each fight's attempts, as in "frend>friend".
@@ -188,7 +189,7 @@ test "a flag can be answered by typing the word beside itself in another case" {
   student.flag("paris")
   student.press_after("paris", " Paris")
   student.cut("paris ")
-  expect tracker.follow(student.edits).doubted.is_empty()
+  expect tracker.follow(student.edits, built_in).doubted.is_empty()
 }
 
 test "after a wipe, only the first word is a retry, and only if it puts the first old one right" {

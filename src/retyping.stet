@@ -1,6 +1,6 @@
 // When words are deleted and others typed in their place, decides which continues which.
 import ./episodes { Attempt, Episode }
-import ./lexicon
+import ./lexicon { Lexicon }
 import ./likeness
 import ./mistakes
 import ./page
@@ -80,26 +80,26 @@ pub fn is_kept_by(sentence: [Text], repeated: Set<Text>) -> Bool {
 }
 
 // It's the same word, or plainly a mend of it, and not one that shares some letters by chance.
-pub fn is_still(was: Attempt, spelling: Str) -> Bool {
+pub fn is_still(was: Attempt, spelling: Str, known: Lexicon) -> Bool {
   now = episodes.normalize(spelling)
   was.word() == now
-    or (not lexicon.is_word(was.word()) and mistakes.classify(was, now) == :misspelling)
+    or (not known.is_word(was.word()) and mistakes.classify(was, now, known) == :misspelling)
 }
 
 // A word that has only lost its end may be going in pieces, unless what's left is a known word.
-pub fn puts_right(was: Attempt, spelling: Str) -> Bool {
+pub fn puts_right(was: Attempt, spelling: Str, known: Lexicon) -> Bool {
   now = episodes.normalize(spelling)
-  mistakes.classify(was, now) == :misspelling
-    and (lexicon.is_word(now) or not was.word().starts_with(now))
+  mistakes.classify(was, now, known) == :misspelling
+    and (known.is_word(now) or not was.word().starts_with(now))
 }
 
 // Whether this spelling plainly puts a misspelling right, when their places alone don't show that
 // it's a retry. `flagged` has the spellings that the log flags.
-pub fn is_put_right(was: Attempt, spelling: Str, flagged: Set<Text>) -> Bool {
+pub fn is_put_right(was: Attempt, spelling: Str, flagged: Set<Text>, known: Lexicon) -> Bool {
   now = episodes.normalize(spelling)
-  if flagged.has(spelling) and not lexicon.is_word(now) { return false }
+  if flagged.has(spelling) and not known.is_word(now) { return false }
   is_flagged = flagged.has(was.spelling)
-  match mistakes.classify(Attempt { ..was, is_flagged }, now) {
+  match mistakes.classify(Attempt { ..was, is_flagged }, now, known) {
     some(:misspelling) => true
     some(:unclear) => (is_flagged or lexicon.is_tricky(now))
       and likeness.compare(was.word(), now, was.is_finished) is some(found)

@@ -1,6 +1,7 @@
 // What the student is told after deleting a sentence, or only a part of one.
 import ./edits { Edit }
 import ./journal
+import ./lexicon { built_in }
 import ./progress
 import ./report
 import ./tracker
@@ -25,10 +26,13 @@ const friend_to_practice = preamble + """
   """
 
 fn Typist.findings(self) -> List<Finding> {
-  tracker.follow(@edits).episodes.flat_map(episode => verdicts.judge(episode))
+  tracker.follow(@edits, built_in).episodes.flat_map(episode => verdicts.judge(episode, built_in))
 }
 
-fn Typist.practice(self) -> Text { report.write(progress.hard_words(@findings()), false) }
+fn Typist.practice(self) -> Text {
+  report.write(progress.hard_words(@findings()), false, built_in)
+}
+
 fn Typist.attempts(self) -> Text { journal.write(@findings()) }
 
 fn Typist.retype(edit self, passage: Str, keys: Str) {

@@ -2,7 +2,7 @@
 import ./episodes { Attempt, Episode }
 import ./hindsight { Origin }
 import ./ledger { Serial }
-import ./lexicon
+import ./lexicon { Lexicon }
 import ./mistakes
 import ./page { EpisodeId }
 import ./retyping
@@ -24,21 +24,22 @@ type Joiner {
   episodes: List<Episode>,
   places: List<Origin?>,     // Each letter's origin, and then each sequel's earlier attempt.
   holders: List<List<Int>>,  // By episode, the places that are in it.
+  known: read Lexicon,
 }
 
 // `flagged` has the spellings that the log flags.
-pub fn join(take trails: Trails, sequels: [Sequel], flagged: Set<Text>) -> Trails {
+pub fn join(take trails: Trails, sequels: [Sequel], flagged: Set<Text>, known: Lexicon) -> Trails {
   open = sequels.filter(sequel => ends_on(trails.episodes, sequel.earlier))
   if open.is_empty() { return trails }
 
   letter_count = trails.origins.size
-  var joiner = Joiner(take trails, open)
+  var joiner = Joiner(take trails, open, known)
   for number, sequel in open {
     earlier = joiner.places[letter_count + number] else panic("a sequel has an earlier attempt")
     later = joiner.places[sequel.letter] else continue  // It's scrap.
     if earlier.episode == later.episode or not ends_on(joiner.episodes, earlier) { continue }
     match sequel.link {
-      :first_after_wipe => if is_retry(joiner.episodes, earlier, later, flagged) {
+      :first_after_wipe => if is_retry(joiner.episodes, earlier, later, flagged, known) {
         joiner.carry_on(earlier.episode, later)
       }
       :copied => joiner.move_into_copy(earlier.episode, later)
@@ -55,25 +56,31 @@ fn ends_on(all: [Episode], last: Origin) -> Bool {
 }
 
 // The new word puts the old one right, if not at the first try.
-fn is_retry(all: [Episode], earlier: Origin, later: Origin, flagged: Set<Text>) -> Bool {
+fn is_retry(
+  all: [Episode],
+  earlier: Origin,
+  later: Origin,
+  flagged: Set<Text>,
+  known: Lexicon,
+) -> Bool {
   was = all[earlier.episode].latest()
 
   // In a rewording, it's chance that "their dog ran" and "there was snow" begin alike.
-  if lexicon.is_word(was.word()) and not flagged.has(was.spelling) { return false }
+  if known.is_word(was.word()) and not flagged.has(was.spelling) { return false }
   tries = all[later.episode].attempts[later.attempt..]
-  right =
-    tries.find_where(next => retyping.is_put_right(was, next.spelling, flagged)) else return false
+  right = tries.find_where(next => retyping.is_put_right(was, next.spelling, flagged, known))
+    else return false
   tries[..right].all(tried => retyping.leads_to(tried, tries[right].word()))
 }
 
-fn Joiner.new(take trails: Trails, sequels: [Sequel]) -> Joiner {
+fn Joiner.new(take trails: Trails, sequels: [Sequel], known: Lexicon) -> Joiner {
   var places = take trails.origins, holders = List.filled(trails.episodes.size, List<Int>())
   for sequel in sequels { places.push(sequel.earlier) }
   for index, place in places {
     if place is some(origin) { holders[origin.episode].push(index) }
   }
 
-  Joiner { episodes: take trails.episodes, places, holders }
+  Joiner { episodes: take trails.episodes, places, holders, known }
 }
 
 fn Joiner.move_into_copy(edit self, id: EpisodeId, later: Origin) {
@@ -88,8 +95,8 @@ fn Joiner.move_into_copy(edit self, id: EpisodeId, later: Origin) {
 
   // The copy has a history of its own, as when another sentence has moved into it.
   last = @episodes[id].attempts.size - 1
-  took_effort =
-    moved.pauses > 0 or @episodes[id].attempts[..last].any(tried => is_try_at(tried, moved.word()))
+  took_effort = moved.pauses > 0
+    or @episodes[id].attempts[..last].any(tried => is_try_at(tried, moved.word(), @known))
   if not took_effort {
     @episodes[id].attempts.truncate(last)
     @redirect(Origin { episode: id, attempt: last }, later.episode, [later.attempt])
@@ -101,15 +108,15 @@ fn Joiner.move_into_copy(edit self, id: EpisodeId, later: Origin) {
   }
 }
 
-fn is_try_at(tried: Attempt, word: Str) -> Bool {
-  mistakes.classify(tried, word) is not none and retyping.leads_to(tried, word)
+fn is_try_at(tried: Attempt, word: Str, known: Lexicon) -> Bool {
+  mistakes.classify(tried, word, known) is not none and retyping.leads_to(tried, word)
 }
 
 // Moves this attempt, and those that followed it, to the end of that episode.
 fn Joiner.carry_on(edit self, id: EpisodeId, from: Origin) {
   var numbers = List<Size>()
   for attempt in @episodes[from.episode].attempts.split_off(from.attempt) {
-    @episodes[id].record(attempt)
+    @episodes[id].record(attempt, @known)
     numbers.push(@episodes[id].attempts.size - 1)
   }
 

@@ -2,7 +2,7 @@
 // between. Such a word has gone even if it's typed again, since that happens too often by chance.
 import ./episodes { Attempt }
 import ./ledger { Ledger, Serial }
-import ./lexicon
+import ./lexicon { Lexicon }
 import ./page
 import ./strokes { Stroke }
 
@@ -17,7 +17,12 @@ data Loss { letters: List<Serial>, is_short: Bool, is_word: Bool }
 data Passage { text: Text, serials: List<Serial> }
 
 // Returns those words' letters. `written_for` gives the attempt that a letter was written for.
-pub fn find(history: [Stroke], book: Ledger, written_for: fn(Serial) -> Attempt) -> Set<Serial> {
+pub fn find(
+  history: [Stroke],
+  book: Ledger,
+  known: Lexicon,
+  written_for: fn(Serial) -> Attempt,
+) -> Set<Serial> {
   var losses = List<Loss>(), seen = Set<Serial>(), spared = Set<Serial>()
   var passages = List<Passage>()
   _ = ledger.replay(history, (change, text, now) => {
@@ -30,7 +35,7 @@ pub fn find(history: [Stroke], book: Ledger, written_for: fn(Serial) -> Attempt)
       gone = word.filter(letter => book.gone_at(letter) == now and not seen.has(letter))
       seen.extend(gone)
       newest = gone.max() else continue
-      if loss_of(book, word, gone, written_for(newest)) is some(loss) { losses.push(loss) }
+      if loss_of(book, word, gone, written_for(newest), known) is some(loss) { losses.push(loss) }
     }
   })
 
@@ -72,7 +77,13 @@ fn is_between_words(book: Ledger, serial: Serial) -> Bool {
 }
 
 // Returns none if the letters that have gone are only part of a word.
-fn loss_of(book: Ledger, word: [Serial], gone: [Serial], attempt: Attempt) -> Loss? {
+fn loss_of(
+  book: Ledger,
+  word: [Serial],
+  gone: [Serial],
+  attempt: Attempt,
+  known: Lexicon,
+) -> Loss? {
   spelling = episodes.normalize(Text.from_chars(book.chars_of(gone)))
   written = attempt.word().replace("'", "")
   size = spelling.char_count()
@@ -80,11 +91,11 @@ fn loss_of(book: Ledger, word: [Serial], gone: [Serial], attempt: Attempt) -> Lo
 
   // A word is still whole if another has run into it, or if it was mended by deleting alone.
   missing = written.char_count() - size
-  is_mended = missing <= (if is_short { 0 } else { 1 }) or lexicon.is_word(spelling)
+  is_mended = missing <= (if is_short { 0 } else { 1 }) or known.is_word(spelling)
   if spelling != written and not (gone.size == word.size and is_mended) { return none }
   Loss {
     letters: gone,
     is_short,
-    is_word: size > most_letters_in_a_slip or attempt.is_finished or lexicon.is_word(spelling),
+    is_word: size > most_letters_in_a_slip or attempt.is_finished or known.is_word(spelling),
   }
 }

@@ -6,6 +6,7 @@ import ./flags
 import ./hindsight { Hindsight, Origin }
 import ./inheritance { is_sole_holder }
 import ./ledger { Serial }
+import ./lexicon { Lexicon }
 import ./moves { Move, Seeming }
 import ./page { Cell, EpisodeId, Page, Span, Word }
 import ./retyping
@@ -15,6 +16,7 @@ import ./sequels { Sequel, Trails }
 import ./strokes { Stroke }
 
 type Tracker {
+  known: read Lexicon,
   page: Page,
   episodes: List<Episode> = [],
   text_size: Int = 0,           // Before the stroke that's being applied.
@@ -55,12 +57,12 @@ pub data Followed {
 }
 
 // The edits have to be ones that replay.
-pub fn follow(history: [Edit]) -> Followed {
+pub fn follow(history: [Edit], known: Lexicon) -> Followed {
   gathered = strokes.gather(history)
   flagged = flags.spellings(history)
-  ordered = beside.reorder(gathered, flagged)
-  var reading = read_with_moves(ordered, flagged)
-  doubted = flags.doubted(history, gathered, letter => {
+  ordered = beside.reorder(gathered, flagged, known)
+  var reading = read_with_moves(ordered, flagged, known)
+  doubted = flags.doubted(history, gathered, known, letter => {
     origin = reading.first.origins[letter] else return []
     copy reading.first.episodes[origin.episode].attempts[origin.attempt..]
   })
@@ -76,14 +78,14 @@ pub fn follow(history: [Edit]) -> Followed {
 data Reading { first: Trails, scrap: Scrap, last: Trails }
 
 // Following one move can show that another sentence was deleted, which may then have moved too.
-fn read_with_moves(history: [Stroke], flagged: Set<Text>) -> Reading {
-  var reading = read_through(history, flagged, []), moved = List<Move>()
+fn read_with_moves(history: [Stroke], flagged: Set<Text>, known: Lexicon) -> Reading {
+  var reading = read_through(history, flagged, [], known), moved = List<Move>()
   var seeming = List.filled_by(reading.first.origins.size, letter => reading.seeming(letter))
   loop {
     found = moves.find(history, seeming)
     if found == moved { return reading }
     moved = found
-    reading = read_through(history, flagged, moved)
+    reading = read_through(history, flagged, moved, known)
 
     // None is ever unmarked, so this comes to an end.
     for letter in 0..seeming.size {
@@ -92,14 +94,15 @@ fn read_with_moves(history: [Stroke], flagged: Set<Text>) -> Reading {
   }
 }
 
-fn read_through(history: [Stroke], flagged: Set<Text>, moved: [Move]) -> Reading {
-  var tracker = track(history, Scrap {}, moved)
+fn read_through(history: [Stroke], flagged: Set<Text>, moved: [Move], known: Lexicon) -> Reading {
+  var tracker = track(history, Scrap {}, moved, known)
   first = tracker.trails(tracker.sequels_that_keep_sentences(), flagged)
   transfers = moved.map(move => move.transfer)
-  scrap = rewrites.find(history, Hindsight(history, first.episodes, first.origins, transfers))
+  scrap =
+    rewrites.find(history, Hindsight(history, first.episodes, first.origins, transfers, known))
 
   // Those sentences' words may have been mixed up with new ones, so read again without them.
-  if not scrap.episodes.is_empty() { tracker = track(history, scrap, moved) }
+  if not scrap.episodes.is_empty() { tracker = track(history, scrap, moved, known) }
   Reading { first, scrap, last: tracker.trails(tracker.sequels, flagged) }
 }
 
@@ -122,7 +125,7 @@ fn Tracker.sequels_that_keep_sentences(self) -> List<Sequel> {
 }
 
 fn Tracker.trails(self, joins: [Sequel], flagged: Set<Text>) -> Trails {
-  sequels.join(Trails { episodes: @episodes, origins: @origins }, joins, flagged)
+  sequels.join(Trails { episodes: @episodes, origins: @origins }, joins, flagged, @known)
 }
 
 // No word that's on the page is taken to have been removed, or to have gone with a sentence.
@@ -132,12 +135,12 @@ spec fn Tracker.keeps_what_shows(self) -> Bool {
   }
 }
 
-fn track(history: [Stroke], scrap: Scrap, moved: [Move]) -> Tracker {
+fn track(history: [Stroke], scrap: Scrap, moved: [Move], known: Lexicon) -> Tracker {
   spec changes = strokes.changes_of(history)
   claim if all_fit(changes) { result.page.text() == text_after(changes) }
   claim result.keeps_what_shows()
 
-  var tracker = Tracker { page: Page() }
+  var tracker = Tracker { known, page: Page() }
   leaving = moved.group_by(move => move.began)
   for done, stroke in history {
     if leaving.get(done) is some(here) { tracker.hand_over_all(here) }
@@ -454,7 +457,7 @@ fn Tracker.notice_mend(edit self, caret: Size) {
   [word] = @page.words(span) else return
   last_letter = @page.cells[word.indexes[word.indexes.size - 1]]
   id = last_letter.episode else panic("an older letter has an episode")
-  if retyping.puts_right(@last_try(id), word.spelling) { @reread(span, no_writing()) }
+  if retyping.puts_right(@last_try(id), word.spelling, @known) { @reread(span, no_writing()) }
 }
 
 fn no_writing() -> Writing {
@@ -627,7 +630,9 @@ fn Tracker.continue_deleted(self, edit heirs: [EpisodeId?], words: [Word], writi
   if pairing.is_rewording {
     for number in bitten {
       id = heirs[number] else panic("a word that was bitten into has an episode")
-      if not retyping.is_still(@last_try(id), words[number].spelling) { heirs[number] = none }
+      if not retyping.is_still(@last_try(id), words[number].spelling, @known) {
+        heirs[number] = none
+      }
     }
   }
 }
@@ -677,7 +682,7 @@ fn Tracker.record(edit self, id: EpisodeId, word: Word, writing: Writing) {
   times = writing.times_of(word)
   ended = times.last()?.latest else @last_touched(word)
   @episodes[id].last_touched = ended
-  @episodes[id].record(Attempt {
+  attempt = Attempt {
     spelling: word.spelling,
     kind: @kind_of_attempt(id, word, writing),
     // A pause before the first letter is spent on what to say, and not on how to spell it.
@@ -685,8 +690,9 @@ fn Tracker.record(edit self, id: EpisodeId, word: Word, writing: Writing) {
     is_finished: @is_typed_past(word, writing),
     began: if times.size == word.indexes.size { times[0].shown } else { @episodes[id].began },
     ended,
-  })
+  }
 
+  @episodes[id].record(attempt, @known)
   origin = @latest_attempt(id)
   for index in word.indexes {
     if writing.span.has(index) {

@@ -1,7 +1,7 @@
 // Judges an episode: was it a fight with a word's spelling, or only ordinary editing?
 import ./aims { Aim }
 import ./episodes { Attempt, Episode }
-import ./lexicon
+import ./lexicon { Lexicon }
 import ./likeness
 import ./mistakes { Mistake }
 
@@ -57,18 +57,18 @@ fn Evidence.shows_a_fight(self) -> Bool {
     or (@unclear > 0 and @is_suspect)
 }
 
-fn weigh(aim: Aim, word: Str, was_replaced: Bool) -> Evidence {
+fn weigh(aim: Aim, word: Str, known: Lexicon, was_replaced: Bool) -> Evidence {
   claim (result.misspellings > 0)
-    == any attempt in aim.attempts { mistakes.classify(attempt, word) == :misspelling }
+    == any attempt in aim.attempts { mistakes.classify(attempt, word, known) == :misspelling }
   claim (result.unclear > 0)
-    == any attempt in aim.attempts { mistakes.classify(attempt, word) == :unclear }
+    == any attempt in aim.attempts { mistakes.classify(attempt, word, known) == :unclear }
   claim (result.slips > 0)
-    == any attempt in aim.attempts { mistakes.classify(attempt, word) == :slip }
+    == any attempt in aim.attempts { mistakes.classify(attempt, word, known) == :slip }
   claim if every attempt in aim.attempts { attempt.pauses == 0 } { result.pauses == 0 }
   claim result.discarded <= aim.attempts.size
   claim if not was_replaced and aim.last().word() == word { result.discarded < aim.attempts.size }
 
-  found: List<Mistake> = aim.attempts.filter_map(attempt => mistakes.classify(attempt, word))
+  found: List<Mistake> = aim.attempts.filter_map(attempt => mistakes.classify(attempt, word, known))
   discarded = aim.attempts.filter(attempt => was_replaced or attempt.word() != word)
   had_help = aim.attempts.any(attempt => attempt.is_flagged or attempt.kind != :typed)
   Evidence {
@@ -76,14 +76,14 @@ fn weigh(aim: Aim, word: Str, was_replaced: Bool) -> Evidence {
     unclear: found.count(mistake => mistake == :unclear),
     misspellings: found.count(mistake => mistake == :misspelling),
     pauses: aim.attempts.sum(attempt => attempt.pauses),
-    discarded: discarded.count(attempt => not mistakes.is_another_word(attempt, word)),
+    discarded: discarded.count(attempt => not mistakes.is_another_word(attempt, word, known)),
     is_short: word.char_count() < shortest_hard_word,
     is_suspect: had_help or was_replaced or lexicon.is_tricky(word),
   }
 }
 
 // Returns a finding for each word that was aimed at.
-pub fn judge(episode: Episode) -> List<Finding> {
+pub fn judge(episode: Episode, known: Lexicon) -> List<Finding> {
   // Nothing in a deleted sentence is marked, even as a slip.
   claim if episode.fate == :rewritten {
     every finding in result { finding.verdict == :rewritten }
@@ -103,7 +103,7 @@ pub fn judge(episode: Episode) -> List<Finding> {
 
   // A known word that was typed straight off is never a fight, whatever became of it.
   claim every finding in result {
-    if finding.attempts is [only] and only.pauses == 0 and lexicon.is_word(only.word()) {
+    if finding.attempts is [only] and only.pauses == 0 and known.is_word(only.word()) {
       finding.verdict is not :struggle | :given_up(_)
     }
   }
@@ -112,7 +112,7 @@ pub fn judge(episode: Episode) -> List<Finding> {
   claim every finding in result {
     every attempt in finding.attempts {
       if episode.fate != :rewritten
-          and mistakes.classify(attempt, finding.last().word()) == :misspelling
+          and mistakes.classify(attempt, finding.last().word(), known) == :misspelling
           and not has_digit(finding.last().word()) {
         finding.verdict is :struggle | :given_up(_)
       }
@@ -122,25 +122,27 @@ pub fn judge(episode: Episode) -> List<Finding> {
   // The word that was handed in gets the verdict of all the attempts at it, unless it was a fight
   // already, when it had another ending.
   claim if episode.fate == :kept and result.last() is some(finding) {
-    finding.verdict == judge_kept(Aim { attempts: finding.attempts })
+    finding.verdict == judge_kept(Aim { attempts: finding.attempts }, known)
       or (finding.verdict == :struggle and had_other_ending(episode))
   }
 
-  (targets, was_fought) = aims_with_endings_joined(episode)
+  (targets, was_fought) = aims_with_endings_joined(episode, known)
   var findings = List<Finding>()
   for index, aim in targets {
     invariant if episode.fate == :kept and index == targets.size and findings.last() is some(last) {
       identical(last.attempts, targets[index - 1].attempts)
-        and last.verdict == if was_fought { :struggle } else { judge_kept(targets[index - 1]) }
+        and last.verdict
+          == if was_fought { :struggle } else { judge_kept(targets[index - 1], known) }
     }
 
     (verdict, spelling): (Verdict, Text?) = match episode.fate {
       :rewritten => (:rewritten, none)
-      :kept if index == targets.size - 1 and was_fought => (:struggle, trusted_spelling(aim.last()))
-      :kept if index == targets.size - 1 or lives_on_in(aim, episode.latest()) =>
-        (judge_kept(aim), trusted_spelling(aim.last()))
-      :kept => judge_dropped(aim, episode.latest().spelling, had_successor: true)
-      :removed => judge_dropped(aim, none, had_successor: index < targets.size - 1)
+      :kept if index == targets.size - 1 and was_fought =>
+        (:struggle, trusted_spelling(aim.last(), known))
+      :kept if index == targets.size - 1 or lives_on_in(aim, episode.latest(), known) =>
+        (judge_kept(aim, known), trusted_spelling(aim.last(), known))
+      :kept => judge_dropped(aim, episode.latest().spelling, known, had_successor: true)
+      :removed => judge_dropped(aim, none, known, had_successor: index < targets.size - 1)
     }
 
     findings.push(Finding {
@@ -162,14 +164,14 @@ pub fn judge(episode: Episode) -> List<Finding> {
 // A word that was retried isn't given up by changing its ending, so where it would be, its attempts
 // join those at the word that was handed in. Also returns whether that was a fight before its
 // ending was changed.
-fn aims_with_endings_joined(episode: Episode) -> (List<Aim>, Bool) {
+fn aims_with_endings_joined(episode: Episode, known: Lexicon) -> (List<Aim>, Bool) {
   claim if episode.attempts is [only] { result.0 is [aim] and aim.attempts == [only] }
   claim result.0.sum(aim => aim.attempts.size) == episode.attempts.size
   claim if result.1 {
     result.0.last() is some(handed_in) and handed_in.attempts.size > 1 and had_other_ending(episode)
   }
 
-  targets = aims.of(episode)
+  targets = aims.of(episode, known)
   if episode.fate != :kept or episode.attempts.size < 3 or not had_other_ending(episode) {
     return (targets, false)
   }
@@ -184,9 +186,9 @@ fn aims_with_endings_joined(episode: Episode) -> (List<Aim>, Bool) {
       == earlier[..done].sum(seen => seen.attempts.size)
 
     is_retried = retried_at is some(time) and time <= aim.last().ended
-    if is_retried and has_other_ending(aim.last(), final) and would_be_lost(episode, aim) {
+    if is_retried and has_other_ending(aim.last(), final) and would_be_lost(episode, aim, known) {
       joined.extend(aim.attempts)
-      was_fought = was_fought or judge_kept(aim) == :struggle
+      was_fought = was_fought or judge_kept(aim, known) == :struggle
     } else {
       apart.push(aim)
     }
@@ -199,7 +201,7 @@ fn aims_with_endings_joined(episode: Episode) -> (List<Aim>, Bool) {
     handed_in = Aim { attempts: joined.sorted_by(attempt => attempt.ended) + [last] }
   }
 
-  was_fought = was_fought or was_mended_with_other_ending(episode, handed_in)
+  was_fought = was_fought or was_mended_with_other_ending(episode, handed_in, known)
   (apart + [handed_in], was_fought and handed_in.attempts.size > 1)
 }
 
@@ -212,11 +214,11 @@ fn has_other_ending(attempt: Attempt, final: Attempt) -> Bool {
 }
 
 // In "stopt, stopped, stops" the first is taken for a try at the last, but misspells the second.
-fn was_mended_with_other_ending(episode: Episode, aim: Aim) -> Bool {
+fn was_mended_with_other_ending(episode: Episode, aim: Aim, known: Lexicon) -> Bool {
   for index in 1..episode.attempts.size {
     (first, mended) = (episode.attempts[index - 1], episode.attempts[index])
     if has_other_ending(mended, episode.latest())
-        and mistakes.classify(first, mended.word()) == :misspelling
+        and mistakes.classify(first, mended.word(), known) == :misspelling
         and not has_digit(mended.word())
         and aim.attempts.has(first) {
       return true
@@ -227,69 +229,74 @@ fn was_mended_with_other_ending(episode: Episode, aim: Aim) -> Bool {
 }
 
 // By itself it would be set aside, or its fight would pass for a change of mind.
-fn would_be_lost(episode: Episode, aim: Aim) -> Bool {
+fn would_be_lost(episode: Episode, aim: Aim, known: Lexicon) -> Bool {
   final = episode.latest()
-  not lives_on_in(aim, final)
-    and (judge_dropped(aim, final.spelling, had_successor: true).0 is :given_up(_)
-      or was_mended_with_other_ending(episode, aim))
+  not lives_on_in(aim, final, known)
+    and (judge_dropped(aim, final.spelling, known, had_successor: true).0 is :given_up(_)
+      or was_mended_with_other_ending(episode, aim, known))
 }
 
 // Whether a word that was worked at is still judged as itself, after a change of ending. One that
 // the program doesn't know can only be trusted if all of it was handed in.
-fn lives_on_in(aim: Aim, final: Attempt) -> Bool {
+fn lives_on_in(aim: Aim, final: Attempt, known: Lexicon) -> Bool {
   if aim.attempts.size == 1 { return false }
   word = aim.last().word()
   is_added_to = final.word().starts_with(word)
-  if lexicon.is_word(word) {
+  if known.is_word(word) {
     is_added_to or mistakes.are_forms_of_one_word(word, final.word())
   } else {
-    is_added_to and not final.is_flagged and mistakes.is_changed_to(aim.last(), final.word())
+    is_added_to and not final.is_flagged and mistakes.is_changed_to(aim.last(), final.word(), known)
   }
 }
 
 // What was handed in is taken to be right, unless the checker objected to it.
-fn trusted_spelling(final: Attempt) -> Text? {
-  if final.is_flagged and not lexicon.is_word(final.word()) { none } else { final.spelling }
+fn trusted_spelling(final: Attempt, known: Lexicon) -> Text? {
+  if final.is_flagged and not known.is_word(final.word()) { none } else { final.spelling }
 }
 
 fn has_digit(word: Str) -> Bool { word.chars.any(char => char.is_digit()) }
 
-fn judge_kept(aim: Aim) -> Verdict {
+fn judge_kept(aim: Aim, known: Lexicon) -> Verdict {
   // Neither a word that's typed straight off nor one or two quickly mended slips make a fight.
   claim if aim.attempts is [only] and only.pauses == 0 { result == :smooth }
   claim if aim.attempts.size <= 3
       and (every attempt in aim.attempts { attempt.pauses == 0 })
       and (every attempt in aim.attempts[..aim.attempts.size - 1] {
-        mistakes.classify(attempt, aim.last().word()) == :slip
+        mistakes.classify(attempt, aim.last().word(), known) == :slip
       }) {
     result is :smooth | :slip
   }
 
   // A misspelling always does, except in a number.
   claim every attempt in aim.attempts {
-    if mistakes.classify(attempt, aim.last().word()) == :misspelling
+    if mistakes.classify(attempt, aim.last().word(), known) == :misspelling
         and not has_digit(aim.last().word()) {
       result == :struggle
     }
   }
 
   word = aim.last().word()
-  evidence = weigh(aim, word, was_replaced: false)
+  evidence = weigh(aim, word, known, was_replaced: false)
   if evidence.shows_a_fight() and not has_digit(word) { return :struggle }
   if evidence.slips + evidence.unclear > 0 { :slip } else { :smooth }
 }
 
 // Judges a word that isn't in the final text, and returns its spelling if that can be told.
 // A successor that was removed in its turn is no replacement, but still shows that it was given up.
-fn judge_dropped(aim: Aim, replacement: Text?, had_successor: Bool) -> (Verdict, Text?) {
+fn judge_dropped(
+  aim: Aim,
+  replacement: Text?,
+  known: Lexicon,
+  had_successor: Bool,
+) -> (Verdict, Text?) {
   claim result.0 != :rewritten
-  claim if aim.attempts is [only] and only.pauses == 0 and lexicon.is_word(only.word()) {
+  claim if aim.attempts is [only] and only.pauses == 0 and known.is_word(only.word()) {
     result.0 == :reworded
   }
 
   // A word that was misspelled and tried again is still a fight once it's removed or replaced.
   claim every attempt in aim.attempts {
-    if mistakes.classify(attempt, aim.last().word()) == :misspelling
+    if mistakes.classify(attempt, aim.last().word(), known) == :misspelling
         and not has_digit(aim.last().word()) {
       result.0 is :struggle | :given_up(_)
     }
@@ -303,20 +310,22 @@ fn judge_dropped(aim: Aim, replacement: Text?, had_successor: Bool) -> (Verdict,
     return (:reworded, none)
   }
 
-  if last.kind != :typed or lexicon.is_word(last.word()) {
-    if not weigh(aim, last.word(), was_replaced).shows_a_fight() { return (:reworded, none) }
+  if last.kind != :typed or known.is_word(last.word()) {
+    if not weigh(aim, last.word(), known, was_replaced).shows_a_fight() { return (:reworded, none) }
     return (if was_replaced { :given_up(replacement) } else { :struggle }, last.spelling)
   }
 
   spelling = lexicon.guess(aim.attempts.map(attempt => attempt.word()))
   guess = spelling.map(word => episodes.normalize(word))
   evidence = Evidence {
-    ..weigh(aim, last.word(), was_replaced),
+    ..weigh(aim, last.word(), known, was_replaced),
     is_short: false,  // The last attempt may be only the word's beginning.
-    is_suspect: aim.attempts.any(attempt => attempt.is_flagged or is_close_miss(attempt, guess)),
+    is_suspect: aim.attempts.any(
+      attempt => attempt.is_flagged or is_close_miss(attempt, guess, known)
+    ),
   }
 
-  if evidence.shows_a_fight() or (had_successor and looks_misspelled(last, guess)) {
+  if evidence.shows_a_fight() or (had_successor and looks_misspelled(last, guess, known)) {
     (:given_up(replacement), spelling)
   } else {
     (:reworded, none)
@@ -324,19 +333,19 @@ fn judge_dropped(aim: Aim, replacement: Text?, had_successor: Bool) -> (Verdict,
 }
 
 // There's no later attempt to compare the last one with, so this goes by the checker and the guess.
-fn looks_misspelled(last: Attempt, guess: Text?) -> Bool {
-  mistake: Mistake? = if guess is some(word) { mistakes.classify(last, word) } else { none }
+fn looks_misspelled(last: Attempt, guess: Text?, known: Lexicon) -> Bool {
+  mistake: Mistake? = if guess is some(word) { mistakes.classify(last, word, known) } else { none }
   length = last.word().char_count()
   if last.is_flagged { return length >= shortest_hard_word and mistake != :slip }
-  length >= shortest_recognized_by_ear and is_close_miss(last, guess)
+  length >= shortest_recognized_by_ear and is_close_miss(last, guess, known)
 }
 
 // With no dictionary, it takes more than the sound to tell "enormus" from a word like "selling",
 // which sounds like "ceiling".
-fn is_close_miss(attempt: Attempt, guess: Text?) -> Bool {
+fn is_close_miss(attempt: Attempt, guess: Text?, known: Lexicon) -> Bool {
   word = guess else return false
   found = likeness.compare(attempt.word(), word, attempt.is_finished) else return false
   found.distance <= 2
     and attempt.word()[0] == word[0]
-    and mistakes.classify(attempt, word) == :misspelling
+    and mistakes.classify(attempt, word, known) == :misspelling
 }

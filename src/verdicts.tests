@@ -1,8 +1,9 @@
+import ./lexicon { built_in }
 import ./tracker
 import ./typist { Typist, typing }
 
 fn findings(student: Typist) -> List<Finding> {
-  tracker.follow(student.edits).episodes.flat_map(episode => judge(episode))
+  tracker.follow(student.edits, built_in).episodes.flat_map(episode => judge(episode, built_in))
 }
 
 // Each fight, as in "friend", or "enormous>big" for a word that was given up.
@@ -200,7 +201,7 @@ test "no ending that's added later makes a fight or unmakes one" {
       found = fights(mending_and_changing(first, word, stem + ending))
 
       // With its last letter gone, there's no telling that an unknown word was spelled right.
-      is_in_doubt = not (stem + ending).starts_with(word) and not lexicon.is_word(word)
+      is_in_doubt = not (stem + ending).starts_with(word) and not built_in.is_word(word)
       if found != deserved.map(right => if is_in_doubt { stem + ending } else { right }) {
         wrong.push("{pair}>{stem}{ending}: {found}")
       }
