@@ -1,4 +1,5 @@
-// A small built-in vocabulary. It isn't a dictionary: a word that's missing may be perfectly good.
+// A small built-in vocabulary, and the student's word lists. A word that's missing may be good.
+import ./episodes { normalize }
 import ./likeness
 
 const everyday_file: [u8] = embed "words/everyday.txt"
@@ -32,12 +33,17 @@ fn line_numbers(file: [u8]) -> Map<Text, Int> {
 }
 
 // The words that are known on this run.
-pub type Lexicon {}
+pub type Lexicon { listed: Set<Text> }
 
-pub const built_in = Lexicon {}
+pub const built_in = Lexicon { listed: Set() }
 
-pub fn Lexicon.is_word(self, word: Str) -> Bool { own_words.has(word) }
+pub fn Lexicon.new(listed: [Str]) -> Lexicon {
+  Lexicon { listed: Set.of(listed.map(word => normalize(word))) }
+}
 
+pub fn Lexicon.is_word(self, word: Str) -> Bool { own_words.has(word) or @listed.has(word) }
+
+// These three go by the program's own words alone.
 pub fn is_tricky(word: Str) -> Bool { tricky.has(word) }
 pub fn begins_a_word(letters: Str) -> Bool { beginnings.has(letters) }
 

@@ -5,6 +5,7 @@ import system
 import ./journal
 import ./lexicon { Lexicon }
 import ./logs { Essay }
+import ./page
 import ./progress
 import ./report
 import ./tracker { Followed }
@@ -13,16 +14,23 @@ import ./verdicts { Finding }
 // Replays your typing history, to find the words that took the most effort.
 type Command =
   | practice(logs: Logs, Practice)  // make a short practice list
-  | attempts(logs: Logs)            // show the attempts at each word, and how they were judged
+  | attempts(logs: Logs, Attempts)  // show the attempts at each word, and how they were judged
   | text(log: cli.File)             // print the final text that a log adds up to
 
 data Practice {
-  all: Bool,  // list every hard word
+  all: Bool,              // list every hard word
+  words: List<cli.File>,  // know the words in this file, and show what's left misspelled
+}
+
+data Attempts {
+  words: List<cli.File>,  // know the words in this file
 }
 
 type Logs = List<cli.File> where it.size > 0
 
 Command is cli.Cli
+Practice is cli.Cli { words as "--words FILE" }
+Attempts is cli.Cli { words as "--words FILE" }
 
 type Failure { exit_code: u8, message: Text }
 
@@ -40,6 +48,24 @@ fn read_essay(file: cli.File) -> Essay {
   }
 }
 
+fn read_lexicon(files: [cli.File]) -> Lexicon {
+  texts = files.map(file => io.read_text(file.path())) catch e {
+    fail Failure { exit_code: 2, message: "{e.unquoted()}" }
+  }
+
+  var listed = List<Str>()
+  for index, text in texts {
+    words = page.words_in(text)
+    if words.is_empty() {
+      fail Failure { exit_code: 2, message: "{files[index].path()}: it has no words" }
+    }
+
+    listed.append(words)
+  }
+
+  Lexicon(listed)
+}
+
 fn follow_each(files: [cli.File], known: Lexicon) -> List<Followed> {
   essays = logs.without_repeats(files.map(file => read_essay(file)))
   essays.map(essay => tracker.follow(essay.edits, known))
@@ -52,14 +78,17 @@ fn findings_in(essays: [Followed], known: Lexicon) -> List<Finding> {
 }
 
 fn run(command: Command) {
-  known = lexicon.built_in
   output = match command {
     :practice(files, options) => {
+      known = read_lexicon(options.words)
       essays = follow_each(files, known)
       doubted = Set.of(essays.flat_map(essay => essay.doubted.keys()))
       report.write(progress.words_to_list(findings_in(essays, known), doubted), options.all, known)
     }
-    :attempts(files) => journal.write(findings_in(follow_each(files, known), known))
+    :attempts(files, options) => {
+      known = read_lexicon(options.words)
+      journal.write(findings_in(follow_each(files, known), known))
+    }
     :text(log) => read_essay(log).text
   }
 

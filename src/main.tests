@@ -252,3 +252,51 @@ test "an unknown spelling is praised or taught just when no log has a flag that 
     expect list.contains("the word you tried as \"kangaru\"") or not is_doubted
   })
 }
+
+test "a listed word is known, but beginning one counts for nothing" with scenarios {
+  var student = typing("We saw the battle today.")
+  student.press_after("battle", "<<<<<<bottle")
+  student.press_after("today.", " We maintain it well.")
+  student.press_after("maintain", "<<<<<<<<keep")
+  student.press_after("well.", " He sed<<aid so.")
+  expected = """
+    change of mind  battle → bottle
+    change of mind  maintain
+    struggle        sed → said
+
+    """
+  with_tool(() => {
+    write_file("log", student.export())
+    write_file("a", "Battle\r\nmaintain\r\nsedan\r\n")
+    write_file("b", "\u{feff}'BATTLE', sedan")
+    write_file("c", "self-maintain")
+    expect run_command("attempts {each("--words a log", "--words b log --words c")}")
+      == CommandResult { stdout: expected }
+  })
+}
+
+test "a listed word isn't a well-known hard one, and no flag puts it in doubt" with scenarios {
+  var student = typing("A crocdile<<<<odile came at one o'klock<<<<<clock.")
+  student.flag("o'clock")
+  with_tool(() => {
+    write_file("log", student.export())
+    write_file("words", "crocodile O’Clock")
+    list = run_command("practice --words words log").stdout
+    expect list.contains("\n  o'clock  ") and not list.contains("croc")
+  })
+}
+
+test "a list that's missing, isn't UTF-8 or has no word is named" with scenarios {
+  (file, problem) = each(
+    ("missing", "no such file or folder"),
+    ("bad", "it isn't UTF-8 text"),
+    ("empty", "it has no words"),
+  )
+  with_tool(() => {
+    write_file("words", "volcano\n")
+    write_file("bad", concat(["caf", "é".bytes[..1]]))
+    write_file("empty", each("", "\n--\n", "' ’"))
+    expect run_command("{each("practice", "attempts")} --words words --words {file} hello")
+      == CommandResult { exit_code: 2, stderr: "fought: {file}: {problem}\n" }
+  })
+}

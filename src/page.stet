@@ -42,6 +42,12 @@ pub fn is_word_letter(char: Char) -> Bool {
   unicode.is_letter(char) or char.is_digit() or char is '\u{300}'..='\u{36f}'
 }
 
+// The words of a plain text, as a page would read them.
+pub fn words_in(text: Str) -> List<Str> {
+  runs = unicode.split_where(text, char => not (is_word_letter(char) or is_apostrophe(char)))
+  runs.map(run => unicode.trim_where(run, is_apostrophe)).filter(word => not word.is_empty())
+}
+
 pub fn is_line_break(char: Char) -> Bool {
   char is '\n'..='\r' | '\u{85}' | '\u{2028}' | '\u{2029}'
 }

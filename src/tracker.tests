@@ -142,6 +142,7 @@ test "the episodes that are kept are exactly the final text's words" (actions: L
   words = runs.map(run => "{run.trim_chars("'")}").filter(word => not word.is_empty())
   kept = follow(student.edits, built_in).episodes.filter(episode => episode.fate == :kept)
   expect kept.map(episode => episode.latest().spelling).sorted() == words.sorted()
+  expect page.words_in(Text.from_chars(student.text)).map(word => "{word}") == words
 }
 
 test "when a word is split, its episode goes on in the longer part" {
