@@ -1,4 +1,5 @@
 // A small built-in vocabulary, and the student's word lists. A word that's missing may be good.
+import unicode
 import ./episodes { normalize }
 import ./likeness
 
@@ -33,17 +34,46 @@ fn line_numbers(file: [u8]) -> Map<Text, Int> {
 }
 
 // The words that are known on this run.
-pub type Lexicon { listed: Set<Text> }
-
-pub const built_in = Lexicon { listed: Set() }
-
-pub fn Lexicon.new(listed: [Str]) -> Lexicon {
-  Lexicon { listed: Set.of(listed.map(word => normalize(word))) }
+pub type Lexicon {
+  listed: Map<Text, Text>,  // From each word's lower case to how it's shown.
 }
 
-pub fn Lexicon.is_word(self, word: Str) -> Bool { own_words.has(word) or @listed.has(word) }
+pub const built_in = Lexicon { listed: Map() }
 
-// These three go by the program's own words alone.
+pub fn Lexicon.new(spellings: [Str]) -> Lexicon {
+  var listed = Map<Text, Text>()
+  for spelling in spellings {
+    (word, shown) = (normalize(spelling), unicode.nfc(spelling).replace("’", "'"))
+    so_far = listed.get(word) else own_spelling(word) else shown
+    listed[word] = plainer(word, so_far, shown)
+  }
+
+  Lexicon { listed }
+}
+
+// Chooses between two ways to write a word. Small letters sort last, so "Egypt" beats "EGYPT".
+fn plainer(word: Text, one: Text, other: Text) -> Text {
+  if one == word or other == word { word } else { max(one, other) }
+}
+
+fn own_spelling(word: Text) -> Text? {
+  if is_built_in(word) { tricky.get(word) else word } else { none }
+}
+
+// In lower case, and in no particular order.
+pub fn Lexicon.words(self) -> List<Text> {
+  @listed.keys() + own_words.keys().filter(word => not @listed.has(word))
+}
+
+// In lower case, unless it's only known with a capital.
+pub fn Lexicon.spelling_of(self, word: Text) -> Text {
+  @listed.get(word) else own_spelling(word) else panic("the word is known")
+}
+
+pub fn Lexicon.is_word(self, word: Str) -> Bool { is_built_in(word) or @listed.has(word) }
+
+// These go by the program's own words alone.
+pub fn is_built_in(word: Str) -> Bool { own_words.has(word) }
 pub fn is_tricky(word: Str) -> Bool { tricky.has(word) }
 pub fn begins_a_word(letters: Str) -> Bool { beginnings.has(letters) }
 
