@@ -2,7 +2,9 @@
 import cli
 import io
 import system
+import ./guesses { Guesser }
 import ./journal
+import ./leftovers { Sieve }
 import ./lexicon { Lexicon }
 import ./logs { Essay }
 import ./page
@@ -66,8 +68,11 @@ fn read_lexicon(files: [cli.File]) -> Lexicon {
   Lexicon(listed)
 }
 
-fn follow_each(files: [cli.File], known: Lexicon) -> List<Followed> {
-  essays = logs.without_repeats(files.map(file => read_essay(file)))
+fn read_essays(files: [cli.File]) -> List<Essay> {
+  logs.without_repeats(files.map(file => read_essay(file)))
+}
+
+fn follow_each(essays: [Essay], known: Lexicon) -> List<Followed> {
   essays.map(essay => tracker.follow(essay.edits, known))
 }
 
@@ -77,17 +82,27 @@ fn findings_in(essays: [Followed], known: Lexicon) -> List<Finding> {
   episodes.sorted_by(episode => episode.began).flat_map(episode => verdicts.judge(episode, known))
 }
 
+fn practice_list(files: [cli.File], options: Practice) -> Text {
+  known = read_lexicon(options.words)
+  essays = read_essays(files)
+  followed = follow_each(essays, known)
+  findings = findings_in(followed, known)
+  doubted = Set.of(followed.flat_map(essay => essay.doubted.keys()))
+  if options.words.is_empty() {
+    return report.write(progress.words_to_list(findings, doubted), [], options.all, known)
+  }
+
+  (sieve, guesser) = (Sieve(known, essays.map(essay => essay.text)), Guesser(known))
+  left = leftovers.find(followed, sieve, guesser)
+  report.write(progress.words_to_list(findings, doubted), left, options.all, known)
+}
+
 fn run(command: Command) {
   output = match command {
-    :practice(files, options) => {
-      known = read_lexicon(options.words)
-      essays = follow_each(files, known)
-      doubted = Set.of(essays.flat_map(essay => essay.doubted.keys()))
-      report.write(progress.words_to_list(findings_in(essays, known), doubted), options.all, known)
-    }
+    :practice(files, options) => practice_list(files, options)
     :attempts(files, options) => {
       known = read_lexicon(options.words)
-      journal.write(findings_in(follow_each(files, known), known))
+      journal.write(findings_in(follow_each(read_essays(files), known), known))
     }
     :text(log) => read_essay(log).text
   }

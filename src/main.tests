@@ -300,3 +300,59 @@ test "a list that's missing, isn't UTF-8 or has no word is named" with scenarios
       == CommandResult { exit_code: 2, stderr: "fought: {file}: {problem}\n" }
   })
 }
+
+const title = "Words I fought with\n===================\n\n"
+const no_fights = "{title}No word put up a fight this time, so there's nothing to practice.\n\n"
+
+const second_look = """
+  Worth a second look
+  -------------------
+  These are in your writing, but not in your word list.
+  """
+
+// Checks the practice list for these essays, which are written a day apart.
+fn expect_practice(words: Str, essays: [Typist], expected: Str, options: Str = "") {
+  with_tool(() => {
+    write_file("words", words)
+    var command = "practice {options} --words words"
+    for day, essay in essays {
+      var dated = copy essay
+      for edit change in dated.edits { change.at += 24h * day }
+      write_file("{day}", dated.export())
+      command.add(" {day}")
+    }
+
+    expect run_command(command) == CommandResult { stdout: "{expected}\n" }
+  })
+}
+
+test "four leftovers are worth a second look, or all of them" with scenarios {
+  words = "volcano\nEgypt\nbland\ndust\nglazer\nglacier\n"
+  essays = [
+    typing("We saw a volcanoe in egipt. It was a zorblat on an iland."),
+    typing("Volcanoe dust is hot enuf. We saw a glacer."),
+  ]
+  four = """
+    {no_fights}{second_look}
+      volcano (a guess): you wrote "volcanoe"
+      Egypt (a guess): you wrote "egipt"
+      the word you wrote as "enuf"
+      glacier (a guess): you wrote "glacer"
+    """
+  all = """
+    {four}
+      island (a guess): you wrote "iland"
+      the word you wrote as "zorblat"
+    """
+  expect_practice(words, essays, "{four}\n\nThat's plenty for now. Add --all to see 2 more words.")
+  expect_practice(words, essays, all, "--all")
+}
+
+test "names, numbers, single letters and pasted words need no second look" with scenarios {
+  var student = typing("Zara came at one o’clock. We saw Zara on the 3rd day. ")
+  student.press("The crater's magma was at x. It was ")
+  student.paste("pyroclastic")
+  student.press(" rock. Becuase it was hot we ran.")
+  expected = "{no_fights}{second_look}\n  because (a guess): you wrote \"becuase\""
+  expect_practice("o'clock\nmagma, crater\n", [student], expected)
+}

@@ -2,6 +2,7 @@
 // nobody, and it shows a misspelling only where there's no other way to name the word.
 import unicode
 import ./episodes { normalize }
+import ./leftovers { Leftover }
 import ./lexicon { Lexicon }
 import ./patterns { Pattern }
 import ./progress { HardWord }
@@ -32,21 +33,39 @@ spec fn top_of(words: [HardWord], section: Section) -> [HardWord] {
   all[..min(all.size, if section == :practicing { 8 } else { 4 })]
 }
 
-spec fn left_out(words: [HardWord]) -> Int {
+spec fn left_out(words: [HardWord], left: [Leftover]) -> Int {
   words.size
     - top_of(words, :practicing).size
     - top_of(words, :set_aside).size
     - top_of(words, :unconfirmed).size
     - top_of(words, :fluent).size
+    + max(left.size - 4, 0)
 }
 
-pub fn write(words: [HardWord], shows_all: Bool, known: Lexicon) -> Text {
-  "{paragraphs_for(words, shows_all, known).join("\n\n")}\n"
+pub fn write(words: [HardWord], left: [Leftover], shows_all: Bool, known: Lexicon) -> Text {
+  "{paragraphs_for(words, left, shows_all, known).join("\n\n")}\n"
 }
 
-fn paragraphs_for(words: [HardWord], shows_all: Bool, known: Lexicon) -> List<Text> {
+fn paragraphs_for(
+  words: [HardWord],
+  left: [Leftover],
+  shows_all: Bool,
+  known: Lexicon,
+) -> List<Text> {
   // A list that leaves words out ends by saying how many.
-  claim if not shows_all and left_out(words) > 0 { result.last() == more_to_see(left_out(words)) }
+  claim if not shows_all and left_out(words, left) > 0 {
+    result.last() == more_to_see(left_out(words, left))
+  }
+
+  // The leftovers that aren't among those are shown.
+  claim if not left.is_empty() {
+    result.has(
+      headed(
+        "Worth a second look",
+        second_look(left[..if shows_all { left.size } else { min(left.size, 4) }]),
+      )
+    )
+  }
 
   var paragraphs: List<Text> = ["Words I fought with\n==================="]
   if words.is_empty() {
@@ -56,20 +75,23 @@ fn paragraphs_for(words: [HardWord], shows_all: Bool, known: Lexicon) -> List<Te
   }
 
   shown = if shows_all { copy words } else { shortlist(words) }
+  shown_left = if shows_all { left } else { left.first_items(most_in_other_sections) }
   for (heading, body) in [
     ("Worth a little practice", practice(shown, known)),
     ("Words you set aside", set_aside(shown)),
     ("Worth looking up with someone", unconfirmed(shown)),
+    ("Worth a second look", second_look(shown_left)),
     ("Words that come easily now", fluent(shown)),
   ] {
-    if not body.is_empty() {
-      paragraphs.push("{heading}\n{"-".repeat(heading.size)}\n{body}")
-    }
+    if not body.is_empty() { paragraphs.push(headed(heading, body)) }
   }
 
-  if shown.size < words.size { paragraphs.push(more_to_see(words.size - shown.size)) }
+  waiting = words.size - shown.size + left.size - shown_left.size
+  if waiting > 0 { paragraphs.push(more_to_see(waiting)) }
   paragraphs
 }
+
+fn headed(heading: Str, body: Str) -> Text { "{heading}\n{"-".repeat(heading.size)}\n{body}" }
 
 fn more_to_see(count: Int) -> Text {
   "That's plenty for now. Add --all to see {count.with_noun("more word", "more words")}."
@@ -153,6 +175,16 @@ fn set_aside(words: [HardWord]) -> Text {
 fn unconfirmed(words: [HardWord]) -> Text {
   doubtful = words.filter(word => word.standing is :unconfirmed)
   doubtful.map(word => "  {name(word)}: you kept at it, but the checker wasn't sure").join("\n")
+}
+
+fn second_look(left: [Leftover]) -> Text {
+  lines = left.map(leftover => match leftover.guess {
+    some(guess) => "  {guess} (a guess): you wrote \"{leftover.word}\""
+    none => "  the word you wrote as \"{leftover.word}\""
+  })
+
+  if lines.is_empty() { return "" }
+  "These are in your writing, but not in your word list.\n{lines.join("\n")}"
 }
 
 fn fluent(words: [HardWord]) -> Text {

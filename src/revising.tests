@@ -30,7 +30,7 @@ fn Typist.findings(self) -> List<Finding> {
 }
 
 fn Typist.practice(self) -> Text {
-  report.write(progress.hard_words(@findings()), false, built_in)
+  report.write(progress.hard_words(@findings()), [], false, built_in)
 }
 
 fn Typist.attempts(self) -> Text { journal.write(@findings()) }
