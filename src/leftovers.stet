@@ -14,6 +14,17 @@ pub data Leftover {
   times: List<Moment>,  // When each one that was left was typed.
 }
 
+pub data Leftovers {
+  // Those that were left most often come first, and then it's alphabetical.
+  by_word: Map<Text, Leftover> = Map(),
+  names: Set<Text> = Set(),
+}
+
+// It's a leftover's spelling in any case, unless its capital makes it a name.
+pub fn Leftovers.has(self, spelling: Str) -> Bool {
+  @by_word.has(normalize(spelling)) and not is_name(spelling, @names)
+}
+
 // Tells the spellings that would be leftovers if they were typed and left.
 pub type Sieve { known: read Lexicon, names: Set<Text> }
 
@@ -27,7 +38,11 @@ pub fn Sieve.catches(self, spelling: Str) -> Bool {
     or @known.is_word(word.trim_suffix("'s"))
     or guesses.letter_count(word) < 2
     or word.chars.any(char => char.is_digit())
-    or (is_capitalized(spelling) and @names.has(word)))
+    or is_name(spelling, @names))
+}
+
+fn is_name(spelling: Str, names: Set<Text>) -> Bool {
+  is_capitalized(spelling) and names.has(normalize(spelling))
 }
 
 fn is_capitalized(spelling: Str) -> Bool {
@@ -52,8 +67,7 @@ fn names_in(text: Str) -> List<Text> {
   names
 }
 
-// Those that were left most often come first, and then it's alphabetical.
-pub fn find(essays: [Followed], sieve: Sieve, guesser: Guesser) -> List<Leftover> {
+pub fn find(essays: [Followed], sieve: Sieve, guesser: Guesser) -> Leftovers {
   by_word = essays.flat_map(essay => left_in(essay.episodes, sieve)).group_by(use => use.word)
   found = by_word.map((word, uses) => Leftover {
     word,
@@ -61,7 +75,8 @@ pub fn find(essays: [Followed], sieve: Sieve, guesser: Guesser) -> List<Leftover
     times: uses.map(use => use.typed),
   })
 
-  found.sorted_by(leftover => (-leftover.times.size, leftover.word[..]))
+  ordered = found.sorted_by(leftover => (-leftover.times.size, leftover.word[..]))
+  Leftovers { by_word: Map.of(ordered, leftover => (leftover.word, leftover)), names: sieve.names }
 }
 
 data Use { word: Text, typed: Moment }

@@ -5,7 +5,7 @@ fn left(students: [Typist]) -> Text {
   known = Lexicon(["crater", "magma", "o'clock", "Mr"])
   essays = students.map(student => tracker.follow(student.edits, known))
   sieve = Sieve(known, students.map(student => Text.from_chars(student.text)))
-  found = find(essays, sieve, Guesser(known))
+  found = find(essays, sieve, Guesser(known)).by_word.values()
   found.flat_map(leftover => leftover.times.map(_ => leftover.word)).join(" ")
 }
 

@@ -4,7 +4,7 @@ import io
 import system
 import ./guesses { Guesser }
 import ./journal
-import ./leftovers { Sieve }
+import ./leftovers { Leftovers, Sieve }
 import ./lexicon { Lexicon }
 import ./logs { Essay }
 import ./page
@@ -89,12 +89,18 @@ fn practice_list(files: [cli.File], options: Practice) -> Text {
   findings = findings_in(followed, known)
   doubted = Set.of(followed.flat_map(essay => essay.doubted.keys()))
   if options.words.is_empty() {
-    return report.write(progress.words_to_list(findings, doubted), [], options.all, known)
+    return report.write(
+      progress.words_to_list(findings, doubted, Leftovers {}),
+      [],
+      options.all,
+      known,
+    )
   }
 
   (sieve, guesser) = (Sieve(known, essays.map(essay => essay.text)), Guesser(known))
   left = leftovers.find(followed, sieve, guesser)
-  report.write(progress.words_to_list(findings, doubted), left, options.all, known)
+  words = progress.words_to_list(findings, doubted, left)
+  report.write(words, left.by_word.values(), options.all, known)
 }
 
 fn run(command: Command) {

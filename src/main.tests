@@ -303,6 +303,7 @@ test "a list that's missing, isn't UTF-8 or has no word is named" with scenarios
 
 const title = "Words I fought with\n===================\n\n"
 const no_fights = "{title}No word put up a fight this time, so there's nothing to practice.\n\n"
+const fights = "{title}Finished writing hides the work that went into it. Here's some of yours.\n\n"
 
 const second_look = """
   Worth a second look
@@ -310,19 +311,25 @@ const second_look = """
   These are in your writing, but not in your word list.
   """
 
-// Checks the practice list for these essays, which are written a day apart.
+// The practice list for these essays, which are written a day apart.
+fn practice_with(words: Str, essays: [Typist], options: Str = "") -> Text {
+  write_file("words", words)
+  var command = "practice {options} --words words"
+  for day, essay in essays {
+    var dated = copy essay
+    for edit change in dated.edits { change.at += 24h * day }
+    write_file("{day}", dated.export())
+    command.add(" {day}")
+  }
+
+  outcome = run_command(command)
+  expect outcome == CommandResult { stdout: outcome.stdout }
+  outcome.stdout
+}
+
 fn expect_practice(words: Str, essays: [Typist], expected: Str, options: Str = "") {
   with_tool(() => {
-    write_file("words", words)
-    var command = "practice {options} --words words"
-    for day, essay in essays {
-      var dated = copy essay
-      for edit change in dated.edits { change.at += 24h * day }
-      write_file("{day}", dated.export())
-      command.add(" {day}")
-    }
-
-    expect run_command(command) == CommandResult { stdout: "{expected}\n" }
+    expect practice_with(words, essays, options) == "{expected}\n"
   })
 }
 
@@ -355,4 +362,23 @@ test "names, numbers, single letters and pasted words need no second look" with 
   student.press(" rock. Becuase it was hot we ran.")
   expected = "{no_fights}{second_look}\n  because (a guess): you wrote \"becuase\""
   expect_practice("o'clock\nmagma, crater\n", [student], expected)
+}
+
+test "a leftover's spelling isn't praised or taught, even where it was suggested" with scenarios {
+  var student = typing("A fosel fell.")
+  student.accept("fosel", "fossel")
+  later = typing("Fossel rock is hard. ".repeat(each(1, 3)))
+  with_tool(() => {
+    expect practice_with("fossil", [student]).contains("\n  fossel  ")
+    list = practice_with("fossil", [student, later])
+    expect list.contains("tried as \"fossel\": you kept at it") and not list.contains("\n  fossel")
+  })
+}
+
+test "a name is still taught, and gains nothing from being left in lower case" with scenarios {
+  essays = [typing("We saw Zarra<<a."), typing("So zara ran. ".repeat(3))]
+  with_tool(() => {
+    list = practice_with("fossil", essays)
+    expect list.contains("\n  Zara  ") and list.contains("you wrote as \"zara\"")
+  })
 }

@@ -1,5 +1,6 @@
 // Brings together all that happened to each word, and says where the student stands with it now.
 import ./episodes { Attempt, normalize }
+import ./leftovers { Leftovers }
 import ./verdicts { Finding }
 
 const uses_to_be_fluent = 3
@@ -67,18 +68,18 @@ spec fn sums_up(word: HardWord, uses: [Finding]) -> Bool {
     and if word.standing is :fluent(count) { count == successes >= 3 } else { successes < 3 }
 }
 
-// A spelling that's in doubt is taken for the right one nowhere, whichever log it's in.
-pub fn words_to_list(findings: [Finding], doubted: Set<Text>) -> List<HardWord> {
+// A spelling that's in doubt or left over is never taken for the right one, whichever log it's in.
+pub fn words_to_list(findings: [Finding], doubted: Set<Text>, left: Leftovers) -> List<HardWord> {
   claim is_hardest_first(result)
   claim every word in result {
     if word.spelling is some(spelling) {
-      not doubted.has(normalize(spelling))
+      not doubted.has(normalize(spelling)) and not left.has(spelling)
     } else {
       word.standing is :set_aside(_) | :unconfirmed
     }
   }
 
-  trusted = findings.map(finding => without_doubted(finding, doubted))
+  trusted = findings.map(finding => without_doubted(finding, doubted, left))
   words = hard_words(trusted)
   prove every word in words {
     any use in trusted { use.spelling == word.spelling }
@@ -94,16 +95,23 @@ proof fn spelling_is_from_a_use(word: HardWord, findings: [Finding]) {
   claim any use in findings { use.spelling == word.spelling }
 }
 
-fn without_doubted(finding: Finding, doubted: Set<Text>) -> Finding {
-  claim if result.spelling is some(spelling) { not doubted.has(normalize(spelling)) }
+fn without_doubted(finding: Finding, doubted: Set<Text>, left: Leftovers) -> Finding {
+  claim if result.spelling is some(spelling) {
+    not doubted.has(normalize(spelling)) and not left.has(spelling)
+  }
 
   // Nothing else changes.
   claim identical(result, Finding { ..finding, spelling: result.spelling })
   claim result.spelling == finding.spelling
-    or (finding.spelling is some(spelling) and doubted.has(normalize(spelling)))
+    or (finding.spelling is some(spelling)
+      and (doubted.has(normalize(spelling)) or left.has(spelling)))
 
-  is_doubted = finding.spelling is some(spelling) and doubted.has(normalize(spelling))
+  is_doubted = finding.spelling is some(spelling) and not is_trusted(spelling, doubted, left)
   Finding { ..finding, spelling: if is_doubted { none } else { finding.spelling } }
+}
+
+pub fn is_trusted(spelling: Str, doubted: Set<Text>, left: Leftovers) -> Bool {
+  not doubted.has(normalize(spelling)) and not left.has(spelling)
 }
 
 pub fn hard_words(findings: [Finding]) -> List<HardWord> {
