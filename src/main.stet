@@ -10,6 +10,7 @@ import ./logs { Essay }
 import ./page
 import ./progress
 import ./report
+import ./targets
 import ./tracker { Followed }
 import ./verdicts { Finding }
 
@@ -99,7 +100,8 @@ fn practice_list(files: [cli.File], options: Practice) -> Text {
 
   (sieve, guesser) = (Sieve(known, essays.map(essay => essay.text)), Guesser(known))
   left = leftovers.find(followed, sieve, guesser)
-  words = progress.words_to_list(findings, doubted, left)
+  aimed = targets.for_leftovers(findings, left, sieve)
+  words = progress.words_to_list(aimed, doubted, left)
   report.write(words, left.by_word.values(), options.all, known)
 }
 

@@ -382,3 +382,79 @@ test "a name is still taught, and gains nothing from being left in lower case" w
     expect list.contains("\n  Zara  ") and list.contains("you wrote as \"zara\"")
   })
 }
+
+// The keys that finish each spelling in turn, wiping out the one before.
+fn trying(spellings: Str) -> Text {
+  tries = spellings.words().list()
+  tries[..tries.size - 1].map(word => "{word} " + "<".repeat(word.size + 1)).join("")
+    + tries[tries.size - 1]
+}
+
+test "a fight that ends in a leftover is with its guess, or is to be looked up" with scenarios {
+  student =
+    typing("It was {trying("nesesary necesary")} to go. We found a {trying("fosel fossel")} there.")
+  expected = """
+    {fights}Worth a little practice
+    -----------------------
+    One letter or two
+      necessary (a guess)  nece[ss]ary         2 tries
+      Tip: Tap the word out, with two taps for a double.
+
+    Worth looking up with someone
+    -----------------------------
+      the word you tried as "fossel": you kept at it, but the checker wasn't sure
+
+    {second_look}
+      fossil (a guess): you wrote "fossel"
+      necessary (a guess): you wrote "necesary"
+    """
+  expect_practice("fossil\n", [student], expected)
+}
+
+test "a guess is taught if it's a well-known hard word or has eight letters" with scenarios {
+  (tries, line) = each(
+    ("frend freind", "friend (a guess)  "),
+    ("cangaru kangaru", "kangaroo (a guess)  "),
+    ("volkanoe volcanoe", "the word you tried as \"volcanoe\""),
+    ("mustunt mustent", "the word you tried as \"mustent\""),
+    ("zorblut zorblat", "the word you tried as \"zorblat\""),
+    ("frend freind freinds", "friends (a guess)  "),
+    ("fosel fossel fossels", "the word you tried as \"fossel\""),
+    ("frend friend friendship", "friend  "),
+  )
+  var student = typing("So {trying(tries)} ran.")
+  if each(false, true) and tries.count(" ") == 1 { student.flag(tries.cut_last(' ').1 else "") }
+  with_tool(() => {
+    expect practice_with("kangaroo volcano mustn't fossil fossils", [student])
+      .contains("\n  {line}")
+  })
+}
+
+test "a guess joins its word's other fights, and is no guess once it's written" with scenarios {
+  (keys, line) = each(
+    (trying("nesesary necessary"), "necessary       nece[ss]ary         4 tries"),
+    (trying("nesesery necesery"), "necessary (a guess)  nece[ss]ary         4 tries"),
+    ("necessary", "necessary       nece[ss]ary         2 tries"),
+    ("necesary", "necessary (a guess)  nece[ss]ary         2 tries"),
+  )
+  essays = [typing("It was {keys}."), typing("It was {trying("nesesary necesary")}.")]
+  with_tool(() => {
+    expect practice_with("fossil", essays).contains("\n  {line}\n")
+  })
+}
+
+test "a name doesn't make a fight that ends in a leftover right" with scenarios {
+  student = typing("My Fossel\nWe found a {trying("fosel fossel")} there.")
+  with_tool(() => {
+    expect practice_with("fossil", [student]).contains("tried as \"fossel\": you kept at it")
+  })
+}
+
+test "a misspelling isn't taught for being the stem of a leftover" with scenarios {
+  student = typing("So frend <<<<<<freind <ship grew.")
+  with_tool(() => {
+    list = practice_with("friendship", [student])
+    expect run_command("attempts --words words 0").stdout == "struggle  frend → freind\n"
+    expect list.contains("\n  friendship (a guess)  ") and not list.contains("\n  freind")
+  })
+}

@@ -8,7 +8,7 @@ const uses_to_be_fluent = 3
 pub type Standing =
   | practicing
   | set_aside(replacement: Text?)
-  | unconfirmed  // The checker objects to the spelling that the student settled on.
+  | unconfirmed  // The spelling that the student settled on is in doubt, or is a leftover.
   | fluent(unaided_uses: Int)
 
 // A word that the student has fought with at least once.
@@ -223,7 +223,7 @@ fn hard_word(history: [Finding]) -> HardWord? {
   // Small letters sort last, so a capital is kept only if the word always had one.
   confirmed = history.filter_map(confirmed_spelling).max()
   HardWord {
-    spelling: confirmed else history[0].spelling,
+    spelling: confirmed else history.filter_map(use => use.spelling).max(),
     is_guess: confirmed is none,
     standing: standing(history),
     attempts: fights.flat_map(fight => fight.attempts),
@@ -250,7 +250,12 @@ fn standing(history: [Finding]) -> Standing {
   successes = history.count(use => is_new_success(history, use))
   if successes >= uses_to_be_fluent { return :fluent(successes) }
   if history.last()?.verdict is some(:given_up(replacement)) { return :set_aside(replacement) }
-  if history.any(use => confirmed_spelling(use) is not none) { :practicing } else { :unconfirmed }
+  if history.any(can_be_taught) { :practicing } else { :unconfirmed }
+}
+
+// A struggle's spelling is a guess if it ended in a leftover.
+fn can_be_taught(use: Finding) -> Bool {
+  confirmed_spelling(use) is not none or (use.verdict == :struggle and use.spelling is not none)
 }
 
 fn is_new_success(history: [Finding], use: Finding) -> Bool {

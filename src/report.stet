@@ -136,11 +136,11 @@ fn practice(words: [HardWord], known: Lexicon) -> Text {
   var groups = Map<Pattern, List<Text>>()
   for word in words {
     if word.standing is not :practicing { continue }
-    spelling = word.spelling else panic("a word to practice has a confirmed spelling")
+    spelling = word.spelling else panic("a word to practice has a spelling")
     diagnosis = patterns.diagnose(normalize(spelling), word.attempts, known)
     hard_part = diagnosis.highlight(spelling)
     shown = if hard_part == spelling { "" } else { hard_part }
-    line = "  {unicode.pad_end(spelling, 14)}  {unicode.pad_end(shown, 18)}  {effort(word)}"
+    line = "  {unicode.pad_end(name(word), 14)}  {unicode.pad_end(shown, 18)}  {effort(word)}"
     groups.get_or_insert(diagnosis.pattern, []).push(line)
   }
 

@@ -25,9 +25,10 @@ pub fn Verdict.is_fight(self) -> Bool { self is :struggle | :given_up(_) }
 pub data Finding {
   verdict: Verdict,
   attempts: List<Attempt>,
-  spelling: Text?,  // The right one, or for a word that was given up, a guess at it.
+  spelling: Text?,  // The right one, or a guess at it if it was never reached.
   began: Moment,
   ended: Moment,
+  successor: Text?,  // The other word, or other form of it, that stands in its place in the end.
 } where attempts.size > 0
 
 pub fn Finding.last(self) -> read Attempt { @attempts[@attempts.size - 1] }
@@ -154,6 +155,11 @@ pub fn judge(episode: Episode, known: Lexicon) -> List<Finding> {
         episode.dropped_at(aim.last())
       } else {
         aim.last().ended
+      },
+      successor: if episode.fate == :kept and index < targets.size - 1 {
+        episode.latest().spelling
+      } else {
+        none
       },
     })
   }

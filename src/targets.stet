@@ -1,0 +1,49 @@
+// With a word list, says which word a fight was really with, if it never reached a right spelling.
+import ./episodes { normalize }
+import ./guesses
+import ./leftovers { Leftover, Leftovers, Sieve }
+import ./lexicon
+import ./verdicts { Finding }
+
+// A shorter guess is too often wrong to be taught, unless it's a well-known hard word.
+const fewest_letters_to_teach = 8
+
+pub fn for_leftovers(take findings: List<Finding>, left: Leftovers, sieve: Sieve) -> List<Finding> {
+  var to_look_up = Set<Text>()
+  for edit finding in findings {
+    leftover = ended_in(finding, left, sieve) else continue
+    is_fight = finding.verdict == :struggle
+    finding.spelling = if is_fight { guess_to_teach(leftover) } else { none }
+    if is_fight and finding.spelling is none { to_look_up.add(finding.last().word()) }
+  }
+
+  // Otherwise a name with the same letters would pass for those fights' right spelling.
+  for edit finding in findings {
+    if finding.spelling is some(spelling) and to_look_up.has(normalize(spelling)) {
+      finding.spelling = none
+    }
+  }
+
+  findings
+}
+
+// In "fosel, fossel, fossels" the first two are judged by themselves, but end in the third.
+fn ended_in(finding: Finding, left: Leftovers, sieve: Sieve) -> read Leftover? {
+  if finding.verdict is not :smooth | :slip | :struggle { return none }
+  last = finding.last()
+  if left.has(last.spelling) { return left.by_word.get(last.word()) }
+
+  longer = try finding.successor
+  if last.kind != :typed or not sieve.catches(last.spelling) or not left.has(longer) { return none }
+  left.by_word.get(normalize(longer))
+}
+
+fn guess_to_teach(leftover: Leftover) -> Text? {
+  guess = try leftover.guess
+  word = normalize(guess)
+  if lexicon.is_tricky(word) or guesses.letter_count(word) >= fewest_letters_to_teach {
+    guess
+  } else {
+    none
+  }
+}
