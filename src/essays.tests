@@ -291,7 +291,7 @@ fn Essay.revise(edit self, step: Step) {
 fn Essay.listed(self) -> List<Text> {
   findings = tracker.follow(@student.edits, built_in).episodes
     .flat_map(episode => verdicts.judge(episode, built_in))
-  words = progress.hard_words(findings)
+  words = progress.hard_words(findings, Map())
   expect words.all(word => word.tries() == word.attempts.size)  // Moving a word isn't help with it.
   words.map(word => word.attempts.map(attempt => attempt.spelling).join(">")).sorted()
 }

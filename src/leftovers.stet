@@ -25,6 +25,19 @@ pub fn Leftovers.has(self, spelling: Str) -> Bool {
   @by_word.has(normalize(spelling)) and not is_name(spelling, @names)
 }
 
+// For each normalized guess, when a leftover with that guess was last typed.
+pub type Lapses = Map<Text, Moment>
+
+pub fn Leftovers.lapses(self) -> Lapses {
+  var latest = Map<Text, Moment>()
+  for _, leftover in @by_word {
+    word = normalize(leftover.guess else continue)
+    for time in leftover.times { latest[word] = max(latest.get(word) else time, time) }
+  }
+
+  latest
+}
+
 // Tells the spellings that would be leftovers if they were typed and left.
 pub type Sieve { known: read Lexicon, names: Set<Text> }
 

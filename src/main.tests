@@ -458,3 +458,59 @@ test "a misspelling isn't taught for being the stem of a leftover" with scenario
     expect list.contains("\n  friendship (a guess)  ") and not list.contains("\n  freind")
   })
 }
+
+test "a leftover restarts its guess's fluency, and adds no tries" with scenarios {
+  essays = [
+    typing("My frend<<<iend came. We ran becos<<ause it was late."),
+    typing("A friend came because I did. ".repeat(3)),
+    typing("My freind saw a volcano."),
+  ]
+  expected = """
+    {fights}Worth a little practice
+    -----------------------
+    ie and ei
+      friend          fr[ie]nd            2 tries
+      Tip: It's often ie, and often ei after c.
+
+    {second_look}
+      friend (a guess): you wrote "freind"
+
+    Words that come easily now
+    --------------------------
+      because: once a fight, and since then typed straight off 3 times
+    """
+  expect_practice("volcano\n", essays, expected)
+}
+
+test "fluency restarts when a leftover is typed, and not when it's moved or tidied" with scenarios {
+  var student = typing("A fosil<<sil fell. A fossil lay. A fossel broke. ")
+  student.press("A fossil sank. ".repeat(3))
+  match each(0..4) {
+    0 => student.press_after("lay. ", ">>>F")
+    1 => {
+      student.paste("A fossel broke. ")
+      student.cut("A fossel broke. ")
+    }
+    way => {
+      student.cut("A fossel broke. ")
+      student.caret = student.text.size
+      student.paste(if way == 2 { "A fossel broke. " } else { "fossel" })
+    }
+  }
+
+  with_tool(() => {
+    list = practice_with("fossil", [student])
+    expect list.contains("you wrote \"fossel\"") and list.ends_with("straight off 3 times\n")
+  })
+}
+
+test "a leftover brings back a word that was set aside only if it was a fight" with scenarios {
+  (tries, line) = each(
+    ("enormos", "enormous (a guess): you wrote \"big\" instead"),
+    ("enormus enormos", "enormous (a guess)  "),
+  )
+  essays = [typing("It was {trying("enormus big")}."), typing("It was {trying(tries)}.")]
+  with_tool(() => {
+    expect practice_with("fossil", essays).contains("\n  {line}")
+  })
+}

@@ -1,6 +1,6 @@
 // Brings together all that happened to each word, and says where the student stands with it now.
 import ./episodes { Attempt, normalize }
-import ./leftovers { Leftovers }
+import ./leftovers { Lapses, Leftovers }
 import ./verdicts { Finding }
 
 const uses_to_be_fluent = 3
@@ -48,8 +48,10 @@ spec fn uses_of(findings: [Finding], name: Text) -> [Finding] {
   counted.filter(finding => key(finding) == name)
 }
 
-spec fn unaided_since_last_fight(uses: [Finding]) -> Int {
-  uses.count(use => was_unaided(use) and follows_every_fight(uses, use))
+spec fn unaided_since_last_fight(uses: [Finding], lapses: Lapses) -> Int {
+  uses.count(
+    use => was_unaided(use) and follows_every_fight(uses, use) and follows_lapse(use, lapses)
+  )
 }
 
 spec fn follows_every_fight(uses: [Finding], use: Finding) -> Bool {
@@ -58,10 +60,14 @@ spec fn follows_every_fight(uses: [Finding], use: Finding) -> Bool {
   }
 }
 
+spec fn follows_lapse(use: Finding, lapses: Lapses) -> Bool {
+  if lapses.get(key(use)) is some(typed) { typed < use.began } else { true }
+}
+
 // Whether this entry on the list is true to all that happened to one word.
-spec fn sums_up(word: HardWord, uses: [Finding]) -> Bool {
+spec fn sums_up(word: HardWord, uses: [Finding], lapses: Lapses) -> Bool {
   opaque
-  successes = unaided_since_last_fight(uses)
+  successes = unaided_since_last_fight(uses, lapses)
   (any use in uses { use.spelling == word.spelling })
     and (word.spelling is not none or word.standing is :set_aside(_) | :unconfirmed)
     and word.attempts.size == uses.filter(was_fought).sum(fight => fight.attempts.size)
@@ -80,18 +86,19 @@ pub fn words_to_list(findings: [Finding], doubted: Set<Text>, left: Leftovers) -
   }
 
   trusted = findings.map(finding => without_doubted(finding, doubted, left))
-  words = hard_words(trusted)
+  lapses = left.lapses()
+  words = hard_words(trusted, lapses)
   prove every word in words {
     any use in trusted { use.spelling == word.spelling }
   } by {
-    spelling_is_from_a_use(word, trusted)
+    spelling_is_from_a_use(word, trusted, lapses)
   }
 
   words
 }
 
-proof fn spelling_is_from_a_use(word: HardWord, findings: [Finding]) {
-  require any fight in findings { sums_up(word, uses_of(findings, key(fight))) }
+proof fn spelling_is_from_a_use(word: HardWord, findings: [Finding], lapses: Lapses) {
+  require any fight in findings { sums_up(word, uses_of(findings, key(fight)), lapses) }
   claim any use in findings { use.spelling == word.spelling }
 }
 
@@ -114,7 +121,7 @@ pub fn is_trusted(spelling: Str, doubted: Set<Text>, left: Leftovers) -> Bool {
   not doubted.has(normalize(spelling)) and not left.has(spelling)
 }
 
-pub fn hard_words(findings: [Finding]) -> List<HardWord> {
+pub fn hard_words(findings: [Finding], lapses: Lapses) -> List<HardWord> {
   claim is_hardest_first(result)
 
   // Slips, rewording and deleted sentences alone never put a word on the list.
@@ -125,14 +132,14 @@ pub fn hard_words(findings: [Finding]) -> List<HardWord> {
   // A word is listed only for a fight with that very word, and none of its uses is overlooked.
   claim every word in result {
     any fight in findings {
-      was_fought(fight) and sums_up(word, uses_of(findings, key(fight)))
+      was_fought(fight) and sums_up(word, uses_of(findings, key(fight)), lapses)
     }
   }
 
   // No fight is left off.
   claim every fight in findings {
     if was_fought(fight) {
-      any word in result { sums_up(word, uses_of(findings, key(fight))) }
+      any word in result { sums_up(word, uses_of(findings, key(fight)), lapses) }
     }
   }
 
@@ -153,18 +160,18 @@ pub fn hard_words(findings: [Finding]) -> List<HardWord> {
   for done, group in groups {
     invariant every word in words {
       any fight in findings {
-        was_fought(fight) and sums_up(word, uses_of(findings, key(fight)))
+        was_fought(fight) and sums_up(word, uses_of(findings, key(fight)), lapses)
       }
     }
 
     invariant every earlier in groups[..done] {
       if any use in earlier.value { was_fought(use) } {
-        any word in words { sums_up(word, uses_of(findings, earlier.key)) }
+        any word in words { sums_up(word, uses_of(findings, earlier.key), lapses) }
       }
     }
 
-    word = hard_word(group.value) else continue
-    proof order_is_ignored(word, group.value, uses_of(findings, group.key))
+    word = hard_word(group.value, lapses) else continue
+    proof order_is_ignored(word, group.value, uses_of(findings, group.key), lapses)
     prove every use in group.value {
       key(use) == group.key and any finding in findings { identical(finding, use) }
     }
@@ -187,23 +194,24 @@ pub fn hard_words(findings: [Finding]) -> List<HardWord> {
 
   prove every fight in findings {
     if was_fought(fight) {
-      any word in words { sums_up(word, uses_of(findings, key(fight))) }
+      any word in words { sums_up(word, uses_of(findings, key(fight)), lapses) }
     }
   }
 
   words.sorted_by(word => -(word.attempts.size + word.pauses()))
 }
 
-proof fn order_is_ignored(word: HardWord, one: [Finding], other: [Finding]) {
+proof fn order_is_ignored(word: HardWord, one: [Finding], other: [Finding], lapses: Lapses) {
   require is_permutation(one, other)
-  claim sums_up(word, one) == sums_up(word, other)
+  claim sums_up(word, one, lapses) == sums_up(word, other, lapses)
 
   prove every use in one {
     follows_every_fight(one, use) == follows_every_fight(other, use)
   }
 
-  prove unaided_since_last_fight(one)
-    == one.count(use => was_unaided(use) and follows_every_fight(other, use))
+  prove unaided_since_last_fight(one, lapses) == one.count(
+    use => was_unaided(use) and follows_every_fight(other, use) and follows_lapse(use, lapses)
+  )
 }
 
 proof fn attempts_add_up(fights: [Finding]) {
@@ -211,9 +219,9 @@ proof fn attempts_add_up(fights: [Finding]) {
 }
 
 // Takes one word's uses, oldest first.
-fn hard_word(history: [Finding]) -> HardWord? {
+fn hard_word(history: [Finding], lapses: Lapses) -> HardWord? {
   claim (result is not none) == any use in history { was_fought(use) }
-  claim if result is some(word) { sums_up(word, history) }
+  claim if result is some(word) { sums_up(word, history, lapses) }
 
   fights = history.filter(finding => finding.verdict.is_fight())
   prove identical(fights, history.filter(was_fought))
@@ -225,7 +233,7 @@ fn hard_word(history: [Finding]) -> HardWord? {
   HardWord {
     spelling: confirmed else history.filter_map(use => use.spelling).max(),
     is_guess: confirmed is none,
-    standing: standing(history),
+    standing: standing(history, lapses),
     attempts: fights.flat_map(fight => fight.attempts),
   }
 }
@@ -242,12 +250,13 @@ fn confirmed_spelling(finding: Finding) -> Text? {
   if finding.spelling == finding.last().spelling { finding.spelling } else { none }
 }
 
-fn standing(history: [Finding]) -> Standing {
-  // A word is fluent just when it's been typed unaided three times after every fight with it.
-  claim (result is :fluent(_)) == (unaided_since_last_fight(history) >= 3)
-  claim if result is :fluent(count) { count == unaided_since_last_fight(history) }
+fn standing(history: [Finding], lapses: Lapses) -> Standing {
+  // A word is fluent just when it's been typed unaided three times after every fight with it, and
+  // after every leftover that it's the guess for.
+  claim (result is :fluent(_)) == (unaided_since_last_fight(history, lapses) >= 3)
+  claim if result is :fluent(count) { count == unaided_since_last_fight(history, lapses) }
 
-  successes = history.count(use => is_new_success(history, use))
+  successes = history.count(use => is_new_success(history, use, lapses))
   if successes >= uses_to_be_fluent { return :fluent(successes) }
   if history.last()?.verdict is some(:given_up(replacement)) { return :set_aside(replacement) }
   if history.any(can_be_taught) { :practicing } else { :unconfirmed }
@@ -258,8 +267,9 @@ fn can_be_taught(use: Finding) -> Bool {
   confirmed_spelling(use) is not none or (use.verdict == :struggle and use.spelling is not none)
 }
 
-fn is_new_success(history: [Finding], use: Finding) -> Bool {
-  claim result == (was_unaided(use) and follows_every_fight(history, use))
+fn is_new_success(history: [Finding], use: Finding, lapses: Lapses) -> Bool {
+  claim result
+    == (was_unaided(use) and follows_every_fight(history, use) and follows_lapse(use, lapses))
   claim if result { use.verdict == :smooth }
   claim if result {
     every attempt in use.attempts { attempt.kind == :typed and attempt.pauses == 0 }
@@ -275,5 +285,6 @@ fn is_new_success(history: [Finding], use: Finding) -> Bool {
     use.verdict == :smooth and use.attempts is [only] and only.kind == :typed and only.pauses == 0
   is_unaided
     and confirmed_spelling(use) is not none
+    and not (lapses.get(key(use)) is some(typed) and use.began <= typed)
     and history.all(other => not other.verdict.is_fight() or other.ended < use.began)
 }

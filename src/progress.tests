@@ -7,7 +7,7 @@ const fight = "becos<<ause "
 fn standings(student: Typist) -> List<(Text, Standing)> {
   findings = tracker.follow(student.edits, built_in).episodes
     .flat_map(episode => verdicts.judge(episode, built_in))
-  hard_words(findings).map(word => (word.spelling else "?", word.standing))
+  hard_words(findings, Map()).map(word => (word.spelling else "?", word.standing))
 }
 
 test "three unaided uses after a fight make a word fluent" {

@@ -30,7 +30,7 @@ fn Typist.findings(self) -> List<Finding> {
 }
 
 fn Typist.practice(self) -> Text {
-  report.write(progress.hard_words(@findings()), [], false, built_in)
+  report.write(progress.hard_words(@findings(), Map()), [], false, built_in)
 }
 
 fn Typist.attempts(self) -> Text { journal.write(@findings()) }
@@ -543,7 +543,8 @@ test "a short word goes along with a word of another sentence, or one that's men
   student.press_after("hid.", " Dad left.")
   student.retype("it. Crabs", "It all")
   student.cut("My friend liked ")
-  expect progress.hard_words(student.findings()).map(word => word.attempts[0].spelling) == listed
+  expect progress.hard_words(student.findings(), Map()).map(word => word.attempts[0].spelling)
+    == listed
 }
 
 test "a short word that's mended between two goes, and then swept away, has gone" {
