@@ -87,7 +87,7 @@ fn practice_list(files: [cli.File], options: Practice) -> Text {
   known = read_lexicon(options.words)
   essays = read_essays(files)
   followed = follow_each(essays, known)
-  findings = findings_in(followed, known)
+  var findings = findings_in(followed, known)
   doubted = Set.of(followed.flat_map(essay => essay.doubted.keys()))
   if options.words.is_empty() {
     return report.write(
@@ -100,8 +100,9 @@ fn practice_list(files: [cli.File], options: Practice) -> Text {
 
   (sieve, guesser) = (Sieve(known, essays.map(essay => essay.text)), Guesser(known))
   left = leftovers.find(followed, sieve, guesser)
-  aimed = targets.for_leftovers(findings, left, sieve)
-  words = progress.words_to_list(aimed, doubted, left)
+  findings = targets.for_leftovers(findings, left, sieve)
+  findings = targets.for_set_aside(findings, doubted, left, guesser)
+  words = progress.words_to_list(findings, doubted, left)
   report.write(words, left.by_word.values(), options.all, known)
 }
 

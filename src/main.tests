@@ -514,3 +514,50 @@ test "a leftover brings back a word that was set aside only if it was a fight" w
     expect practice_with("fossil", essays).contains("\n  {line}")
   })
 }
+
+test "a set-aside word gets a guess from the list" with scenarios {
+  var student = typing("It is fotosynthesis at work.")
+  student.flag("fotosynthesis")
+  student.cut("fotosynthesis")
+  student.press("light")
+  student.press_after("work.", " It has {trying("chlorofyll chlorophyll")} in it.")
+  student.flag("chlorophyll")
+  expected = """
+    {fights}Worth a little practice
+    -----------------------
+    One sound, several spellings
+      chlorophyll     chloro[ph]yll       2 tries
+      Tip: Pair it with a word you know that's spelled the same way.
+
+    Words you set aside
+    -------------------
+    You reached for these, and they're still yours to use.
+      photosynthesis (a guess): you wrote "light" instead
+    """
+  expect_practice("photosynthesis\nchlorophyll\n", [student], expected)
+}
+
+test "a set-aside word is guessed from its last try, and only if it has to be" with scenarios {
+  (tries, later, line) = each(
+    ("phosel phossel fossel", "", "fossil (a guess): you wrote \"mud\" instead"),
+    ("fossel phosel phossel", "", "the word you tried as \"phossel\": you wrote \"mud\" instead"),
+    ("fosel fossel", "A fossil fell.", "fossil  "),
+    ("enormus", "", "enormous (a guess): you wrote \"mud\" instead"),
+    ("Zarra Zara", "", "Tara (a guess): you wrote \"mud\" instead"),
+    ("Zarra Zara", "We saw Zara.", "Zara  "),
+  )
+  essays = [typing("We saw {trying("{tries} mud")} there."), typing(later)]
+  with_tool(() => {
+    expect practice_with("fossil enorms Tara", essays).contains("\n  {line}")
+  })
+}
+
+test "a set-aside word whose suggested spelling is in doubt gets a guess" with scenarios {
+  var student = typing("We saw fosel there.")
+  student.accept("fosel", "fossel")
+  student.flag("fossel")
+  student.press_after("fossel", "<<<<<<mud")
+  with_tool(() => {
+    expect practice_with("fossil", [student]).contains("fossil (a guess): you wrote \"mud\"")
+  })
+}

@@ -238,7 +238,7 @@ fn hard_word(history: [Finding], lapses: Lapses) -> HardWord? {
   }
 }
 
-fn key(finding: Finding) -> Text {
+pub fn key(finding: Finding) -> Text {
   // Uses are gathered by the word's right spelling, however they were judged or first typed.
   claim if finding.spelling is some(spelling) { result == normalize(spelling) }
 

@@ -1,8 +1,9 @@
 // With a word list, says which word a fight was really with, if it never reached a right spelling.
 import ./episodes { normalize }
-import ./guesses
+import ./guesses { Guesser }
 import ./leftovers { Leftover, Leftovers, Sieve }
 import ./lexicon
+import ./progress
 import ./verdicts { Finding }
 
 // A shorter guess is too often wrong to be taught, unless it's a well-known hard word.
@@ -46,4 +47,28 @@ fn guess_to_teach(leftover: Leftover) -> Text? {
   } else {
     none
   }
+}
+
+pub fn for_set_aside(
+  take findings: List<Finding>,
+  doubted: Set<Text>,
+  left: Leftovers,
+  guesser: Guesser,
+) -> List<Finding> {
+  var trusted = Set<Text>(), guessed = Map<Text, Text?>()
+  for finding in findings {
+    spelling = finding.spelling else continue
+    if progress.is_trusted(spelling, doubted, left) { trusted.add(normalize(spelling)) }
+  }
+
+  for edit finding in findings {
+    if finding.verdict is not :given_up(_) { continue }
+
+    // It has a spelling already, or another use gives it one, as with a name that's written later.
+    if trusted.has(progress.key(finding)) { continue }
+    word = finding.last().word()
+    finding.spelling = guessed.get_or_insert_by(word, () => guesser.guess(word))
+  }
+
+  findings
 }
