@@ -90,3 +90,21 @@ pub fn without_repeats(take essays: List<Essay>) -> List<Essay> {
 
   distinct
 }
+
+// Puts essays in an order that depends only on what's in them, since even their times may tie.
+pub fn sort(edit essays: [Essay]) {
+  essays.sort_with((one, other) => comes_before(one.edits, other.edits))
+}
+
+fn comes_before(one: [Edit], other: [Edit]) -> Bool {
+  for index, change in one {
+    rival = other.get(index) else return false
+    if change != rival { return rank(change) < rank(rival) }
+  }
+
+  one.size < other.size
+}
+
+fn rank(change: Edit) -> (Moment, Int, Size, [Char], [Char]) {
+  (change.at, Int(change.kind), change.position, change.removed, change.inserted)
+}

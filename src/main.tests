@@ -561,3 +561,19 @@ test "a set-aside word whose suggested spelling is in doubt gets a guess" with s
     expect practice_with("fossil", [student]).contains("fossil (a guess): you wrote \"mud\"")
   })
 }
+
+test "with a list, the order of logs doesn't matter even if all their times tie" with scenarios {
+  (one, other) = each(
+    ("My frend<<<iend.", "We beleive<<<<ieve."),
+    ("So enormus<<<<<<<big.", "So enormus<<<<<<<fat."),
+    ("Fosel<<sel.", "fosel<<sel."),
+    ("My frend<<<iend said.", "My friend sed<<aid."),
+  )
+  with_tool(() => {
+    write_file("words", "fossil")
+    write_file("a", typing(one.pad_end(21)).export())
+    write_file("b", typing(other.pad_end(21)).export())
+    list = run_command("practice --words words a b").stdout
+    expect list.starts_with(fights) and list == run_command("practice --words words b a").stdout
+  })
+}
