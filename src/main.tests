@@ -577,3 +577,79 @@ test "with a list, the order of logs doesn't matter even if all their times tie"
     expect list.starts_with(fights) and list == run_command("practice --words words b a").stdout
   })
 }
+
+type Deed = right | won | left | lost | pasted | scrapped | moved(u8, is_cut_first: Bool)
+type Deeds = List<Deed> where it.size <= 6
+
+// What should become of "kangaroo", and of its misspelling "kangaru".
+data Tally { tries: Int = 0, unaided: Int = 0, is_written: Bool = false, is_left: Bool = false }
+
+fn Tally.add(edit self, deed: Deed) {
+  if deed is :won | :lost { @tries += 2 }
+  if deed is :right | :won { @is_written = true }
+  if deed is :left | :lost { @is_left = true }
+  if deed is :won | :left | :lost { @unaided = 0 }
+  if deed == :right { @unaided += 1 }
+}
+
+fn Tally.lines(self) -> List<Text> {
+  var lines = List<Text>()
+  if @tries > 0 and @unaided < 3 {
+    lines.push("kangaroo {if @is_written { "" } else { "(a guess) " }}{@tries} tries")
+  }
+
+  if @is_left { lines.push("kangaroo (a guess): you wrote \"kangaru\"") }
+  if @tries > 0 and @unaided >= 3 {
+    lines.push("kangaroo: once a fight, and since then typed straight off {@unaided} times")
+  }
+
+  lines
+}
+
+fn essay_of(deeds: [Deed]) -> Typist {
+  var student = typing(""), sentences = List<Text>()
+  for number, deed in deeds {
+    start = student.text.size
+    student.caret = start
+    match deed {
+      :right => student.press("A kangaroo ran {number}. ")
+      :won => student.press("A {trying("cangaru kangaroo")} ran {number}. ")
+      :left | :scrapped => student.press("Kangaru ran {number}. ")
+      :lost => student.press("A {trying("cangaru kangaru")} ran {number}. ")
+      :pasted => student.paste("The kangaro hid {number}. ")
+      :moved(pick, is_cut_first) => {
+        if sentences.is_empty() { continue }
+        sentence = sentences[Int(pick) % sentences.size]
+        if is_cut_first { student.cut(sentence) }
+        student.caret = student.text.size
+        student.paste(sentence)
+        if not is_cut_first { student.cut(sentence) }
+        continue
+      }
+    }
+
+    written = Text.from_chars(student.text[start..])
+    if deed == :scrapped { student.cut(written) } else { sentences.push(written) }
+  }
+
+  student
+}
+
+test "a word and its leftover are listed as a simple tally says, in any order" (
+  days: [Deeds; 3],
+  last_uses: u8,
+) with scenarios {
+  plan = days.map(deeds => copy deeds[..]) + [List.filled(Int(last_uses) % 4, Deed.right)]
+  var tally = Tally {}
+  for deed in plan.flat_map(deeds => deeds) { tally.add(deed) }
+  with_tool(() => {
+    list = practice_with("kangaroo Kangaroo kangarzz", plan.map(deeds => essay_of(deeds)))
+    lines = list.lines().filter(line => line.contains("angar"))
+    expect lines.map(line => line.words().filter(word => not word.has('[')).join(" "))
+      == tally.lines()
+
+    write_file("a", "kangarzz Kangaroo")
+    write_file("b", "kangaroo")
+    expect run_command("practice --words a --words b 3 1 2 0").stdout == list
+  })
+}
