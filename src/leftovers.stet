@@ -101,7 +101,7 @@ fn left_in(essay: [Episode], sieve: Sieve) -> List<Use> {
     if episode.fate != :kept or not sieve.catches(last.spelling) { continue }
     if typed_at(episode, last.word()) is some(typed) {
       left.push(Use { word: last.word(), typed })
-    } else if last.kind == :pasted {
+    } else if last.kind != :suggested {
       pastes.get_or_insert(last.word(), []).push(last.ended)
     }
   }
@@ -114,7 +114,16 @@ fn left_in(essay: [Episode], sieve: Sieve) -> List<Use> {
 fn typed_at(episode: Episode, word: Str) -> Moment? {
   tries = episode.attempts.filter(attempt => attempt.word() == word)
   if tries.first()?.kind != :typed or tries.last()?.kind == :suggested { return none }
+  if was_pasted_onto_a_word(episode, word) { return none }
   tries.last_where(attempt => attempt.kind == :typed)?.ended
+}
+
+// The tracker takes the space that parts them for typing the longer one.
+fn was_pasted_onto_a_word(episode: Episode, word: Str) -> Bool {
+  first = episode.attempts.find_where(attempt => attempt.word() == word) else return false
+  episode.attempts[..first].last_items(2) is [front, joined]
+    and joined.kind == :pasted
+    and joined.word() == front.word() + word
 }
 
 // The tracker doesn't follow every move, such as one that pastes only part of a cut. So each typed

@@ -83,6 +83,16 @@ test "a leftover counts once however it's moved, and a pasted word doesn't becom
   expect left([student]) == if is_typed { "freind" } else { "" }
 }
 
+test "a word that's pasted against another isn't typed by parting them" {
+  is_moved = each(false, true)
+  var student = typing(if is_moved { "A pyroclastic rock fell. It was" } else { "It was" })
+  if is_moved { student.cut("pyroclastic ") }
+  student.caret = student.text.size
+  student.paste("pyroclastic")
+  student.press_after("was", " ")
+  expect left([student]) == if is_moved { "pyroclastic" } else { "" }
+}
+
 test "a copy whose original stays isn't counted" {
   var student = typing("My freind came. ")
   student.paste("My freind came. ")
