@@ -28,11 +28,24 @@ pub fn Leftovers.has(self, spelling: Str) -> Bool {
 // For each normalized guess, when a leftover with that guess was last typed.
 pub type Lapses = Map<Text, Moment>
 
+spec fn covers(lapses: Lapses, leftover: Leftover) -> Bool {
+  every time in leftover.times {
+    if leftover.guess is some(guess) { lapses.get(normalize(guess)) is some(last) and time <= last }
+  }
+}
+
 pub fn Leftovers.lapses(self) -> Lapses {
+  // No leftover is later than its guess's lapse.
+  claim every leftover in @by_word.values() { covers(result, leftover) }
+
+  all = @by_word.values()
   var latest = Map<Text, Moment>()
-  for _, leftover in @by_word {
+  for done, leftover in all {
+    invariant every earlier in all[..done] { covers(latest, earlier) }
+
     word = normalize(leftover.guess else continue)
-    for time in leftover.times { latest[word] = max(latest.get(word) else time, time) }
+    time = leftover.times.max() else continue
+    latest[word] = max(latest.get(word) else time, time)
   }
 
   latest

@@ -57,7 +57,7 @@ fn paragraphs_for(
     result.last() == more_to_see(left_out(words, left))
   }
 
-  // The leftovers that aren't among those are shown.
+  // The leftovers that it doesn't count there are shown.
   claim if not left.is_empty() {
     result.has(
       headed(

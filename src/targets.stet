@@ -9,7 +9,16 @@ import ./verdicts { Finding }
 // A shorter guess is too often wrong to be taught, unless it's a well-known hard word.
 const fewest_letters_to_teach = 8
 
+// No fight or try is added or lost.
+spec fn differ_only_in_spelling(now: [Finding], before: [Finding]) -> Bool {
+  now.size == before.size and every index, finding in now {
+    identical(finding, Finding { ..before[index], spelling: finding.spelling })
+  }
+}
+
 pub fn for_leftovers(take findings: List<Finding>, left: Leftovers, sieve: Sieve) -> List<Finding> {
+  claim differ_only_in_spelling(result, old findings)
+
   var to_look_up = Set<Text>()
   for edit finding in findings {
     leftover = ended_in(finding, left, sieve) else continue
@@ -55,6 +64,8 @@ pub fn for_set_aside(
   left: Leftovers,
   guesser: Guesser,
 ) -> List<Finding> {
+  claim differ_only_in_spelling(result, old findings)
+
   var trusted = Set<Text>(), guessed = Map<Text, Text?>()
   for finding in findings {
     spelling = finding.spelling else continue
