@@ -28,7 +28,50 @@ Part of that practice list:
 
 Name several logs, in any order, to see progress across essays. The program can read only the files
 that you name, and can't save or send anything. It exits with 1 for a damaged log, 2 for a wrong
-command line or a file that can't be read, and 3 if output was lost.
+command line, a file that can't be read or a bad word list, and 3 if output was lost.
+
+## Word lists
+`practice` and `attempts` take `--words FILE`, any number of times. A list is UTF-8 text with at least
+one word, and is split into words as an essay is. Case and the style of apostrophe don't matter. Its
+words are then known, so with "battle" listed, changing that to "bottle" is no fight.
+
+    tmp/fought practice --words dictionary.txt --words science.txt essay.jsonl
+
+With a list, `practice` also shows your *leftovers*: unknown words that you typed and left in a final
+text. Say that "fossil" is listed, and you change "nesesary" to "necesary", and "fosel" to "fossel":
+
+    One letter or two
+      necessary (a guess)  nece[ss]ary         2 tries
+      Tip: Tap the word out, with two taps for a double.
+
+    Worth looking up with someone
+    -----------------------------
+      the word you tried as "fossel": you kept at it, but the checker wasn't sure
+
+    Worth a second look
+    -------------------
+    These are in your writing, but not in your word list.
+      fossil (a guess): you wrote "fossel"
+      necessary (a guess): you wrote "necesary"
+
+- Suggested words, words pasted from elsewhere, single letters, words with a digit, known words plus 's
+  and names aren't leftovers. A name is a capitalized word that one of your final texts has capitalized
+  after a sentence's first word.
+- The guess is the known word that's fewest edits away: at most two, or one for under five letters. A
+  set-aside word that would have no guess gets one in the same way.
+- A fight that ends in a leftover is a fight with its guess, if that's a well-known hard word or has eight
+  letters or more. Any other is to be looked up.
+- A leftover restarts its guess's fluency, even if it was no fight.
+
+That has limits.
+- A short list makes good words leftovers. It needs each form of a word: "wave" doesn't cover "waves".
+- A misspelling that's a listed word ("solder" for "soldier") goes unseen, and mending it is no fight.
+- Names can be mistaken. One that only ever opens a sentence is a leftover, and a misspelling in a title
+  ("My Best Freind") passes for a name.
+- Guesses can be mistaken, since they go by letters and not by sound or meaning. "fosel" gets "feel", and
+  "enuf" never gets "enough". A wrong guess can be taught, and can restart the wrong word's fluency.
+- A log doesn't say where a paste came from. A pasted word counts as yours, and as moved, only if you'd
+  typed that spelling in the same log and the one that you typed has gone.
 
 ## The log
 A log is one essay's history from an empty page, with a JSON object on each line:
@@ -112,11 +155,11 @@ That has limits, since a log doesn't say why a word was flagged, or when a flag 
 
 ## How far to trust it
 The judgments are rules of thumb for English on a QWERTY keyboard, and not a diagnosis. The program
-carries no full dictionary, only about 1,200 words in src/words/, so the spelling that was handed in is
-taken to be right unless a log flags it. And a good word that isn't among them can pass for a
-misspelling once it's replaced, by typing or by a suggestion: changing "battle" to "bottle" is a fight,
-and replacing "maintain" sets aside "mountain". The rules have been tried on made-up typing, and not on
-real students'.
+carries no full dictionary, only about 1,200 words in src/words/. So without a word list, the spelling
+that was handed in is taken to be right unless a log flags it. And a good word that's neither among them
+nor listed can pass for a misspelling once it's replaced, by typing or by a suggestion: changing "battle"
+to "bottle" is a fight, and replacing "maintain" sets aside "mountain". The rules have been tried on
+made-up typing, and not on real students'.
 
 The numbers below are those of the rules in NOTES.md. Each proof covers one stage of the program, for
 runs that finish, so that a rule holds from log to list is only tested. For that, drawn essays are
@@ -150,11 +193,14 @@ revised in many ways, and their lists are compared with a simple model's.
    it.
    - Only tested: telling a slip from a misspelling, and which attempts aimed at the same word.
 5. **Fluency.** Proved: a word is called fluent just when three of its uses were typed in one go, with
-   no pause or help and in a spelling that's trusted, and began after every fight with it ended. The
-   count is exact. No use is overlooked, except those that were reworded or were in deleted sentences.
-   - Only tested: each use's times, pauses and help; ignoring case; and guessing a given-up word.
+   no pause or help and in a spelling that's trusted, and began after every fight with it ended and after
+   any restart. The count is exact. No use is overlooked, except those that were reworded or were in
+   deleted sentences. A word restarts no earlier than any leftover that was found with it as the guess.
+   - Only tested: each use's times, pauses and help; ignoring case; guessing a given-up word; and that
+     nothing else restarts a word.
 6. **A short list.** Proved: it has the 8 hardest words to practice and the 4 hardest of each other
-   kind, or all there are, going by attempts and pauses. If it leaves any out, it ends with how many.
+   kind, or all there are, going by attempts and pauses. If it leaves any out, it ends with how many,
+   counting leftovers.
    - Only tested: letter patterns, and the wording and layout of what's printed.
 7. **Fights that stay.** Proved: no letter of the final text goes with a deleted sentence, and a
    sentence counts as deleted only when its own words have no letter left. Outside such sentences, a
@@ -167,3 +213,11 @@ revised in many ways, and their lists are compared with a simple model's.
 8. **Flagged spellings.** Proved: a spelling that's been put in doubt is never listed as the right one,
    and a word with no right spelling is never fluent or given to practice.
    - Only tested: which flags put a spelling in doubt, and gathering them from all the logs.
+9. **Leftovers.** Proved: the spelling of a leftover that was found is never listed as the right one, in
+   any case, unless its capital makes it a name. The first 4, or all with `--all`, go to their section,
+   and the rest are in the closing count. Giving a fight its guess adds and loses no fight or try.
+   - Only tested: finding leftovers and names, their order and their printed lines, and which fights get
+     a guess. Guesses are compared with trying every edit, and drawn essays with a simple tally.
+10. **Order.** Only tested: with a word list, the order of logs, of lists and of their words doesn't
+    matter. Without one, the order of logs can settle a tie between fights at the very same time.
+11. **No list.** Only tested: without `--words`, the rules for lists and leftovers change no answer.

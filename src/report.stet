@@ -1,5 +1,5 @@
 // Words the practice list. It's for a reader with dyslexia, so its lines are short, it blames
-// nobody, and it shows a misspelling only where there's no other way to name the word.
+// nobody, and it shows a misspelling only if it's a leftover, or nothing else can name the word.
 import unicode
 import ./episodes { normalize }
 import ./leftovers { Leftover }
