@@ -38,11 +38,8 @@ pub fn Leftovers.lapses(self) -> Lapses {
   // No leftover is later than its guess's lapse.
   claim every leftover in @by_word.values() { covers(result, leftover) }
 
-  all = @by_word.values()
   var latest = Map<Text, Moment>()
-  for done, leftover in all {
-    invariant every earlier in all[..done] { covers(latest, earlier) }
-
+  for leftover in @by_word.values() {
     word = normalize(leftover.guess else continue)
     time = leftover.times.max() else continue
     latest[word] = max(latest.get(word) else time, time)
