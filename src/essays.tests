@@ -1,10 +1,9 @@
 // Drawn essays, revised in many ways, against a model that knows only sentences and words. It says
 // which words are on the list: those that were fought with, in the sentences that are still there.
-import ./lexicon { built_in }
 import ./likeness
 import ./progress
 import ./tracker
-import ./typist { Typist }
+import ./typist { Typist, built_in }
 import ./verdicts
 
 // No two of these words are alike, and none is used twice, so none can come back by chance.

@@ -1,4 +1,4 @@
-import ./typist { Action, Typist, typing }
+import ./typist { Action, Typist, built_in, typing }
 
 // Each leftover, as often as it was left.
 fn left(students: [Typist]) -> Text {
@@ -106,7 +106,7 @@ test "each leftover is in the final text, and with no help each unknown word the
   var student = typing("a frend's dog. it ran off")
   student.act(actions.filter(action => has_help or action is not :paste_last_cut | :accept(_, _)))
   text = Text.from_chars(student.text)
-  sieve = Sieve(lexicon.built_in, [text])
+  sieve = Sieve(built_in, [text])
   var unknown = page.words_in(text).filter(word => sieve.catches(word)).map(word => normalize(word))
   for word in left([student]).words() {
     unknown.remove(unknown.find("{word}") else panic("it's in the final text that often"))

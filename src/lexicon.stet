@@ -38,8 +38,6 @@ pub type Lexicon {
   listed: Map<Text, Text>,  // From each word's lower case to how it's shown.
 }
 
-pub const built_in = Lexicon { listed: Map() }
-
 pub fn Lexicon.new(spellings: [Str]) -> Lexicon {
   var listed = Map<Text, Text>()
   for spelling in spellings {

@@ -1,4 +1,4 @@
-import ./lexicon { built_in }
+import ./typist { built_in }
 
 // Returns the pairs, written as in "teh>the", that aren't classified as expected.
 fn exceptions(pairs: Str, expected: Mistake?, is_finished: Bool = true) -> List<Str> {

@@ -1,8 +1,7 @@
 // Sentences that are moved by pasting a copy, and then deleting the original.
 import ./journal
-import ./lexicon { built_in }
 import ./tracker
-import ./typist { Typist, typing }
+import ./typist { Typist, built_in, typing }
 import ./verdicts
 
 fn Typist.attempts(self) -> Text {

@@ -1,4 +1,4 @@
-import ./lexicon { built_in }
+import ./typist { built_in }
 
 fn explained(spellings: Str, word: Str) -> Text {
   attempts = spellings.words().map(spelling => Attempt { spelling, is_finished: true })

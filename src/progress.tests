@@ -1,6 +1,5 @@
-import ./lexicon { built_in }
 import ./tracker
-import ./typist { Typist, typing }
+import ./typist { Typist, built_in, typing }
 
 const fight = "becos<<ause "
 

@@ -1,5 +1,5 @@
 import ./episodes { Attempt }
-import ./lexicon { built_in }
+import ./typist { built_in }
 import ./progress { Standing }
 
 fn word(spelling: Text?, standing: Standing) -> HardWord {

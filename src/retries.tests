@@ -1,8 +1,7 @@
 // Retries that aren't typed in the hole that the misspelling alone left.
 import ./journal
-import ./lexicon { built_in }
 import ./tracker
-import ./typist { Typist, typing }
+import ./typist { Typist, built_in, typing }
 import ./verdicts { Finding }
 
 fn Typist.findings(self) -> List<Finding> {

@@ -1,11 +1,10 @@
 // What the student is told after deleting a sentence, or only a part of one.
 import ./edits { Edit }
 import ./journal
-import ./lexicon { built_in }
 import ./progress
 import ./report
 import ./tracker
-import ./typist { Action, Typist, typing }
+import ./typist { Action, Typist, built_in, typing }
 import ./verdicts { Finding }
 
 const title = "Words I fought with\n===================\n\n"

@@ -1,6 +1,5 @@
 import unicode
-import ./lexicon { built_in }
-import ./typist { Action, Piece, Typist, typing }
+import ./typist { Action, Piece, Typist, built_in, typing }
 
 // Each episode's attempts, as in "teh>the", with its fate unless it was kept.
 fn trails(student: Typist) -> List<Text> {

@@ -2,6 +2,10 @@
 import json
 import time
 import ./edits { Edit, Kind }
+import ./lexicon { Lexicon }
+
+// What's known for a student with no word list.
+pub const built_in = Lexicon([])
 
 pub data Typist {
   edits: List<Edit> = [],

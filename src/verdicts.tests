@@ -1,6 +1,5 @@
-import ./lexicon { built_in }
 import ./tracker
-import ./typist { Typist, typing }
+import ./typist { Typist, built_in, typing }
 
 fn findings(student: Typist) -> List<Finding> {
   tracker.follow(student.edits, built_in).episodes.flat_map(episode => judge(episode, built_in))
