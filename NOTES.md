@@ -1,12 +1,7 @@
 # Notes
 
 ## Open questions about the spec
-- May the order of my logs matter without `--words`? It always has where two logs have as many edits, and
-  fights at the very same time. Rules 10 and 11 clash there, so today that tie is only settled with a list.
-- Is a suggested or pasted word "judged as today" if I also left that spelling as a leftover? That would
-  teach it, against rule 9, so today its fight counts as ending in the leftover.
-- Is the name "Zara" taught if I also left "zara"? Today it is, with its capital, unless a fight that
-  ended in "zara" is to be looked up. Then they're looked up together.
+None.
 
 ## Rules that must always hold
 1. Replaying my log gives my final text exactly. A log that doesn't add up is refused.
@@ -21,8 +16,8 @@
 8. A flagged spelling that the program doesn't know is never praised or taught, in whatever order I name
    my logs.
 9. A leftover is never praised or taught, and each is shown or counted as left out.
-10. With a word list, the order of my logs, of my lists and of the words in them never changes my practice
-    list.
+10. The order of my logs never changes my practice list, with or without a word list. Nor does the order
+    of my lists, or of the words in them.
 11. Without `--words`, no rule about word lists or leftovers changes any answer.
 
 ## Other rules that a user would notice
@@ -93,6 +88,7 @@
 - A flag is answered by case alone if that very word was last seen in another case, and its letters
   weren't put right afterward.
 - The list has at most 8 words to practice and 4 in each other section, chosen by attempts and pauses.
+- A tie between fights in different logs, at the very same time, is settled by what's in the logs.
 - If one log is the beginning of another, only the longer counts.
 - A log's lines are replayed in the order that they're written, even if its clock goes backward. A
   use then counts toward fluency only once the clock has passed every time that it showed before the fight.
@@ -109,6 +105,9 @@
 - A pasted word isn't from elsewhere if I'd typed that spelling earlier in the same log, and the one that
   I typed has gone. A copy whose original stays adds nothing to how often I left it.
 - A suggested or pasted word becomes my own once I change its spelling, unless I change it back.
+- A suggested or pasted spelling that I also left as a leftover isn't taught. Its fight ends in the leftover.
+- The name "Zara" is taught, with its capital, even if I also left "zara". But if a fight that ended in
+  "zara" is to be looked up, they're looked up together.
 - A word is capitalized if its first letter is a capital. "Zara's" is a name only by its own uses.
 - A guess is the known word that's fewest edits away: at most two, or one for under five letters. Ties go
   to well-known hard words, then the program's other words, then alphabetical order. In that order an
