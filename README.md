@@ -218,6 +218,5 @@ revised in many ways, and their lists are compared with a simple model's.
    and the rest are in the closing count. Giving a fight its guess adds and loses no fight or try.
    - Only tested: finding leftovers and names, their order and their printed lines, and which fights get
      a guess. Guesses are compared with trying every edit, and drawn essays with a simple tally.
-10. **Order.** Only tested: with a word list, the order of logs, of lists and of their words doesn't
-    matter. Without one, the order of logs can settle a tie between fights at the very same time.
+10. **Order.** Only tested: the order of logs, of lists and of their words never changes the practice list.
 11. **No list.** Only tested: without `--words`, the rules for lists and leftovers change no answer.

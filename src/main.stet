@@ -85,13 +85,12 @@ fn findings_in(essays: [Followed], known: Lexicon) -> List<Finding> {
 
 fn practice_list(files: [cli.File], options: Practice) -> Text {
   known = read_lexicon(options.words)
-  has_list = not options.words.is_empty()
   var essays = read_essays(files)
-  if has_list { logs.sort(edit essays) }  // Without one, ties have to fall as they always have.
+  logs.sort(edit essays)
   followed = follow_each(essays, known)
   var findings = findings_in(followed, known)
   doubted = Set.of(followed.flat_map(essay => essay.doubted.keys()))
-  if not has_list {
+  if options.words.is_empty() {
     return report.write(
       progress.words_to_list(findings, doubted, Leftovers {}),
       [],

@@ -562,7 +562,7 @@ test "a set-aside word whose suggested spelling is in doubt gets a guess" with s
   })
 }
 
-test "with a list, the order of logs doesn't matter even if all their times tie" with scenarios {
+test "the order of logs doesn't matter even if all their times tie" with scenarios {
   (one, other) = each(
     ("My frend<<<iend.", "We beleive<<<<ieve."),
     ("So enormus<<<<<<<big.", "So enormus<<<<<<<fat."),
@@ -573,8 +573,27 @@ test "with a list, the order of logs doesn't matter even if all their times tie"
     write_file("words", "fossil")
     write_file("a", typing(one.pad_end(21)).export())
     write_file("b", typing(other.pad_end(21)).export())
-    list = run_command("practice --words words a b").stdout
-    expect list.starts_with(fights) and list == run_command("practice --words words b a").stdout
+    command = each("practice", "practice --words words")
+    list = run_command("{command} a b").stdout
+    expect list.starts_with(fights) and list == run_command("{command} b a").stdout
+  })
+}
+
+test "a tie falls in the same way with a list and without" with scenarios {
+  essays = [("a", "My frend came.", "frend", "friend"), ("b", "It is enuf now.", "enuf", "enough")]
+  with_tool(() => {
+    write_file("words", "fossil")
+    for (name, text, wrong, right) in essays {
+      var student = Typist {}
+      student.insert(text)
+      student.cut(wrong)
+      student.insert(right)
+      write_file(name, student.export())
+    }
+
+    list = run_command("practice {each("a b", "b a")}").stdout
+    expect list.cut_text("enough").1?.contains("friend") == true
+    expect list == run_command("practice --words words a b").stdout
   })
 }
 

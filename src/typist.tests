@@ -42,6 +42,9 @@ pub fn Typist.cut(edit self, passage: Str) {
   @change(:typed, @find(passage), passage.char_count(), "")
 }
 
+// Types a whole passage, which is logged as one edit.
+pub fn Typist.insert(edit self, passage: Str) { @change(:typed, @caret, 0, passage) }
+
 pub fn Typist.paste(edit self, passage: Str) { @change(:pasted, @caret, 0, passage) }
 
 pub fn Typist.accept(edit self, was: Str, suggestion: Str) {
