@@ -109,17 +109,6 @@ fn Essay.type_word(edit self, spelling: Spelling) -> Word {
   Word { text, first_try, is_hard, is_mended }
 }
 
-// Changes just the wrong letters of the word before the caret, and goes back to its end.
-fn Typist.correct(edit self, wrong: Str, right: Str) {
-  var front = 0, back = 0
-  shortest = min(wrong.size, right.size)
-  while front < shortest and wrong[front] == right[front] { front += 1 }
-  while front + back < shortest and wrong.ends_with(right.last_bytes(back + 1)) { back += 1 }
-  @caret -= back
-  @press("<".repeat(wrong.size - front - back) + right[front..right.size - back])
-  @caret += back
-}
-
 fn Essay.type_sentence(edit self, spellings: [Spelling], anchor: u8) -> Sentence {
   var plan = copy spellings, words = List<Word>()
   place = pick(anchor, plan.size + 1)

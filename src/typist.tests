@@ -38,6 +38,17 @@ pub fn Typist.press_after(edit self, landmark: Str, keys: Str) {
   @press(keys)
 }
 
+// Changes just the wrong letters of the word before the caret, and goes back to its end.
+pub fn Typist.correct(edit self, wrong: Str, right: Str) {
+  var front = 0, back = 0
+  shortest = min(wrong.size, right.size)
+  while front < shortest and wrong[front] == right[front] { front += 1 }
+  while front + back < shortest and wrong.ends_with(right.last_bytes(back + 1)) { back += 1 }
+  @caret -= back
+  @press("<".repeat(wrong.size - front - back) + right[front..right.size - back])
+  @caret += back
+}
+
 pub fn Typist.cut(edit self, passage: Str) {
   @change(:typed, @find(passage), passage.char_count(), "")
 }
