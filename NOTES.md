@@ -34,6 +34,8 @@ None.
 - Pauses alone don't mark a word that's then just deleted.
 - Changing case, a number or an ending (walks to walked), or swapping one known word for another,
   isn't spelling. Swapping words that sound alike (their, there) is.
+- Until I've typed past its end, a word is only the beginning of a longer sound-alike. So "to" with no
+  space yet, backspaced and typed as "too", is no fight.
 - A word that was mended and then changed is judged as it was mended. A new ending doesn't set it aside.
   If the program doesn't know the word and it lost letters (phone to phoning), or the checker objects to
   either form, its attempts count as attempts at the word that was handed in, and a fight stays one. The

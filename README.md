@@ -90,6 +90,11 @@ A log is one essay's history from an empty page, with a JSON object on each line
   automatic.
 - `final` is optional. Without it, a log that was cut short can't be noticed.
 
+## Words that sound alike
+Mending a word into one that sounds like it ("past" to "passed", or "won" to "one") is a fight, in either
+direction, however little their letters agree. The program knows only a fixed set of such words, in
+src/words/sound_alikes.txt, and a word list doesn't add to it.
+
 ## Deleted sentences
 A struggle doesn't count once its sentence is deleted. `attempts` counts those words as rewritten,
 and names none of them.
@@ -209,7 +214,8 @@ revised in many ways, and their lists are compared with a simple model's.
    - Only tested: what counts as a misspelling; which attempts aimed at the same word, as when it's
      mended and later changed; which words that were added to a sentence are its own; and bringing a
      sentence back by a paste, by Undo or by a suggestion that repeats it; moving it into a copy; and
-     seeing a retry beside its misspelling, or after a wipe.
+     seeing a retry beside its misspelling, or after a wipe. Every two known sound-alikes are tried in
+     19 ways of mending.
 8. **Flagged spellings.** Proved: a spelling that's been put in doubt is never listed as the right one,
    and a word with no right spelling is never fluent or given to practice.
    - Only tested: which flags put a spelling in doubt, and gathering them from all the logs.

@@ -2,7 +2,6 @@
 // two aims, and the first was given up.
 import ./episodes { Attempt, Episode }
 import ./lexicon { Lexicon }
-import ./likeness
 import ./mistakes
 
 // A student may try a few other words and then come back to the first.
@@ -67,5 +66,5 @@ fn closest(aims: [Aim], attempt: Attempt) -> Int? {
 }
 
 fn difference(attempt: Attempt, target: Attempt) -> Int? {
-  likeness.compare(attempt.word(), target.word(), attempt.is_finished)?.difference
+  mistakes.difference(attempt.word(), target.word(), attempt.is_finished)
 }

@@ -4,7 +4,6 @@ import ./drafts { Draft }
 import ./episodes { Attempt, Episode }
 import ./ledger { Ledger, Serial, Transfer }
 import ./lexicon { Lexicon }
-import ./likeness
 import ./mistakes
 import ./page { EpisodeId, Span }
 import ./retyping
@@ -281,7 +280,7 @@ fn is_one_word(attempts: [Attempt], known: Lexicon) -> Bool {
 
   // "Then" may look like another try at "The", but there was nothing to mend.
   if known.is_word(was) { return mistakes.are_forms_of_one_word(was, now) }
-  likeness.compare(was, now, first.is_finished) is not none
+  mistakes.difference(was, now, first.is_finished) is not none
 }
 
 // The letters that were written in this word's place up to this draft, and that didn't last.
@@ -349,7 +348,7 @@ pub fn Hindsight.successors(self, word: Word) -> List<Serial> {
 pub fn Hindsight.has_like_successor(self, word: Word) -> Bool {
   was = @attempt_at(word)
   @part_of_episode(word, @successors(word)).attempts
-    .any(attempt => likeness.compare(was.word(), attempt.word(), was.is_finished) is not none)
+    .any(attempt => mistakes.difference(was.word(), attempt.word(), was.is_finished) is not none)
 }
 
 // Whether any of these words, whose letters were all deleted, is in the final text all the same.

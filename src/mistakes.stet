@@ -13,6 +13,13 @@ const endings: List<Text> = ["ing", "est", "ed", "er", "ly", "s"]
 const additions: List<Text> = ["'s", "ful", "less", "ment", "ness", "ship"]
 const shortest_attempt = 3
 
+// How far an attempt is from a word, as a percentage, or none if it wasn't aimed at it. Two words
+// that are known to sound alike are as close as can be, however little their letters agree.
+pub fn difference(attempt: Str, word: Str, is_finished: Bool) -> Int? {
+  if lexicon.are_sound_alikes(attempt, word) { return 0 }
+  likeness.compare(attempt, word, is_finished)?.difference
+}
+
 // Returns none if the attempt wasn't a mistake in spelling this word at all.
 pub fn classify(attempt: Attempt, word: Str, known: Lexicon) -> Mistake? {
   claim if attempt.word() == word or attempt.kind != :typed { result is none }

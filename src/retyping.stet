@@ -111,13 +111,13 @@ pub fn is_put_right(was: Attempt, spelling: Str, flagged: Set<Text>, known: Lexi
 // Whether this was a stray key or two, or a try at the word, and not some other word.
 pub fn leads_to(tried: Attempt, word: Str) -> Bool {
   (not tried.is_finished and tried.word().char_count() <= most_letters_in_a_slip)
-    or likeness.compare(tried.word(), word, tried.is_finished) is not none
+    or mistakes.difference(tried.word(), word, tried.is_finished) is not none
 }
 
 fn is_retry(was: Str, now: Str) -> Bool {
   now.starts_with(was)
-    or likeness.compare(was, now, false) is not none
-    or likeness.compare(now, was, false) is not none
+    or mistakes.difference(was, now, false) is not none
+    or mistakes.difference(now, was, false) is not none
 }
 
 // Links each deleted word that's left to the first free new word in reach that suits it.

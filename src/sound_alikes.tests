@@ -50,6 +50,7 @@ type Mending =
   | with_a_slip
   | after_a_stray_key
   | by_way_of_another_word
+  | by_way_of_a_lookalike
   | there_and_back
   | suggested
   | pasted
@@ -81,6 +82,7 @@ fn mending(wrong: Str, right: Str, way: Mending) -> Typist {
     :with_a_slip => student.press("{wipe}{right[..1]}q<{right[1..]}")
     :after_a_stray_key => student.press("{wipe}x<{right}")
     :by_way_of_another_word => student.press("{wipe}rabbit<<<<<<{right}")
+    :by_way_of_a_lookalike => student.press("{wipe}{wrong}d<{wipe}{right}")
     :there_and_back => for word in [right, wrong, right] {
       student.change(:typed, start, student.caret - start, "")
       student.press("{word} ")
