@@ -672,3 +672,33 @@ test "a word and its leftover are listed as a simple tally says, in any order" (
     expect run_command("practice --words a --words b 3 1 2 0").stdout == list
   })
 }
+
+test "a word that had to be mended isn't fluent because its old spelling followed" with scenarios {
+  first = typing("He asked were <<<<<where it was.")
+  var later = Typist { now: first.now + 24h }
+  later.press(
+    "He asked were <<<<<where we were going. I know were <<<<<where they were. "
+      + "Tell me were <<<<<where you were."
+  )
+  with_tool(() => {
+    write_file("a", first.export())
+    write_file("b", later.export())
+    expect run_command("practice a b").stdout == fights + """
+      Worth a little practice
+      -----------------------
+      Words that sound alike
+        where                               8 tries
+        Tip: Put each one in a little sentence of its own.
+
+      """
+  })
+}
+
+test "an old spelling that follows its mend may be a leftover" with scenarios {
+  student = typing("I went with my frend <<<<<<friend. My frend saw a volcano.")
+  with_tool(() => {
+    list = practice_with("volcano", [student])
+    expect list.contains("\n  friend          fr[ie]nd            2 tries\n")
+    expect list.ends_with("\n  friend (a guess): you wrote \"frend\"\n")
+  })
+}
