@@ -44,3 +44,106 @@ test "a word that comes back first, a deleted neighbor and a new sentence make n
 
     """
 }
+
+const mends: List<(Text, Text)> = [
+  ("to", "too"),
+  ("were", "where"),
+  ("their", "there"),
+  ("one", "won"),
+  ("passed", "past"),
+  ("frend", "friend"),
+  ("untill", "until"),
+  ("goverment", "government"),
+  ("teh", "the"),
+  ("wrold", "world"),
+  ("walk", "walks"),
+  ("form", "from"),
+]
+
+// Nothing else in these essays is like it.
+const unrelated = "quiz"
+
+type Few = Int where 0 <= it <= 3
+type Manner = straight_off | with_a_slip | with_a_slip_mended_later | typed_in_front
+type Afterward = nothing | sentence_deleted | front_deleted_too | mend_deleted
+
+data Revision {
+  pick: u8,
+  is_flagged: Bool,
+  takes_earlier_word: Bool,  // It's typed again.
+  later_words: Few,          // These are deleted too,
+  retyped: Few,              // and up to this many are typed again.
+  has_new_word_first: Bool,
+  words_between: Few,
+  manner: Manner,
+  afterward: Afterward,
+}
+
+fn Revision.mend(self) -> (Text, Text) { mends[Int(@pick) % mends.size] }
+
+// The word is deleted, and its mend is typed in its place, with `follower` soon after.
+fn Revision.followed_by(self, follower: Str) -> Typist {
+  (wrong, right) = @mend()
+  later = [" jumps", " gladly", " uphill"].first_items(@later_words)
+  ending = if @afterward == :front_deleted_too { "." } else { "" }
+  var student = typing("I slid. Big Sam {wrong}{later.join("")}{ending}")
+  if ending == "" { student.press(" daily.") }
+  student.press(" Dad sang.")
+  if @is_flagged { student.flag(wrong) }
+
+  tried = match @manner {
+    :with_a_slip => "{right[..1]}x<{right[1..]}"
+    :with_a_slip_mended_later => right + right[right.size - 1..]
+    else => right
+  }
+
+  rest = (later.first_items(@retyped) + [" pink", " mice", " digs"][..@words_between]).join("")
+  earlier = if @takes_earlier_word { "Sam " } else { "" }
+  opening = if @has_new_word_first { "lazy " } else { "" }
+  keys = "{opening}{tried}{rest} {follower} milk{ending}"
+  deleted = "{wrong}{later.join("")}{ending}"
+  if @manner == :typed_in_front {
+    student.press_after("Sam ", "{keys} {">".repeat(deleted.size + 1)}")
+  } else {
+    student.retype(earlier + deleted, earlier + keys)
+  }
+
+  if @manner == :with_a_slip_mended_later { student.press_after(tried, "<") }
+  match @afterward {
+    :nothing => {}
+    :sentence_deleted => student.cut("Big Sam {opening}{right}{rest} {follower} milk daily.")
+    :front_deleted_too => student.cut("Big Sam {opening}{right}")
+    :mend_deleted => student.cut(" {right}")
+  }
+
+  student
+}
+
+// The slips and fights that began with this spelling.
+fn Typist.marks_on(self, spelling: Str) -> List<Text> {
+  marked = @findings().filter(finding => finding.verdict is :slip | :struggle | :given_up(_))
+  own = marked.filter(finding => finding.attempts[0].spelling == spelling)
+  own.map(finding => journal.write([finding]))
+}
+
+fn Typist.straight_off(self, spelling: Str) -> Int {
+  @findings()
+    .count(use => use.verdict == :smooth and use.attempts is [only] and only.spelling == spelling)
+}
+
+test "a slip or a fight is what it would be with an unrelated word for its old spelling" (
+  revisions: List<Revision>,
+) {
+  for revision in revisions {
+    (wrong, right) = revision.mend()
+    (echoed, plain) = (revision.followed_by(wrong), revision.followed_by(unrelated))
+    marks = plain.marks_on(wrong)
+
+    // With no other try at it, the old spelling is the same word, and so wasn't set aside.
+    if marks.any(mark => not mark.contains("→")) { continue }
+    expect echoed.marks_on(wrong) == marks
+    if marks.is_empty() { continue }
+    expect echoed.straight_off(right) == 0
+    expect echoed.straight_off(wrong) == plain.straight_off(unrelated)
+  }
+}
