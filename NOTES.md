@@ -12,13 +12,14 @@ None.
 4. A quickly mended finger slip, or a word that I typed straight off, is never given to me to practice.
 5. I'm only told that a word is fluent if I've typed it unaided since I last fought with it.
 6. My practice list is short, and says so when it leaves words out.
-7. A fight in a sentence that's still on the page stays on my list.
+7. A fight in a sentence that's still on the page stays on my list, whatever words I type after it.
 8. A flagged spelling that the program doesn't know is never praised or taught, in whatever order I name
    my logs.
 9. A leftover is never praised or taught, and each is shown or counted as left out.
 10. The order of my logs never changes my practice list, with or without a word list. Nor does the order
     of my lists, or of the words in them.
 11. Without `--words`, no rule about word lists or leftovers changes any answer.
+12. A word that I had to mend never counts as typed straight off.
 
 ## Other rules that a user would notice
 - A pause is a wait inside a word of at least 2 seconds, and at least four times the student's usual
@@ -61,6 +62,11 @@ None.
 - For those two kinds of retry, a word puts a misspelling right if the two sound the same, or are very
   close and the old one was flagged or the new one is a well-known hard word. A finger slip isn't a
   misspelling, and an unknown spelling that the log flags puts nothing right.
+- A mend counts in front of its old spelling even if I deleted earlier words too, but not if it stands in
+  front of one of those that I typed again ("we were" becomes "where we were"). It counts if it was pasted,
+  or if I only got it right later ("wheer we were", and then "where").
+- Once a word has been put right, only a sound-alike in front of it is another try at it. So "wich, which"
+  and then "with which" is still a fight with "which".
 - A sentence ends at `.`, `!`, `?`, `…` or any of Unicode's line breaks, except for the full stops that
   README.md gives. One that has no end yet needs three words, and letters that run together are one.
 - An unfinished sentence starts to go with a deletion of one word in front of an older sentence, or of

@@ -95,6 +95,17 @@ Mending a word into one that sounds like it ("past" to "passed", or "won" to "on
 direction, however little their letters agree. The program knows only a fixed set of such words, in
 src/words/sound_alikes.txt, and a word list doesn't add to it.
 
+## When the old spelling comes again
+If you delete a word, and what you type in its place makes a fight or a finger slip, it does so even if the
+old spelling follows. So deleting "to " and typing "too hot to play" is a fight. The later "to" is a word
+of its own: it has its own attempts, may be a leftover, and doesn't count as the old word typed again.
+
+The old spelling is the same word if it comes back before any other try ("to" becomes "you to come"). A
+word that you deleted along with it and typed again is no try at it ("too hot to" becomes "to play").
+
+That has a limit, since a log can't tell a mend from a new word that happens to sound alike. Changing
+"I want to" into "I want two dogs to play with" is a fight too.
+
 ## Deleted sentences
 A struggle doesn't count once its sentence is deleted. `attempts` counts those words as rewritten,
 and names none of them.
@@ -215,7 +226,8 @@ revised in many ways, and their lists are compared with a simple model's.
      mended and later changed; which words that were added to a sentence are its own; and bringing a
      sentence back by a paste, by Undo or by a suggestion that repeats it; moving it into a copy; and
      seeing a retry beside its misspelling, or after a wipe. Every two known sound-alikes are tried in
-     19 ways of mending.
+     19 ways of mending. Drawn mends that their old spelling follows are compared with the same typing
+     with an unrelated word there.
 8. **Flagged spellings.** Proved: a spelling that's been put in doubt is never listed as the right one,
    and a word with no right spelling is never fluent or given to practice.
    - Only tested: which flags put a spelling in doubt, and gathering them from all the logs.
@@ -226,3 +238,5 @@ revised in many ways, and their lists are compared with a simple model's.
      a guess. Guesses are compared with trying every edit, and drawn essays with a simple tally.
 10. **Order.** Only tested: the order of logs, of lists and of their words never changes the practice list.
 11. **No list.** Only tested: without `--words`, the rules for lists and leftovers change no answer.
+12. **Mended words.** Proved: a use counts as typed straight off only if it has just one attempt.
+    - Only tested: that a mend is joined to the attempt that it mends, even if the old spelling follows.

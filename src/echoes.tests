@@ -84,7 +84,7 @@ fn Revision.mend(self) -> (Text, Text) { mends[Int(@pick) % mends.size] }
 // The word is deleted, and its mend is typed in its place, with `follower` soon after.
 fn Revision.followed_by(self, follower: Str) -> Typist {
   (wrong, right) = @mend()
-  later = [" jumps", " gladly", " uphill"].first_items(@later_words)
+  later = [" jumps", " gladly", " backward"].first_items(@later_words)
   ending = if @afterward == :front_deleted_too { "." } else { "" }
   var student = typing("I slid. Big Sam {wrong}{later.join("")}{ending}")
   if ending == "" { student.press(" daily.") }
@@ -109,14 +109,22 @@ fn Revision.followed_by(self, follower: Str) -> Typist {
   }
 
   if @manner == :with_a_slip_mended_later { student.press_after(tried, "<") }
+  student
+}
+
+fn Revision.go_on(self, edit student: Typist) {
+  right = @mend().1
+  (start, end) = (student.find("Big Sam"), student.find(" Dad sang"))
   match @afterward {
     :nothing => {}
-    :sentence_deleted => student.cut("Big Sam {opening}{right}{rest} {follower} milk daily.")
-    :front_deleted_too => student.cut("Big Sam {opening}{right}")
-    :mend_deleted => student.cut(" {right}")
+    :sentence_deleted => student.change(:typed, start, end - start, "")
+    :front_deleted_too =>
+      student.change(:typed, start, student.find(right) + right.size - start, "")
+    :mend_deleted => {
+      student.press_after("Dad sang", " on")  // Or the follower may be a retry, typed beside it.
+      student.cut(" {right}")
+    }
   }
-
-  student
 }
 
 // The slips and fights that began with this spelling.
@@ -136,14 +144,89 @@ test "a slip or a fight is what it would be with an unrelated word for its old s
 ) {
   for revision in revisions {
     (wrong, right) = revision.mend()
-    (echoed, plain) = (revision.followed_by(wrong), revision.followed_by(unrelated))
-    marks = plain.marks_on(wrong)
+    var echoed = revision.followed_by(wrong), plain = revision.followed_by(unrelated)
+    is_mend = plain.marks_on(wrong).any(mark => mark.contains("→"))
+    expect echoed.marks_on(wrong).any(mark => mark.contains("→")) == is_mend
+    if not is_mend { continue }
 
-    // With no other try at it, the old spelling is the same word, and so wasn't set aside.
-    if marks.any(mark => not mark.contains("→")) { continue }
-    expect echoed.marks_on(wrong) == marks
-    if marks.is_empty() { continue }
+    revision.go_on(edit echoed)
+    revision.go_on(edit plain)
+    expect echoed.marks_on(wrong) == plain.marks_on(wrong)
     expect echoed.straight_off(right) == 0
     expect echoed.straight_off(wrong) == plain.straight_off(unrelated)
   }
+}
+
+test "a try that's only put right after the old spelling has followed is still a mend" {
+  (deleted, wrong, tried, right) =
+    each(("were", "were", "wheer", "where"), ("frend came up here", "frend", "firend", "friend"))
+  var student = typing("I woke. Sam {deleted} today.")
+  student.retype(deleted, "{tried} and {wrong}")
+  student.retype(tried, right)
+  expect student.marks_on(wrong) == ["struggle  {wrong} → {tried} → {right}\n"]
+}
+
+test "a word in front of the old spelling that was no try at it doesn't become one" {
+  var student = typing("I woke. Sam to <<<you to come.")
+  student.retype("you", "two")
+  expect student.attempts() == "change of mind  you\n"
+}
+
+test "the old spelling is the same word if nothing in front of it is a mend of it" {
+  (deleted, keys) = each(
+    ("to", "today to"),
+    ("to", "to be too"),
+    ("friend", "freind and friend"),
+    ("we were", "where we were"),
+    ("to hot too", "too hot to"),
+  )
+  var student = typing("I woke. Sam {deleted} ran.")
+  student.retype(deleted, keys)
+  expect student.attempts() == "Every word went down in one go.\n"
+}
+
+test "so it is in a rewording, unless the first new word is a retry" {
+  (deleted, keys, gone) = each(
+    ("their was snow outside", "there is their", ["was", "snow", "outside"]),
+    ("their was the snow", "there is their", ["was", "the", "snow"]),
+    ("teh big dog barked", "the cat and teh", ["big", "dog", "barked"]),
+  )
+  var student = typing("I woke. Sam {deleted} today.")
+  student.retype(deleted, keys)
+  expect student.attempts() == gone.map(word => "change of mind  {word}\n").join("")
+}
+
+test "a word that was deleted along with it is no try at it, however far it has moved" {
+  var student = typing("I woke. Sam frend came up with my friend today.")
+  student.retype("frend came up with my friend", "friend and frend")
+  expect student.marks_on("frend") == []
+}
+
+test "a word that was put right isn't tried again by a lookalike in front of it" {
+  (wrong, right, other) = each(("wich", "which", "with"), ("teh", "the", "ten"))
+  var student = typing("Sam {wrong} ran.")
+  student.retype(wrong, right)
+  expected = student.attempts()
+  student.retype(right, "{other} {right}")
+  expect student.attempts() == expected
+}
+
+test "a deleted word is mended, and a later one with its spelling is typed again" {
+  var student = typing("It was to hot two <<<<to play.")
+  student.retype("to hot to", "too hot to")
+  expect student.attempts() == "struggle  to → too\nstruggle  two → to\n"
+}
+
+test "an echo may be the mend of another deleted word" {
+  var student = typing("It was to hot two play.")
+  student.retype("to hot two", "too hot to go and")
+  expect student.attempts() == "struggle  to → too\nstruggle  two → to\n"
+}
+
+test "an echo doesn't keep a sentence whose first new word only looks like a retry" {
+  var student = typing("I woke. My frend came home early. We left.")
+  student.retype("frend came home early.", "{each("", "x<")}Friend ships and frend sail.")
+  student.cut("My ")
+  expect student.attempts().ends_with("5 words in deleted sentences\n")
+  expect student.marks_on("frend") == []
 }

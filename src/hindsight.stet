@@ -1,6 +1,7 @@
 // Reads the words of an earlier draft, and says what became of each: whether it was mended, typed
 // again or has gone.
 import ./drafts { Draft }
+import ./echoes
 import ./episodes { Attempt, Episode }
 import ./ledger { Ledger, Serial, Transfer }
 import ./lexicon { Lexicon }
@@ -29,6 +30,7 @@ pub type Hindsight {
   letters: List<List<Serial>>,           // By episode, oldest first.
   swept: Set<Serial>,                    // The letters of the short words that were swept away.
   pub readonly moved_into: Set<Serial>,  // The characters of the copies that sentences moved into.
+  flagged: read Set<Text>,               // The spellings that the log flags.
   known: read Lexicon,
 }
   claim lists_each_letter(@letters, @origins)
@@ -64,6 +66,7 @@ pub fn Hindsight.new(
   followed: [Episode],
   origins: [Origin?],
   transfers: [Transfer],
+  flagged: Set<Text>,
   known: Lexicon,
 ) -> Hindsight {
   var letters = List.filled(followed.size, List<Serial>())
@@ -78,7 +81,16 @@ pub fn Hindsight.new(
   })
 
   moved_into = Set.of(transfers.flat_map(transfer => transfer.pairs.map(pair => pair.1)))
-  Hindsight { ledger: book, episodes: followed, origins, letters, swept, moved_into, known }
+  Hindsight {
+    ledger: book,
+    episodes: followed,
+    origins,
+    letters,
+    swept,
+    moved_into,
+    flagged,
+    known,
+  }
 }
 
 spec fn Hindsight.has_letter_at(self, text: [Serial], index: Int) -> Bool {
@@ -374,8 +386,26 @@ fn Hindsight.is_retyped_in_place(self, piece: [Word]) -> Bool {
   start = text.size - @ledger.final_text_from(piece[0].letters[0]).size
   end = @next_stop_or(text, start, serial => serial < gone_at and @is_lasting_letter(serial))
   typed = @words(text, Span { start, end })
-  retyping.repeats_a_word(
-    piece.map(word => if @swept_at(word) is none { some(@attempt_at(word).word()) } else { none }),
-    typed.map(word => @episodes[word.episode].latest().word()),
-  )
+  var sought = List<Text?>()
+  for index, word in piece {
+    cannot_come_back = @swept_at(word) is not none
+      or @was_mended(word)
+      or (index == 0 and typed.first() is some(first) and @is_retry_after_wipe(word, first))
+    sought.push(if cannot_come_back { none } else { @attempt_at(word).word() })
+  }
+
+  retyping.repeats_a_word(sought, typed.map(word => @episodes[word.episode].latest().word()))
+}
+
+// After either of these, the old spelling is only an echo. A try that was broken off doesn't count.
+fn Hindsight.was_mended(self, word: Word) -> Bool {
+  episode = @episodes[word.episode]
+  tries = episode.attempts[word.attempt + 1..].filter(tried => tried.is_finished)
+  so_far = Episode { ..episode, attempts: episode.attempts[..=word.attempt] }
+  echoes.is_mended_by(so_far, tries, @flagged, @known)
+}
+
+fn Hindsight.is_retry_after_wipe(self, word: Word, first: Word) -> Bool {
+  tries = @episodes[first.episode].attempts[..=first.attempt]
+  retyping.is_retry_after_wipe(@attempt_at(word), tries, @flagged, @known)
 }

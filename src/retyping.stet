@@ -20,19 +20,38 @@ const fillers: List<Text> = ["a", "an", "the", "to", "very", "really", "so", "qu
 
 pub data Pairing {
   predecessors: List<Size?>,  // For each new word, the index of the deleted one that it continues.
+  repeats: List<Size?>,       // For each deleted word, the index of the new one that's it again.
   is_rewording: Bool = false,
 }
 
-// `partly_deleted` counts the words at the edges, which the deletion only bit into.
-pub fn pair(deleted: [Episode], words: [Text], partly_deleted: Int) -> Pairing {
-  var pairing = Pairing { predecessors: words.map(_ => none) }
+// `partly_deleted` counts the words at the edges, which the deletion only bit into. `mended` has
+// the indexes of the deleted words whose old spellings are only echoes.
+pub fn pair(
+  deleted: [Episode],
+  words: [Text],
+  partly_deleted: Int,
+  mended: [Size],
+  known: Lexicon,
+) -> Pairing {
+  var pairing = Pairing { predecessors: words.map(_ => none), repeats: deleted.map(_ => none) }
   var left = List.filled_by(deleted.size, index => Size(index))
   spellings = deleted.map(episode => episode.latest().word())
-  pairing.link(edit left, (was, now) => spellings[was] == words[now])
+  pairing.link(edit left, (was, now) => spellings[was] == words[now] and not mended.has(was))
   unchanged = pairing.predecessors
-  pairing.link(edit left, (was, now) => is_retry(spellings[was], words[now]))
+  for now, predecessor in unchanged {
+    if predecessor is some(was) { pairing.repeats[was] = now }
+  }
+
+  // An echo may put another deleted word right, but it's chance if it only looks like one.
+  echoes = Set.of(mended.map(was => spellings[was]))
+  pairing.link(edit left, (was, now) => {
+    is_retry(spellings[was], words[now])
+      and (not echoes.has(words[now])
+        or mistakes.classify(deleted[was].latest(), words[now], known) is not none)
+  })
+
   if left.size + partly_deleted >= words_in_a_rewording and pairing.predecessors.has(none) {
-    return Pairing { predecessors: unchanged, is_rewording: true }
+    return Pairing { ..pairing, predecessors: unchanged, is_rewording: true }
   }
 
   // The word that was fought with is the likeliest to have been replaced.
@@ -40,6 +59,20 @@ pub fn pair(deleted: [Episode], words: [Text], partly_deleted: Int) -> Pairing {
   pairing.link(edit left, (_, now) => not fillers.has(words[now]))
   pairing.link(edit left, (_, _) => true)
   pairing
+}
+
+// Where another try at this deleted word could stand, if it was also typed again. That's behind the
+// earlier words that were typed again, so the "where" of "where we were" is no try at "we were".
+pub fn Pairing.places_before_repeat(self, was: Size) -> List<Int> {
+  var places = List<Int>()
+  for now in max(was - reach, 0)..(@repeats[was] else 0) {
+    match @predecessors[now] {
+      some(other) if @repeats[other] == now => if other < was { places.clear() }
+      else => places.push(now)
+    }
+  }
+
+  places
 }
 
 // Whether any deleted word is among the new ones, in about its old place. One that's none only
@@ -106,6 +139,20 @@ pub fn is_put_right(was: Attempt, spelling: Str, flagged: Set<Text>, known: Lexi
       and found.difference <= most_difference_for_a_miss
     some(:slip) | none => false
   }
+}
+
+// Whether the first word that's typed after a wipe puts right the one that the wipe began with.
+pub fn is_retry_after_wipe(
+  was: Attempt,
+  tries: [Attempt],
+  flagged: Set<Text>,
+  known: Lexicon,
+) -> Bool {
+  // In a rewording, it's chance that "their dog ran" and "there was snow" begin alike.
+  if known.is_word(was.word()) and not flagged.has(was.spelling) { return false }
+  right =
+    tries.find_where(next => is_put_right(was, next.spelling, flagged, known)) else return false
+  tries[..right].all(tried => leads_to(tried, tries[right].word()))
 }
 
 // Whether this was a stray key or two, or a try at the word, and not some other word.

@@ -63,14 +63,8 @@ fn is_retry(
   flagged: Set<Text>,
   known: Lexicon,
 ) -> Bool {
-  was = all[earlier.episode].latest()
-
-  // In a rewording, it's chance that "their dog ran" and "there was snow" begin alike.
-  if known.is_word(was.word()) and not flagged.has(was.spelling) { return false }
   tries = all[later.episode].attempts[later.attempt..]
-  right = tries.find_where(next => retyping.is_put_right(was, next.spelling, flagged, known))
-    else return false
-  tries[..right].all(tried => retyping.leads_to(tried, tries[right].word()))
+  retyping.is_retry_after_wipe(all[earlier.episode].latest(), tries, flagged, known)
 }
 
 fn Joiner.new(take trails: Trails, sequels: [Sequel], known: Lexicon) -> Joiner {

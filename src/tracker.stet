@@ -1,5 +1,6 @@
 // Follows each word through a history of edits. It records what was tried, and judges nothing.
 import ./beside
+import ./echoes { Rival }
 import ./edits { Edit, Kind, all_fit, edited, fits, text_after }
 import ./episodes { Attempt, Episode }
 import ./flags
@@ -9,7 +10,7 @@ import ./ledger { Serial }
 import ./lexicon { Lexicon }
 import ./moves { Move, Seeming }
 import ./page { Cell, EpisodeId, Page, Span, Word }
-import ./retyping
+import ./retyping { Pairing }
 import ./rewrites { Scrap }
 import ./sentences
 import ./sequels { Sequel, Trails }
@@ -17,6 +18,7 @@ import ./strokes { Stroke }
 
 type Tracker {
   known: read Lexicon,
+  flagged: read Set<Text>,  // The spellings that the log flags.
   page: Page,
   episodes: List<Episode> = [],
   text_size: Int = 0,           // Before the stroke that's being applied.
@@ -34,6 +36,12 @@ type Tracker {
 
   // For each word of a copy that a sentence has moved into, its original's latest attempt.
   originals: Map<Origin, Attempt> = Map(),
+
+  // Each rival's first letter, with the deleted word that it may be a mend of.
+  rivals: List<(Serial, Episode)> = [],
+
+  // By its first letter, all the tries at each rival that's known to become a mend.
+  late_mends: Map<Serial, List<Attempt>> = Map(),
 }
 
 // The episodes of its letters, where it stood, and how many characters had been written by then.
@@ -95,15 +103,17 @@ fn read_with_moves(history: [Stroke], flagged: Set<Text>, known: Lexicon) -> Rea
 }
 
 fn read_through(history: [Stroke], flagged: Set<Text>, moved: [Move], known: Lexicon) -> Reading {
-  var tracker = track(history, Scrap {}, moved, known)
-  first = tracker.trails(tracker.sequels_that_keep_sentences(), flagged)
+  var tracker = track(history, Scrap {}, moved, flagged, known)
+  first = tracker.trails(tracker.sequels_that_keep_sentences())
   transfers = moved.map(move => move.transfer)
-  scrap =
-    rewrites.find(history, Hindsight(history, first.episodes, first.origins, transfers, known))
+  scrap = rewrites.find(
+    history,
+    Hindsight(history, first.episodes, first.origins, transfers, flagged, known),
+  )
 
   // Those sentences' words may have been mixed up with new ones, so read again without them.
-  if not scrap.episodes.is_empty() { tracker = track(history, scrap, moved, known) }
-  Reading { first, scrap, last: tracker.trails(tracker.sequels, flagged) }
+  if not scrap.episodes.is_empty() { tracker = track(history, scrap, moved, flagged, known) }
+  Reading { first, scrap, last: tracker.trails(tracker.sequels) }
 }
 
 fn Reading.seeming(self, letter: Serial) -> Seeming {
@@ -124,8 +134,8 @@ fn Tracker.sequels_that_keep_sentences(self) -> List<Sequel> {
   )
 }
 
-fn Tracker.trails(self, joins: [Sequel], flagged: Set<Text>) -> Trails {
-  sequels.join(Trails { episodes: @episodes, origins: @origins }, joins, flagged, @known)
+fn Tracker.trails(self, joins: [Sequel]) -> Trails {
+  sequels.join(Trails { episodes: @episodes, origins: @origins }, joins, @flagged, @known)
 }
 
 // No word that's on the page is taken to have been removed, or to have gone with a sentence.
@@ -135,12 +145,51 @@ spec fn Tracker.keeps_what_shows(self) -> Bool {
   }
 }
 
-fn track(history: [Stroke], scrap: Scrap, moved: [Move], known: Lexicon) -> Tracker {
+fn track(
+  history: [Stroke],
+  scrap: Scrap,
+  moved: [Move],
+  flagged: Set<Text>,
+  known: Lexicon,
+) -> Tracker {
   spec changes = strokes.changes_of(history)
   claim if all_fit(changes) { result.page.text() == text_after(changes) }
   claim result.keeps_what_shows()
 
-  var tracker = Tracker { known, page: Page() }
+  tracker = track_once(history, scrap, moved, Map(), flagged, known)
+
+  // In "wheer we were", it takes a later try to show that the first word was a mend of "were".
+  late_mends = tracker.find_late_mends()
+  if late_mends.is_empty() { return tracker }
+  track_once(history, scrap, moved, late_mends, flagged, known)
+}
+
+fn Tracker.find_late_mends(self) -> Map<Serial, List<Attempt>> {
+  var found = Map<Serial, List<Attempt>>()
+  for (letter, deleted) in @rivals {
+    origin = @origins[letter] else panic("a word's letter is written for an attempt")
+    tries = @episodes[origin.episode].attempts[origin.attempt..]
+    if tries.size > 1 and echoes.is_mended_by(deleted, tries, @flagged, @known) {
+      found[letter] = tries
+    }
+  }
+
+  found
+}
+
+fn track_once(
+  history: [Stroke],
+  scrap: Scrap,
+  moved: [Move],
+  take late_mends: Map<Serial, List<Attempt>>,
+  flagged: Set<Text>,
+  known: Lexicon,
+) -> Tracker {
+  spec changes = strokes.changes_of(history)
+  claim if all_fit(changes) { result.page.text() == text_after(changes) }
+  claim result.keeps_what_shows()
+
+  var tracker = Tracker { known, flagged, page: Page(), late_mends }
   leaving = moved.group_by(move => move.began)
   for done, stroke in history {
     if leaving.get(done) is some(here) { tracker.hand_over_all(here) }
@@ -545,7 +594,11 @@ fn Tracker.read_words(
   (ids, has_new_word)
 }
 
-fn Tracker.continued_episodes(self, words: [Word], writing: Writing) -> (List<EpisodeId?>, Bool) {
+fn Tracker.continued_episodes(
+  edit self,
+  words: [Word],
+  writing: Writing,
+) -> (List<EpisodeId?>, Bool) {
   claim result.0.size == words.size
   claim every number in 0..words.size {
     every id: EpisodeId {
@@ -594,7 +647,7 @@ fn Tracker.record_all(
 }
 
 // Gives the new words the episodes of the deleted words that they retry or replace.
-fn Tracker.continue_deleted(self, edit heirs: [EpisodeId?], words: [Word], writing: Writing) {
+fn Tracker.continue_deleted(edit self, edit heirs: [EpisodeId?], words: [Word], writing: Writing) {
   claim every number, heir in old heirs {
     if heir is some(id) and not has_lost_letters(@page.cells, writing.gap, id) {
       heirs[number] == id
@@ -620,8 +673,7 @@ fn Tracker.continue_deleted(self, edit heirs: [EpisodeId?], words: [Word], writi
     struck.keys().filter(id => not standing.has(id) and @episodes[id].fate != :rewritten)
   rejoined = @rejoined(deleted, words, heirs)
   deleted.retain(id => not rejoined.has(id))
-  spellings = new.map(number => episodes.normalize(words[number].spelling))
-  pairing = retyping.pair(deleted.map(id => @episodes[id]), spellings, bitten.size)
+  pairing = @pair(deleted, new.map(number => words[number]), bitten.size, writing)
   for place, number in new {
     heirs[number] = pairing.predecessors[place].map(was => deleted[was])
   }
@@ -635,6 +687,37 @@ fn Tracker.continue_deleted(self, edit heirs: [EpisodeId?], words: [Word], writi
       }
     }
   }
+}
+
+fn Tracker.pair(
+  edit self,
+  deleted: [EpisodeId],
+  new: [Word],
+  partly_deleted: Int,
+  writing: Writing,
+) -> Pairing {
+  gone = deleted.map(id => @episodes[id])
+  spellings = new.map(word => episodes.normalize(word.spelling))
+  var rivals = List<(Serial, Episode)>()
+  pairing = echoes.pair(gone, spellings, partly_deleted, @flagged, @known, (was, now) => {
+    var rival = Rival {
+      deleted: gone[was],
+      tries: [Attempt { spelling: new[now].spelling, is_finished: true }],
+      is_first_after_wipe: now == 0 and @wiped_first.has(deleted[was]),
+    }
+
+    rival.deleted.attempts[gone[was].attempts.size - 1] = @last_try(deleted[was])
+    if new[now].indexes.first_where(index => writing.span.has(index)) is some(index) {
+      letter = Serial(@origins.size - (writing.span.end - index))
+      rivals.push((letter, rival.deleted))
+      if @late_mends.get(letter) is some(tries) { rival.tries = tries }
+    }
+
+    rival
+  })
+
+  @rivals.append(rivals)
+  pairing
 }
 
 // The deleted words that were typed again as the end of the word before, as in "ele phant".

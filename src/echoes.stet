@@ -1,0 +1,87 @@
+// A deleted word's old spelling may come again in what's typed in its place. That's the same word,
+// unless it follows a mend. Then it's only an echo, like the "to" of "too hot to play".
+import ./aims
+import ./episodes { Attempt, Episode }
+import ./lexicon { Lexicon }
+import ./mistakes
+import ./retyping { Pairing }
+
+// A new word that stands in front of a deleted word's old spelling, and so may be a mend of it.
+pub data Rival { deleted: Episode, tries: List<Attempt>, is_first_after_wipe: Bool }
+
+// Pairs the words as retyping.pair does, but never a deleted word with its echo. `rival_for` takes
+// the indexes of a deleted word and a new one. `flagged` has the spellings that the log flags.
+pub fn pair(
+  deleted: [Episode],
+  words: [Text],
+  partly_deleted: Int,
+  flagged: Set<Text>,
+  known: Lexicon,
+  rival_for: fn(Size, Int) -> Rival,
+) -> Pairing {
+  var mended = List<Size>(), pairing = retyping.pair(deleted, words, partly_deleted, mended, known)
+  for was in 0..deleted.size {
+    for now in pairing.places_before_repeat(was) {
+      rival = rival_for(was, now)
+      if not is_mended_by(rival.deleted, rival.tries, flagged, known) { continue }
+      if is_typed_again(words[now], deleted, pairing) { continue }
+
+      // It has to be a mend when the old spelling is taken for an unrelated word.
+      mended.push(was)
+      other = retyping.pair(deleted, words, partly_deleted, mended, known)
+      is_mend = if other.predecessors.has(was) {
+        other.predecessors[now] == was
+      } else {
+        rival.is_first_after_wipe
+          and retyping.is_retry_after_wipe(rival.deleted.latest(), rival.tries, flagged, known)
+      }
+
+      if is_mend {
+        pairing = other
+        break
+      }
+
+      mended.pop()
+    }
+  }
+
+  pairing
+}
+
+// It was deleted too, though too far from here to have been paired with itself.
+fn is_typed_again(word: Str, deleted: [Episode], pairing: Pairing) -> Bool {
+  for was, episode in deleted {
+    if pairing.repeats[was] is none and episode.latest().word() == word { return true }
+  }
+
+  false
+}
+
+// Whether these tries, typed in a word's place, make a finger slip or a fight of it.
+pub fn is_mended_by(was: Episode, tries: [Attempt], flagged: Set<Text>, known: Lexicon) -> Bool {
+  var before = was
+  for edit attempt in before.attempts { attempt.is_flagged = flagged.has(attempt.spelling) }
+  var after = copy before
+  for done, next in tries {
+    word = next.word()
+    after.record(Attempt { spelling: next.spelling, is_finished: true }, known)
+    is_mend = word != before.latest().word()
+      and tries[..done].all(tried => retyping.leads_to(tried, word))
+      and mend_of(after, known).any(attempt => before.attempts.has(attempt))
+    if not is_mend { continue }
+
+    // In "wich, which, with" the mend came first, and the rest is a change of mind.
+    is_changed = mistakes.is_changed_to(before.latest(), word, known)
+    if not is_changed or mend_of(before, known).is_empty() { return true }
+  }
+
+  false
+}
+
+// The attempts at the word that the episode ends on, or none at all if they have no mistake.
+fn mend_of(episode: Episode, known: Lexicon) -> List<Attempt> {
+  aim = aims.of(episode, known).last() else panic("an episode begins with an attempt")
+  word = aim.last().word()
+  if aim.attempts.all(attempt => mistakes.classify(attempt, word, known) is none) { return [] }
+  aim.attempts
+}
