@@ -1,7 +1,9 @@
 # Notes
 
 ## Open questions about the spec
-None.
+- Is it a fight if I type "to" with no space yet, backspace over it and type "too"? It is for "there" and
+  "their". Today it isn't, since "to" may just be the beginning of "too", which rule 4 protects. The same
+  goes for "of" to "off", "by" to "bye" and "breath" to "breathe".
 
 ## Rules that must always hold
 1. Replaying my log gives my final text exactly. A log that doesn't add up is refused.
@@ -35,8 +37,6 @@ None.
 - Pauses alone don't mark a word that's then just deleted.
 - Changing case, a number or an ending (walks to walked), or swapping one known word for another,
   isn't spelling. Swapping words that sound alike (their, there) is.
-- Until I've typed past its end, a word is only the beginning of a longer sound-alike. So "to" with no
-  space yet, backspaced and typed as "too", is no fight.
 - A word that was mended and then changed is judged as it was mended. A new ending doesn't set it aside.
   If the program doesn't know the word and it lost letters (phone to phoning), or the checker objects to
   either form, its attempts count as attempts at the word that was handed in, and a fight stays one. The

@@ -93,7 +93,8 @@ A log is one essay's history from an empty page, with a JSON object on each line
 ## Words that sound alike
 Mending a word into one that sounds like it ("past" to "passed", or "won" to "one") is a fight, in either
 direction, however little their letters agree. The program knows only a fixed set of such words, in
-src/words/sound_alikes.txt, and a word list doesn't add to it.
+src/words/sound_alikes.txt, and a word list doesn't add to it. A word that you haven't typed past yet
+("to") counts as just the beginning of a longer one ("too").
 
 ## When the old spelling comes again
 If you delete a word, and what you type in its place makes a fight or a finger slip, it does so even if the
@@ -238,5 +239,5 @@ revised in many ways, and their lists are compared with a simple model's.
      a guess. Guesses are compared with trying every edit, and drawn essays with a simple tally.
 10. **Order.** Only tested: the order of logs, of lists and of their words never changes the practice list.
 11. **No list.** Only tested: without `--words`, the rules for lists and leftovers change no answer.
-12. **Mended words.** Proved: a use counts as typed straight off only if it has just one attempt.
+12. **Mended words.** Proved: a use counts toward fluency only if it has just one attempt.
     - Only tested: that a mend is joined to the attempt that it mends, even if the old spelling follows.
