@@ -1,9 +1,9 @@
 # Notes
 
 ## Open questions about the spec
-- Is it a fight if I type "to" with no space yet, backspace over it and type "too"? It is for "there" and
-  "their". Today it isn't, since "to" may just be the beginning of "too", which rule 4 protects. The same
-  goes for "of" to "off", "by" to "bye" and "breath" to "breathe".
+- May a sentence to copy out have a leftover or a flagged spelling in it? The ticket for `--sentences`
+  doesn't rule that out, but copying "My friend saw a volcanoe." would teach "volcanoe", against rules 8
+  and 9. So today such a sentence is passed over for the next best, even if that leaves the word with none.
 
 ## Rules that must always hold
 1. Replaying my log gives my final text exactly. A log that doesn't add up is refused.
@@ -22,6 +22,8 @@
     of my lists, or of the words in them.
 11. Without `--words`, no rule about word lists or leftovers changes any answer.
 12. A word that I had to mend never counts as typed straight off.
+13. `--sentences` only adds its "Copy out" lines, and without it no rule about them changes any answer.
+14. A sentence that I'm given is in one of my final texts, and has the word that it stands under.
 
 ## Other rules that a user would notice
 - A pause is a wait inside a word of at least 2 seconds, and at least four times the student's usual
@@ -37,6 +39,8 @@
 - Pauses alone don't mark a word that's then just deleted.
 - Changing case, a number or an ending (walks to walked), or swapping one known word for another,
   isn't spelling. Swapping words that sound alike (their, there) is.
+- Typing "to" with no space yet, backspacing over it and typing "too" is no fight, since "to" may just be
+  the beginning of "too". The same goes for "of" to "off", "by" to "bye" and "breath" to "breathe".
 - A word that was mended and then changed is judged as it was mended. A new ending doesn't set it aside.
   If the program doesn't know the word and it lost letters (phone to phoning), or the checker objects to
   either form, its attempts count as attempts at the word that was handed in, and a fight stays one. The
@@ -129,3 +133,14 @@
   changing its case or typing it again in its place isn't typing a new one.
 - A leftover that was no fight adds no tries, and doesn't bring back a guess that I'd set aside.
 - A set-aside word with no other spelling to show gets a guess from its last attempt.
+
+### With `--sentences`
+- Each word to practice gets one sentence of 3 to 20 words, if the final text of any log that counts has
+  one with that whole word. It's the one with the fewest words, and then the first by code points.
+- Words are counted as they are in an essay, so "well-known", "3.50" and "e.g." are two each, and a dash
+  is none.
+- A sentence keeps the stops and any of `" ' ” ’ ) ]` that come straight after its stop, in any order. It
+  keeps nothing from beyond a line break.
+- White space is all that Unicode calls so, including a no-break space.
+- A word that's a guess gets a sentence only if one has the guessed spelling.
+- A sentence with a leftover in it, or a flagged spelling that the program doesn't know, is never given.
