@@ -123,6 +123,15 @@ test "every two sound-alikes are a fight, however the one is mended into the oth
   expect lost.join(" ") == ""
 }
 
+test "a sound-alike that wasn't typed past is no fight if it's just the other's beginning" {
+  pairs = all_pairs().filter(((short, long)) => long.starts_with(short))
+  expect pairs.has(("to", "too")) and pairs.has(("breath", "breathe"))
+  for (short, long) in pairs {
+    findings = mending(short, long, :before_its_space).findings()
+    expect not findings.any(finding => finding.verdict.is_fight())
+  }
+}
+
 test "a deleted sentence isn't marked when the new one begins with a sound-alike" {
   (front, back) = each(("", ""), ("", " pink kilns."), ("Sam ", ""))
   var marked = List<Text>()
