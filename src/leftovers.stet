@@ -77,7 +77,7 @@ fn names_in(text: Str) -> List<Text> {
   chars = text.char_list()
   var names = List<Text>(), start = 0
   for end in 0..=chars.size {
-    is_end = end == chars.size or (page.is_ending(chars[end]) and not stops.is_inner(chars, end))
+    is_end = end == chars.size or stops.is_stop(chars, end)
     if not is_end { continue }
     sentence = Text.from_chars(chars[start..end])
     for number, word in page.words_in(sentence) {

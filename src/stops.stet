@@ -6,6 +6,11 @@ const abbreviations: List<Text> = ["mr.", "mrs.", "ms.", "dr.", "e.g.", "i.e."]
 // It depends on no character that's further from the stop than this.
 pub const reach = 4
 
+// Whether a sentence ends with this character.
+pub fn is_stop(text: [Char], at: Size) -> Bool {
+  page.is_ending(text[at]) and not is_inner(text, at)
+}
+
 // Whether this is a full stop that doesn't end its sentence.
 pub fn is_inner(text: [Char], at: Size) -> Bool {
   claim if result { text.get(at) == '.' }
