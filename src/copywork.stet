@@ -1,7 +1,28 @@
 // Finds sentences of the student's own, for them to copy out by hand.
 import unicode
+import ./episodes { normalize }
 import ./page
 import ./stops
+
+const fewest_words = 3
+const most_words = 20
+
+// For each normalized word, the sentence to copy out.
+pub type Copywork = Map<Text, Text>
+
+pub fn choose(final_texts: [Text]) -> Copywork {
+  usable = final_texts.flat_map(text => sentences_in(text)).filter(sentence => will_do(sentence))
+  var chosen = Map<Text, Text>()
+  for sentence in usable.sorted_by(sentence => (page.words_in(sentence).size, sentence[..])) {
+    for word in page.words_in(sentence).map(word => normalize(word)) {
+      if not chosen.has(word) { chosen[word] = sentence }
+    }
+  }
+
+  chosen
+}
+
+fn will_do(sentence: Str) -> Bool { fewest_words <= page.words_in(sentence).size <= most_words }
 
 // Each is as it's printed, on one line.
 fn sentences_in(text: Str) -> List<Text> {

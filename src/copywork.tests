@@ -28,3 +28,29 @@ test "white space is trimmed, and each run of it becomes one space" {
   expect parted("\u{a0} We\t ran\u{2003}to\u{a0}the  cafe\u{301} . \t So  ")
     == "We ran to the cafe\u{301} .|So"
 }
+
+fn for_friend(final_texts: [Text]) -> Text { choose(final_texts).get("friend") else "none" }
+
+test "a sentence has to have the whole word, in any case and either style of apostrophe" {
+  sentence = each("Friend, come in.", "My ‘FRIEND’ came.", "A friend-like dog.")
+  expect for_friend([sentence]) == sentence
+  expect for_friend(["My friends came. My friend's dog ran. We befriend it."]) == "none"
+  expect choose(["It’s a CAFE\u{301} now."]).keys() == ["it's", "a", "café", "now"]
+}
+
+test "it has 3 to 20 words" {
+  count = each(1..=22)
+  sentence = "Friend -{" go".repeat(count - 1)}."
+  expect for_friend([sentence]) == if 3 <= count <= 20 { sentence } else { "none" }
+}
+
+test "the fewest words win, and then the first printed text by code points" {
+  (best, other) = each(
+    ("Wonderful friend arrived.", "A friend is it."),
+    ("Zoe, my friend.", "a good friend."),
+    ("My friend ran.", "My  friend sat."),
+    ("My friend ran", "My friend ran!"),
+    ("Friend of \u{ff21}.", "Friend of \u{10400}."),
+  )
+  expect for_friend([best, other]) == best and for_friend([other, best]) == best
+}

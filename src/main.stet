@@ -2,6 +2,7 @@
 import cli
 import io
 import system
+import ./copywork
 import ./guesses { Guesser }
 import ./journal
 import ./leftovers { Leftovers, Sieve }
@@ -22,6 +23,7 @@ type Command =
 
 data Practice {
   all: Bool,              // list every hard word
+  sentences: Bool,        // give each word to practice one of your own sentences, to copy out
   words: List<cli.File>,  // know the words in this file, and show what's left misspelled
 }
 
@@ -90,21 +92,18 @@ fn practice_list(files: [cli.File], options: Practice) -> Text {
   followed = follow_each(essays, known)
   var findings = findings_in(followed, known)
   doubted = Set.of(followed.flat_map(essay => essay.doubted.keys()))
-  if options.words.is_empty() {
-    return report.write(
-      progress.words_to_list(findings, doubted, Leftovers {}),
-      [],
-      options.all,
-      known,
-    )
+  final_texts = essays.map(essay => essay.text)
+  var left = Leftovers {}
+  if not options.words.is_empty() {
+    (sieve, guesser) = (Sieve(known, final_texts), Guesser(known))
+    left = leftovers.find(followed, sieve, guesser)
+    findings = targets.for_leftovers(findings, left, sieve)
+    findings = targets.for_set_aside(findings, doubted, left, guesser)
   }
 
-  (sieve, guesser) = (Sieve(known, essays.map(essay => essay.text)), Guesser(known))
-  left = leftovers.find(followed, sieve, guesser)
-  findings = targets.for_leftovers(findings, left, sieve)
-  findings = targets.for_set_aside(findings, doubted, left, guesser)
   words = progress.words_to_list(findings, doubted, left)
-  report.write(words, left.by_word.values(), options.all, known)
+  sentences = if options.sentences { copywork.choose(final_texts) } else { Map<Text, Text>() }
+  report.write(words, left.by_word.values(), options.all, known, sentences)
 }
 
 fn run(command: Command) {

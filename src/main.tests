@@ -702,3 +702,175 @@ test "an old spelling that follows its mend may be a leftover" with scenarios {
     expect list.ends_with("\n  friend (a guess): you wrote \"frend\"\n")
   })
 }
+
+// Types each passage in one go. Every one but the last ends in a word that's then deleted.
+fn mended(passages: [Text]) -> Typist {
+  var student = typing("")
+  for number, passage in passages {
+    student.insert(passage)
+    if number == passages.size - 1 { break }
+    count = passage.trim_end().cut_last(' ').1?.char_count() else panic("it has several words")
+    student.change(:typed, student.caret - count - 1, count + 1, "")
+  }
+
+  student
+}
+
+const practicing = "{fights}Worth a little practice\n-----------------------\n"
+
+// The list for someone who fought with "friend" alone.
+fn friend_with(sentence: Str) -> Text {
+  practicing + """
+    ie and ei
+      friend          fr[ie]nd            2 tries
+        Copy out: {sentence}
+      Tip: It's often ie, and often ei after c.
+
+    """
+}
+
+// The list with sentences, for essays that are written a day apart.
+fn sentences_for(essays: [Typist], options: Str = "") -> Text {
+  var logs = List<Text>()
+  for day, essay in essays {
+    var dated = copy essay
+    for edit change in dated.edits { change.at += 24h * day }
+    write_file("{day}", dated.export())
+    logs.push("{day}")
+  }
+
+  outcome = run_command("practice --sentences {options} {logs.join(" ")}")
+  expect outcome == CommandResult { stdout: outcome.stdout }
+  expect run_command("practice {options} --sentences {logs.reversed().join(" ")}") == outcome
+
+  // The option only adds its lines.
+  others = outcome.stdout.split('\n').filter(line => not line.starts_with("    Copy out: "))
+  expect run_command("practice {options} {logs.join(" ")}").stdout == others.join("\n")
+  outcome.stdout
+}
+
+test "a word to practice gets one of the student's own sentences" with scenarios {
+  student = mended(["It was a good day. My frend ", "friend came to tea. We had fun."])
+  with_tool(() => {
+    expect sentences_for([student]) == friend_with("My friend came to tea.")
+  })
+}
+
+test "the sentence may come from an essay with no fight" with scenarios {
+  first = mended(["We met a friend. My friend came over to play. A FRIEND is good."])
+  later = mended(["I went to the sea with my frend ", "friend and her dog."])
+  with_tool(() => {
+    expect sentences_for([first, later]) == friend_with("A FRIEND is good.")
+  })
+}
+
+test "a sentence that was deleted, or has another form of the word, isn't given" with scenarios {
+  var student = mended(["My friends came. My friend's dog ran. My friend sat."])
+  earlier = copy student
+  student.cut("My friend sat.")
+  student.insert("We all sat down to eat with my frend ")
+  student.cut("frend ")
+  student.insert("friend and her dog.")
+  expected = friend_with("We all sat down to eat with my friend and her dog.")
+  with_tool(() => {
+    expect sentences_for([student]) == expected
+
+    // An earlier export of the same essay doesn't count.
+    write_file("earlier", earlier.export())
+    expect run_command("practice --sentences earlier 0").stdout == expected
+  })
+}
+
+test "a word gets no line if its sentences are too short or too long" with scenarios {
+  student = mended([
+    "My Friend\nWe had enuf ",
+    "enough time to go down to the sea and play in the sun all day with our dog. Then my frend ",
+    "friend and I had to go back home in the car but we did not want to go yet.",
+  ])
+  with_tool(() => {
+    expect sentences_for([student]) == practicing + """
+      ie and ei
+        friend          fr[ie]nd            2 tries
+        Tip: It's often ie, and often ei after c.
+
+      Words with gh
+        enough          en[ough]            2 tries
+          Copy out: We had enough time to go down to the sea and play in the sun all day with our dog.
+        Tip: Learn these letters together, as one chunk.
+
+      """
+  })
+}
+
+test "a sentence is printed on one line, with its closing marks" with scenarios {
+  student = mended([
+    "I said, \"Stop!\"  “Is  Mr. Hill\tyour frend ",
+    "friend?!” It was fun.\n  Is 3.50 enuf ",
+    "enough for it  ",
+  ])
+  with_tool(() => {
+    expect sentences_for([student]) == friend_with("“Is Mr. Hill your friend?!”") + """
+
+      Words with gh
+        enough          en[ough]            2 tries
+          Copy out: Is 3.50 enough for it
+        Tip: Learn these letters together, as one chunk.
+
+      """
+  })
+}
+
+test "two words may get the same sentence, with --all and a word list" with scenarios {
+  student = mended(["I beleive ", "believe my frend ", "friend saw a volcano. It had lava."])
+  with_tool(() => {
+    write_file("words", "volcano lava\n")
+    expect sentences_for([student], "--all --words words") == practicing + """
+      ie and ei
+        believe         bel[ie]ve           2 tries
+          Copy out: I believe my friend saw a volcano.
+        friend          fr[ie]nd            2 tries
+          Copy out: I believe my friend saw a volcano.
+        Tip: It's often ie, and often ei after c.
+
+      """
+  })
+}
+
+test "either style of apostrophe will do, and a fluent word gets no sentence" with scenarios {
+  first = mended([
+    "I ran becuse ",
+    "because it was late. It’s very cold. I think its ",
+    "it's time for us to go.",
+  ])
+  later = mended(["I sat because I could. I ate because I could. I left because I could."])
+  with_tool(() => {
+    expect sentences_for([first, later]) == practicing + """
+      Words that sound alike
+        it's                                2 tries
+          Copy out: It’s very cold.
+        Tip: Put each one in a little sentence of its own.
+
+      Words that come easily now
+      --------------------------
+        because: once a fight, and since then typed straight off 3 times
+
+      """
+  })
+}
+
+test "a word that was set aside gets no sentence" with scenarios {
+  student = mended(["It was enormous. The dog was enormus ", "big."])
+  with_tool(() => {
+    list = sentences_for([student])
+    expect list.contains("enormous: you wrote \"big\"") and not list.contains("Copy out")
+  })
+}
+
+test "attempts and text don't take --sentences" with scenarios {
+  with_tool(() => {
+    outcome = run_command("{each("attempts", "text")} --sentences hello")
+    expect outcome.exit_code == 2
+      and outcome.stdout == ""
+      and outcome.stderr.contains("--sentences")
+  })
+}

@@ -1,6 +1,7 @@
 // Words the practice list. It's for a reader with dyslexia, so its lines are short, it blames
 // nobody, and it shows a misspelling only if it's a leftover, or nothing else can name the word.
 import unicode
+import ./copywork { Copywork }
 import ./episodes { normalize }
 import ./leftovers { Leftover }
 import ./lexicon { Lexicon }
@@ -42,8 +43,14 @@ spec fn left_out(words: [HardWord], left: [Leftover]) -> Int {
     + max(left.size - 4, 0)
 }
 
-pub fn write(words: [HardWord], left: [Leftover], shows_all: Bool, known: Lexicon) -> Text {
-  "{paragraphs_for(words, left, shows_all, known).join("\n\n")}\n"
+pub fn write(
+  words: [HardWord],
+  left: [Leftover],
+  shows_all: Bool,
+  known: Lexicon,
+  sentences: Copywork = Map(),
+) -> Text {
+  "{paragraphs_for(words, left, shows_all, known, sentences).join("\n\n")}\n"
 }
 
 fn paragraphs_for(
@@ -51,6 +58,7 @@ fn paragraphs_for(
   left: [Leftover],
   shows_all: Bool,
   known: Lexicon,
+  sentences: Copywork,
 ) -> List<Text> {
   // A list that leaves words out ends by saying how many.
   claim if not shows_all and left_out(words, left) > 0 {
@@ -77,7 +85,7 @@ fn paragraphs_for(
   shown = if shows_all { copy words } else { shortlist(words) }
   shown_left = if shows_all { left } else { left.first_items(most_in_other_sections) }
   for (heading, body) in [
-    ("Worth a little practice", practice(shown, known)),
+    ("Worth a little practice", practice(shown, known, sentences)),
     ("Words you set aside", set_aside(shown)),
     ("Worth looking up with someone", unconfirmed(shown)),
     ("Worth a second look", second_look(shown_left)),
@@ -132,7 +140,7 @@ fn shortlist(words: [HardWord]) -> List<HardWord> {
   shown
 }
 
-fn practice(words: [HardWord], known: Lexicon) -> Text {
+fn practice(words: [HardWord], known: Lexicon, sentences: Copywork) -> Text {
   var groups = Map<Pattern, List<Text>>()
   for word in words {
     if word.standing is not :practicing { continue }
@@ -141,7 +149,11 @@ fn practice(words: [HardWord], known: Lexicon) -> Text {
     hard_part = diagnosis.highlight(spelling)
     shown = if hard_part == spelling { "" } else { hard_part }
     line = "  {unicode.pad_end(name(word), 14)}  {unicode.pad_end(shown, 18)}  {effort(word)}"
-    groups.get_or_insert(diagnosis.pattern, []).push(line)
+    edit lines = groups.get_or_insert(diagnosis.pattern, [])
+    lines.push(line)
+    if sentences.get(normalize(spelling)) is some(sentence) {
+      lines.push("    Copy out: {sentence}")
+    }
   }
 
   groups
