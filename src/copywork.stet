@@ -1,7 +1,9 @@
 // Finds sentences of the student's own, for them to copy out by hand.
 import unicode
 import ./episodes { normalize }
+import ./leftovers { Leftovers }
 import ./page
+import ./progress
 import ./stops
 
 const fewest_words = 3
@@ -10,8 +12,9 @@ const most_words = 20
 // For each normalized word, the sentence to copy out.
 pub type Copywork = Map<Text, Text>
 
-pub fn choose(final_texts: [Text]) -> Copywork {
-  usable = final_texts.flat_map(text => sentences_in(text)).filter(sentence => will_do(sentence))
+pub fn choose(final_texts: [Text], doubted: Set<Text>, left: Leftovers) -> Copywork {
+  sentences = final_texts.flat_map(text => sentences_in(text))
+  usable = sentences.filter(sentence => will_do(sentence, doubted, left))
   var chosen = Map<Text, Text>()
   for sentence in usable.sorted_by(sentence => (page.words_in(sentence).size, sentence[..])) {
     for word in page.words_in(sentence).map(word => normalize(word)) {
@@ -22,7 +25,12 @@ pub fn choose(final_texts: [Text]) -> Copywork {
   chosen
 }
 
-fn will_do(sentence: Str) -> Bool { fewest_words <= page.words_in(sentence).size <= most_words }
+// Copying a sentence out teaches every spelling in it, so none may be in doubt or a leftover.
+fn will_do(sentence: Str, doubted: Set<Text>, left: Leftovers) -> Bool {
+  words = page.words_in(sentence)
+  fewest_words <= words.size <= most_words
+    and words.all(word => progress.is_trusted(word, doubted, left))
+}
 
 // Each is as it's printed, on one line.
 fn sentences_in(text: Str) -> List<Text> {

@@ -29,13 +29,14 @@ test "white space is trimmed, and each run of it becomes one space" {
     == "We ran to the cafe\u{301} .|So"
 }
 
-fn for_friend(final_texts: [Text]) -> Text { choose(final_texts).get("friend") else "none" }
+fn chosen_from(final_texts: [Text]) -> Copywork { choose(final_texts, Set(), Leftovers {}) }
+fn for_friend(final_texts: [Text]) -> Text { chosen_from(final_texts).get("friend") else "none" }
 
 test "a sentence has to have the whole word, in any case and either style of apostrophe" {
   sentence = each("Friend, come in.", "My ‘FRIEND’ came.", "A friend-like dog.")
   expect for_friend([sentence]) == sentence
   expect for_friend(["My friends came. My friend's dog ran. We befriend it."]) == "none"
-  expect choose(["It’s a CAFE\u{301} now."]).keys() == ["it's", "a", "café", "now"]
+  expect chosen_from(["It’s a CAFE\u{301} now."]).keys() == ["it's", "a", "café", "now"]
 }
 
 test "it has 3 to 20 words" {

@@ -102,7 +102,12 @@ fn practice_list(files: [cli.File], options: Practice) -> Text {
   }
 
   words = progress.words_to_list(findings, doubted, left)
-  sentences = if options.sentences { copywork.choose(final_texts) } else { Map<Text, Text>() }
+  sentences = if options.sentences {
+    copywork.choose(final_texts, doubted, left)
+  } else {
+    Map<Text, Text>()
+  }
+
   report.write(words, left.by_word.values(), options.all, known, sentences)
 }
 

@@ -874,3 +874,31 @@ test "attempts and text don't take --sentences" with scenarios {
       and outcome.stderr.contains("--sentences")
   })
 }
+
+test "a sentence with a leftover isn't given, though one with a name is" with scenarios {
+  first = mended(["My frend ", "friend saw a volcanoe. My friend met zara."])
+  later = mended(["My friend and Zara saw it."])
+  with_tool(() => {
+    write_file("words", "volcano met")
+    expect not sentences_for([first], "--words words").contains("Copy out")
+    expect sentences_for([first, later], "--words words")
+      .starts_with(friend_with("My friend and Zara saw it."))
+
+    // Without a word list, there are no leftovers.
+    expect sentences_for([first, later]) == friend_with("My friend met zara.")
+  })
+}
+
+test "a sentence with an unknown spelling that any log flags isn't given" with scenarios {
+  first = mended(["My frend ", "friend Definately came. My friend came to paris."])
+  var later = mended(["It is definately paris to a friend."])
+  for word in ["definately", "paris", "friend"] { later.flag(word) }
+  later.accept("definately", "definitely")
+  later.accept("paris", "Paris")
+  with_tool(() => {
+    expect sentences_for([first]) == friend_with("My friend Definately came.")
+
+    // A flag counts for nothing on a known word, or if it was answered by case alone.
+    expect sentences_for([first, later]).contains("Copy out: My friend came to paris.\n")
+  })
+}
