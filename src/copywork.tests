@@ -55,3 +55,51 @@ test "the fewest words win, and then the first printed text by code points" {
   )
   expect for_friend([best, other]) == best and for_friend([other, best]) == best
 }
+
+// Sentences are drawn from parts, so the model needn't find their ends or read their words.
+table Phrase  | text: Str                 | words: Int | has_friend: Bool | is_misspelled: Bool {
+  plain       | "friend"                  | 1          | true             | false
+  shouted     | "‘FRIEND’"                | 1          | true             | false
+  greeting    | "Hi, my friend"           | 3          | true             | false
+  other_forms | "friends, friend's"       | 2          | false            | false
+  titled      | "Mr. Hill"                | 2          | false            | false
+  number      | "3.50"                    | 2          | false            | false
+  dash        | "—"                       | 0          | false            | false
+  long        | "we ran up to it é é é é" | 9          | false            | false
+  flagged     | "Definately"              | 1          | false            | true
+  left_over   | "volcanoe"                | 1          | false            | true
+}
+
+table Ending | typed: Str    | printed: Str {
+  full_stop  | ". "          | "."
+  cramped    | "!"           | "!"
+  quoted     | "?!”) "       | "?!”)"
+  dots       | "...\n\t"     | "..."
+  line_break | " \r\n"       | ""
+  stray_mark | "\u{2028}\"!" | ""
+}
+
+type Phrases = List<Phrase> where 1 <= it.size <= 6
+data Drawn { phrases: Phrases, is_spaced_out: Bool, ending: Ending, is_in_second: Bool }
+
+test "a word gets the sentence that a simple model picks, in any order" (drawn: List<Drawn>) {
+  var texts: List<Text> = ["", ""], best: (Int, List<Char>)? = none
+  for Drawn { phrases, is_spaced_out, ending, is_in_second } in drawn {
+    parts = phrases.map(phrase => phrase.text)
+    gap = if is_spaced_out { "\t \u{a0}" } else { " " }
+    texts[if is_in_second { 1 } else { 0 }].add(parts.join(gap) + ending.typed)
+
+    count = phrases.sum(phrase => phrase.words)
+    if count < 3 or count > 20 or phrases.any(phrase => phrase.is_misspelled) { continue }
+    if not phrases.any(phrase => phrase.has_friend) { continue }
+    rank = (count, (parts.join(" ") + ending.printed).char_list())
+    if not (best is some(so_far) and so_far < rank) { best = rank }
+  }
+
+  doubted = Set.of<Text>(["definately"])
+  leftover = leftovers.Leftover { word: "volcanoe", guess: none, times: [] }
+  left = Leftovers { by_word: Map.of([leftover], found => (found.word, found)) }
+  for essays in [texts, texts.reversed()] {
+    expect choose(essays, doubted, left).get("friend") == best.map(rank => Text.from_chars(rank.1))
+  }
+}

@@ -1,6 +1,6 @@
 // These tests run the real main on a simulated machine.
 import server/scenarios { CommandResult, run_command, write_file }
-import ./typist { Typist, typing }
+import ./typist { Action, Typist, typing }
 
 const hello = `{"at":"2027-01-04T16:00:00Z","op":"insert","pos":0,"text":"Hello"}`
 
@@ -900,5 +900,23 @@ test "a sentence with an unknown spelling that any log flags isn't given" with s
 
     // A flag counts for nothing on a known word, or if it was answered by case alone.
     expect sentences_for([first, later]).contains("Copy out: My friend came to paris.\n")
+  })
+}
+
+test "however an essay was edited, a sentence is in its final text and has its word" (
+  actions: List<Action>,
+) with scenarios {
+  var student = mended(["My frend ", "friend came to tea. It was enuf ", "enough for us. "])
+  student.act(actions)
+  text = Text.from_chars(student.text).words().list().join(" ")
+  with_tool(() => {
+    write_file("words", "volcano")
+    lines = sentences_for([student], each("", "--all --words words")).lines()
+    for number, line in lines {
+      sentence = line.strip_prefix("    Copy out: ") else continue
+      word = lines[number - 1].trim().cut(' ').0.lower_ascii()
+      expect text.contains(sentence)
+      expect page.words_in(sentence.lower_ascii()).has(word)
+    }
   })
 }
