@@ -12,17 +12,95 @@ const most_words = 20
 // For each normalized word, the sentence to copy out.
 pub type Copywork = Map<Text, Text>
 
+// It has 3 to 20 words, and none of them is in doubt or a leftover.
+spec fn is_fit_to_copy(words: [Str], doubted: Set<Text>, left: Leftovers) -> Bool {
+  3 <= words.size <= 20
+    and every word in words { not doubted.has(normalize(word)) and not left.has(word) }
+}
+
+spec fn has_word(sentence: Text, word: Text) -> Bool {
+  any spelling in page.words_in(sentence) { normalize(spelling) == word }
+}
+
+// It has fewer words, or as many and isn't later by code points.
+spec fn is_as_good(one: Text, other: Text) -> Bool {
+  (count, other_count) = (page.words_in(one).size, page.words_in(other).size)
+  count < other_count or (count == other_count and one <= other)
+}
+
+// Each of its words has been given a sentence that's at least as good.
+spec fn is_matched(rival: Text, chosen: Copywork) -> Bool {
+  every spelling in page.words_in(rival) {
+    chosen.get(normalize(spelling)) is some(best) and is_as_good(best, rival)
+  }
+}
+
 pub fn choose(final_texts: [Text], doubted: Set<Text>, left: Leftovers) -> Copywork {
-  sentences = final_texts.flat_map(text => sentences_in(text))
-  usable = sentences.filter(sentence => will_do(sentence, doubted, left))
-  var chosen = Map<Text, Text>()
-  for sentence in usable.sorted_by(sentence => (page.words_in(sentence).size, sentence[..])) {
-    for word in page.words_in(sentence).map(word => normalize(word)) {
-      if not chosen.has(word) { chosen[word] = sentence }
+  // A word's sentence is from a final text, has that word, and is fit to copy.
+  claim every word, sentence in result {
+    (any text in final_texts { sentences_in(text).has(sentence) })
+      and has_word(sentence, word)
+      and is_fit_to_copy(page.words_in(sentence), doubted, left)
+  }
+
+  // No better sentence is passed over, and no word goes without if one will do.
+  claim every text in final_texts {
+    every rival in sentences_in(text) {
+      if is_fit_to_copy(page.words_in(rival), doubted, left) { is_matched(rival, result) }
     }
   }
 
+  sentences = final_texts.flat_map(text => sentences_in(text))
+  best_by_word(sentences.filter(sentence => will_do(sentence, doubted, left)))
+}
+
+fn best_by_word(sentences: [Text]) -> Copywork {
+  claim every word, sentence in result { sentences.has(sentence) and has_word(sentence, word) }
+  claim every rival in sentences { is_matched(rival, result) }
+
+  // Each sentence is counted just once, since a long one may be compared with many others.
+  ranked = sentences.map(sentence => (page.words_in(sentence).size, sentence)).sorted()
+  prove every entry in ranked {
+    sentences.has(entry.1) and entry.0 == page.words_in(entry.1).size
+  }
+
+  prove every sentence in sentences {
+    any entry in ranked { entry.1 == sentence }
+  }
+
+  prove every later in 0..ranked.size {
+    every earlier in 0..=later { is_as_good(ranked[earlier].1, ranked[later].1) }
+  }
+
+  var chosen = Map<Text, Text>()
+  for done, (_, sentence) in ranked {
+    invariant every word, best in chosen { sentences.has(best) and has_word(best, word) }
+    invariant every _, best in chosen {
+      every later in done..ranked.size { is_as_good(best, ranked[later].1) }
+    }
+
+    invariant every entry in ranked[..done] { is_matched(entry.1, chosen) }
+
+    offer(edit chosen, sentence)
+  }
+
   chosen
+}
+
+// Gives the sentence to each of its words that has none yet.
+fn offer(edit chosen: Copywork, sentence: Text) {
+  spec before = old chosen
+  claim every word, best in chosen {
+    before.get(word) == best or (best == sentence and has_word(best, word))
+  }
+
+  claim every word, was in before { chosen.get(word) == was }
+  claim every spelling in page.words_in(sentence) { chosen.has(normalize(spelling)) }
+
+  for spelling in page.words_in(sentence) {
+    word = normalize(spelling)
+    if not chosen.has(word) { chosen[word] = sentence }
+  }
 }
 
 // Copying a sentence out teaches every spelling in it, so none may be in doubt or a leftover.
@@ -34,6 +112,13 @@ fn will_do(sentence: Str, doubted: Set<Text>, left: Leftovers) -> Bool {
 
 // Each is as it's printed, on one line.
 fn sentences_in(text: Str) -> List<Text> {
+  // None is made up, or pieced together from different places.
+  claim every sentence in result {
+    any end in 0..=text.char_list().size {
+      any start in 0..end { sentence == on_one_line(text.char_list()[start..end]) }
+    }
+  }
+
   chars = text.char_list()
   var sentences = List<Text>(), start = 0
   while start < chars.size {
