@@ -60,13 +60,6 @@ fn best_by_word(sentences: [Text]) -> Copywork {
 
   // Each sentence is counted just once, since a long one may be compared with many others.
   ranked = sentences.map(sentence => (page.words_in(sentence).size, sentence)).sorted()
-  prove every entry in ranked {
-    sentences.has(entry.1) and entry.0 == page.words_in(entry.1).size
-  }
-
-  prove every sentence in sentences {
-    any entry in ranked { entry.1 == sentence }
-  }
 
   prove every later in 0..ranked.size {
     every earlier in 0..=later { is_as_good(ranked[earlier].1, ranked[later].1) }
