@@ -30,6 +30,34 @@ Name several logs, in any order, to see progress across essays. The program can 
 that you name, and can't save or send anything. It exits with 1 for a damaged log, 2 for a wrong
 command line, a file that can't be read or a bad word list, and 3 if output was lost.
 
+## Sentences to copy out
+With `--sentences`, each word under "Worth a little practice" gets one of your own sentences to copy out by
+hand. Only `practice` takes it, and it works with `--all` and `--words`.
+
+    tmp/fought practice --sentences examples/*.jsonl
+
+Part of that list:
+
+    ie and ei
+      friend          fr[ie]nd            2 tries
+        Copy out: On Saturday I went to the sea with my friend.
+
+- The sentence is from the final text of any log that counts, whether or not you fought with the word there.
+- It has 3 to 20 words, and has the whole word, in any case and with either style of apostrophe. "Friend"
+  will do for "friend", but "friends" and "friend's" won't.
+- It has no leftover, and no flagged spelling that the program doesn't know, since you'd be practicing those.
+- You get the one with the fewest words, and a tie goes to the first by Unicode code points. If none will
+  do, the word gets no such line.
+- It's printed as you wrote it, with its stops and the closing quotes or brackets straight after them. It's
+  on one line, and each run of white space is one space.
+
+That has limits.
+- A misspelling that the program can't see may be in the sentence. Without a word list, that's any that
+  no log flags.
+- A short word list makes good words leftovers, so fewer sentences will do. A flagged name rules out its
+  sentences too.
+- An abbreviation such as "Prof." cuts a sentence in two (see "Where a sentence ends").
+
 ## Word lists
 `practice` and `attempts` take `--words FILE`, any number of times. A list is UTF-8 text with at least
 one word, and is split into words as an essay is. Case and the style of apostrophe don't matter. Its
@@ -94,7 +122,8 @@ A log is one essay's history from an empty page, with a JSON object on each line
 Mending a word into one that sounds like it ("past" to "passed", or "won" to "one") is a fight, in either
 direction, however little their letters agree. The program knows only a fixed set of such words, in
 src/words/sound_alikes.txt, and a word list doesn't add to it. A word that you haven't typed past yet
-("to") counts as just the beginning of a longer one ("too").
+("to") counts as just the beginning of a longer one ("too"), so backspacing over it and typing that is no
+fight.
 
 ## When the old spelling comes again
 If you delete a word, and what you type in its place makes a fight or a finger slip, it does so even if the
@@ -241,3 +270,12 @@ revised in many ways, and their lists are compared with a simple model's.
 11. **No list.** Only tested: without `--words`, the rules for lists and leftovers change no answer.
 12. **Mended words.** Proved: a use counts toward fluency only if it has just one attempt.
     - Only tested: that a mend is joined to the attempt that it mends, even if the old spelling follows.
+13. **Only adding lines.** Only tested: the list with `--sentences` is the list without it, plus its
+    "Copy out" lines.
+14. **Sentences to copy out.** Proved: the sentence that's chosen for a word is made from one unbroken
+    passage of a final text. It has that word, has 3 to 20 words, and has no leftover that was found or
+    spelling that's been put in doubt. If any sentence that was found will do, the word gets the one with
+    the fewest words, and the first of those by code points.
+    - Only tested: where sentences end, tidying their white space, reading their words and ignoring case,
+      which logs count, and printing each sentence under its word. Drawn sentences are compared with a
+      simple model.
