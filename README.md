@@ -207,75 +207,77 @@ nor listed can pass for a misspelling once it's replaced, by typing or by a sugg
 to "bottle" is a fight, and replacing "maintain" sets aside "mountain". The rules have been tried on
 made-up typing, and not on real students'.
 
-The numbers below are those of the rules in NOTES.md. Each proof covers one stage of the program, for
-runs that finish, so that a rule holds from log to list is only tested. For that, drawn essays are
-revised in many ways, and their lists are compared with a simple model's.
+The numbers below are those of the rules in NOTES.md. Each proof covers one stage of the program, and only
+runs that finish. Handing one stage's answer to the next, ignoring case, and printing the list are only
+tested. So no rule is proved all the way from log to list. For that, made-up essays are revised at random, and
+their lists are compared with a simple model's. REVIEWS.md has the wrong answers that reviews have found.
+
+An *attempt* is one spelling that you tried, and an *episode* is all the attempts in one word's place. The
+*tries at a word* are those of them that the program takes to be aimed at the same word.
 
 1. **Replaying.** Proved: replaying gives exactly the text that the edits describe, and fails just when
    one doesn't fit. Every later pass over the log arrives at that same text. A character counts as gone
-   just when neither it nor a pasted copy of it is in the final text.
+   just when neither it nor a recognized copy of it is in the final text.
    - Checked on every run: the text equals the log's `final` line, if it has one. And it's unchanged by
      reading a retry that was typed beside its misspelling as if that had been deleted first.
-   - Only tested: reading the log's lines, and which cut or original a paste is taken to be a copy of.
-2. **Coming back to a word.** Proved: no letter loses its episode by being shifted. When a word is
-   reread, all its letters get its old episode, unless it was split, was joined to another, or lost
-   letters where a new word appeared. Recording an attempt loses no finished one, and all are judged.
-   - Only tested: those three exceptions, which words are reread and when, and following a word that
+   - Only tested: reading the log's lines, and recognizing a paste as a copy of earlier text.
+2. **Coming back to a word.** Proved: no letter loses its episode when the text shifts. When the program
+   looks at an edited word again, it continues that word's episode, unless the word was split, was joined to
+   another, or lost letters where a new word appeared. A new attempt never erases a finished one.
+   - Only tested: those three exceptions, noticing which words were edited, and following a word that
      was wiped out, retried beside itself, or moved.
-3. **Deleted sentences.** Proved: when a deletion leaves a sentence with no letter, all its words are
-   marked as deleted, if its stop went too, or it had two words and a stop, or three at the essay's
-   end. If other words were typed between the deletions, a finished sentence of which nothing lasts is
-   still found. It counts as deleted, unless a word was typed again, when a deletion takes its stop or
-   three letters of an unmended word that it was finished with. No word that's marked as deleted is
-   judged a slip or a fight. Nor is a word that had one attempt and was then removed.
-   - Only tested: which characters are letters and stops, and which stops end a sentence; what counts as
-     mended or typed again, including short words; other unfinished sentences; getting the marks onto
-     the right attempts when old and new words were mixed; and that a paste or a suggestion doesn't
-     wrongly undo them. A sentence that has moved into a copy has no words left to mark, and which ones
-     have moved is only tested.
+3. **Deleted sentences.** Proved: a word that's marked as deleted with its sentence is never a slip or a
+   fight. Nor is a word that had one attempt and was then just removed. Words get that mark in two ways.
+   - Proved: a deletion that leaves a sentence with no letter marks all its words, if its stop went too, or it
+     had two words and a stop, or three at the essay's end.
+   - Proved: a finished sentence that went in pieces is found, even if you typed between the deletions. It
+     counts as deleted once its stop goes, or three letters of one of its own words that you don't mend,
+     unless you type one of its words again.
+   - Only tested: where sentences end; what counts as mended or typed again; other unfinished sentences;
+     marking the right attempts when old and new words were mixed; that a paste or a suggestion doesn't
+     wrongly undo a mark; and which sentences have moved into a copy.
 4. **Slips.** Proved: a word is listed only if a use of that same word was judged a fight. A word in
-   the final text is no fight if it was typed with no pause, straight off or after one or two slips, and
-   never had another ending. A known word that was typed straight off is no fight, whatever became of
-   it.
-   - Only tested: telling a slip from a misspelling, and which attempts aimed at the same word.
-5. **Fluency.** Proved: a word is called fluent just when three of its uses were typed in one go, with
-   no pause or help and in a spelling that's trusted, and began after every fight with it ended and after
-   any restart. The count is exact. No use is overlooked, except those that were reworded or were in
-   deleted sentences. A word restarts no earlier than any leftover that was found with it as the guess.
-   - Only tested: each use's times, pauses and help; ignoring case; guessing a given-up word; and that
-     nothing else restarts a word.
-6. **A short list.** Proved: it has the 8 hardest words to practice and the 4 hardest of each other
-   kind, or all there are, going by attempts and pauses. If it leaves any out, it ends with how many,
+   the final text is no fight if you typed it with no pause, straight off or after one or two mistakes that
+   were judged slips, and never gave it another ending. A known word that you typed straight off is no
+   fight, whatever became of it.
+   - Only tested: telling a slip, such as a misplaced space, from a misspelling; and which attempts are
+     tries at the same word.
+5. **Fluency.** Proved: a word that you fought with is called fluent just when three or more of its uses
+   count, and the number given is exact. A use counts if it was judged to be typed in one go, with no pause
+   or help, in a spelling that's trusted. It has to begin after every fight with the word, and after every
+   leftover that was found with the word as its guess. Uses that were reworded, or in deleted
+   sentences, don't count.
+   - Only tested: each use's times, pauses and help; whether it was typed in one go (see 12); guessing a
+     given-up word; and that nothing else starts the count again.
+6. **A short list.** Proved: the 8 hardest words to practice and the 4 hardest of each other kind are
+   chosen, or all there are, going by attempts and pauses. If the list leaves any out, it ends with how many,
    counting leftovers.
-   - Only tested: letter patterns, and the wording and layout of what's printed.
-7. **Fights that stay.** Proved: no letter of the final text goes with a deleted sentence, and a
-   sentence counts as deleted only when its own words have no letter left. Outside such sentences, a
-   word's attempts are a fight if one is a misspelling of the last, unless that has a digit. Every
-   fight's word is on the full list.
-   - Only tested: what counts as a misspelling; which attempts aimed at the same word, as when it's
-     mended and later changed; which words that were added to a sentence are its own; and bringing a
-     sentence back by a paste, by Undo or by a suggestion that repeats it; moving it into a copy; and
-     seeing a retry beside its misspelling, or after a wipe. Every two known sound-alikes are tried in
-     19 ways of mending. Drawn mends that their old spelling follows are compared with the same typing
-     with an unrelated word there.
+   - Only tested: that each chosen word is printed, and its letter pattern.
+7. **Fights that stay.** Proved: a sentence counts as deleted only when every letter of its own words has gone,
+   as in 1. In any other sentence, the tries at a word are a fight if one was judged a misspelling of the last,
+   unless that has a digit. Every fight's word is among those that the list is chosen from.
+   - Only tested: every other kind of fight, such as pauses, or giving up a word that you never got right.
+   - Only tested: seeing that a deleted sentence is back, by a paste, Undo or a suggestion, or has moved into a
+     copy. If that's missed, its fights are lost, though the same words are on the page.
+   - Only tested: what counts as a misspelling; which attempts are tries at the same word; which added words
+     belong to a sentence; and seeing a retry beside its misspelling, or after you wiped that out.
 8. **Flagged spellings.** Proved: a spelling that's been put in doubt is never listed as the right one,
    and a word with no right spelling is never fluent or given to practice.
    - Only tested: which flags put a spelling in doubt, and gathering them from all the logs.
 9. **Leftovers.** Proved: the spelling of a leftover that was found is never listed as the right one, in
    any case, unless its capital makes it a name. The first 4, or all with `--all`, go to their section,
    and the rest are in the closing count. Giving a fight its guess adds and loses no fight or try.
-   - Only tested: finding leftovers and names, their order and their printed lines, and which fights get
-     a guess. Guesses are compared with trying every edit, and drawn essays with a simple tally.
+   - Only tested: finding leftovers and names, their order, the guesses, and which fights get one.
 10. **Order.** Only tested: the order of logs, of lists and of their words never changes the practice list.
 11. **No list.** Only tested: without `--words`, the rules for lists and leftovers change no answer.
-12. **Mended words.** Proved: a use counts toward fluency only if it has just one attempt.
-    - Only tested: that a mend is joined to the attempt that it mends, even if the old spelling follows.
+12. **Mended words.** Proved: a use counts toward fluency only if it has just one try.
+    - Only tested: seeing that a mend and the spelling that it mends are tries at the same word. If that's
+      missed, the mend counts as typed straight off.
 13. **Only adding lines.** Only tested: the list with `--sentences` is the list without it, plus its
     "Copy out" lines.
-14. **Sentences to copy out.** Proved: the sentence that's chosen for a word is made from one unbroken
-    passage of a final text. It has that word, has 3 to 20 words, and has no leftover that was found or
-    spelling that's been put in doubt. If any sentence that was found will do, the word gets the one with
-    the fewest words, and the first of those by code points.
-    - Only tested: where sentences end, tidying their white space, reading their words and ignoring case,
-      which logs count, and printing each sentence under its word. Drawn sentences are compared with a
-      simple model.
+14. **Sentences to copy out.** Proved: a word's sentence comes from one unbroken passage of a final text.
+    It has that word, has 3 to 20 words, and has no leftover that was found or spelling that's been put in
+    doubt. If any sentence that was found will do, the word gets the one with the fewest words, and the
+    first of those by code points.
+    - Only tested: where sentences end, tidying their white space, splitting them into words, which logs
+      count, and putting each sentence under its word.
