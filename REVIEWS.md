@@ -75,3 +75,89 @@ README.md or NOTES.md allows each of these.
   in front of "appeared", or "in" in front of "dependent".
 - **A sentence to copy out is printed with its control characters,** so an escape code that was pasted into an
   essay reaches the terminal.
+
+## 2027-01-08, of commit ed19a18
+
+A second review of the same code, looking where the first didn't. I tried words that were given up in the
+middle of a run of typing, going back and forth between spellings, drafts that share a beginning, odd times,
+accents, and word lists with a BOM or in UTF-16. Generated logs covered wrong keys that were noticed late
+(12,000) and ten ways of mending among harmless edits (10,000). Those showed only one more input for
+bug 1. 200 essays together take 2 s. The slowest that I made took 14 s (3,000 made-up words, against a
+made-up list of 500,000). Nothing panicked or hung.
+
+Each input is typed a key at a time, and `<` is Backspace. A word list doesn't cure bugs 5 to 7.
+
+### Bugs, worst first
+
+**5. A word that was given up is blamed on a different word, which was typed straight off.** Type
+`It was dificult <<<<<<<<<hard but different.`
+
+- Right: `difficult (a guess): you wrote "hard" instead`, as with "hard but fun". Rule 4 says that a word typed
+  straight off is never given to practice, and showing given-up words is SPEC.md's main promise.
+- Got: `struggle  dificult → different`. "different" is to practice, with 2 tries, and "difficult" is nowhere.
+- It reaches into the next sentence. `We saw a giraff <<<<<<<girafe <<<<<<<horse. A pirat <<<<<<pirate came.`
+  gives `[p]ira[t]e`, with 4 tries, and nothing is set aside.
+- The replacement itself can be blamed too, though it's a different, known word. `It was terible
+  <<<<<<<<horrible today.` teaches `ho[rr]ible`. The same comes of sucessful to useful, and of a flagged Wensday
+  to Sunday (`S[un]day`, under "Silent letters") or Febuary to January.
+
+**6. Going back and forth between two spellings, and settling on the wrong one, is no fight.** Type
+`I beleive <<<<<<<<believe <<<<<<<<beleive you.`
+
+- Right: a fight. NOTES.md says that one attempt that sounds right and is spelled wrong makes a struggle, and
+  that a word that was mended and then changed is judged as it was mended. The first two tries alone are one.
+- Got: `change of mind  beleive → believe → beleive`, and "No word put up a fight this time". It's the same with
+  five tries, or if "beleive" is flagged. A word list only adds the leftover.
+- With no list, if "believe" was fluent before, it's still said to come easily (rule 5).
+- All ten other pairs that I tried did the same, such as freind, thier, wich, seperate and untill.
+
+**7. "You wrote … instead" names the wrong word, if the student types on after the replacement.** Type
+`It was beutiful <<<<<<<<<nice but cold.`
+
+- Right: `beautiful (a guess): you wrote "nice" instead`, as with "nice and cold".
+- Got: `beautiful (a guess): you wrote "but" instead`.
+- `It was terible <<<<<<<<bad. The horrible man came.` gives `you wrote "The" instead`. It went wrong for 20 of
+  900 pairs of a given-up word and a common next word.
+- `I definately <<<<<<<<<<<really like cake.` gives `you wrote "like" instead`, and changing "extremly" to "so"
+  before typing "hot" gives `you wrote "hot" instead`.
+
+**8. Mending a misspelling and changing its ending in one go is a finger slip.** Type
+`We beleive <<<<<<<<believed you.`
+
+- Right: a fight. NOTES.md says that swapping ie and ei is spelling, and it's a fight if the mend and the "d"
+  are two steps.
+- Got: `finger slip  beleive → believed`, and nothing to practice. If "believe" was fluent, it still is.
+- The same comes of recieve to receiving, frend to friend's, and beutiful to beautifully. But recieve to
+  received is a struggle, and so is each of these if it's flagged.
+
+**9. Two drafts that share a beginning count it twice, and can make a word fluent.** Type
+`My frend <<<<<<friend came. My friend sat. My friend ate. `, and copy the log, as saving a copy of the essay
+would. End one with `The end.` and the other with `Bye.`, and name both.
+
+- Right: "friend" is to practice, as it is with either log. It was fought once and then typed twice, and the
+  shared lines are the same to the millisecond. NOTES.md speaks only of a log that's wholly another's beginning.
+- Got: `friend: once a fight, and since then typed straight off 4 times`, and `attempts` shows the fight twice.
+
+**10. The brackets miss the hard letters after an accent that's a code point of its own.** Mend "éclare" to
+"éclair", with each é as e and U+0301.
+
+- Right: `écl[ai]r`, as with U+00E9.
+- Got: `éc[la]ir`.
+
+**More inputs for bug 1.** A space inside a word does it too.
+
+- Type `It was beau tiful today.`, go back, and delete the space. That teaches `[beau]tiful`, under "Silent
+  letters". So does "to gether", with `[to]gether`.
+- Type `My freind came to tea.`, put a space after "fr" and backspace it, and then replace "freind" with "friend
+  Sam". That gives `friend: you wrote "Sam" instead`, though "friend" is on the page.
+
+### Known gaps that could hurt, for the owner to decide
+README.md or NOTES.md allows each of these.
+
+- **With no flag and no word list, a misspelling is taught, even of a hard word that the program knows.**
+  `I beleive <<<<<<<<beleve you.` teaches `bel[e]ve`, and with `--sentences` says `Copy out: I beleve you.`
+- **Backspacing to mend a sentence's first word loses the fight,** once three words are typed. "Tomorow we will
+  go", all backspaced and typed again with "Tomorrow", is a deleted sentence. So is a title or a line of one
+  word, if Enter was pressed before it was backspaced and put right.
+- **Only a typed retry counts beside a misspelling.** Paste a looked-up "necessary" beside a flagged "nesesary",
+  or type "nice" beside a flagged "beutiful", and then delete the misspelling. Neither is on the list.
