@@ -1,6 +1,6 @@
 // These tests run the real main on a simulated machine.
 import server/scenarios { CommandResult, run_command, write_file }
-import ./typist { Action, Typist, typing }
+import ./typist { Action, Typist, drafting, typing }
 
 const hello = `{"at":"2027-01-04T16:00:00Z","op":"insert","pos":0,"text":"Hello"}`
 
@@ -314,17 +314,7 @@ const second_look = """
 // The practice list for these essays, which are written a day apart.
 fn practice_with(words: Str, essays: [Typist], options: Str = "") -> Text {
   write_file("words", words)
-  var command = "practice {options} --words words"
-  for day, essay in essays {
-    var dated = copy essay
-    for edit change in dated.edits { change.at += 24h * day }
-    write_file("{day}", dated.export())
-    command.add(" {day}")
-  }
-
-  outcome = run_command(command)
-  expect outcome == CommandResult { stdout: outcome.stdout }
-  outcome.stdout
+  printed("practice {options} --words words", essays)
 }
 
 fn expect_practice(words: Str, essays: [Typist], expected: Str, options: Str = "") {
@@ -918,5 +908,34 @@ test "however an essay was edited, a sentence is in its final text and has its w
       expect text.contains(sentence)
       expect page.words_in(sentence.lower_ascii()).has(word)
     }
+  })
+}
+
+const setting_aside = fights + """
+  Words you set aside
+  -------------------
+  You reached for these, and they're still yours to use.
+
+  """
+
+// What the command prints for these essays, which are written a day apart.
+fn printed(command: Str, essays: [Typist]) -> Text {
+  var line = "{command}"
+  for day, essay in essays {
+    var dated = copy essay
+    for edit change in dated.edits { change.at += 24h * day }
+    write_file("{day}", dated.export())
+    line.add(" {day}")
+  }
+
+  outcome = run_command(line)
+  expect outcome == CommandResult { stdout: outcome.stdout }
+  outcome.stdout
+}
+
+test "a word that only looks like the one that was given up isn't taught" with scenarios {
+  with_tool(() => {
+    expect printed("practice", [drafting("It was terible <horrible today.")])
+      == "{setting_aside}  terrible (a guess): you wrote \"horrible\" instead\n"
   })
 }

@@ -20,6 +20,21 @@ pub fn typing(keys: Str) -> Typist {
   typist
 }
 
+// Here `<` deletes the whole word before it, with its space.
+pub fn drafting(keys: Str) -> Typist {
+  var typist = Typist {}
+  for number, passage in keys.split('<').list() {
+    if number > 0 {
+      start = (typist.text[..typist.caret - 1].find_last(' ') else -1) + 1
+      typist.change(:typed, start, typist.caret - start, "")
+    }
+
+    typist.press(passage)
+  }
+
+  typist
+}
+
 // `<` is Backspace, `>` is Delete, and `~` waits for three seconds.
 pub fn Typist.press(edit self, keys: Str) {
   for key in keys.chars {
