@@ -2,7 +2,10 @@
 import json
 import time
 import ./edits { Edit, Kind }
+import ./journal
 import ./lexicon { Lexicon }
+import ./tracker
+import ./verdicts { Finding }
 
 // What's known for a student with no word list.
 pub const built_in = Lexicon([])
@@ -96,6 +99,17 @@ pub fn Typist.change(edit self, kind: Kind, position: Int, count: Int, text: Str
 pub fn Typist.find(self, passage: Str) -> Int {
   (before, some(_)) = Text.from_chars(@text).cut_text(passage) else panic("it isn't in the text")
   before.char_count()
+}
+
+pub fn findings_of(student: Typist) -> List<Finding> {
+  followed = tracker.follow(student.edits, built_in)
+  followed.episodes.flat_map(episode => verdicts.judge(episode, built_in))
+}
+
+// The slips and fights, each as `attempts` would print it by itself.
+pub fn marks_of(student: Typist) -> List<Text> {
+  marked = findings_of(student).filter(use => use.verdict is :slip | :struggle | :given_up(_))
+  marked.map(finding => "{journal.write([finding]).trim_end()}")
 }
 
 pub fn Typist.export(self) -> Text { @edits.map(change => log_line(change)).join("\n") }

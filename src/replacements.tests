@@ -1,0 +1,68 @@
+// A word is given up, and others are typed in its place.
+import ./episodes { Attempt }
+import ./lexicon
+import ./mistakes
+import ./typist { built_in, drafting, findings_of, marks_of }
+
+fn set_aside(tries: Str, replacement: Str) -> Text {
+  "set aside  {tries}, replaced by \"{replacement}\""
+}
+
+// Each long, well-known hard word that has a double consonant inside it, with one of the two left
+// out.
+fn undoubled() -> List<(Text, Text)> {
+  var found = List<(Text, Text)>()
+  for word in built_in.words().sorted().filter(word => lexicon.is_tricky(word) and word.size > 7) {
+    for at in 1..word.size - 1 {
+      if word[at] == word[at - 1] and word[at] is not 'e' | 'o' {
+        found.push((word[..at] + word[at + 1..], word))
+      }
+    }
+  }
+
+  found.filter(pair => not built_in.is_word(pair.0))
+}
+
+test "a known word is never taught for the misspelling of another, however alike they look" {
+  var blamed = List<Text>(), tried = 0
+  for (wrong, right) in undoubled() {
+    expect marks_of(drafting("It was {wrong} <{right} today.")) == ["struggle  {wrong} → {right}"]
+    for other in built_in.words() {
+      // Another form of the word, or one that sounds the same, may be what was meant.
+      is_lookalike = mistakes.difference(wrong, other, true) is not none
+        and mistakes.classify(Attempt { spelling: wrong, is_finished: true }, other, built_in)
+          == :unclear
+        and other != right
+        and not mistakes.differ_only_in_ending(right, other)
+      if not is_lookalike { continue }
+      tried += 1
+      if marks_of(drafting("It was {wrong} <{other} today.")) != [set_aside(wrong, other)] {
+        blamed.push("{wrong}>{other}")
+      }
+    }
+  }
+
+  expect blamed.join(" ") == "" and tried > 20
+}
+
+const real_mends = """
+  Wensday>Wednesday Febuary>February goverment>government libary>library probaly>probably
+  intresting>interesting diffrent>different suprise>surprise enviroment>environment thort>thought
+  definatly>definitely seperate>separate desparate>desperate recieve>received freinds>friends
+  fone>phone nife>knife rong>wrong sircle>circle kwestion>question onest>honest nolij>knowledge
+  fisical>physical kemical>chemical ospital>hospital bifferent>different sertain>certain
+  yoosful>useful wisle>whistle exept>except writting>writing finaly>finally horible>horrible
+  experiance>experience consious>conscious consience>conscience completly>completely
+  """
+
+test "a real mend is a fight, even if it changes the first letter" {
+  var lost = List<Text>()
+  for pair in real_mends.words() {
+    (wrong, some(right)) = pair.cut('>') else panic("a pair has an arrow")
+    fights = findings_of(drafting("It was {wrong} <{right} today."))
+      .filter(use => use.verdict == :struggle)
+    if not (fights is [fight] and fight.spelling == "{right}") { lost.push(pair) }
+  }
+
+  expect lost == []
+}
