@@ -52,6 +52,8 @@
   A replacement has to be typed after the deletion, and stay, or the word counts as left out. Any
   replacement counts as an easier word. A known word that was put right and then just deleted is one to
   practice.
+- A lookalike that README.md's rule takes for a replacement ("terible" to "horrible") is like any other
+  word there. It's no retry beside the old spelling or after a wipe, either.
 - Changing three or more words at once is rewording, and no new word is taken to replace an old one,
   except for the retries below. A word at its edge that kept some letters goes on if it's the same word,
   or a misspelling put right.

@@ -125,6 +125,18 @@ src/words/sound_alikes.txt, and a word list doesn't add to it. A word that you h
 ("to") counts as just the beginning of a longer one ("too"), so backspacing over it and typing that is no
 fight.
 
+## Words that you set aside
+A word that looks like the one that you deleted may be a mend or a replacement, so one rule decides. It's a
+replacement if the old spelling has seven letters or more, and is within two edits of a well-known hard word
+that's nearer to it than the new word is. So changing "terible" to "horrible" sets aside "terrible". The new
+word has to be known, or begin with another letter. It's still a mend if it sounds the same as the old
+spelling, differs by a finger slip, is that hard word with another ending, or was a suggestion.
+
+That's a guess, and it has limits.
+- Any other lookalike passes for a mend, and may be taught: "girafe" to "pirate", or "terible" to "terrific".
+- A real mend passes for a replacement if your spelling was nearer to another hard word. So if you meant
+  "different" by "diffrence", you aren't given it to practice.
+
 ## When the old spelling comes again
 If you delete a word, and what you type in its place makes a fight or a finger slip, it does so even if the
 old spelling follows. So deleting "to " and typing "too hot to play" is a fight. The later "to" is a word

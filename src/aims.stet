@@ -21,11 +21,10 @@ pub fn of(episode: Episode, known: Lexicon) -> List<Aim> {
   var aims = List<Aim>(), current = 0
   for index, attempt in reverse episode.attempts {
     was_corrected = episode.attempts.get(index + 1) is some(next) and next.kind == :suggested
-    if not was_corrected { current = closest(aims, attempt) else aims.size }
+    if not was_corrected { current = closest(aims, attempt, known) else aims.size }
     if current >= aims.size {
       aims.push(Aim { attempts: [attempt] })
-    } else if aims[current].attempts.size > 1
-        and is_mended_on_the_way(attempt, aims[current], known) {
+    } else if is_mended_on_the_way(attempt, aims[current], known) {
       mended = aims[current].attempts.remove(0)
       aims.push(Aim { attempts: [attempt, mended] })
       current = aims.size - 1
@@ -39,6 +38,9 @@ pub fn of(episode: Episode, known: Lexicon) -> List<Aim> {
 
 // In "frend, friend, friendly" the first was aiming at the second, which was then changed.
 fn is_mended_on_the_way(attempt: Attempt, later: Aim, known: Lexicon) -> Bool {
+  claim if result { later.attempts.size > 1 }
+
+  if later.attempts.size == 1 { return false }
   (next, last) = (later.attempts[0], later.last())
   if not mistakes.is_changed_to(next, last.word(), known) { return false }
   near = difference(attempt, next) else return false
@@ -47,12 +49,14 @@ fn is_mended_on_the_way(attempt: Attempt, later: Aim, known: Lexicon) -> Bool {
     and not (difference(attempt, last) is some(far) and far <= near)
 }
 
-fn closest(aims: [Aim], attempt: Attempt) -> Int? {
+fn closest(aims: [Aim], attempt: Attempt, known: Lexicon) -> Int? {
   claim if aims.is_empty() { result is none }
 
   var candidates = List<(Int, Int)>()
   for index in max(aims.size - aims_in_play, 0)..aims.size {
     aim = aims[index]
+    is_replaced = mistakes.is_replaced_by(attempt, aim.last().word(), known)
+    if is_replaced and not is_mended_on_the_way(attempt, aim, known) { continue }
     for later in [aim.last(), aim.attempts[0]] {
       if difference(attempt, later) is some(percent) { candidates.push((percent, index)) }
 

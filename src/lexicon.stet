@@ -21,6 +21,7 @@ const beginnings =
 // A guess is shown to the student, so it has to be a close one.
 const most_difference_for_a_guess = 25
 const fewest_letters_for_a_guess = 4
+const most_edits_in_a_near_miss = 2
 
 fn word_list(file: [u8]) -> List<Text> { file.words().map(word => word.utf8_lossy()) }
 
@@ -93,6 +94,15 @@ pub fn guess(attempts: [Text]) -> Text? {
   }
 
   best
+}
+
+// The tricky word that this spelling only just misses, and by how many edits.
+pub fn nearest_tricky(spelling: Str) -> (Int, Text)? {
+  typed = spelling.char_list()
+  candidates = try tricky_by_first_sound.get(likeness.first_sound(spelling))
+  near = candidates.filter(word => (word.size - typed.size).abs() <= most_edits_in_a_near_miss)
+  best = try near.map(word => (likeness.edits_between(typed, word.char_list()), word)).min()
+  if best.0 <= most_edits_in_a_near_miss { best } else { none }
 }
 
 expect guess(["beu", "buetif"]) == "beautiful"

@@ -108,6 +108,10 @@ fn distances_to_beginnings(attempt: [Char], word: [Char]) -> List<Int> {
   row
 }
 
+pub fn edits_between(one: [Char], other: [Char]) -> Int {
+  distances_to_beginnings(one, other)[other.size]
+}
+
 pub data Likeness {
   aimed_at: Text,  // The word, or as much of it as the attempt got through.
   distance: Int,   // The letters that are wrong in that part.

@@ -13,6 +13,9 @@ const endings: List<Text> = ["ing", "est", "ed", "er", "ly", "s"]
 const additions: List<Text> = ["'s", "ful", "less", "ment", "ness", "ship"]
 const shortest_attempt = 3
 
+// A shorter spelling is close to too many words to tell which one it was meant for.
+const shortest_to_be_replaced = 7
+
 // How far an attempt is from a word, as a percentage, or none if it wasn't aimed at it. Two words
 // that are known to sound alike are as close as can be, however little their letters agree.
 pub fn difference(attempt: Str, word: Str, is_finished: Bool) -> Int? {
@@ -52,6 +55,24 @@ pub fn is_changed_to(attempt: Attempt, word: Str, known: Lexicon) -> Bool {
   typed != word
     and (is_built_on
       or (is_another_word(attempt, word, known) and classify(attempt, word, known) is none))
+}
+
+// The word only looks like a mend of the attempt, as "horrible" does of "terible". An unknown word
+// may be another try at the hard one, unless it begins differently.
+pub fn is_replaced_by(attempt: Attempt, word: Str, known: Lexicon) -> Bool {
+  typed = attempt.word()
+  if typed.char_count() < shortest_to_be_replaced { return false }
+  if classify(attempt, word, known) != :unclear { return false }
+  meant = likelier_aim(typed, word) else return false
+  known.is_word(word) or (word[0] != typed[0] and word[0] != meant[0])
+}
+
+// A well-known hard word that the spelling is nearer to than it is to this one, which isn't just
+// another form of that.
+pub fn likelier_aim(typed: Str, word: Str) -> Text? {
+  (edits, tricky) = try lexicon.nearest_tricky(typed)
+  is_nearer = edits < likeness.edits_between(typed.char_list(), word.char_list())
+  if is_nearer and not differ_only_in_ending(tricky, word) { tricky } else { none }
 }
 
 fn is_false_start(attempt: Attempt) -> Bool {

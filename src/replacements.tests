@@ -27,6 +27,7 @@ test "a known word is never taught for the misspelling of another, however alike
   var blamed = List<Text>(), tried = 0
   for (wrong, right) in undoubled() {
     expect marks_of(drafting("It was {wrong} <{right} today.")) == ["struggle  {wrong} → {right}"]
+    unrelated = marks_of(drafting("It was {wrong} <zoo today."))
     for other in built_in.words() {
       // Another form of the word, or one that sounds the same, may be what was meant.
       is_lookalike = mistakes.difference(wrong, other, true) is not none
@@ -36,7 +37,8 @@ test "a known word is never taught for the misspelling of another, however alike
         and not mistakes.differ_only_in_ending(right, other)
       if not is_lookalike { continue }
       tried += 1
-      if marks_of(drafting("It was {wrong} <{other} today.")) != [set_aside(wrong, other)] {
+      expected = unrelated.map(mark => mark.replace("zoo", other))
+      if marks_of(drafting("It was {wrong} <{other} today.")) != expected {
         blamed.push("{wrong}>{other}")
       }
     }
@@ -65,4 +67,29 @@ test "a real mend is a fight, even if it changes the first letter" {
   }
 
   expect lost == []
+}
+
+test "a lookalike is a replacement after any tries, and is judged by its own" {
+  expect marks_of(drafting("It was terible <terrible <horrible."))
+    == [set_aside("terible → terrible", "horrible")]
+  expect marks_of(drafting("It was dificult <diferent <different."))
+    == [set_aside("dificult", "different"), "struggle  diferent → different"]
+}
+
+test "an unknown lookalike is a replacement only if it begins with another letter" {
+  expect marks_of(drafting("It was enormus <ginormous.")) == [set_aside("enormus", "ginormous")]
+  expect marks_of(drafting("It was terible <terrific.")) == ["finger slip  terible → terrific"]
+}
+
+test "a lookalike that's typed beside a misspelling, or after a wipe, is no retry" {
+  var student = drafting("I woke. It was terible all day long.")
+  if each(false, true) {
+    student.press_after("terible", " horrible")
+    student.cut("terible ")
+  } else {
+    student.cut("terible all day long")
+    student.press("horrible for us")
+  }
+
+  expect marks_of(student) == []
 }

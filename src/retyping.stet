@@ -137,6 +137,7 @@ pub fn is_put_right(was: Attempt, spelling: Str, flagged: Set<Text>, known: Lexi
     some(:unclear) => (is_flagged or lexicon.is_tricky(now))
       and likeness.compare(was.word(), now, was.is_finished) is some(found)
       and found.difference <= most_difference_for_a_miss
+      and not mistakes.is_replaced_by(was, now, known)
     some(:slip) | none => false
   }
 }
