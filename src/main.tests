@@ -939,3 +939,30 @@ test "a word that only looks like the one that was given up isn't taught" with s
       == "{setting_aside}  terrible (a guess): you wrote \"horrible\" instead\n"
   })
 }
+
+test "the word that was written instead is the first that was typed" with scenarios {
+  student = drafting("It was dificult <hard but different. It was dangerus <fun so we ran.")
+  with_tool(() => {
+    expect printed("practice", [student]) == setting_aside + """
+        difficult (a guess): you wrote "hard" instead
+        dangerous (a guess): you wrote "fun" instead
+
+      """
+  })
+}
+
+test "a later word takes over the tries only if it puts the old spelling right" with scenarios {
+  student = drafting(
+    "We saw a giraff <girafe <horse. A pirat <pirate came. "
+      + "It was beutiful <nice and beautiful. It was enormus <very big."
+  )
+  with_tool(() => {
+    expect printed("attempts", [student]) == """
+      set aside    giraff → girafe, replaced by "horse"
+      finger slip  pirat → pirate
+      struggle     beutiful → beautiful
+      set aside    enormus, replaced by "big"
+
+      """
+  })
+}
