@@ -2,7 +2,7 @@
 import ./episodes { Attempt }
 import ./lexicon
 import ./mistakes
-import ./typist { built_in, drafting, findings_of, marks_of }
+import ./typist { Typist, built_in, drafting, findings_of, marks_of }
 
 fn set_aside(tries: Str, replacement: Str) -> Text {
   "set aside  {tries}, replaced by \"{replacement}\""
@@ -92,4 +92,55 @@ test "a lookalike that's typed beside a misspelling, or after a wipe, is no retr
   }
 
   expect marks_of(student) == []
+}
+
+const given_up = """
+  beutiful dificult dangerus enormus terible definately nesesary anoying>annoing giraff>girafe
+  freind>frend peeple>peple wonderfull seperate>seprate amazeing>amazing
+  """
+
+// Types each try, and deletes it.
+fn after_tries(tries: Str, keys: Str) -> Typist {
+  drafting("It was {tries.replace(">", " <")} <{keys}")
+}
+
+test "whatever known word is typed after the replacement, the answer is the same" {
+  tries = each(given_up.words().list())
+  old_spellings = tries.split('>').map(spelling => "{spelling}")
+  alone = marks_of(after_tries(tries, "fun."))
+  expect alone == [set_aside(old_spellings.join(" → "), "fun")]
+
+  meant = lexicon.guess(old_spellings) else "none"
+  others = built_in.words().filter(word => not mistakes.differ_only_in_ending(word, meant))
+  changed = (others + ["pirate", "wonder", "garage"]).filter(word => {
+    if word == meant { return false }
+    if old_spellings.all(
+      was => mistakes.difference(word, was, false) is none
+        and mistakes.difference(was, word, false) is none
+    ) {
+      return false
+    }
+
+    ["fun {word} zoo.", "very fun. A {word} zoo."].any(
+      keys => marks_of(after_tries(tries, keys)) != alone
+    )
+  })
+
+  expect (tries, changed) == (tries, [])
+}
+
+test "a later word that puts the old spelling right has its tries, however it got there" {
+  for pair in real_mends.words() {
+    (wrong, some(right)) = pair.cut('>') else panic("a pair has an arrow")
+    for keys in [
+      "{right} today.",
+      "{right[..right.size - 1]}x <{right} today.",
+      "{wrong} <{right}.",
+    ] {
+      fights =
+        findings_of(after_tries(wrong, "plump, {keys}")).filter(use => use.verdict.is_fight())
+      found = fights.map(fight => "{fight.attempts[0].spelling}>{fight.last().spelling}")
+      expect (keys, found) == (keys, ["{pair}"])
+    }
+  }
 }
