@@ -52,6 +52,12 @@
   A replacement has to be typed after the deletion, and stay, or the word counts as left out. Any
   replacement counts as an easier word. A known word that was put right and then just deleted is one to
   practice.
+- A later word can take over an old one's tries if it's one of the three after the first. It puts the old
+  spelling right if it would as a retry (below), if it mends a slip of one key, or if it begins with the same
+  sound and is very close or a well-known hard word. But it doesn't if another hard word is nearer to the old
+  spelling, or as near while the later word is unknown. Finishing a word that was broken off counts too, and
+  so does a new ending on a known or retried one.
+- If "very" or the like is deleted along with a word, the replacement stands for that word.
 - A lookalike that README.md's rule takes for a replacement ("terible" to "horrible") is like any other
   word there. It's no retry beside the old spelling or after a wipe, either.
 - Changing three or more words at once is rewording, and no new word is taken to replace an old one,

@@ -126,6 +126,10 @@ src/words/sound_alikes.txt, and a word list doesn't add to it. A word that you h
 fight.
 
 ## Words that you set aside
+The word that you wrote instead is the first that you typed in the old one's place, passing over "a", "very"
+and the like. A later word takes over the old one's tries only if it's the old spelling, or ends up putting
+that right, as when "beutiful" becomes "nice and beautiful".
+
 A word that looks like the one that you deleted may be a mend or a replacement, so one rule decides. It's a
 replacement if the old spelling has seven letters or more, and is within two edits of a well-known hard word
 that's nearer to it than the new word is. So changing "terible" to "horrible" sets aside "terrible". The new

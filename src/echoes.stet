@@ -6,7 +6,8 @@ import ./lexicon { Lexicon }
 import ./mistakes
 import ./retyping { Pairing }
 
-// A new word that stands in front of a deleted word's old spelling, and so may be a mend of it.
+// A new word that may be a mend of a deleted one, though it stands in front of that word's old
+// spelling, or behind its replacement.
 pub data Rival { deleted: Episode, tries: List<Attempt>, is_first_after_wipe: Bool }
 
 // Pairs the words as retyping.pair does, but never a deleted word with its echo. `rival_for` takes
@@ -19,7 +20,8 @@ pub fn pair(
   known: Lexicon,
   rival_for: fn(Size, Int) -> Rival,
 ) -> Pairing {
-  var mended = List<Size>(), pairing = retyping.pair(deleted, words, partly_deleted, mended, known)
+  var mended = List<Size>()
+  var pairing = pair_without(mended, deleted, words, partly_deleted, flagged, known, rival_for)
   for was in 0..deleted.size {
     for now in pairing.places_before_repeat(was) {
       rival = rival_for(was, now)
@@ -28,7 +30,7 @@ pub fn pair(
 
       // It has to be a mend when the old spelling is taken for an unrelated word.
       mended.push(was)
-      other = retyping.pair(deleted, words, partly_deleted, mended, known)
+      other = pair_without(mended, deleted, words, partly_deleted, flagged, known, rival_for)
       is_mend = if other.predecessors.has(was) {
         other.predecessors[now] == was
       } else {
@@ -46,6 +48,29 @@ pub fn pair(
   }
 
   pairing
+}
+
+fn pair_without(
+  mended: [Size],
+  deleted: [Episode],
+  words: [Text],
+  partly_deleted: Int,
+  flagged: Set<Text>,
+  known: Lexicon,
+  rival_for: fn(Size, Int) -> Rival,
+) -> Pairing {
+  retyping.pair(deleted, words, partly_deleted, mended, known, (was, now) => {
+    rival = rival_for(was, now)
+    retyping.ends_up_as(rival.deleted, rival.tries, flagged, known)
+  })
+}
+
+// Whether the tries that the rival turned out to have change what it's taken for.
+pub fn Rival.is_changed_by(self, tries: [Attempt], flagged: Set<Text>, known: Lexicon) -> Bool {
+  if tries is [only] and only.spelling == @tries[0].spelling { return false }
+  (tries.size > 1 and is_mended_by(@deleted, tries, flagged, known))
+    or retyping.ends_up_as(@deleted, tries, flagged, known)
+      != retyping.ends_up_as(@deleted, @tries, flagged, known)
 }
 
 // It was deleted too, though too far from here to have been paired with itself.

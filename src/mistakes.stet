@@ -63,15 +63,16 @@ pub fn is_replaced_by(attempt: Attempt, word: Str, known: Lexicon) -> Bool {
   typed = attempt.word()
   if typed.char_count() < shortest_to_be_replaced { return false }
   if classify(attempt, word, known) != :unclear { return false }
-  meant = likelier_aim(typed, word) else return false
+  meant = likelier_aim(typed, word, wins_ties: false) else return false
   known.is_word(word) or (word[0] != typed[0] and word[0] != meant[0])
 }
 
 // A well-known hard word that the spelling is nearer to than it is to this one, which isn't just
 // another form of that.
-pub fn likelier_aim(typed: Str, word: Str) -> Text? {
+pub fn likelier_aim(typed: Str, word: Str, wins_ties: Bool) -> Text? {
   (edits, tricky) = try lexicon.nearest_tricky(typed)
-  is_nearer = edits < likeness.edits_between(typed.char_list(), word.char_list())
+  to_word = likeness.edits_between(typed.char_list(), word.char_list())
+  is_nearer = edits < to_word or (wins_ties and edits == to_word)
   if is_nearer and not differ_only_in_ending(tricky, word) { tricky } else { none }
 }
 

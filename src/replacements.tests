@@ -2,7 +2,7 @@
 import ./episodes { Attempt }
 import ./lexicon
 import ./mistakes
-import ./typist { Typist, built_in, drafting, findings_of, marks_of }
+import ./typist { Typist, built_in, drafting, findings_of, marks_of, typing }
 
 fn set_aside(tries: Str, replacement: Str) -> Text {
   "set aside  {tries}, replaced by \"{replacement}\""
@@ -96,7 +96,7 @@ test "a lookalike that's typed beside a misspelling, or after a wipe, is no retr
 
 const given_up = """
   beutiful dificult dangerus enormus terible definately nesesary anoying>annoing giraff>girafe
-  freind>frend peeple>peple wonderfull seperate>seprate amazeing>amazing
+  freind>frend peeple>peple wonderfull seprate>seperate amazeing>amazing
   """
 
 // Types each try, and deletes it.
@@ -112,7 +112,7 @@ test "whatever known word is typed after the replacement, the answer is the same
 
   meant = lexicon.guess(old_spellings) else "none"
   others = built_in.words().filter(word => not mistakes.differ_only_in_ending(word, meant))
-  changed = (others + ["pirate", "wonder", "garage"]).filter(word => {
+  changed = (others + ["pirate", "wonder", "garage", "dangers", "butiful"]).filter(word => {
     if word == meant { return false }
     if old_spellings.all(
       was => mistakes.difference(word, was, false) is none
@@ -143,4 +143,22 @@ test "a later word that puts the old spelling right has its tries, however it go
       expect (keys, found) == (keys, ["{pair}"])
     }
   }
+}
+
+test "a filler is passed over, even if the old word begins with it or one was deleted too" {
+  expect marks_of(drafting("It was anoying <annoing <a pest."))
+    == [set_aside("anoying → annoing", "pest")]
+  expect marks_of(drafting("It was very dificult <<hard but fun."))
+    == [set_aside("dificult", "hard")]
+}
+
+test "a later word may mend a slip, finish the old word or give it another ending" {
+  expect marks_of(drafting("A wrold <big world.")) == ["finger slip  wrold → world"]
+  expect marks_of(drafting("A cr~oco~d<big crocodile.")) == ["struggle  crocodile (2 pauses)"]
+  expect marks_of(drafting("I fone <phone <keep phoning.")) == ["struggle  fone → phone → phoning"]
+}
+
+test "a later word is judged by what it becomes, and not by how it was broken off" {
+  expect marks_of(typing("My freind <<<<<<<frend <<<<<<pal, a frenx<ch boy."))
+    == [set_aside("freind → frend", "pal"), "finger slip  frenx → french"]
 }

@@ -1,4 +1,5 @@
 // When words are deleted and others typed in their place, decides which continues which.
+import ./aims
 import ./episodes { Attempt, Episode }
 import ./lexicon { Lexicon }
 import ./likeness
@@ -25,13 +26,15 @@ pub data Pairing {
 }
 
 // `partly_deleted` counts the words at the edges, which the deletion only bit into. `mended` has
-// the indexes of the deleted words whose old spellings are only echoes.
+// the indexes of the deleted words whose old spellings are only echoes. `takes_over` says whether a
+// new word may have a deleted one's tries, though another was typed in its place first.
 pub fn pair(
   deleted: [Episode],
   words: [Text],
   partly_deleted: Int,
   mended: [Size],
   known: Lexicon,
+  takes_over: fn(Size, Int) -> Bool,
 ) -> Pairing {
   var pairing = Pairing { predecessors: words.map(_ => none), repeats: deleted.map(_ => none) }
   var left = List.filled_by(deleted.size, index => Size(index))
@@ -44,18 +47,24 @@ pub fn pair(
 
   // An echo may put another deleted word right, but it's chance if it only looks like one.
   echoes = Set.of(mended.map(was => spellings[was]))
-  pairing.link(edit left, (was, now) => {
-    is_retry(spellings[was], words[now])
-      and (not echoes.has(words[now])
-        or mistakes.classify(deleted[was].latest(), words[now], known) is not none)
-  })
+  for was in left.take() {
+    latest = deleted[was].latest()
+    first = pairing.free_place(was, (_, now) => not fillers.has(words[now])) else words.size
+    retry = pairing.free_place(was, (_, now) => {
+      word = words[now]
+      is_try = if now <= first { is_retry(latest, word, known) } else { takes_over(was, now) }
+      is_try and (not echoes.has(word) or mistakes.classify(latest, word, known) is not none)
+    })
+
+    if retry is some(now) { pairing.predecessors[now] = was } else { left.push(was) }
+  }
 
   if left.size + partly_deleted >= words_in_a_rewording and pairing.predecessors.has(none) {
     return Pairing { ..pairing, predecessors: unchanged, is_rewording: true }
   }
 
-  // The word that was fought with is the likeliest to have been replaced.
-  left.sort_by(index => -deleted[index].attempts.size)
+  // The word that was fought with is the likeliest to have been replaced, and a filler the least.
+  left.sort_by(index => (-deleted[index].attempts.size, fillers.has(spellings[index])))
   pairing.link(edit left, (_, now) => not fillers.has(words[now]))
   pairing.link(edit left, (_, _) => true)
   pairing
@@ -162,10 +171,55 @@ pub fn leads_to(tried: Attempt, word: Str) -> Bool {
     or mistakes.difference(tried.word(), word, tried.is_finished) is not none
 }
 
-fn is_retry(was: Str, now: Str) -> Bool {
-  now.starts_with(was)
+// It looks like another try, which is enough for the first word that's typed in the old one's
+// place.
+fn is_retry(latest: Attempt, now: Text, known: Lexicon) -> Bool {
+  was = latest.word()
+  may_be_a_beginning = not fillers.has(now) or fillers.has(was)  // The "a" of "amazeing" isn't.
+  is_alike = now.starts_with(was)
     or mistakes.difference(was, now, false) is not none
-    or mistakes.difference(now, was, false) is not none
+    or (may_be_a_beginning and mistakes.difference(now, was, false) is not none)
+  is_alike and not mistakes.is_replaced_by(latest, now, known)
+}
+
+// Whether a later word, with these tries, ends up as the deleted one: put right, finished, or with
+// another ending. `flagged` has the spellings that the log flags.
+pub fn ends_up_as(deleted: Episode, tries: [Attempt], flagged: Set<Text>, known: Lexicon) -> Bool {
+  earlier = aims.of(deleted, known).last() else panic("an episode begins with an attempt")
+  for done, next in tries {
+    word = next.word()
+    is_broken_off = not next.is_finished and not known.is_word(word) and done + 1 < tries.size
+    if is_broken_off or (flagged.has(next.spelling) and not known.is_word(word)) { continue }
+    is_same_word = is_carried_on_by(earlier, word, known)
+      or earlier.attempts.any(was => is_plainly_mended_by(was, next.spelling, flagged, known))
+    if is_same_word and tries[..done].all(tried => leads_to(tried, word)) { return true }
+  }
+
+  false
+}
+
+fn is_carried_on_by(earlier: aims.Aim, word: Str, known: Lexicon) -> Bool {
+  was = earlier.last().word()
+  is_a_word = known.is_word(was) or earlier.attempts.size > 1
+  earlier.attempts.all(tried => not tried.is_finished and word.starts_with(tried.word()))
+    or (is_a_word and mistakes.differ_only_in_ending(was, word))
+}
+
+// "frend" sounds like "frowned" too, but it's nearer to "friend".
+fn is_plainly_mended_by(was: Attempt, spelling: Str, flagged: Set<Text>, known: Lexicon) -> Bool {
+  (typed, now) = (was.word(), episodes.normalize(spelling))
+  if lexicon.are_sound_alikes(typed, now) { return is_put_right(was, spelling, flagged, known) }
+  found = likeness.compare(typed, now, was.is_finished) else return false
+  is_close = is_put_right(was, spelling, flagged, known)
+    or match mistakes.classify(was, now, known) {
+      some(:slip) => found.distance <= 1
+      some(:unclear) => likeness.first_sound(typed) == likeness.first_sound(now)
+        and (lexicon.is_tricky(now) or found.difference <= most_difference_for_a_miss)
+      some(:misspelling) | none => false
+    }
+
+  is_close
+    and mistakes.likelier_aim(typed, found.aimed_at, wins_ties: not known.is_word(now)) is none
 }
 
 // Links each deleted word that's left to the first free new word in reach that suits it.

@@ -37,10 +37,9 @@ type Tracker {
   // For each word of a copy that a sentence has moved into, its original's latest attempt.
   originals: Map<Origin, Attempt> = Map(),
 
-  // Each rival's first letter, with the deleted word that it may be a mend of.
-  rivals: List<(Serial, Episode)> = [],
+  rivals: List<(Serial, Rival)> = [],  // Each with its first letter.
 
-  // By its first letter, all the tries at each rival that's known to become a mend.
+  // By its first letter, all the tries at each rival that its first try didn't settle.
   late_mends: Map<Serial, List<Attempt>> = Map(),
 }
 
@@ -166,12 +165,10 @@ fn track(
 
 fn Tracker.find_late_mends(self) -> Map<Serial, List<Attempt>> {
   var found = Map<Serial, List<Attempt>>()
-  for (letter, deleted) in @rivals {
+  for (letter, rival) in @rivals {
     origin = @origins[letter] else panic("a word's letter is written for an attempt")
     tries = @episodes[origin.episode].attempts[origin.attempt..]
-    if tries.size > 1 and echoes.is_mended_by(deleted, tries, @flagged, @known) {
-      found[letter] = tries
-    }
+    if rival.is_changed_by(tries, @flagged, @known) { found[letter] = tries }
   }
 
   found
@@ -698,7 +695,7 @@ fn Tracker.pair(
 ) -> Pairing {
   gone = deleted.map(id => @episodes[id])
   spellings = new.map(word => episodes.normalize(word.spelling))
-  var rivals = List<(Serial, Episode)>()
+  var rivals = List<(Serial, Rival)>()
   pairing = echoes.pair(gone, spellings, partly_deleted, @flagged, @known, (was, now) => {
     var rival = Rival {
       deleted: gone[was],
@@ -709,7 +706,7 @@ fn Tracker.pair(
     rival.deleted.attempts[gone[was].attempts.size - 1] = @last_try(deleted[was])
     if new[now].indexes.first_where(index => writing.span.has(index)) is some(index) {
       letter = Serial(@origins.size - (writing.span.end - index))
-      rivals.push((letter, rival.deleted))
+      rivals.push((letter, rival))
       if @late_mends.get(letter) is some(tries) { rival.tries = tries }
     }
 
