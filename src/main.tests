@@ -966,3 +966,20 @@ test "a later word takes over the tries only if it puts the old spelling right" 
       """
   })
 }
+
+test "a misplaced space is no fight, and takes away no fluency" with scenarios {
+  var student = drafting("My frend <friend came. My friend sat. My friend ate. My friend left. ")
+  student.press("We went toschool today. It was beau tiful there. I saw myfriend ")
+  student.press_after("went to", " ")
+  student.press_after("beau", ">")
+  student.accept("myfriend", "my friend")
+  student.press("go.")
+  with_tool(() => {
+    expect printed("practice", [student]) == fights + """
+      Words that come easily now
+      --------------------------
+        friend: once a fight, and since then typed straight off 3 times
+
+      """
+  })
+}
