@@ -36,6 +36,8 @@
   One unexplained mistake is enough if the word needed help, was flagged or is a well-known hard one.
 - Three slips in one word are a fight, and so are two in an unknown word that's then replaced. A slip
   that makes a sound-alike ("buy" for "by") is spelling.
+- A misplaced space that's put right adds nothing to a word's other slips, mistakes or pauses. The word that
+  it's shown under in `attempts` doesn't count as typed straight off.
 - Pauses alone don't mark a word that's then just deleted.
 - Changing case, a number or an ending (walks to walked), or swapping one known word for another,
   isn't spelling. Swapping words that sound alike (their, there) is.

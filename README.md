@@ -141,6 +141,16 @@ That's a guess, and it has limits.
 - A real mend passes for a replacement if your spelling was nearer to another hard word. So if you meant
   "different" by "diffrence", you aren't given it to practice.
 
+## Misplaced spaces
+Adding, removing or moving only a space is at most a finger slip, whether you type it or accept a suggestion.
+If you mend a misspelling there too ("myfrend" to "my friend"), that's a fight, with just the word that was
+misspelled.
+
+That has limits.
+- Words that are really written together or apart ("alot", "no where") are slips too, and aren't taught.
+- If you move a letter across a space in two goes, and the first leaves a word looking mended ("withe
+  veryone" to "with veryone") or adds the letter ("t oschool" to "to oschool"), each go is judged by itself.
+
 ## When the old spelling comes again
 If you delete a word, and what you type in its place makes a fight or a finger slip, it does so even if the
 old spelling follows. So deleting "to " and typing "too hot to play" is a fight. The later "to" is a word

@@ -39,6 +39,7 @@ fn with_deletions_first(history: [Stroke], flagged: Set<Text>, known: Lexicon) -
     draft = Draft { written, text }
     for pair in pairs_at(draft, change) {
       if is_retry(draft, pair, change, flagged, known)
+          and not (history.get(done) is some(next) and only_moves_a_space(change, next.change))
           and delete_first(edit ordered, draft, pair, change) {
         is_changed = true
         return
@@ -84,6 +85,25 @@ fn is_retry(draft: Draft, pair: Pair, deletion: Edit, flagged: Set<Text>, known:
   was = Attempt { spelling: wrong, is_finished: true }
   (is_recased or retyping.is_put_right(was, right, flagged, known))
     and not takes_its_sentence(draft, pair, deletion, began)
+    and not is_only_respaced(draft, pair)
+}
+
+// The old word is the new one run together with its neighbor, as "abeautiful" is.
+fn is_only_respaced(draft: Draft, pair: Pair) -> Bool {
+  front = draft.skip_back(draft.skip_back(pair.right.start, is_space), is_in_word)
+  back = draft.skip(draft.skip(pair.right.end, is_space), is_in_word)
+  wrong = normalize(spelling_in(draft, pair.wrong))
+  [Span { ..pair.right, start: front }, Span { ..pair.right, end: back }].any(both => {
+    both != pair.right and normalize(spelling_in(draft, both)).replace(" ", "") == wrong
+  })
+}
+
+// The deleted letters are typed straight back, as when "fur iousis" becomes "furious is".
+fn only_moves_a_space(deletion: Edit, next: Edit) -> Bool {
+  next.position == deletion.position
+    and next.inserted != deletion.removed
+    and next.inserted.filter(char => not is_space(char))
+      == deletion.removed.filter(char => not is_space(char))
 }
 
 fn spelling_in(draft: Draft, span: Span) -> Text {

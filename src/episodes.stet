@@ -12,6 +12,10 @@ pub data Attempt {
   is_flagged: Bool = false,
   began: Moment = Moment.epoch(),  // None of its letters is older than this.
   ended: Moment = Moment.epoch(),
+
+  // If it turned out to have a misplaced space, the normalized letters that were for this word.
+  meant: Text? = none,
+  was_respaced: Bool = false,  // What became of it was a change of spaces, and so no mend.
 }
 
 pub type Fate =
@@ -24,6 +28,7 @@ pub data Episode {
   last_touched: Moment,
   attempts: List<Attempt> = [],
   fate: Fate = :removed,
+  was_parted: Bool = false,  // It once had letters of another word, with no space between.
 }
 
 // The form in which words are compared: neither case nor the style of apostrophe is spelling.
@@ -34,7 +39,8 @@ pub fn differ_only_in_case(one: Str, other: Str) -> Bool {
     and unicode.nfc(one).replace("’", "'") != unicode.nfc(other).replace("’", "'")
 }
 
-pub fn Attempt.word(self) -> Text { normalize(@spelling) }
+pub fn Attempt.word(self) -> Text { @meant else @as_written() }
+pub fn Attempt.as_written(self) -> Text { normalize(@spelling) }
 
 pub fn Episode.latest(self) -> read Attempt {
   @attempts.last() else panic("an episode begins with an attempt")
@@ -58,18 +64,22 @@ pub fn Episode.record(edit self, attempt: Attempt, known: Lexicon) {
   claim @attempts.last() is some(latest) and latest.spelling == attempt.spelling
   claim before.size <= @attempts.size <= before.size + 1
   claim @attempts[..@attempts.size - 1] == before[..@attempts.size - 1]
-  claim if before.last() is some(was) and was.is_finished and was.word() != attempt.word() {
+  claim if before.last() is some(was)
+      and was.is_finished
+      and was.as_written() != attempt.as_written() {
     @attempts == before + [attempt]
   }
 
   // Writing the same word again with no pause, as a move does, is no new effort.
-  claim if before.last() is some(was) and was.word() == attempt.word() and attempt.pauses == 0 {
+  claim if before.last() is some(was)
+      and was.as_written() == attempt.as_written()
+      and attempt.pauses == 0 {
     @attempts.size == before.size and @attempts.last()?.ended == was.ended
   }
 
   has_retries = @attempts.size > 1
   if edit @attempts.last() is some(latest) {
-    if latest.word() == attempt.word() {
+    if latest.as_written() == attempt.as_written() {
       latest.spelling = attempt.spelling
       latest.pauses += attempt.pauses
       if attempt.pauses > 0 { latest.ended = attempt.ended }  // Moving or tidying it is no effort.
@@ -93,5 +103,6 @@ fn Attempt.carries_on(self, earlier: Attempt) -> Bool {
   @kind == :typed
     and earlier.kind == :typed
     and not earlier.is_finished
+    and earlier.meant is none
     and @word().starts_with(earlier.word())
 }

@@ -12,8 +12,8 @@ pub spec fn is_sole_holder(cells: [Cell], words: [Word], number: Int, id: Episod
     and every other in 0..words.size { holds(cells, words[other], id) == (other == number) }
 }
 
-// Each episode goes on in the word that holds most of its letters.
-pub fn heirs(cells: [Cell], words: [Word]) -> List<EpisodeId?> {
+// Each episode goes on in the word that holds most of its letters. The favored ones choose first.
+pub fn heirs(cells: [Cell], words: [Word], favored: Set<EpisodeId>) -> List<EpisodeId?> {
   claim result.size == words.size
   claim every number, heir in result {
     if heir is some(id) { holds(cells, words[number], id) }
@@ -26,7 +26,7 @@ pub fn heirs(cells: [Cell], words: [Word]) -> List<EpisodeId?> {
   }
 
   shares = shares_of(cells, words)
-  ranked = shares.entry_list().sorted_by(entry => -entry.value)
+  ranked = shares.entry_list().sorted_by(entry => (not favored.has(entry.key.1), -entry.value))
   prove every share in ranked { shares.has(share.key) }
   prove every key: (Int, EpisodeId) {
     if shares.has(key) {

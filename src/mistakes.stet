@@ -28,7 +28,7 @@ pub fn classify(attempt: Attempt, word: Str, known: Lexicon) -> Mistake? {
   claim if attempt.word() == word or attempt.kind != :typed { result is none }
 
   typed = attempt.word()
-  if attempt.kind != :typed or typed == word { return none }
+  if attempt.kind != :typed or typed == word or attempt.was_respaced { return none }
   if not attempt.is_finished and word.starts_with(typed) { return none }
   if lexicon.are_sound_alikes(typed, word) { return :misspelling }
   if is_another_word(attempt, word, known) or is_false_start(attempt) { return none }

@@ -11,7 +11,7 @@ import ./sweeps { longest_short_word, most_letters_in_a_slip }
 const words_in_a_rewording = 3
 
 // How many places a retyped word may have moved.
-const reach = 3
+pub const reach = 3
 
 // A spelling that differs from a word by more than this percentage may well be another word.
 const most_difference_for_a_miss = 25
@@ -206,7 +206,12 @@ fn is_carried_on_by(earlier: aims.Aim, word: Str, known: Lexicon) -> Bool {
 }
 
 // "frend" sounds like "frowned" too, but it's nearer to "friend".
-fn is_plainly_mended_by(was: Attempt, spelling: Str, flagged: Set<Text>, known: Lexicon) -> Bool {
+pub fn is_plainly_mended_by(
+  was: Attempt,
+  spelling: Str,
+  flagged: Set<Text>,
+  known: Lexicon,
+) -> Bool {
   (typed, now) = (was.word(), episodes.normalize(spelling))
   if lexicon.are_sound_alikes(typed, now) { return is_put_right(was, spelling, flagged, known) }
   found = likeness.compare(typed, now, was.is_finished) else return false

@@ -14,6 +14,7 @@ import ./retyping { Pairing }
 import ./rewrites { Scrap }
 import ./sentences
 import ./sequels { Sequel, Trails }
+import ./spacing { Respacing }
 import ./strokes { Stroke }
 
 type Tracker {
@@ -503,7 +504,12 @@ fn Tracker.notice_mend(edit self, caret: Size) {
   [word] = @page.words(span) else return
   last_letter = @page.cells[word.indexes[word.indexes.size - 1]]
   id = last_letter.episode else panic("an older letter has an episode")
-  if retyping.puts_right(@last_try(id), word.spelling, @known) { @reread(span, no_writing()) }
+  is_joined_up = @page.cells[word.indexes[0]].episode != id
+    and @known.is_word(episodes.normalize(word.spelling))
+    and not spacing.find(@page.cells, span, [word], no_writing().span, @episodes, @known).is_empty()
+  if is_joined_up or retyping.puts_right(@last_try(id), word.spelling, @known) {
+    @reread(span, no_writing())
+  }
 }
 
 fn no_writing() -> Writing {
@@ -550,14 +556,20 @@ spec fn is_return_to(cells: [Cell], words: [Word], gap: Span, number: Int, id: E
 fn Tracker.reread(edit self, span: Span, writing: Writing) {
   claim @page.text() == (old @page).text()
 
-  (ids, has_new_word) = @read_words(span, @page.words(span), writing)
+  words = @page.words(span)
+  respaced = spacing.find(@page.cells, span, words, writing.span, @episodes, @known)
+  (ids, has_new_word) = @read_words(span, words, respaced, writing)
   proof page.same_writing_reads_the_same(@page.cells, old @page.cells)
 
   // Deleted words stay on the page until a new word has had the chance to take their place.
-  standing = Set.of(ids)
+  standing = Set.of(ids + old_words_of(respaced))
   @page.erase(span, (index, cell) => {
     (has_new_word and writing.gap.has(index)) or (cell.episode is some(id) and standing.has(id))
   })
+}
+
+fn old_words_of(respaced: [Respacing]) -> List<EpisodeId> {
+  respaced.flat_map(group => group.was.map(piece => piece.index))
 }
 
 // Finds the episode of each word in the span, and records how it's spelled now. Returns those
@@ -566,6 +578,7 @@ fn Tracker.read_words(
   edit self,
   span: Span,
   words: [Word],
+  respaced: [Respacing],
   writing: Writing,
 ) -> (List<EpisodeId>, Bool) {
   proved require page.are_words_in(words, @page.cells, span)
@@ -585,7 +598,7 @@ fn Tracker.read_words(
     }
   }
 
-  (heirs, has_new_word) = @continued_episodes(words, writing)
+  (heirs, has_new_word) = @continued_episodes(words, respaced, writing)
   ids = @record_all(words, heirs, writing)
   @page.assign(span, words, ids)
   (ids, has_new_word)
@@ -594,6 +607,7 @@ fn Tracker.read_words(
 fn Tracker.continued_episodes(
   edit self,
   words: [Word],
+  respaced: [Respacing],
   writing: Writing,
 ) -> (List<EpisodeId?>, Bool) {
   claim result.0.size == words.size
@@ -603,10 +617,52 @@ fn Tracker.continued_episodes(
     }
   }
 
-  var heirs = inheritance.heirs(@page.cells, words)
+  // Of two halves that are joined, the one that was retried has more to carry on.
+  regrouped = Set.of(old_words_of(respaced))
+  retried = regrouped.filter(id => @episodes[id].attempts.size > 1)
+  var heirs = inheritance.heirs(@page.cells, words, retried)
   has_new_word = heirs.has(none)
-  if has_new_word { @continue_deleted(edit heirs, words, writing) }
+  for group in respaced { @follow_spaces(edit heirs, group, words, writing) }
+  if heirs.has(none) { @continue_deleted(edit heirs, words, regrouped, writing) }
   (heirs, has_new_word)
+}
+
+// Gives each respaced word an episode, whose earlier attempts count only by that word's letters.
+fn Tracker.follow_spaces(
+  edit self,
+  edit heirs: [EpisodeId?],
+  group: Respacing,
+  words: [Word],
+  writing: Writing,
+) {
+  claim identical(@page, old @page)
+  claim every number, heir in old heirs {
+    if heir is not none { heirs[number] == heir }
+  }
+
+  before = Map.of(group.was, piece => (piece.index, @episodes[piece.index]))
+  pairs = group.pairs(id => @episodes[id].attempts.size)
+  var free =
+    Set.of(before.keys()).filter(id => not group.now.any(piece => heirs[piece.index] == id))
+  for (place, source) in pairs {
+    number = group.now[place].index
+    if heirs[number] is none {
+      heirs[number] = if free.swap_remove(source) {
+        source
+      } else {
+        @begin_episode(words[number], writing)
+      }
+    }
+
+    id = heirs[number] else panic("it has just been given one")
+    own = if before.has(id) { id } else { source }
+    group.carry_over(place, own, before[own], edit @episodes[id], @known)
+  }
+
+  // The letters of the others have gone on in those, so nothing later can be a mend of them.
+  for id in free {
+    if edit @episodes[id].attempts.last() is some(latest) { latest.was_respaced = true }
+  }
 }
 
 fn Tracker.record_all(
@@ -644,14 +700,20 @@ fn Tracker.record_all(
 }
 
 // Gives the new words the episodes of the deleted words that they retry or replace.
-fn Tracker.continue_deleted(edit self, edit heirs: [EpisodeId?], words: [Word], writing: Writing) {
+fn Tracker.continue_deleted(
+  edit self,
+  edit heirs: [EpisodeId?],
+  words: [Word],
+  respaced: Set<EpisodeId>,
+  writing: Writing,
+) {
   claim every number, heir in old heirs {
     if heir is some(id) and not has_lost_letters(@page.cells, writing.gap, id) {
       heirs[number] == id
     }
   }
 
-  struck = @struck_episodes(writing.gap)
+  struck = @struck_episodes(writing.gap).difference(respaced)
   var new = List<Int>(), bitten = List<Int>(), standing = Set<EpisodeId>()
   for number, word in words {
     invariant every place in new { 0 <= place < heirs.size and heirs[place] is none }
@@ -666,10 +728,7 @@ fn Tracker.continue_deleted(edit self, edit heirs: [EpisodeId?], words: [Word], 
     }
   }
 
-  var deleted =
-    struck.keys().filter(id => not standing.has(id) and @episodes[id].fate != :rewritten)
-  rejoined = @rejoined(deleted, words, heirs)
-  deleted.retain(id => not rejoined.has(id))
+  deleted = struck.keys().filter(id => not standing.has(id) and @episodes[id].fate != :rewritten)
   pairing = @pair(deleted, new.map(number => words[number]), bitten.size, writing)
   for place, number in new {
     heirs[number] = pairing.predecessors[place].map(was => deleted[was])
@@ -715,28 +774,6 @@ fn Tracker.pair(
 
   @rivals.append(rivals)
   pairing
-}
-
-// The deleted words that were typed again as the end of the word before, as in "ele phant".
-fn Tracker.rejoined(
-  self,
-  deleted: [EpisodeId],
-  words: [Word],
-  heirs: [EpisodeId?],
-) -> Set<EpisodeId> {
-  if deleted.is_empty() { return Set() }
-  spellings = Set.of(words.map(word => episodes.normalize(word.spelling)))
-  var found = Set<EpisodeId>(), before = heirs[0]
-  for id in deleted {
-    if before is some(front)
-        and spellings.has(@episodes[front].latest().word() + @episodes[id].latest().word()) {
-      found.add(id)
-    }
-
-    before = id
-  }
-
-  found
 }
 
 // A word that has only been parted from another is as old as that one.

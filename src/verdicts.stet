@@ -70,7 +70,9 @@ fn weigh(aim: Aim, word: Str, known: Lexicon, was_replaced: Bool) -> Evidence {
   claim if not was_replaced and aim.last().word() == word { result.discarded < aim.attempts.size }
 
   found: List<Mistake> = aim.attempts.filter_map(attempt => mistakes.classify(attempt, word, known))
-  discarded = aim.attempts.filter(attempt => was_replaced or attempt.word() != word)
+  discarded = aim.attempts.filter(
+    attempt => not attempt.was_respaced and (was_replaced or attempt.word() != word)
+  )
   had_help = aim.attempts.any(attempt => attempt.is_flagged or attempt.kind != :typed)
   Evidence {
     slips: found.count(mistake => mistake == :slip),
@@ -284,7 +286,8 @@ fn judge_kept(aim: Aim, known: Lexicon) -> Verdict {
   word = aim.last().word()
   evidence = weigh(aim, word, known, was_replaced: false)
   if evidence.shows_a_fight() and not has_digit(word) { return :struggle }
-  if evidence.slips + evidence.unclear > 0 { :slip } else { :smooth }
+  had_a_space_wrong = aim.attempts[..aim.attempts.size - 1].any(tried => tried.meant is not none)
+  if evidence.slips + evidence.unclear > 0 or had_a_space_wrong { :slip } else { :smooth }
 }
 
 // Judges a word that isn't in the final text, and returns its spelling if that can be told.

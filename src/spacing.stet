@@ -1,0 +1,321 @@
+// Notices when words were only run together or broken apart, and says which of the old letters were
+// meant for each new word. A space is never part of a word's spelling.
+import ./episodes { Attempt, Episode, normalize }
+import ./lexicon { Lexicon }
+import ./likeness
+import ./mistakes
+import ./page { Cell, EpisodeId, Span, Word }
+import ./retyping { reach }
+
+// How many old words and new ones may be respaced together, if their letters were mended too.
+const shapes: List<(Size, Size)> = [(1, 2), (2, 1), (2, 2), (1, 3), (3, 1)]
+
+// Neighboring words whose letters are now those of other words, with the spaces elsewhere.
+pub data Respacing { was: List<Piece>, now: List<Piece> }
+
+pub data Piece {
+  index: Size,    // An old word's episode, or a new word's place among those that are being read.
+  letters: Text,  // Normalized.
+  follows_space: Bool,
+  is_finished: Bool,
+}
+
+// `words` are those in `span`, and `written` has the cells that were just put on the page.
+pub fn find(
+  cells: [Cell],
+  span: Span,
+  words: [Word],
+  written: Span,
+  followed: [Episode],
+  known: Lexicon,
+) -> List<Respacing> {
+  var found = List<Respacing>(), start = span.start, changed = List<Size>()
+  for number in 0..=words.size {
+    if number < words.size and not is_unchanged(cells, words[number], followed) {
+      changed.push(number)
+      continue
+    }
+
+    if not changed.is_empty() {
+      end = words.get(number)?.indexes.first() else span.end
+      was = old_pieces(cells, Span { start, end }, written, followed)
+      if not was.is_empty() {
+        found.append(match_up(was, new_pieces(cells, words, changed, written), known))
+      }
+
+      changed.clear()
+    }
+
+    if words.get(number)?.indexes.last() is some(last) { start = last + 1 }
+  }
+
+  found
+}
+
+fn is_unchanged(cells: [Cell], word: Word, followed: [Episode]) -> Bool {
+  cells[word.indexes[0]].episode is some(id) and followed[id].latest().spelling == word.spelling
+}
+
+// The words as they were last read, whether or not they've been struck out since.
+fn old_pieces(cells: [Cell], span: Span, written: Span, followed: [Episode]) -> List<Piece> {
+  var pieces = List<Piece>(), seen = Set<EpisodeId>(), between = List<Char>()
+  for index in span.start..span.end {
+    id = cells[index].episode else {
+      if not written.has(index) { between.push(cells[index].char) }
+      continue
+    }
+
+    if not seen.has(id) and followed[id].fate != :rewritten {
+      // The space has been rubbed out if the word in front was typed again, or pasted back. But the
+      // "k" that's typed in front of "nife" never had one.
+      had_space = between.is_empty()
+        and pieces.last() is some(front)
+        and (front.is_finished or followed[front.index].was_parted)
+      latest = followed[id].latest()
+      pieces.push(Piece {
+        index: id,
+        letters: latest.word(),
+        follows_space: is_spaces(between) or had_space,
+        is_finished: latest.is_finished,
+      })
+    }
+
+    seen.add(id)
+    between.clear()
+  }
+
+  pieces
+}
+
+fn new_pieces(cells: [Cell], words: [Word], numbers: [Size], written: Span) -> List<Piece> {
+  numbers.map(number => {
+    Word { spelling, indexes } = words[number]
+    follows_space = words.get(number - 1)?.indexes.last() is some(last)
+      and is_spaces(
+        cells[last + 1..indexes[0]].filter(cell => not cell.is_struck).map(cell => cell.char)
+      )
+    is_finished = indexes[indexes.size - 1] + 1 != written.end
+    Piece { index: number, letters: normalize(spelling), follows_space, is_finished }
+  })
+}
+
+fn is_spaces(between: [Char]) -> Bool {
+  not between.is_empty() and between.all(char => char.is_space())
+}
+
+fn match_up(was: [Piece], now: [Piece], known: Lexicon) -> List<Respacing> {
+  var found = List<Respacing>(), done = 0, free = 0, unmatched = 0
+  while done < was.size {
+    rest = was[done..]
+    near = Span {
+      start: free + max(unmatched - reach, 0),
+      end: min(free + unmatched + reach + 1, now.size),
+    }
+
+    best = first_match(near, place => same_letters(rest, now[place..], known))
+      else first_match(near, place => like_letters(rest, now[place..], known))
+    (place, (olds, news)) = best else {
+      (done, unmatched) = (done + 1, unmatched + 1)
+      continue
+    }
+
+    if olds + news > 2 {
+      found.push(Respacing { was: rest[..olds], now: now[place..][..news] })
+    }
+
+    (done, free, unmatched) = (done + olds, place + news, 0)
+  }
+
+  found
+}
+
+fn first_match(places: Span, matches: fn(Size) -> (Size, Size)?) -> (Size, (Size, Size))? {
+  for place in places.start..places.end {
+    if matches(place) is some(counts) { return (place, counts) }
+  }
+
+  none
+}
+
+// How many words from the front of each have the same letters, if any do.
+fn same_letters(was: [Piece], now: [Piece], known: Lexicon) -> (Size, Size)? {
+  var before = copy was[0].letters, after = copy now[0].letters, olds = 1, news = 1
+  while before != after {
+    if before.starts_with(after) {
+      next = try now.get(news)
+      if not next.follows_space { return none }
+      after.add(next.letters)
+      news += 1
+    } else if not after.starts_with(before) {
+      return none
+    } else if was.get(olds) is some(next) and next.follows_space {
+      before.add(next.letters)
+      olds += 1
+    } else {
+      // The old letters may have been broken off. But the "l" of "untill" didn't begin "lunch".
+      begun = now[news - 1].letters.size - (after.size - before.size)
+      is_run_on = news > 1 and begun > 1 and not known.is_word(before)
+      if was[olds - 1].is_finished or not (olds > 1 or is_run_on) { return none }
+      break
+    }
+  }
+
+  // In "of f" to "off fast", the second word has been typed again, and wasn't joined to the first.
+  last = was[olds - 1]
+  is_typed_again = olds > 1
+    and not last.is_finished
+    and now.get(news) is some(next)
+    and next.letters.starts_with(last.letters)
+  if is_typed_again { none } else { (olds, news) }
+}
+
+// The same, where a misspelling was mended along with the spaces.
+fn like_letters(was: [Piece], now: [Piece], known: Lexicon) -> (Size, Size)? {
+  if is_being_parted(was[0], now, known) { return (1, 2) }
+  costs = shapes.filter_map(((olds, news)) => {
+    if olds > was.size or news > now.size { return none }
+    some((try edits_if_respaced(was[..olds], now[..news], known), (olds, news)))
+  })
+
+  costs.min_by(cost => cost.0).map(cost => cost.1)
+}
+
+// The typing stopped in the second word, as it does for a slip in "toschool" to "to schp".
+fn is_being_parted(was: Piece, now: [Piece], known: Lexicon) -> Bool {
+  [first, second, ..] = now else return false
+  rest = was.letters.strip_prefix(first.letters) else return false
+  second.follows_space
+    and not second.is_finished
+    and rest.size > 1
+    and not known.is_word(was.letters)
+    and retyping.leads_to(Attempt { spelling: second.letters }, rest)
+    and lexicon.nearest_tricky(was.letters) is none
+}
+
+// Returns none unless moving the spaces explains the change better than leaving them does.
+fn edits_if_respaced(was: [Piece], now: [Piece], known: Lexicon) -> Int? {
+  if was.all(piece => known.is_word(piece.letters)) { return none }
+  if not (was[1..] + now[1..]).all(piece => piece.follows_space) { return none }
+  (before, words) = (letters_of(was), now.map(piece => piece.letters))
+  if mistakes.difference(before, words.join(""), true) is none { return none }
+
+  var edits = 0, as_spaced = 0
+  for number, share in share_out(before, words) {
+    tried = Attempt { spelling: share, is_finished: true }
+    if share != words[number]
+        and not retyping.is_plainly_mended_by(tried, words[number], Set(), known) {
+      return none
+    }
+
+    edits += edits_between(share, words[number])
+    if was.size == now.size {
+      as_spaced += edits_between(was[number].letters, words[number])
+    }
+  }
+
+  if was.size != now.size {
+    each_pair = was.flat_map(piece => words.map(word => edits_between(piece.letters, word)))
+    as_spaced = each_pair.min() else panic("there are words on both sides")
+  }
+
+  // "beleive" is a try at "believe", and not at "be alive".
+  is_one_word =
+    was.size == 1 and lexicon.nearest_tricky(before) is some((fewest, _)) and fewest <= edits
+  if 0 < edits < as_spaced and not is_one_word { edits } else { none }
+}
+
+fn letters_of(pieces: [Piece]) -> Text { pieces.map(piece => piece.letters).join("") }
+
+fn edits_between(one: Str, other: Str) -> Int {
+  likeness.edits_between(one.char_list(), other.char_list())
+}
+
+// Cuts the letters into a share for each word.
+fn share_out(letters: Str, words: [Text]) -> List<Text> {
+  claim result.size == words.size
+
+  var shares = List<Text>(), rest = letters
+  for number, word in words {
+    share = first_share(rest, word, words[number + 1..].join(""))
+    rest = rest[share.size..]
+    shares.push(share)
+  }
+
+  shares
+}
+
+// A spare letter between two words goes with the first, as in "untillthen".
+fn first_share(letters: Str, word: Str, later: Str) -> Text {
+  if letters.strip_suffix(later) is some(front) { return front }
+  if letters.starts_with(word) { return word }
+  (typed, wanted, others) = (letters.char_list(), word.char_list(), later.char_list())
+  costs = List.filled_by(typed.size + 1, size => {
+    likeness.edits_between(typed[..size], wanted) + likeness.edits_between(typed[size..], others)
+  })
+
+  Text.from_chars(typed[..costs.find_min_by(cost => cost) else panic("the share may be empty")])
+}
+
+// Each new word's place, with the old word that it most likely comes from. Where there's a choice,
+// the longest new word comes first, and the old word is the one with the most tries.
+pub fn Respacing.pairs(self, tries: fn(EpisodeId) -> Int) -> List<(Size, EpisodeId)> {
+  main = @was.min_by(piece => (-tries(piece.index), -piece.letters.size)) else panic("it has words")
+  pairs = List.filled_by(@now.size, place => {
+    (Size(place), if @was.size == @now.size { @was[place].index } else { main.index })
+  })
+
+  pairs.sorted_by(pair => -@now[pair.0].letters.size)
+}
+
+// Turns the attempts at an old word into tries at the new word in this place. A new word's episode
+// gets them only if its own letters were wrong.
+pub fn Respacing.carry_over(
+  self,
+  place: Size,
+  id: EpisodeId,
+  source: Episode,
+  edit heir: Episode,
+  known: Lexicon,
+) {
+  if @now.size > 1 { heir.was_parted = true }
+  if is_won(source, known) { return }
+  tries = @tries_at(place, id, source.attempts)
+  if heir.attempts == source.attempts {
+    heir.attempts.replace_range(heir.attempts.size - tries.size, heir.attempts.size, tries)
+  } else if heir.attempts.is_empty()
+      and tries.any(tried => not @now[place].letters.starts_with(tried.word())) {
+    heir.attempts = tries.map(tried => Attempt { ..tried, pauses: 0 })
+  }
+}
+
+// The last few attempts, as far back as they had the same spaces.
+fn Respacing.tries_at(self, place: Size, id: EpisodeId, attempts: [Attempt]) -> List<Attempt> {
+  words = @now.map(piece => piece.letters)
+  word = words[place]
+  var tries = List<Attempt>()
+  for attempt in reverse attempts {
+    letters =
+      @was.map(piece => if piece.index == id { attempt.word() } else { piece.letters }).join("")
+    is_latest = tries.is_empty()
+    if not is_latest and mistakes.difference(letters, words.join(""), true) is none { break }
+    share = share_out(letters, words)[place]
+    if not is_latest and edits_between(share, word) >= edits_between(attempt.word(), word) { break }
+    tries.push(Attempt {
+      ..attempt,
+      meant: share,
+      is_finished: place + 1 < words.size or @was[@was.size - 1].is_finished,
+      was_respaced: attempt.was_respaced or (is_latest and share == word),
+    })
+  }
+
+  tries.reversed()
+}
+
+// Its fight is with the word that it had become, whatever spaces are then put into it or beside it.
+fn is_won(episode: Episode, known: Lexicon) -> Bool {
+  word = episode.latest().word()
+  known.is_word(word)
+    and episode.attempts.any(
+      tried => mistakes.classify(tried, word, known) is some(:misspelling | :unclear)
+    )
+}
