@@ -983,3 +983,33 @@ test "a misplaced space is no fight, and takes away no fluency" with scenarios {
       """
   })
 }
+
+test "going back to the first spelling leaves the fight" with scenarios {
+  var student = drafting("I beleive <believe <beleive you.")
+  if each(false, true) { student.flag("beleive") }
+  expected = practicing + """
+    ie and ei
+      believe         bel[ie]ve           3 tries
+      Tip: It's often ie, and often ei after c.
+
+    """
+  with_tool(() => {
+    expect printed("practice", [student]) == expected
+    expect practice_with("volcano", [student])
+      == "{expected}\n{second_look}\n  believe (a guess): you wrote \"beleive\"\n"
+  })
+}
+
+test "and takes away the word's fluency" with scenarios {
+  first = drafting("My frend <friend came. My friend sat. My friend ate. My friend left. ")
+  var later = drafting("My freind <friend <freind came.")
+  later.flag("freind")
+  with_tool(() => {
+    expect printed("practice", [first, later]) == practicing + """
+      ie and ei
+        friend          fr[ie]nd            5 tries
+        Tip: It's often ie, and often ei after c.
+
+      """
+  })
+}
