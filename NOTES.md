@@ -47,6 +47,8 @@
   If the program doesn't know the word and it lost letters (phone to phoning), or the checker objects to
   either form, its attempts count as attempts at the word that was handed in, and a fight stays one. The
   endings are -s, -'s, -ed, -ing, -er, -est, -ly, -ful, -less, -ment, -ness and -ship.
+- A word that went back to its misspelling, by typing or by Undo, and was then replaced or deleted is set
+  aside or practiced as if it had stayed right. It's no guess.
 - Deleting letters, or adding some at a word's front, makes an attempt once something is typed in or
   beside the word, or the log ends. If it puts a misspelling right, moving the caret away is enough,
   except where an unknown word has only lost its end.
@@ -136,8 +138,9 @@
   apostrophe comes before a, and accented letters come after z.
 - A guess that's only known with capitals is shown as it's listed, and as "Egypt" sooner than "EGYPT".
 - A fight that ends in a leftover is a fight with its guess, if that's a well-known hard word or has eight
-  letters or more. Any other is to be looked up. A fight also ends in a leftover if its last spelling
-  would have been one, and I only added an ending ("fosel", "fossel", "fossels").
+  letters or more. Any other is to be looked up, unless I'd put it right and gone back. A fight also ends
+  in a leftover if its last spelling would have been one, and I only added an ending ("fosel", "fossel",
+  "fossels").
 - A guess is marked as one unless I've written the word right, and didn't reword that or delete its sentence.
 - Only uses that I began after typing a leftover count toward its guess's fluency. Moving a leftover,
   changing its case or typing it again in its place isn't typing a new one.

@@ -88,7 +88,7 @@ text. Say that "fossil" is listed, and you change "nesesary" to "necesary", and 
 - The guess is the known word that's fewest edits away: at most two, or one for under five letters. A
   set-aside word that would have no guess gets one in the same way.
 - A fight that ends in a leftover is a fight with its guess, if that's a well-known hard word or has eight
-  letters or more. Any other is to be looked up.
+  letters or more. Any other is to be looked up, unless you'd put it right and gone back.
 - A leftover restarts its guess's fluency, even if it was no fight.
 
 That has limits.
@@ -150,6 +150,14 @@ That has limits.
 - Words that are really written together or apart ("alot", "no where") are slips too, and aren't taught.
 - If you move a letter across a space in two goes, and the first leaves a word looking mended ("withe
   veryone" to "with veryone") or adds the letter ("t oschool" to "to oschool"), each go is judged by itself.
+
+## Going back to a misspelling
+If putting an unknown spelling right was a fight with a known word, going back to that spelling leaves it a
+fight with that word, and every try counts. So "beleive", "believe" and "beleive" again gives you "believe" to
+practice, with 3 tries, flagged or not. With a word list, "beleive" is a leftover too.
+
+That needs the very spelling that you had before, and a word that the program knows. Otherwise what you hand
+in is taken to be right, as usual.
 
 ## When the old spelling comes again
 If you delete a word, and what you type in its place makes a fight or a finger slip, it does so even if the

@@ -1,6 +1,6 @@
 // Sorts an episode's attempts by the word that each was aiming at. In "beu, buet, nice" there are
 // two aims, and the first was given up.
-import ./episodes { Attempt, Episode }
+import ./episodes { Attempt }
 import ./lexicon { Lexicon }
 import ./mistakes
 
@@ -13,18 +13,23 @@ pub fn Aim.last(self) -> read Attempt { @attempts[@attempts.size - 1] }
 
 // The aims are in the order of their last attempts, so the last is the one that the episode ends
 // on.
-pub fn of(episode: Episode, known: Lexicon) -> List<Aim> {
-  claim if episode.attempts is [only] { result is [aim] and aim.attempts == [only] }
-  claim result.sum(aim => aim.attempts.size) == episode.attempts.size
+pub fn of(attempts: [Attempt], known: Lexicon) -> List<Aim> {
+  claim if attempts is [only] { result is [aim] and aim.attempts == [only] }
+  claim result.sum(aim => aim.attempts.size) == attempts.size
 
   // Working backward meets each word's best spelling first.
   var aims = List<Aim>(), current = 0
-  for index, attempt in reverse episode.attempts {
-    was_corrected = episode.attempts.get(index + 1) is some(next) and next.kind == :suggested
-    if not was_corrected { current = closest(aims, attempt, known) else aims.size }
+  for index, attempt in reverse attempts {
+    was_corrected = attempts.get(index + 1) is some(next) and next.kind == :suggested
+    so_far = attempts[..=index]
+    if not was_corrected {
+      current = undone_by(aims, so_far, known) else closest(aims, attempt, known) else aims.size
+    }
+
     if current >= aims.size {
       aims.push(Aim { attempts: [attempt] })
-    } else if is_mended_on_the_way(attempt, aims[current], known) {
+    } else if is_mended_on_the_way(attempt, aims[current], known)
+        and not goes_back_to(aims[current], so_far, known) {
       mended = aims[current].attempts.remove(0)
       aims.push(Aim { attempts: [attempt, mended] })
       current = aims.size - 1
@@ -34,6 +39,22 @@ pub fn of(episode: Episode, known: Lexicon) -> List<Aim> {
   }
 
   aims.reversed()
+}
+
+// It ends on an unknown spelling that's among these earlier attempts.
+fn goes_back_to(later: Aim, earlier: [Attempt], known: Lexicon) -> Bool {
+  word = later.last().word()
+  not known.is_word(word) and earlier.any(attempt => attempt.word() == word)
+}
+
+// If the last of these attempts is a suggestion, the aim that went back on it, however little the
+// two look alike.
+fn undone_by(aims: [Aim], so_far: [Attempt], known: Lexicon) -> Int? {
+  claim if aims.is_empty() { result is none }
+
+  [.., corrected, suggestion] = so_far else return none
+  if suggestion.kind != :suggested or not known.is_word(suggestion.word()) { return none }
+  aims.find_last_where(aim => goes_back_to(aim, [corrected], known))
 }
 
 // In "frend, friend, friendly" the first was aiming at the second, which was then changed.

@@ -105,7 +105,7 @@ pub fn is_mended_by(was: Episode, tries: [Attempt], flagged: Set<Text>, known: L
 
 // The attempts at the word that the episode ends on, or none at all if they have no mistake.
 fn mend_of(episode: Episode, known: Lexicon) -> List<Attempt> {
-  aim = aims.of(episode, known).last() else panic("an episode begins with an attempt")
+  aim = aims.of(episode.attempts, known).last() else panic("an episode begins with an attempt")
   word = aim.last().word()
   if aim.attempts.all(attempt => mistakes.classify(attempt, word, known) is none) { return [] }
   aim.attempts

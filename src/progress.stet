@@ -247,7 +247,11 @@ pub fn key(finding: Finding) -> Text {
 
 // The right spelling, if the student got as far as having it on the page.
 fn confirmed_spelling(finding: Finding) -> Text? {
-  if finding.spelling == finding.last().spelling { finding.spelling } else { none }
+  if finding.went_back or finding.spelling == finding.last().spelling {
+    finding.spelling
+  } else {
+    none
+  }
 }
 
 fn standing(history: [Finding], lapses: Lapses) -> Standing {

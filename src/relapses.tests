@@ -68,3 +68,10 @@ test "going back makes no fight of a slip, or of a word that was right at first"
   expect marks_of(drafting("I saw {each("teh <the <teh", "wrold <world <wrold")} go.")) == []
   expect marks_of(drafting("I saw a house <horse <house go.")) == []
 }
+
+test "Undo may bring the misspelling back" {
+  var student = drafting("I beleive <believe ")
+  student.cut("believe ")
+  student.paste("beleive ")
+  expect marks_of(student) == ["struggle  beleive → believe → beleive (pasted)"]
+}

@@ -185,7 +185,7 @@ fn is_retry(latest: Attempt, now: Text, known: Lexicon) -> Bool {
 // Whether a later word, with these tries, ends up as the deleted one: put right, finished, or with
 // another ending. `flagged` has the spellings that the log flags.
 pub fn ends_up_as(deleted: Episode, tries: [Attempt], flagged: Set<Text>, known: Lexicon) -> Bool {
-  earlier = aims.of(deleted, known).last() else panic("an episode begins with an attempt")
+  earlier = aims.of(deleted.attempts, known).last() else panic("an episode begins with an attempt")
   for done, next in tries {
     word = next.word()
     is_broken_off = not next.is_finished and not known.is_word(word) and done + 1 < tries.size

@@ -40,6 +40,7 @@ pub fn for_leftovers(take findings: List<Finding>, left: Leftovers, sieve: Sieve
 // In "fosel, fossel, fossels" the first two are judged by themselves, but end in the third.
 fn ended_in(finding: Finding, left: Leftovers, sieve: Sieve) -> read Leftover? {
   if finding.verdict is not :smooth | :slip | :struggle { return none }
+  if finding.went_back { return none }  // It had its right spelling, so there's nothing to guess.
   last = finding.last()
   if left.has(last.spelling) { return left.by_word.get(last.word()) }
 

@@ -29,6 +29,7 @@ pub data Finding {
   began: Moment,
   ended: Moment,
   successor: Text?,  // The other word, or other form of it, that stands in its place in the end.
+  went_back: Bool = false,  // It was put right, but ends on the misspelling that it had before.
 } where attempts.size > 0
 
 pub fn Finding.last(self) -> read Attempt { @attempts[@attempts.size - 1] }
@@ -140,10 +141,9 @@ pub fn judge(episode: Episode, known: Lexicon) -> List<Finding> {
 
     (verdict, spelling): (Verdict, Text?) = match episode.fate {
       :rewritten => (:rewritten, none)
-      :kept if index == targets.size - 1 and was_fought =>
-        (:struggle, trusted_spelling(aim.last(), known))
+      :kept if index == targets.size - 1 and was_fought => (:struggle, trusted_spelling(aim, known))
       :kept if index == targets.size - 1 or lives_on_in(aim, episode.latest(), known) =>
-        (judge_kept(aim, known), trusted_spelling(aim.last(), known))
+        (judge_kept(aim, known), trusted_spelling(aim, known))
       :kept => judge_dropped(aim, episode.latest().spelling, known, had_successor: true)
       :removed => judge_dropped(aim, none, known, had_successor: index < targets.size - 1)
     }
@@ -163,6 +163,7 @@ pub fn judge(episode: Episode, known: Lexicon) -> List<Finding> {
       } else {
         none
       },
+      went_back: verdict.is_fight() and undone_mend(aim, known) is not none,
     })
   }
 
@@ -179,7 +180,7 @@ fn aims_with_endings_joined(episode: Episode, known: Lexicon) -> (List<Aim>, Boo
     result.0.last() is some(handed_in) and handed_in.attempts.size > 1 and had_other_ending(episode)
   }
 
-  targets = aims.of(episode, known)
+  targets = aims.of(episode.attempts, known)
   if episode.fate != :kept or episode.attempts.size < 3 or not had_other_ending(episode) {
     return (targets, false)
   }
@@ -257,9 +258,37 @@ fn lives_on_in(aim: Aim, final: Attempt, known: Lexicon) -> Bool {
   }
 }
 
-// What was handed in is taken to be right, unless the checker objected to it.
-fn trusted_spelling(final: Attempt, known: Lexicon) -> Text? {
+// What was handed in is taken to be right, unless it was put right or the checker objected to it.
+fn trusted_spelling(aim: Aim, known: Lexicon) -> Text? {
+  if undone_mend(aim, known) is some(right) { return right }
+  final = aim.last()
   if final.is_flagged and not known.is_word(final.word()) { none } else { final.spelling }
+}
+
+// In "beleive, believe, beleive", the known word that a fight had reached before it went back.
+fn undone_mend(aim: Aim, known: Lexicon) -> Text? {
+  claim if result is not none {
+    any attempt in aim.attempts[..aim.attempts.size - 1] { attempt.word() == aim.last().word() }
+  }
+
+  wrong = aim.last().word()
+  if aim.attempts.size < 3 or known.is_word(wrong) { return none }
+  first = try aim.attempts[..aim.attempts.size - 1].find_where(attempt => attempt.word() == wrong)
+  var seen = Set<Text>()
+  for end in reverse first + 1..aim.attempts.size {
+    right = aim.attempts[end]
+    if not known.is_word(right.word()) or seen.has(right.word()) { continue }
+    seen.add(right.word())
+
+    // It has to have been a fight with this word if the student had stopped there.
+    mend = aims.of(aim.attempts[..=end], known).last() else panic("it has attempts")
+    if mend.attempts.any(attempt => attempt.word() == wrong)
+        and judge_tries(mend, known) == :struggle {
+      return right.spelling
+    }
+  }
+
+  none
 }
 
 fn has_digit(word: Str) -> Bool { word.chars.any(char => char.is_digit()) }
@@ -283,6 +312,11 @@ fn judge_kept(aim: Aim, known: Lexicon) -> Verdict {
     }
   }
 
+  if undone_mend(aim, known) is not none { :struggle } else { judge_tries(aim, known) }
+}
+
+// Takes the last try to be the right one.
+fn judge_tries(aim: Aim, known: Lexicon) -> Verdict {
   word = aim.last().word()
   evidence = weigh(aim, word, known, was_replaced: false)
   if evidence.shows_a_fight() and not has_digit(word) { return :struggle }
@@ -317,6 +351,10 @@ fn judge_dropped(
   // Deleting a word says nothing about it, unless it was retried first or something took its place.
   if has_digit(last.word()) or (aim.attempts.size == 1 and not had_successor) {
     return (:reworded, none)
+  }
+
+  if undone_mend(aim, known) is some(right) {
+    return (if was_replaced { :given_up(replacement) } else { :struggle }, right)
   }
 
   if last.kind != :typed or known.is_word(last.word()) {
