@@ -1013,3 +1013,35 @@ test "and takes away the word's fluency" with scenarios {
       """
   })
 }
+
+test "a sentence with a spelling that was put right or set aside isn't given" with scenarios {
+  first = drafting(
+    "I Beleive my friend. My friend is beutiful. It was beutiful <nice. "
+      + "We went to the park with my friend."
+  )
+  later = drafting(
+    "My freind <friend is my best freind. I beleive <believe that we can all go there. "
+      + "We swam in the sea on Wensday <Wednesday after tea. "
+  )
+  with_tool(() => {
+    expect sentences_for([first, later]) == practicing + """
+      ie and ei
+        friend          fr[ie]nd            2 tries
+          Copy out: We went to the park with my friend.
+        believe         bel[ie]ve           2 tries
+          Copy out: I believe that we can all go there.
+        Tip: It's often ie, and often ei after c.
+
+      Silent letters
+        Wednesday       We[d]nesday         2 tries
+          Copy out: We swam in the sea on Wednesday after tea.
+        Tip: Say it the silly way, sounding every letter.
+
+      Words you set aside
+      -------------------
+      You reached for these, and they're still yours to use.
+        beautiful (a guess): you wrote "nice" instead
+
+      """
+  })
+}
