@@ -1045,3 +1045,59 @@ test "a sentence with a spelling that was put right or set aside isn't given" wi
       """
   })
 }
+
+// What happens to some spellings in a sentence, and which of them mustn't then be copied out.
+table Trouble    | keys: Str                         | wrong: Str              | fine: Str {
+  fight          | "beleive <believe"                | "beleive"               | "believe"
+  long_fight     | "crocadile <crokodile <crocodile" | "crocadile crokodile"   | "crocodile"
+  slip           | "wrold <world"                    | "wrold"                 | "world"
+  given_up       | "giraff <girafe <zebra"           | "giraff girafe"         | "zebra"
+  left_out       | "rinos <rhinoss <rynoser <"       | "rinos rhinoss rynoser" | ""
+  gone_back      | "sed <said <sed"                  | "sed"                   | "said"
+  slip_again     | "teh <the <teh"                   | "teh"                   | "the"
+  slip_replaced  | "hgouse <house <cabin"            | "hgouse"                | "house cabin"
+  new_ending     | "fone <phone <phoning"            | "fone"                  | "phone phoning"
+  run_together   | "toschool <to school"             | "toschool"              | "school"
+  sound_alike    | "there <their"                    | ""                      | "there their"
+  known_given_up | "wud <would <can"                 | "wud"                   | "would"
+  change_of_mind | "gentle <kind, strolls <strolled" | ""                      | "gentle strolls"
+  number         | "1984 <1985"                      | ""                      | "1984"
+}
+
+data Troubled { trouble: Trouble, is_in_later_log: Bool, is_deleted: Bool }
+
+test "a sentence is passed over just when it has an unknown spelling that was put right or set aside" (
+  drawn: List<Troubled>,
+  target: Trouble,
+  pick: u8,
+  is_shouted: Bool,
+) with scenarios {
+  spellings = "{target.wrong} {target.fine}".words().map(word => "{word}")
+  spelling = spellings[Int(pick) % spellings.size]
+  short = "My friend {if is_shouted { spelling.upper_ascii() } else { spelling }}."
+  var essays = [drafting("{short} We all went with my frend <friend. "), drafting("Hello. ")]
+  var is_ruled_out = false
+  for Troubled { trouble, is_in_later_log, is_deleted } in drawn.first_items(4) {
+    edit essay = essays[if is_in_later_log { 1 } else { 0 }]
+    start = essay.text.size
+    for change in drafting("Sam {trouble.keys}. ").edits {
+      essay.change(
+        :typed,
+        start + change.position,
+        change.removed.size,
+        Text.from_chars(change.inserted),
+      )
+    }
+
+    if is_deleted {
+      essay.change(:typed, start, essay.text.size - start, "")
+    } else if trouble.wrong.words().has(spelling) {
+      is_ruled_out = true
+    }
+  }
+
+  expected = if is_ruled_out { "We all went with my friend." } else { short }
+  with_tool(() => {
+    expect sentences_for(essays, "--all").contains("2 tries\n    Copy out: {expected}\n")
+  })
+}
