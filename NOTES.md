@@ -1,9 +1,7 @@
 # Notes
 
 ## Open questions about the spec
-- May a sentence to copy out have a leftover or a flagged spelling in it? The ticket for `--sentences`
-  doesn't rule that out, but copying "My friend saw a volcanoe." would teach "volcanoe", against rules 8
-  and 9. So today such a sentence is passed over for the next best, even if that leaves the word with none.
+None.
 
 ## Rules that must always hold
 1. Replaying my log gives my final text exactly. A log that doesn't add up is refused.
@@ -24,6 +22,8 @@
 12. A word that I had to mend never counts as typed straight off.
 13. `--sentences` only adds its "Copy out" lines, and without it no rule about them changes any answer.
 14. A sentence that I'm given is in one of my final texts, and has the word that it stands under.
+15. A word that I spelled right the first time is never blamed for another word's tries, or for a space.
+16. An unknown spelling that I put right or set aside is never given to me to copy out.
 
 ## Other rules that a user would notice
 - A pause is a wait inside a word of at least 2 seconds, and at least four times the student's usual
@@ -157,3 +157,5 @@
 - White space is all that Unicode calls so, including a no-break space.
 - A word that's a guess gets a sentence only if one has the guessed spelling.
 - A sentence with a leftover in it, or a flagged spelling that the program doesn't know, is never given.
+- A spelling was put right even if it was pasted, or its word was then replaced, deleted or changed back.
+  Changing a number or an ending puts nothing right. Every try at a set-aside word rules out its sentences.

@@ -46,6 +46,8 @@ Part of that list:
 - It has 3 to 20 words, and has the whole word, in any case and with either style of apostrophe. "Friend"
   will do for "friend", but "friends" and "friend's" won't.
 - It has no leftover, and no flagged spelling that the program doesn't know, since you'd be practicing those.
+- Nor has it an unknown spelling that you put right, in a fight or a slip, or set aside. That's in any case and
+  in any log that counts, but not in a deleted sentence. A known word ("there") rules nothing out.
 - You get the one with the fewest words, and a tie goes to the first by Unicode code points. If none will
   do, the word gets no such line.
 - It's printed as you wrote it, with its stops and the closing quotes or brackets straight after them. It's
@@ -53,9 +55,9 @@ Part of that list:
 
 That has limits.
 - A misspelling that the program can't see may be in the sentence. Without a word list, that's any that
-  no log flags.
+  no log flags, and that you never put right or set aside.
 - A short word list makes good words leftovers, so fewer sentences will do. A flagged name rules out its
-  sentences too.
+  sentences too, and so does a good word that the program doesn't know, once it's taken to be mended or set aside.
 - An abbreviation such as "Prof." cuts a sentence in two (see "Where a sentence ends").
 
 ## Word lists

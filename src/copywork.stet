@@ -1,10 +1,13 @@
 // Finds sentences of the student's own, for them to copy out by hand.
 import unicode
-import ./episodes { normalize }
+import ./episodes { Attempt, normalize }
 import ./leftovers { Leftovers }
+import ./lexicon { Lexicon }
+import ./mistakes
 import ./page
 import ./progress
 import ./stops
+import ./verdicts { Finding }
 
 const fewest_words = 3
 const most_words = 20
@@ -12,10 +15,10 @@ const most_words = 20
 // For each normalized word, the sentence to copy out.
 pub type Copywork = Map<Text, Text>
 
-// It has 3 to 20 words, and none of them is in doubt or a leftover.
-spec fn is_fit_to_copy(words: [Str], doubted: Set<Text>, left: Leftovers) -> Bool {
+// It has 3 to 20 words, and none of them is ruled out or a leftover.
+spec fn is_fit_to_copy(words: [Str], ruled_out: Set<Text>, left: Leftovers) -> Bool {
   3 <= words.size <= 20
-    and every word in words { not doubted.has(normalize(word)) and not left.has(word) }
+    and every word in words { not ruled_out.has(normalize(word)) and not left.has(word) }
 }
 
 spec fn has_word(sentence: Text, word: Text) -> Bool {
@@ -35,23 +38,75 @@ spec fn is_matched(rival: Text, chosen: Copywork) -> Bool {
   }
 }
 
-pub fn choose(final_texts: [Text], doubted: Set<Text>, left: Leftovers) -> Copywork {
+// The unknown spellings that the student put right or set aside, normalized.
+pub fn misspellings(findings: [Finding], known: Lexicon) -> Set<Text> {
+  // Every try at a word that was set aside is among them, and so is every mistake that was mended.
+  claim every finding in findings {
+    every index, tried in finding.attempts {
+      if finding.verdict != :rewritten
+          and not known.is_word(tried.word())
+          and (finding.verdict is :given_up(_)
+            or is_put_right(finding, index, tried.word(), known)) {
+        result.has(tried.word())
+      }
+    }
+  }
+
+  // Neither a known word nor a deleted sentence rules anything out.
+  claim every word in result {
+    not known.is_word(word) and any finding in findings {
+      finding.verdict != :rewritten
+        and any tried in finding.attempts { word == tried.word() or word == tried.as_written() }
+    }
+  }
+
+  var found = Set<Text>()
+  for finding in findings {
+    if finding.verdict == :rewritten { continue }
+    for index, tried in finding.attempts {
+      for word in [tried.word(), tried.as_written()] {
+        if known.is_word(word) or found.has(word) { continue }
+        if finding.verdict is :given_up(_) or is_put_right(finding, index, word, known) {
+          found.add(word)
+        }
+      }
+    }
+  }
+
+  found
+}
+
+// It may have been pasted, and its word may have been changed or dropped since. The spelling that a
+// word ends on is only wrong if it had been a known one.
+fn is_put_right(finding: Finding, index: Size, word: Text, known: Lexicon) -> Bool {
+  Attempt { kind, is_finished, is_flagged, .. } = finding.attempts[index]
+  tried = Attempt { spelling: word, is_finished, is_flagged }
+  is_last = word == finding.last().word()
+  kind != :suggested and finding.attempts[index + 1..].any(later => {
+    (not is_last or known.is_word(later.word()))
+      and not verdicts.has_digit(later.word())
+      and mistakes.classify(tried, later.word(), known) is not none
+  })
+}
+
+// `ruled_out` has normalized spellings.
+pub fn choose(final_texts: [Text], ruled_out: Set<Text>, left: Leftovers) -> Copywork {
   // A word's sentence is from a final text, has that word, and is fit to copy.
   claim every word, sentence in result {
     (any text in final_texts { sentences_in(text).has(sentence) })
       and has_word(sentence, word)
-      and is_fit_to_copy(page.words_in(sentence), doubted, left)
+      and is_fit_to_copy(page.words_in(sentence), ruled_out, left)
   }
 
   // No better sentence is passed over, and no word goes without if one will do.
   claim every text in final_texts {
     every rival in sentences_in(text) {
-      if is_fit_to_copy(page.words_in(rival), doubted, left) { is_matched(rival, result) }
+      if is_fit_to_copy(page.words_in(rival), ruled_out, left) { is_matched(rival, result) }
     }
   }
 
   sentences = final_texts.flat_map(text => sentences_in(text))
-  best_by_word(sentences.filter(sentence => will_do(sentence, doubted, left)))
+  best_by_word(sentences.filter(sentence => will_do(sentence, ruled_out, left)))
 }
 
 fn best_by_word(sentences: [Text]) -> Copywork {
@@ -96,11 +151,11 @@ fn offer(edit chosen: Copywork, sentence: Text) {
   }
 }
 
-// Copying a sentence out teaches every spelling in it, so none may be in doubt or a leftover.
-fn will_do(sentence: Str, doubted: Set<Text>, left: Leftovers) -> Bool {
+// Copying a sentence out teaches every spelling in it, so none may be ruled out or a leftover.
+fn will_do(sentence: Str, ruled_out: Set<Text>, left: Leftovers) -> Bool {
   words = page.words_in(sentence)
   fewest_words <= words.size <= most_words
-    and words.all(word => progress.is_trusted(word, doubted, left))
+    and words.all(word => progress.is_trusted(word, ruled_out, left))
 }
 
 // Each is as it's printed, on one line.

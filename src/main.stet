@@ -103,7 +103,7 @@ fn practice_list(files: [cli.File], options: Practice) -> Text {
 
   words = progress.words_to_list(findings, doubted, left)
   sentences = if options.sentences {
-    copywork.choose(final_texts, doubted, left)
+    copywork.choose(final_texts, doubted.union(copywork.misspellings(findings, known)), left)
   } else {
     Map<Text, Text>()
   }

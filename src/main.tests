@@ -1047,21 +1047,21 @@ test "a sentence with a spelling that was put right or set aside isn't given" wi
 }
 
 // What happens to some spellings in a sentence, and which of them mustn't then be copied out.
-table Trouble    | keys: Str                         | wrong: Str              | fine: Str {
-  fight          | "beleive <believe"                | "beleive"               | "believe"
-  long_fight     | "crocadile <crokodile <crocodile" | "crocadile crokodile"   | "crocodile"
-  slip           | "wrold <world"                    | "wrold"                 | "world"
-  given_up       | "giraff <girafe <zebra"           | "giraff girafe"         | "zebra"
-  left_out       | "rinos <rhinoss <rynoser <"       | "rinos rhinoss rynoser" | ""
-  gone_back      | "sed <said <sed"                  | "sed"                   | "said"
-  slip_again     | "teh <the <teh"                   | "teh"                   | "the"
-  slip_replaced  | "hgouse <house <cabin"            | "hgouse"                | "house cabin"
-  new_ending     | "fone <phone <phoning"            | "fone"                  | "phone phoning"
-  run_together   | "toschool <to school"             | "toschool"              | "school"
-  sound_alike    | "there <their"                    | ""                      | "there their"
-  known_given_up | "wud <would <can"                 | "wud"                   | "would"
-  change_of_mind | "gentle <kind, strolls <strolled" | ""                      | "gentle strolls"
-  number         | "1984 <1985"                      | ""                      | "1984"
+table Trouble    | keys: Str                         | wrong: Str            | fine: Str {
+  fight          | "beleive <believe"                | "beleive"             | "believe"
+  long_fight     | "crocadile <crokodile <crocodile" | "crocadile crokodile" | "crocodile"
+  slip           | "wrold <world"                    | "wrold"               | "world"
+  given_up       | "giraff <girafe <zebra"           | "giraff girafe"       | "zebra"
+  left_out       | "rinos <rhinoss <"                | "rinos rhinoss"       | ""
+  gone_back      | "sed <said <sed"                  | "sed"                 | "said"
+  slip_again     | "teh <the <teh"                   | "teh"                 | "the"
+  slip_replaced  | "hgouse <house <cabin"            | "hgouse"              | "house cabin"
+  new_ending     | "fone <phone <phoning"            | "fone"                | "phone phoning"
+  run_together   | "toschool <to school"             | "toschool"            | "school"
+  sound_alike    | "there <their"                    | ""                    | "there their"
+  known_given_up | "wud <would <can"                 | "wud"                 | "would"
+  change_of_mind | "gentle <kind, strolls <strolled" | ""                    | "gentle strolls"
+  number         | "1984 <1985"                      | ""                    | "1984"
 }
 
 data Troubled { trouble: Trouble, is_in_later_log: Bool, is_deleted: Bool }

@@ -291,7 +291,7 @@ fn undone_mend(aim: Aim, known: Lexicon) -> Text? {
   none
 }
 
-fn has_digit(word: Str) -> Bool { word.chars.any(char => char.is_digit()) }
+pub fn has_digit(word: Str) -> Bool { word.chars.any(char => char.is_digit()) }
 
 fn judge_kept(aim: Aim, known: Lexicon) -> Verdict {
   // Neither a word that's typed straight off nor one or two quickly mended slips make a fight.
