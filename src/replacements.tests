@@ -162,3 +162,10 @@ test "a later word is judged by what it becomes, and not by how it was broken of
   expect marks_of(typing("My freind <<<<<<<frend <<<<<<pal, a frenx<ch boy."))
     == [set_aside("freind → frend", "pal"), "finger slip  frenx → french"]
 }
+
+test "no word of the next sentence is a replacement, so deleting that leaves the fight" {
+  (keys, outcome) = each((".", ""), ("so!", ", replaced by \"so\""), ("\n", ""))
+  var student = drafting("Sam was rinos <rhinoss <{keys} Jo came home.")
+  if each(false, true) { student.cut("Jo came home.") }
+  expect marks_of(student) == ["set aside  rinos → rhinoss{outcome}"]
+}
