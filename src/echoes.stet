@@ -4,7 +4,7 @@ import ./aims
 import ./episodes { Attempt, Episode }
 import ./lexicon { Lexicon }
 import ./mistakes
-import ./retyping { Pairing }
+import ./retyping { Gap, Pairing }
 
 // A new word that may be a mend of a deleted one, though it stands in front of that word's old
 // spelling, or behind its replacement.
@@ -15,13 +15,13 @@ pub data Rival { deleted: Episode, tries: List<Attempt>, is_first_after_wipe: Bo
 pub fn pair(
   deleted: [Episode],
   words: [Text],
-  partly_deleted: Int,
+  gap: Gap,
   flagged: Set<Text>,
   known: Lexicon,
   rival_for: fn(Size, Int) -> Rival,
 ) -> Pairing {
   var mended = List<Size>()
-  var pairing = pair_without(mended, deleted, words, partly_deleted, flagged, known, rival_for)
+  var pairing = pair_without(mended, deleted, words, gap, flagged, known, rival_for)
   for was in 0..deleted.size {
     for now in pairing.places_before_repeat(was) {
       rival = rival_for(was, now)
@@ -30,7 +30,7 @@ pub fn pair(
 
       // It has to be a mend when the old spelling is taken for an unrelated word.
       mended.push(was)
-      other = pair_without(mended, deleted, words, partly_deleted, flagged, known, rival_for)
+      other = pair_without(mended, deleted, words, gap, flagged, known, rival_for)
       is_mend = if other.predecessors.has(was) {
         other.predecessors[now] == was
       } else {
@@ -54,12 +54,12 @@ fn pair_without(
   mended: [Size],
   deleted: [Episode],
   words: [Text],
-  partly_deleted: Int,
+  gap: Gap,
   flagged: Set<Text>,
   known: Lexicon,
   rival_for: fn(Size, Int) -> Rival,
 ) -> Pairing {
-  retyping.pair(deleted, words, partly_deleted, mended, known, (was, now) => {
+  retyping.pair(deleted, words, gap, mended, known, (was, now) => {
     rival = rival_for(was, now)
     retyping.ends_up_as(rival.deleted, rival.tries, flagged, known)
   })

@@ -25,13 +25,18 @@ pub data Pairing {
   is_rewording: Bool = false,
 }
 
-// `partly_deleted` counts the words at the edges, which the deletion only bit into. `mended` has
-// the indexes of the deleted words whose old spellings are only echoes. `takes_over` says whether a
-// new word may have a deleted one's tries, though another was typed in its place first.
+// The place that words were deleted from, and others typed in.
+pub data Gap {
+  partly_deleted: Int,  // The words at its edges, which the deletion only bit into.
+  in_sentence: Int,     // How many of the new words are in the deleted ones' sentence.
+}
+
+// `mended` has the indexes of the deleted words whose old spellings are only echoes. `takes_over`
+// says whether a new word may have a deleted one's tries, though it isn't the first in its place.
 pub fn pair(
   deleted: [Episode],
   words: [Text],
-  partly_deleted: Int,
+  gap: Gap,
   mended: [Size],
   known: Lexicon,
   takes_over: fn(Size, Int) -> Bool,
@@ -52,21 +57,26 @@ pub fn pair(
     first = pairing.free_place(was, (_, now) => not fillers.has(words[now])) else words.size
     retry = pairing.free_place(was, (_, now) => {
       word = words[now]
-      is_try = if now <= first { is_retry(latest, word, known) } else { takes_over(was, now) }
+      is_try = if now <= first and now < gap.in_sentence {
+        is_retry(latest, word, known)
+      } else {
+        takes_over(was, now)
+      }
+
       is_try and (not echoes.has(word) or mistakes.classify(latest, word, known) is not none)
     })
 
     if retry is some(now) { pairing.predecessors[now] = was } else { left.push(was) }
   }
 
-  if left.size + partly_deleted >= words_in_a_rewording and pairing.predecessors.has(none) {
+  if left.size + gap.partly_deleted >= words_in_a_rewording and pairing.predecessors.has(none) {
     return Pairing { ..pairing, predecessors: unchanged, is_rewording: true }
   }
 
   // The word that was fought with is the likeliest to have been replaced, and a filler the least.
   left.sort_by(index => (-deleted[index].attempts.size, fillers.has(spellings[index])))
-  pairing.link(edit left, (_, now) => not fillers.has(words[now]))
-  pairing.link(edit left, (_, _) => true)
+  pairing.link(edit left, (_, now) => now < gap.in_sentence and not fillers.has(words[now]))
+  pairing.link(edit left, (_, now) => now < gap.in_sentence)
   pairing
 }
 

@@ -10,7 +10,7 @@ import ./ledger { Serial }
 import ./lexicon { Lexicon }
 import ./moves { Move, Seeming }
 import ./page { Cell, EpisodeId, Page, Span, Word }
-import ./retyping { Pairing }
+import ./retyping { Gap, Pairing }
 import ./rewrites { Scrap }
 import ./sentences
 import ./sequels { Sequel, Trails }
@@ -729,7 +729,10 @@ fn Tracker.continue_deleted(
   }
 
   deleted = struck.keys().filter(id => not standing.has(id) and @episodes[id].fate != :rewritten)
-  pairing = @pair(deleted, new.map(number => words[number]), bitten.size, writing)
+  typed = new.map(number => words[number])
+  end = @end_of_sentence(deleted, writing)
+  gap = Gap { partly_deleted: bitten.size, in_sentence: typed.count(word => word.indexes[0] < end) }
+  pairing = @pair(deleted, typed, gap, writing)
   for place, number in new {
     heirs[number] = pairing.predecessors[place].map(was => deleted[was])
   }
@@ -745,17 +748,29 @@ fn Tracker.continue_deleted(
   }
 }
 
+// The first new stop ends the deleted words' sentence, unless some of them followed a stop too.
+fn Tracker.end_of_sentence(self, deleted: [EpisodeId], writing: Writing) -> Size {
+  struck = @page.in_span(writing.gap).filter(cell => cell.is_struck)
+  last = struck.find_last_where(cell => cell.episode is some(id) and deleted.last() == id) else 0
+  stop = @page.in_span(writing.span).find_where(cell => cell.is_stop())
+  if stop is some(offset) and not struck[..last].any(cell => cell.is_stop()) {
+    writing.span.start + offset
+  } else {
+    @page.cells.size
+  }
+}
+
 fn Tracker.pair(
   edit self,
   deleted: [EpisodeId],
   new: [Word],
-  partly_deleted: Int,
+  gap: Gap,
   writing: Writing,
 ) -> Pairing {
   gone = deleted.map(id => @episodes[id])
   spellings = new.map(word => episodes.normalize(word.spelling))
   var rivals = List<(Serial, Rival)>()
-  pairing = echoes.pair(gone, spellings, partly_deleted, @flagged, @known, (was, now) => {
+  pairing = echoes.pair(gone, spellings, gap, @flagged, @known, (was, now) => {
     var rival = Rival {
       deleted: gone[was],
       tries: [Attempt { spelling: new[now].spelling, is_finished: true }],
