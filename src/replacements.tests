@@ -169,3 +169,10 @@ test "no word of the next sentence is a replacement, so deleting that leaves the
   if each(false, true) { student.cut("Jo came home.") }
   expect marks_of(student) == ["set aside  rinos → rhinoss{outcome}"]
 }
+
+test "a fight stays if the old spelling or its mend came in the next sentence, which is deleted" {
+  later = "A {each("beutiful", "beautiful")} day."
+  var student = drafting("It was beutiful <nice. {later}")
+  student.cut(later)
+  expect marks_of(student) == [set_aside("beutiful", "nice")]
+}
