@@ -40,8 +40,18 @@ type Tracker {
 
   rivals: List<(Serial, Rival)> = [],  // Each with its first letter.
 
+  // Each deleted word that went on in the next sentence, with the stop that it crossed.
+  crossings: List<(EpisodeId, Serial)> = [],
+
+  late: Late,
+}
+
+// What it takes an earlier reading to show.
+data Late {
   // By its first letter, all the tries at each rival that its first try didn't settle.
-  late_mends: Map<Serial, List<Attempt>> = Map(),
+  mends: Map<Serial, List<Attempt>> = Map(),
+
+  dead_ends: Set<Serial> = Set(),  // No word crosses these stops, since what follows is deleted.
 }
 
 // The episodes of its letters, where it stood, and how many characters had been written by then.
@@ -156,12 +166,22 @@ fn track(
   claim if all_fit(changes) { result.page.text() == text_after(changes) }
   claim result.keeps_what_shows()
 
-  tracker = track_once(history, scrap, moved, Map(), flagged, known)
+  var late = Late {}, tracker = track_once(history, scrap, moved, late, flagged, known)
 
   // In "wheer we were", it takes a later try to show that the first word was a mend of "were".
-  late_mends = tracker.find_late_mends()
-  if late_mends.is_empty() { return tracker }
-  track_once(history, scrap, moved, late_mends, flagged, known)
+  late.mends = tracker.find_late_mends()
+  if not late.mends.is_empty() {
+    tracker = track_once(history, scrap, moved, late, flagged, known)
+  }
+
+  late.dead_ends = tracker.find_dead_ends()
+  if late.dead_ends.is_empty() { return tracker }
+  track_once(history, scrap, moved, late, flagged, known)
+}
+
+fn Tracker.find_dead_ends(self) -> Set<Serial> {
+  lost = @crossings.filter(crossing => @episodes[crossing.0].fate == :rewritten)
+  Set.of(lost.map(crossing => crossing.1))
 }
 
 fn Tracker.find_late_mends(self) -> Map<Serial, List<Attempt>> {
@@ -179,7 +199,7 @@ fn track_once(
   history: [Stroke],
   scrap: Scrap,
   moved: [Move],
-  take late_mends: Map<Serial, List<Attempt>>,
+  take late: Late,
   flagged: Set<Text>,
   known: Lexicon,
 ) -> Tracker {
@@ -187,7 +207,7 @@ fn track_once(
   claim if all_fit(changes) { result.page.text() == text_after(changes) }
   claim result.keeps_what_shows()
 
-  var tracker = Tracker { known, flagged, page: Page(), late_mends }
+  var tracker = Tracker { known, flagged, page: Page(), late }
   leaving = moved.group_by(move => move.began)
   for done, stroke in history {
     if leaving.get(done) is some(here) { tracker.hand_over_all(here) }
@@ -729,12 +749,17 @@ fn Tracker.continue_deleted(
   }
 
   deleted = struck.keys().filter(id => not standing.has(id) and @episodes[id].fate != :rewritten)
-  typed = new.map(number => words[number])
   end = @end_of_sentence(deleted, writing)
-  gap = Gap { partly_deleted: bitten.size, in_sentence: typed.count(word => word.indexes[0] < end) }
-  pairing = @pair(deleted, typed, gap, writing)
+  stop = end.map(index => @serial_at(index, writing))
+  in_sentence = new.count(number => not (end is some(index) and index < words[number].indexes[0]))
+  if stop is some(serial) and @late.dead_ends.has(serial) { new.truncate(in_sentence) }
+  gap = Gap { partly_deleted: bitten.size, in_sentence }
+  pairing = @pair(deleted, new.map(number => words[number]), gap, writing)
   for place, number in new {
     heirs[number] = pairing.predecessors[place].map(was => deleted[was])
+    if place >= in_sentence and heirs[number] is some(id) and stop is some(serial) {
+      @crossings.push((id, serial))
+    }
   }
 
   // In a rewording, it's chance that "Their dog ran" and "There was a storm" share some letters.
@@ -749,15 +774,16 @@ fn Tracker.continue_deleted(
 }
 
 // The first new stop ends the deleted words' sentence, unless some of them followed a stop too.
-fn Tracker.end_of_sentence(self, deleted: [EpisodeId], writing: Writing) -> Size {
+fn Tracker.end_of_sentence(self, deleted: [EpisodeId], writing: Writing) -> Size? {
   struck = @page.in_span(writing.gap).filter(cell => cell.is_struck)
-  last = struck.find_last_where(cell => cell.episode is some(id) and deleted.last() == id) else 0
-  stop = @page.in_span(writing.span).find_where(cell => cell.is_stop())
-  if stop is some(offset) and not struck[..last].any(cell => cell.is_stop()) {
-    writing.span.start + offset
-  } else {
-    @page.cells.size
-  }
+  last = try struck.find_last_where(cell => cell.episode is some(id) and deleted.last() == id)
+  if struck[..last].any(cell => cell.is_stop()) { return none }
+  writing.span.start + (try @page.in_span(writing.span).find_where(cell => cell.is_stop()))
+}
+
+// The cell at this index has just been written.
+fn Tracker.serial_at(self, index: Size, writing: Writing) -> Serial {
+  @origins.size - (writing.span.end - index)
 }
 
 fn Tracker.pair(
@@ -779,9 +805,9 @@ fn Tracker.pair(
 
     rival.deleted.attempts[gone[was].attempts.size - 1] = @last_try(deleted[was])
     if new[now].indexes.first_where(index => writing.span.has(index)) is some(index) {
-      letter = Serial(@origins.size - (writing.span.end - index))
+      letter = @serial_at(index, writing)
       rivals.push((letter, rival))
-      if @late_mends.get(letter) is some(tries) { rival.tries = tries }
+      if @late.mends.get(letter) is some(tries) { rival.tries = tries }
     }
 
     rival
@@ -827,9 +853,7 @@ fn Tracker.record(edit self, id: EpisodeId, word: Word, writing: Writing) {
   @episodes[id].record(attempt, @known)
   origin = @latest_attempt(id)
   for index in word.indexes {
-    if writing.span.has(index) {
-      @origins[@origins.size - (writing.span.end - index)] = origin
-    }
+    if writing.span.has(index) { @origins[@serial_at(index, writing)] = origin }
   }
 }
 
