@@ -1101,3 +1101,13 @@ test "a sentence is passed over just when it has an unknown spelling that was pu
     expect sentences_for(essays, "--all").contains("2 tries\n    Copy out: {expected}\n")
   })
 }
+
+test "a sentence that comes back in a pasted revision keeps its fight" with scenarios {
+  var student = drafting("My frend <friend came. I beleive <believe it rained. We had tea.")
+  student.cut("My friend came. I believe it rained. We had tea.")
+  student.paste("My friend came. I believe it poured. We had cake.")
+  with_tool(() => {
+    expect printed("attempts", [student])
+      == "struggle   frend → friend\nrewritten  7 words in deleted sentences\n"
+  })
+}
