@@ -71,6 +71,7 @@ type Step =
   | move_sentence(sentence: u8, place: u8, follows_a_stray_key: Bool)
   | copy_then_delete(sentence: u8, place: u8, Deleting, split: u8?)
   | delete_and_undo(sentence: u8, Deleting, is_undone_at_once: Bool)
+  | paste_revision(first: u8, count: u8, changed: u8, Deleting)
 
 type Steps = List<Step> where it.size <= 10
 
@@ -242,6 +243,16 @@ fn Essay.copy_then_delete(edit self, sentence: Int, place: Int, way: Deleting, s
   }
 }
 
+// Deletes some sentences, and pastes them back with a new one in the place of one of them.
+fn Essay.paste_revision(edit self, first: Int, end: Int, changed: Int, way: Deleting) {
+  passage = @sentences[first..end].map(sentence => sentence.shown()).join("")
+  _ = @student.wipe(@start_of(first), passage, way)
+  student = replace(edit @student, Typist {})  // The new one is typed somewhere else.
+  @sentences[changed] = @type_sentence([:plain, :plain, :plain], 0)
+  @student = student
+  @student.paste(@sentences[first..end].map(sentence => sentence.shown()).join(""))
+}
+
 fn Essay.revise(edit self, step: Step) {
   if @sentences.is_empty() { @add_sentence(0, [:plain, :fight], 0) }
   count = @sentences.size
@@ -263,6 +274,11 @@ fn Essay.revise(edit self, step: Step) {
       @move(pick(sentence, count), pick(place, count), follows_a_stray_key)
     :copy_then_delete(sentence, place, way, split) =>
       @copy_then_delete(pick(sentence, count), pick(place, count + 1), way, split)
+    :paste_revision(choice, more, changed, way) => {
+      first = pick(choice, count)
+      size = 1 + pick(more, count - first)
+      @paste_revision(first, first + size, first + pick(changed, size), way)
+    }
     :delete_and_undo(choice, way, is_undone_at_once) => {
       sentence = pick(choice, count)
       pieces = @student.wipe(@start_of(sentence), @sentences[sentence].shown(), way)

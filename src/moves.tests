@@ -295,3 +295,60 @@ test "a word that's added to a moved sentence goes with it, in any number of goe
   student.cut(sentence)
   expect student.attempts() == "rewritten  5 words in deleted sentences\n"
 }
+
+// Each sentence as it's typed, and as it ends up.
+const originals: List<(Text, Text)> = [
+  ("My frend<<<iend came round. ", "My friend came round. "),
+  ("It was enormus<<<<<<<big! ", "It was big! "),
+  ("We sat untill dark.\n", "We sat untill dark.\n"),
+  ("Teh<<he dog saw Mr. Hill. ", "The dog saw Mr. Hill. "),
+  ("Becos<<ause? ", "Because? "),
+]
+
+type Outcome = kept | changed | dropped | untouched
+type Going = at_once | backspaced | by_sentence | last_sentence_first | leaving_spaces
+
+// The essay's first sentences, as far as the first that's untouched, are revised.
+fn revised(outcomes: [Outcome], going: Going, is_reversed: Bool, is_pasted_first: Bool) -> Typist {
+  var student = typing("Hello. {originals.map(pair => pair.0).join("")}Bye.")
+  count = outcomes.find(:untouched) else outcomes.size
+  old_texts = originals[..count].map(pair => pair.1)
+  var new_texts: List<Text> = ["Look. "]
+  for number, text in old_texts {
+    if outcomes[number] == :kept { new_texts.push(text) }
+    if outcomes[number] == :changed { new_texts.push("So {text}") }
+  }
+
+  if is_reversed { new_texts.reverse() }
+  (start, size) = ("Hello. ".size, old_texts.sum(text => text.size))
+  student.caret = start + size
+  if is_pasted_first { student.paste(new_texts.join("")) }
+  student.caret = start + size
+  match going {
+    :at_once => student.change(:typed, start, size, "")
+    :backspaced => student.press("<".repeat(size))
+    :by_sentence => for text in old_texts { student.change(:typed, start, text.size, "") }
+    :last_sentence_first => for text in reverse old_texts {
+      student.change(:typed, student.find(text), text.size, "")
+    }
+    :leaving_spaces => for text in old_texts { student.cut(text.trim_end()) }
+  }
+
+  if not is_pasted_first { student.paste(new_texts.join("")) }
+  if Text.from_chars(student.text).contains("untill") {
+    student.press_after("until", ">")
+    student.press_after("Bye", " now")
+  }
+
+  student
+}
+
+test "deleting and then pasting in its place is just like pasting first" (
+  outcomes: [Outcome; 5],
+  going: Going,
+  is_reversed: Bool,
+) {
+  pasted_first = revised(outcomes, going, is_reversed, is_pasted_first: true)
+  expect revised(outcomes, going, is_reversed, is_pasted_first: false).attempts()
+    == pasted_first.attempts()
+}
