@@ -109,6 +109,8 @@ None.
 - Of several unchanged copies, a sentence moves into the first that stays. If two sentences move into one
   copy, each word's attempts are put together. An original that comes back, by Undo or a paste, keeps its
   fights if the copy is deleted. After Undo, it keeps them in any case.
+- A paste is in a deleted sentence's place if no older word stands between them. It may be one of several
+  pastes. A suggestion between the deletion and the paste parts them, as typing does.
 - If I copy a sentence, cut the original and paste that elsewhere, and then change it and delete the copy,
   its fight stays.
 - A flag is answered by case alone if that very word was last seen in another case, and its letters

@@ -200,14 +200,17 @@ a sentence can drop off the list if you later reword everything before it.
 ### Moved sentences
 A sentence that's cut and pasted keeps its fights. A finished sentence has also moved if a whole copy,
 pasted while it was on the page, is there unchanged when it's deleted. Its fights go on in the copy,
-and count once. Any other copy starts afresh.
+and count once. So it is if you delete first, in one go or several, and then paste in that place with
+nothing typed between: each finished sentence that comes back letter for letter has moved, and one that
+changed is deleted. Any other copy starts afresh.
 
 That has limits, since a log doesn't say where a paste came from.
 - A copy is known by its text, which has to match from the first letter through the stop, even in case
   and spacing. It may be part of a longer paste, and may have come from anywhere.
 - So a fight is left off the list if you delete the original after changing the copy, or if the copy
   was typed, lacks its stop, or is of an unfinished sentence.
-- It's left off too if you delete first, and then paste more or less than you deleted somewhere else.
+- It's left off too if you delete first, and then paste more or less than you deleted, somewhere else or
+  after typing even one key.
 - What you change in the original after copying it isn't in the copy, so a fight that you have in
   making that change is deleted along with the original.
 

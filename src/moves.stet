@@ -1,5 +1,7 @@
-// Finds the sentences that were moved by pasting a copy, and only then deleting the original.
+// Finds the sentences that were moved by pasting a copy and then deleting the original, or by
+// deleting it and then pasting a copy in its place.
 import ./drafts { Draft }
+import ./edits { Edit }
 import ./ledger { Serial, Transfer }
 import ./page { Span }
 import ./retyping
@@ -23,13 +25,20 @@ data Original {
   chars: List<Char>,
   since: Serial,  // When it was first on the page.
   letters_left: Int,
+  has_copy: Bool,      // On the page. Otherwise one is only about to be pasted.
+  next_typed: Serial,  // When the student next typed.
 }
+
+// An original that has gone, with nothing typed since. `place` is where it stood, in the text as it
+// is now.
+data Absence { original: Size, place: Size, since: Serial }
 
 type Finder {
   copies: Map<List<Char>, List<Copy>>,
   originals: List<Original> = [],
   owners: Map<Serial, Size> = Map(),  // For each of their letters, the latest original that has it.
   ages: Map<Serial, Serial> = Map(),  // A copy that's been moved into is as old as its original.
+  absences: List<Absence> = [],
   moves: List<Move> = [],
 }
 
@@ -44,27 +53,122 @@ pub fn find(history: [Stroke], seeming: [Seeming]) -> List<Move> {
   written = history.flat_map(stroke => stroke.change.inserted)
   var finder = Finder { copies: copies_in(history, written) }, done = 0
   if finder.copies.is_empty() { return [] }
-  _ = ledger.replay(history, (_, text, now) => {
+  next_typed = when_next_typed(history, written.size)
+  _ = ledger.replay(history, (change, text, now) => {
     draft = Draft { written, text }
     cut = history[done].cut()
-    finder.note_originals(draft, cut, done, now)
+    finder.follow_absences(draft, change, done, now, seeming)
+    finder.note_originals(draft, cut, done, now, next_typed[done])
     for number in finder.take_letters(text[cut.start..cut.end]) {
-      Original { serials, chars, .. } = finder.originals[number]
-      is_whole_cut = takes_all_of(serials, text[cut.start..cut.end])
-
-      // One that went in pieces doesn't live on in a like one that's pasted where they were.
-      lives_on = not serials.any(serial => seeming[serial].is_deleted)
-        and (is_whole_cut or not finder.has_like_paste_since(chars, now))
-      if lives_on and not (is_whole_cut and is_for_good(history[done..])) { continue }
-
-      taken = taken_with(serials, draft, history[done])
-      finder.move_to_a_copy(number, draft, taken, done, now, seeming, lives_on)
+      original = finder.originals[number]
+      is_deleted = original.serials.any(serial => seeming[serial].is_deleted)
+      may_come_back = is_deleted and original.next_typed == next_typed[done] > now
+      has_moved = original.has_copy
+        and finder.move_if_it_goes(number, draft, history, done, now, seeming, is_deleted)
+      if may_come_back and not has_moved {
+        finder.absences.push(Absence { original: number, place: cut.start, since: now })
+      }
     }
 
     done += 1
   })
 
   take finder.moves
+}
+
+fn is_typing(change: Edit) -> Bool { change.kind != :pasted and not change.inserted.is_empty() }
+
+// For each stroke, the first character from there on that wasn't pasted, or else `written`.
+fn when_next_typed(history: [Stroke], written: Serial) -> List<Serial> {
+  var times = List<Serial>(), now = written, next = written
+  for stroke in reverse history {
+    now -= stroke.change.inserted.size
+    if is_typing(stroke.change) { next = now }
+    times.push(next)
+  }
+
+  times.reversed()
+}
+
+// The stroke at `done` takes this original's last letter. Returns whether it moves into a copy.
+fn Finder.move_if_it_goes(
+  edit self,
+  number: Size,
+  draft: Draft,
+  history: [Stroke],
+  done: Size,
+  now: Serial,
+  seeming: [Seeming],
+  is_deleted: Bool,
+) -> Bool {
+  Original { serials, chars, .. } = @originals[number]
+  cut = history[done].cut()
+  is_whole_cut = takes_all_of(serials, draft.text[cut.start..cut.end])
+
+  // One that went in pieces doesn't live on in a like one that's pasted where they were.
+  lives_on = not is_deleted and (is_whole_cut or not @has_like_paste_since(chars, now))
+  if lives_on and not (is_whole_cut and is_for_good(history[done..])) { return false }
+
+  taken = taken_with(serials, draft, history[done])
+  @move_to_a_copy(number, draft, taken, done, now, seeming, lives_on)
+}
+
+// Keeps their places up to date, and moves each that this change pastes back in its place.
+fn Finder.follow_absences(
+  edit self,
+  draft: Draft,
+  change: Edit,
+  done: Size,
+  now: Serial,
+  seeming: [Seeming],
+) {
+  if is_typing(change) { @absences.clear() }
+  for absence in @absences.take() {
+    Absence { original, place, since } = absence
+    paste = Span { start: now, end: now + change.inserted.size }
+    between = draft.text[min(place, change.position)..max(place, change.position)]
+    if paste.start < paste.end
+        and not between.any(serial => serial < since and page.is_word_letter(draft.written[serial]))
+        and @move_into_paste(original, paste, done, seeming) {
+      continue
+    }
+
+    shifted = max(place - change.removed.size, change.position) + change.inserted.size
+    @absences.push(Absence {
+      ..absence,
+      place: if place > change.position { shifted } else { place },
+    })
+  }
+}
+
+// `paste` has the serials of what's being pasted. Returns false if no copy is among them.
+fn Finder.move_into_paste(
+  edit self,
+  number: Size,
+  paste: Span,
+  done: Size,
+  seeming: [Seeming],
+) -> Bool {
+  chars = @originals[number].chars
+  copies = @copies[chars]
+  best = copies.find_min_by(
+    one => (not paste.has(one.first), seeming[one.first].is_deleted, one.is_taken)
+  )
+  index = best else panic("an original has a copy")
+  first = copies[index].first
+  if not paste.has(first) { return false }
+  @add_move(number, index, List.filled_by(chars.size, offset => Serial(first + offset)), done)
+  true
+}
+
+// The original moves into its copy at this index, which is made of these characters.
+fn Finder.add_move(edit self, number: Size, index: Size, pasted: [Serial], stroke: Size) {
+  Original { began, span, serials, chars, since, .. } = @originals[number]
+  edit chosen = @copies[chars][index]
+  chosen.is_taken = true
+  @ages[chosen.stop] = since
+  pairs = List.filled_by(chars.size, at => (serials[at], pasted[at]))
+  @moves.push(Move { began, span, transfer: Transfer { stroke, pairs } })
 }
 
 fn takes_all_of(sentence: [Serial], taken: [Serial]) -> Bool {
@@ -124,7 +228,14 @@ fn copies_in(history: [Stroke], written: [Char]) -> Map<List<Char>, List<Copy>> 
   copies
 }
 
-fn Finder.note_originals(edit self, draft: Draft, cut: Span, began: Size, now: Serial) {
+fn Finder.note_originals(
+  edit self,
+  draft: Draft,
+  cut: Span,
+  began: Size,
+  now: Serial,
+  next_typed: Serial,
+) {
   for span in sentences_at(draft, cut) {
     chars = draft.chars_in(span)
     copies = @copies.get(chars) else continue
@@ -137,9 +248,18 @@ fn Finder.note_originals(edit self, draft: Draft, cut: Span, began: Size, now: S
         and pasted.stop != stop
         and place_if_unchanged(draft, pasted, chars) is not none
     )
-    if not has_copy { continue }
+    if not has_copy and not copies.any(pasted => now <= pasted.first < next_typed) { continue }
     for letter in letters { @owners[letter] = @originals.size }
-    @originals.push(Original { began, span, serials, chars, since, letters_left: letters.size })
+    @originals.push(Original {
+      began,
+      span,
+      serials,
+      chars,
+      since,
+      letters_left: letters.size,
+      has_copy,
+      next_typed,
+    })
   }
 }
 
@@ -177,9 +297,9 @@ fn Finder.move_to_a_copy(
   now: Serial,
   seeming: [Seeming],
   lives_on: Bool,
-) {
-  Original { began, span, serials, chars, since, .. } = @originals[number]
-  edit copies = @copies[chars]
+) -> Bool {
+  Original { chars, since, .. } = @originals[number]
+  copies = @copies[chars]
   var later = List.filled_by(copies.size, index => index)
   later.retain(index => since < copies[index].first < now)
   if lives_on {
@@ -192,12 +312,11 @@ fn Finder.move_to_a_copy(
   for index in later {
     place = place_if_unchanged(draft, copies[index], chars) else continue
     if place.start < cut.end and cut.start < place.end { continue }  // It's going too.
-    copies[index].is_taken = true
-    @ages[copies[index].stop] = since
-    pairs = List.filled_by(chars.size, at => (serials[at], draft.text[place.start + at]))
-    @moves.push(Move { began, span, transfer: Transfer { stroke: ended, pairs } })
-    return
+    @add_move(number, index, draft.text[place.start..place.end], ended)
+    return true
   }
+
+  false
 }
 
 fn place_if_unchanged(draft: Draft, pasted: Copy, chars: [Char]) -> Span? {

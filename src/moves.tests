@@ -352,3 +352,49 @@ test "deleting and then pasting in its place is just like pasting first" (
   expect revised(outcomes, going, is_reversed, is_pasted_first: false).attempts()
     == pasted_first.attempts()
 }
+
+const essay = "My friend came round. We ate. "
+
+fn wiped() -> Typist {
+  var student = typing("Hello. My frend<<<iend came round. We ate. Bye.")
+  student.cut(essay)
+  student
+}
+
+test "a sentence doesn't come back after typing, in another place, or changed" {
+  var student = wiped(), revision: Str = "My friend came round. We sat. "
+  match each(0..4) {
+    0 => student.press("x<")
+    1 => student.caret = 0
+    2 => revision = "My friend came  round. We ate. Oh. "
+    else => revision = "my friend came round. We ate. Oh. "
+  }
+
+  student.paste(revision)
+  expect not student.attempts().contains("friend")
+}
+
+test "it may come back in the second of two pastes, or twice, and counts once" {
+  var student = wiped()
+  student.paste(each("Look. ", "Look. {sentence}"))
+  student.paste("So. {sentence}")
+  expect student.attempts()
+    == "struggle   frend → friend\nrewritten  2 words in deleted sentences\n"
+}
+
+test "a fight follows its sentence through revisions, even if one is undone" {
+  var student = wiped()
+  student.paste("{sentence}We sat. ")
+  student.cut("{sentence}We sat. ")
+  second = each(essay, "We ran. {sentence}")
+  student.paste(second)
+  expect student.attempts().count("frend → friend") == 1
+
+  student.press_after("Bye", " now")
+  student.cut(second)
+  student.paste("Oh. {sentence}Yes. ")
+  expect student.attempts().count("frend → friend") == 1
+
+  student.cut("{sentence}Yes. ")
+  expect not student.attempts().contains("friend")
+}

@@ -37,6 +37,7 @@ type Tracker {
 
   // For each word of a copy that a sentence has moved into, its original's latest attempt.
   originals: Map<Origin, Attempt> = Map(),
+  awaited: Map<Serial, Attempt> = Map(),  // The same, by its first letter, until it's pasted.
 
   rivals: List<(Serial, Rival)> = [],  // Each with its first letter.
 
@@ -239,9 +240,7 @@ fn Tracker.hand_over(edit self, move: Move) {
     if cell.episode is some(id) and id != last {
       letter = move.transfer.pairs[offset].1
       @sequels.push(Sequel { earlier: @latest_attempt(id), letter, link: :copied })
-      if @origins.get(letter) is some(some(pasted)) and @last_try(id).kind != :pasted {
-        @originals[pasted] = @last_try(id)
-      }
+      if @last_try(id).kind != :pasted { @note_original(letter, @last_try(id)) }
 
       last = id
     }
@@ -250,6 +249,16 @@ fn Tracker.hand_over(edit self, move: Move) {
   spec before = @page.cells
   @page.scrap(span)
   proof page.same_writing_reads_the_same(@page.cells, before)
+}
+
+fn Tracker.note_original(edit self, letter: Serial, original: Attempt) {
+  claim identical(@page, old @page)
+
+  if @origins.get(letter) is some(some(pasted)) {
+    @originals[pasted] = original
+  } else {
+    @awaited[letter] = original
+  }
 }
 
 // A word's latest attempt, or if it's just a copy that a word has moved into, that word's.
@@ -290,6 +299,13 @@ fn Tracker.apply(edit self, stroke: Stroke, scrap: Scrap) {
   writing = Writing { span, gap, kind: change.kind, times }
   words = @reread_in_place(@page.widen_to_words(gap), writing)
   @judge_stops(words, was_deleted: false)
+  if change.kind == :pasted { @note_awaited_originals() }
+}
+
+fn Tracker.note_awaited_originals(edit self) {
+  claim identical(@page, old @page)
+
+  for letter, original in replace(edit @awaited, Map()) { @note_original(letter, original) }
 }
 
 // The first word that's typed after a wipe may turn out to put right the word that the wipe began
