@@ -358,3 +358,13 @@ test "the word that a copy was pasted over doesn't move on with it" {
   for step in steps { essay.revise(step) }
   expect essay.listed() == ["becos>because"]
 }
+
+test "typing a word again doesn't begin to delete its sentence, though it was mended at its front" {
+  var essay = Essay { first_hard_word: 2 }
+  essay.add_sentence(0, [:fight, :slip, :plain], 0)
+  essay.add_sentence(1, [:fight, :plain, :fight_left_for_later], 2)
+  essay.retype_word(1, 0, :word_by_word)
+  essay.add_word(1, 0, :fight_left_for_later)
+  essay.rewrite(1, 1, true, [:plain, :plain, :plain])
+  expect essay.listed() == ["untill>until"]
+}
