@@ -344,6 +344,7 @@ fn is_piece_of(past: Hindsight, sentence: Sentence, cut: Cut) -> Bool {
   unmended = bitten.filter(
     word => not cut.takes_stray_keys_from(past, word)
       and not is_mended(past, sentence, word, cut.now)
+      and not is_front_of_a_mended_word(past, sentence, word, cut.now)
   )
   taken = unmended.count(word => cut.takes(past, word))
   is_mend = not bitten.is_empty() and unmended.is_empty()
@@ -375,6 +376,14 @@ fn is_mended(past: Hindsight, sentence: Sentence, word: Word, now: Serial) -> Bo
   successors.all(
     letter => letter >= end or (past.ledger.gone_at(letter) is some(time) and time <= end)
   )
+}
+
+// The "k" that was added to "nuckle" was written for an episode of its own.
+fn is_front_of_a_mended_word(past: Hindsight, sentence: Sentence, word: Word, now: Serial) -> Bool {
+  word.span.end - word.span.start <= most_letters_in_a_slip
+    and sentence.words.any(
+      rest => rest.span.start == word.span.end and is_mended(past, sentence, rest, now)
+    )
 }
 
 fn Scrap.add(edit self, past: Hindsight, sentence: Sentence, now: Serial) {
