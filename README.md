@@ -211,6 +211,8 @@ That has limits, since a log doesn't say where a paste came from.
   was typed, lacks its stop, or is of an unfinished sentence.
 - It's left off too if you delete first, and then paste more or less than you deleted, somewhere else or
   after typing even one key.
+- A sentence is read as it was when a run of deleting began. So if you drop its first word, and go straight on
+  to delete the rest, a copy without that word has changed.
 - What you change in the original after copying it isn't in the copy, so a fight that you have in
   making that change is deleted along with the original.
 

@@ -245,6 +245,12 @@ fn Essay.copy_then_delete(edit self, sentence: Int, place: Int, way: Deleting, s
 
 // Deletes some sentences, and pastes them back with a new one in the place of one of them.
 fn Essay.paste_revision(edit self, first: Int, end: Int, changed: Int, way: Deleting) {
+  // Otherwise the last step's deletion would be the first go of this one, and its sentence changed.
+  if @student.edits.last() is some(last) and last.inserted.is_empty() {
+    @student.caret = @student.text.size
+    @student.press(" <")
+  }
+
   passage = @sentences[first..end].map(sentence => sentence.shown()).join("")
   _ = @student.wipe(@start_of(first), passage, way)
   student = replace(edit @student, Typist {})  // The new one is typed somewhere else.

@@ -36,7 +36,8 @@ data Absence { original: Size, place: Size, since: Serial }
 type Finder {
   copies: Map<List<Char>, List<Copy>>,
   originals: List<Original> = [],
-  owners: Map<Serial, Size> = Map(),  // For each of their letters, the latest original that has it.
+  // For each of their letters, the originals that have it.
+  owners: Map<Serial, List<Size>> = Map(),
   ages: Map<Serial, Serial> = Map(),  // A copy that's been moved into is as old as its original.
   absences: List<Absence> = [],
   moves: List<Move> = [],
@@ -78,16 +79,28 @@ pub fn find(history: [Stroke], seeming: [Seeming]) -> List<Move> {
 
 fn is_typing(change: Edit) -> Bool { change.kind != :pasted and not change.inserted.is_empty() }
 
-// For each stroke, the first character from there on that wasn't pasted, or else `written`.
+// For each stroke, the first character from there on that wasn't pasted, or else `written`. A
+// stroke's own stray keys don't count.
 fn when_next_typed(history: [Stroke], written: Serial) -> List<Serial> {
   var times = List<Serial>(), now = written, next = written
-  for stroke in reverse history {
+  for done, stroke in reverse history {
     now -= stroke.change.inserted.size
+    after = next
     if is_typing(stroke.change) { next = now }
-    times.push(next)
+    times.push(if is_taken_back(history[done..]) { after } else { next })
   }
 
   times.reversed()
+}
+
+// The first stroke is typing, and the next begins by deleting the end of that, and then deletes
+// more.
+fn is_taken_back(history: [Stroke]) -> Bool {
+  [typing, deletion, ..] = history else return false
+  first = deletion.stages.first() else return false
+  typing.change.removed.is_empty()
+    and typing.change.position <= first.start
+    and first.end == typing.change.caret_after()
 }
 
 // The stroke at `done` takes this original's last letter. Returns whether it moves into a copy.
@@ -249,7 +262,20 @@ fn Finder.note_originals(
         and place_if_unchanged(draft, pasted, chars) is not none
     )
     if not has_copy and not copies.any(pasted => now <= pasted.first < next_typed) { continue }
-    for letter in letters { @owners[letter] = @originals.size }
+
+    // What's left of a sentence may read like one that's about to be pasted, and is still part of
+    // it.
+    for letter in letters {
+      edit numbers = @owners.get_or_insert(letter, [])
+      numbers.retain(number => if @originals[number].has_copy {
+        not has_copy
+      } else {
+        @originals[number].chars != chars
+      })
+
+      numbers.push(@originals.size)
+    }
+
     @originals.push(Original {
       began,
       span,
@@ -278,9 +304,11 @@ fn Finder.has_like_paste_since(self, sentence: [Char], time: Serial) -> Bool {
 fn Finder.take_letters(edit self, removed: [Serial]) -> List<Size> {
   var gone = List<Size>()
   for serial in removed {
-    number = @owners.swap_remove(serial) else continue
-    @originals[number].letters_left -= 1
-    if @originals[number].letters_left == 0 { gone.push(number) }
+    numbers = @owners.swap_remove(serial) else continue
+    for number in numbers {
+      @originals[number].letters_left -= 1
+      if @originals[number].letters_left == 0 { gone.push(number) }
+    }
   }
 
   gone

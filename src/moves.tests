@@ -398,3 +398,22 @@ test "a fight follows its sentence through revisions, even if one is undone" {
   student.cut("{sentence}Yes. ")
   expect not student.attempts().contains("friend")
 }
+
+test "a stray key that's taken back just before the deletion doesn't change its sentence" {
+  var student = typing("My frend<<<iend came round. We ate. ")
+  student.caret = 0
+  student.press(each("x<", "xz<<", "Go. x<"))
+  student.cut(essay)
+  student.paste("{sentence}We sat. ")
+  expect student.attempts().count("frend → friend") == 1
+}
+
+test "a sentence moves into its copy, though its last piece reads like a later paste" {
+  var student = with_a_copy()
+  student.cut("My friend came ")
+  student.press("Rain fell. ")
+  student.press(">".repeat("round. ".size))
+  student.change(:typed, student.text.size - "round. ".size, "round. ".size, "")
+  student.paste("round. ")
+  expect student.attempts() == fight
+}
