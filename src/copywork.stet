@@ -60,20 +60,34 @@ pub fn misspellings(findings: [Finding], known: Lexicon) -> Set<Text> {
     }
   }
 
-  var found = Set<Text>()
-  for finding in findings {
-    if finding.verdict == :rewritten { continue }
-    for index, tried in finding.attempts {
-      for word in [tried.word(), tried.as_written()] {
-        if known.is_word(word) or found.has(word) { continue }
-        if finding.verdict is :given_up(_) or is_put_right(finding, index, word, known) {
-          found.add(word)
-        }
-      }
-    }
+  counted = findings.filter(finding => finding.verdict != :rewritten)
+  Set.of(counted.flat_map(finding => misspellings_in(finding, known)))
+}
+
+fn misspellings_in(finding: Finding, known: Lexicon) -> List<Text> {
+  claim every index, tried in finding.attempts {
+    if is_wrong(finding, index, tried.word(), known) { result.has(tried.word()) }
+  }
+
+  claim every word in result {
+    not known.is_word(word)
+      and any tried in finding.attempts { word == tried.word() or word == tried.as_written() }
+  }
+
+  var found = List<Text>()
+  for index, tried in finding.attempts {
+    // The two differ if it had a misplaced space.
+    (own, written) = (tried.word(), tried.as_written())
+    if is_wrong(finding, index, own, known) { found.push(own) }
+    if written != own and is_wrong(finding, index, written, known) { found.push(written) }
   }
 
   found
+}
+
+fn is_wrong(finding: Finding, index: Size, word: Text, known: Lexicon) -> Bool {
+  not known.is_word(word)
+    and (finding.verdict is :given_up(_) or is_put_right(finding, index, word, known))
 }
 
 // It may have been pasted, and its word may have been changed or dropped since. The spelling that a

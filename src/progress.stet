@@ -288,7 +288,7 @@ fn is_new_success(history: [Finding], use: Finding, lapses: Lapses) -> Bool {
   is_unaided =
     use.verdict == :smooth and use.attempts is [only] and only.kind == :typed and only.pauses == 0
   is_unaided
-    and confirmed_spelling(use) is not none
+    and use.spelling == use.last().spelling
     and not (lapses.get(key(use)) is some(typed) and use.began <= typed)
     and history.all(other => not other.verdict.is_fight() or other.ended < use.began)
 }
