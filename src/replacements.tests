@@ -150,6 +150,7 @@ test "a filler is passed over, even if the old word begins with it or one was de
     == [set_aside("anoying → annoing", "pest")]
   expect marks_of(drafting("It was very dificult <<hard but fun."))
     == [set_aside("dificult", "hard")]
+  expect marks_of(drafting("It was very dificult <<so.")) == []
 }
 
 test "a later word may mend a slip, finish the old word or give it another ending" {

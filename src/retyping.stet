@@ -76,6 +76,7 @@ pub fn pair(
   // The word that was fought with is the likeliest to have been replaced, and a filler the least.
   left.sort_by(index => (-deleted[index].attempts.size, fillers.has(spellings[index])))
   pairing.link(edit left, (_, now) => now < gap.in_sentence and not fillers.has(words[now]))
+  left.sort_by(index => (-deleted[index].attempts.size, index))
   pairing.link(edit left, (_, now) => now < gap.in_sentence)
   pairing
 }
