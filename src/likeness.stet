@@ -2,7 +2,7 @@
 import unicode
 
 // Anything longer than the longest word in an English dictionary isn't an attempt at one.
-const longest_word = 45
+pub const longest_word = 45
 
 // Two spellings that differ by at most this percentage may be attempts at the same word.
 const most_difference = 40

@@ -11,7 +11,12 @@ import ./retyping { reach }
 const shapes: List<(Size, Size)> = [(1, 2), (2, 1), (2, 2), (1, 3), (3, 1)]
 
 // Neighboring words whose letters are now those of other words, with the spaces elsewhere.
-pub data Respacing { was: List<Piece>, now: List<Piece> }
+pub data Respacing {
+  was: List<Piece>,
+  now: List<Piece>,
+  shares: List<Text>,  // The old letters that were for each new word.
+  is_long: Bool,       // They match exactly, and are too many to compare with an earlier attempt.
+}
 
 pub data Piece {
   index: Size,    // An old word's episode, or a new word's place among those that are being read.
@@ -119,14 +124,23 @@ fn match_up(was: [Piece], now: [Piece], known: Lexicon) -> List<Respacing> {
       continue
     }
 
-    if olds + news > 2 {
-      found.push(Respacing { was: rest[..olds], now: now[place..][..news] })
-    }
+    if olds + news > 2 { found.push(Respacing(rest[..olds], now[place..][..news])) }
 
     (done, free, unmatched) = (done + olds, place + news, 0)
   }
 
   found
+}
+
+fn Respacing.new(was: [Piece], now: [Piece]) -> Respacing {
+  (letters, words) = (letters_of(was), now.map(piece => piece.letters))
+  shares = share_out(letters, words)
+  Respacing {
+    was,
+    now,
+    shares,
+    is_long: words.join("").starts_with(letters) and letters.char_count() > likeness.longest_word,
+  }
 }
 
 fn first_match(places: Span, matches: fn(Size) -> (Size, Size)?) -> (Size, (Size, Size))? {
@@ -234,9 +248,11 @@ fn edits_between(one: Str, other: Str) -> Int {
 fn share_out(letters: Str, words: [Text]) -> List<Text> {
   claim result.size == words.size
 
-  var shares = List<Text>(), rest = letters
-  for number, word in words {
-    share = first_share(rest, word, words[number + 1..].join(""))
+  all = words.join("")
+  var shares = List<Text>(), rest = letters, later = all[..]
+  for word in words {
+    later = later[word.size..]
+    share = first_share(rest, word, later)
     rest = rest[share.size..]
     shares.push(share)
   }
@@ -278,7 +294,7 @@ pub fn Respacing.carry_over(
   known: Lexicon,
 ) {
   if @now.size > 1 { heir.was_parted = true }
-  if is_won(source, known) { return }
+  if (@is_long and heir.attempts.is_empty()) or is_won(source, known) { return }
   tries = @tries_at(place, id, source.attempts)
   if heir.attempts == source.attempts {
     heir.attempts.replace_range(heir.attempts.size - tries.size, heir.attempts.size, tries)
@@ -290,25 +306,32 @@ pub fn Respacing.carry_over(
 
 // The last few attempts, as far back as they had the same spaces.
 fn Respacing.tries_at(self, place: Size, id: EpisodeId, attempts: [Attempt]) -> List<Attempt> {
-  words = @now.map(piece => piece.letters)
-  word = words[place]
+  word = @now[place].letters
+  is_finished = place + 1 < @now.size or @was[@was.size - 1].is_finished
   var tries = List<Attempt>()
   for attempt in reverse attempts {
-    letters =
-      @was.map(piece => if piece.index == id { attempt.word() } else { piece.letters }).join("")
     is_latest = tries.is_empty()
-    if not is_latest and mistakes.difference(letters, words.join(""), true) is none { break }
-    share = share_out(letters, words)[place]
-    if not is_latest and edits_between(share, word) >= edits_between(attempt.word(), word) { break }
-    tries.push(Attempt {
-      ..attempt,
-      meant: share,
-      is_finished: place + 1 < words.size or @was[@was.size - 1].is_finished,
-      was_respaced: attempt.was_respaced or (is_latest and share == word),
-    })
+    share = if is_latest {
+      @shares[place]
+    } else {
+      @earlier_share(place, id, attempt.word()) else break
+    }
+
+    was_respaced = attempt.was_respaced or (is_latest and share == word)
+    tries.push(Attempt { ..attempt, meant: share, is_finished, was_respaced })
   }
 
   tries.reversed()
+}
+
+// Returns none unless the share is nearer to the new word than the whole of that spelling is.
+fn Respacing.earlier_share(self, place: Size, id: EpisodeId, spelling: Text) -> Text? {
+  if @is_long { return none }
+  words = @now.map(piece => piece.letters)
+  letters = @was.map(piece => if piece.index == id { spelling } else { piece.letters }).join("")
+  if mistakes.difference(letters, words.join(""), true) is none { return none }
+  (share, word) = (share_out(letters, words)[place], words[place])
+  if edits_between(share, word) < edits_between(spelling, word) { share } else { none }
 }
 
 // Its fight is with the word that it had become, whatever spaces are then put into it or beside it.

@@ -678,8 +678,8 @@ fn Tracker.follow_spaces(
 
   before = Map.of(group.was, piece => (piece.index, @episodes[piece.index]))
   pairs = group.pairs(id => @episodes[id].attempts.size)
-  var free =
-    Set.of(before.keys()).filter(id => not group.now.any(piece => heirs[piece.index] == id))
+  taken = Set.of(group.now.filter_map(piece => heirs[piece.index]))
+  var free = Set.of(before.keys()).difference(taken)
   for (place, source) in pairs {
     number = group.now[place].index
     if heirs[number] is none {
