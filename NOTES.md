@@ -61,8 +61,8 @@ None.
   sound and is very close or a well-known hard word. But it doesn't if another hard word is nearer to the old
   spelling, or as near while the later word is unknown. Finishing a word that was broken off counts too, and
   so does a new ending on a known or retried one.
-- A word that's typed after I've ended the old word's sentence is no replacement for it. It can still be the old
-  word again, or its mend, unless its own sentence is deleted.
+- A word that's typed after I've ended the old word's sentence is no replacement for it. It can still be the
+  old word again, or its mend, unless its own sentence is deleted.
 - If "very" or the like is deleted along with a word, the replacement stands for that word.
 - A lookalike that README.md's rule takes for a replacement ("terible" to "horrible") is like any other
   word there. It's no retry beside the old spelling or after a wipe, either.

@@ -57,7 +57,7 @@ That has limits.
 - A misspelling that the program can't see may be in the sentence. Without a word list, that's any that
   no log flags, and that you never put right or set aside.
 - A short word list makes good words leftovers, so fewer sentences will do. A flagged name rules out its
-  sentences too, and so does a good word that the program doesn't know, once it's taken to be mended or set aside.
+  sentences too, and so does a good but unknown word, once it's taken to be mended or set aside.
 - An abbreviation such as "Prof." cuts a sentence in two (see "Where a sentence ends").
 
 ## Word lists
@@ -243,10 +243,10 @@ That has limits, since a log doesn't say why a word was flagged, or when a flag 
 ## How far to trust it
 The judgments are rules of thumb for English on a QWERTY keyboard, and not a diagnosis. The program
 carries no full dictionary, only about 1,200 words in src/words/. So without a word list, the spelling
-that was handed in is taken to be right unless a log flags it. And a good word that's neither among them
-nor listed can pass for a misspelling once it's replaced, by typing or by a suggestion: changing "battle"
-to "bottle" is a fight, and replacing "maintain" sets aside "mountain". The rules have been tried on
-made-up typing, and not on real students'.
+that was handed in is taken to be right, unless a log flags it or you went back to it from the right one.
+And a good word that's neither among them nor listed can pass for a misspelling once it's replaced, by typing
+or by a suggestion: changing "battle" to "bottle" is a fight, and replacing "maintain" sets aside "mountain".
+The rules have been tried on made-up typing, and not on real students'.
 
 The numbers below are those of the rules in NOTES.md. Each proof covers one stage of the program, and only
 runs that finish. Handing one stage's answer to the next, ignoring case, and printing the list are only
@@ -297,7 +297,8 @@ An *attempt* is one spelling that you tried, and an *episode* is all the attempt
 7. **Fights that stay.** Proved: a sentence counts as deleted only when every letter of its own words has gone,
    as in 1. In any other sentence, the tries at a word are a fight if one was judged a misspelling of the last,
    unless that has a digit. Every fight's word is among those that the list is chosen from.
-   - Only tested: every other kind of fight, such as pauses, or giving up a word that you never got right.
+   - Only tested: every other kind of fight, such as pauses, giving up a word that you never got right, or
+     going back to a misspelling.
    - Only tested: seeing that a deleted sentence is back, by a paste, Undo or a suggestion, or has moved into a
      copy. If that's missed, its fights are lost, though the same words are on the page.
    - Only tested: what counts as a misspelling; which attempts are tries at the same word; which added words
@@ -318,7 +319,13 @@ An *attempt* is one spelling that you tried, and an *episode* is all the attempt
     "Copy out" lines.
 14. **Sentences to copy out.** Proved: a word's sentence comes from one unbroken passage of a final text.
     It has that word, has 3 to 20 words, and has no leftover that was found or spelling that's been put in
-    doubt. If any sentence that was found will do, the word gets the one with the fewest words, and the
-    first of those by code points.
+    doubt or ruled out (see 16). If any sentence that was found will do, the word gets the one with the
+    fewest words, and the first of those by code points.
     - Only tested: where sentences end, tidying their white space, splitting them into words, which logs
       count, and putting each sentence under its word.
+15. **No blame.** Only tested: which word is taken for a replacement or a mend, within the limits under "Words
+    that you set aside"; and that a change of spaces alone is no fight.
+16. **Your own misspellings.** Proved: every unknown try at a word that was set aside is ruled out, and so is
+    every one that was judged to be put right. No known word is, and nor is a spelling that's only in
+    sentences marked as deleted.
+    - Only tested: what counts as put right or set aside, and handing those spellings on to 14.

@@ -128,7 +128,7 @@ fn typed_at(episode: Episode, word: Str) -> Moment? {
   tries.last_where(attempt => attempt.kind == :typed)?.ended
 }
 
-// The tracker takes the space that parts them for typing the longer one.
+// The tracker takes a comma that parts them for typing the longer one.
 fn was_pasted_onto_a_word(episode: Episode, word: Str) -> Bool {
   first = episode.attempts.find_where(attempt => attempt.word() == word) else return false
   episode.attempts[..first].last_items(2) is [front, joined]
