@@ -213,8 +213,14 @@ fn edits_if_respaced(was: [Piece], now: [Piece], known: Lexicon) -> Int? {
   (before, words) = (letters_of(was), now.map(piece => piece.letters))
   if mistakes.difference(before, words.join(""), true) is none { return none }
 
+  // Unless one of the words is all there, it's chance that "Moscow" is like "Mi snow".
+  shares = share_out(before, words)
+  if words.size > 1 and not List.filled_by(words.size, at => shares[at] == words[at]).has(true) {
+    return none
+  }
+
   var edits = 0, as_spaced = 0
-  for number, share in share_out(before, words) {
+  for number, share in shares {
     tried = Attempt { spelling: share, is_finished: true }
     if share != words[number]
         and not retyping.is_plainly_mended_by(tried, words[number], Set(), known) {
@@ -324,13 +330,19 @@ fn Respacing.tries_at(self, place: Size, id: EpisodeId, attempts: [Attempt]) -> 
   tries.reversed()
 }
 
-// Returns none unless the share is nearer to the new word than the whole of that spelling is.
+// Returns none unless that spelling had a try at each of the words, and the share is nearer to its
+// word than the whole spelling is.
 fn Respacing.earlier_share(self, place: Size, id: EpisodeId, spelling: Text) -> Text? {
   if @is_long { return none }
   words = @now.map(piece => piece.letters)
   letters = @was.map(piece => if piece.index == id { spelling } else { piece.letters }).join("")
   if mistakes.difference(letters, words.join(""), true) is none { return none }
-  (share, word) = (share_out(letters, words)[place], words[place])
+  shares = share_out(letters, words)
+  for number, part in shares {
+    if mistakes.difference(part, words[number], number + 1 < words.size) is none { return none }
+  }
+
+  (share, word) = (shares[place], words[place])
   if edits_between(share, word) < edits_between(spelling, word) { share } else { none }
 }
 

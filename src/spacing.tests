@@ -218,3 +218,16 @@ test "a fight stays with its word when a space goes astray and is put back" {
       .map(use => (use.verdict, use.spelling))
     == [(:struggle, "friend")]
 }
+
+test "letters that only chance to be like two other words weren't respaced" {
+  var student = typing("I woke. Sam saw Moscow today.")
+  student.cut("Moscow")
+  student.press("Mi snow")
+  expect marks_of(student) == []
+
+  student = typing("Sam saw beutiful<<<<<<<<beautiful today.")
+  student.press_after("saw b", "ecos<<ause ")
+  expect findings_of(student)
+    .flat_map(use => use.attempts)
+    .all(tried => tried.spelling != "beautiful" or tried.meant is none)
+}
