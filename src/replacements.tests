@@ -177,3 +177,7 @@ test "a fight stays if the old spelling or its mend came in the next sentence, w
   student.cut(later)
   expect marks_of(student) == [set_aside("beutiful", "nice")]
 }
+
+test "a later word mends the old spelling even if it has a stray key" {
+  expect marks_of(drafting("A frend <lazy friendd fell.")) == ["struggle  frend → friendd"]
+}

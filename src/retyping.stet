@@ -201,12 +201,23 @@ pub fn ends_up_as(deleted: Episode, tries: [Attempt], flagged: Set<Text>, known:
     word = next.word()
     is_broken_off = not next.is_finished and not known.is_word(word) and done + 1 < tries.size
     if is_broken_off or (flagged.has(next.spelling) and not known.is_word(word)) { continue }
+    readings = [next.spelling] + without_a_stray_key(next, known)
     is_same_word = is_carried_on_by(earlier, word, known)
-      or earlier.attempts.any(was => is_plainly_mended_by(was, next.spelling, flagged, known))
+      or earlier.attempts.any(
+        was => readings.any(now => is_plainly_mended_by(was, now, flagged, known))
+      )
     if is_same_word and tries[..done].all(tried => leads_to(tried, word)) { return true }
   }
 
   false
+}
+
+// The known words that it is but for a stray key, whose deletion may never be read as an attempt.
+fn without_a_stray_key(tried: Attempt, known: Lexicon) -> List<Text> {
+  typed = tried.word().char_list()
+  if typed.size > likeness.longest_word { return [] }
+  shorter = List.filled_by(typed.size, at => Text.from_chars(typed[..at] + typed[at + 1..]))
+  shorter.filter(word => known.is_word(word) and mistakes.classify(tried, word, known) == :slip)
 }
 
 fn is_carried_on_by(earlier: aims.Aim, word: Str, known: Lexicon) -> Bool {
