@@ -58,9 +58,9 @@ None.
   practice.
 - A later word can take over an old one's tries if it's one of the three after the first. It puts the old
   spelling right if it would as a retry (below), if it mends a slip of one key, or if it begins with the same
-  sound and is very close or a well-known hard word. But it doesn't if another hard word is nearer to the old
-  spelling, or as near while the later word is unknown. A stray key in a known word is overlooked. Finishing
-  a word that was broken off counts too, and so does a new ending on a known or retried one.
+  letter or sound and is very close or a well-known hard word. But it doesn't if another hard word is nearer
+  to the old spelling, or as near while the later word is unknown. A stray key in a known word is overlooked.
+  Finishing a word that was broken off counts too, and so does a new ending on a known or retried one.
 - A word that's typed after I've ended the old word's sentence is no replacement for it. It can still be the
   old word again, or its mend, unless its own sentence is deleted.
 - If "very" or the like is deleted along with a word, the replacement stands for that word.

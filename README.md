@@ -136,7 +136,8 @@ A word that looks like the one that you deleted may be a mend or a replacement, 
 replacement if the old spelling has seven letters or more, and is within two edits of a well-known hard word
 that's nearer to it than the new word is. So changing "terible" to "horrible" sets aside "terrible". The new
 word has to be known, or begin with another letter. It's still a mend if it sounds the same as the old
-spelling, differs by a finger slip, is that hard word with another ending, or was a suggestion.
+spelling, differs by a finger slip, is that hard word with another ending or a variant of it ("favourite"),
+or was a suggestion.
 
 That's a guess, and it has limits.
 - Any other lookalike passes for a mend, and may be taught: "girafe" to "pirate", or "terible" to "terrific".

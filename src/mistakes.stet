@@ -68,12 +68,18 @@ pub fn is_replaced_by(attempt: Attempt, word: Str, known: Lexicon) -> Bool {
 }
 
 // A well-known hard word that the spelling is nearer to than it is to this one, which isn't just
-// another form of that.
+// another form of that, or a variant such as "favourite".
 pub fn likelier_aim(typed: Str, word: Str, wins_ties: Bool) -> Text? {
   (edits, tricky) = try lexicon.nearest_tricky(typed)
   to_word = likeness.edits_between(typed.char_list(), word.char_list())
   is_nearer = edits < to_word or (wins_ties and edits == to_word)
-  if is_nearer and not differ_only_in_ending(tricky, word) { tricky } else { none }
+  is_variant =
+    lexicon.is_tricky(word) and likeness.edits_between(tricky.char_list(), word.char_list()) == 1
+  if is_nearer and not is_variant and not differ_only_in_ending(tricky, word) {
+    tricky
+  } else {
+    none
+  }
 }
 
 fn is_false_start(attempt: Attempt) -> Bool {

@@ -55,6 +55,7 @@ const real_mends = """
   fisical>physical kemical>chemical ospital>hospital bifferent>different sertain>certain
   yoosful>useful wisle>whistle exept>except writting>writing finaly>finally horible>horrible
   experiance>experience consious>conscious consience>conscience completly>completely
+  favrite>favourite kowlede>knowledge
   """
 
 test "a real mend is a fight, even if it changes the first letter" {

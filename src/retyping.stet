@@ -240,7 +240,8 @@ pub fn is_plainly_mended_by(
   is_close = is_put_right(was, spelling, flagged, known)
     or match mistakes.classify(was, now, known) {
       some(:slip) => found.distance <= 1
-      some(:unclear) => likeness.first_sound(typed) == likeness.first_sound(now)
+      some(:unclear) => (typed[0] == now[0]
+          or likeness.first_sound(typed) == likeness.first_sound(now))
         and (lexicon.is_tricky(now) or found.difference <= most_difference_for_a_miss)
       some(:misspelling) | none => false
     }
