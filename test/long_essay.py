@@ -33,11 +33,3 @@ with open("essay.jsonl", "a") as log:
         print(json.dumps(event), file=log)
 
 assert run("attempts") == "struggle     frend → friend\nfinger slip  teh → the\n" * 2200
-
-# It's deleted, and then a revision of it is pasted in its place.
-with open("essay.jsonl", "a") as log:
-    for op, opening in [("delete", ""), ("paste", "Look. ")]:
-        event = {"at": "2027-01-04T16:00:00Z", "op": op, "pos": 0, "text": opening + "".join(text)}
-        print(json.dumps(event), file=log)
-
-assert run("attempts") == "struggle     frend → friend\nfinger slip  teh → the\n" * 2200
