@@ -9,23 +9,24 @@ None.
 3. Deleting a whole sentence, with no copy of it left, never marks its words as misspelled, wherever it
    stood, in however many pieces it went, and whatever I typed between them, even if my new sentence
    shares short words with it.
-4. A quickly mended finger slip, or a word that I typed straight off, is never given to me to practice.
-5. I'm only told that a word is fluent if I've typed it unaided since I last fought with it.
-6. My practice list is short, and says so when it leaves words out.
+4. A quickly mended finger slip, or a word that I typed straight off, is never given to me to practice. A
+   word that I spelled right the first time is never blamed for another word's tries, or for a space.
+5. I'm only told that a word is fluent if I've typed it unaided since I last fought with it. A word that
+   I had to mend never counts as typed straight off.
+6. My practice list is short, and says so when it leaves words out. Each leftover is shown or counted.
 7. A fight in a sentence that's still on the page stays on my list, whatever words I type after it.
-8. A flagged spelling that the program doesn't know is never praised or taught, in whatever order I name
-   my logs.
-9. A leftover is never praised or taught, and each is shown or counted as left out.
-10. The order of my logs never changes my practice list, with or without a word list. Nor does the order
-    of my lists, or of the words in them.
-11. Without `--words`, no rule about word lists or leftovers changes any answer.
-12. A word that I had to mend never counts as typed straight off.
-13. `--sentences` only adds its "Copy out" lines, and without it no rule about them changes any answer.
-14. A sentence that I'm given is in one of my final texts, and has the word that it stands under.
-15. A word that I spelled right the first time is never blamed for another word's tries, or for a space.
-16. An unknown spelling that I put right or set aside is never given to me to copy out.
+8. A doubtful spelling is never held up as right. A leftover, or a flagged spelling that the program
+   doesn't know, is never praised, taught or given to me to copy out. Nor am I given an unknown spelling
+   to copy out, once I've put it right or set it aside.
+9. The order of my logs never changes my practice list, with or without a word list. Nor does the order
+   of my lists, or of the words in them.
+10. `--sentences` only adds its "Copy out" lines. Each has a sentence that's in one of my final texts, and
+    that has the word that it stands under.
 
 ## Other rules that a user would notice
+These are the rules that neither SPEC.md nor README.md gives.
+
+### Slips and fights
 - A pause is a wait inside a word of at least 2 seconds, and at least four times the student's usual
   wait between keys. A minute or more is a break, and doesn't count.
 - A slip is a swapped, neighboring, brushed or bounced key, or a misplaced space. But swapping ie and
@@ -40,9 +41,7 @@ None.
   it's shown under in `attempts` doesn't count as typed straight off.
 - Pauses alone don't mark a word that's then just deleted.
 - Changing case, a number or an ending (walks to walked), or swapping one known word for another,
-  isn't spelling. Swapping words that sound alike (their, there) is.
-- Typing "to" with no space yet, backspacing over it and typing "too" is no fight, since "to" may just be
-  the beginning of "too". The same goes for "of" to "off", "by" to "bye" and "breath" to "breathe".
+  isn't spelling, unless the two sound alike.
 - A word that was mended and then changed is judged as it was mended. A new ending doesn't set it aside.
   If the program doesn't know the word and it lost letters (phone to phoning), or the checker objects to
   either form, its attempts count as attempts at the word that was handed in, and a fight stays one. The
@@ -52,6 +51,8 @@ None.
 - Deleting letters, or adding some at a word's front, makes an attempt once something is typed in or
   beside the word, or the log ends. If it puts a misspelling right, moving the caret away is enough,
   except where an unknown word has only lost its end.
+
+### Replacements and retries
 - A word is set aside if it showed trouble and then was deleted or replaced, until it's next written.
   A replacement has to be typed after the deletion, and stay, or the word counts as left out. Any
   replacement counts as an easier word. A known word that was put right and then just deleted is one to
@@ -72,11 +73,10 @@ None.
 - A word that's typed beside a misspelling and puts it right is a retry, if the misspelling is deleted
   next. It may be on either side, with a space or without, and the same run of typing may go on past it.
   The deletion may take other words too, but not the whole sentence.
-- So is the first word that's typed in a misspelling's place, after that was wiped out with any number of
-  later words, if it puts it right and its sentence stays. In a rewording, a known word ("their") counts
-  as a misspelling only if it's flagged, and the retry keeps its sentence unless it ends up opening one.
-- So after a wipe of three words or more, "there" is a retry of "their" only if "their" was flagged. But
-  words that come back alike, as that one does, don't count toward the three.
+- The first word that's typed in a misspelling's place is a retry too, after that was wiped out with any
+  number of later words, if it puts it right and its sentence stays. In a rewording, a known word ("their")
+  counts as a misspelling only if it's flagged, and the retry keeps its sentence unless it ends up opening
+  one. Words that come back alike, as "there" does, don't count toward a rewording's three.
 - For those two kinds of retry, a word puts a misspelling right if the two sound the same, or are very
   close and the old one was flagged or the new one is a well-known hard word. A finger slip isn't a
   misspelling, and an unknown spelling that the log flags puts nothing right.
@@ -85,6 +85,8 @@ None.
   or if I only got it right later ("wheer we were", and then "where").
 - Once a word has been put right, only a sound-alike in front of it is another try at it. So "wich, which"
   and then "with which" is still a fight with "which".
+
+### Deleted and moved sentences
 - A sentence ends at `.`, `!`, `?`, `…` or any of Unicode's line breaks, except for the full stops that
   README.md gives. One that has no end yet needs three words, and letters that run together are one.
 - An unfinished sentence starts to go with a deletion of one word in front of an older sentence, or of
@@ -113,11 +115,11 @@ None.
   pastes. A suggestion between the deletion and the paste parts them, as typing does.
 - If I copy a sentence, cut the original and paste that elsewhere, and then change it and delete the copy,
   its fight stays.
+
+### Flags and times
 - A flag is answered by case alone if that very word was last seen in another case, and its letters
   weren't put right afterward.
-- The list has at most 8 words to practice and 4 in each other section, chosen by attempts and pauses.
 - A tie between fights in different logs, at the very same time, is settled by what's in the logs.
-- If one log is the beginning of another, only the longer counts.
 - A log's lines are replayed in the order that they're written, even if its clock goes backward. A
   use then counts toward fluency only once the clock has passed every time that it showed before the fight.
 - A fight ends with its last attempt or pause, or when its word is given up. Moving a word or changing
@@ -125,41 +127,29 @@ None.
 - A word that's parted from another by a space counts as written when, and how, its letters were.
 
 ### With a word list
-- A listed word is known in every rule above. It isn't a well-known hard word, and beginning one counts
-  for nothing.
-- A leftover is an unknown word that I typed and left in a final text, even if I moved it. A suggested
-  word, one pasted from elsewhere, a single letter, a word with a digit, a known word plus 's and a name
-  aren't leftovers.
-- A pasted word isn't from elsewhere if I'd typed that spelling earlier in the same log, and the one that
-  I typed has gone. A copy whose original stays adds nothing to how often I left it.
+- A listed word isn't a well-known hard word, and beginning one counts for nothing.
+- A pasted copy of a leftover adds nothing to how often I left it, if its original stays.
 - A suggested or pasted word becomes my own once I change its spelling, unless I change it back.
 - A suggested or pasted spelling that I also left as a leftover isn't taught. Its fight ends in the leftover.
 - The name "Zara" is taught, with its capital, even if I also left "zara". But if a fight that ended in
   "zara" is to be looked up, they're looked up together.
 - A word is capitalized if its first letter is a capital. "Zara's" is a name only by its own uses.
-- A guess is the known word that's fewest edits away: at most two, or one for under five letters. Ties go
-  to well-known hard words, then the program's other words, then alphabetical order. In that order an
-  apostrophe comes before a, and accented letters come after z.
+- A tie between guesses goes to well-known hard words, then the program's other words, then alphabetical
+  order. In that order an apostrophe comes before a, and accented letters come after z.
 - A guess that's only known with capitals is shown as it's listed, and as "Egypt" sooner than "EGYPT".
-- A fight that ends in a leftover is a fight with its guess, if that's a well-known hard word or has eight
-  letters or more. Any other is to be looked up, unless I'd put it right and gone back. A fight also ends
-  in a leftover if its last spelling would have been one, and I only added an ending ("fosel", "fossel",
-  "fossels").
+- A fight also ends in a leftover if its last spelling would have been one, and I only added an ending
+  ("fosel", "fossel", "fossels").
 - A guess is marked as one unless I've written the word right, and didn't reword that or delete its sentence.
-- Only uses that I began after typing a leftover count toward its guess's fluency. Moving a leftover,
-  changing its case or typing it again in its place isn't typing a new one.
+- Moving a leftover, changing its case or typing it again in its place doesn't restart its guess's fluency.
 - A leftover that was no fight adds no tries, and doesn't bring back a guess that I'd set aside.
-- A set-aside word with no other spelling to show gets a guess from its last attempt.
+- When a set-aside word needs a guess from the known words, it's made from the last attempt.
 
 ### With `--sentences`
-- Each word to practice gets one sentence of 3 to 20 words, if the final text of any log that counts has
-  one with that whole word. It's the one with the fewest words, and then the first by code points.
 - Words are counted as they are in an essay, so "well-known", "3.50" and "e.g." are two each, and a dash
   is none.
-- A sentence keeps the stops and any of `" ' ” ’ ) ]` that come straight after its stop, in any order. It
-  keeps nothing from beyond a line break.
+- The closing marks that a sentence keeps are `" ' ” ’ ) ]`, in any order among its stops. It keeps nothing
+  from beyond a line break.
 - White space is all that Unicode calls so, including a no-break space.
 - A word that's a guess gets a sentence only if one has the guessed spelling.
-- A sentence with a leftover in it, or a flagged spelling that the program doesn't know, is never given.
 - A spelling was put right even if it was pasted, or its word was then replaced, deleted or changed back.
   Changing a number or an ending puts nothing right. Every try at a set-aside word rules out its sentences.

@@ -278,23 +278,25 @@ An *attempt* is one spelling that you tried, and an *episode* is all the attempt
    - Only tested: where sentences end; what counts as mended or typed again; other unfinished sentences;
      marking the right attempts when old and new words were mixed; that a paste or a suggestion doesn't
      wrongly undo a mark; and which sentences have moved into a copy.
-4. **Slips.** Proved: a word is listed only if a use of that same word was judged a fight. A word in
+4. **No blame.** Proved: a word is listed only if a use of that same word was judged a fight. A word in
    the final text is no fight if you typed it with no pause, straight off or after one or two mistakes that
    were judged slips, and never gave it another ending. A known word that you typed straight off is no
    fight, whatever became of it.
-   - Only tested: telling a slip, such as a misplaced space, from a misspelling; and which attempts are
-     tries at the same word.
+   - Only tested: telling a slip from a misspelling; that a change of spaces alone is no fight; which
+     attempts are tries at the same word; and which word is taken for a replacement or a mend.
 5. **Fluency.** Proved: a word that you fought with is called fluent just when three or more of its uses
-   count, and the number given is exact. A use counts if it was judged to be typed in one go, with no pause
+   count, and the number given is exact. A use counts if it has just one try, which was typed with no pause
    or help, in a spelling that's trusted. It has to begin after every fight with the word, and after every
    leftover that was found with the word as its guess. Uses that were reworded, or in deleted
    sentences, don't count.
-   - Only tested: each use's times, pauses and help; whether it was typed in one go (see 12); guessing a
-     given-up word; and that nothing else starts the count again.
+   - Only tested: seeing that a mend and the spelling that it mends are tries at the same word. If that's
+     missed, the mend counts as typed straight off.
+   - Only tested: each use's times, pauses and help; guessing a given-up word; and that nothing else starts
+     the count again.
 6. **A short list.** Proved: the 8 hardest words to practice and the 4 hardest of each other kind are
-   chosen, or all there are, going by attempts and pauses. If the list leaves any out, it ends with how many,
-   counting leftovers.
-   - Only tested: that each chosen word is printed, and its letter pattern.
+   chosen, or all there are, going by attempts and pauses. The first 4 leftovers, or all with `--all`, go to
+   their section. If the list leaves any words or leftovers out, it ends with how many.
+   - Only tested: that each chosen word is printed, its letter pattern, and the order of the leftovers.
 7. **Fights that stay.** Proved: a sentence counts as deleted only when every letter of its own words has gone,
    as in 1. In any other sentence, the tries at a word are a fight if one was judged a misspelling of the last,
    unless that has a digit. Every fight's word is among those that the list is chosen from.
@@ -304,29 +306,18 @@ An *attempt* is one spelling that you tried, and an *episode* is all the attempt
      copy. If that's missed, its fights are lost, though the same words are on the page.
    - Only tested: what counts as a misspelling; which attempts are tries at the same word; which added words
      belong to a sentence; and seeing a retry beside its misspelling, or after you wiped that out.
-8. **Flagged spellings.** Proved: a spelling that's been put in doubt is never listed as the right one,
-   and a word with no right spelling is never fluent or given to practice.
-   - Only tested: which flags put a spelling in doubt, and gathering them from all the logs.
-9. **Leftovers.** Proved: the spelling of a leftover that was found is never listed as the right one, in
-   any case, unless its capital makes it a name. The first 4, or all with `--all`, go to their section,
-   and the rest are in the closing count. Giving a fight its guess adds and loses no fight or try.
-   - Only tested: finding leftovers and names, their order, the guesses, and which fights get one.
-10. **Order.** Only tested: the order of logs, of lists and of their words never changes the practice list.
-11. **No list.** Only tested: without `--words`, the rules for lists and leftovers change no answer.
-12. **Mended words.** Proved: a use counts toward fluency only if it has just one try.
-    - Only tested: seeing that a mend and the spelling that it mends are tries at the same word. If that's
-      missed, the mend counts as typed straight off.
-13. **Only adding lines.** Only tested: the list with `--sentences` is the list without it, plus its
-    "Copy out" lines.
-14. **Sentences to copy out.** Proved: a word's sentence comes from one unbroken passage of a final text.
-    It has that word, has 3 to 20 words, and has no leftover that was found or spelling that's been put in
-    doubt or ruled out (see 16). If any sentence that was found will do, the word gets the one with the
+8. **Doubtful spellings.** Proved: a spelling that a flag has put in doubt is never listed as the right one.
+   Nor is that of a leftover that was found, in any case, unless its capital makes it a name. A word with no
+   right spelling is never fluent or given to practice. Giving a fight its guess adds and loses no fight or try.
+   - Proved: a sentence to copy out has no leftover that was found, and no spelling that was ruled out.
+   - Proved: every unknown try at a word that was set aside is ruled out, and so is every one that was judged
+     to be put right. That rules out no known word, and no spelling that's only in sentences marked as deleted.
+   - Only tested: which flags put a spelling in doubt, and gathering them from all the logs; finding leftovers
+     and names; the guesses, and which fights get one; what counts as put right or set aside; and handing the
+     doubted and ruled-out spellings on to the choice of sentences.
+9. **Order.** Only tested: the order of logs, of lists and of their words never changes the practice list.
+10. **Sentences to copy out.** Proved: a word's sentence comes from one unbroken passage of a final text, has
+    that word, and has 3 to 20 words. If any sentence that was found will do, the word gets the one with the
     fewest words, and the first of those by code points.
-    - Only tested: where sentences end, tidying their white space, splitting them into words, which logs
-      count, and putting each sentence under its word.
-15. **No blame.** Only tested: which word is taken for a replacement or a mend, within the limits under "Words
-    that you set aside"; and that a change of spaces alone is no fight.
-16. **Your own misspellings.** Proved: every unknown try at a word that was set aside is ruled out, and so is
-    every one that was judged to be put right. No known word is, and nor is a spelling that's only in
-    sentences marked as deleted.
-    - Only tested: what counts as put right or set aside, and handing those spellings on to 14.
+    - Only tested: that the list is otherwise the same as without `--sentences`; where sentences end; tidying
+      their white space; splitting them into words; which logs count; and putting each sentence under its word.
