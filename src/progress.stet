@@ -124,12 +124,8 @@ pub fn is_trusted(spelling: Str, doubted: Set<Text>, left: Leftovers) -> Bool {
 pub fn hard_words(findings: [Finding], lapses: Lapses) -> List<HardWord> {
   claim is_hardest_first(result)
 
-  // Slips, rewording and deleted sentences alone never put a word on the list.
-  claim if findings.all(finding => finding.verdict is :smooth | :slip | :reworded | :rewritten) {
-    result.is_empty()
-  }
-
-  // A word is listed only for a fight with that very word, and none of its uses is overlooked.
+  // A word is listed only for a fight with that very word, so never for slips, rewording or deleted
+  // sentences alone. None of its uses is overlooked.
   claim every word in result {
     any fight in findings {
       was_fought(fight) and sums_up(word, uses_of(findings, key(fight)), lapses)
@@ -274,16 +270,6 @@ fn can_be_taught(use: Finding) -> Bool {
 fn is_new_success(history: [Finding], use: Finding, lapses: Lapses) -> Bool {
   claim result
     == (was_unaided(use) and follows_every_fight(history, use) and follows_lapse(use, lapses))
-  claim if result { use.verdict == :smooth }
-  claim if result {
-    every attempt in use.attempts { attempt.kind == :typed and attempt.pauses == 0 }
-  }
-
-  claim if result {
-    every other in history {
-      if other.verdict is :struggle | :given_up(_) { other.ended < use.began }
-    }
-  }
 
   is_unaided =
     use.verdict == :smooth and use.attempts is [only] and only.kind == :typed and only.pauses == 0

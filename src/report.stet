@@ -106,8 +106,6 @@ fn more_to_see(count: Int) -> Text {
 }
 
 fn shortlist(words: [HardWord]) -> List<HardWord> {
-  claim result.size <= 20
-
   claim result
     == top_of(words, :practicing)
       + top_of(words, :set_aside)
