@@ -1,19 +1,6 @@
 // A deleted word's old spelling comes again, in what's typed in its place.
 import ./journal
-import ./tracker
-import ./typist { Typist, built_in, typing }
-import ./verdicts { Finding }
-
-fn Typist.findings(self) -> List<Finding> {
-  tracker.follow(@edits, built_in).episodes.flat_map(episode => verdicts.judge(episode, built_in))
-}
-
-fn Typist.attempts(self) -> Text { journal.write(@findings()) }
-
-fn Typist.retype(edit self, passage: Str, keys: Str) {
-  @cut(passage)
-  @press(keys)
-}
+import ./typist { Typist, typing }
 
 test "a fight stays when its old spelling follows" {
   expect typing("It was to <<<too hot to play.").attempts() == "struggle  to → too\n"

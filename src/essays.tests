@@ -1,10 +1,7 @@
 // Drawn essays, revised in many ways, against a model that knows only sentences and words. It says
 // which words are on the list: those that were fought with, in the sentences that are still there.
 import ./likeness
-import ./progress
-import ./tracker
-import ./typist { Typist, built_in }
-import ./verdicts
+import ./typist { Typist }
 
 // No two of these words are alike, and none is used twice, so none can come back by chance.
 const plain_words = """
@@ -299,9 +296,7 @@ fn Essay.revise(edit self, step: Step) {
 
 // Each word on the list, with the attempts that its fights took.
 fn Essay.listed(self) -> List<Text> {
-  findings = tracker.follow(@student.edits, built_in).episodes
-    .flat_map(episode => verdicts.judge(episode, built_in))
-  words = progress.hard_words(findings, Map())
+  words = @student.hard_words()
   expect words.all(word => word.tries() == word.attempts.size)  // Moving a word isn't help with it.
   words.map(word => word.attempts.map(attempt => attempt.spelling).join(">")).sorted()
 }

@@ -3,7 +3,7 @@ import ./typist { Action, Typist, built_in, typing }
 // Each leftover, as often as it was left.
 fn left(students: [Typist]) -> Text {
   known = Lexicon(["crater", "magma", "o'clock", "Mr"])
-  essays = students.map(student => tracker.follow(student.edits, known))
+  essays = students.map(student => student.followed(known))
   sieve = Sieve(known, students.map(student => Text.from_chars(student.text)))
   found = find(essays, sieve, Guesser(known)).by_word.values()
   found.flat_map(leftover => leftover.times.map(_ => leftover.word)).join(" ")

@@ -1,14 +1,5 @@
 // Sentences that are moved by pasting a copy, and then deleting the original.
-import ./journal
-import ./tracker
-import ./typist { Typist, built_in, typing }
-import ./verdicts
-
-fn Typist.attempts(self) -> Text {
-  journal.write(
-    tracker.follow(@edits, built_in).episodes.flat_map(episode => verdicts.judge(episode, built_in))
-  )
-}
+import ./typist { Typist, typing }
 
 const sentence = "My friend came round. "
 const fight = "struggle  frend → friend\n"

@@ -1,12 +1,9 @@
-import ./tracker
-import ./typist { Typist, built_in, typing }
+import ./typist { Typist, typing }
 
 const fight = "becos<<ause "
 
 fn standings(student: Typist) -> List<(Text, Standing)> {
-  findings = tracker.follow(student.edits, built_in).episodes
-    .flat_map(episode => verdicts.judge(episode, built_in))
-  hard_words(findings, Map()).map(word => (word.spelling else "?", word.standing))
+  student.hard_words().map(word => (word.spelling else "?", word.standing))
 }
 
 test "three unaided uses after a fight make a word fluent" {

@@ -1,6 +1,6 @@
 // A word is put right, and then goes back to a spelling that it had before.
 import ./progress
-import ./typist { Typist, findings_of, marks_of, drafting }
+import ./typist { Typist, drafting }
 
 // Each line has a word, and then misspellings of it. Any one of those makes a fight.
 const families = """
@@ -56,7 +56,7 @@ test "whatever is tried between, a word that goes back is one fight with the rig
     :deleted => student.cut("{wrong} ")
   }
 
-  listed = progress.hard_words(findings_of(student), Map())
+  listed = student.hard_words()
   standing: progress.Standing = if fate == :replaced { :set_aside("zap") } else { :practicing }
   expect (
     trail,
@@ -65,13 +65,13 @@ test "whatever is tried between, a word that goes back is one fight with the rig
 }
 
 test "going back makes no fight of a slip, or of a word that was right at first" {
-  expect marks_of(drafting("I saw {each("teh <the <teh", "wrold <world <wrold")} go.")) == []
-  expect marks_of(drafting("I saw a house <horse <house go.")) == []
+  expect drafting("I saw {each("teh <the <teh", "wrold <world <wrold")} go.").marks() == []
+  expect drafting("I saw a house <horse <house go.").marks() == []
 }
 
 test "Undo may bring the misspelling back" {
   var student = drafting("I beleive <believe ")
   student.cut("believe ")
   student.paste("beleive ")
-  expect marks_of(student) == ["struggle  beleive → believe → beleive (pasted)"]
+  expect student.marks() == ["struggle  beleive → believe → beleive (pasted)"]
 }

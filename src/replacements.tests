@@ -2,7 +2,7 @@
 import ./episodes { Attempt }
 import ./lexicon
 import ./mistakes
-import ./typist { Typist, built_in, drafting, findings_of, marks_of, typing }
+import ./typist { Typist, built_in, drafting, typing }
 
 fn set_aside(tries: Str, replacement: Str) -> Text {
   "set aside  {tries}, replaced by \"{replacement}\""
@@ -26,8 +26,8 @@ fn undoubled() -> List<(Text, Text)> {
 test "a known word is never taught for the misspelling of another, however alike they look" {
   var blamed = List<Text>(), tried = 0
   for (wrong, right) in undoubled() {
-    expect marks_of(drafting("It was {wrong} <{right} today.")) == ["struggle  {wrong} → {right}"]
-    unrelated = marks_of(drafting("It was {wrong} <zoo today."))
+    expect drafting("It was {wrong} <{right} today.").marks() == ["struggle  {wrong} → {right}"]
+    unrelated = drafting("It was {wrong} <zoo today.").marks()
     for other in built_in.words() {
       // Another form of the word, or one that sounds the same, may be what was meant.
       is_lookalike = mistakes.difference(wrong, other, true) is not none
@@ -38,7 +38,7 @@ test "a known word is never taught for the misspelling of another, however alike
       if not is_lookalike { continue }
       tried += 1
       expected = unrelated.map(mark => mark.replace("zoo", other))
-      if marks_of(drafting("It was {wrong} <{other} today.")) != expected {
+      if drafting("It was {wrong} <{other} today.").marks() != expected {
         blamed.push("{wrong}>{other}")
       }
     }
@@ -62,8 +62,8 @@ test "a real mend is a fight, even if it changes the first letter" {
   var lost = List<Text>()
   for pair in real_mends.words() {
     (wrong, some(right)) = pair.cut('>') else panic("a pair has an arrow")
-    fights = findings_of(drafting("It was {wrong} <{right} today."))
-      .filter(use => use.verdict == :struggle)
+    fights =
+      drafting("It was {wrong} <{right} today.").findings().filter(use => use.verdict == :struggle)
     if not (fights is [fight] and fight.spelling == "{right}") { lost.push(pair) }
   }
 
@@ -71,15 +71,15 @@ test "a real mend is a fight, even if it changes the first letter" {
 }
 
 test "a lookalike is a replacement after any tries, and is judged by its own" {
-  expect marks_of(drafting("It was terible <terrible <horrible."))
+  expect drafting("It was terible <terrible <horrible.").marks()
     == [set_aside("terible → terrible", "horrible")]
-  expect marks_of(drafting("It was dificult <diferent <different."))
+  expect drafting("It was dificult <diferent <different.").marks()
     == [set_aside("dificult", "different"), "struggle  diferent → different"]
 }
 
 test "an unknown lookalike is a replacement only if it begins with another letter" {
-  expect marks_of(drafting("It was enormus <ginormous.")) == [set_aside("enormus", "ginormous")]
-  expect marks_of(drafting("It was terible <terrific.")) == ["finger slip  terible → terrific"]
+  expect drafting("It was enormus <ginormous.").marks() == [set_aside("enormus", "ginormous")]
+  expect drafting("It was terible <terrific.").marks() == ["finger slip  terible → terrific"]
 }
 
 test "a lookalike that's typed beside a misspelling, or after a wipe, is no retry" {
@@ -92,7 +92,7 @@ test "a lookalike that's typed beside a misspelling, or after a wipe, is no retr
     student.press("horrible for us")
   }
 
-  expect marks_of(student) == []
+  expect student.marks() == []
 }
 
 const given_up = """
@@ -108,7 +108,7 @@ fn after_tries(tries: Str, keys: Str) -> Typist {
 test "whatever known word is typed after the replacement, the answer is the same" {
   tries = each(given_up.words().list())
   old_spellings = tries.split('>').map(spelling => "{spelling}")
-  alone = marks_of(after_tries(tries, "fun."))
+  alone = after_tries(tries, "fun.").marks()
   expect alone == [set_aside(old_spellings.join(" → "), "fun")]
 
   meant = lexicon.guess(old_spellings) else "none"
@@ -123,7 +123,7 @@ test "whatever known word is typed after the replacement, the answer is the same
     }
 
     ["fun {word} zoo.", "very fun. A {word} zoo."].any(
-      keys => marks_of(after_tries(tries, keys)) != alone
+      keys => after_tries(tries, keys).marks() != alone
     )
   })
 
@@ -138,8 +138,7 @@ test "a later word that puts the old spelling right has its tries, however it go
       "{right[..right.size - 1]}x <{right} today.",
       "{wrong} <{right}.",
     ] {
-      fights =
-        findings_of(after_tries(wrong, "plump, {keys}")).filter(use => use.verdict.is_fight())
+      fights = after_tries(wrong, "plump, {keys}").fights()
       found = fights.map(fight => "{fight.attempts[0].spelling}>{fight.last().spelling}")
       expect (keys, found) == (keys, ["{pair}"])
     }
@@ -147,21 +146,20 @@ test "a later word that puts the old spelling right has its tries, however it go
 }
 
 test "a filler is passed over, even if the old word begins with it or one was deleted too" {
-  expect marks_of(drafting("It was anoying <annoing <a pest."))
+  expect drafting("It was anoying <annoing <a pest.").marks()
     == [set_aside("anoying → annoing", "pest")]
-  expect marks_of(drafting("It was very dificult <<hard but fun."))
-    == [set_aside("dificult", "hard")]
-  expect marks_of(drafting("It was very dificult <<so.")) == []
+  expect drafting("It was very dificult <<hard but fun.").marks() == [set_aside("dificult", "hard")]
+  expect drafting("It was very dificult <<so.").marks() == []
 }
 
 test "a later word may mend a slip, finish the old word or give it another ending" {
-  expect marks_of(drafting("A wrold <big world.")) == ["finger slip  wrold → world"]
-  expect marks_of(drafting("A cr~oco~d<big crocodile.")) == ["struggle  crocodile (2 pauses)"]
-  expect marks_of(drafting("I fone <phone <keep phoning.")) == ["struggle  fone → phone → phoning"]
+  expect drafting("A wrold <big world.").marks() == ["finger slip  wrold → world"]
+  expect drafting("A cr~oco~d<big crocodile.").marks() == ["struggle  crocodile (2 pauses)"]
+  expect drafting("I fone <phone <keep phoning.").marks() == ["struggle  fone → phone → phoning"]
 }
 
 test "a later word is judged by what it becomes, and not by how it was broken off" {
-  expect marks_of(typing("My freind <<<<<<<frend <<<<<<pal, a frenx<ch boy."))
+  expect typing("My freind <<<<<<<frend <<<<<<pal, a frenx<ch boy.").marks()
     == [set_aside("freind → frend", "pal"), "finger slip  frenx → french"]
 }
 
@@ -169,16 +167,16 @@ test "no word of the next sentence is a replacement, so deleting that leaves the
   (keys, outcome) = each((".", ""), ("so!", ", replaced by \"so\""), ("\n", ""))
   var student = drafting("Sam was rinos <rhinoss <{keys} Jo came home.")
   if each(false, true) { student.cut("Jo came home.") }
-  expect marks_of(student) == ["set aside  rinos → rhinoss{outcome}"]
+  expect student.marks() == ["set aside  rinos → rhinoss{outcome}"]
 }
 
 test "a fight stays if the old spelling or its mend came in the next sentence, which is deleted" {
   later = "A {each("beutiful", "beautiful")} day."
   var student = drafting("It was beutiful <nice. {later}")
   student.cut(later)
-  expect marks_of(student) == [set_aside("beutiful", "nice")]
+  expect student.marks() == [set_aside("beutiful", "nice")]
 }
 
 test "a later word mends the old spelling even if it has a stray key" {
-  expect marks_of(drafting("A frend <lazy friendd fell.")) == ["struggle  frend → friendd"]
+  expect drafting("A frend <lazy friendd fell.").marks() == ["struggle  frend → friendd"]
 }

@@ -1,6 +1,6 @@
 import ./episodes { Attempt }
-import ./typist { built_in }
 import ./progress { Standing }
+import ./typist { built_in }
 
 fn word(spelling: Text?, standing: Standing) -> HardWord {
   HardWord { spelling, is_guess: false, standing, attempts: [Attempt { spelling: "rinos" }] }

@@ -1,17 +1,9 @@
 // Retries that aren't typed in the hole that the misspelling alone left.
-import ./journal
-import ./tracker
-import ./typist { Typist, built_in, typing }
-import ./verdicts { Finding }
-
-fn Typist.findings(self) -> List<Finding> {
-  tracker.follow(@edits, built_in).episodes.flat_map(episode => verdicts.judge(episode, built_in))
-}
+import ./typist { Typist, typing }
 
 // Each fight's attempts, as in "frend>friend".
-fn Typist.fights(self) -> List<Text> {
-  fought = @findings().filter(finding => finding.verdict.is_fight())
-  fought.map(fight => fight.attempts.map(attempt => attempt.spelling).join(">"))
+fn Typist.trails_of_fights(self) -> List<Text> {
+  @fights().map(fight => fight.attempts.map(attempt => attempt.spelling).join(">"))
 }
 
 test "a word that's typed beside its misspelling is a retry" {
@@ -19,7 +11,7 @@ test "a word that's typed beside its misspelling is a retry" {
   student.flag("frend")
   student.press_after("frend", " friend")
   student.cut("frend ")
-  expect journal.write(student.findings()) == "struggle  frend (flagged) → friend\n"
+  expect student.attempts() == "struggle  frend (flagged) → friend\n"
 }
 
 test "a word that's typed after its misspelling was wiped out with later words is a retry" {
@@ -27,7 +19,7 @@ test "a word that's typed after its misspelling was wiped out with later words i
   student.flag("nife")
   student.cut("nife in the box ")
   student.press("knife at home.")
-  expect student.fights() == ["nife>knife"]
+  expect student.trails_of_fights() == ["nife>knife"]
 }
 
 const misspellings: List<(Text, Text)> = [
@@ -62,8 +54,7 @@ table Setting | before: Str      | after: Str {
 }
 
 fn fought_words(student: Typist) -> List<Text> {
-  fought = student.findings().filter(finding => finding.verdict.is_fight())
-  fought.map(fight => {
+  student.fights().map(fight => {
     trail = fight.attempts.map(attempt => "{attempt.spelling} {attempt.pauses}")
     "{fight.verdict} {trail.join(", ")}"
   })
@@ -108,7 +99,9 @@ test "typing a word beside its misspelling and deleting that is like deleting it
 
   // Even in its place, this is a finger that ran one key ahead and was stopped at once.
   if not is_finished and wrong == "dont" and manner != :with_a_pause { return }
-  expect student.fights() is [fight] and fight.starts_with(wrong) and fight.ends_with(right)
+  expect student.trails_of_fights() is [fight]
+    and fight.starts_with(wrong)
+    and fight.ends_with(right)
 }
 
 type WordCount = Int where 0 <= it <= 7
@@ -138,13 +131,15 @@ test "the first word that's typed after a wipe is a retry, however many words we
 
   student.write(right, manner)
   student.press([" sang", " ten", " jolly", " odd", " tunes", " all", " day"][..added].join(""))
-  expect student.fights() is [fight] and fight.starts_with(wrong) and fight.ends_with(right)
+  expect student.trails_of_fights() is [fight]
+    and fight.starts_with(wrong)
+    and fight.ends_with(right)
 }
 
 test "a word that's typed beside its misspelling may take tries of its own" {
   var student = typing("My frend{each("", " ")}freind<<<<<<friend came.")
   student.cut("frend")
-  expect student.fights() == ["frend>freind>friend"]
+  expect student.trails_of_fights() == ["frend>freind>friend"]
 }
 
 test "a neighbor is no retry unless it's newer, puts a misspelling right and was typed last" {
@@ -170,7 +165,7 @@ test "a neighbor is no retry unless it's newer, puts a misspelling right and was
 
   student.flag("frend")
   student.cut("frend")
-  expect student.fights() == []
+  expect student.trails_of_fights() == []
 }
 
 test "a misspelling may be deleted with other words, but not with its whole sentence" {
@@ -180,7 +175,7 @@ test "a misspelling may be deleted with other words, but not with its whole sent
   student.press_after("woke. ", "friend ")
   student.cut(deleted)
   student.press("sang.")
-  expect student.fights() == fights
+  expect student.trails_of_fights() == fights
 }
 
 test "a flag can be answered by typing the word beside itself in another case" {
@@ -188,7 +183,7 @@ test "a flag can be answered by typing the word beside itself in another case" {
   student.flag("paris")
   student.press_after("paris", " Paris")
   student.cut("paris ")
-  expect tracker.follow(student.edits, built_in).doubted.is_empty()
+  expect student.followed().doubted.is_empty()
 }
 
 test "after a wipe, only the first word is a retry, and only if it puts the first old one right" {
@@ -202,7 +197,7 @@ test "after a wipe, only the first word is a retry, and only if it puts the firs
   var student = typing("I woke. So their was my frend came home early.")
   student.cut(deleted)
   student.press(keys)
-  expect student.fights() == []
+  expect student.trails_of_fights() == []
 }
 
 test "a retry after a wipe goes with a deleted sentence, and keeps one that's only reworded" {
@@ -218,7 +213,7 @@ test "a retry after a wipe goes with a deleted sentence, and keeps one that's on
     student.press(typed)
   }
 
-  expect student.fights() == if is_kept { ["frend>friend"] } else { List<Text>() }
+  expect student.trails_of_fights() == if is_kept { ["frend>friend"] } else { List<Text>() }
 }
 
 test "a sentence that's wiped out whole starts afresh, even if its first word is put right" {
@@ -226,7 +221,7 @@ test "a sentence that's wiped out whole starts afresh, even if its first word is
   var student = typing("I woke. Frend came home early{ending}")
   student.cut("Frend came home early")
   student.press("Friend sang")
-  expect journal.write(student.findings()) == "rewritten  4 words in deleted sentences\n"
+  expect student.attempts() == "rewritten  4 words in deleted sentences\n"
 }
 
 test "in a rewording, a sound-alike is a retry only if the old word was flagged" {
@@ -236,6 +231,6 @@ test "in a rewording, a sound-alike is a retry only if the old word was flagged"
   if is_flagged { student.flag("their") }
   student.cut(deleted)
   student.press("there fell hail")
-  expect student.fights()
+  expect student.trails_of_fights()
     == if is_flagged or not is_rewording { ["their>there"] } else { List<Text>() }
 }

@@ -1,11 +1,6 @@
 // What the student is told after deleting a sentence, or only a part of one.
 import ./edits { Edit }
-import ./journal
-import ./progress
-import ./report
-import ./tracker
-import ./typist { Action, Typist, built_in, typing }
-import ./verdicts { Finding }
+import ./typist { Action, Typist, typing }
 
 const title = "Words I fought with\n===================\n\n"
 
@@ -23,21 +18,6 @@ const friend_to_practice = preamble + """
     Tip: It's often ie, and often ei after c.
 
   """
-
-fn Typist.findings(self) -> List<Finding> {
-  tracker.follow(@edits, built_in).episodes.flat_map(episode => verdicts.judge(episode, built_in))
-}
-
-fn Typist.practice(self) -> Text {
-  report.write(progress.hard_words(@findings(), Map()), [], false, built_in)
-}
-
-fn Typist.attempts(self) -> Text { journal.write(@findings()) }
-
-fn Typist.retype(edit self, passage: Str, keys: Str) {
-  @cut(passage)
-  @press(keys)
-}
 
 fn at_the_beach() -> Typist {
   var student = typing("I woke. The beach was beutiful today. We left.")
@@ -542,8 +522,7 @@ test "a short word goes along with a word of another sentence, or one that's men
   student.press_after("hid.", " Dad left.")
   student.retype("it. Crabs", "It all")
   student.cut("My friend liked ")
-  expect progress.hard_words(student.findings(), Map()).map(word => word.attempts[0].spelling)
-    == listed
+  expect student.hard_words().map(word => word.attempts[0].spelling) == listed
 }
 
 test "a short word that's mended between two goes, and then swept away, has gone" {
@@ -744,7 +723,7 @@ test "a sentence's fights go with it and only with it, whatever is edited around
   student.act_at(student.text.size, behind)
   student.act_at(0, in_front)
   student.cut(if is_deleted { "Gran big parcels!" } else { " big parcels" })
-  fights = student.findings().filter(finding => finding.verdict.is_fight())
+  fights = student.fights()
   own = fights.count(fight => fight.attempts[0].spelling is "recieved" | "enormus")
   expect own == if is_deleted { 0 } else { 2 }
   expect student.practice().starts_with(title)
@@ -930,7 +909,7 @@ test "deleting and typing that are all undone leave each word's episode as it wa
   }
 
   student.press_after("the fr", "i")
-  fights = student.findings().filter(finding => finding.verdict.is_fight())
+  fights = student.fights()
   trails = fights.map(fight => fight.attempts.map(attempt => attempt.word()).join(">"))
   expect trails.filter(trail => trail != "becos>because") == ["frend>friend", "untill>until"]
 }

@@ -1,23 +1,11 @@
 // Mending a word into one that sounds like it.
-import ./journal
-import ./tracker
-import ./typist { Typist, built_in, typing }
-import ./verdicts { Finding }
-
-fn Typist.findings(self) -> List<Finding> {
-  tracker.follow(@edits, built_in).episodes.flat_map(episode => verdicts.judge(episode, built_in))
-}
-
-fn Typist.retype(edit self, passage: Str, keys: Str) {
-  @cut(passage)
-  @press(keys)
-}
+import ./typist { Typist, typing }
 
 test "a sound-alike is a struggle, however little its letters agree" {
   student = typing(
     "We past <<<<<passed the shop. Our team one <<<<won it. We had a guessed <<<<<<<<guest at home."
   )
-  expect journal.write(student.findings())
+  expect student.attempts()
     == "struggle  past → passed\nstruggle  one → won\nstruggle  guessed → guest\n"
 }
 
@@ -25,7 +13,7 @@ test "so it is in the other direction, and when it's mended later" {
   var student = typing("We ran passed the shop. We had won dog.")
   student.retype("passed", "past")
   student.retype("won", "one")
-  expect journal.write(student.findings()) == "struggle  passed → past\nstruggle  won → one\n"
+  expect student.attempts() == "struggle  passed → past\nstruggle  won → one\n"
 }
 
 const sound_alikes_file: [u8] = embed "words/sound_alikes.txt"
@@ -115,7 +103,7 @@ test "every two sound-alikes are a fight, however the one is mended into the oth
   for (wrong, right) in all_pairs() {
     // Until it's typed past, "to" is just the beginning of "too".
     if way == :before_its_space and right.starts_with(wrong) { continue }
-    fights = mending(wrong, right, way).findings().filter(finding => finding.verdict.is_fight())
+    fights = mending(wrong, right, way).fights()
     is_found = fights is [fight] and fight.attempts[0].spelling == wrong and fight.spelling == right
     if not is_found { lost.push("{wrong}>{right}") }
   }

@@ -1,6 +1,6 @@
 // A space is left out, added or misplaced, and then put right.
 import ./lexicon
-import ./typist { Typist, built_in, drafting, findings_of, marks_of, typing }
+import ./typist { Typist, built_in, drafting, typing }
 
 type Way =
   | in_place
@@ -67,7 +67,7 @@ fn respacing(wrong: Str, right: Str, way: Way, is_flagged: Bool) -> Typist {
 }
 
 fn fights_in(student: Typist) -> List<Text> {
-  findings_of(student).filter(use => use.verdict.is_fight()).map(fight => fight.spelling else "?")
+  student.fights().map(fight => fight.spelling else "?")
 }
 
 // The program's own words, and some that it doesn't know.
@@ -162,7 +162,7 @@ test "a space adds nothing to a pause, a slip or an unexplained mistake" {
   student = typing("I saw acrocdile today.")
   student.press_after("saw a", " ")
   student.press_after("croc", "o")
-  expect marks_of(student) == ["finger slip  acrocdile → crocdile → crocodile"]
+  expect student.marks() == ["finger slip  acrocdile → crocdile → crocodile"]
 }
 
 test "a word that was joined up is one word when it's changed later" {
@@ -177,8 +177,7 @@ test "a word that was joined up is one word when it's changed later" {
   student.press_after("fr", " <")
   student.cut("freind")
   student.press("friend Sam")
-  expect findings_of(student).filter(use => use.verdict.is_fight()).map(use => use.verdict)
-    == [:struggle]
+  expect student.fights().map(use => use.verdict) == [:struggle]
 }
 
 test "a word that was broken off before its space was put right is no fight" {
@@ -213,21 +212,18 @@ test "a fight stays with its word when a space goes astray and is put back" {
   student.press_after(landmark, keys)
   student.press_after("came", " by")
   student.press_after(landmark + keys.replace(">", ""), back)
-  expect findings_of(student)
-      .filter(use => use.verdict.is_fight())
-      .map(use => (use.verdict, use.spelling))
-    == [(:struggle, "friend")]
+  expect student.fights().map(use => (use.verdict, use.spelling)) == [(:struggle, "friend")]
 }
 
 test "letters that only chance to be like two other words weren't respaced" {
   var student = typing("I woke. Sam saw Moscow today.")
   student.cut("Moscow")
   student.press("Mi snow")
-  expect marks_of(student) == []
+  expect student.marks() == []
 
   student = typing("Sam saw beutiful<<<<<<<<beautiful today.")
   student.press_after("saw b", "ecos<<ause ")
-  expect findings_of(student)
+  expect student.findings()
     .flat_map(use => use.attempts)
     .all(tried => tried.spelling != "beautiful" or tried.meant is none)
 }

@@ -1,9 +1,9 @@
 import unicode
-import ./typist { Action, Piece, Typist, built_in, typing }
+import ./typist { Action, Typist, typing }
 
 // Each episode's attempts, as in "teh>the", with its fate unless it was kept.
 fn trails(student: Typist) -> List<Text> {
-  follow(student.edits, built_in).episodes.map(episode => {
+  student.followed().episodes.map(episode => {
     trail = episode.attempts.map(attempt => attempt.spelling).join(">")
     if episode.fate == :kept { trail } else { "{trail} ({episode.fate.name})" }
   })
@@ -38,7 +38,7 @@ test "pauses, flags and suggestions are recorded" {
   student.flag("nolij")
   student.accept("nolij", "knowledge")
   (began, ended) = (student.edits[3].at, student.edits[7].at)
-  expect follow(student.edits, built_in).episodes[1].attempts == [
+  expect student.followed().episodes[1].attempts == [
     Attempt { spelling: "nolij", pauses: 1, is_finished: true, is_flagged: true, began, ended },
     Attempt { spelling: "knowledge", kind: :suggested, began: student.now, ended: student.now },
   ]
@@ -49,7 +49,7 @@ test "a flag on a word that's still being typed is forgotten" {
   student.flag("nec")
   student.now += 1h
   student.press("essary")
-  expect follow(student.edits, built_in).episodes[0].attempts
+  expect student.followed().episodes[0].attempts
     == [Attempt { spelling: "necessary", began: student.edits[0].at, ended: student.now }]
 }
 
@@ -116,8 +116,7 @@ test "a sentence that's cut and pasted takes its episodes along, but only once" 
 }
 
 test "each word has its own times, even in one run of typing" {
-  times = follow(typing("to be").edits, built_in).episodes
-    .map(word => (word.began.ms(), word.last_touched.ms()))
+  times = typing("to be").followed().episodes.map(word => (word.began.ms(), word.last_touched.ms()))
   expect times == [(200, 400), (800, 1000)]
 }
 
@@ -139,7 +138,7 @@ test "the episodes that are kept are exactly the final text's words" (actions: L
   student.act(actions)
   runs = unicode.split_where(Text.from_chars(student.text), char => " .\n~<>".contains("{char}"))
   words = runs.map(run => "{run.trim_chars("'")}").filter(word => not word.is_empty())
-  kept = follow(student.edits, built_in).episodes.filter(episode => episode.fate == :kept)
+  kept = student.followed().episodes.filter(episode => episode.fate == :kept)
   expect kept.map(episode => episode.latest().spelling).sorted() == words.sorted()
   expect page.words_in(Text.from_chars(student.text)).map(word => "{word}") == words
 }

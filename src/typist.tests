@@ -4,7 +4,9 @@ import time
 import ./edits { Edit, Kind }
 import ./journal
 import ./lexicon { Lexicon }
-import ./tracker
+import ./progress { HardWord }
+import ./report
+import ./tracker { Followed }
 import ./verdicts { Finding }
 
 // What's known for a student with no word list.
@@ -71,6 +73,12 @@ pub fn Typist.cut(edit self, passage: Str) {
   @change(:typed, @find(passage), passage.char_count(), "")
 }
 
+// Deletes the passage, and types in its place.
+pub fn Typist.retype(edit self, passage: Str, keys: Str) {
+  @cut(passage)
+  @press(keys)
+}
+
 // Types a whole passage, which is logged as one edit.
 pub fn Typist.insert(edit self, passage: Str) { @change(:typed, @caret, 0, passage) }
 
@@ -101,14 +109,25 @@ pub fn Typist.find(self, passage: Str) -> Int {
   before.char_count()
 }
 
-pub fn findings_of(student: Typist) -> List<Finding> {
-  followed = tracker.follow(student.edits, built_in)
-  followed.episodes.flat_map(episode => verdicts.judge(episode, built_in))
+pub fn Typist.followed(self, known: Lexicon = built_in) -> Followed {
+  tracker.follow(@edits, known)
 }
 
+pub fn Typist.findings(self) -> List<Finding> {
+  @followed().episodes.flat_map(episode => verdicts.judge(episode, built_in))
+}
+
+pub fn Typist.fights(self) -> List<Finding> { @findings().filter(use => use.verdict.is_fight()) }
+
+pub fn Typist.hard_words(self) -> List<HardWord> { progress.hard_words(@findings(), Map()) }
+
+// These two give what their commands would print.
+pub fn Typist.attempts(self) -> Text { journal.write(@findings()) }
+pub fn Typist.practice(self) -> Text { report.write(@hard_words(), [], false, built_in) }
+
 // The slips and fights, each as `attempts` would print it by itself.
-pub fn marks_of(student: Typist) -> List<Text> {
-  marked = findings_of(student).filter(use => use.verdict is :slip | :struggle | :given_up(_))
+pub fn Typist.marks(self) -> List<Text> {
+  marked = @findings().filter(use => use.verdict is :slip | :struggle | :given_up(_))
   marked.map(finding => "{journal.write([finding]).trim_end()}")
 }
 

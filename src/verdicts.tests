@@ -1,13 +1,8 @@
-import ./tracker
 import ./typist { Typist, built_in, typing }
 
-fn findings(student: Typist) -> List<Finding> {
-  tracker.follow(student.edits, built_in).episodes.flat_map(episode => judge(episode, built_in))
-}
-
 // Each fight, as in "friend", or "enormous>big" for a word that was given up.
-fn fights(student: Typist) -> List<Text> {
-  findings(student).filter(finding => finding.verdict.is_fight()).map(finding => {
+fn fights_in(student: Typist) -> List<Text> {
+  student.fights().map(finding => {
     word = finding.spelling else "?"
     if finding.verdict is :given_up(other) { "{word}>{other else ""}" } else { word }
   })
@@ -26,16 +21,17 @@ fn trying(spellings: Str) -> Typist {
 }
 
 test "a misspelling is a struggle, and a slip isn't" {
-  expect fights(trying("becos because")) == ["because"]
-  expect findings(trying("becuase because"))[2].verdict == :slip
-  expect fights(trying("teh thw the")) == []
+  expect fights_in(trying("becos because")) == ["because"]
+  expect trying("becuase because").findings()[2].verdict == :slip
+  expect fights_in(trying("teh thw the")) == []
 }
 
 test "pauses, repeated tries and a tricky word each tip the balance" {
-  expect fights(trying("crocdile crocodile")) == []
-  expect fights(trying(each("crocdile croc~odile", "cro~cod~ile", "crocdile crocoile crocodile")))
-    == ["crocodile"]
-  expect fights(trying("goverment government")) == ["government"]
+  expect fights_in(trying("crocdile crocodile")) == []
+  expect fights_in(
+    trying(each("crocdile croc~odile", "cro~cod~ile", "crocdile crocoile crocodile"))
+  ) == ["crocodile"]
+  expect fights_in(trying("goverment government")) == ["government"]
 }
 
 test "a suggestion shows a struggle, unless it only mends a slip" {
@@ -43,7 +39,7 @@ test "a suggestion shows a struggle, unless it only mends a slip" {
   student.accept("Teh", "The")
   student.accept("nolij", "knowledge")
   student.accept("wrold", "world")
-  expect fights(student) == ["knowledge"]
+  expect fights_in(student) == ["knowledge"]
 }
 
 test "choosing another word, form or number isn't a fight" {
@@ -58,37 +54,37 @@ test "choosing another word, form or number isn't a fight" {
     "release free",
     "strolls strolled strolling went",
   )
-  expect fights(trying(change)) == []
+  expect fights_in(trying(change)) == []
 }
 
 test "a word that's fought with and then replaced was given up" {
-  expect fights(trying("beu buet beutif nice")) == ["beautiful>nice"]
-  expect fights(trying("enormus big")) == ["enormous>big"]
-  expect fights(trying("rinos rhinoss rynoser animal")) == ["?>animal"]
-  expect fights(typing("a beutiful<<<<<<<ig dog")) == ["beautiful>big"]
+  expect fights_in(trying("beu buet beutif nice")) == ["beautiful>nice"]
+  expect fights_in(trying("enormus big")) == ["enormous>big"]
+  expect fights_in(trying("rinos rhinoss rynoser animal")) == ["?>animal"]
+  expect fights_in(typing("a beutiful<<<<<<<ig dog")) == ["beautiful>big"]
 }
 
 test "one flagged try is enough to have given up" {
   var student = typing("a rinoserus ")
   student.flag("rinoserus")
   student.press("<<<<<<<<<<beast")
-  expect fights(student) == ["?>beast"]
+  expect fights_in(student) == ["?>beast"]
 }
 
 test "coming back to the hard word isn't giving it up" {
-  expect fights(trying("beutiful nice beautiful")) == ["beautiful"]
+  expect fights_in(trying("beutiful nice beautiful")) == ["beautiful"]
 }
 
 test "a spelling that the checker flagged is never offered as the right one" {
   var student = trying("rinoserus rinoceros")
   student.flag("rinoceros")
-  expect fights(student) == ["?"]
+  expect fights_in(student) == ["?"]
 }
 
 test "a suggestion that replaces a whole sentence marks none of its words" {
   var student = typing("Thier dog runned.")
   student.accept("Thier dog runned.", "Their puppy scampered.")
-  expect fights(student) == []
+  expect fights_in(student) == []
 }
 
 test "deleting a sentence marks none of its words, whatever is typed in its place" (
@@ -105,7 +101,7 @@ test "deleting a sentence marks none of its words, whatever is typed in its plac
 
   student.change(:typed, "Hello. ".size, student.text.size - "Hello.  Bye.".size, "")
   student.press(each("", "Their friend was enormous.", "Big."))
-  expect findings(student).all(finding => finding.verdict is :smooth | :rewritten)
+  expect student.findings().all(finding => finding.verdict is :smooth | :rewritten)
 }
 
 const sample = "because friend beautiful necessary government people would school garden the with"
@@ -142,7 +138,7 @@ test "no slip of one key is a fight, whether it's mended at once or after the wo
       for slip in slips_at(word, at) {
         for typed in ["{slip.first_bytes(at + 2)}", slip, "{slip} "] {
           keys = "I saw {typed}{"<".repeat(typed.size - at)}{word[at..]} today."
-          if not fights(typing(keys)).is_empty() { listed.push(keys) }
+          if not fights_in(typing(keys)).is_empty() { listed.push(keys) }
         }
       }
     }
@@ -163,19 +159,19 @@ fn mending_and_changing(first: Str, mended: Str, last: Str) -> Typist {
 }
 
 test "a fight that was won stays when its word is changed later" {
-  expect fights(mending_and_changing("frend", "friend", "friendly")) == ["friend"]
-  expect fights(mending_and_changing("recieve", "receive", "receiving")) == ["receive"]
-  expect fights(mending_and_changing("untill", "until", "till")) == ["until>till"]
-  expect fights(mending_and_changing("wud", "would", "could")) == ["would>could"]
+  expect fights_in(mending_and_changing("frend", "friend", "friendly")) == ["friend"]
+  expect fights_in(mending_and_changing("recieve", "receive", "receiving")) == ["receive"]
+  expect fights_in(mending_and_changing("untill", "until", "till")) == ["until>till"]
+  expect fights_in(mending_and_changing("wud", "would", "could")) == ["would>could"]
 }
 
 test "a slip stays a slip when its word is changed later" {
-  expect fights(mending_and_changing("frirnd", "friend", "friends")) == []
+  expect fights_in(mending_and_changing("frirnd", "friend", "friends")) == []
 }
 
 test "a wrong word on the way to the right one is part of the same fight" {
-  expect fights(mending_and_changing("sed", "sad", "said")) == ["said"]
-  expect fights(mending_and_changing("thort", "though", "thought")) == ["thought"]
+  expect fights_in(mending_and_changing("sed", "sad", "said")) == ["said"]
+  expect fights_in(mending_and_changing("thort", "though", "thought")) == ["thought"]
 }
 
 const won_fights = """
@@ -197,7 +193,7 @@ test "no ending that's added later makes a fight or unmakes one" {
         word
       }
 
-      found = fights(mending_and_changing(first, word, stem + ending))
+      found = fights_in(mending_and_changing(first, word, stem + ending))
 
       // With its last letter gone, there's no telling that an unknown word was spelled right.
       is_in_doubt = not (stem + ending).starts_with(word) and not built_in.is_word(word)
@@ -211,7 +207,7 @@ test "no ending that's added later makes a fight or unmakes one" {
 }
 
 test "the rest of a word that a stray space cut off isn't given up" {
-  expect fights(typing("It is a vailable<<<<<<<<<vailable today.")) == []
+  expect fights_in(typing("It is a vailable<<<<<<<<<vailable today.")) == []
 }
 
 test "no stray space is a fight, even if the checker flags what follows it" {
@@ -222,7 +218,7 @@ test "no stray space is a fight, even if the checker flags what follows it" {
         var student = typing("I saw {word[..at]} {word[at..]} ")
         student.flag(word[at..])
         student.press("{"<".repeat(word.size + 2 - kept)}{word[kept..]} today.")
-        if not fights(student).is_empty() { listed.push("{word[..at]} {word[at..]}") }
+        if not fights_in(student).is_empty() { listed.push("{word[..at]} {word[at..]}") }
       }
     }
   }
@@ -233,8 +229,8 @@ test "no stray space is a fight, even if the checker flags what follows it" {
 test "an unknown word that was mended and then given a new ending isn't set aside" {
   var student = typing("I am fone <<<<<phone you.")
   student.press_after("phone", "<ing")
-  expect fights(student) == ["phoning"]
-  expect findings(student)[2].attempts.map(attempt => attempt.spelling)
+  expect fights_in(student) == ["phoning"]
+  expect student.findings()[2].attempts.map(attempt => attempt.spelling)
     == ["fone", "phone", "phoning"]
 }
 
@@ -272,29 +268,29 @@ test "a retried word whose ending is changed is still a fight, and is never set 
     }
   }
 
-  fought = findings(student).filter(finding => finding.verdict.is_fight())
+  fought = student.fights()
   expect (trail, fought.filter(finding => finding.verdict != :struggle)) == (trail, [])
   expect (trail, fought.count(finding => finding.attempts[0].spelling == trail[0])) == (trail, 1)
 }
 
 test "a fight stays when a new ending makes its misspelling look like a slip" {
-  expect fights(mending_and_changing("stopt", "stopped", "stops")) == ["stops"]
-  expect fights(trying("pavemunt pavement pave pavement pave")) == ["pave"]
+  expect fights_in(mending_and_changing("stopt", "stopped", "stops")) == ["stops"]
+  expect fights_in(trying("pavemunt pavement pave pavement pave")) == ["pave"]
 
   var student = trying("hurrys hurries")
   student.flag("hurries")
   student.press_after("hurrie", ">d")
   student.press_after("hurr", ">>>y")
-  expect fights(student) == ["hurry"]
+  expect fights_in(student) == ["hurry"]
 }
 
 test "a slip, or a word that's changed by more than its ending, isn't joined to the last word" {
-  expect fights(mending_and_changing("phnoe", "phone", "phoning")) == []
-  expect fights(mending_and_changing("skweez", "squeeze", "press")) == ["?>press"]
+  expect fights_in(mending_and_changing("phnoe", "phone", "phoning")) == []
+  expect fights_in(mending_and_changing("skweez", "squeeze", "press")) == ["?>press"]
 }
 
 test "three slips are a fight, and so is one that makes a sound-alike" {
-  expect fights(trying("becuase becasue because")) == []
-  expect fights(trying("becuase becasue beacuse because")) == ["because"]
-  expect fights(trying("buy by")) == ["by"]
+  expect fights_in(trying("becuase becasue because")) == []
+  expect fights_in(trying("becuase becasue beacuse because")) == ["because"]
+  expect fights_in(trying("buy by")) == ["by"]
 }
