@@ -1,6 +1,6 @@
 // These tests run the real main on a simulated machine.
 import server/scenarios { CommandResult, run_command, write_file }
-import ./typist { Action, Typist, drafting, typing }
+import ./typist { Action, Typist, typing }
 
 const hello = `{"at":"2027-01-04T16:00:00Z","op":"insert","pos":0,"text":"Hello"}`
 
@@ -373,16 +373,8 @@ test "a name is still taught, and gains nothing from being left in lower case" w
   })
 }
 
-// The keys that finish each spelling in turn, wiping out the one before.
-fn trying(spellings: Str) -> Text {
-  tries = spellings.words().list()
-  tries[..tries.size - 1].map(word => "{word} " + "<".repeat(word.size + 1)).join("")
-    + tries[tries.size - 1]
-}
-
 test "a fight that ends in a leftover is with its guess, or is to be looked up" with scenarios {
-  student =
-    typing("It was {trying("nesesary necesary")} to go. We found a {trying("fosel fossel")} there.")
+  student = typing("It was nesesary «necesary to go. We found a fosel «fossel there.")
   expected = """
     {fights}Worth a little practice
     -----------------------
@@ -403,17 +395,17 @@ test "a fight that ends in a leftover is with its guess, or is to be looked up" 
 
 test "a guess is taught if it's a well-known hard word or has eight letters" with scenarios {
   (tries, line) = each(
-    ("frend freind", "friend (a guess)  "),
-    ("cangaru kangaru", "kangaroo (a guess)  "),
-    ("volkanoe volcanoe", "the word you tried as \"volcanoe\""),
-    ("mustunt mustent", "the word you tried as \"mustent\""),
-    ("zorblut zorblat", "the word you tried as \"zorblat\""),
-    ("frend freind freinds", "friends (a guess)  "),
-    ("fosel fossel fossels", "the word you tried as \"fossel\""),
-    ("frend friend friendship", "friend  "),
+    ("frend «freind", "friend (a guess)  "),
+    ("cangaru «kangaru", "kangaroo (a guess)  "),
+    ("volkanoe «volcanoe", "the word you tried as \"volcanoe\""),
+    ("mustunt «mustent", "the word you tried as \"mustent\""),
+    ("zorblut «zorblat", "the word you tried as \"zorblat\""),
+    ("frend «freind «freinds", "friends (a guess)  "),
+    ("fosel «fossel «fossels", "the word you tried as \"fossel\""),
+    ("frend «friend «friendship", "friend  "),
   )
-  var student = typing("So {trying(tries)} ran.")
-  if each(false, true) and tries.count(" ") == 1 { student.flag(tries.cut_last(' ').1 else "") }
+  var student = typing("So {tries} ran.")
+  if each(false, true) and tries.count("«") == 1 { student.flag(tries.cut_text("«").1 else "") }
   with_tool(() => {
     expect practice_with("kangaroo volcano mustn't fossil fossils", [student])
       .contains("\n  {line}")
@@ -422,19 +414,19 @@ test "a guess is taught if it's a well-known hard word or has eight letters" wit
 
 test "a guess joins its word's other fights, and is no guess once it's written" with scenarios {
   (keys, line) = each(
-    (trying("nesesary necessary"), "necessary       nece[ss]ary         4 tries"),
-    (trying("nesesery necesery"), "necessary (a guess)  nece[ss]ary         4 tries"),
+    ("nesesary «necessary", "necessary       nece[ss]ary         4 tries"),
+    ("nesesery «necesery", "necessary (a guess)  nece[ss]ary         4 tries"),
     ("necessary", "necessary       nece[ss]ary         2 tries"),
     ("necesary", "necessary (a guess)  nece[ss]ary         2 tries"),
   )
-  essays = [typing("It was {keys}."), typing("It was {trying("nesesary necesary")}.")]
+  essays = [typing("It was {keys}."), typing("It was nesesary «necesary.")]
   with_tool(() => {
     expect practice_with("fossil", essays).contains("\n  {line}\n")
   })
 }
 
 test "a name doesn't make a fight that ends in a leftover right" with scenarios {
-  student = typing("My Fossel\nWe found a {trying("fosel fossel")} there.")
+  student = typing("My Fossel\nWe found a fosel «fossel there.")
   with_tool(() => {
     expect practice_with("fossil", [student]).contains("tried as \"fossel\": you kept at it")
   })
@@ -497,9 +489,9 @@ test "fluency restarts when a leftover is typed, and not when it's moved or tidi
 test "a leftover brings back a word that was set aside only if it was a fight" with scenarios {
   (tries, line) = each(
     ("enormos", "enormous (a guess): you wrote \"big\" instead"),
-    ("enormus enormos", "enormous (a guess)  "),
+    ("enormus «enormos", "enormous (a guess)  "),
   )
-  essays = [typing("It was {trying("enormus big")}."), typing("It was {trying(tries)}.")]
+  essays = [typing("It was enormus «big."), typing("It was {tries}.")]
   with_tool(() => {
     expect practice_with("fossil", essays).contains("\n  {line}")
   })
@@ -510,7 +502,7 @@ test "a set-aside word gets a guess from the list" with scenarios {
   student.flag("fotosynthesis")
   student.cut("fotosynthesis")
   student.press("light")
-  student.press_after("work.", " It has {trying("chlorofyll chlorophyll")} in it.")
+  student.press_after("work.", " It has chlorofyll «chlorophyll in it.")
   student.flag("chlorophyll")
   expected = """
     {fights}Worth a little practice
@@ -529,14 +521,14 @@ test "a set-aside word gets a guess from the list" with scenarios {
 
 test "a set-aside word is guessed from its last try, and only if it has to be" with scenarios {
   (tries, later, line) = each(
-    ("phosel phossel fossel", "", "fossil (a guess): you wrote \"mud\" instead"),
-    ("fossel phosel phossel", "", "the word you tried as \"phossel\": you wrote \"mud\" instead"),
-    ("fosel fossel", "A fossil fell.", "fossil  "),
+    ("phosel «phossel «fossel", "", "fossil (a guess): you wrote \"mud\" instead"),
+    ("fossel «phosel «phossel", "", "the word you tried as \"phossel\": you wrote \"mud\" instead"),
+    ("fosel «fossel", "A fossil fell.", "fossil  "),
     ("enormus", "", "enormous (a guess): you wrote \"mud\" instead"),
-    ("Zarra Zara", "", "Tara (a guess): you wrote \"mud\" instead"),
-    ("Zarra Zara", "We saw Zara.", "Zara  "),
+    ("Zarra «Zara", "", "Tara (a guess): you wrote \"mud\" instead"),
+    ("Zarra «Zara", "We saw Zara.", "Zara  "),
   )
-  essays = [typing("We saw {trying("{tries} mud")} there."), typing(later)]
+  essays = [typing("We saw {tries} «mud there."), typing(later)]
   with_tool(() => {
     expect practice_with("fossil enorms Tara", essays).contains("\n  {line}")
   })
@@ -622,9 +614,9 @@ fn essay_of(deeds: [Deed]) -> Typist {
     student.caret = start
     match deed {
       :right => student.press("A kangaroo ran {number}. ")
-      :won => student.press("A {trying("cangaru kangaroo")} ran {number}. ")
+      :won => student.press("A cangaru «kangaroo ran {number}. ")
       :left | :scrapped => student.press("Kangaru ran {number}. ")
-      :lost => student.press("A {trying("cangaru kangaru")} ran {number}. ")
+      :lost => student.press("A cangaru «kangaru ran {number}. ")
       :pasted => student.paste("The kangaro hid {number}. ")
       :moved(pick, is_cut_first) => {
         if sentences.is_empty() { continue }
@@ -693,19 +685,6 @@ test "an old spelling that follows its mend may be a leftover" with scenarios {
   })
 }
 
-// Types each passage in one go. Every one but the last ends in a word that's then deleted.
-fn mended(passages: [Text]) -> Typist {
-  var student = typing("")
-  for number, passage in passages {
-    student.insert(passage)
-    if number == passages.size - 1 { break }
-    count = passage.trim_end().cut_last(' ').1?.char_count() else panic("it has several words")
-    student.change(:typed, student.caret - count - 1, count + 1, "")
-  }
-
-  student
-}
-
 const practicing = "{fights}Worth a little practice\n-----------------------\n"
 
 // The list for someone who fought with "friend" alone.
@@ -721,41 +700,33 @@ fn friend_with(sentence: Str) -> Text {
 
 // The list with sentences, for essays that are written a day apart.
 fn sentences_for(essays: [Typist], options: Str = "") -> Text {
-  var logs = List<Text>()
-  for day, essay in essays {
-    var dated = copy essay
-    for edit change in dated.edits { change.at += 24h * day }
-    write_file("{day}", dated.export())
-    logs.push("{day}")
-  }
-
-  outcome = run_command("practice --sentences {options} {logs.join(" ")}")
-  expect outcome == CommandResult { stdout: outcome.stdout }
-  expect run_command("practice {options} --sentences {logs.reversed().join(" ")}") == outcome
+  list = printed("practice --sentences {options}", essays)
+  backward = List.filled_by(essays.size, day => "{day}").reversed().join(" ")
+  expect run_command("practice {options} --sentences {backward}") == CommandResult { stdout: list }
 
   // The option only adds its lines.
-  others = outcome.stdout.split('\n').filter(line => not line.starts_with("    Copy out: "))
-  expect run_command("practice {options} {logs.join(" ")}").stdout == others.join("\n")
-  outcome.stdout
+  others = list.split('\n').filter(line => not line.starts_with("    Copy out: "))
+  expect printed("practice {options}", essays) == others.join("\n")
+  list
 }
 
 test "a word to practice gets one of the student's own sentences" with scenarios {
-  student = mended(["It was a good day. My frend ", "friend came to tea. We had fun."])
+  student = typing("It was a good day. My frend «friend came to tea. We had fun.")
   with_tool(() => {
     expect sentences_for([student]) == friend_with("My friend came to tea.")
   })
 }
 
 test "the sentence may come from an essay with no fight" with scenarios {
-  first = mended(["We met a friend. My friend came over to play. A FRIEND is good."])
-  later = mended(["I went to the sea with my frend ", "friend and her dog."])
+  first = typing("We met a friend. My friend came over to play. A FRIEND is good.")
+  later = typing("I went to the sea with my frend «friend and her dog.")
   with_tool(() => {
     expect sentences_for([first, later]) == friend_with("A FRIEND is good.")
   })
 }
 
 test "a sentence that was deleted, or has another form of the word, isn't given" with scenarios {
-  var student = mended(["My friends came. My friend's dog ran. My friend sat."])
+  var student = typing("My friends came. My friend's dog ran. My friend sat.")
   earlier = copy student
   student.cut("My friend sat.")
   student.insert("We all sat down to eat with my frend ")
@@ -772,11 +743,11 @@ test "a sentence that was deleted, or has another form of the word, isn't given"
 }
 
 test "a word gets no line if its sentences are too short or too long" with scenarios {
-  student = mended([
-    "My Friend\nWe had enuf ",
-    "enough time to go down to the sea and play in the sun all day with our dog. Then my frend ",
-    "friend and I had to go back home in the car but we did not want to go yet.",
-  ])
+  student = typing(
+    "My Friend\nWe had enuf "
+      + "«enough time to go down to the sea and play in the sun all day with our dog. Then my frend "
+      + "«friend and I had to go back home in the car but we did not want to go yet."
+  )
   with_tool(() => {
     expect sentences_for([student]) == practicing + """
       ie and ei
@@ -793,11 +764,11 @@ test "a word gets no line if its sentences are too short or too long" with scena
 }
 
 test "a sentence is printed on one line, with its closing marks" with scenarios {
-  student = mended([
-    "I said, \"Stop!\"  “Is  Mr. Hill\tyour frend ",
-    "friend?!” It was fun.\n  Is 3.50 enuf ",
-    "enough for it  ",
-  ])
+  student = typing(
+    "I said, \"Stop!\"  “Is  Mr. Hill\tyour frend "
+      + "«friend?!” It was fun.\n  Is 3.50 enuf "
+      + "«enough for it  "
+  )
   with_tool(() => {
     expect sentences_for([student]) == friend_with("“Is Mr. Hill your friend?!”") + """
 
@@ -811,7 +782,7 @@ test "a sentence is printed on one line, with its closing marks" with scenarios 
 }
 
 test "two words may get the same sentence, with --all and a word list" with scenarios {
-  student = mended(["I beleive ", "believe my frend ", "friend saw a volcano. It had lava."])
+  student = typing("I beleive «believe my frend «friend saw a volcano. It had lava.")
   with_tool(() => {
     write_file("words", "volcano lava\n")
     expect sentences_for([student], "--all --words words") == practicing + """
@@ -827,12 +798,12 @@ test "two words may get the same sentence, with --all and a word list" with scen
 }
 
 test "either style of apostrophe will do, and a fluent word gets no sentence" with scenarios {
-  first = mended([
-    "I ran becuse ",
-    "because it was late. It’s very cold. I think its ",
-    "it's time for us to go.",
-  ])
-  later = mended(["I sat because I could. I ate because I could. I left because I could."])
+  first = typing(
+    "I ran becuse "
+      + "«because it was late. It’s very cold. I think its "
+      + "«it's time for us to go."
+  )
+  later = typing("I sat because I could. I ate because I could. I left because I could.")
   with_tool(() => {
     expect sentences_for([first, later]) == practicing + """
       Words that sound alike
@@ -849,7 +820,7 @@ test "either style of apostrophe will do, and a fluent word gets no sentence" wi
 }
 
 test "a word that was set aside gets no sentence" with scenarios {
-  student = mended(["It was enormous. The dog was enormus ", "big."])
+  student = typing("It was enormous. The dog was enormus «big.")
   with_tool(() => {
     list = sentences_for([student])
     expect list.contains("enormous: you wrote \"big\"") and not list.contains("Copy out")
@@ -866,8 +837,8 @@ test "attempts and text don't take --sentences" with scenarios {
 }
 
 test "a sentence with a leftover isn't given, though one with a name is" with scenarios {
-  first = mended(["My frend ", "friend saw a volcanoe. My friend met zara."])
-  later = mended(["My friend and Zara saw it."])
+  first = typing("My frend «friend saw a volcanoe. My friend met zara.")
+  later = typing("My friend and Zara saw it.")
   with_tool(() => {
     write_file("words", "volcano met")
     expect not sentences_for([first], "--words words").contains("Copy out")
@@ -880,8 +851,8 @@ test "a sentence with a leftover isn't given, though one with a name is" with sc
 }
 
 test "a sentence with an unknown spelling that any log flags isn't given" with scenarios {
-  first = mended(["My frend ", "friend Definately came. My friend came to paris."])
-  var later = mended(["It is definately paris to a friend."])
+  first = typing("My frend «friend Definately came. My friend came to paris.")
+  var later = typing("It is definately paris to a friend.")
   for word in ["definately", "paris", "friend"] { later.flag(word) }
   later.accept("definately", "definitely")
   later.accept("paris", "Paris")
@@ -896,7 +867,7 @@ test "a sentence with an unknown spelling that any log flags isn't given" with s
 test "however an essay was edited, a sentence is in its final text and has its word" (
   actions: List<Action>,
 ) with scenarios {
-  var student = mended(["My frend ", "friend came to tea. It was enuf ", "enough for us. "])
+  var student = typing("My frend «friend came to tea. It was enuf «enough for us. ")
   student.act(actions)
   text = Text.from_chars(student.text).words().list().join(" ")
   with_tool(() => {
@@ -935,13 +906,13 @@ fn printed(command: Str, essays: [Typist]) -> Text {
 
 test "a word that only looks like the one that was given up isn't taught" with scenarios {
   with_tool(() => {
-    expect printed("practice", [drafting("It was terible <horrible today.")])
+    expect printed("practice", [typing("It was terible «horrible today.")])
       == "{setting_aside}  terrible (a guess): you wrote \"horrible\" instead\n"
   })
 }
 
 test "the word that was written instead is the first that was typed" with scenarios {
-  student = drafting("It was dificult <hard but different. It was dangerus <fun so we ran.")
+  student = typing("It was dificult «hard but different. It was dangerus «fun so we ran.")
   with_tool(() => {
     expect printed("practice", [student]) == setting_aside + """
         difficult (a guess): you wrote "hard" instead
@@ -952,9 +923,9 @@ test "the word that was written instead is the first that was typed" with scenar
 }
 
 test "a later word takes over the tries only if it puts the old spelling right" with scenarios {
-  student = drafting(
-    "We saw a giraff <girafe <horse. A pirat <pirate came. "
-      + "It was beutiful <nice and beautiful. It was enormus <very big."
+  student = typing(
+    "We saw a giraff «girafe «horse. A pirat «pirate came. "
+      + "It was beutiful «nice and beautiful. It was enormus «very big."
   )
   with_tool(() => {
     expect printed("attempts", [student]) == """
@@ -968,7 +939,7 @@ test "a later word takes over the tries only if it puts the old spelling right" 
 }
 
 test "a misplaced space is no fight, and takes away no fluency" with scenarios {
-  var student = drafting("My frend <friend came. My friend sat. My friend ate. My friend left. ")
+  var student = typing("My frend «friend came. My friend sat. My friend ate. My friend left. ")
   student.press("We went toschool today. It was beau tiful there. I saw myfriend ")
   student.press_after("went to", " ")
   student.press_after("beau", ">")
@@ -985,7 +956,7 @@ test "a misplaced space is no fight, and takes away no fluency" with scenarios {
 }
 
 test "going back to the first spelling leaves the fight" with scenarios {
-  var student = drafting("I beleive <believe <beleive you.")
+  var student = typing("I beleive «believe «beleive you.")
   if each(false, true) { student.flag("beleive") }
   expected = practicing + """
     ie and ei
@@ -1001,8 +972,8 @@ test "going back to the first spelling leaves the fight" with scenarios {
 }
 
 test "and takes away the word's fluency" with scenarios {
-  first = drafting("My frend <friend came. My friend sat. My friend ate. My friend left. ")
-  var later = drafting("My freind <friend <freind came.")
+  first = typing("My frend «friend came. My friend sat. My friend ate. My friend left. ")
+  var later = typing("My freind «friend «freind came.")
   later.flag("freind")
   with_tool(() => {
     expect printed("practice", [first, later]) == practicing + """
@@ -1015,13 +986,13 @@ test "and takes away the word's fluency" with scenarios {
 }
 
 test "a sentence with a spelling that was put right or set aside isn't given" with scenarios {
-  first = drafting(
-    "I Beleive my friend. My friend is beutiful. It was beutiful <nice. "
+  first = typing(
+    "I Beleive my friend. My friend is beutiful. It was beutiful «nice. "
       + "We went to the park with my friend."
   )
-  later = drafting(
-    "My freind <friend is my best freind. I beleive <believe that we can all go there. "
-      + "We swam in the sea on Wensday <Wednesday after tea. "
+  later = typing(
+    "My freind «friend is my best freind. I beleive «believe that we can all go there. "
+      + "We swam in the sea on Wensday «Wednesday after tea. "
   )
   with_tool(() => {
     expect sentences_for([first, later]) == practicing + """
@@ -1048,20 +1019,20 @@ test "a sentence with a spelling that was put right or set aside isn't given" wi
 
 // What happens to some spellings in a sentence, and which of them mustn't then be copied out.
 table Trouble    | keys: Str                         | wrong: Str            | fine: Str {
-  fight          | "beleive <believe"                | "beleive"             | "believe"
-  long_fight     | "crocadile <crokodile <crocodile" | "crocadile crokodile" | "crocodile"
-  slip           | "wrold <world"                    | "wrold"               | "world"
-  given_up       | "giraff <girafe <zebra"           | "giraff girafe"       | "zebra"
-  left_out       | "rinos <rhinoss <"                | "rinos rhinoss"       | ""
-  gone_back      | "sed <said <sed"                  | "sed"                 | "said"
-  slip_again     | "teh <the <teh"                   | "teh"                 | "the"
-  slip_replaced  | "hgouse <house <cabin"            | "hgouse"              | "house cabin"
-  new_ending     | "fone <phone <phoning"            | "fone"                | "phone phoning"
-  run_together   | "toschool <to school"             | "toschool"            | "school"
-  sound_alike    | "there <their"                    | ""                    | "there their"
-  known_given_up | "wud <would <can"                 | "wud"                 | "would"
-  change_of_mind | "gentle <kind, strolls <strolled" | ""                    | "gentle strolls"
-  number         | "1984 <1985"                      | ""                    | "1984"
+  fight          | "beleive «believe"                | "beleive"             | "believe"
+  long_fight     | "crocadile «crokodile «crocodile" | "crocadile crokodile" | "crocodile"
+  slip           | "wrold «world"                    | "wrold"               | "world"
+  given_up       | "giraff «girafe «zebra"           | "giraff girafe"       | "zebra"
+  left_out       | "rinos «rhinoss «"                | "rinos rhinoss"       | ""
+  gone_back      | "sed «said «sed"                  | "sed"                 | "said"
+  slip_again     | "teh «the «teh"                   | "teh"                 | "the"
+  slip_replaced  | "hgouse «house «cabin"            | "hgouse"              | "house cabin"
+  new_ending     | "fone «phone «phoning"            | "fone"                | "phone phoning"
+  run_together   | "toschool «to school"             | "toschool"            | "school"
+  sound_alike    | "there «their"                    | ""                    | "there their"
+  known_given_up | "wud «would «can"                 | "wud"                 | "would"
+  change_of_mind | "gentle «kind, strolls «strolled" | ""                    | "gentle strolls"
+  number         | "1984 «1985"                      | ""                    | "1984"
 }
 
 data Troubled { trouble: Trouble, is_in_later_log: Bool, is_deleted: Bool }
@@ -1075,12 +1046,12 @@ test "a sentence is passed over just when it has an unknown spelling that was pu
   spellings = "{target.wrong} {target.fine}".words().map(word => "{word}")
   spelling = spellings[Int(pick) % spellings.size]
   short = "My friend {if is_shouted { spelling.upper_ascii() } else { spelling }}."
-  var essays = [drafting("{short} We all went with my frend <friend. "), drafting("Hello. ")]
+  var essays = [typing("{short} We all went with my frend «friend. "), typing("Hello. ")]
   var is_ruled_out = false
   for Troubled { trouble, is_in_later_log, is_deleted } in drawn.first_items(4) {
     edit essay = essays[if is_in_later_log { 1 } else { 0 }]
     start = essay.text.size
-    for change in drafting("Sam {trouble.keys}. ").edits {
+    for change in typing("Sam {trouble.keys}. ").edits {
       essay.change(
         :typed,
         start + change.position,
@@ -1103,7 +1074,7 @@ test "a sentence is passed over just when it has an unknown spelling that was pu
 }
 
 test "a sentence that comes back in a pasted revision keeps its fight" with scenarios {
-  var student = drafting("My frend <friend came. I beleive <believe it rained. We had tea.")
+  var student = typing("My frend «friend came. I beleive «believe it rained. We had tea.")
   student.cut("My friend came. I believe it rained. We had tea.")
   student.paste("My friend came. I believe it poured. We had cake.")
   with_tool(() => {

@@ -1,6 +1,6 @@
 // A word is put right, and then goes back to a spelling that it had before.
 import ./progress
-import ./typist { Typist, drafting }
+import ./typist { Typist, typing }
 
 // Each line has a word, and then misspellings of it. Any one of those makes a fight.
 const families = """
@@ -35,7 +35,7 @@ test "whatever is tried between, a word that goes back is one fight with the rig
 ) {
   spellings = families.lines()[Int(family) % families.lines().size].words().list()
   (right, wrong) = (spellings[0], spellings[1 + Int(first) % (spellings.size - 1)])
-  var student = drafting("So {wrong} ran."), trail: List<Str> = [wrong]
+  var student = typing("So {wrong} ran."), trail: List<Str> = [wrong]
   if is_flagged { student.flag(wrong) }
   drawn = before.first_items(2) + [Try { pick: 0, is_suggested }] + after.first_items(3)
   for tried in drawn {
@@ -65,12 +65,12 @@ test "whatever is tried between, a word that goes back is one fight with the rig
 }
 
 test "going back makes no fight of a slip, or of a word that was right at first" {
-  expect drafting("I saw {each("teh <the <teh", "wrold <world <wrold")} go.").marks() == []
-  expect drafting("I saw a house <horse <house go.").marks() == []
+  expect typing("I saw {each("teh «the «teh", "wrold «world «wrold")} go.").marks() == []
+  expect typing("I saw a house «horse «house go.").marks() == []
 }
 
 test "Undo may bring the misspelling back" {
-  var student = drafting("I beleive <believe ")
+  var student = typing("I beleive «believe ")
   student.cut("believe ")
   student.paste("beleive ")
   expect student.marks() == ["struggle  beleive → believe → beleive (pasted)"]

@@ -2,7 +2,7 @@
 import ./episodes { Attempt }
 import ./lexicon
 import ./mistakes
-import ./typist { Typist, built_in, drafting, typing }
+import ./typist { Typist, built_in, typing }
 
 fn set_aside(tries: Str, replacement: Str) -> Text {
   "set aside  {tries}, replaced by \"{replacement}\""
@@ -26,8 +26,8 @@ fn undoubled() -> List<(Text, Text)> {
 test "a known word is never taught for the misspelling of another, however alike they look" {
   var blamed = List<Text>(), tried = 0
   for (wrong, right) in undoubled() {
-    expect drafting("It was {wrong} <{right} today.").marks() == ["struggle  {wrong} → {right}"]
-    unrelated = drafting("It was {wrong} <zoo today.").marks()
+    expect typing("It was {wrong} «{right} today.").marks() == ["struggle  {wrong} → {right}"]
+    unrelated = typing("It was {wrong} «zoo today.").marks()
     for other in built_in.words() {
       // Another form of the word, or one that sounds the same, may be what was meant.
       is_lookalike = mistakes.difference(wrong, other, true) is not none
@@ -38,7 +38,7 @@ test "a known word is never taught for the misspelling of another, however alike
       if not is_lookalike { continue }
       tried += 1
       expected = unrelated.map(mark => mark.replace("zoo", other))
-      if drafting("It was {wrong} <{other} today.").marks() != expected {
+      if typing("It was {wrong} «{other} today.").marks() != expected {
         blamed.push("{wrong}>{other}")
       }
     }
@@ -63,7 +63,7 @@ test "a real mend is a fight, even if it changes the first letter" {
   for pair in real_mends.words() {
     (wrong, some(right)) = pair.cut('>') else panic("a pair has an arrow")
     fights =
-      drafting("It was {wrong} <{right} today.").findings().filter(use => use.verdict == :struggle)
+      typing("It was {wrong} «{right} today.").findings().filter(use => use.verdict == :struggle)
     if not (fights is [fight] and fight.spelling == "{right}") { lost.push(pair) }
   }
 
@@ -71,19 +71,19 @@ test "a real mend is a fight, even if it changes the first letter" {
 }
 
 test "a lookalike is a replacement after any tries, and is judged by its own" {
-  expect drafting("It was terible <terrible <horrible.").marks()
+  expect typing("It was terible «terrible «horrible.").marks()
     == [set_aside("terible → terrible", "horrible")]
-  expect drafting("It was dificult <diferent <different.").marks()
+  expect typing("It was dificult «diferent «different.").marks()
     == [set_aside("dificult", "different"), "struggle  diferent → different"]
 }
 
 test "an unknown lookalike is a replacement only if it begins with another letter" {
-  expect drafting("It was enormus <ginormous.").marks() == [set_aside("enormus", "ginormous")]
-  expect drafting("It was terible <terrific.").marks() == ["finger slip  terible → terrific"]
+  expect typing("It was enormus «ginormous.").marks() == [set_aside("enormus", "ginormous")]
+  expect typing("It was terible «terrific.").marks() == ["finger slip  terible → terrific"]
 }
 
 test "a lookalike that's typed beside a misspelling, or after a wipe, is no retry" {
-  var student = drafting("I woke. It was terible all day long.")
+  var student = typing("I woke. It was terible all day long.")
   if each(false, true) {
     student.press_after("terible", " horrible")
     student.cut("terible ")
@@ -102,7 +102,7 @@ const given_up = """
 
 // Types each try, and deletes it.
 fn after_tries(tries: Str, keys: Str) -> Typist {
-  drafting("It was {tries.replace(">", " <")} <{keys}")
+  typing("It was {tries.replace(">", " «")} «{keys}")
 }
 
 test "whatever known word is typed after the replacement, the answer is the same" {
@@ -135,8 +135,8 @@ test "a later word that puts the old spelling right has its tries, however it go
     (wrong, some(right)) = pair.cut('>') else panic("a pair has an arrow")
     for keys in [
       "{right} today.",
-      "{right[..right.size - 1]}x <{right} today.",
-      "{wrong} <{right}.",
+      "{right[..right.size - 1]}x «{right} today.",
+      "{wrong} «{right}.",
     ] {
       fights = after_tries(wrong, "plump, {keys}").fights()
       found = fights.map(fight => "{fight.attempts[0].spelling}>{fight.last().spelling}")
@@ -146,16 +146,16 @@ test "a later word that puts the old spelling right has its tries, however it go
 }
 
 test "a filler is passed over, even if the old word begins with it or one was deleted too" {
-  expect drafting("It was anoying <annoing <a pest.").marks()
+  expect typing("It was anoying «annoing «a pest.").marks()
     == [set_aside("anoying → annoing", "pest")]
-  expect drafting("It was very dificult <<hard but fun.").marks() == [set_aside("dificult", "hard")]
-  expect drafting("It was very dificult <<so.").marks() == []
+  expect typing("It was very dificult ««hard but fun.").marks() == [set_aside("dificult", "hard")]
+  expect typing("It was very dificult ««so.").marks() == []
 }
 
 test "a later word may mend a slip, finish the old word or give it another ending" {
-  expect drafting("A wrold <big world.").marks() == ["finger slip  wrold → world"]
-  expect drafting("A cr~oco~d<big crocodile.").marks() == ["struggle  crocodile (2 pauses)"]
-  expect drafting("I fone <phone <keep phoning.").marks() == ["struggle  fone → phone → phoning"]
+  expect typing("A wrold «big world.").marks() == ["finger slip  wrold → world"]
+  expect typing("A cr~oco~d«big crocodile.").marks() == ["struggle  crocodile (2 pauses)"]
+  expect typing("I fone «phone «keep phoning.").marks() == ["struggle  fone → phone → phoning"]
 }
 
 test "a later word is judged by what it becomes, and not by how it was broken off" {
@@ -165,18 +165,18 @@ test "a later word is judged by what it becomes, and not by how it was broken of
 
 test "no word of the next sentence is a replacement, so deleting that leaves the fight" {
   (keys, outcome) = each((".", ""), ("so!", ", replaced by \"so\""), ("\n", ""))
-  var student = drafting("Sam was rinos <rhinoss <{keys} Jo came home.")
+  var student = typing("Sam was rinos «rhinoss «{keys} Jo came home.")
   if each(false, true) { student.cut("Jo came home.") }
   expect student.marks() == ["set aside  rinos → rhinoss{outcome}"]
 }
 
 test "a fight stays if the old spelling or its mend came in the next sentence, which is deleted" {
   later = "A {each("beutiful", "beautiful")} day."
-  var student = drafting("It was beutiful <nice. {later}")
+  var student = typing("It was beutiful «nice. {later}")
   student.cut(later)
   expect student.marks() == [set_aside("beutiful", "nice")]
 }
 
 test "a later word mends the old spelling even if it has a stray key" {
-  expect drafting("A frend <lazy friendd fell.").marks() == ["struggle  frend → friendd"]
+  expect typing("A frend «lazy friendd fell.").marks() == ["struggle  frend → friendd"]
 }

@@ -1,6 +1,6 @@
 // A space is left out, added or misplaced, and then put right.
 import ./lexicon
-import ./typist { Typist, built_in, drafting, typing }
+import ./typist { Typist, built_in, typing }
 
 type Way =
   | in_place
@@ -199,7 +199,7 @@ test "words that are typed beside their run-together letters are no retry" {
 
 test "a letter too many or too few is spelling, even if the next word could have had it" {
   expect fights_in(typing("I sat untill< lunch. I ran of f<<f fast.")) == ["until", "off"]
-  expect fights_in(drafting("I beleive <be alive.")) == ["believe"]
+  expect fights_in(typing("I beleive «be alive.")) == ["believe"]
 
   var student = typing("A nife fell.")
   student.press_after("A ", "k")

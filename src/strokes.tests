@@ -13,6 +13,15 @@ test "runs of typing, Backspace and Delete each make one stroke" {
   expect summary(student.edits) == ["0 - +teh", "1 -eh +", "1 - +he end", "4 -end +"]
 }
 
+test "passages that are logged whole make the same strokes as their keys" {
+  var student = typing("")
+  student.insert("My frend ")
+  student.cut("frend ")
+  student.insert("friend came.")
+  expect summary(student.edits)
+    == summary(typing("My frend {each("«", "<<<<<<")}friend came.").edits)
+}
+
 test "a flag interrupts neither a stroke nor a pause" {
   var student = typing("nec~")
   student.flag("nec")

@@ -25,27 +25,17 @@ pub fn typing(keys: Str) -> Typist {
   typist
 }
 
-// Here `<` deletes the whole word before it, with its space.
-pub fn drafting(keys: Str) -> Typist {
-  var typist = Typist {}
-  for number, passage in keys.split('<').list() {
-    if number > 0 {
-      start = (typist.text[..typist.caret - 1].find_last(' ') else -1) + 1
-      typist.change(:typed, start, typist.caret - start, "")
-    }
-
-    typist.press(passage)
-  }
-
-  typist
-}
-
-// `<` is Backspace, `>` is Delete, and `~` waits for three seconds.
+// `<` is Backspace, `>` is Delete, and `~` waits for three seconds. `«` deletes the word before the
+// caret, along with the space that follows it, in one edit.
 pub fn Typist.press(edit self, keys: Str) {
   for key in keys.chars {
     match key {
       '~' => @now += 3s
       '<' => if @caret > 0 { @change(:typed, @caret - 1, 1, "") }
+      '«' => {
+        start = (@text[..@caret - 1].find_last(' ') else -1) + 1
+        @change(:typed, start, @caret - start, "")
+      }
       '>' => if @caret < @text.size { @change(:typed, @caret, 1, "") }
       else => @change(:typed, @caret, 0, "{key}")
     }
