@@ -1,5 +1,8 @@
 // A deleted word's old spelling comes again, in what's typed in its place.
+import server/scenarios { run_command, write_file }
 import ./journal
+import ./printouts { preamble }
+import ./runs { practice_with, with_tool }
 import ./typist { Typist, typing }
 
 test "a fight stays when its old spelling follows" {
@@ -216,4 +219,34 @@ test "an echo doesn't keep a sentence whose first new word only looks like a ret
   student.cut("My ")
   expect student.attempts().ends_with("5 words in deleted sentences\n")
   expect student.marks_on("frend") == []
+}
+
+test "a word that had to be mended isn't fluent because its old spelling followed" with scenarios {
+  first = typing("He asked were <<<<<where it was.")
+  var later = Typist { now: first.now + 24h }
+  later.press(
+    "He asked were <<<<<where we were going. I know were <<<<<where they were. "
+      + "Tell me were <<<<<where you were."
+  )
+  with_tool(() => {
+    write_file("a", first.export())
+    write_file("b", later.export())
+    expect run_command("practice a b").stdout == preamble + """
+      Worth a little practice
+      -----------------------
+      Words that sound alike
+        where                               8 tries
+        Tip: Put each one in a little sentence of its own.
+
+      """
+  })
+}
+
+test "an old spelling that follows its mend may be a leftover" with scenarios {
+  student = typing("I went with my frend <<<<<<friend. My frend saw a volcano.")
+  with_tool(() => {
+    list = practice_with("volcano", [student])
+    expect list.contains("\n  friend          fr[ie]nd            2 tries\n")
+    expect list.ends_with("\n  friend (a guess): you wrote \"frend\"\n")
+  })
 }

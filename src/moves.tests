@@ -1,4 +1,6 @@
 // Sentences that are moved by pasting a copy, and then deleting the original.
+import server/scenarios
+import ./runs { printed, with_tool }
 import ./typist { Typist, typing }
 
 const sentence = "My friend came round. "
@@ -407,4 +409,14 @@ test "a sentence moves into its copy, though its last piece reads like a later p
   student.change(:typed, student.text.size - "round. ".size, "round. ".size, "")
   student.paste("round. ")
   expect student.attempts() == fight
+}
+
+test "a sentence that comes back in a pasted revision keeps its fight" with scenarios {
+  var student = typing("My frend «friend came. I beleive «believe it rained. We had tea.")
+  student.cut("My friend came. I believe it rained. We had tea.")
+  student.paste("My friend came. I believe it poured. We had cake.")
+  with_tool(() => {
+    expect printed("attempts", [student])
+      == "struggle   frend → friend\nrewritten  7 words in deleted sentences\n"
+  })
 }

@@ -1,5 +1,8 @@
 // A word is put right, and then goes back to a spelling that it had before.
+import server/scenarios
+import ./printouts { practicing, second_look }
 import ./progress
+import ./runs { practice_with, printed, with_tool }
 import ./typist { Typist, typing }
 
 // Each line has a word, and then misspellings of it. Any one of those makes a fight.
@@ -74,4 +77,34 @@ test "Undo may bring the misspelling back" {
   student.cut("believe ")
   student.paste("beleive ")
   expect student.marks() == ["struggle  beleive → believe → beleive (pasted)"]
+}
+
+test "going back to the first spelling leaves the fight" with scenarios {
+  var student = typing("I beleive «believe «beleive you.")
+  if each(false, true) { student.flag("beleive") }
+  expected = practicing + """
+    ie and ei
+      believe         bel[ie]ve           3 tries
+      Tip: It's often ie, and often ei after c.
+
+    """
+  with_tool(() => {
+    expect printed("practice", [student]) == expected
+    expect practice_with("volcano", [student])
+      == "{expected}\n{second_look}\n  believe (a guess): you wrote \"beleive\"\n"
+  })
+}
+
+test "and takes away the word's fluency" with scenarios {
+  first = typing("My frend «friend came. My friend sat. My friend ate. My friend left. ")
+  var later = typing("My freind «friend «freind came.")
+  later.flag("freind")
+  with_tool(() => {
+    expect printed("practice", [first, later]) == practicing + """
+      ie and ei
+        friend          fr[ie]nd            5 tries
+        Tip: It's often ie, and often ei after c.
+
+      """
+  })
 }

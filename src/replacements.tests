@@ -1,7 +1,10 @@
 // A word is given up, and others are typed in its place.
+import server/scenarios
 import ./episodes { Attempt }
 import ./lexicon
 import ./mistakes
+import ./printouts { setting_aside }
+import ./runs { printed, with_tool }
 import ./typist { Typist, built_in, typing }
 
 fn set_aside(tries: Str, replacement: Str) -> Text {
@@ -179,4 +182,38 @@ test "a fight stays if the old spelling or its mend came in the next sentence, w
 
 test "a later word mends the old spelling even if it has a stray key" {
   expect typing("A frend «lazy friendd fell.").marks() == ["struggle  frend → friendd"]
+}
+
+test "a word that only looks like the one that was given up isn't taught" with scenarios {
+  with_tool(() => {
+    expect printed("practice", [typing("It was terible «horrible today.")])
+      == "{setting_aside}  terrible (a guess): you wrote \"horrible\" instead\n"
+  })
+}
+
+test "the word that was written instead is the first that was typed" with scenarios {
+  student = typing("It was dificult «hard but different. It was dangerus «fun so we ran.")
+  with_tool(() => {
+    expect printed("practice", [student]) == setting_aside + """
+        difficult (a guess): you wrote "hard" instead
+        dangerous (a guess): you wrote "fun" instead
+
+      """
+  })
+}
+
+test "a later word takes over the tries only if it puts the old spelling right" with scenarios {
+  student = typing(
+    "We saw a giraff «girafe «horse. A pirat «pirate came. "
+      + "It was beutiful «nice and beautiful. It was enormus «very big."
+  )
+  with_tool(() => {
+    expect printed("attempts", [student]) == """
+      set aside    giraff → girafe, replaced by "horse"
+      finger slip  pirat → pirate
+      struggle     beutiful → beautiful
+      set aside    enormus, replaced by "big"
+
+      """
+  })
 }

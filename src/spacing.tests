@@ -1,5 +1,8 @@
 // A space is left out, added or misplaced, and then put right.
+import server/scenarios
 import ./lexicon
+import ./printouts { preamble }
+import ./runs { printed, with_tool }
 import ./typist { Typist, built_in, typing }
 
 type Way =
@@ -226,4 +229,21 @@ test "letters that only chance to be like two other words weren't respaced" {
   expect student.findings()
     .flat_map(use => use.attempts)
     .all(tried => tried.spelling != "beautiful" or tried.meant is none)
+}
+
+test "a misplaced space is no fight, and takes away no fluency" with scenarios {
+  var student = typing("My frend «friend came. My friend sat. My friend ate. My friend left. ")
+  student.press("We went toschool today. It was beau tiful there. I saw myfriend ")
+  student.press_after("went to", " ")
+  student.press_after("beau", ">")
+  student.accept("myfriend", "my friend")
+  student.press("go.")
+  with_tool(() => {
+    expect printed("practice", [student]) == preamble + """
+      Words that come easily now
+      --------------------------
+        friend: once a fight, and since then typed straight off 3 times
+
+      """
+  })
 }
