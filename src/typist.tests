@@ -121,6 +121,12 @@ pub fn Typist.marks(self) -> List<Text> {
   marked.map(finding => "{journal.write([finding]).trim_end()}")
 }
 
+// Each word that isn't in a deleted sentence, with its attempts and its verdict.
+pub fn Typist.judged_words(self) -> List<Text> {
+  judged = @findings().filter(finding => finding.verdict != :rewritten)
+  judged.map(word => "{word.attempts.map(attempt => attempt.spelling)} {word.verdict}").sorted()
+}
+
 pub fn Typist.export(self) -> Text { @edits.map(change => log_line(change)).join("\n") }
 
 fn log_line(change: Edit) -> Text {

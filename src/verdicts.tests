@@ -1,3 +1,4 @@
+import ./printouts { nothing_to_practice }
 import ./typist { Typist, built_in, typing }
 
 // Each fight, as in "friend", or "enormous>big" for a word that was given up.
@@ -62,6 +63,28 @@ test "a word that's fought with and then replaced was given up" {
   expect fights_in(trying("enormus big")) == ["enormous>big"]
   expect fights_in(trying("rinos rhinoss rynoser animal")) == ["?>animal"]
   expect fights_in(typing("a beutiful<<<<<<<ig dog")) == ["beautiful>big"]
+}
+
+test "a word stays set aside when its replacement is deleted" {
+  var student = typing("I saw an enormus<<<<<<<big dog.")
+  student.cut("big ")
+  expect student.practice().contains("enormous (a guess): you left it out")
+}
+
+test "a word that was mended at its front, or by deleting, is still a fight once it's deleted" {
+  (landmark, keys, word) = each(("A ", "k", "knife"), ("until", ">", "until"))
+  var student = typing("A nife lay there untill dark.")
+  student.press_after(landmark, keys)
+  student.press_after("dark.", " We left.")
+  student.cut("{word} ")
+  expect student.practice().contains("  {word} ")
+}
+
+test "pauses alone don't mark a word that's then just deleted" {
+  var student = typing("I saw a cro~cod~ile there.")
+  expect student.practice().contains("crocodile")
+  student.cut("crocodile ")
+  expect student.practice() == nothing_to_practice
 }
 
 test "one flagged try is enough to have given up" {

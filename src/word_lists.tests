@@ -1,6 +1,6 @@
 // What `--words` changes: known words, leftovers and their guesses.
 import server/scenarios { CommandResult, run_command, write_file }
-import ./printouts { no_fights, preamble, second_look }
+import ./printouts { nothing_to_practice, preamble, second_look }
 import ./runs { practice_with, with_tool }
 import ./typist { Typist, typing }
 
@@ -50,7 +50,8 @@ test "four leftovers are worth a second look, or all of them" with scenarios {
     typing("Volcanoe dust is hot enuf. We saw a glacer."),
   ]
   four = """
-    {no_fights}{second_look}
+    {nothing_to_practice}
+    {second_look}
       volcano (a guess): you wrote "volcanoe"
       Egypt (a guess): you wrote "egipt"
       the word you wrote as "enuf"
@@ -70,7 +71,7 @@ test "names, numbers, single letters and pasted words need no second look" with 
   student.press("The crater's magma was at x. It was ")
   student.paste("pyroclastic")
   student.press(" rock. Becuase it was hot we ran.")
-  expected = "{no_fights}{second_look}\n  because (a guess): you wrote \"becuase\""
+  expected = "{nothing_to_practice}\n{second_look}\n  because (a guess): you wrote \"becuase\""
   expect_practice("o'clock\nmagma, crater\n", [student], expected)
 }
 
