@@ -7,18 +7,18 @@ test "a sentence ends at a stop, a line break or the end of the text" {
   expect sentences_in(each("", " \n\t\n")).is_empty()
 }
 
-test "a stop in a number or a known abbreviation doesn't end one" {
+test "a stop in a number or a known abbreviation doesn't end a sentence" {
   expect parted("Mr. Hill had 3.50, i.e. a lot. Prof. Lee had 3. 50 ran.")
     == "Mr. Hill had 3.50, i.e. a lot.|Prof.|Lee had 3.|50 ran."
 }
 
-test "it keeps the stops and closing marks that come straight after its stop" {
+test "a sentence keeps the stops and closing marks that come straight after its stop" {
   ending = each("...", "?!", "…\"", ".'", "!”", ".’", ".)", ".]", "?\").", ".’”…")
   expect parted("We ran{ending}{each("", " ")}So on") == "We ran{ending}|So on"
   expect parted("We ran{ending}") == "We ran{ending}"
 }
 
-test "it keeps no other mark, and nothing from beyond a space or a line break" {
+test "a sentence keeps no other mark behind its stop, and nothing from beyond a space or a line break" {
   expect parted("We ran.“Go.”(So.), on") == "We ran.|“Go.”|(So.)|, on"
   expect parted("We ran.{each(" ", "\n")}\"Go.\"") == "We ran.|\"Go.\""
   expect parted("We ran\n'Go'\n...on") == "We ran|'Go'|...|on"
@@ -39,7 +39,7 @@ test "a sentence has to have the whole word, in any case and either style of apo
   expect chosen_from(["It’s a CAFE\u{301} now."]).keys() == ["it's", "a", "café", "now"]
 }
 
-test "it has 3 to 20 words" {
+test "a sentence to copy out has 3 to 20 words" {
   count = each(1..=22)
   sentence = "Friend -{" go".repeat(count - 1)}."
   expect for_friend([sentence]) == if 3 <= count <= 20 { sentence } else { "none" }

@@ -9,7 +9,7 @@ test "a fight stays when its old spelling follows" {
   expect typing("It was to <<<too hot to play.").attempts() == "struggle  to → too\n"
 }
 
-test "so does one with later words, a finger slip, and one that took more tries" {
+test "an echo hides no finger slip, and no fight that had later words or took more tries" {
   var student = typing("I no there ")
   student.retype("no there ", "know there is no time. We saw teh ")
   student.retype("teh ", "the dog and teh cat. My frend ")
@@ -175,7 +175,7 @@ test "the old spelling is the same word if nothing in front of it is a mend of i
   expect student.attempts() == "Every word went down in one go.\n"
 }
 
-test "so it is in a rewording, unless the first new word is a retry" {
+test "in a rewording, the old spelling is the same word unless the first new word is a retry" {
   (deleted, keys, gone) = each(
     ("their was snow outside", "there is their", ["was", "snow", "outside"]),
     ("their was the snow", "there is their", ["was", "the", "snow"]),

@@ -9,7 +9,7 @@ fn left(students: [Typist]) -> Text {
   found.flat_map(leftover => leftover.times.map(_ => leftover.word)).join(" ")
 }
 
-test "those left most often come first, in any case and any essay, flagged or not" {
+test "the leftovers that were left most often come first, in any case and any essay, flagged or not" {
   var student = typing("A zorblat is enuf. Volcanoe rock did’nt fall.")
   student.flag("enuf")
   expect left([student, typing("A volcanoe.")]) == "volcanoe volcanoe did'nt enuf zorblat"
@@ -93,7 +93,7 @@ test "a word that's pasted against another isn't typed by parting them" {
   expect left([student]) == if is_moved { "pyroclastic" } else { "" }
 }
 
-test "a copy whose original stays isn't counted" {
+test "a copy of a leftover isn't counted if its original stays" {
   var student = typing("My freind came. ")
   student.paste("My freind came. ")
   expect left([student]) == "freind"

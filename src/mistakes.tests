@@ -13,7 +13,7 @@ test "swapped, neighboring and bounced keys are slips" {
   expect exceptions("tthe>the thhe>the welll>well hgouse>house", :slip) == []
 }
 
-test "so are slips that were caught before the word's end" {
+test "a wrong key that was caught before the word's end is a slip" {
   pairs = "chane>change distrubut>distribute eceiv>receive frreed>freedom woerk>work"
   expect exceptions(pairs, :slip, is_finished: false) == []
 }
@@ -28,7 +28,7 @@ test "letters that were chosen by ear, or mirrored, are misspellings" {
   expect exceptions("hopeing>hoping babys>babies there>their to>too", :misspelling) == []
 }
 
-test "a missing sound could be either" {
+test "a missing sound could be a slip or a misspelling" {
   expect exceptions("goverment>government wrd>word nolij>sausage", :unclear) == []
 }
 
@@ -37,7 +37,7 @@ test "another word, or another form of it, is no mistake" {
   expect exceptions("walks>walked making>make tries>try stopped>stop", none) == []
 }
 
-test "nor is a false start" {
+test "a false start is no mistake" {
   expect exceptions("bec>because tha>the wa>we", none, is_finished: false) == []
 }
 

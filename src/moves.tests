@@ -160,7 +160,7 @@ test "a second paste, after the original has gone, starts afresh" {
   expect student.attempts() == fight
 }
 
-test "but it keeps the fight on the list if the first copy is deleted" {
+test "a second paste, after the original has gone, keeps the fight if the first copy is deleted" {
   var student = with_a_copy()
   student.cut(sentence)
   student.caret = 0
@@ -367,7 +367,7 @@ test "a sentence doesn't come back after typing, in another place, or changed" {
   expect not student.attempts().contains("friend")
 }
 
-test "it may come back in the second of two pastes, or twice, and counts once" {
+test "a deleted sentence may come back in the second of two pastes, or twice, and counts once" {
   var student = wiped()
   student.paste(each("Look. ", "Look. {sentence}"))
   student.paste("So. {sentence}")

@@ -72,7 +72,7 @@ test "going back makes no fight of a slip, or of a word that was right at first"
   expect typing("I saw a house «horse «house go.").marks() == []
 }
 
-test "Undo may bring the misspelling back" {
+test "Undo may bring back a misspelling that was put right" {
   var student = typing("I beleive «believe ")
   student.cut("believe ")
   student.paste("beleive ")
@@ -95,7 +95,7 @@ test "going back to the first spelling leaves the fight" with scenarios {
   })
 }
 
-test "and takes away the word's fluency" with scenarios {
+test "going back to a misspelling takes away the word's fluency" with scenarios {
   first = typing("My frend «friend came. My friend sat. My friend ate. My friend left. ")
   var later = typing("My freind «friend «freind came.")
   later.flag("freind")

@@ -9,7 +9,7 @@ test "a sound-alike is a struggle, however little its letters agree" {
     == "struggle  past → passed\nstruggle  one → won\nstruggle  guessed → guest\n"
 }
 
-test "so it is in the other direction, and when it's mended later" {
+test "a sound-alike is a struggle in the other direction too, and when it's mended later" {
   var student = typing("We ran passed the shop. We had won dog.")
   student.retype("passed", "past")
   student.retype("won", "one")

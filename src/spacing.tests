@@ -101,7 +101,7 @@ test "changing only spaces is never a fight, whatever the words" (drawn: List<Sp
   }
 }
 
-test "nor is it for any hard word, or where it makes a sound-alike" {
+test "changing only spaces is no fight for any hard word, or where it makes a sound-alike" {
   hard = vocabulary().filter(word => lexicon.is_tricky(word) and not word.has('\''))
   pairs = hard.flat_map(word => [("the{word}", "the {word}"), ("{word[..2]} {word[2..]}", word)])
     + [
@@ -187,7 +187,7 @@ test "a word that was broken off before its space was put right is no fight" {
   expect fights_in(typing("We went toschoo<<<<< school. It was beau tif<<<<tiful.")) == []
 }
 
-test "nor is one that's typed again with a slip" {
+test "putting a space right is no fight if a word is typed again with a slip" {
   slip = each("sx<chool", "sco<hool")
   expect fights_in(typing("We went toschool {"<".repeat(9)}to {slip} today.")) == []
   expect fights_in(typing("We went toskool {"<".repeat(8)}to {slip} today.")) == ["school"]
