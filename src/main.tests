@@ -1,12 +1,70 @@
 // The command line: what each command prints, what it refuses, and naming several logs.
 import server/scenarios { CommandResult, run_command, write_file }
-import ./printouts { preamble }
-import ./runs { hello, with_tool }
+import ./printouts { friend_to_practice, practicing, preamble }
+import ./runs { hello, printed, with_tool }
 import ./typist { Typist, typing }
 
 test "text prints the final text, and adds nothing" with scenarios {
   with_tool(() => {
     expect run_command("text hello") == CommandResult { stdout: "Hello" }
+  })
+}
+
+test "text replays every kind of edit, by code points" with scenarios {
+  var student = typing("My 🐕 frendd<")
+  student.caret = 0
+  student.paste("Café\r\n")
+  student.flag("frend")
+  student.accept("frend", "friend")
+  student.insert(" ran. ")
+  with_tool(() => {
+    expect printed("text", [student]) == "Café\r\nMy 🐕 friend ran. "
+  })
+}
+
+test "practice shows the eight hardest words, and counts the rest" with scenarios {
+  student = typing(
+    "My frend «friend came. I beleive «believe it. We stay untill «until dark. "
+      + "It is realy «really hot. We recieve «receive it. It is wierd «weird here. "
+      + "We go tomorow «tomorrow at ten. I ate a peice «piece of it. "
+      + "It is nesesary «necesary «necessary to go."
+  )
+  with_tool(() => {
+    expect printed("practice", [student]) == practicing + """
+      One letter or two
+        necessary       nece[ss]ary         3 tries
+        until           unti[l]             2 tries
+        really          rea[ll]y            2 tries
+        tomorrow        tomo[rr]ow          2 tries
+        Tip: Tap the word out, with two taps for a double.
+
+      ie and ei
+        friend          fr[ie]nd            2 tries
+        believe         bel[ie]ve           2 tries
+        receive         rec[ei]ve           2 tries
+        weird           w[ei]rd             2 tries
+        Tip: It's often ie, and often ei after c.
+
+      That's plenty for now. Add --all to see 1 more word.
+
+      """
+  })
+}
+
+test "attempts shows each attempt's flag, pauses and help" with scenarios {
+  var student = typing("My fr~end ")
+  student.flag("frend")
+  student.accept("frend", "friend")
+  student.press("came. It was enuf «")
+  student.paste("enough")
+  student.press(" for a cro~cod~ile.")
+  with_tool(() => {
+    expect printed("attempts", [student]) == """
+      struggle  frend (flagged, 1 pause) → friend (suggested)
+      struggle  enuf → enough (pasted)
+      struggle  crocodile (2 pauses)
+
+      """
   })
 }
 
@@ -36,6 +94,17 @@ test "a missing or damaged log is named" with scenarios {
     expect run_command("text bad") == CommandResult {
       exit_code: 1,
       stderr: "fought: bad: line 1: this edit doesn't match the text so far\n",
+    }
+  })
+}
+
+test "one log that doesn't add up stops the whole list" with scenarios {
+  with_tool(() => {
+    write_file("good", typing("My frend «friend came.").export())
+    write_file("bad", "{typing("We had tea.").export()}\n{`{"op":"final","text":"We had cake."}`}")
+    expect run_command("practice good bad") == CommandResult {
+      exit_code: 1,
+      stderr: "fought: bad: line 12: the edits don't add up to this final text\n",
     }
   })
 }
@@ -138,6 +207,15 @@ test "a fight in a later essay undoes fluency, in whatever order they're named" 
       list = run_command("practice {logs}").stdout
       expect list.contains("bec[au]se") and not list.contains("come easily now")
     }
+  })
+}
+
+test "a log that's the beginning of another adds no uses" with scenarios {
+  keys = "My frend «friend came. My friend sat. My friend ate. "
+  with_tool(() => {
+    write_file("a", typing(keys).export())
+    write_file("b", typing("{keys}The end.").export())
+    expect run_command("practice a b") == CommandResult { stdout: friend_to_practice }
   })
 }
 

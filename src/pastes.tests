@@ -48,6 +48,17 @@ test "a word that was mended by deleting and then moved had no help" {
   expect student.attempts() == "struggle  untill → until\n"
 }
 
+test "a word that's mended a day after its sentence moved is one fight, through a later Undo" {
+  var student = typing("My frend came. We had tea. ")
+  student.move("My frend came. ")
+  student.caret = 0
+  student.press("It was a hot day. ")
+  student.now += 24h
+  student.press_after("My fr", "i")
+  student.move("My friend came. ")
+  expect student.attempts() == "struggle  frend → friend\n"
+}
+
 test "a sentence that's moved back to its old place comes from its latest cut" {
   var student = typing("My frend<<<iend came. I woke. Dogs bark. ")
   student.move("My friend came. ")

@@ -1,7 +1,7 @@
 // A space is left out, added or misplaced, and then put right.
 import server/scenarios
 import ./lexicon
-import ./printouts { preamble }
+import ./printouts { friend_to_practice, preamble }
 import ./runs { printed, with_tool }
 import ./typist { Typist, built_in, typing }
 
@@ -154,6 +154,14 @@ test "a misspelling is a fight whether it's mended before the space or after" {
   }
 
   expect fights_in(student) == [word]
+}
+
+test "a word that's parted and then mended has each of its tries" {
+  var student = typing("I saw myfrend there. We went toschool today.")
+  student.press_after("went to", " ")
+  student.press_after("saw my", " ")
+  student.press_after("my fr", "i")
+  expect student.practice() == friend_to_practice.replace("2 tries", "3 tries")
 }
 
 test "a space adds nothing to a pause, a slip or an unexplained mistake" {
