@@ -5,7 +5,7 @@ import ./edits { Edit, add_up_to, all_fit, text_after }
 import ./episodes { Attempt, normalize }
 import ./ledger
 import ./lexicon { Lexicon }
-import ./page { Span }
+import ./page { Span, is_word_char }
 import ./retyping
 import ./strokes { Stroke, changes_of }
 
@@ -52,7 +52,6 @@ fn with_deletions_first(history: [Stroke], flagged: Set<Text>, known: Lexicon) -
   if is_changed { ordered } else { none }
 }
 
-fn is_in_word(char: Char) -> Bool { page.is_word_letter(char) or page.is_apostrophe(char) }
 fn is_space(char: Char) -> Bool { char == ' ' }
 
 // The deletion's first word with the one in front of it, and its last with the one behind it.
@@ -65,12 +64,12 @@ fn pairs_at(draft: Draft, change: Edit) -> List<Pair> {
   after = draft.skip(end, is_space)
   pairs = [
     Pair {
-      wrong: Span { start: first, end: draft.skip(first, is_in_word) },
-      right: Span { start: draft.skip_back(before, is_in_word), end: before },
+      wrong: Span { start: first, end: draft.skip(first, is_word_char) },
+      right: Span { start: draft.skip_back(before, is_word_char), end: before },
     },
     Pair {
-      wrong: Span { start: draft.skip_back(last, is_in_word), end: last },
-      right: Span { start: after, end: draft.skip(after, is_in_word) },
+      wrong: Span { start: draft.skip_back(last, is_word_char), end: last },
+      right: Span { start: after, end: draft.skip(after, is_word_char) },
     },
   ]
   pairs.filter(pair => start <= pair.wrong.start < pair.wrong.end <= end)
@@ -90,8 +89,8 @@ fn is_retry(draft: Draft, pair: Pair, deletion: Edit, flagged: Set<Text>, known:
 
 // The old word is the new one run together with its neighbor, as "abeautiful" is.
 fn is_only_respaced(draft: Draft, pair: Pair) -> Bool {
-  front = draft.skip_back(draft.skip_back(pair.right.start, is_space), is_in_word)
-  back = draft.skip(draft.skip(pair.right.end, is_space), is_in_word)
+  front = draft.skip_back(draft.skip_back(pair.right.start, is_space), is_word_char)
+  back = draft.skip(draft.skip(pair.right.end, is_space), is_word_char)
   wrong = normalize(spelling_in(draft, pair.wrong))
   [Span { ..pair.right, start: front }, Span { ..pair.right, end: back }].any(both => {
     both != pair.right and normalize(spelling_in(draft, both)).replace(" ", "") == wrong
@@ -175,7 +174,7 @@ fn rewind(history: [Stroke], pair: Pair, word: Str) -> Rewound? {
 fn deletes_a_try_at(change: Edit, word: Str) -> Bool {
   tried = Attempt { spelling: Text.from_chars(change.removed) }
   not change.removed.is_empty()
-    and change.removed.all(is_in_word)
+    and change.removed.all(is_word_char)
     and retyping.leads_to(tried, word)
 }
 

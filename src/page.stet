@@ -42,9 +42,11 @@ pub fn is_word_letter(char: Char) -> Bool {
   unicode.is_letter(char) or char.is_digit() or char is '\u{300}'..='\u{36f}'
 }
 
+pub fn is_word_char(char: Char) -> Bool { is_word_letter(char) or is_apostrophe(char) }
+
 // The words of a plain text, as a page would read them.
 pub fn words_in(text: Str) -> List<Str> {
-  runs = unicode.split_where(text, char => not (is_word_letter(char) or is_apostrophe(char)))
+  runs = unicode.split_where(text, char => not is_word_char(char))
   runs.map(run => unicode.trim_where(run, is_apostrophe)).filter(word => not word.is_empty())
 }
 
@@ -55,9 +57,7 @@ pub fn is_line_break(char: Char) -> Bool {
 pub fn is_ending(char: Char) -> Bool { char is '.' | '!' | '?' | '…' or is_line_break(char) }
 pub fn Cell.is_stop(self) -> Bool { is_ending(@char) and not @is_inner }
 
-fn Cell.is_in_word(self) -> Bool {
-  not @is_scrap and (is_word_letter(@char) or is_apostrophe(@char))
-}
+fn Cell.is_in_word(self) -> Bool { not @is_scrap and is_word_char(@char) }
 
 // Returns the index that's just past `count` visible cells from `start`.
 fn skip_visible(cells: [Cell], start: Size, count: Size) -> Size {

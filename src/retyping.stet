@@ -118,7 +118,7 @@ pub fn repeated_words(was: [Char], now: [Char]) -> Set<Text> {
 
 fn word_counts(text: [Char]) -> Map<Text, Int> {
   var counts = Map<Text, Int>()
-  for run in text.split_where(char => not (page.is_word_letter(char) or page.is_apostrophe(char))) {
+  for run in text.split_where(char => not page.is_word_char(char)) {
     counts.increment(episodes.normalize(Text.from_chars(run)).trim_chars("'"))
   }
 

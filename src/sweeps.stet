@@ -73,7 +73,7 @@ fn words_around(book: Ledger, text: [Serial], start: Int, end: Int) -> List<List
 }
 
 fn is_between_words(book: Ledger, serial: Serial) -> Bool {
-  not (page.is_word_letter(book.chars[serial]) or page.is_apostrophe(book.chars[serial]))
+  not page.is_word_char(book.chars[serial])
 }
 
 // Returns none if the letters that have gone are only part of a word.

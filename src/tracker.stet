@@ -319,8 +319,7 @@ fn Tracker.note_first_word(edit self, span: Span, gap: Span) {
   before = cells[..span.start].last_where(cell => not cell.is_struck)
   var is_in_word = before?.episode is not none
   for index in span.start..span.end {
-    is_letter = page.is_word_letter(cells[index].char)
-    if is_letter and not is_in_word {
+    if page.is_word_letter(cells[index].char) and not is_in_word {
       for id in wiped {
         @sequels.push(Sequel {
           earlier: @latest_attempt(id),
@@ -332,7 +331,7 @@ fn Tracker.note_first_word(edit self, span: Span, gap: Span) {
       return
     }
 
-    is_in_word = is_in_word and (is_letter or page.is_apostrophe(cells[index].char))
+    is_in_word = is_in_word and page.is_word_char(cells[index].char)
   }
 }
 
