@@ -32,14 +32,13 @@ fn text_of(history: [Stroke]) -> List<Char> {
 // Returns none if there's no deletion to move.
 fn with_deletions_first(history: [Stroke], flagged: Set<Text>, known: Lexicon) -> List<Stroke>? {
   written = history.flat_map(stroke => stroke.change.inserted)
-  var ordered = List<Stroke>(), done = 0, is_changed = false
-  _ = ledger.replay(history, (change, text, _) => {
-    stroke = history[done]
-    done += 1
+  var ordered = List<Stroke>(), is_changed = false
+  _ = ledger.replay(history, (done, stroke, text, _) => {
+    change = stroke.change
     draft = Draft { written, text }
     for pair in pairs_at(draft, change) {
       if is_retry(draft, pair, change, flagged, known)
-          and not (history.get(done) is some(next) and only_moves_a_space(change, next.change))
+          and not (history.get(done + 1) is some(next) and only_moves_a_space(change, next.change))
           and delete_first(edit ordered, draft, pair, change) {
         is_changed = true
         return

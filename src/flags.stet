@@ -48,17 +48,17 @@ fn locate(history: [Edit], gathered: [Stroke]) -> List<Flag> {
   if not history.any(is_flag) { return [] }
 
   // A flag can come in the middle of a stroke, so each stroke is gone through an edit at a time.
-  var found = List<Flag>(), next = 0, done = 0
-  _ = ledger.replay(gathered, (stroke, text, now) => {
-    var left = gathered[done].edit_count, grown = 0, caret: Int = stroke.position
-    done += 1
+  var found = List<Flag>(), next = 0
+  _ = ledger.replay(gathered, (_, stroke, text, now) => {
+    start = stroke.change.position
+    var left = stroke.edit_count, grown = 0, caret: Int = start
     while left > 0 {
       change = history[next]
       next += 1
       if is_flag(change) {
         at = change.position + change.removed.size / 2
-        letter = if stroke.position <= at < stroke.position + grown {
-          Serial(now + at - stroke.position)
+        letter = if start <= at < start + grown {
+          Serial(now + at - start)
         } else {
           text[if at < caret { at } else { at - grown }]
         }

@@ -1,5 +1,5 @@
 // Every character that was ever on the page, and what became of it in the end.
-import ./edits { Edit, all_fit, edited, fits, text_after }
+import ./edits { Edit, all_fit, text_after }
 import ./strokes { Stroke, changes_of }
 
 part proofs/ledger
@@ -58,19 +58,19 @@ spec fn spells(serials: [Serial], chars: [Char], text: [Char]) -> Bool {
   }
 }
 
-// Shows `visit` each change, with the text and the time just before it. Returns the final text.
-pub fn replay(history: [Stroke], visit: fn(Edit, [Serial], Serial)) -> List<Serial> {
+// Shows `visit` each stroke in turn. It gets how many came before, the stroke, and the text and the
+// time just before it. Returns the final text.
+pub fn replay(history: [Stroke], visit: fn(Size, Stroke, [Serial], Serial)) -> List<Serial> {
   // It agrees with edits.replay, at the end and at each visit.
   spec changes = changes_of(history)
   claim if all_fit(changes) { spells(result, written_in(history), text_after(changes)) }
-  claim before show(change, text, now, _) {
-    any done in 0..history.size {
-      change == changes[done]
-        and now == written_in(history[..done]).size
-        and if all_fit(changes) {
-          spells(text, written_in(history[..done]), text_after(changes[..done]))
-        }
-    }
+  claim before show(done, stroke, text, now, _) {
+    done < history.size
+      and stroke.change == changes[done]
+      and now == written_in(history[..done]).size
+      and if all_fit(changes) {
+        spells(text, written_in(history[..done]), text_after(changes[..done]))
+      }
   }
 
   var text = List<Serial>(), now: Serial = 0
@@ -81,7 +81,7 @@ pub fn replay(history: [Stroke], visit: fn(Edit, [Serial], Serial)) -> List<Seri
     }
 
     change = stroke.change
-    show(change, text, now, visit)
+    show(done, stroke, text, now, visit)
     splice(edit text, change, now)
     now += change.inserted.size
   }
@@ -90,8 +90,14 @@ pub fn replay(history: [Stroke], visit: fn(Edit, [Serial], Serial)) -> List<Seri
 }
 
 // A claim can speak of this function's calls, and not of a closure's.
-fn show(change: Edit, text: [Serial], now: Serial, visit: fn(Edit, [Serial], Serial)) {
-  visit(change, text, now)
+fn show(
+  done: Size,
+  stroke: Stroke,
+  text: [Serial],
+  now: Serial,
+  visit: fn(Size, Stroke, [Serial], Serial),
+) {
+  visit(done, stroke, text, now)
 }
 
 fn splice(edit text: List<Serial>, change: Edit, now: Serial) {

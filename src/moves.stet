@@ -52,13 +52,13 @@ pub data Seeming {
 // `seeming` goes by serial.
 pub fn find(history: [Stroke], seeming: [Seeming]) -> List<Move> {
   written = history.flat_map(stroke => stroke.change.inserted)
-  var finder = Finder { copies: copies_in(history, written) }, done = 0
+  var finder = Finder { copies: copies_in(history, written) }
   if finder.copies.is_empty() { return [] }
   next_typed = when_next_typed(history, written.size)
-  _ = ledger.replay(history, (change, text, now) => {
+  _ = ledger.replay(history, (done, stroke, text, now) => {
     draft = Draft { written, text }
-    cut = history[done].cut()
-    finder.follow_absences(draft, change, done, now, seeming)
+    cut = stroke.cut()
+    finder.follow_absences(draft, stroke.change, done, now, seeming)
     finder.note_originals(draft, cut, done, now, next_typed[done])
     for number in finder.take_letters(text[cut.start..cut.end]) {
       original = finder.originals[number]
@@ -70,8 +70,6 @@ pub fn find(history: [Stroke], seeming: [Seeming]) -> List<Move> {
         finder.absences.push(Absence { original: number, place: cut.start, since: now })
       }
     }
-
-    done += 1
   })
 
   take finder.moves

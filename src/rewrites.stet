@@ -80,7 +80,8 @@ pub fn find(history: [Stroke], past: Hindsight) -> Scrap {
   claim before Scrap.add(_, _, sentence, _) { sentence.has_gone(past) }
 
   var scrap = Scrap {}
-  _ = ledger.replay(history, (change, text, now) => {
+  _ = ledger.replay(history, (_, stroke, text, now) => {
+    change = stroke.change
     if change.removed.is_empty() { return }
     span = Span { start: change.position, end: change.position + change.removed.size }
     scrap.add_deleted(past, Cut { text, span, now })

@@ -25,7 +25,8 @@ pub fn find(
 ) -> Set<Serial> {
   var losses = List<Loss>(), seen = Set<Serial>(), spared = Set<Serial>()
   var passages = List<Passage>()
-  _ = ledger.replay(history, (change, text, now) => {
+  _ = ledger.replay(history, (_, stroke, text, now) => {
+    change = stroke.change
     if change.kind == :pasted { spared.extend(brought_back(passages, change.inserted)) }
     if change.removed.is_empty() { return }
     (start, end) = (change.position, change.position + change.removed.size)
