@@ -1,16 +1,16 @@
 // A student may type the right spelling beside the wrong one, and only then delete that. This moves
 // such a deletion ahead of the typing, so that later passes see a retry like any other.
 import ./drafts { Draft }
-import ./edits { Edit, add_up_to, all_fit, text_after }
+import ./edits { Edit, TextSpan, add_up_to, all_fit, text_after }
 import ./episodes { Attempt, normalize }
 import ./ledger
 import ./lexicon { Lexicon }
-import ./page { Span, is_word_char }
+import ./page { is_word_char }
 import ./retyping
 import ./strokes { Stroke, changes_of }
 
 // Where the two words are in the text.
-data Pair { wrong: Span, right: Span }
+data Pair { wrong: TextSpan, right: TextSpan }
 
 // `flagged` has the spellings that this log flags.
 pub fn reorder(history: [Stroke], flagged: Set<Text>, known: Lexicon) -> List<Stroke> {
@@ -56,19 +56,19 @@ fn is_space(char: Char) -> Bool { char == ' ' }
 // The deletion's first word with the one in front of it, and its last with the one behind it.
 fn pairs_at(draft: Draft, change: Edit) -> List<Pair> {
   if change.kind != :typed or change.removed.is_empty() { return [] }
-  (start, end) = (change.position, change.position + change.removed.size)
+  TextSpan { start, end } = change.cut()
   first = draft.skip(start, is_space)
   last = draft.skip_back(end, is_space)
   before = draft.skip_back(start, is_space)
   after = draft.skip(end, is_space)
   pairs = [
     Pair {
-      wrong: Span { start: first, end: draft.skip(first, is_word_char) },
-      right: Span { start: draft.skip_back(before, is_word_char), end: before },
+      wrong: TextSpan { start: first, end: draft.skip(first, is_word_char) },
+      right: TextSpan { start: draft.skip_back(before, is_word_char), end: before },
     },
     Pair {
-      wrong: Span { start: draft.skip_back(last, is_word_char), end: last },
-      right: Span { start: after, end: draft.skip(after, is_word_char) },
+      wrong: TextSpan { start: draft.skip_back(last, is_word_char), end: last },
+      right: TextSpan { start: after, end: draft.skip(after, is_word_char) },
     },
   ]
   pairs.filter(pair => start <= pair.wrong.start < pair.wrong.end <= end)
@@ -91,7 +91,7 @@ fn is_only_respaced(draft: Draft, pair: Pair) -> Bool {
   front = draft.skip_back(draft.skip_back(pair.right.start, is_space), is_word_char)
   back = draft.skip(draft.skip(pair.right.end, is_space), is_word_char)
   wrong = normalize(spelling_in(draft, pair.wrong))
-  [Span { ..pair.right, start: front }, Span { ..pair.right, end: back }].any(both => {
+  [TextSpan { ..pair.right, start: front }, TextSpan { ..pair.right, end: back }].any(both => {
     both != pair.right and normalize(spelling_in(draft, both)).replace(" ", "") == wrong
   })
 }
@@ -104,7 +104,7 @@ fn only_moves_a_space(deletion: Edit, next: Edit) -> Bool {
       == deletion.removed.filter(char => not is_space(char))
 }
 
-fn spelling_in(draft: Draft, span: Span) -> Text {
+fn spelling_in(draft: Draft, span: TextSpan) -> Text {
   var chars = draft.chars_in(span)
   while chars.last() is some(char) and page.is_apostrophe(char) { chars.pop() }
   Text.from_chars(chars[chars.find_where(page.is_word_letter) else 0..])
@@ -115,7 +115,7 @@ fn takes_its_sentence(draft: Draft, pair: Pair, deletion: Edit, began: ledger.Se
   own = draft.chars_in(pair.wrong).count(page.is_word_letter)
   if deletion.removed.count(page.is_word_letter) == own { return false }
 
-  cut = Span { start: deletion.position, end: deletion.position + deletion.removed.size }
+  cut = deletion.cut()
   sentence = draft.sentence_at(pair.wrong.start)
   for index in sentence.start..min(sentence.end + 1, draft.text.size) {
     is_part = draft.is_letter(index)
@@ -197,12 +197,12 @@ fn Rewound.undo(edit self, take stroke: Stroke) -> Bool {
   if start >= wrong.end {
     part.change.position -= wrong.end - wrong.start
   } else if end <= wrong.start {
-    @pair.wrong = Span { start: wrong.start - grown, end: wrong.end - grown }
+    @pair.wrong = TextSpan { start: wrong.start - grown, end: wrong.end - grown }
   } else {
     return false
   }
 
-  @pair.right = Span { start: min(right.start, start), end: max(right.end, end) - grown }
+  @pair.right = TextSpan { start: min(right.start, start), end: max(right.end, end) - grown }
   @undone.push(part)
   true
 }

@@ -1,6 +1,7 @@
 // Reads the text as it stood at one time.
+import ./edits { TextSpan }
 import ./ledger { Serial }
-import ./page { Span }
+import ./page
 import ./stops
 
 // `written` has every character by its serial.
@@ -8,7 +9,7 @@ pub data Draft { written: [Char], text: [Serial] }
 
 pub fn Draft.char_at(self, index: Size) -> Char { @written[@text[index]] }
 
-pub fn Draft.chars_in(self, span: Span) -> List<Char> {
+pub fn Draft.chars_in(self, span: TextSpan) -> List<Char> {
   @text[span.start..span.end].map(serial => @written[serial])
 }
 
@@ -25,7 +26,7 @@ pub fn Draft.skip_back(self, end: Size, includes: fn(Char) -> Bool) -> Size {
 }
 
 pub fn Draft.is_inner_stop(self, index: Size) -> Bool {
-  near = Span { start: max(index - stops.reach, 0), end: min(index + stops.reach, @text.size) }
+  near = TextSpan { start: max(index - stops.reach, 0), end: min(index + stops.reach, @text.size) }
   stops.is_inner(@chars_in(near), index - near.start)
 }
 
@@ -34,9 +35,9 @@ pub fn Draft.is_stop(self, index: Size) -> Bool {
 }
 
 // From just past the stop in front of this place, up to the next stop or the text's end.
-pub fn Draft.sentence_at(self, place: Size) -> Span {
+pub fn Draft.sentence_at(self, place: Size) -> TextSpan {
   var start = place, end = place
   while start > 0 and not @is_stop(start - 1) { start -= 1 }
   while end < @text.size and not @is_stop(end) { end += 1 }
-  Span { start, end }
+  TextSpan { start, end }
 }

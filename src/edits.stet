@@ -12,6 +12,16 @@ pub data Edit {
   inserted: List<Char> = [],
 }
 
+// A range of positions in the text, as it stood at one time.
+pub data TextSpan { start: Size, end: Size }
+
+pub fn TextSpan.has(self, position: Int) -> Bool { @start <= position < @end }
+
+// What it takes out of the text.
+pub fn Edit.cut(self) -> TextSpan {
+  TextSpan { start: @position, end: @position + @removed.size }
+}
+
 pub fn Edit.caret_after(self) -> Int { @position + @inserted.size }
 
 // Whether it can be made by typing, Backspace or Delete, without moving the caret.

@@ -2,11 +2,12 @@
 // again or has gone.
 import ./drafts { Draft }
 import ./echoes
+import ./edits { TextSpan }
 import ./episodes { Attempt, Episode }
 import ./ledger { Ledger, Serial, Transfer }
 import ./lexicon { Lexicon }
 import ./mistakes
-import ./page { EpisodeId, Span }
+import ./page { EpisodeId }
 import ./retyping
 import ./strokes { Stroke }
 import ./sweeps
@@ -16,7 +17,7 @@ pub data Origin { episode: EpisodeId, attempt: Size }
 
 // A run of letters in a draft that were written for one episode.
 pub data Word {
-  span: Span,
+  span: TextSpan,
   letters: [Serial],
   newest: Serial,
   episode: EpisodeId,
@@ -97,11 +98,16 @@ spec fn Hindsight.has_letter_at(self, text: [Serial], index: Int) -> Bool {
   0 <= index < text.size and @origins.get(text[index]) is some(some(_))
 }
 
-pub spec fn Hindsight.has_a_letter(self, text: [Serial], span: Span) -> Bool {
+pub spec fn Hindsight.has_a_letter(self, text: [Serial], span: TextSpan) -> Bool {
   any index in span.start..span.end { @has_letter_at(text, index) }
 }
 
-pub spec fn Hindsight.are_all_words_of(self, words: [Word], text: [Serial], span: Span) -> Bool {
+pub spec fn Hindsight.are_all_words_of(
+  self,
+  words: [Word],
+  text: [Serial],
+  span: TextSpan,
+) -> Bool {
   every index in span.start..span.end {
     if @has_letter_at(text, index) {
       any word in words { word.letters.has(text[index]) }
@@ -118,7 +124,7 @@ pub spec fn Hindsight.opens_a_sentence(self, text: [Serial], place: Int) -> Bool
   }
 }
 
-pub fn Hindsight.words(self, text: [Serial], span: Span) -> List<Word> {
+pub fn Hindsight.words(self, text: [Serial], span: TextSpan) -> List<Word> {
   require span.start <= span.end <= text.size
   claim every word in result {
     every letter in word.letters {
@@ -141,7 +147,7 @@ pub fn Hindsight.words(self, text: [Serial], span: Span) -> List<Word> {
       }
     }
 
-    invariant @are_all_words_of(words, text, Span { start: span.start, end: start })
+    invariant @are_all_words_of(words, text, TextSpan { start: span.start, end: start })
     invariant every index in span.start..(words.first()?.span.start else start) {
       not @has_letter_at(text, index)
     }
@@ -151,7 +157,7 @@ pub fn Hindsight.words(self, text: [Serial], span: Span) -> List<Word> {
     end = @end_of_run(text, start, span.end)
     letters = text[start..end]
     if letters.max() is some(newest) and @origins[newest] is some(Origin { episode, attempt }) {
-      words.push(Word { span: Span { start, end }, letters, newest, episode, attempt })
+      words.push(Word { span: TextSpan { start, end }, letters, newest, episode, attempt })
     }
 
     start = end
@@ -385,7 +391,7 @@ fn Hindsight.is_retyped_in_place(self, piece: [Word]) -> Bool {
   text = @ledger.final
   start = text.size - @ledger.final_text_from(piece[0].letters[0]).size
   end = @next_stop_or(text, start, serial => serial < gone_at and @is_lasting_letter(serial))
-  typed = @words(text, Span { start, end })
+  typed = @words(text, TextSpan { start, end })
   var sought = List<Text?>()
   for index, word in piece {
     cannot_come_back = @swept_at(word) is not none

@@ -1,16 +1,16 @@
 // Finds the sentences that were moved by pasting a copy and then deleting the original, or by
 // deleting it and then pasting a copy in its place.
 import ./drafts { Draft }
-import ./edits { Edit }
+import ./edits { Edit, TextSpan }
 import ./ledger { Serial, Transfer }
-import ./page { Span }
+import ./page
 import ./retyping
 import ./strokes { Stroke }
 
 // A sentence runs from its first letter through its stop.
 pub data Move {
-  began: Size,  // The stroke before which the original last read as its copy does.
-  span: Span,   // Where it stood then.
+  began: Size,     // The stroke before which the original last read as its copy does.
+  span: TextSpan,  // Where it stood then.
   transfer: Transfer,
 }
 
@@ -20,7 +20,7 @@ data Copy { stop: Serial, first: Serial, is_taken: Bool = false }
 // A sentence with a copy, as it was just before a stroke reached into it.
 data Original {
   began: Size,
-  span: Span,
+  span: TextSpan,
   serials: List<Serial>,
   chars: List<Char>,
   since: Serial,  // When it was first on the page.
@@ -57,7 +57,7 @@ pub fn find(history: [Stroke], seeming: [Seeming]) -> List<Move> {
   next_typed = when_next_typed(history, written.size)
   _ = ledger.replay(history, (done, stroke, text, now) => {
     draft = Draft { written, text }
-    cut = stroke.cut()
+    cut = stroke.change.cut()
     finder.follow_absences(draft, stroke.change, done, now, seeming)
     finder.note_originals(draft, cut, done, now, next_typed[done])
     for number in finder.take_letters(text[cut.start..cut.end]) {
@@ -113,7 +113,7 @@ fn Finder.move_if_it_goes(
   is_deleted: Bool,
 ) -> Bool {
   Original { serials, chars, .. } = @originals[number]
-  cut = history[done].cut()
+  cut = history[done].change.cut()
   is_whole_cut = takes_all_of(serials, draft.text[cut.start..cut.end])
 
   // One that went in pieces doesn't live on in a like one that's pasted where they were.
@@ -136,11 +136,10 @@ fn Finder.follow_absences(
   if is_typing(change) { @absences.clear() }
   for absence in @absences.take() {
     Absence { original, place, since } = absence
-    paste = Span { start: now, end: now + change.inserted.size }
     between = draft.text[min(place, change.position)..max(place, change.position)]
-    if paste.start < paste.end
+    if not change.inserted.is_empty()
         and not between.any(serial => serial < since and page.is_word_letter(draft.written[serial]))
-        and @move_into_paste(original, paste, done, seeming) {
+        and @move_into_paste(original, now, change.inserted.size, done, seeming) {
       continue
     }
 
@@ -152,22 +151,23 @@ fn Finder.follow_absences(
   }
 }
 
-// `paste` has the serials of what's being pasted. Returns false if no copy is among them.
+// `size` characters are being pasted. Returns false if no copy is among them.
 fn Finder.move_into_paste(
   edit self,
   number: Size,
-  paste: Span,
+  now: Serial,
+  size: Size,
   done: Size,
   seeming: [Seeming],
 ) -> Bool {
   chars = @originals[number].chars
   copies = @copies[chars]
   best = copies.find_min_by(
-    one => (not paste.has(one.first), seeming[one.first].is_deleted, one.is_taken)
+    one => (not (now <= one.first < now + size), seeming[one.first].is_deleted, one.is_taken)
   )
   index = best else panic("an original has a copy")
   first = copies[index].first
-  if not paste.has(first) { return false }
+  if not (now <= first < now + size) { return false }
   @add_move(number, index, List.filled_by(chars.size, offset => Serial(first + offset)), done)
   true
 }
@@ -196,8 +196,8 @@ fn is_for_good(history: [Stroke]) -> Bool {
 }
 
 // What the stroke had taken when the sentence's last letter went, since it may run on into a copy.
-fn taken_with(sentence: [Serial], draft: Draft, stroke: Stroke) -> Span {
-  cut = stroke.cut()
+fn taken_with(sentence: [Serial], draft: Draft, stroke: Stroke) -> TextSpan {
+  cut = stroke.change.cut()
   if stroke.stages.is_empty() { return cut }
   letters = Set.of(sentence.filter(serial => page.is_word_letter(draft.written[serial])))
   taken = draft.text[cut.start..cut.end]
@@ -208,13 +208,13 @@ fn taken_with(sentence: [Serial], draft: Draft, stroke: Stroke) -> Span {
 }
 
 // The finished sentences that this span reaches into, or touches.
-fn sentences_at(draft: Draft, span: Span) -> List<Span> {
-  var found = List<Span>(), place = span.start
+fn sentences_at(draft: Draft, span: TextSpan) -> List<TextSpan> {
+  var found = List<TextSpan>(), place = span.start
   while place <= span.end {
-    Span { start, end } = draft.sentence_at(place)
+    TextSpan { start, end } = draft.sentence_at(place)
     if end == draft.text.size { break }
     first = draft.skip(start, char => not page.is_word_letter(char) and not page.is_ending(char))
-    if first < end { found.push(Span { start: first, end: end + 1 }) }
+    if first < end { found.push(TextSpan { start: first, end: end + 1 }) }
     place = end + 1
   }
 
@@ -230,7 +230,7 @@ fn copies_in(history: [Stroke], written: [Char]) -> Map<List<Char>, List<Copy>> 
     if stroke.change.kind != :pasted { continue }
     text = List.filled_by(size, offset => Serial(now - size + offset))
     paste = Draft { written, text }
-    for span in sentences_at(paste, Span { start: 0, end: size }) {
+    for span in sentences_at(paste, TextSpan { start: 0, end: size }) {
       new = Copy { stop: text[span.end - 1], first: text[span.start] }
       copies.get_or_insert(paste.chars_in(span), []).push(new)
     }
@@ -242,7 +242,7 @@ fn copies_in(history: [Stroke], written: [Char]) -> Map<List<Char>, List<Copy>> 
 fn Finder.note_originals(
   edit self,
   draft: Draft,
-  cut: Span,
+  cut: TextSpan,
   began: Size,
   now: Serial,
   next_typed: Serial,
@@ -318,7 +318,7 @@ fn Finder.move_to_a_copy(
   edit self,
   number: Size,
   draft: Draft,
-  cut: Span,
+  cut: TextSpan,
   ended: Size,
   now: Serial,
   seeming: [Seeming],
@@ -345,8 +345,8 @@ fn Finder.move_to_a_copy(
   false
 }
 
-fn place_if_unchanged(draft: Draft, pasted: Copy, chars: [Char]) -> Span? {
+fn place_if_unchanged(draft: Draft, pasted: Copy, chars: [Char]) -> TextSpan? {
   end = (try draft.text.find(pasted.stop)) + 1
-  place = Span { start: try Size.of(end - chars.size), end }
+  place = TextSpan { start: try Size.of(end - chars.size), end }
   if draft.chars_in(place) == chars { place } else { none }
 }

@@ -2,7 +2,7 @@
 // positions to keep up to date. Deleted text is only struck out, as on paper, which lets the
 // tracker see what a new word took the place of.
 import unicode
-import ./edits { Kind }
+import ./edits { Kind, TextSpan }
 import ./stops
 
 // An index into the tracker's list of episodes.
@@ -18,7 +18,7 @@ pub data Cell {
   is_inner: Bool = false,  // It's a full stop that doesn't end a sentence.
 }
 
-// A range of cells, which includes those that are struck out.
+// A range of cells, which includes those that are struck out. For the text alone, see TextSpan.
 pub data Span { start: Size, end: Size }
 
 pub fn Span.has(self, index: Int) -> Bool { @start <= index < @end }
@@ -247,7 +247,7 @@ pub fn Page.widen(self, span: Span, includes: fn(Cell) -> Bool) -> Span {
 }
 
 // The cells of this part of the text, with what's struck out among them and just in front.
-pub fn Page.locate(self, part: Span) -> Span {
+pub fn Page.locate(self, part: TextSpan) -> Span {
   start = skip_visible(@cells, 0, part.start)
   Span { start, end: skip_visible(@cells, start, part.end - part.start) }
 }

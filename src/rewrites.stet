@@ -1,9 +1,10 @@
 // Finds the deleted sentences that never showed on the page as one hole, because other words were
 // in the way. It goes back over each deletion, knowing what became of the words around it.
+import ./edits { TextSpan }
 import ./episodes { Episode }
 import ./hindsight { Hindsight, Word }
 import ./ledger { Serial }
-import ./page { Span }
+import ./page
 import ./sentences
 import ./strokes { Stroke }
 import ./sweeps { most_letters_in_a_slip }
@@ -23,7 +24,7 @@ type Ending =
 data Sentence { text: [Serial], words: List<Word>, ending: Ending }
 
 // A deletion that's about to take this span out of the text.
-data Cut { text: [Serial], span: Span, now: Serial }
+data Cut { text: [Serial], span: TextSpan, now: Serial }
 
 fn Cut.letters_from(self, word: Word) -> Int {
   max(min(@span.end, word.span.end) - max(@span.start, word.span.start), 0)
@@ -46,21 +47,21 @@ spec fn is_lost_stop(past: Hindsight, text: [Serial], serial: Serial) -> Bool {
     and any index in 0..text.size { text[index] == serial and past.ends_a_sentence(text, index) }
 }
 
-spec fn is_doomed(past: Hindsight, text: [Serial], span: Span) -> Bool {
+spec fn is_doomed(past: Hindsight, text: [Serial], span: TextSpan) -> Bool {
   span.start <= span.end <= text.size and every index in span.start..span.end {
     not past.ends_a_sentence(text, index) and not past.lasts(text[index])
   }
 }
 
 // The span is a sentence up to its stop, the cut takes some of that, and none of it will last.
-spec fn is_doomed_sentence(past: Hindsight, cut: Cut, span: Span) -> Bool {
+spec fn is_doomed_sentence(past: Hindsight, cut: Cut, span: TextSpan) -> Bool {
   is_doomed(past, cut.text, span)
     and is_finished(past, cut.text, span)
     and span.start < cut.span.end
     and cut.span.start <= span.end
 }
 
-spec fn is_finished(past: Hindsight, text: [Serial], span: Span) -> Bool {
+spec fn is_finished(past: Hindsight, text: [Serial], span: TextSpan) -> Bool {
   span.start <= span.end < text.size
     and (span.start == 0 or past.ends_a_sentence(text, span.start - 1))
     and past.ends_a_sentence(text, span.end)
@@ -68,7 +69,7 @@ spec fn is_finished(past: Hindsight, text: [Serial], span: Span) -> Bool {
 }
 
 // The sentence has this span's stop, and a word for each of its letters.
-spec fn Sentence.is_all_of(self, past: Hindsight, text: [Serial], span: Span) -> Bool {
+spec fn Sentence.is_all_of(self, past: Hindsight, text: [Serial], span: TextSpan) -> Bool {
   @ending is :stop(serial)
     and text.get(span.end) == serial
     and past.are_all_words_of(@words, text, span)
@@ -81,10 +82,8 @@ pub fn find(history: [Stroke], past: Hindsight) -> Scrap {
 
   var scrap = Scrap {}
   _ = ledger.replay(history, (_, stroke, text, now) => {
-    change = stroke.change
-    if change.removed.is_empty() { return }
-    span = Span { start: change.position, end: change.position + change.removed.size }
-    scrap.add_deleted(past, Cut { text, span, now })
+    if stroke.change.removed.is_empty() { return }
+    scrap.add_deleted(past, Cut { text, span: stroke.change.cut(), now })
   })
 
   scrap
@@ -108,7 +107,7 @@ fn sentences_at(past: Hindsight, cut: Cut) -> List<Sentence> {
   claim every sentence in result { sentence.has_gone(past) }
 
   // A finished sentence that won't last is found at each of its cuts, wherever it stands.
-  claim every span: Span {
+  claim every span: TextSpan {
     if is_doomed_sentence(past, cut, span) and past.has_a_letter(cut.text, span) {
       any sentence in result { sentence.is_all_of(past, cut.text, span) }
     }
@@ -130,21 +129,21 @@ fn sentences_at(past: Hindsight, cut: Cut) -> List<Sentence> {
 }
 
 // The stretches of text at a cut that hold no stop, and no letter that's in the final text.
-fn doomed_stretches(past: Hindsight, cut: Cut) -> List<Span> {
+fn doomed_stretches(past: Hindsight, cut: Cut) -> List<TextSpan> {
   claim every span in result { is_doomed(past, cut.text, span) }
-  claim every span: Span {
+  claim every span: TextSpan {
     if is_doomed_sentence(past, cut, span) { result.has(span) }
   }
 
   before = past.last_stop_or(cut.text, cut.span.start, serial => past.is_lasting_letter(serial))
-  var stretches = List<Span>(), start = if before is some(index) { index + 1 } else { 0 }
+  var stretches = List<TextSpan>(), start = if before is some(index) { index + 1 } else { 0 }
   while start < cut.span.end {
-    invariant every span: Span {
+    invariant every span: TextSpan {
       if is_doomed_sentence(past, cut, span) { stretches.has(span) or start <= span.start }
     }
 
     end = past.next_stop_or(cut.text, start, serial => past.is_lasting_letter(serial))
-    stretches.push(Span { start, end })
+    stretches.push(TextSpan { start, end })
     start = end + 1
   }
 
@@ -152,7 +151,7 @@ fn doomed_stretches(past: Hindsight, cut: Cut) -> List<Span> {
 }
 
 // Each way to read a whole sentence in the stretch.
-fn sentences_in(past: Hindsight, text: [Serial], stretch: Span) -> List<Sentence> {
+fn sentences_in(past: Hindsight, text: [Serial], stretch: TextSpan) -> List<Sentence> {
   proved require is_doomed(past, text, stretch)
   claim every sentence in result { sentence.has_gone(past) }
   claim if is_finished(past, text, stretch) and past.has_a_letter(text, stretch) {
@@ -230,7 +229,12 @@ fn has_since_last_stop(
 }
 
 // Each place where a sentence could end, as the number of the stretch's words up to there.
-fn endings(past: Hindsight, text: [Serial], stretch: Span, words: [Word]) -> List<(Size, Ending)> {
+fn endings(
+  past: Hindsight,
+  text: [Serial],
+  stretch: TextSpan,
+  words: [Word],
+) -> List<(Size, Ending)> {
   claim every end in result {
     if end.1 is :stop(serial) { is_lost_stop(past, text, serial) }
   }

@@ -112,13 +112,9 @@ fn match_up(was: [Piece], now: [Piece], known: Lexicon) -> List<Respacing> {
   var found = List<Respacing>(), done = 0, free = 0, unmatched = 0
   while done < was.size {
     rest = was[done..]
-    near = Span {
-      start: free + max(unmatched - reach, 0),
-      end: min(free + unmatched + reach + 1, now.size),
-    }
-
-    best = first_match(near, place => same_letters(rest, now[place..], known))
-      else first_match(near, place => like_letters(rest, now[place..], known))
+    (from, until) = (free + max(unmatched - reach, 0), min(free + unmatched + reach + 1, now.size))
+    best = first_match(from, until, place => same_letters(rest, now[place..], known))
+      else first_match(from, until, place => like_letters(rest, now[place..], known))
     (place, (olds, news)) = best else {
       (done, unmatched) = (done + 1, unmatched + 1)
       continue
@@ -143,8 +139,12 @@ fn Respacing.new(was: [Piece], now: [Piece]) -> Respacing {
   }
 }
 
-fn first_match(places: Span, matches: fn(Size) -> (Size, Size)?) -> (Size, (Size, Size))? {
-  for place in places.start..places.end {
+fn first_match(
+  from: Size,
+  until: Size,
+  matches: fn(Size) -> (Size, Size)?,
+) -> (Size, (Size, Size))? {
+  for place in from..until {
     if matches(place) is some(counts) { return (place, counts) }
   }
 

@@ -1,7 +1,7 @@
 // Gathers keystrokes into strokes: a run of typing, deleting or undoing. After this, it doesn't
 // matter whether the editor logged each key, or whether a word was backspaced or selected.
-import ./edits { Edit, add_up_to, all_fit, edited, fits, text_after }
-import ./page { Span }
+import ./edits { Edit, TextSpan, add_up_to, all_fit, edited, fits, text_after }
+import ./page
 import ./pastes
 
 part proofs/strokes
@@ -19,7 +19,8 @@ pub data Stroke {
   times: List<Moment>,      // When each inserted character was typed.
   pauses: List<Size> = [],  // The offsets of the inserted characters that came after a pause.
   edit_count: Int = 1,      // How many of the log's edits `gather` made it of.
-  stages: List<Span> = [],  // What a run of deleting had taken before each edit after its first.
+  // What a run of deleting had taken before each edit after its first.
+  stages: List<TextSpan> = [],
 }
 
 pub spec fn changes_of(history: [Stroke]) -> [Edit] { history.map(stroke => stroke.change) }
@@ -56,7 +57,7 @@ fn add_stroke(edit strokes: List<Stroke>, take next: Stroke, is_apart: Bool) {
     add_up_to(changes_of(strokes), edited(text_after(before), change))
   }
 
-  stage = if strokes.is_empty() { none } else { some(strokes[strokes.size - 1].cut()) }
+  stage = if strokes.is_empty() { none } else { some(strokes[strokes.size - 1].change.cut()) }
   if not is_apart and not strokes.is_empty() and strokes[strokes.size - 1].absorb(next) {
     strokes[strokes.size - 1].note_edit(stage)
     spec earlier = before[..before.size - 1]
@@ -70,12 +71,7 @@ fn add_stroke(edit strokes: List<Stroke>, take next: Stroke, is_apart: Bool) {
   strokes.push(next)
 }
 
-// What it takes out of the text.
-pub fn Stroke.cut(self) -> Span {
-  Span { start: @change.position, end: @change.position + @change.removed.size }
-}
-
-fn Stroke.note_edit(edit self, stage: Span?) {
+fn Stroke.note_edit(edit self, stage: TextSpan?) {
   claim identical(@change, old @change)
 
   @edit_count += 1

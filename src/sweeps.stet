@@ -1,5 +1,6 @@
 // Finds the short words that were swept away: deleted along with another whole word, with no typing
 // between. Such a word has gone even if it's typed again, since that happens too often by chance.
+import ./edits { TextSpan }
 import ./episodes { Attempt }
 import ./ledger { Ledger, Serial }
 import ./lexicon { Lexicon }
@@ -29,7 +30,7 @@ pub fn find(
     change = stroke.change
     if change.kind == :pasted { spared.extend(brought_back(passages, change.inserted)) }
     if change.removed.is_empty() { return }
-    (start, end) = (change.position, change.position + change.removed.size)
+    TextSpan { start, end } = change.cut()
     passages.push(Passage { text: Text.from_chars(change.removed), serials: text[start..end] })
     if change.kind == :suggested { spared.extend(text[start..end]) }  // It's mended, not deleted.
     for word in words_around(book, text, start, end) {
