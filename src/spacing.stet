@@ -12,14 +12,22 @@ const shapes: List<(Size, Size)> = [(1, 2), (2, 1), (2, 2), (1, 3), (3, 1)]
 
 // Neighboring words whose letters are now those of other words, with the spaces elsewhere.
 pub data Respacing {
-  was: List<Piece>,
-  now: List<Piece>,
+  was: List<OldPiece>,
+  now: List<NewPiece>,
   shares: List<Text>,  // The old letters that were for each new word.
   is_long: Bool,       // They match exactly, and are too many to compare with an earlier attempt.
 }
 
-pub data Piece {
-  index: Size,    // An old word's episode, or a new word's place among those that are being read.
+// A word as it was last read.
+pub data OldPiece {
+  episode: EpisodeId,
+  letters: Text,  // Normalized.
+  follows_space: Bool,
+  is_finished: Bool,
+}
+
+pub data NewPiece {
+  number: Size,   // Its place among the words that are being read.
   letters: Text,  // Normalized.
   follows_space: Bool,
   is_finished: Bool,
@@ -62,8 +70,8 @@ fn is_unchanged(cells: [Cell], word: Word, followed: [Episode]) -> Bool {
 }
 
 // The words as they were last read, whether or not they've been struck out since.
-fn old_pieces(cells: [Cell], span: Span, written: Span, followed: [Episode]) -> List<Piece> {
-  var pieces = List<Piece>(), seen = Set<EpisodeId>(), between = List<Char>()
+fn old_pieces(cells: [Cell], span: Span, written: Span, followed: [Episode]) -> List<OldPiece> {
+  var pieces = List<OldPiece>(), seen = Set<EpisodeId>(), between = List<Char>()
   for index in span.start..span.end {
     id = cells[index].episode else {
       if not written.has(index) { between.push(cells[index].char) }
@@ -75,10 +83,10 @@ fn old_pieces(cells: [Cell], span: Span, written: Span, followed: [Episode]) -> 
       // "k" that's typed in front of "nife" never had one.
       had_space = between.is_empty()
         and pieces.last() is some(front)
-        and (front.is_finished or followed[front.index].was_parted)
+        and (front.is_finished or followed[front.episode].was_parted)
       latest = followed[id].latest()
-      pieces.push(Piece {
-        index: id,
+      pieces.push(OldPiece {
+        episode: id,
         letters: latest.word(),
         follows_space: is_spaces(between) or had_space,
         is_finished: latest.is_finished,
@@ -92,7 +100,7 @@ fn old_pieces(cells: [Cell], span: Span, written: Span, followed: [Episode]) -> 
   pieces
 }
 
-fn new_pieces(cells: [Cell], words: [Word], numbers: [Size], written: Span) -> List<Piece> {
+fn new_pieces(cells: [Cell], words: [Word], numbers: [Size], written: Span) -> List<NewPiece> {
   numbers.map(number => {
     Word { spelling, indexes } = words[number]
     follows_space = words.get(number - 1)?.indexes.last() is some(last)
@@ -100,7 +108,7 @@ fn new_pieces(cells: [Cell], words: [Word], numbers: [Size], written: Span) -> L
         cells[last + 1..indexes[0]].filter(cell => not cell.is_struck).map(cell => cell.char)
       )
     is_finished = indexes[indexes.size - 1] + 1 != written.end
-    Piece { index: number, letters: normalize(spelling), follows_space, is_finished }
+    NewPiece { number, letters: normalize(spelling), follows_space, is_finished }
   })
 }
 
@@ -108,7 +116,7 @@ fn is_spaces(between: [Char]) -> Bool {
   not between.is_empty() and between.all(char => char.is_space())
 }
 
-fn match_up(was: [Piece], now: [Piece], known: Lexicon) -> List<Respacing> {
+fn match_up(was: [OldPiece], now: [NewPiece], known: Lexicon) -> List<Respacing> {
   var found = List<Respacing>(), done = 0, free = 0, unmatched = 0
   while done < was.size {
     rest = was[done..]
@@ -128,7 +136,7 @@ fn match_up(was: [Piece], now: [Piece], known: Lexicon) -> List<Respacing> {
   found
 }
 
-fn Respacing.new(was: [Piece], now: [Piece]) -> Respacing {
+fn Respacing.new(was: [OldPiece], now: [NewPiece]) -> Respacing {
   (letters, words) = (letters_of(was), now.map(piece => piece.letters))
   shares = share_out(letters, words)
   Respacing {
@@ -152,7 +160,7 @@ fn first_match(
 }
 
 // How many words from the front of each have the same letters, if any do.
-fn same_letters(was: [Piece], now: [Piece], known: Lexicon) -> (Size, Size)? {
+fn same_letters(was: [OldPiece], now: [NewPiece], known: Lexicon) -> (Size, Size)? {
   var before = copy was[0].letters, after = copy now[0].letters, olds = 1, news = 1
   while before != after {
     if before.starts_with(after) {
@@ -184,7 +192,7 @@ fn same_letters(was: [Piece], now: [Piece], known: Lexicon) -> (Size, Size)? {
 }
 
 // The same, where a misspelling was mended along with the spaces.
-fn like_letters(was: [Piece], now: [Piece], known: Lexicon) -> (Size, Size)? {
+fn like_letters(was: [OldPiece], now: [NewPiece], known: Lexicon) -> (Size, Size)? {
   if is_being_parted(was[0], now, known) { return (1, 2) }
   costs = shapes.filter_map(((olds, news)) => {
     if olds > was.size or news > now.size { return none }
@@ -195,7 +203,7 @@ fn like_letters(was: [Piece], now: [Piece], known: Lexicon) -> (Size, Size)? {
 }
 
 // The typing stopped in the second word, as it does for a slip in "toschool" to "to schp".
-fn is_being_parted(was: Piece, now: [Piece], known: Lexicon) -> Bool {
+fn is_being_parted(was: OldPiece, now: [NewPiece], known: Lexicon) -> Bool {
   [first, second, ..] = now else return false
   rest = was.letters.strip_prefix(first.letters) else return false
   second.follows_space
@@ -207,9 +215,10 @@ fn is_being_parted(was: Piece, now: [Piece], known: Lexicon) -> Bool {
 }
 
 // Returns none unless moving the spaces explains the change better than leaving them does.
-fn edits_if_respaced(was: [Piece], now: [Piece], known: Lexicon) -> Int? {
+fn edits_if_respaced(was: [OldPiece], now: [NewPiece], known: Lexicon) -> Int? {
   if was.all(piece => known.is_word(piece.letters)) { return none }
-  if not (was[1..] + now[1..]).all(piece => piece.follows_space) { return none }
+  if not was[1..].all(piece => piece.follows_space) { return none }
+  if not now[1..].all(piece => piece.follows_space) { return none }
   (before, words) = (letters_of(was), now.map(piece => piece.letters))
   if mistakes.difference(before, words.join(""), true) is none { return none }
 
@@ -244,7 +253,7 @@ fn edits_if_respaced(was: [Piece], now: [Piece], known: Lexicon) -> Int? {
   if 0 < edits < as_spaced and not is_one_word { edits } else { none }
 }
 
-fn letters_of(pieces: [Piece]) -> Text { pieces.map(piece => piece.letters).join("") }
+fn letters_of(pieces: [OldPiece]) -> Text { pieces.map(piece => piece.letters).join("") }
 
 fn edits_between(one: Str, other: Str) -> Int {
   likeness.edits_between(one.char_list(), other.char_list())
@@ -281,9 +290,10 @@ fn first_share(letters: Str, word: Str, later: Str) -> Text {
 // Each new word's place, with the old word that it most likely comes from. Where there's a choice,
 // the longest new word comes first, and the old word is the one with the most tries.
 pub fn Respacing.pairs(self, tries: fn(EpisodeId) -> Int) -> List<(Size, EpisodeId)> {
-  main = @was.min_by(piece => (-tries(piece.index), -piece.letters.size)) else panic("it has words")
+  main =
+    @was.min_by(piece => (-tries(piece.episode), -piece.letters.size)) else panic("it has words")
   pairs = List.filled_by(@now.size, place => {
-    (Size(place), if @was.size == @now.size { @was[place].index } else { main.index })
+    (Size(place), if @was.size == @now.size { @was[place].episode } else { main.episode })
   })
 
   pairs.sorted_by(pair => -@now[pair.0].letters.size)
@@ -335,7 +345,7 @@ fn Respacing.tries_at(self, place: Size, id: EpisodeId, attempts: [Attempt]) -> 
 fn Respacing.earlier_share(self, place: Size, id: EpisodeId, spelling: Text) -> Text? {
   if @is_long { return none }
   words = @now.map(piece => piece.letters)
-  letters = @was.map(piece => if piece.index == id { spelling } else { piece.letters }).join("")
+  letters = @was.map(piece => if piece.episode == id { spelling } else { piece.letters }).join("")
   if mistakes.difference(letters, words.join(""), true) is none { return none }
   shares = share_out(letters, words)
   for number, part in shares {

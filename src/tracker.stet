@@ -604,7 +604,7 @@ fn Tracker.reread(edit self, span: Span, writing: Writing) {
 }
 
 fn old_words_of(respaced: [Respacing]) -> List<EpisodeId> {
-  respaced.flat_map(group => group.was.map(piece => piece.index))
+  respaced.flat_map(group => group.was.map(piece => piece.episode))
 }
 
 // Finds the episode of each word in the span, and records how it's spelled now. Returns those
@@ -675,12 +675,12 @@ fn Tracker.follow_spaces(
     if heir is not none { heirs[number] == heir }
   }
 
-  before = Map.of(group.was, piece => (piece.index, @episodes[piece.index]))
+  before = Map.of(group.was, piece => (piece.episode, @episodes[piece.episode]))
   pairs = group.pairs(id => @episodes[id].attempts.size)
-  taken = Set.of(group.now.filter_map(piece => heirs[piece.index]))
+  taken = Set.of(group.now.filter_map(piece => heirs[piece.number]))
   var free = Set.of(before.keys()).difference(taken)
   for (place, source) in pairs {
-    number = group.now[place].index
+    number = group.now[place].number
     if heirs[number] is none {
       heirs[number] = if free.swap_remove(source) {
         source
