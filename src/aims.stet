@@ -2,7 +2,7 @@
 // two aims, and the first was given up.
 import ./episodes { Attempt }
 import ./lexicon { Lexicon }
-import ./mistakes
+import ./mistakes { Flags }
 
 // A student may try a few other words and then come back to the first.
 const aims_in_play = 4
@@ -13,7 +13,7 @@ pub fn Aim.last(self) -> read Attempt { @attempts[@attempts.size - 1] }
 
 // The aims are in the order of their last attempts, so the last is the one that the episode ends
 // on.
-pub fn of(attempts: [Attempt], known: Lexicon) -> List<Aim> {
+pub fn of(attempts: [Attempt], known: Lexicon, flags: Flags = :heeded) -> List<Aim> {
   claim if attempts is [only] { result is [aim] and aim.attempts == [only] }
   claim result.sum(aim => aim.attempts.size) == attempts.size
 
@@ -23,12 +23,13 @@ pub fn of(attempts: [Attempt], known: Lexicon) -> List<Aim> {
     was_corrected = attempts.get(index + 1) is some(next) and next.kind == :suggested
     so_far = attempts[..=index]
     if not was_corrected {
-      current = undone_by(aims, so_far, known) else closest(aims, attempt, known) else aims.size
+      current =
+        undone_by(aims, so_far, known) else closest(aims, attempt, known, flags) else aims.size
     }
 
     if current >= aims.size {
       aims.push(Aim { attempts: [attempt] })
-    } else if is_mended_on_the_way(attempt, aims[current], known)
+    } else if is_mended_on_the_way(attempt, aims[current], known, flags)
         and not goes_back_to(aims[current], so_far, known) {
       mended = aims[current].attempts.remove(0)
       aims.push(Aim { attempts: [attempt, mended] })
@@ -58,26 +59,26 @@ fn undone_by(aims: [Aim], so_far: [Attempt], known: Lexicon) -> Int? {
 }
 
 // In "frend, friend, friendly" the first was aiming at the second, which was then changed.
-fn is_mended_on_the_way(attempt: Attempt, later: Aim, known: Lexicon) -> Bool {
+fn is_mended_on_the_way(attempt: Attempt, later: Aim, known: Lexicon, flags: Flags) -> Bool {
   claim if result { later.attempts.size > 1 }
 
   if later.attempts.size == 1 { return false }
   (next, last) = (later.attempts[0], later.last())
-  if not mistakes.is_changed_to(next, last.word(), known) { return false }
+  if not mistakes.is_changed_to(next, last.word(), known, flags) { return false }
   near = difference(attempt, next) else return false
-  mistakes.classify(attempt, next.word(), known) is not none
-    and mistakes.classify(attempt, last.word(), known) != :misspelling
+  mistakes.classify(attempt, next.word(), known, flags) is not none
+    and mistakes.classify(attempt, last.word(), known, flags) != :misspelling
     and not (difference(attempt, last) is some(far) and far <= near)
 }
 
-fn closest(aims: [Aim], attempt: Attempt, known: Lexicon) -> Int? {
+fn closest(aims: [Aim], attempt: Attempt, known: Lexicon, flags: Flags) -> Int? {
   claim if aims.is_empty() { result is none }
 
   var candidates = List<(Int, Int)>()
   for index in max(aims.size - aims_in_play, 0)..aims.size {
     aim = aims[index]
-    is_replaced = mistakes.is_replaced_by(attempt, aim.last().word(), known)
-    if is_replaced and not is_mended_on_the_way(attempt, aim, known) { continue }
+    is_replaced = mistakes.is_replaced_by(attempt, aim.last().word(), known, flags)
+    if is_replaced and not is_mended_on_the_way(attempt, aim, known, flags) { continue }
     for later in [aim.last(), aim.attempts[0]] {
       if difference(attempt, later) is some(percent) { candidates.push((percent, index)) }
 

@@ -79,9 +79,10 @@ fn is_retry(draft: Draft, pair: Pair, deletion: Edit, flagged: Set<Text>, known:
   if draft.text[pair.wrong.start..pair.wrong.end].any(serial => serial > began) { return false }
 
   (wrong, right) = (spelling_in(draft, pair.wrong), spelling_in(draft, pair.right))
-  is_recased = flagged.has(wrong) and episodes.differ_only_in_case(wrong, right)
-  was = Attempt { spelling: wrong, is_finished: true }
-  (is_recased or retyping.is_put_right(was, right, flagged, known))
+  was = Attempt { spelling: wrong, is_finished: true, is_flagged: flagged.has(wrong) }
+  now = Attempt { spelling: right, is_flagged: flagged.has(right) }
+  is_recased = was.is_flagged and episodes.differ_only_in_case(wrong, right)
+  (is_recased or retyping.is_put_right(was, now, known))
     and not takes_its_sentence(draft, pair, deletion, began)
     and not is_only_respaced(draft, pair)
 }

@@ -11,31 +11,30 @@ import ./retyping { Gap, Pairing }
 pub data Rival { deleted: Episode, tries: List<Attempt>, is_first_after_wipe: Bool }
 
 // Pairs the words as retyping.pair does, but never a deleted word with its echo. `rival_for` takes
-// the indexes of a deleted word and a new one. `flagged` has the spellings that the log flags.
+// the indexes of a deleted word and a new one.
 pub fn pair(
   deleted: [Episode],
   words: [Text],
   gap: Gap,
-  flagged: Set<Text>,
   known: Lexicon,
   rival_for: fn(Size, Int) -> Rival,
 ) -> Pairing {
   var mended = List<Size>()
-  var pairing = pair_without(mended, deleted, words, gap, flagged, known, rival_for)
+  var pairing = pair_without(mended, deleted, words, gap, known, rival_for)
   for was in 0..deleted.size {
     for now in pairing.places_before_repeat(was) {
       rival = rival_for(was, now)
-      if not is_mended_by(rival.deleted, rival.tries, flagged, known) { continue }
+      if not is_mended_by(rival.deleted, rival.tries, known) { continue }
       if is_typed_again(words[now], deleted, pairing) { continue }
 
       // It has to be a mend when the old spelling is taken for an unrelated word.
       mended.push(was)
-      other = pair_without(mended, deleted, words, gap, flagged, known, rival_for)
+      other = pair_without(mended, deleted, words, gap, known, rival_for)
       is_mend = if other.predecessors.has(was) {
         other.predecessors[now] == was
       } else {
         rival.is_first_after_wipe
-          and retyping.is_retry_after_wipe(rival.deleted.latest(), rival.tries, flagged, known)
+          and retyping.is_retry_after_wipe(rival.deleted.latest(), rival.tries, known)
       }
 
       if is_mend {
@@ -55,22 +54,20 @@ fn pair_without(
   deleted: [Episode],
   words: [Text],
   gap: Gap,
-  flagged: Set<Text>,
   known: Lexicon,
   rival_for: fn(Size, Int) -> Rival,
 ) -> Pairing {
   retyping.pair(deleted, words, gap, mended, known, (was, now) => {
     rival = rival_for(was, now)
-    retyping.ends_up_as(rival.deleted, rival.tries, flagged, known)
+    retyping.ends_up_as(rival.deleted, rival.tries, known)
   })
 }
 
 // Whether the tries that the rival turned out to have change what it's taken for.
-pub fn Rival.is_changed_by(self, tries: [Attempt], flagged: Set<Text>, known: Lexicon) -> Bool {
+pub fn Rival.is_changed_by(self, tries: [Attempt], known: Lexicon) -> Bool {
   if tries is [only] and only.spelling == @tries[0].spelling { return false }
-  (tries.size > 1 and is_mended_by(@deleted, tries, flagged, known))
-    or retyping.ends_up_as(@deleted, tries, flagged, known)
-      != retyping.ends_up_as(@deleted, @tries, flagged, known)
+  (tries.size > 1 and is_mended_by(@deleted, tries, known))
+    or retyping.ends_up_as(@deleted, tries, known) != retyping.ends_up_as(@deleted, @tries, known)
 }
 
 // It was deleted too, though too far from here to have been paired with itself.
@@ -83,21 +80,22 @@ fn is_typed_again(word: Str, deleted: [Episode], pairing: Pairing) -> Bool {
 }
 
 // Whether these tries, typed in a word's place, make a finger slip or a fight of it.
-pub fn is_mended_by(was: Episode, tries: [Attempt], flagged: Set<Text>, known: Lexicon) -> Bool {
-  var before = was
-  for edit attempt in before.attempts { attempt.is_flagged = flagged.has(attempt.spelling) }
-  var after = copy before
+pub fn is_mended_by(was: Episode, tries: [Attempt], known: Lexicon) -> Bool {
+  var after = copy was
   for done, next in tries {
     word = next.word()
-    after.record(Attempt { spelling: next.spelling, is_finished: true }, known)
-    is_mend = word != before.latest().word()
+
+    // Only the old word's flags count here, so a try has one just if it repeats that word.
+    is_flagged = after.latest().is_flagged and after.latest().as_written() == next.as_written()
+    after.record(Attempt { spelling: next.spelling, is_finished: true, is_flagged }, known, :heeded)
+    is_mend = word != was.latest().word()
       and tries[..done].all(tried => retyping.leads_to(tried, word))
-      and mend_of(after, known).any(attempt => before.attempts.has(attempt))
+      and mend_of(after, known).any(attempt => was.attempts.has(attempt))
     if not is_mend { continue }
 
     // In "wich, which, with" the mend came first, and the rest is a change of mind.
-    is_changed = mistakes.is_changed_to(before.latest(), word, known)
-    if not is_changed or mend_of(before, known).is_empty() { return true }
+    is_changed = mistakes.is_changed_to(was.latest(), word, known)
+    if not is_changed or mend_of(was, known).is_empty() { return true }
   }
 
   false

@@ -2,14 +2,14 @@
 import unicode
 import ./edits { Kind }
 import ./lexicon { Lexicon }
-import ./mistakes
+import ./mistakes { Flags }
 
 pub data Attempt {
   spelling: Text,
   kind: Kind = :typed,
-  pauses: Int = 0,            // The pauses in the middle of the word.
+  pauses: Int = 0,  // The pauses in the middle of the word.
   is_finished: Bool = false,  // The student typed on past its end, so it isn't just a beginning.
-  is_flagged: Bool = false,
+  is_flagged: Bool = false,  // Its log flags this very spelling, here or anywhere else.
   began: Moment = Moment.epoch(),  // None of its letters is older than this.
   ended: Moment = Moment.epoch(),
 
@@ -58,10 +58,11 @@ pub fn Episode.dropped_at(self, attempt: Attempt) -> Moment {
   @attempts.first_where(next => next.ended > attempt.ended)?.ended else @last_touched
 }
 
-pub fn Episode.record(edit self, attempt: Attempt, known: Lexicon) {
+pub fn Episode.record(edit self, attempt: Attempt, known: Lexicon, flags: Flags) {
   // No earlier attempt is lost, though the latest may be repeated or, if unfinished, carried on.
   spec before = old @attempts
   claim @attempts.last() is some(latest) and latest.spelling == attempt.spelling
+  claim @attempts.last()?.is_flagged == attempt.is_flagged
   claim before.size <= @attempts.size <= before.size + 1
   claim @attempts[..@attempts.size - 1] == before[..@attempts.size - 1]
   claim if before.last() is some(was)
@@ -80,7 +81,7 @@ pub fn Episode.record(edit self, attempt: Attempt, known: Lexicon) {
   has_retries = @attempts.size > 1
   if edit @attempts.last() is some(latest) {
     if latest.as_written() == attempt.as_written() {
-      latest.spelling = attempt.spelling
+      (latest.spelling, latest.is_flagged) = (attempt.spelling, attempt.is_flagged)
       latest.pauses += attempt.pauses
       if attempt.pauses > 0 { latest.ended = attempt.ended }  // Moving or tidying it is no effort.
       latest.is_finished = latest.is_finished or attempt.is_finished
@@ -88,7 +89,7 @@ pub fn Episode.record(edit self, attempt: Attempt, known: Lexicon) {
     }
 
     // A mended word is kept even if it's added to, since the earlier attempts were aiming at it.
-    is_mended = has_retries and mistakes.is_changed_to(latest, attempt.word(), known)
+    is_mended = has_retries and mistakes.is_changed_to(latest, attempt.word(), known, flags)
     if attempt.carries_on(latest) and not is_mended {
       latest = Attempt { ..attempt, pauses: latest.pauses + attempt.pauses }
       return

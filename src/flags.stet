@@ -9,7 +9,8 @@ import ./strokes { Stroke }
 // `letter` is the one in the middle of the word, or none if the log has no edit after the flag.
 data Flag { spelling: Text, letter: Serial? }
 
-// Each spelling that was flagged, exactly as it was written.
+// Each spelling that was flagged, exactly as it was written. The checker's opinion of a spelling
+// holds wherever that was tried, so each attempt is given its flag from these when it's made.
 pub fn spellings(history: [Edit]) -> Set<Text> {
   flags = history.filter(change => change.kind == :flagged)
   Set.of(flags.map(flag => Text.from_chars(flag.removed)))

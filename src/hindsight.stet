@@ -31,7 +31,6 @@ pub type Hindsight {
   letters: List<List<Serial>>,           // By episode, oldest first.
   swept: Set<Serial>,                    // The letters of the short words that were swept away.
   pub readonly moved_into: Set<Serial>,  // The characters of the copies that sentences moved into.
-  flagged: read Set<Text>,               // The spellings that the log flags.
   known: read Lexicon,
 }
   claim lists_each_letter(@letters, @origins)
@@ -67,7 +66,6 @@ pub fn Hindsight.new(
   followed: [Episode],
   origins: [Origin?],
   transfers: [Transfer],
-  flagged: Set<Text>,
   known: Lexicon,
 ) -> Hindsight {
   var letters = List.filled(followed.size, List<Serial>())
@@ -82,16 +80,7 @@ pub fn Hindsight.new(
   })
 
   moved_into = Set.of(transfers.flat_map(transfer => transfer.pairs.map(pair => pair.1)))
-  Hindsight {
-    ledger: book,
-    episodes: followed,
-    origins,
-    letters,
-    swept,
-    moved_into,
-    flagged,
-    known,
-  }
+  Hindsight { ledger: book, episodes: followed, origins, letters, swept, moved_into, known }
 }
 
 spec fn Hindsight.has_letter_at(self, text: [Serial], index: Int) -> Bool {
@@ -408,10 +397,10 @@ fn Hindsight.was_mended(self, word: Word) -> Bool {
   episode = @episodes[word.episode]
   tries = episode.attempts[word.attempt + 1..].filter(tried => tried.is_finished)
   so_far = Episode { ..episode, attempts: episode.attempts[..=word.attempt] }
-  echoes.is_mended_by(so_far, tries, @flagged, @known)
+  echoes.is_mended_by(so_far, tries, @known)
 }
 
 fn Hindsight.is_retry_after_wipe(self, word: Word, first: Word) -> Bool {
   tries = @episodes[first.episode].attempts[..=first.attempt]
-  retyping.is_retry_after_wipe(@attempt_at(word), tries, @flagged, @known)
+  retyping.is_retry_after_wipe(@attempt_at(word), tries, @known)
 }

@@ -8,6 +8,13 @@ pub type Mistake =
   | unclear      // It could be either.
   | misspelling  // The student chose those letters.
 
+// Whether the checker's flag on an attempt counts against it. If it does, a flagged "phon" is no
+// mere slip for "phone", and a flagged "fone" isn't just another form of "fones". Verdicts always
+// heed flags, but most of what's asked while words are being followed goes by the letters alone.
+pub type Flags = heeded | ignored
+
+fn Flags.count_against(self, attempt: Attempt) -> Bool { self == :heeded and attempt.is_flagged }
+
 const keyboard: List<Text> = ["1234567890", "qwertyuiop", "asdfghjkl", "zxcvbnm"]
 const endings: List<Text> = ["ing", "est", "ed", "er", "ly", "s"]
 const additions: List<Text> = ["'s", "ful", "less", "ment", "ness", "ship"]
@@ -24,17 +31,17 @@ pub fn difference(attempt: Str, word: Str, is_finished: Bool) -> Int? {
 }
 
 // Returns none if the attempt wasn't a mistake in spelling this word at all.
-pub fn classify(attempt: Attempt, word: Str, known: Lexicon) -> Mistake? {
+pub fn classify(attempt: Attempt, word: Str, known: Lexicon, flags: Flags = :heeded) -> Mistake? {
   claim if attempt.word() == word or attempt.kind != :typed { result is none }
 
   typed = attempt.word()
   if attempt.kind != :typed or typed == word or attempt.was_respaced { return none }
   if not attempt.is_finished and word.starts_with(typed) { return none }
   if lexicon.are_sound_alikes(typed, word) { return :misspelling }
-  if is_another_word(attempt, word, known) or is_false_start(attempt) { return none }
+  if is_another_word(attempt, word, known, flags) or is_false_start(attempt) { return none }
 
   found = likeness.compare(typed, word, attempt.is_finished) else return :unclear
-  if is_misplaced_space(attempt, word) { return :slip }
+  if is_misplaced_space(attempt, word, flags) { return :slip }
   if by_one_key(typed.char_list(), word.char_list(), attempt.is_finished) is some(mistake) {
     return mistake
   }
@@ -42,27 +49,34 @@ pub fn classify(attempt: Attempt, word: Str, known: Lexicon) -> Mistake? {
   if found.sounds_right { :misspelling } else { :unclear }
 }
 
-pub fn is_another_word(attempt: Attempt, word: Str, known: Lexicon) -> Bool {
+pub fn is_another_word(
+  attempt: Attempt,
+  word: Str,
+  known: Lexicon,
+  flags: Flags = :heeded,
+) -> Bool {
   typed = attempt.word()
   known.is_word(typed)
-    or (not attempt.is_flagged and typed != word and are_forms_of_one_word(typed, word))
+    or (not flags.count_against(attempt) and typed != word and are_forms_of_one_word(typed, word))
 }
 
 // The attempt was a word in its own right, and going from it to this one isn't spelling.
-pub fn is_changed_to(attempt: Attempt, word: Str, known: Lexicon) -> Bool {
+pub fn is_changed_to(attempt: Attempt, word: Str, known: Lexicon, flags: Flags = :heeded) -> Bool {
   typed = attempt.word()
-  is_built_on = not attempt.is_flagged and additions.any(addition => typed + addition == word)
+  is_built_on =
+    not flags.count_against(attempt) and additions.any(addition => typed + addition == word)
   typed != word
     and (is_built_on
-      or (is_another_word(attempt, word, known) and classify(attempt, word, known) is none))
+      or (is_another_word(attempt, word, known, flags)
+        and classify(attempt, word, known, flags) is none))
 }
 
 // The word only looks like a mend of the attempt, as "horrible" does of "terible". An unknown word
 // may be another try at the hard one, unless it begins differently.
-pub fn is_replaced_by(attempt: Attempt, word: Str, known: Lexicon) -> Bool {
+pub fn is_replaced_by(attempt: Attempt, word: Str, known: Lexicon, flags: Flags = :heeded) -> Bool {
   typed = attempt.word()
   if typed.char_count() < shortest_to_be_replaced { return false }
-  if classify(attempt, word, known) != :unclear { return false }
+  if classify(attempt, word, known, flags) != :unclear { return false }
   meant = likelier_aim(typed, word, wins_ties: false) else return false
   known.is_word(word) or (word[0] != typed[0] and word[0] != meant[0])
 }
@@ -114,9 +128,9 @@ fn stems(word: Str, suffixes: [Text]) -> List<(Text, Text)> {
 
 // The space bar came too early, or the next word began without it. A spare "e" or a doubled last
 // letter is spelling, as in "withe" and "untill".
-fn is_misplaced_space(attempt: Attempt, word: Str) -> Bool {
+fn is_misplaced_space(attempt: Attempt, word: Str, flags: Flags) -> Bool {
   typed = attempt.word()
-  if word.starts_with(typed) { return not attempt.is_flagged }
+  if word.starts_with(typed) { return not flags.count_against(attempt) }
   extra = typed.strip_prefix(word) else return false
   extra != "e" and not word.ends_with(extra)
 }

@@ -63,7 +63,8 @@ pub fn pair(
         takes_over(was, now)
       }
 
-      is_try and (not echoes.has(word) or mistakes.classify(latest, word, known) is not none)
+      is_try
+        and (not echoes.has(word) or mistakes.classify(latest, word, known, :ignored) is not none)
     })
 
     if retry is some(now) { pairing.predecessors[now] = was } else { left.push(was) }
@@ -136,43 +137,37 @@ pub fn is_kept_by(sentence: [Text], repeated: Set<Text>) -> Bool {
 pub fn is_still(was: Attempt, spelling: Str, known: Lexicon) -> Bool {
   now = episodes.normalize(spelling)
   was.word() == now
-    or (not known.is_word(was.word()) and mistakes.classify(was, now, known) == :misspelling)
+    or (not known.is_word(was.word())
+      and mistakes.classify(was, now, known, :ignored) == :misspelling)
 }
 
 // A word that has only lost its end may be going in pieces, unless what's left is a known word.
 pub fn puts_right(was: Attempt, spelling: Str, known: Lexicon) -> Bool {
   now = episodes.normalize(spelling)
-  mistakes.classify(was, now, known) == :misspelling
+  mistakes.classify(was, now, known, :ignored) == :misspelling
     and (known.is_word(now) or not was.word().starts_with(now))
 }
 
 // Whether this spelling plainly puts a misspelling right, when their places alone don't show that
-// it's a retry. `flagged` has the spellings that the log flags.
-pub fn is_put_right(was: Attempt, spelling: Str, flagged: Set<Text>, known: Lexicon) -> Bool {
-  now = episodes.normalize(spelling)
-  if flagged.has(spelling) and not known.is_word(now) { return false }
-  is_flagged = flagged.has(was.spelling)
-  match mistakes.classify(Attempt { ..was, is_flagged }, now, known) {
+// it's a retry.
+pub fn is_put_right(was: Attempt, next: Attempt, known: Lexicon) -> Bool {
+  now = next.as_written()
+  if next.is_flagged and not known.is_word(now) { return false }
+  match mistakes.classify(was, now, known) {
     some(:misspelling) => true
-    some(:unclear) => (is_flagged or lexicon.is_tricky(now))
+    some(:unclear) => (was.is_flagged or lexicon.is_tricky(now))
       and likeness.compare(was.word(), now, was.is_finished) is some(found)
       and found.difference <= most_difference_for_a_miss
-      and not mistakes.is_replaced_by(was, now, known)
+      and not mistakes.is_replaced_by(was, now, known, :ignored)
     some(:slip) | none => false
   }
 }
 
 // Whether the first word that's typed after a wipe puts right the one that the wipe began with.
-pub fn is_retry_after_wipe(
-  was: Attempt,
-  tries: [Attempt],
-  flagged: Set<Text>,
-  known: Lexicon,
-) -> Bool {
+pub fn is_retry_after_wipe(was: Attempt, tries: [Attempt], known: Lexicon) -> Bool {
   // In a rewording, it's chance that "their dog ran" and "there was snow" begin alike.
-  if known.is_word(was.word()) and not flagged.has(was.spelling) { return false }
-  right =
-    tries.find_where(next => is_put_right(was, next.spelling, flagged, known)) else return false
+  if known.is_word(was.word()) and not was.is_flagged { return false }
+  right = tries.find_where(next => is_put_right(was, next, known)) else return false
   tries[..right].all(tried => leads_to(tried, tries[right].word()))
 }
 
@@ -190,22 +185,21 @@ fn is_retry(latest: Attempt, now: Text, known: Lexicon) -> Bool {
   is_alike = now.starts_with(was)
     or mistakes.difference(was, now, false) is not none
     or (may_be_a_beginning and mistakes.difference(now, was, false) is not none)
-  is_alike and not mistakes.is_replaced_by(latest, now, known)
+  is_alike and not mistakes.is_replaced_by(latest, now, known, :ignored)
 }
 
 // Whether a later word, with these tries, ends up as the deleted one: put right, finished, or with
-// another ending. `flagged` has the spellings that the log flags.
-pub fn ends_up_as(deleted: Episode, tries: [Attempt], flagged: Set<Text>, known: Lexicon) -> Bool {
-  earlier = aims.of(deleted.attempts, known).last() else panic("an episode begins with an attempt")
+// another ending.
+pub fn ends_up_as(deleted: Episode, tries: [Attempt], known: Lexicon) -> Bool {
+  earlier = aims.of(deleted.attempts, known, :ignored).last()
+    else panic("an episode begins with an attempt")
   for done, next in tries {
     word = next.word()
     is_broken_off = not next.is_finished and not known.is_word(word) and done + 1 < tries.size
-    if is_broken_off or (flagged.has(next.spelling) and not known.is_word(word)) { continue }
-    readings = [next.spelling] + without_a_stray_key(next, known)
+    if is_broken_off or (next.is_flagged and not known.is_word(word)) { continue }
+    readings = [next] + without_a_stray_key(next, known)
     is_same_word = is_carried_on_by(earlier, word, known)
-      or earlier.attempts.any(
-        was => readings.any(now => is_plainly_mended_by(was, now, flagged, known))
-      )
+      or earlier.attempts.any(was => readings.any(now => is_plainly_mended_by(was, now, known)))
     if is_same_word and tries[..done].all(tried => leads_to(tried, word)) { return true }
   }
 
@@ -213,11 +207,14 @@ pub fn ends_up_as(deleted: Episode, tries: [Attempt], flagged: Set<Text>, known:
 }
 
 // The known words that it is but for a stray key, whose deletion may never be read as an attempt.
-fn without_a_stray_key(tried: Attempt, known: Lexicon) -> List<Text> {
+fn without_a_stray_key(tried: Attempt, known: Lexicon) -> List<Attempt> {
   typed = tried.word().char_list()
   if typed.size > likeness.longest_word { return [] }
   shorter = List.filled_by(typed.size, at => Text.from_chars(typed[..at] + typed[at + 1..]))
-  shorter.filter(word => known.is_word(word) and mistakes.classify(tried, word, known) == :slip)
+  words = shorter.filter(
+    word => known.is_word(word) and mistakes.classify(tried, word, known, :ignored) == :slip
+  )
+  words.map(spelling => Attempt { spelling })
 }
 
 fn is_carried_on_by(earlier: aims.Aim, word: Str, known: Lexicon) -> Bool {
@@ -228,23 +225,17 @@ fn is_carried_on_by(earlier: aims.Aim, word: Str, known: Lexicon) -> Bool {
 }
 
 // "frend" sounds like "frowned" too, but it's nearer to "friend".
-pub fn is_plainly_mended_by(
-  was: Attempt,
-  spelling: Str,
-  flagged: Set<Text>,
-  known: Lexicon,
-) -> Bool {
-  (typed, now) = (was.word(), episodes.normalize(spelling))
-  if lexicon.are_sound_alikes(typed, now) { return is_put_right(was, spelling, flagged, known) }
+pub fn is_plainly_mended_by(was: Attempt, next: Attempt, known: Lexicon) -> Bool {
+  (typed, now) = (was.word(), next.as_written())
+  if lexicon.are_sound_alikes(typed, now) { return is_put_right(was, next, known) }
   found = likeness.compare(typed, now, was.is_finished) else return false
-  is_close = is_put_right(was, spelling, flagged, known)
-    or match mistakes.classify(was, now, known) {
-      some(:slip) => found.distance <= 1
-      some(:unclear) => (typed[0] == now[0]
-          or likeness.first_sound(typed) == likeness.first_sound(now))
-        and (lexicon.is_tricky(now) or found.difference <= most_difference_for_a_miss)
-      some(:misspelling) | none => false
-    }
+  is_close = is_put_right(was, next, known) or match mistakes.classify(was, now, known, :ignored) {
+    some(:slip) => found.distance <= 1
+    some(:unclear) => (typed[0] == now[0]
+        or likeness.first_sound(typed) == likeness.first_sound(now))
+      and (lexicon.is_tricky(now) or found.difference <= most_difference_for_a_miss)
+    some(:misspelling) | none => false
+  }
 
   is_close
     and mistakes.likelier_aim(typed, found.aimed_at, wins_ties: not known.is_word(now)) is none

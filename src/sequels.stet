@@ -27,8 +27,7 @@ type Joiner {
   known: read Lexicon,
 }
 
-// `flagged` has the spellings that the log flags.
-pub fn join(take trails: Trails, sequels: [Sequel], flagged: Set<Text>, known: Lexicon) -> Trails {
+pub fn join(take trails: Trails, sequels: [Sequel], known: Lexicon) -> Trails {
   open = sequels.filter(sequel => ends_on(trails.episodes, sequel.earlier))
   if open.is_empty() { return trails }
 
@@ -39,7 +38,7 @@ pub fn join(take trails: Trails, sequels: [Sequel], flagged: Set<Text>, known: L
     later = joiner.places[sequel.letter] else continue  // It's scrap.
     if earlier.episode == later.episode or not ends_on(joiner.episodes, earlier) { continue }
     match sequel.link {
-      :first_after_wipe => if is_retry(joiner.episodes, earlier, later, flagged, known) {
+      :first_after_wipe => if is_retry(joiner.episodes, earlier, later, known) {
         joiner.carry_on(earlier.episode, later)
       }
       :copied => joiner.move_into_copy(earlier.episode, later)
@@ -56,15 +55,9 @@ fn ends_on(all: [Episode], last: Origin) -> Bool {
 }
 
 // The new word puts the old one right, if not at the first try.
-fn is_retry(
-  all: [Episode],
-  earlier: Origin,
-  later: Origin,
-  flagged: Set<Text>,
-  known: Lexicon,
-) -> Bool {
+fn is_retry(all: [Episode], earlier: Origin, later: Origin, known: Lexicon) -> Bool {
   tries = all[later.episode].attempts[later.attempt..]
-  retyping.is_retry_after_wipe(all[earlier.episode].latest(), tries, flagged, known)
+  retyping.is_retry_after_wipe(all[earlier.episode].latest(), tries, known)
 }
 
 fn Joiner.new(take trails: Trails, sequels: [Sequel], known: Lexicon) -> Joiner {
@@ -103,14 +96,14 @@ fn Joiner.move_into_copy(edit self, id: EpisodeId, later: Origin) {
 }
 
 fn is_try_at(tried: Attempt, word: Str, known: Lexicon) -> Bool {
-  mistakes.classify(tried, word, known) is not none and retyping.leads_to(tried, word)
+  mistakes.classify(tried, word, known, :ignored) is not none and retyping.leads_to(tried, word)
 }
 
 // Moves this attempt, and those that followed it, to the end of that episode.
 fn Joiner.carry_on(edit self, id: EpisodeId, from: Origin) {
   var numbers = List<Size>()
   for attempt in @episodes[from.episode].attempts.split_off(from.attempt) {
-    @episodes[id].record(attempt, @known)
+    @episodes[id].record(attempt, @known, :ignored)
     numbers.push(@episodes[id].attempts.size - 1)
   }
 

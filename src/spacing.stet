@@ -232,7 +232,7 @@ fn edits_if_respaced(was: [OldPiece], now: [NewPiece], known: Lexicon) -> Int? {
   for number, share in shares {
     tried = Attempt { spelling: share, is_finished: true }
     if share != words[number]
-        and not retyping.is_plainly_mended_by(tried, words[number], Set(), known) {
+        and not retyping.is_plainly_mended_by(tried, Attempt { spelling: words[number] }, known) {
       return none
     }
 
@@ -361,6 +361,6 @@ fn is_won(episode: Episode, known: Lexicon) -> Bool {
   word = episode.latest().word()
   known.is_word(word)
     and episode.attempts.any(
-      tried => mistakes.classify(tried, word, known) is some(:misspelling | :unclear)
+      tried => mistakes.classify(tried, word, known, :ignored) is some(:misspelling | :unclear)
     )
 }

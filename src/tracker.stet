@@ -88,7 +88,6 @@ pub fn follow(history: [Edit], known: Lexicon) -> Followed {
 
   var followed = take reading.last.episodes + take reading.scrap.episodes
   followed.retain(episode => not episode.attempts.is_empty())
-  mark_flagged(edit followed, flagged)
   Followed { episodes: followed, doubted }
 }
 
@@ -117,10 +116,8 @@ fn read_through(history: [Stroke], flagged: Set<Text>, moved: [Move], known: Lex
   var tracker = track(history, Scrap {}, moved, flagged, known)
   first = tracker.trails(tracker.sequels_that_keep_sentences())
   transfers = moved.map(move => move.transfer)
-  scrap = rewrites.find(
-    history,
-    Hindsight(history, first.episodes, first.origins, transfers, flagged, known),
-  )
+  scrap =
+    rewrites.find(history, Hindsight(history, first.episodes, first.origins, transfers, known))
 
   // Those sentences' words may have been mixed up with new ones, so read again without them.
   if not scrap.episodes.is_empty() { tracker = track(history, scrap, moved, flagged, known) }
@@ -146,7 +143,7 @@ fn Tracker.sequels_that_keep_sentences(self) -> List<Sequel> {
 }
 
 fn Tracker.trails(self, joins: [Sequel]) -> Trails {
-  sequels.join(Trails { episodes: @episodes, origins: @origins }, joins, @flagged, @known)
+  sequels.join(Trails { episodes: @episodes, origins: @origins }, joins, @known)
 }
 
 // No word that's on the page is taken to have been removed, or to have gone with a sentence.
@@ -190,7 +187,7 @@ fn Tracker.find_late_mends(self) -> Map<Serial, List<Attempt>> {
   for (letter, rival) in @rivals {
     origin = @origins[letter] else panic("a word's letter is written for an attempt")
     tries = @episodes[origin.episode].attempts[origin.attempt..]
-    if rival.is_changed_by(tries, @flagged, @known) { found[letter] = tries }
+    if rival.is_changed_by(tries, @known) { found[letter] = tries }
   }
 
   found
@@ -563,13 +560,6 @@ fn Tracker.finish(edit self) {
   }
 }
 
-// A checker's opinion of a spelling holds wherever that spelling was tried.
-fn mark_flagged(edit followed: [Episode], flagged: Set<Text>) {
-  for edit episode in followed {
-    for edit attempt in episode.attempts { attempt.is_flagged = flagged.has(attempt.spelling) }
-  }
-}
-
 spec fn has_lost_letters(cells: [Cell], gap: Span, id: EpisodeId) -> Bool {
   any index in 0..cells.size {
     gap.has(index) and cells[index].is_struck and cells[index].episode == id
@@ -811,10 +801,16 @@ fn Tracker.pair(
   gone = deleted.map(id => @episodes[id])
   spellings = new.map(word => episodes.normalize(word.spelling))
   var rivals = List<(Serial, Rival)>()
-  pairing = echoes.pair(gone, spellings, gap, @flagged, @known, (was, now) => {
+  pairing = echoes.pair(gone, spellings, gap, @known, (was, now) => {
     var rival = Rival {
       deleted: gone[was],
-      tries: [Attempt { spelling: new[now].spelling, is_finished: true }],
+      tries: [
+        Attempt {
+          spelling: new[now].spelling,
+          is_finished: true,
+          is_flagged: @flagged.has(new[now].spelling),
+        },
+      ],
       is_first_after_wipe: now == 0 and @wiped_first.has(deleted[was]),
     }
 
@@ -861,11 +857,12 @@ fn Tracker.record(edit self, id: EpisodeId, word: Word, writing: Writing) {
     // A pause before the first letter is spent on what to say, and not on how to spell it.
     pauses: word.indexes[1..].count(index => @page.cells[index].follows_pause),
     is_finished: @is_typed_past(word, writing),
+    is_flagged: @flagged.has(word.spelling),
     began: if times.size == word.indexes.size { times[0].shown } else { @episodes[id].began },
     ended,
   }
 
-  @episodes[id].record(attempt, @known)
+  @episodes[id].record(attempt, @known, :ignored)
   origin = @latest_attempt(id)
   for index in word.indexes {
     if writing.span.has(index) { @origins[@serial_at(index, writing)] = origin }

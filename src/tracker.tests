@@ -1,4 +1,5 @@
 import unicode
+import ./flags
 import ./typist { Action, Typist, typing }
 
 // Each episode's attempts, as in "teh>the", with its fate unless it was kept.
@@ -42,6 +43,17 @@ test "pauses, flags and suggestions are recorded" {
     Attempt { spelling: "nolij", pauses: 1, is_finished: true, is_flagged: true, began, ended },
     Attempt { spelling: "knowledge", kind: :suggested, began: student.now, ended: student.now },
   ]
+}
+
+test "an attempt is flagged just when its log flags that very spelling" (actions: List<Action>) {
+  var student = typing("A frend «Frend saw paris. My frend ran.")
+  for word in ["frend", "paris"] { student.flag(word) }
+  student.retype("paris", "Paris")
+  student.act(actions)
+  flagged = flags.spellings(student.edits)
+  for attempt in student.followed().episodes.flat_map(episode => episode.attempts) {
+    expect attempt.is_flagged == flagged.has(attempt.spelling)
+  }
 }
 
 test "a flag on a word that's still being typed is forgotten" {
