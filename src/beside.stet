@@ -5,8 +5,8 @@ import ./edits { Edit, TextSpan, add_up_to, all_fit, text_after }
 import ./episodes { Attempt, normalize }
 import ./ledger
 import ./lexicon { Lexicon }
+import ./mends
 import ./page { is_word_char }
-import ./retyping
 import ./strokes { Stroke, changes_of }
 
 // Where the two words are in the text.
@@ -37,7 +37,7 @@ fn with_deletions_first(history: [Stroke], flagged: Set<Text>, known: Lexicon) -
     change = stroke.change
     draft = Draft { written, text }
     for pair in pairs_at(draft, change) {
-      if is_retry(draft, pair, change, flagged, known)
+      if was_typed_to_replace(draft, pair, change, flagged, known)
           and not (history.get(done + 1) is some(next) and only_moves_a_space(change, next.change))
           and delete_first(edit ordered, draft, pair, change) {
         is_changed = true
@@ -74,7 +74,14 @@ fn pairs_at(draft: Draft, change: Edit) -> List<Pair> {
   pairs.filter(pair => start <= pair.wrong.start < pair.wrong.end <= end)
 }
 
-fn is_retry(draft: Draft, pair: Pair, deletion: Edit, flagged: Set<Text>, known: Lexicon) -> Bool {
+// The one word is newer than the other and corrects it, and the deletion spares their sentence.
+fn was_typed_to_replace(
+  draft: Draft,
+  pair: Pair,
+  deletion: Edit,
+  flagged: Set<Text>,
+  known: Lexicon,
+) -> Bool {
   began = draft.text[pair.right.start..pair.right.end].min() else return false
   if draft.text[pair.wrong.start..pair.wrong.end].any(serial => serial > began) { return false }
 
@@ -82,7 +89,7 @@ fn is_retry(draft: Draft, pair: Pair, deletion: Edit, flagged: Set<Text>, known:
   was = Attempt { spelling: wrong, is_finished: true, is_flagged: flagged.has(wrong) }
   now = Attempt { spelling: right, is_flagged: flagged.has(right) }
   is_recased = was.is_flagged and episodes.differ_only_in_case(wrong, right)
-  (is_recased or retyping.is_put_right(was, now, known))
+  (is_recased or mends.plainly_corrects(was, now, known))
     and not takes_its_sentence(draft, pair, deletion, began)
     and not is_only_respaced(draft, pair)
 }
@@ -173,9 +180,7 @@ fn rewind(history: [Stroke], pair: Pair, word: Str) -> Rewound? {
 
 fn deletes_a_try_at(change: Edit, word: Str) -> Bool {
   tried = Attempt { spelling: Text.from_chars(change.removed) }
-  not change.removed.is_empty()
-    and change.removed.all(is_word_char)
-    and retyping.leads_to(tried, word)
+  not change.removed.is_empty() and change.removed.all(is_word_char) and mends.leads_to(tried, word)
 }
 
 // Returns false unless the stroke is typing or deleting at the new word, and spares the old one.

@@ -46,7 +46,7 @@ pub fn misspellings(findings: [Finding], known: Lexicon) -> Set<Text> {
       if finding.verdict != :rewritten
           and not known.is_word(tried.word())
           and (finding.verdict is :given_up(_)
-            or is_put_right(finding, index, tried.word(), known)) {
+            or is_corrected_later(finding, index, tried.word(), known)) {
         result.has(tried.word())
       }
     }
@@ -87,12 +87,13 @@ fn misspellings_in(finding: Finding, known: Lexicon) -> List<Text> {
 
 fn is_wrong(finding: Finding, index: Size, word: Text, known: Lexicon) -> Bool {
   not known.is_word(word)
-    and (finding.verdict is :given_up(_) or is_put_right(finding, index, word, known))
+    and (finding.verdict is :given_up(_) or is_corrected_later(finding, index, word, known))
 }
 
-// It may have been pasted, and its word may have been changed or dropped since. The spelling that a
-// word ends on is only wrong if it had been a known one.
-fn is_put_right(finding: Finding, index: Size, word: Text, known: Lexicon) -> Bool {
+// Unlike the questions in mends.stet, this one is asked of tries that are known to be at one word,
+// so any kind of mistake counts. It may have been pasted, and its word may have been changed or
+// dropped since. The spelling that a word ends on is only wrong if it had been a known one.
+fn is_corrected_later(finding: Finding, index: Size, word: Text, known: Lexicon) -> Bool {
   Attempt { kind, is_finished, is_flagged, .. } = finding.attempts[index]
   tried = Attempt { spelling: word, is_finished, is_flagged }
   is_last = word == finding.last().word()

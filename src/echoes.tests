@@ -35,7 +35,7 @@ test "a word that comes back first, a deleted neighbor and a new sentence make n
     """
 }
 
-const mends: List<(Text, Text)> = [
+const mended_pairs: List<(Text, Text)> = [
   ("to", "too"),
   ("were", "where"),
   ("their", "there"),
@@ -69,7 +69,7 @@ data Revision {
   afterward: Afterward,
 }
 
-fn Revision.mend(self) -> (Text, Text) { mends[Int(@pick) % mends.size] }
+fn Revision.mend(self) -> (Text, Text) { mended_pairs[Int(@pick) % mended_pairs.size] }
 
 // The word is deleted, and its mend is typed in its place, with `follower` soon after.
 fn Revision.followed_by(self, follower: Str) -> Typist {

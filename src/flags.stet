@@ -3,7 +3,7 @@ import ./edits { Edit }
 import ./episodes { Attempt, normalize }
 import ./ledger { Serial }
 import ./lexicon { Lexicon }
-import ./retyping
+import ./mends
 import ./strokes { Stroke }
 
 // `letter` is the one in the middle of the word, or none if the log has no edit after the flag.
@@ -41,7 +41,7 @@ fn is_answered_by_case(flagged: Str, attempts: [Attempt], known: Lexicon) -> Boo
   last = attempts.find_last_where(attempt => attempt.word() == normalize(flagged)) else return false
   episodes.differ_only_in_case(attempts[last].spelling, flagged)
     and not attempts[last + 1..].any(
-      later => retyping.puts_right(attempts[last], later.spelling, known)
+      later => mends.corrects_in_place(attempts[last], later.spelling, known)
     )
 }
 

@@ -1,11 +1,11 @@
 // Reads the words of an earlier draft, and says what became of each: whether it was mended, typed
 // again or has gone.
 import ./drafts { Draft }
-import ./echoes
 import ./edits { TextSpan }
 import ./episodes { Attempt, Episode }
 import ./ledger { Ledger, Serial, Transfer }
 import ./lexicon { Lexicon }
+import ./mends
 import ./mistakes
 import ./page { EpisodeId }
 import ./retyping
@@ -301,18 +301,18 @@ pub fn Hindsight.tries(self, word: Word) -> List<Serial> {
 }
 
 // The letters that were written later, to mend this word or type it again, and that didn't last.
-pub fn Hindsight.mends(self, word: Word) -> List<Serial> {
+pub fn Hindsight.mending_letters(self, word: Word) -> List<Serial> {
   claim every letter in result { not @lasts(letter) }
 
-  var mends = List<Serial>()
+  var found = List<Serial>()
   for letter in @letters[word.episode].filter(serial => serial > word.newest) {
     gone_at = @ledger.gone_at(letter) else break  // What lasts belongs to a new word.
     if @is_try_at_new_word(word, letter, gone_at) { break }
     went_with_it = word.letters.any(own => @ledger.gone_at(own) == gone_at)
-    if went_with_it or @is_for(word, letter) { mends.push(letter) }
+    if went_with_it or @is_for(word, letter) { found.push(letter) }
   }
 
-  mends
+  found
 }
 
 // A new word may run into what's left of an old one, and so be taken for a mend of it. It shows
@@ -385,7 +385,7 @@ fn Hindsight.is_retyped_in_place(self, piece: [Word]) -> Bool {
   for index, word in piece {
     cannot_come_back = @swept_at(word) is not none
       or @was_mended(word)
-      or (index == 0 and typed.first() is some(first) and @is_retry_after_wipe(word, first))
+      or (index == 0 and typed.first() is some(first) and @is_retried_by(word, first))
     sought.push(if cannot_come_back { none } else { @attempt_at(word).word() })
   }
 
@@ -397,10 +397,10 @@ fn Hindsight.was_mended(self, word: Word) -> Bool {
   episode = @episodes[word.episode]
   tries = episode.attempts[word.attempt + 1..].filter(tried => tried.is_finished)
   so_far = Episode { ..episode, attempts: episode.attempts[..=word.attempt] }
-  echoes.is_mended_by(so_far, tries, @known)
+  mends.makes_a_slip_or_fight(so_far, tries, @known)
 }
 
-fn Hindsight.is_retry_after_wipe(self, word: Word, first: Word) -> Bool {
+fn Hindsight.is_retried_by(self, word: Word, first: Word) -> Bool {
   tries = @episodes[first.episode].attempts[..=first.attempt]
-  retyping.is_retry_after_wipe(@attempt_at(word), tries, @known)
+  mends.is_retry_after_wipe(@attempt_at(word), tries, @known)
 }

@@ -340,7 +340,9 @@ fn is_wiped_out(past: Hindsight, sentence: Sentence, now: Serial) -> Bool {
 fn is_piece_of(past: Hindsight, sentence: Sentence, cut: Cut) -> Bool {
   claim if sentence.ending is :stop(serial) and past.ledger.gone_at(serial) == cut.now { result }
   claim every word in sentence.words {
-    if sentence.ending is :stop(_) and cut.letters_from(word) >= 3 and past.mends(word).is_empty() {
+    if sentence.ending is :stop(_)
+        and cut.letters_from(word) >= 3
+        and past.mending_letters(word).is_empty() {
       result
     }
   }
@@ -374,7 +376,7 @@ fn Cut.takes_stray_keys_from(self, past: Hindsight, word: Word) -> Bool {
 // A short word that was swept away and typed again is taken for a mend only if it didn't outlast
 // the rest of the sentence.
 fn is_mended(past: Hindsight, sentence: Sentence, word: Word, now: Serial) -> Bool {
-  mend = past.mends(word).filter(letter => letter >= now).min() else return false
+  mend = past.mending_letters(word).filter(letter => letter >= now).min() else return false
   successors = past.successors(word)
   if not successors.has(mend) { return true }
   end = past.gone_by(sentence.words)
@@ -440,7 +442,7 @@ fn Scrap.add_word(
   claim every letter, _ in old @letters { @letters.has(letter) }
   claim if from == 0 { @has_tries(past, word, until) }
 
-  var letters = past.tries(word) + past.mends(word)
+  var letters = past.tries(word) + past.mending_letters(word)
   letters.retain(letter => from <= letter < until and not @letters.has(letter))
   if not word.letters.any(letter => @letters.has(letter)) {
     @episodes.push(Episode { ..past.part_of_episode(word, letters), fate: :rewritten })

@@ -3,9 +3,9 @@ import ./episodes { Attempt, Episode }
 import ./hindsight { Origin }
 import ./ledger { Serial }
 import ./lexicon { Lexicon }
+import ./mends
 import ./mistakes
 import ./page { EpisodeId }
-import ./retyping
 
 // An episode that has been joined to another is left with no attempts.
 pub data Trails {
@@ -38,8 +38,10 @@ pub fn join(take trails: Trails, sequels: [Sequel], known: Lexicon) -> Trails {
     later = joiner.places[sequel.letter] else continue  // It's scrap.
     if earlier.episode == later.episode or not ends_on(joiner.episodes, earlier) { continue }
     match sequel.link {
-      :first_after_wipe => if is_retry(joiner.episodes, earlier, later, known) {
-        joiner.carry_on(earlier.episode, later)
+      :first_after_wipe => {
+        was = joiner.episodes[earlier.episode].latest()
+        tries = joiner.episodes[later.episode].attempts[later.attempt..]
+        if mends.is_retry_after_wipe(was, tries, known) { joiner.carry_on(earlier.episode, later) }
       }
       :copied => joiner.move_into_copy(earlier.episode, later)
     }
@@ -52,12 +54,6 @@ pub fn join(take trails: Trails, sequels: [Sequel], known: Lexicon) -> Trails {
 // Nothing took this attempt's place, and its sentence wasn't deleted.
 fn ends_on(all: [Episode], last: Origin) -> Bool {
   all[last.episode].fate == :removed and last.attempt + 1 == all[last.episode].attempts.size
-}
-
-// The new word puts the old one right, if not at the first try.
-fn is_retry(all: [Episode], earlier: Origin, later: Origin, known: Lexicon) -> Bool {
-  tries = all[later.episode].attempts[later.attempt..]
-  retyping.is_retry_after_wipe(all[earlier.episode].latest(), tries, known)
 }
 
 fn Joiner.new(take trails: Trails, sequels: [Sequel], known: Lexicon) -> Joiner {
@@ -96,7 +92,7 @@ fn Joiner.move_into_copy(edit self, id: EpisodeId, later: Origin) {
 }
 
 fn is_try_at(tried: Attempt, word: Str, known: Lexicon) -> Bool {
-  mistakes.classify(tried, word, known, :ignored) is not none and retyping.leads_to(tried, word)
+  mistakes.classify(tried, word, known, :ignored) is not none and mends.leads_to(tried, word)
 }
 
 // Moves this attempt, and those that followed it, to the end of that episode.

@@ -3,6 +3,7 @@
 import ./episodes { Attempt, Episode, normalize }
 import ./lexicon { Lexicon }
 import ./likeness
+import ./mends
 import ./mistakes
 import ./page { Cell, EpisodeId, Span, Word }
 import ./retyping { reach }
@@ -210,7 +211,7 @@ fn is_being_parted(was: OldPiece, now: [NewPiece], known: Lexicon) -> Bool {
     and not second.is_finished
     and rest.size > 1
     and not known.is_word(was.letters)
-    and retyping.leads_to(Attempt { spelling: second.letters }, rest)
+    and mends.leads_to(Attempt { spelling: second.letters }, rest)
     and lexicon.nearest_tricky(was.letters) is none
 }
 
@@ -232,7 +233,7 @@ fn edits_if_respaced(was: [OldPiece], now: [NewPiece], known: Lexicon) -> Int? {
   for number, share in shares {
     tried = Attempt { spelling: share, is_finished: true }
     if share != words[number]
-        and not retyping.is_plainly_mended_by(tried, Attempt { spelling: words[number] }, known) {
+        and not mends.is_nearest_correction(tried, Attempt { spelling: words[number] }, known) {
       return none
     }
 

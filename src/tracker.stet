@@ -8,6 +8,7 @@ import ./hindsight { Hindsight, Origin }
 import ./inheritance { is_sole_holder }
 import ./ledger { Serial }
 import ./lexicon { Lexicon }
+import ./mends
 import ./moves { Move, Seeming }
 import ./page { Cell, EpisodeId, Page, Span, Word }
 import ./retyping { Gap, Pairing }
@@ -539,7 +540,7 @@ fn Tracker.notice_mend(edit self, caret: Size) {
   is_joined_up = @page.cells[word.indexes[0]].episode != id
     and @known.is_word(episodes.normalize(word.spelling))
     and not spacing.find(@page.cells, span, [word], no_writing().span, @episodes, @known).is_empty()
-  if is_joined_up or retyping.puts_right(@last_try(id), word.spelling, @known) {
+  if is_joined_up or mends.corrects_in_place(@last_try(id), word.spelling, @known) {
     @reread(span, no_writing())
   }
 }
@@ -771,7 +772,7 @@ fn Tracker.continue_deleted(
   if pairing.is_rewording {
     for number in bitten {
       id = heirs[number] else panic("a word that was bitten into has an episode")
-      if not retyping.is_still(@last_try(id), words[number].spelling, @known) {
+      if not mends.survives_rewording(@last_try(id), words[number].spelling, @known) {
         heirs[number] = none
       }
     }
