@@ -4,8 +4,8 @@ import ./episodes { Episode, normalize }
 import ./guesses { Guesser }
 import ./lexicon { Lexicon }
 import ./page
+import ./passes { Followed }
 import ./stops
-import ./tracker { Followed }
 
 // One spelling, wherever it was left.
 pub data Leftover {

@@ -9,10 +9,10 @@ import ./leftovers { Leftovers, Sieve }
 import ./lexicon { Lexicon }
 import ./logs { Essay }
 import ./page
+import ./passes { Followed }
 import ./progress
 import ./report
 import ./targets
-import ./tracker { Followed }
 import ./verdicts { Finding }
 
 // Replays your typing history, to find the words that took the most effort.
@@ -76,7 +76,7 @@ fn read_essays(files: [cli.File]) -> List<Essay> {
 }
 
 fn follow_each(essays: [Essay], known: Lexicon) -> List<Followed> {
-  essays.map(essay => tracker.follow(essay.edits, known))
+  essays.map(essay => passes.follow(essay.edits, known))
 }
 
 // The oldest come first, in whatever order the logs were named.

@@ -1,15 +1,14 @@
-// Follows each word through a history of edits. It records what was tried, and judges nothing.
-import ./beside
+// Follows each word through one reading of a log. It records what was tried, and judges nothing.
+// passes.stet says what comes before and after, and why a log may be read again.
 import ./echoes { Rival }
 import ./edits { Edit, Kind, all_fit, edited, fits, text_after }
 import ./episodes { Attempt, Episode }
-import ./flags
-import ./hindsight { Hindsight, Origin }
+import ./hindsight { Origin }
 import ./inheritance { is_sole_holder }
 import ./ledger { Serial }
 import ./lexicon { Lexicon }
 import ./mends
-import ./moves { Move, Seeming }
+import ./moves { Move }
 import ./page { Cell, EpisodeId, Page, Span, Word }
 import ./retyping { Gap, Pairing }
 import ./rewrites { Scrap }
@@ -18,10 +17,10 @@ import ./sequels { Sequel, Trails }
 import ./spacing { Respacing }
 import ./strokes { Stroke }
 
-type Tracker {
+pub type Tracker {
   known: read Lexicon,
   flagged: read Set<Text>,  // The spellings that the log flags.
-  page: Page,
+  pub readonly page: Page,
   episodes: List<Episode> = [],
   text_size: Int = 0,           // Before the stroke that's being applied.
   latest: Moment? = none,       // The latest time that the log's clock has shown.
@@ -49,7 +48,7 @@ type Tracker {
 }
 
 // What it takes an earlier reading to show.
-data Late {
+pub data Late {
   // By its first letter, all the tries at each rival that its first try didn't settle.
   mends: Map<Serial, List<Attempt>> = Map(),
 
@@ -69,121 +68,37 @@ type Writing { span: Span, gap: Span, kind: Kind, times: List<KeyTime> }
 // so that no use can seem to follow a fight that came later in the log.
 data KeyTime { shown: Moment, latest: Moment }
 
-pub data Followed {
-  // In the order that they began, and then those of the sentences that were only seen to be deleted
-  // afterward.
-  episodes: List<Episode>,
-  doubted: Set<Text>,  // The spellings that this log's flags put in doubt.
-}
+pub fn Tracker.joined_trails(self) -> Trails { @join(@sequels) }
 
-// The edits have to be ones that replay.
-pub fn follow(history: [Edit], known: Lexicon) -> Followed {
-  gathered = strokes.gather(history)
-  flagged = flags.spellings(history)
-  ordered = beside.reorder(gathered, flagged, known)
-  var reading = read_with_moves(ordered, flagged, known)
-  doubted = flags.doubted(history, gathered, known, letter => {
-    origin = reading.first.origins[letter] else return []
-    copy reading.first.episodes[origin.episode].attempts[origin.attempt..]
-  })
-
-  var followed = take reading.last.episodes + take reading.scrap.episodes
-  followed.retain(episode => not episode.attempts.is_empty())
-  Followed { episodes: followed, doubted }
-}
-
-// The history as it was first read, the deleted sentences that hindsight found in that, and the
-// history without those.
-data Reading { first: Trails, scrap: Scrap, last: Trails }
-
-// Following one move can show that another sentence was deleted, which may then have moved too.
-fn read_with_moves(history: [Stroke], flagged: Set<Text>, known: Lexicon) -> Reading {
-  var reading = read_through(history, flagged, [], known), moved = List<Move>()
-  var seeming = List.filled_by(reading.first.origins.size, letter => reading.seeming(letter))
-  loop {
-    found = moves.find(history, seeming)
-    if found == moved { return reading }
-    moved = found
-    reading = read_through(history, flagged, moved, known)
-
-    // None is ever unmarked, so this comes to an end.
-    for letter in 0..seeming.size {
-      if reading.seeming(letter).is_deleted { seeming[letter].is_deleted = true }
-    }
-  }
-}
-
-fn read_through(history: [Stroke], flagged: Set<Text>, moved: [Move], known: Lexicon) -> Reading {
-  var tracker = track(history, Scrap {}, moved, flagged, known)
-  first = tracker.trails(tracker.sequels_that_keep_sentences())
-  transfers = moved.map(move => move.transfer)
-  scrap =
-    rewrites.find(history, Hindsight(history, first.episodes, first.origins, transfers, known))
-
-  // Those sentences' words may have been mixed up with new ones, so read again without them.
-  if not scrap.episodes.is_empty() { tracker = track(history, scrap, moved, flagged, known) }
-  Reading { first, scrap, last: tracker.trails(tracker.sequels) }
-}
-
-fn Reading.seeming(self, letter: Serial) -> Seeming {
-  Seeming {
-    is_deleted: @scrap.letters.has(letter)
-      or (@last.origins[letter] is some(last) and @last.episodes[last.episode].fate == :rewritten),
-    is_pasted: @first.origins[letter] is some(first)
-      and @first.episodes[first.episode].attempts[first.attempt].kind == :pasted,
-  }
-}
-
-// A retry doesn't keep its sentence if it has ended up opening one, which may well be a new one.
-fn Tracker.sequels_that_keep_sentences(self) -> List<Sequel> {
+// The same, for deciding which sentences were deleted. A retry doesn't keep its sentence if it has
+// ended up opening one, which may well be a new one.
+pub fn Tracker.trails_that_keep_sentences(self) -> Trails {
   openers = @page.opening_words()
-  @sequels.filter(
-    sequel => sequel.link == :copied
-      or not (@origins[sequel.letter] is some(origin) and openers.has(origin.episode))
+  @join(
+    @sequels.filter(
+      sequel => sequel.link == :copied
+        or not (@origins[sequel.letter] is some(origin) and openers.has(origin.episode))
+    )
   )
 }
 
-fn Tracker.trails(self, joins: [Sequel]) -> Trails {
+fn Tracker.join(self, joins: [Sequel]) -> Trails {
   sequels.join(Trails { episodes: @episodes, origins: @origins }, joins, @known)
 }
 
 // No word that's on the page is taken to have been removed, or to have gone with a sentence.
-spec fn Tracker.keeps_what_shows(self) -> Bool {
+pub spec fn Tracker.keeps_what_shows(self) -> Bool {
   every cell in @page.cells {
     if not cell.is_struck and cell.episode is some(id) { @episodes.get(id)?.fate == :kept }
   }
 }
 
-fn track(
-  history: [Stroke],
-  scrap: Scrap,
-  moved: [Move],
-  flagged: Set<Text>,
-  known: Lexicon,
-) -> Tracker {
-  spec changes = strokes.changes_of(history)
-  claim if all_fit(changes) { result.page.text() == text_after(changes) }
-  claim result.keeps_what_shows()
-
-  var late = Late {}, tracker = track_once(history, scrap, moved, late, flagged, known)
-
-  // In "wheer we were", it takes a later try to show that the first word was a mend of "were".
-  late.mends = tracker.find_late_mends()
-  if not late.mends.is_empty() {
-    tracker = track_once(history, scrap, moved, late, flagged, known)
-  }
-
-  late.dead_ends = tracker.find_dead_ends()
-  if late.dead_ends.is_empty() { return tracker }
-  track_once(history, scrap, moved, late, flagged, known)
-}
-
-fn Tracker.find_dead_ends(self) -> Set<Serial> {
+pub fn Tracker.find_dead_ends(self) -> Set<Serial> {
   lost = @crossings.filter(crossing => @episodes[crossing.0].fate == :rewritten)
   Set.of(lost.map(crossing => crossing.1))
 }
 
-fn Tracker.find_late_mends(self) -> Map<Serial, List<Attempt>> {
+pub fn Tracker.find_late_mends(self) -> Map<Serial, List<Attempt>> {
   var found = Map<Serial, List<Attempt>>()
   for (letter, rival) in @rivals {
     origin = @origins[letter] else panic("a word's letter is written for an attempt")
@@ -194,7 +109,8 @@ fn Tracker.find_late_mends(self) -> Map<Serial, List<Attempt>> {
   found
 }
 
-fn track_once(
+// Reads the log once. `scrap`, `moved` and `late` are what earlier readings have shown.
+pub fn track(
   history: [Stroke],
   scrap: Scrap,
   moved: [Move],

@@ -4,9 +4,9 @@ import time
 import ./edits { Edit, Kind }
 import ./journal
 import ./lexicon { Lexicon }
+import ./passes { Followed }
 import ./progress { HardWord }
 import ./report
-import ./tracker { Followed }
 import ./verdicts { Finding }
 
 // What's known for a student with no word list.
@@ -99,9 +99,7 @@ pub fn Typist.find(self, passage: Str) -> Int {
   before.char_count()
 }
 
-pub fn Typist.followed(self, known: Lexicon = built_in) -> Followed {
-  tracker.follow(@edits, known)
-}
+pub fn Typist.followed(self, known: Lexicon = built_in) -> Followed { passes.follow(@edits, known) }
 
 pub fn Typist.findings(self) -> List<Finding> {
   @followed().episodes.flat_map(episode => verdicts.judge(episode, built_in))
