@@ -11,9 +11,7 @@ import ./page { EpisodeId }
 import ./retyping
 import ./strokes { Stroke }
 import ./sweeps
-
-// The attempt that a letter was written for.
-pub data Origin { episode: EpisodeId, attempt: Size }
+import ./trails { Origin, Trails }
 
 // A run of letters in a draft that were written for one episode.
 pub data Word {
@@ -63,12 +61,12 @@ pub spec fn Hindsight.ends_a_sentence(self, text: [Serial], index: Int) -> Bool 
 
 pub fn Hindsight.new(
   history: [Stroke],
-  followed: [Episode],
-  origins: [Origin?],
+  followed: Trails,
   transfers: [Transfer],
   known: Lexicon,
 ) -> Hindsight {
-  var letters = List.filled(followed.size, List<Serial>())
+  origins = followed.origins[..]
+  var letters = List.filled(followed.episodes.size, List<Serial>())
   for serial, origin in origins {
     if origin is some(Origin { episode, .. }) { letters[episode].push(serial) }
   }
@@ -76,11 +74,19 @@ pub fn Hindsight.new(
   book = Ledger(history, transfers)
   swept = sweeps.find(history, book, known, letter => {
     origin = origins[letter] else panic("every letter is written for an attempt")
-    followed[origin.episode].attempts[origin.attempt]
+    followed.episodes[origin.episode].attempts[origin.attempt]
   })
 
   moved_into = Set.of(transfers.flat_map(transfer => transfer.pairs.map(pair => pair.1)))
-  Hindsight { ledger: book, episodes: followed, origins, letters, swept, moved_into, known }
+  Hindsight {
+    ledger: book,
+    episodes: followed.episodes,
+    origins,
+    letters,
+    swept,
+    moved_into,
+    known,
+  }
 }
 
 spec fn Hindsight.has_letter_at(self, text: [Serial], index: Int) -> Bool {

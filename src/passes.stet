@@ -26,9 +26,9 @@ import ./ledger { Serial }
 import ./lexicon { Lexicon }
 import ./moves { Move, Seeming }
 import ./rewrites { Scrap }
-import ./sequels { Trails }
 import ./strokes { Stroke }
 import ./tracker { Late, Tracker }
+import ./trails { Trails }
 
 pub data Followed {
   // In the order that they began, and then those of the sentences that were only seen to be deleted
@@ -45,7 +45,7 @@ pub fn follow(history: [Edit], known: Lexicon) -> Followed {
   var reading = settle_moves(ordered, flagged, known)
   doubted = flags.doubted(history, gathered, known, letter => {
     origin = reading.first.origins[letter] else return []
-    copy reading.first.episodes[origin.episode].attempts[origin.attempt..]
+    copy reading.first.tries_from(origin)
   })
 
   var followed = take reading.last.episodes + take reading.scrap.episodes
@@ -92,8 +92,7 @@ fn settle_deleted_sentences(
   var tracked = settle_pairings(history, Scrap {}, moved, flagged, known)
   first = tracked.trails_that_keep_sentences()
   transfers = moved.map(move => move.transfer)
-  scrap =
-    rewrites.find(history, Hindsight(history, first.episodes, first.origins, transfers, known))
+  scrap = rewrites.find(history, Hindsight(history, first, transfers, known))
 
   // Those sentences' words may have been mixed up with new ones, so read again without them.
   if not scrap.episodes.is_empty() {

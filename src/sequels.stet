@@ -1,17 +1,11 @@
 // Joins episodes that the tracker took for two words, once it's known that they were one.
 import ./episodes { Attempt, Episode }
-import ./hindsight { Origin }
 import ./ledger { Serial }
 import ./lexicon { Lexicon }
 import ./mends
 import ./mistakes
 import ./page { EpisodeId }
-
-// An episode that has been joined to another is left with no attempts.
-pub data Trails {
-  episodes: List<Episode>,
-  origins: List<Origin?>,  // By serial.
-}
+import ./trails { Origin, Trails }
 
 // The word that has this letter may carry on from that attempt, which is no longer on the page.
 pub data Sequel { earlier: Origin, letter: Serial, link: Link }
@@ -27,12 +21,12 @@ type Joiner {
   known: read Lexicon,
 }
 
-pub fn join(take trails: Trails, sequels: [Sequel], known: Lexicon) -> Trails {
-  open = sequels.filter(sequel => ends_on(trails.episodes, sequel.earlier))
-  if open.is_empty() { return trails }
+pub fn join(take followed: Trails, sequels: [Sequel], known: Lexicon) -> Trails {
+  open = sequels.filter(sequel => ends_on(followed.episodes, sequel.earlier))
+  if open.is_empty() { return followed }
 
-  letter_count = trails.origins.size
-  var joiner = Joiner(take trails, open, known)
+  letter_count = followed.origins.size
+  var joiner = Joiner(take followed, open, known)
   for number, sequel in open {
     earlier = joiner.places[letter_count + number] else panic("a sequel has an earlier attempt")
     later = joiner.places[sequel.letter] else continue  // It's scrap.
@@ -56,14 +50,14 @@ fn ends_on(all: [Episode], last: Origin) -> Bool {
   all[last.episode].fate == :removed and last.attempt + 1 == all[last.episode].attempts.size
 }
 
-fn Joiner.new(take trails: Trails, sequels: [Sequel], known: Lexicon) -> Joiner {
-  var places = take trails.origins, holders = List.filled(trails.episodes.size, List<Int>())
+fn Joiner.new(take followed: Trails, sequels: [Sequel], known: Lexicon) -> Joiner {
+  var places = take followed.origins, holders = List.filled(followed.episodes.size, List<Int>())
   for sequel in sequels { places.push(sequel.earlier) }
   for index, place in places {
     if place is some(origin) { holders[origin.episode].push(index) }
   }
 
-  Joiner { episodes: take trails.episodes, places, holders, known }
+  Joiner { episodes: take followed.episodes, places, holders, known }
 }
 
 fn Joiner.move_into_copy(edit self, id: EpisodeId, later: Origin) {

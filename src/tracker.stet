@@ -2,8 +2,7 @@
 // passes.stet says what comes before and after, and why a log may be read again.
 import ./echoes { Rival }
 import ./edits { Edit, Kind, all_fit, edited, fits, text_after }
-import ./episodes { Attempt, Episode }
-import ./hindsight { Origin }
+import ./episodes { Attempt }
 import ./inheritance { is_sole_holder }
 import ./ledger { Serial }
 import ./lexicon { Lexicon }
@@ -13,18 +12,19 @@ import ./page { Cell, EpisodeId, Page, Span, Word }
 import ./retyping { Gap, Pairing }
 import ./rewrites { Scrap }
 import ./sentences
-import ./sequels { Sequel, Trails }
+import ./sequels { Sequel }
 import ./spacing { Respacing }
 import ./strokes { Stroke }
+import ./trails { Origin, Trails }
+import ./writings { KeyTime, Writing }
 
 pub type Tracker {
   known: read Lexicon,
   flagged: read Set<Text>,  // The spellings that the log flags.
   pub readonly page: Page,
-  episodes: List<Episode> = [],
-  text_size: Int = 0,           // Before the stroke that's being applied.
-  latest: Moment? = none,       // The latest time that the log's clock has shown.
-  origins: List<Origin?> = [],  // For each character that's been written, in that order.
+  trails: Trails = Trails {},
+  text_size: Int = 0,      // Before the stroke that's being applied.
+  latest: Moment? = none,  // The latest time that the log's clock has shown.
 
   // Each deleted passage, by its letters, in case it's pasted back.
   cuts: Map<List<Char>, Cut> = Map(),
@@ -61,13 +61,6 @@ data Cut { episodes: List<EpisodeId?>, place: Place, written: Size }
 // How many characters are on each side.
 data Place { before: Int, after: Int }
 
-// What has just been put on the page. `gap` also covers the deleted text and spaces around it.
-type Writing { span: Span, gap: Span, kind: Kind, times: List<KeyTime> }
-
-// The two differ if the clock was set back. An attempt begins by the first and ends by the second,
-// so that no use can seem to follow a fight that came later in the log.
-data KeyTime { shown: Moment, latest: Moment }
-
 pub fn Tracker.joined_trails(self) -> Trails { @join(@sequels) }
 
 // The same, for deciding which sentences were deleted. A retry doesn't keep its sentence if it has
@@ -77,32 +70,30 @@ pub fn Tracker.trails_that_keep_sentences(self) -> Trails {
   @join(
     @sequels.filter(
       sequel => sequel.link == :copied
-        or not (@origins[sequel.letter] is some(origin) and openers.has(origin.episode))
+        or not (@trails.origins[sequel.letter] is some(origin) and openers.has(origin.episode))
     )
   )
 }
 
-fn Tracker.join(self, joins: [Sequel]) -> Trails {
-  sequels.join(Trails { episodes: @episodes, origins: @origins }, joins, @known)
-}
+fn Tracker.join(self, joins: [Sequel]) -> Trails { sequels.join(@trails, joins, @known) }
 
 // No word that's on the page is taken to have been removed, or to have gone with a sentence.
 pub spec fn Tracker.keeps_what_shows(self) -> Bool {
   every cell in @page.cells {
-    if not cell.is_struck and cell.episode is some(id) { @episodes.get(id)?.fate == :kept }
+    if not cell.is_struck and cell.episode is some(id) { @trails.episodes.get(id)?.fate == :kept }
   }
 }
 
 pub fn Tracker.find_dead_ends(self) -> Set<Serial> {
-  lost = @crossings.filter(crossing => @episodes[crossing.0].fate == :rewritten)
+  lost = @crossings.filter(crossing => @trails.episodes[crossing.0].fate == :rewritten)
   Set.of(lost.map(crossing => crossing.1))
 }
 
 pub fn Tracker.find_late_mends(self) -> Map<Serial, List<Attempt>> {
   var found = Map<Serial, List<Attempt>>()
   for (letter, rival) in @rivals {
-    origin = @origins[letter] else panic("a word's letter is written for an attempt")
-    tries = @episodes[origin.episode].attempts[origin.attempt..]
+    origin = @trails.origins[letter] else panic("a word's letter is written for an attempt")
+    tries = @trails.tries_from(origin)
     if rival.is_changed_by(tries, @known) { found[letter] = tries }
   }
 
@@ -148,12 +139,12 @@ fn Tracker.hand_over_all(edit self, moved: [Move]) {
 fn Tracker.hand_over(edit self, move: Move) {
   claim @page.text() == (old @page).text()
 
-  span = @reread_in_place(@page.locate(move.span), no_writing())
+  span = @reread_in_place(@page.locate(move.span), writings.nothing())
   var last: EpisodeId? = none
   for offset, cell in @page.in_span(span).filter(cell => not cell.is_struck) {
     if cell.episode is some(id) and id != last {
       letter = move.transfer.pairs[offset].1
-      @sequels.push(Sequel { earlier: @latest_attempt(id), letter, link: :copied })
+      @sequels.push(Sequel { earlier: @trails.latest_attempt(id), letter, link: :copied })
       if @last_try(id).kind != :pasted { @note_original(letter, @last_try(id)) }
 
       last = id
@@ -168,7 +159,7 @@ fn Tracker.hand_over(edit self, move: Move) {
 fn Tracker.note_original(edit self, letter: Serial, original: Attempt) {
   claim identical(@page, old @page)
 
-  if @origins.get(letter) is some(some(pasted)) {
+  if @trails.origins.get(letter) is some(some(pasted)) {
     @originals[pasted] = original
   } else {
     @awaited[letter] = original
@@ -177,11 +168,7 @@ fn Tracker.note_original(edit self, letter: Serial, original: Attempt) {
 
 // A word's latest attempt, or if it's just a copy that a word has moved into, that word's.
 fn Tracker.last_try(self, id: EpisodeId) -> Attempt {
-  @originals.get(@latest_attempt(id)) else @episodes[id].latest()
-}
-
-fn Tracker.latest_attempt(self, id: EpisodeId) -> Origin {
-  Origin { episode: id, attempt: @episodes[id].attempts.size - 1 }
+  @originals.get(@trails.latest_attempt(id)) else @trails.episodes[id].latest()
 }
 
 // Returns where the span's cells are once the spent ones have been rubbed out.
@@ -202,6 +189,7 @@ fn Tracker.apply(edit self, stroke: Stroke, scrap: Scrap) {
   continued = if change.removed.is_empty() { none } else { @delete(change, now) }
   if change.inserted.is_empty() { return }
 
+  first = @trails.origins.size
   var added = @new_cells(stroke, continued, scrap)
   spec fresh = added
   if change.kind == :pasted { @restore_cut(edit added, @place_of(change)) }
@@ -209,8 +197,8 @@ fn Tracker.apply(edit self, stroke: Stroke, scrap: Scrap) {
   span = @page.insert(change.position, added)
   gap = @page.widen(span, cell => cell.is_struck or cell.char == ' ')
   times = stroke.times.map(at => @read_clock(at))
-  if change.kind == :typed { @note_first_word(span, gap) }
-  writing = Writing { span, gap, kind: change.kind, times }
+  writing = Writing { span, gap, kind: change.kind, first, times }
+  if change.kind == :typed { @note_first_word(writing) }
   words = @reread_in_place(@page.widen_to_words(gap), writing)
   @judge_stops(words, was_deleted: false)
   if change.kind == :pasted { @note_awaited_originals() }
@@ -224,9 +212,10 @@ fn Tracker.note_awaited_originals(edit self) {
 
 // The first word that's typed after a wipe may turn out to put right the word that the wipe began
 // with, however many others go and come.
-fn Tracker.note_first_word(edit self, span: Span, gap: Span) {
+fn Tracker.note_first_word(edit self, writing: Writing) {
   claim identical(@page, old @page)
 
+  Writing { span, gap, .. } = writing
   wiped = @struck_episodes(gap).filter(id => @wiped_first.has(id))
   if wiped.is_empty() { return }
   cells = @page.cells
@@ -236,8 +225,8 @@ fn Tracker.note_first_word(edit self, span: Span, gap: Span) {
     if page.is_word_letter(cells[index].char) and not is_in_word {
       for id in wiped {
         @sequels.push(Sequel {
-          earlier: @latest_attempt(id),
-          letter: @origins.size - (span.end - index),
+          earlier: @trails.latest_attempt(id),
+          letter: writing.serial_at(index),
           link: :first_after_wipe,
         })
       }
@@ -274,8 +263,8 @@ fn Tracker.new_cells(edit self, stroke: Stroke, episode: EpisodeId?, scrap: Scra
   var added = stroke.change.inserted.map(char => Cell { char, kind: stroke.change.kind, episode })
   for offset in stroke.pauses { added[offset].follows_pause = true }
   for edit cell in added {
-    cell.is_scrap = scrap.letters.has(@origins.size)
-    @origins.push(none)
+    cell.is_scrap = scrap.letters.has(@trails.origins.size)
+    @trails.origins.push(none)
   }
 
   added
@@ -297,7 +286,7 @@ fn Tracker.delete(edit self, change: Edit, now: KeyTime) -> EpisodeId? {
 
   (struck, taken) = @page.strike(change.position, change.removed.size)
   touched = @struck_episodes(struck).keys()
-  for id in touched { @episodes[id].last_touched = now.latest }
+  for id in touched { @trails.episodes[id].last_touched = now.latest }
   if not change.inserted.is_empty() and touched.size <= 1 { return touched.first() }
 
   @note_wipe(struck, taken)
@@ -320,7 +309,7 @@ fn Tracker.revive_corrected(edit self, replaced: [EpisodeId], suggestion: Edit) 
   repeated = retyping.repeated_words(suggestion.removed, suggestion.inserted)
   deleted = replaced.filter(id => @went_with.has(id))
   for _, sentence in deleted.group_by(id => @went_with[id]) {
-    if retyping.is_kept_by(sentence.map(id => @episodes[id].latest().word()), repeated) {
+    if retyping.is_kept_by(sentence.map(id => @trails.episodes[id].latest().word()), repeated) {
       _ = @revive_sentences(Set.of(sentence))
     }
   }
@@ -336,7 +325,7 @@ fn Tracker.notice_deleted_sentences(edit self, struck: Span) {
     if sentences.is_wiped_out(cells, sentence) and sentences.overlaps(sentence, struck) {
       every index in sentence.start..sentence.end {
         if cells[index].episode is some(id) and not cells[index].is_stop() {
-          @episodes.get(id)?.fate == :rewritten
+          @trails.episodes.get(id)?.fate == :rewritten
         }
       }
     }
@@ -344,8 +333,9 @@ fn Tracker.notice_deleted_sentences(edit self, struck: Span) {
 
   // No other word's episode is touched.
   claim any gone: Span {
-    sentences.is_whole_and_gone(cells, gone) and every id, episode in old @episodes {
-      identical(@episodes[id], episode) or sentences.has_word(cells[gone.start..gone.end], id)
+    sentences.is_whole_and_gone(cells, gone) and every id, episode in old @trails.episodes {
+      identical(@trails.episodes[id], episode)
+        or sentences.has_word(cells[gone.start..gone.end], id)
     }
   }
 
@@ -366,27 +356,29 @@ fn Tracker.read_clock(edit self, shown: Moment) -> KeyTime {
 fn letters(cells: [Cell]) -> List<Cell> { cells.filter(cell => page.is_word_letter(cell.char)) }
 
 fn Tracker.mark_all_rewritten(edit self, deleted: [List<EpisodeId>]) {
-  claim @episodes.size == old @episodes.size
+  claim @trails.episodes.size == old @trails.episodes.size
   claim every sentence in deleted {
-    every id in sentence { @episodes.get(id)?.fate == :rewritten }
+    every id in sentence { @trails.episodes.get(id)?.fate == :rewritten }
   }
 
-  claim every id, episode in old @episodes {
-    identical(@episodes[id], episode) or any sentence in deleted { sentence.has(id) }
+  claim every id, episode in old @trails.episodes {
+    identical(@trails.episodes[id], episode) or any sentence in deleted { sentence.has(id) }
   }
 
   for sentence in deleted { @mark_rewritten(sentence) }
 }
 
 fn Tracker.mark_rewritten(edit self, sentence: [EpisodeId]) {
-  claim @episodes.size == old @episodes.size
-  claim every id in sentence { @episodes.get(id)?.fate == :rewritten }
-  claim every id, episode in old @episodes { identical(@episodes[id], episode) or sentence.has(id) }
+  claim @trails.episodes.size == old @trails.episodes.size
+  claim every id in sentence { @trails.episodes.get(id)?.fate == :rewritten }
+  claim every id, episode in old @trails.episodes {
+    identical(@trails.episodes[id], episode) or sentence.has(id)
+  }
 
-  first = sentence.first_where(id => @episodes[id].fate != :rewritten) else return
+  first = sentence.first_where(id => @trails.episodes[id].fate != :rewritten) else return
   for id in sentence {
-    if @episodes[id].fate == :rewritten { continue }  // It went with an earlier sentence.
-    @episodes[id].fate = :rewritten
+    if @trails.episodes[id].fate == :rewritten { continue }  // It went with an earlier sentence.
+    @trails.episodes[id].fate = :rewritten
     @went_with[id] = first
   }
 }
@@ -397,7 +389,7 @@ fn Tracker.revive_sentences(edit self, returning: Set<EpisodeId>) -> Set<Episode
   revived =
     @went_with.filter_map((id, first) => if first_words.has(first) { some(id) } else { none })
   for id in revived {
-    @episodes[id].fate = :removed
+    @trails.episodes[id].fate = :removed
     _ = @went_with.swap_remove(id)
   }
 
@@ -412,7 +404,7 @@ fn Tracker.remember_cut(edit self, cut: [Cell], place: Place) {
   @cuts[cut.map(cell => cell.char)] = Cut {
     episodes: cut.map(cell => cell.episode),
     place,
-    written: @origins.size,
+    written: @trails.origins.size,
   }
 }
 
@@ -428,9 +420,11 @@ fn Tracker.restore_cut(edit self, edit pasted: [Cell], place: Place) {
 
   // Once a word has been written again, only Undo brings back what it lost before. That finds the
   // text as the cut left it, so the word's sentence would be back already.
-  for origin in @origins[cut.written..] {
+  for origin in @trails.origins[cut.written..] {
     id = origin?.episode else continue
-    if place != cut.place or @episodes[id].fate == :rewritten { _ = returning.swap_remove(id) }
+    if place != cut.place or @trails.episodes[id].fate == :rewritten {
+      _ = returning.swap_remove(id)
+    }
   }
 
   var next = 0
@@ -455,15 +449,17 @@ fn Tracker.notice_mend(edit self, caret: Size) {
   id = last_letter.episode else panic("an older letter has an episode")
   is_joined_up = @page.cells[word.indexes[0]].episode != id
     and @known.is_word(episodes.normalize(word.spelling))
-    and not spacing.find(@page.cells, span, [word], no_writing().span, @episodes, @known).is_empty()
+    and not spacing.find(
+      @page.cells,
+      span,
+      [word],
+      writings.nothing().span,
+      @trails.episodes,
+      @known,
+    ).is_empty()
   if is_joined_up or mends.corrects_in_place(@last_try(id), word.spelling, @known) {
-    @reread(span, no_writing())
+    @reread(span, writings.nothing())
   }
-}
-
-fn no_writing() -> Writing {
-  nowhere = Span { start: 0, end: 0 }
-  Writing { span: nowhere, gap: nowhere, kind: :typed, times: [] }
 }
 
 // Reads the other words that were only shortened, or were added to at the front.
@@ -471,9 +467,9 @@ fn Tracker.finish(edit self) {
   claim @page.text() == (old @page).text()
   claim @keeps_what_shows()
 
-  @reread(@page.whole(), no_writing())
+  @reread(@page.whole(), writings.nothing())
   for cell in @page.cells {
-    if not cell.is_struck and cell.episode is some(id) { @episodes[id].fate = :kept }
+    if not cell.is_struck and cell.episode is some(id) { @trails.episodes[id].fate = :kept }
   }
 }
 
@@ -499,7 +495,7 @@ fn Tracker.reread(edit self, span: Span, writing: Writing) {
   claim @page.text() == (old @page).text()
 
   words = @page.words(span)
-  respaced = spacing.find(@page.cells, span, words, writing.span, @episodes, @known)
+  respaced = spacing.find(@page.cells, span, words, writing.span, @trails.episodes, @known)
   (ids, has_new_word) = @read_words(span, words, respaced, writing)
   proof page.same_writing_reads_the_same(@page.cells, old @page.cells)
 
@@ -561,7 +557,7 @@ fn Tracker.continued_episodes(
 
   // Of two halves that are joined, the one that was retried has more to carry on.
   regrouped = Set.of(old_words_of(respaced))
-  retried = regrouped.filter(id => @episodes[id].attempts.size > 1)
+  retried = regrouped.filter(id => @trails.episodes[id].attempts.size > 1)
   var heirs = inheritance.heirs(@page.cells, words, retried)
   has_new_word = heirs.has(none)
   for group in respaced { @follow_spaces(edit heirs, group, words, writing) }
@@ -582,8 +578,8 @@ fn Tracker.follow_spaces(
     if heir is not none { heirs[number] == heir }
   }
 
-  before = Map.of(group.was, piece => (piece.episode, @episodes[piece.episode]))
-  pairs = group.pairs(id => @episodes[id].attempts.size)
+  before = Map.of(group.was, piece => (piece.episode, @trails.episodes[piece.episode]))
+  pairs = group.pairs(id => @trails.episodes[id].attempts.size)
   taken = Set.of(group.now.filter_map(piece => heirs[piece.number]))
   var free = Set.of(before.keys()).difference(taken)
   for (place, source) in pairs {
@@ -592,18 +588,18 @@ fn Tracker.follow_spaces(
       heirs[number] = if free.swap_remove(source) {
         source
       } else {
-        @begin_episode(words[number], writing)
+        @trails.begin_episode(@page, words[number], writing)
       }
     }
 
     id = heirs[number] else panic("it has just been given one")
     own = if before.has(id) { id } else { source }
-    group.carry_over(place, own, before[own], edit @episodes[id], @known)
+    group.carry_over(place, own, before[own], edit @trails.episodes[id], @known)
   }
 
   // The letters of the others have gone on in those, so nothing later can be a mend of them.
   for id in free {
-    if edit @episodes[id].attempts.last() is some(latest) { latest.was_respaced = true }
+    if edit @trails.episodes[id].attempts.last() is some(latest) { latest.was_respaced = true }
   }
 }
 
@@ -620,20 +616,21 @@ fn Tracker.record_all(
 
   // Each of those episodes now ends on the spelling of a word that it was given.
   claim every id in result {
-    id < @episodes.size and any number, word in words {
-      result[number] == id and @episodes[id].attempts.last()?.spelling == word.spelling
+    id < @trails.episodes.size and any number, word in words {
+      result[number] == id and @trails.episodes[id].attempts.last()?.spelling == word.spelling
     }
   }
 
   var ids = List<EpisodeId>()
   for number, word in words {
     invariant every id in ids {
-      id < @episodes.size and any earlier in 0..number {
-        ids[earlier] == id and @episodes[id].attempts.last()?.spelling == words[earlier].spelling
+      id < @trails.episodes.size and any earlier in 0..number {
+        ids[earlier] == id
+          and @trails.episodes[id].attempts.last()?.spelling == words[earlier].spelling
       }
     }
 
-    id = heirs[number] else @begin_episode(word, writing)
+    id = heirs[number] else @trails.begin_episode(@page, word, writing)
     @record(id, word, writing)
     ids.push(id)
   }
@@ -670,9 +667,10 @@ fn Tracker.continue_deleted(
     }
   }
 
-  deleted = struck.keys().filter(id => not standing.has(id) and @episodes[id].fate != :rewritten)
+  deleted =
+    struck.keys().filter(id => not standing.has(id) and @trails.episodes[id].fate != :rewritten)
   end = @end_of_sentence(deleted, writing)
-  stop = end.map(index => @serial_at(index, writing))
+  stop = end.map(index => writing.serial_at(index))
   in_sentence = new.count(number => not (end is some(index) and index < words[number].indexes[0]))
   if stop is some(serial) and @late.dead_ends.has(serial) { new.truncate(in_sentence) }
   gap = Gap { partly_deleted: bitten.size, in_sentence }
@@ -703,11 +701,6 @@ fn Tracker.end_of_sentence(self, deleted: [EpisodeId], writing: Writing) -> Size
   writing.span.start + (try @page.in_span(writing.span).find_where(cell => cell.is_stop()))
 }
 
-// The cell at this index has just been written.
-fn Tracker.serial_at(self, index: Size, writing: Writing) -> Serial {
-  @origins.size - (writing.span.end - index)
-}
-
 fn Tracker.pair(
   edit self,
   deleted: [EpisodeId],
@@ -715,7 +708,7 @@ fn Tracker.pair(
   gap: Gap,
   writing: Writing,
 ) -> Pairing {
-  gone = deleted.map(id => @episodes[id])
+  gone = deleted.map(id => @trails.episodes[id])
   spellings = new.map(word => episodes.normalize(word.spelling))
   var rivals = List<(Serial, Rival)>()
   pairing = echoes.pair(gone, spellings, gap, @known, (was, now) => {
@@ -733,7 +726,7 @@ fn Tracker.pair(
 
     rival.deleted.attempts[gone[was].attempts.size - 1] = @last_try(deleted[was])
     if new[now].indexes.first_where(index => writing.span.has(index)) is some(index) {
-      letter = @serial_at(index, writing)
+      letter = writing.serial_at(index)
       rivals.push((letter, rival))
       if @late.mends.get(letter) is some(tries) { rival.tries = tries }
     }
@@ -745,29 +738,16 @@ fn Tracker.pair(
   pairing
 }
 
-// A word that has only been parted from another is as old as that one.
-fn Tracker.begin_episode(edit self, word: Word, writing: Writing) -> EpisodeId {
-  began = if writing.times_of(word).first() is some(time) {
-    time.shown
-  } else {
-    parent = @page.cells[word.indexes[0]].episode else panic("an older letter has an episode")
-    @episodes[parent].began
-  }
-
-  @episodes.push(Episode { began, last_touched: began })
-  @episodes.size - 1
-}
-
 fn Tracker.record(edit self, id: EpisodeId, word: Word, writing: Writing) {
-  claim id < @episodes.size == old @episodes.size
-  claim @episodes[id].attempts.last()?.spelling == word.spelling
-  claim every other, episode in old @episodes {
-    other == id or identical(@episodes[other], episode)
+  claim id < @trails.episodes.size == old @trails.episodes.size
+  claim @trails.episodes[id].attempts.last()?.spelling == word.spelling
+  claim every other, episode in old @trails.episodes {
+    other == id or identical(@trails.episodes[other], episode)
   }
 
   times = writing.times_of(word)
   ended = times.last()?.latest else @last_touched(word)
-  @episodes[id].last_touched = ended
+  @trails.episodes[id].last_touched = ended
   attempt = Attempt {
     spelling: word.spelling,
     kind: @kind_of_attempt(id, word, writing),
@@ -775,39 +755,38 @@ fn Tracker.record(edit self, id: EpisodeId, word: Word, writing: Writing) {
     pauses: word.indexes[1..].count(index => @page.cells[index].follows_pause),
     is_finished: @is_typed_past(word, writing),
     is_flagged: @flagged.has(word.spelling),
-    began: if times.size == word.indexes.size { times[0].shown } else { @episodes[id].began },
+    began: if times.size == word.indexes.size {
+      times[0].shown
+    } else {
+      @trails.episodes[id].began
+    },
     ended,
   }
 
-  @episodes[id].record(attempt, @known, :ignored)
-  origin = @latest_attempt(id)
+  @trails.episodes[id].record(attempt, @known, :ignored)
+  origin = @trails.latest_attempt(id)
   for index in word.indexes {
-    if writing.span.has(index) { @origins[@serial_at(index, writing)] = origin }
+    if writing.span.has(index) { @trails.origins[writing.serial_at(index)] = origin }
   }
 }
 
 // Letters that were added at a word's front have an episode of their own until it's reread.
 fn Tracker.last_touched(self, word: Word) -> Moment {
   ids = word.indexes.filter_map(index => @page.cells[index].episode)
-  ids.map(id => @episodes[id].last_touched).max() else panic("an older letter has an episode")
+  ids.map(id => @trails.episodes[id].last_touched).max()
+    else panic("an older letter has an episode")
 }
 
 // Parting a pasted word from its neighbor isn't typing it.
 fn Tracker.kind_of_attempt(self, id: EpisodeId, word: Word, writing: Writing) -> Kind {
   if writing.touches(word) { return writing.kind }
-  if @episodes[id].attempts.is_empty() { @page.cells[word.indexes[0]].kind } else { :typed }
+  if @trails.episodes[id].attempts.is_empty() { @page.cells[word.indexes[0]].kind } else { :typed }
 }
 
 fn Tracker.is_typed_past(self, word: Word, writing: Writing) -> Bool {
   next = word.indexes[word.indexes.size - 1] + 1
   writing.span.has(next) and not page.is_apostrophe(@page.cells[next].char)
 }
-
-fn Writing.times_of(self, word: Word) -> List<KeyTime> {
-  word.indexes.filter(index => @span.has(index)).map(index => @times[index - @span.start])
-}
-
-fn Writing.touches(self, word: Word) -> Bool { word.indexes.any(index => @span.has(index)) }
 
 fn Tracker.struck_episodes(self, span: Span) -> Set<EpisodeId> {
   claim every id: EpisodeId {
