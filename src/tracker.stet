@@ -1,5 +1,6 @@
 // Follows each word through one reading of a log. It records what was tried, and judges nothing.
 // passes.stet says what comes before and after, and why a log may be read again.
+import ./deletions { DeletedSentences }
 import ./echoes { Rival }
 import ./edits { Edit, Kind, all_fit, edited, fits, text_after }
 import ./episodes { Attempt }
@@ -11,7 +12,6 @@ import ./moves { Move }
 import ./page { Cell, EpisodeId, Page, Span, Word }
 import ./retyping { Gap, Pairing }
 import ./rewrites { Scrap }
-import ./sentences
 import ./sequels { Sequel }
 import ./spacing { Respacing }
 import ./strokes { Stroke }
@@ -29,9 +29,7 @@ pub type Tracker {
   // Each deleted passage, by its letters, in case it's pasted back.
   cuts: Map<List<Char>, Cut> = Map(),
 
-  // For each word of a deleted sentence, that sentence's first word.
-  went_with: Map<EpisodeId, EpisodeId> = Map(),
-
+  deleted: DeletedSentences = DeletedSentences(),
   wiped_first: Set<EpisodeId> = Set(),  // The words that their latest deletion began with.
   sequels: List<Sequel> = [],
 
@@ -280,7 +278,7 @@ fn Tracker.delete(edit self, change: Edit, now: KeyTime) -> EpisodeId? {
     any Page.strike(_, position, count) returned struck {
       position == change.position
         and count == change.removed.size
-        and any Tracker.notice_deleted_sentences(_, span) returned _ { span == struck.0 }
+        and any DeletedSentences.notice(_, _, _, span) returned _ { span == struck.0 }
     }
   }
 
@@ -294,54 +292,14 @@ fn Tracker.delete(edit self, change: Edit, now: KeyTime) -> EpisodeId? {
   // It may have been copied while it was whole.
   @remember_cut(letters(@page.in_span(struck)), @place_of(change))
   @remember_cut(letters(taken), @place_of(change))
-  @notice_deleted_sentences(struck)
+  @deleted.notice(edit @trails.episodes, @page, struck)
   if change.inserted.is_empty() {
     @judge_stops(struck, was_deleted: true)
   } else {
-    @revive_corrected(touched, change)
+    @deleted.revive_corrected(edit @trails.episodes, touched, change)
   }
 
   none
-}
-
-// A suggestion may be logged as replacing whole sentences, when it only corrects them.
-fn Tracker.revive_corrected(edit self, replaced: [EpisodeId], suggestion: Edit) {
-  repeated = retyping.repeated_words(suggestion.removed, suggestion.inserted)
-  deleted = replaced.filter(id => @went_with.has(id))
-  for _, sentence in deleted.group_by(id => @went_with[id]) {
-    if retyping.is_kept_by(sentence.map(id => @trails.episodes[id].latest().word()), repeated) {
-      _ = @revive_sentences(Set.of(sentence))
-    }
-  }
-}
-
-fn Tracker.notice_deleted_sentences(edit self, struck: Span) {
-  proved require struck.start <= struck.end <= @page.cells.size
-    and every index in struck.start..struck.end { @page.cells[index].is_struck }
-  spec cells = old @page.cells
-
-  // Every word of a sentence that has been wiped out is marked as rewritten.
-  claim every sentence: Span {
-    if sentences.is_wiped_out(cells, sentence) and sentences.overlaps(sentence, struck) {
-      every index in sentence.start..sentence.end {
-        if cells[index].episode is some(id) and not cells[index].is_stop() {
-          @trails.episodes.get(id)?.fate == :rewritten
-        }
-      }
-    }
-  }
-
-  // No other word's episode is touched.
-  claim any gone: Span {
-    sentences.is_whole_and_gone(cells, gone) and every id, episode in old @trails.episodes {
-      identical(@trails.episodes[id], episode)
-        or sentences.has_word(cells[gone.start..gone.end], id)
-    }
-  }
-
-  deleted = sentences.deleted_with(@page, struck)
-
-  @mark_all_rewritten(sentences.episodes_of_each(@page.in_span(deleted)))
 }
 
 fn Tracker.read_clock(edit self, shown: Moment) -> KeyTime {
@@ -354,47 +312,6 @@ fn Tracker.read_clock(edit self, shown: Moment) -> KeyTime {
 }
 
 fn letters(cells: [Cell]) -> List<Cell> { cells.filter(cell => page.is_word_letter(cell.char)) }
-
-fn Tracker.mark_all_rewritten(edit self, deleted: [List<EpisodeId>]) {
-  claim @trails.episodes.size == old @trails.episodes.size
-  claim every sentence in deleted {
-    every id in sentence { @trails.episodes.get(id)?.fate == :rewritten }
-  }
-
-  claim every id, episode in old @trails.episodes {
-    identical(@trails.episodes[id], episode) or any sentence in deleted { sentence.has(id) }
-  }
-
-  for sentence in deleted { @mark_rewritten(sentence) }
-}
-
-fn Tracker.mark_rewritten(edit self, sentence: [EpisodeId]) {
-  claim @trails.episodes.size == old @trails.episodes.size
-  claim every id in sentence { @trails.episodes.get(id)?.fate == :rewritten }
-  claim every id, episode in old @trails.episodes {
-    identical(@trails.episodes[id], episode) or sentence.has(id)
-  }
-
-  first = sentence.first_where(id => @trails.episodes[id].fate != :rewritten) else return
-  for id in sentence {
-    if @trails.episodes[id].fate == :rewritten { continue }  // It went with an earlier sentence.
-    @trails.episodes[id].fate = :rewritten
-    @went_with[id] = first
-  }
-}
-
-// A sentence isn't deleted after all if any of its words comes back. Returns all of its words.
-fn Tracker.revive_sentences(edit self, returning: Set<EpisodeId>) -> Set<EpisodeId> {
-  first_words = Set.of(returning.filter_map(id => @went_with.get(id)))
-  revived =
-    @went_with.filter_map((id, first) => if first_words.has(first) { some(id) } else { none })
-  for id in revived {
-    @trails.episodes[id].fate = :removed
-    _ = @went_with.swap_remove(id)
-  }
-
-  Set.of(revived)
-}
 
 fn Tracker.place_of(self, change: Edit) -> Place {
   Place { before: change.position, after: @text_size - change.position - change.removed.size }
@@ -434,7 +351,7 @@ fn Tracker.restore_cut(edit self, edit pasted: [Cell], place: Place) {
     next += 1
   }
 
-  settled = returning.union(@revive_sentences(returning))
+  settled = returning.union(@deleted.revive(edit @trails.episodes, returning))
   @page.erase(@page.whole(), (_, cell) => cell.episode is some(id) and settled.has(id))
 }
 
