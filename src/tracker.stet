@@ -1,5 +1,6 @@
 // Follows each word through one reading of a log. It records what was tried, and judges nothing.
 // passes.stet says what comes before and after, and why a log may be read again.
+import ./cuts { Cuts }
 import ./deletions { DeletedSentences }
 import ./echoes { Rival }
 import ./edits { Edit, Kind, all_fit, edited, fits, text_after }
@@ -23,12 +24,9 @@ pub type Tracker {
   flagged: read Set<Text>,  // The spellings that the log flags.
   pub readonly page: Page,
   trails: Trails = Trails {},
-  text_size: Int = 0,      // Before the stroke that's being applied.
   latest: Moment? = none,  // The latest time that the log's clock has shown.
 
-  // Each deleted passage, by its letters, in case it's pasted back.
-  cuts: Map<List<Char>, Cut> = Map(),
-
+  cuts: Cuts = Cuts(),
   deleted: DeletedSentences = DeletedSentences(),
   wiped_first: Set<EpisodeId> = Set(),  // The words that their latest deletion began with.
   sequels: List<Sequel> = [],
@@ -52,12 +50,6 @@ pub data Late {
 
   dead_ends: Set<Serial> = Set(),  // No word crosses these stops, since what follows is deleted.
 }
-
-// The episodes of its letters, where it stood, and how many characters had been written by then.
-data Cut { episodes: List<EpisodeId?>, place: Place, written: Size }
-
-// How many characters are on each side.
-data Place { before: Int, after: Int }
 
 pub fn Tracker.joined_trails(self) -> Trails { @join(@sequels) }
 
@@ -116,7 +108,7 @@ pub fn track(
   for done, stroke in history {
     if leaving.get(done) is some(here) { tracker.hand_over_all(here) }
     tracker.apply(stroke, scrap)
-    tracker.text_size += stroke.change.inserted.size - stroke.change.removed.size
+    tracker.cuts.note_applied(stroke.change)
     caret = stroke.change.caret_after()
     if history.get(done + 1) is some(next) and not next.change.starts_at(caret) {
       tracker.notice_mend(caret)
@@ -190,7 +182,7 @@ fn Tracker.apply(edit self, stroke: Stroke, scrap: Scrap) {
   first = @trails.origins.size
   var added = @new_cells(stroke, continued, scrap)
   spec fresh = added
-  if change.kind == :pasted { @restore_cut(edit added, @place_of(change)) }
+  if change.kind == :pasted { @restore_cut(edit added, change) }
   proof page.same_writing_reads_the_same(added, fresh)
   span = @page.insert(change.position, added)
   gap = @page.widen(span, cell => cell.is_struck or cell.char == ' ')
@@ -290,8 +282,8 @@ fn Tracker.delete(edit self, change: Edit, now: KeyTime) -> EpisodeId? {
   @note_wipe(struck, taken)
 
   // It may have been copied while it was whole.
-  @remember_cut(letters(@page.in_span(struck)), @place_of(change))
-  @remember_cut(letters(taken), @place_of(change))
+  @cuts.remember(@page.in_span(struck), change, @trails.origins.size)
+  @cuts.remember(taken, change, @trails.origins.size)
   @deleted.notice(edit @trails.episodes, @page, struck)
   if change.inserted.is_empty() {
     @judge_stops(struck, was_deleted: true)
@@ -311,46 +303,11 @@ fn Tracker.read_clock(edit self, shown: Moment) -> KeyTime {
   KeyTime { shown, latest }
 }
 
-fn letters(cells: [Cell]) -> List<Cell> { cells.filter(cell => page.is_word_letter(cell.char)) }
-
-fn Tracker.place_of(self, change: Edit) -> Place {
-  Place { before: change.position, after: @text_size - change.position - change.removed.size }
-}
-
-fn Tracker.remember_cut(edit self, cut: [Cell], place: Place) {
-  @cuts[cut.map(cell => cell.char)] = Cut {
-    episodes: cut.map(cell => cell.episode),
-    place,
-    written: @trails.origins.size,
-  }
-}
-
-// Text that's moved, or brought back by Undo, keeps its episodes. A second copy gets new ones.
-fn Tracker.restore_cut(edit self, edit pasted: [Cell], place: Place) {
+// The words that a paste brings back are no longer struck out, and their sentences weren't deleted.
+fn Tracker.restore_cut(edit self, edit pasted: [Cell], paste: Edit) {
   claim @page.text() == (old @page).text() and page.is_same_writing(pasted, old pasted)
 
-  cut = @cuts.get(letters(pasted).map(cell => cell.char)) else return
-  var returning = Set.of(cut.episodes.filter_map(episode => episode))
-  for cell in @page.cells {
-    if not cell.is_struck and cell.episode is some(id) { _ = returning.swap_remove(id) }
-  }
-
-  // Once a word has been written again, only Undo brings back what it lost before. That finds the
-  // text as the cut left it, so the word's sentence would be back already.
-  for origin in @trails.origins[cut.written..] {
-    id = origin?.episode else continue
-    if place != cut.place or @trails.episodes[id].fate == :rewritten {
-      _ = returning.swap_remove(id)
-    }
-  }
-
-  var next = 0
-  for edit cell in pasted {
-    if not page.is_word_letter(cell.char) { continue }
-    if cut.episodes[next] is some(id) and returning.has(id) { cell.episode = id }
-    next += 1
-  }
-
+  returning = @cuts.restore(edit pasted, paste, @page, @trails) else return
   settled = returning.union(@deleted.revive(edit @trails.episodes, returning))
   @page.erase(@page.whole(), (_, cell) => cell.episode is some(id) and settled.has(id))
 }
