@@ -5,6 +5,7 @@ import ./deletions { DeletedSentences }
 import ./echoes { Rival }
 import ./edits { Edit, Kind, all_fit, edited, fits, text_after }
 import ./episodes { Attempt }
+import ./handovers { Handovers }
 import ./inheritance { is_sole_holder }
 import ./ledger { Serial }
 import ./lexicon { Lexicon }
@@ -16,7 +17,7 @@ import ./rewrites { Scrap }
 import ./sequels { Sequel }
 import ./spacing { Respacing }
 import ./strokes { Stroke }
-import ./trails { Origin, Trails }
+import ./trails { Trails }
 import ./writings { KeyTime, Writing }
 
 pub type Tracker {
@@ -31,9 +32,7 @@ pub type Tracker {
   wiped_first: Set<EpisodeId> = Set(),  // The words that their latest deletion began with.
   sequels: List<Sequel> = [],
 
-  // For each word of a copy that a sentence has moved into, its original's latest attempt.
-  originals: Map<Origin, Attempt> = Map(),
-  awaited: Map<Serial, Attempt> = Map(),  // The same, by its first letter, until it's pasted.
+  handovers: Handovers = Handovers(),
 
   rivals: List<(Serial, Rival)> = [],  // Each with its first letter.
 
@@ -130,35 +129,10 @@ fn Tracker.hand_over(edit self, move: Move) {
   claim @page.text() == (old @page).text()
 
   span = @reread_in_place(@page.locate(move.span), writings.nothing())
-  var last: EpisodeId? = none
-  for offset, cell in @page.in_span(span).filter(cell => not cell.is_struck) {
-    if cell.episode is some(id) and id != last {
-      letter = move.transfer.pairs[offset].1
-      @sequels.push(Sequel { earlier: @trails.latest_attempt(id), letter, link: :copied })
-      if @last_try(id).kind != :pasted { @note_original(letter, @last_try(id)) }
-
-      last = id
-    }
-  }
-
+  @sequels.append(@handovers.add(move, @page.in_span(span), @trails))
   spec before = @page.cells
   @page.scrap(span)
   proof page.same_writing_reads_the_same(@page.cells, before)
-}
-
-fn Tracker.note_original(edit self, letter: Serial, original: Attempt) {
-  claim identical(@page, old @page)
-
-  if @trails.origins.get(letter) is some(some(pasted)) {
-    @originals[pasted] = original
-  } else {
-    @awaited[letter] = original
-  }
-}
-
-// A word's latest attempt, or if it's just a copy that a word has moved into, that word's.
-fn Tracker.last_try(self, id: EpisodeId) -> Attempt {
-  @originals.get(@trails.latest_attempt(id)) else @trails.episodes[id].latest()
 }
 
 // Returns where the span's cells are once the spent ones have been rubbed out.
@@ -191,13 +165,7 @@ fn Tracker.apply(edit self, stroke: Stroke, scrap: Scrap) {
   if change.kind == :typed { @note_first_word(writing) }
   words = @reread_in_place(@page.widen_to_words(gap), writing)
   @judge_stops(words, was_deleted: false)
-  if change.kind == :pasted { @note_awaited_originals() }
-}
-
-fn Tracker.note_awaited_originals(edit self) {
-  claim identical(@page, old @page)
-
-  for letter, original in replace(edit @awaited, Map()) { @note_original(letter, original) }
+  if change.kind == :pasted { @handovers.note_paste(@trails) }
 }
 
 // The first word that's typed after a wipe may turn out to put right the word that the wipe began
@@ -331,7 +299,8 @@ fn Tracker.notice_mend(edit self, caret: Size) {
       @trails.episodes,
       @known,
     ).is_empty()
-  if is_joined_up or mends.corrects_in_place(@last_try(id), word.spelling, @known) {
+  if is_joined_up
+      or mends.corrects_in_place(@handovers.last_try(id, @trails), word.spelling, @known) {
     @reread(span, writings.nothing())
   }
 }
@@ -560,7 +529,11 @@ fn Tracker.continue_deleted(
   if pairing.is_rewording {
     for number in bitten {
       id = heirs[number] else panic("a word that was bitten into has an episode")
-      if not mends.survives_rewording(@last_try(id), words[number].spelling, @known) {
+      if not mends.survives_rewording(
+        @handovers.last_try(id, @trails),
+        words[number].spelling,
+        @known,
+      ) {
         heirs[number] = none
       }
     }
@@ -598,7 +571,7 @@ fn Tracker.pair(
       is_first_after_wipe: now == 0 and @wiped_first.has(deleted[was]),
     }
 
-    rival.deleted.attempts[gone[was].attempts.size - 1] = @last_try(deleted[was])
+    rival.deleted.attempts[gone[was].attempts.size - 1] = @handovers.last_try(deleted[was], @trails)
     if new[now].indexes.first_where(index => writing.span.has(index)) is some(index) {
       letter = writing.serial_at(index)
       rivals.push((letter, rival))
