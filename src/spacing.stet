@@ -7,6 +7,8 @@ import ./mends
 import ./mistakes
 import ./page { Cell, EpisodeId, Span, Word }
 import ./retyping { reach }
+import ./trails { Trails }
+import ./writings { Scene }
 
 // How many old words and new ones may be respaced together, if their letters were mended too.
 const shapes: List<(Size, Size)> = [(1, 2), (2, 1), (2, 2), (1, 3), (3, 1)]
@@ -288,9 +290,50 @@ fn first_share(letters: Str, word: Str, later: Str) -> Text {
   Text.from_chars(typed[..costs.find_min_by(cost => cost) else panic("the share may be empty")])
 }
 
+pub fn old_words_of(respaced: [Respacing]) -> List<EpisodeId> {
+  respaced.flat_map(group => group.was.map(piece => piece.episode))
+}
+
+// Gives each respaced word an episode, whose earlier attempts count only by that word's letters.
+pub fn Respacing.give_episodes(
+  self,
+  edit heirs: [EpisodeId?],
+  scene: Scene,
+  edit followed: Trails,
+  known: Lexicon,
+) {
+  claim every number, heir in old heirs {
+    if heir is not none { heirs[number] == heir }
+  }
+
+  before = Map.of(@was, piece => (piece.episode, followed.episodes[piece.episode]))
+  pairs = @pairs(id => followed.episodes[id].attempts.size)
+  taken = Set.of(@now.filter_map(piece => heirs[piece.number]))
+  var free = Set.of(before.keys()).difference(taken)
+  for (place, source) in pairs {
+    number = @now[place].number
+    if heirs[number] is none {
+      heirs[number] = if free.swap_remove(source) {
+        source
+      } else {
+        followed.begin_episode(scene.page, scene.words[number], scene.writing)
+      }
+    }
+
+    id = heirs[number] else panic("it has just been given one")
+    own = if before.has(id) { id } else { source }
+    @carry_over(place, own, before[own], edit followed.episodes[id], known)
+  }
+
+  // The letters of the others have gone on in those, so nothing later can be a mend of them.
+  for id in free {
+    if edit followed.episodes[id].attempts.last() is some(latest) { latest.was_respaced = true }
+  }
+}
+
 // Each new word's place, with the old word that it most likely comes from. Where there's a choice,
 // the longest new word comes first, and the old word is the one with the most tries.
-pub fn Respacing.pairs(self, tries: fn(EpisodeId) -> Int) -> List<(Size, EpisodeId)> {
+fn Respacing.pairs(self, tries: fn(EpisodeId) -> Int) -> List<(Size, EpisodeId)> {
   main =
     @was.min_by(piece => (-tries(piece.episode), -piece.letters.size)) else panic("it has words")
   pairs = List.filled_by(@now.size, place => {
@@ -302,7 +345,7 @@ pub fn Respacing.pairs(self, tries: fn(EpisodeId) -> Int) -> List<(Size, Episode
 
 // Turns the attempts at an old word into tries at the new word in this place. A new word's episode
 // gets them only if its own letters were wrong.
-pub fn Respacing.carry_over(
+fn Respacing.carry_over(
   self,
   place: Size,
   id: EpisodeId,

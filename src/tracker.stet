@@ -18,7 +18,7 @@ import ./sequels { Sequel }
 import ./spacing { Respacing }
 import ./strokes { Stroke }
 import ./trails { Trails }
-import ./writings { KeyTime, Writing }
+import ./writings { KeyTime, Scene, Writing }
 
 pub type Tracker {
   known: read Lexicon,
@@ -343,14 +343,10 @@ fn Tracker.reread(edit self, span: Span, writing: Writing) {
   proof page.same_writing_reads_the_same(@page.cells, old @page.cells)
 
   // Deleted words stay on the page until a new word has had the chance to take their place.
-  standing = Set.of(ids + old_words_of(respaced))
+  standing = Set.of(ids + spacing.old_words_of(respaced))
   @page.erase(span, (index, cell) => {
     (has_new_word and writing.gap.has(index)) or (cell.episode is some(id) and standing.has(id))
   })
-}
-
-fn old_words_of(respaced: [Respacing]) -> List<EpisodeId> {
-  respaced.flat_map(group => group.was.map(piece => piece.episode))
 }
 
 // Finds the episode of each word in the span, and records how it's spelled now. Returns those
@@ -399,51 +395,14 @@ fn Tracker.continued_episodes(
   }
 
   // Of two halves that are joined, the one that was retried has more to carry on.
-  regrouped = Set.of(old_words_of(respaced))
+  regrouped = Set.of(spacing.old_words_of(respaced))
   retried = regrouped.filter(id => @trails.episodes[id].attempts.size > 1)
   var heirs = inheritance.heirs(@page.cells, words, retried)
   has_new_word = heirs.has(none)
-  for group in respaced { @follow_spaces(edit heirs, group, words, writing) }
+  scene = Scene { page: @page, words, writing }
+  for group in respaced { group.give_episodes(edit heirs, scene, edit @trails, @known) }
   if heirs.has(none) { @continue_deleted(edit heirs, words, regrouped, writing) }
   (heirs, has_new_word)
-}
-
-// Gives each respaced word an episode, whose earlier attempts count only by that word's letters.
-fn Tracker.follow_spaces(
-  edit self,
-  edit heirs: [EpisodeId?],
-  group: Respacing,
-  words: [Word],
-  writing: Writing,
-) {
-  claim identical(@page, old @page)
-  claim every number, heir in old heirs {
-    if heir is not none { heirs[number] == heir }
-  }
-
-  before = Map.of(group.was, piece => (piece.episode, @trails.episodes[piece.episode]))
-  pairs = group.pairs(id => @trails.episodes[id].attempts.size)
-  taken = Set.of(group.now.filter_map(piece => heirs[piece.number]))
-  var free = Set.of(before.keys()).difference(taken)
-  for (place, source) in pairs {
-    number = group.now[place].number
-    if heirs[number] is none {
-      heirs[number] = if free.swap_remove(source) {
-        source
-      } else {
-        @trails.begin_episode(@page, words[number], writing)
-      }
-    }
-
-    id = heirs[number] else panic("it has just been given one")
-    own = if before.has(id) { id } else { source }
-    group.carry_over(place, own, before[own], edit @trails.episodes[id], @known)
-  }
-
-  // The letters of the others have gone on in those, so nothing later can be a mend of them.
-  for id in free {
-    if edit @trails.episodes[id].attempts.last() is some(latest) { latest.was_respaced = true }
-  }
 }
 
 fn Tracker.record_all(

@@ -1,7 +1,7 @@
 // What a stroke has just put on the page.
 import ./edits { Kind }
 import ./ledger { Serial }
-import ./page { Span, Word }
+import ./page { Page, Span, Word }
 
 pub data Writing {
   span: Span,
@@ -14,6 +14,9 @@ pub data Writing {
 // The two differ if the clock was set back. An attempt begins by the first and ends by the second,
 // so that no use can seem to follow a fight that came later in the log.
 pub data KeyTime { shown: Moment, latest: Moment }
+
+// The words that are being read again, on the page that this has just been written on.
+pub data Scene { page: read Page, words: [Word], writing: read Writing }
 
 // For reading words again when nothing has been written.
 pub fn nothing() -> Writing {
