@@ -235,6 +235,20 @@ pub fn Page.opening_words(self) -> Set<EpisodeId> {
   found
 }
 
+pub spec fn has_lost_letters(cells: [Cell], gap: Span, id: EpisodeId) -> Bool {
+  any index in 0..cells.size {
+    gap.has(index) and cells[index].is_struck and cells[index].episode == id
+  }
+}
+
+pub fn Page.struck_episodes(self, span: Span) -> Set<EpisodeId> {
+  claim every id: EpisodeId {
+    if result.has(id) { has_lost_letters(@cells, span, id) }
+  }
+
+  Set.of(@in_span(span).filter(cell => cell.is_struck).filter_map(cell => cell.episode))
+}
+
 pub fn Page.whole(self) -> Span { Span { start: 0, end: @cells.size } }
 
 pub fn Page.in_span(self, span: Span) -> [Cell] { @cells[span.start..span.end] }

@@ -27,7 +27,8 @@ import ./lexicon { Lexicon }
 import ./moves { Move, Seeming }
 import ./rewrites { Scrap }
 import ./strokes { Stroke }
-import ./tracker { Late, Tracker }
+import ./successors { Late }
+import ./tracker { Tracker }
 import ./trails { Trails }
 
 pub data Followed {
@@ -116,13 +117,13 @@ fn settle_pairings(
   var late = Late {}, tracked = tracker.track(history, scrap, moved, late, flagged, known)
 
   // In "wheer we were", it takes a later try to show that the first word was a mend of "were".
-  late.mends = tracked.find_late_mends()
+  late.mends = tracked.late_mends()
   if not late.mends.is_empty() {
     tracked = tracker.track(history, scrap, moved, late, flagged, known)
   }
 
   // A word that went on in the next sentence would be lost if that sentence is deleted.
-  late.dead_ends = tracked.find_dead_ends()
+  late.dead_ends = tracked.dead_ends()
   if late.dead_ends.is_empty() { return tracked }
   tracker.track(history, scrap, moved, late, flagged, known)
 }

@@ -2,7 +2,6 @@
 // passes.stet says what comes before and after, and why a log may be read again.
 import ./cuts { Cuts }
 import ./deletions { DeletedSentences }
-import ./echoes { Rival }
 import ./edits { Edit, Kind, all_fit, edited, fits, text_after }
 import ./episodes { Attempt }
 import ./handovers { Handovers }
@@ -11,12 +10,12 @@ import ./ledger { Serial }
 import ./lexicon { Lexicon }
 import ./mends
 import ./moves { Move }
-import ./page { Cell, EpisodeId, Page, Span, Word }
-import ./retyping { Gap, Pairing }
+import ./page { Cell, EpisodeId, Page, Span, Word, has_lost_letters }
 import ./rewrites { Scrap }
 import ./sequels { Sequel }
 import ./spacing { Respacing }
 import ./strokes { Stroke }
+import ./successors { Late, Successors }
 import ./trails { Trails }
 import ./writings { KeyTime, Scene, Writing }
 
@@ -25,29 +24,14 @@ pub type Tracker {
   flagged: read Set<Text>,  // The spellings that the log flags.
   pub readonly page: Page,
   trails: Trails = Trails {},
-  latest: Moment? = none,  // The latest time that the log's clock has shown.
+  sequels: List<Sequel> = [],  // The episodes that may have to be joined in the end.
+  latest: Moment? = none,      // The latest time that the log's clock has shown.
 
-  cuts: Cuts = Cuts(),
-  deleted: DeletedSentences = DeletedSentences(),
-  wiped_first: Set<EpisodeId> = Set(),  // The words that their latest deletion began with.
-  sequels: List<Sequel> = [],
-
-  handovers: Handovers = Handovers(),
-
-  rivals: List<(Serial, Rival)> = [],  // Each with its first letter.
-
-  // Each deleted word that went on in the next sentence, with the stop that it crossed.
-  crossings: List<(EpisodeId, Serial)> = [],
-
-  late: Late,
-}
-
-// What it takes an earlier reading to show.
-pub data Late {
-  // By its first letter, all the tries at each rival that its first try didn't settle.
-  mends: Map<Serial, List<Attempt>> = Map(),
-
-  dead_ends: Set<Serial> = Set(),  // No word crosses these stops, since what follows is deleted.
+  // Each of these looks after one thing that can become of a deleted word.
+  successors: Successors,                          // Another is typed in its place.
+  cuts: Cuts = Cuts(),                             // It's pasted back.
+  deleted: DeletedSentences = DeletedSentences(),  // It goes with its sentence.
+  handovers: Handovers = Handovers(),              // It goes on in a copy of its sentence.
 }
 
 pub fn Tracker.joined_trails(self) -> Trails { @join(@sequels) }
@@ -66,27 +50,14 @@ pub fn Tracker.trails_that_keep_sentences(self) -> Trails {
 
 fn Tracker.join(self, joins: [Sequel]) -> Trails { sequels.join(@trails, joins, @known) }
 
+pub fn Tracker.late_mends(self) -> Map<Serial, List<Attempt>> { @successors.late_mends(@trails) }
+pub fn Tracker.dead_ends(self) -> Set<Serial> { @successors.dead_ends(@trails) }
+
 // No word that's on the page is taken to have been removed, or to have gone with a sentence.
 pub spec fn Tracker.keeps_what_shows(self) -> Bool {
   every cell in @page.cells {
     if not cell.is_struck and cell.episode is some(id) { @trails.episodes.get(id)?.fate == :kept }
   }
-}
-
-pub fn Tracker.find_dead_ends(self) -> Set<Serial> {
-  lost = @crossings.filter(crossing => @trails.episodes[crossing.0].fate == :rewritten)
-  Set.of(lost.map(crossing => crossing.1))
-}
-
-pub fn Tracker.find_late_mends(self) -> Map<Serial, List<Attempt>> {
-  var found = Map<Serial, List<Attempt>>()
-  for (letter, rival) in @rivals {
-    origin = @trails.origins[letter] else panic("a word's letter is written for an attempt")
-    tries = @trails.tries_from(origin)
-    if rival.is_changed_by(tries, @known) { found[letter] = tries }
-  }
-
-  found
 }
 
 // Reads the log once. `scrap`, `moved` and `late` are what earlier readings have shown.
@@ -102,7 +73,13 @@ pub fn track(
   claim if all_fit(changes) { result.page.text() == text_after(changes) }
   claim result.keeps_what_shows()
 
-  var tracker = Tracker { known, flagged, page: Page(), late }
+  var tracker = Tracker {
+    known,
+    flagged,
+    page: Page(),
+    successors: Successors(late, flagged, known),
+  }
+
   leaving = moved.group_by(move => move.began)
   for done, stroke in history {
     if leaving.get(done) is some(here) { tracker.hand_over_all(here) }
@@ -162,49 +139,13 @@ fn Tracker.apply(edit self, stroke: Stroke, scrap: Scrap) {
   gap = @page.widen(span, cell => cell.is_struck or cell.char == ' ')
   times = stroke.times.map(at => @read_clock(at))
   writing = Writing { span, gap, kind: change.kind, first, times }
-  if change.kind == :typed { @note_first_word(writing) }
+  if change.kind == :typed {
+    @sequels.append(@successors.links_after_wipe(@page, writing, @trails))
+  }
+
   words = @reread_in_place(@page.widen_to_words(gap), writing)
   @judge_stops(words, was_deleted: false)
   if change.kind == :pasted { @handovers.note_paste(@trails) }
-}
-
-// The first word that's typed after a wipe may turn out to put right the word that the wipe began
-// with, however many others go and come.
-fn Tracker.note_first_word(edit self, writing: Writing) {
-  claim identical(@page, old @page)
-
-  Writing { span, gap, .. } = writing
-  wiped = @struck_episodes(gap).filter(id => @wiped_first.has(id))
-  if wiped.is_empty() { return }
-  cells = @page.cells
-  before = cells[..span.start].last_where(cell => not cell.is_struck)
-  var is_in_word = before?.episode is not none
-  for index in span.start..span.end {
-    if page.is_word_letter(cells[index].char) and not is_in_word {
-      for id in wiped {
-        @sequels.push(Sequel {
-          earlier: @trails.latest_attempt(id),
-          letter: writing.serial_at(index),
-          link: :first_after_wipe,
-        })
-      }
-
-      return
-    }
-
-    is_in_word = is_in_word and page.is_word_char(cells[index].char)
-  }
-}
-
-// If the deletion only bit into its first word, the next one counts too.
-fn Tracker.note_wipe(edit self, struck: Span, taken: [Cell]) {
-  claim identical(@page, old @page)
-
-  var ids = taken.filter_map(cell => cell.episode)
-  ids.dedup()
-  is_bitten = @page.cells.get(struck.start - 1)?.episode == ids.first()
-  for id in ids { _ = @wiped_first.swap_remove(id) }
-  @wiped_first.extend(ids.first_items(if is_bitten { 2 } else { 1 }))
 }
 
 fn Tracker.judge_stops(edit self, edited: Span, was_deleted: Bool) {
@@ -243,11 +184,11 @@ fn Tracker.delete(edit self, change: Edit, now: KeyTime) -> EpisodeId? {
   }
 
   (struck, taken) = @page.strike(change.position, change.removed.size)
-  touched = @struck_episodes(struck).keys()
+  touched = @page.struck_episodes(struck).keys()
   for id in touched { @trails.episodes[id].last_touched = now.latest }
   if not change.inserted.is_empty() and touched.size <= 1 { return touched.first() }
 
-  @note_wipe(struck, taken)
+  @successors.note_wipe(@page, struck, taken)
 
   // It may have been copied while it was whole.
   @cuts.remember(@page.in_span(struck), change, @trails.origins.size)
@@ -289,20 +230,12 @@ fn Tracker.notice_mend(edit self, caret: Size) {
   [word] = @page.words(span) else return
   last_letter = @page.cells[word.indexes[word.indexes.size - 1]]
   id = last_letter.episode else panic("an older letter has an episode")
+  idle = writings.nothing()
   is_joined_up = @page.cells[word.indexes[0]].episode != id
     and @known.is_word(episodes.normalize(word.spelling))
-    and not spacing.find(
-      @page.cells,
-      span,
-      [word],
-      writings.nothing().span,
-      @trails.episodes,
-      @known,
-    ).is_empty()
-  if is_joined_up
-      or mends.corrects_in_place(@handovers.last_try(id, @trails), word.spelling, @known) {
-    @reread(span, writings.nothing())
-  }
+    and not spacing.find(@page.cells, span, [word], idle.span, @trails.episodes, @known).is_empty()
+  was = @handovers.last_try(id, @trails)
+  if is_joined_up or mends.corrects_in_place(was, word.spelling, @known) { @reread(span, idle) }
 }
 
 // Reads the other words that were only shortened, or were added to at the front.
@@ -313,12 +246,6 @@ fn Tracker.finish(edit self) {
   @reread(@page.whole(), writings.nothing())
   for cell in @page.cells {
     if not cell.is_struck and cell.episode is some(id) { @trails.episodes[id].fate = :kept }
-  }
-}
-
-spec fn has_lost_letters(cells: [Cell], gap: Span, id: EpisodeId) -> Bool {
-  any index in 0..cells.size {
-    gap.has(index) and cells[index].is_struck and cells[index].episode == id
   }
 }
 
@@ -401,7 +328,10 @@ fn Tracker.continued_episodes(
   has_new_word = heirs.has(none)
   scene = Scene { page: @page, words, writing }
   for group in respaced { group.give_episodes(edit heirs, scene, edit @trails, @known) }
-  if heirs.has(none) { @continue_deleted(edit heirs, words, regrouped, writing) }
+  if heirs.has(none) {
+    @successors.continue_deleted(edit heirs, scene, regrouped, @trails, @handovers)
+  }
+
   (heirs, has_new_word)
 }
 
@@ -438,110 +368,6 @@ fn Tracker.record_all(
   }
 
   ids
-}
-
-// Gives the new words the episodes of the deleted words that they retry or replace.
-fn Tracker.continue_deleted(
-  edit self,
-  edit heirs: [EpisodeId?],
-  words: [Word],
-  respaced: Set<EpisodeId>,
-  writing: Writing,
-) {
-  claim every number, heir in old heirs {
-    if heir is some(id) and not has_lost_letters(@page.cells, writing.gap, id) {
-      heirs[number] == id
-    }
-  }
-
-  struck = @struck_episodes(writing.gap).difference(respaced)
-  var new = List<Int>(), bitten = List<Int>(), standing = Set<EpisodeId>()
-  for number, word in words {
-    invariant every place in new { 0 <= place < heirs.size and heirs[place] is none }
-    invariant every place in bitten {
-      0 <= place < heirs.size and heirs[place] is some(id) and struck.has(id)
-    }
-
-    standing.extend(word.indexes.filter_map(index => @page.cells[index].episode))
-    match heirs[number] {
-      none => new.push(number)
-      some(id) => if struck.has(id) and writing.touches(word) { bitten.push(number) }
-    }
-  }
-
-  deleted =
-    struck.keys().filter(id => not standing.has(id) and @trails.episodes[id].fate != :rewritten)
-  end = @end_of_sentence(deleted, writing)
-  stop = end.map(index => writing.serial_at(index))
-  in_sentence = new.count(number => not (end is some(index) and index < words[number].indexes[0]))
-  if stop is some(serial) and @late.dead_ends.has(serial) { new.truncate(in_sentence) }
-  gap = Gap { partly_deleted: bitten.size, in_sentence }
-  pairing = @pair(deleted, new.map(number => words[number]), gap, writing)
-  for place, number in new {
-    heirs[number] = pairing.predecessors[place].map(was => deleted[was])
-    if place >= in_sentence and heirs[number] is some(id) and stop is some(serial) {
-      @crossings.push((id, serial))
-    }
-  }
-
-  // In a rewording, it's chance that "Their dog ran" and "There was a storm" share some letters.
-  if pairing.is_rewording {
-    for number in bitten {
-      id = heirs[number] else panic("a word that was bitten into has an episode")
-      if not mends.survives_rewording(
-        @handovers.last_try(id, @trails),
-        words[number].spelling,
-        @known,
-      ) {
-        heirs[number] = none
-      }
-    }
-  }
-}
-
-// The first new stop ends the deleted words' sentence, unless some of them followed a stop too.
-fn Tracker.end_of_sentence(self, deleted: [EpisodeId], writing: Writing) -> Size? {
-  struck = @page.in_span(writing.gap).filter(cell => cell.is_struck)
-  last = try struck.find_last_where(cell => cell.episode is some(id) and deleted.last() == id)
-  if struck[..last].any(cell => cell.is_stop()) { return none }
-  writing.span.start + (try @page.in_span(writing.span).find_where(cell => cell.is_stop()))
-}
-
-fn Tracker.pair(
-  edit self,
-  deleted: [EpisodeId],
-  new: [Word],
-  gap: Gap,
-  writing: Writing,
-) -> Pairing {
-  gone = deleted.map(id => @trails.episodes[id])
-  spellings = new.map(word => episodes.normalize(word.spelling))
-  var rivals = List<(Serial, Rival)>()
-  pairing = echoes.pair(gone, spellings, gap, @known, (was, now) => {
-    var rival = Rival {
-      deleted: gone[was],
-      tries: [
-        Attempt {
-          spelling: new[now].spelling,
-          is_finished: true,
-          is_flagged: @flagged.has(new[now].spelling),
-        },
-      ],
-      is_first_after_wipe: now == 0 and @wiped_first.has(deleted[was]),
-    }
-
-    rival.deleted.attempts[gone[was].attempts.size - 1] = @handovers.last_try(deleted[was], @trails)
-    if new[now].indexes.first_where(index => writing.span.has(index)) is some(index) {
-      letter = writing.serial_at(index)
-      rivals.push((letter, rival))
-      if @late.mends.get(letter) is some(tries) { rival.tries = tries }
-    }
-
-    rival
-  })
-
-  @rivals.append(rivals)
-  pairing
 }
 
 fn Tracker.record(edit self, id: EpisodeId, word: Word, writing: Writing) {
@@ -592,12 +418,4 @@ fn Tracker.kind_of_attempt(self, id: EpisodeId, word: Word, writing: Writing) ->
 fn Tracker.is_typed_past(self, word: Word, writing: Writing) -> Bool {
   next = word.indexes[word.indexes.size - 1] + 1
   writing.span.has(next) and not page.is_apostrophe(@page.cells[next].char)
-}
-
-fn Tracker.struck_episodes(self, span: Span) -> Set<EpisodeId> {
-  claim every id: EpisodeId {
-    if result.has(id) { has_lost_letters(@page.cells, span, id) }
-  }
-
-  Set.of(@page.in_span(span).filter(cell => cell.is_struck).filter_map(cell => cell.episode))
 }
