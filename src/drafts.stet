@@ -41,3 +41,22 @@ pub fn Draft.sentence_at(self, place: Size) -> TextSpan {
   while end < @text.size and not @is_stop(end) { end += 1 }
   TextSpan { start, end }
 }
+
+// The finished sentences that this span reaches into, or touches. Each runs from its first letter
+// through its stop.
+pub fn Draft.finished_sentences_at(self, span: TextSpan) -> List<TextSpan> {
+  var found = List<TextSpan>(), place = span.start
+  while place <= span.end {
+    TextSpan { start, end } = @sentence_at(place)
+    if end == @text.size { break }
+    first = @skip(start, char => not page.is_word_letter(char) and not page.is_ending(char))
+    if first < end { found.push(TextSpan { start: first, end: end + 1 }) }
+    place = end + 1
+  }
+
+  found
+}
+
+pub fn Draft.letters_among(self, serials: [Serial]) -> List<Serial> {
+  serials.filter(serial => page.is_word_letter(@written[serial]))
+}
