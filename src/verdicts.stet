@@ -34,6 +34,27 @@ pub data Finding {
 
 pub fn Finding.last(self) -> read Attempt { @attempts[@attempts.size - 1] }
 
+// A fight that wouldn't show if the last try were simply taken to be the right one.
+type EarlierFight =
+  | undone(right: Text)  // As in "beleive, believe, beleive".
+  | with_other_ending    // As in "stopt, stopped, stops".
+
+// The tries at one word, ready to be judged.
+type Case { aim: Aim, earlier: EarlierFight? }
+  claim if @earlier is not none { @aim.attempts.size > 1 }
+  claim if @earlier is some(:undone(_)) { ends_on_an_earlier_try(@aim) }
+
+spec fn ends_on_an_earlier_try(aim: Aim) -> Bool {
+  any attempt in aim.attempts[..aim.attempts.size - 1] { attempt.word() == aim.last().word() }
+}
+
+fn Case.new(take aim: Aim, known: Lexicon) -> Case {
+  claim identical(result.aim, old aim) and result.earlier is not some(:with_other_ending)
+
+  earlier = undone_mend(aim, known).map(right => EarlierFight.undone(right))
+  Case { aim, earlier }
+}
+
 data Evidence {
   slips: Int,
   unclear: Int,
@@ -126,26 +147,25 @@ pub fn judge(episode: Episode, known: Lexicon) -> List<Finding> {
   // The word that was handed in gets the verdict of all the attempts at it, unless it was a fight
   // already, when it had another ending.
   claim if episode.fate == :kept and result.last() is some(finding) {
-    finding.verdict == judge_kept(Aim { attempts: finding.attempts }, known)
+    finding.verdict == judge_kept(Case(Aim { attempts: finding.attempts }, known), known)
       or (finding.verdict == :struggle and had_other_ending(episode))
   }
 
-  (targets, was_fought) = aims_with_endings_joined(episode, known)
+  cases = cases_in(episode, known)
   var findings = List<Finding>()
-  for index, aim in targets {
-    invariant if episode.fate == :kept and index == targets.size and findings.last() is some(last) {
-      identical(last.attempts, targets[index - 1].attempts)
-        and last.verdict
-          == if was_fought { :struggle } else { judge_kept(targets[index - 1], known) }
+  for index, case in cases {
+    invariant if episode.fate == :kept and index == cases.size and findings.last() is some(last) {
+      identical(last.attempts, cases[index - 1].aim.attempts)
+        and last.verdict == judge_kept(cases[index - 1], known)
     }
 
+    (aim, is_last) = (case.aim, index == cases.size - 1)
     (verdict, spelling): (Verdict, Text?) = match episode.fate {
       :rewritten => (:rewritten, none)
-      :kept if index == targets.size - 1 and was_fought => (:struggle, trusted_spelling(aim, known))
-      :kept if index == targets.size - 1 or lives_on_in(aim, episode.latest(), known) =>
-        (judge_kept(aim, known), trusted_spelling(aim, known))
-      :kept => judge_dropped(aim, episode.latest().spelling, known, had_successor: true)
-      :removed => judge_dropped(aim, none, known, had_successor: index < targets.size - 1)
+      :kept if is_last or lives_on_in(aim, episode.latest(), known) =>
+        (judge_kept(case, known), trusted_spelling(case, known))
+      :kept => judge_dropped(case, episode.latest().spelling, known, had_successor: true)
+      :removed => judge_dropped(case, none, known, had_successor: not is_last)
     }
 
     findings.push(Finding {
@@ -158,60 +178,77 @@ pub fn judge(episode: Episode, known: Lexicon) -> List<Finding> {
       } else {
         aim.last().ended
       },
-      successor: if episode.fate == :kept and index < targets.size - 1 {
+      successor: if episode.fate == :kept and not is_last {
         episode.latest().spelling
       } else {
         none
       },
-      went_back: verdict.is_fight() and undone_mend(aim, known) is not none,
+      went_back: verdict.is_fight() and case.earlier is some(:undone(_)),
     })
   }
 
   findings
 }
 
-// A word that was retried isn't given up by changing its ending, so where it would be, its attempts
-// join those at the word that was handed in. Also returns whether that was a fight before its
-// ending was changed.
-fn aims_with_endings_joined(episode: Episode, known: Lexicon) -> (List<Aim>, Bool) {
-  claim if episode.attempts is [only] { result.0 is [aim] and aim.attempts == [only] }
-  claim result.0.sum(aim => aim.attempts.size) == episode.attempts.size
-  claim if result.1 {
-    result.0.last() is some(handed_in) and handed_in.attempts.size > 1 and had_other_ending(episode)
-  }
+// Its own tries are all that it's judged by, unless it was a fight when it had another ending.
+spec fn Case.is_fair_to(self, episode: Episode, known: Lexicon) -> Bool {
+  identical(self, Case(@aim, known)) or (@earlier is not none and had_other_ending(episode))
+}
 
-  targets = aims.of(episode.attempts, known)
+// The last is the one that the episode ends on.
+fn cases_in(episode: Episode, known: Lexicon) -> List<Case> {
+  claim if episode.attempts is [only] { result is [case] and case.aim.attempts == [only] }
+  claim result.sum(case => case.aim.attempts.size) == episode.attempts.size
+  claim if result.last() is some(last) { last.is_fair_to(episode, known) }
+
+  cases = aims.of(episode.attempts, known).map(aim => Case(aim, known))
   if episode.fate != :kept or episode.attempts.size < 3 or not had_other_ending(episode) {
-    return (targets, false)
+    return cases
   }
 
-  (earlier, final) = (targets[..targets.size - 1], episode.latest())
-  forms = targets.filter(aim => aim.last() == final or has_other_ending(aim.last(), final))
-  retried_at = forms.filter_map(aim => aim.attempts.get(1)?.ended).min()
+  with_endings_joined(cases, episode, known)
+}
 
-  var apart = List<Aim>(), joined = List<Attempt>(), was_fought = false
-  for done, aim in earlier {
-    invariant apart.sum(kept => kept.attempts.size) + joined.size
-      == earlier[..done].sum(seen => seen.attempts.size)
+// A word that was retried isn't given up by changing its ending, so where it would be, its attempts
+// join those at the word that was handed in. If it was a fight before that change, it stays one.
+fn with_endings_joined(cases: [Case], episode: Episode, known: Lexicon) -> List<Case> {
+  claim result.sum(case => case.aim.attempts.size) == cases.sum(case => case.aim.attempts.size)
+  claim result.last() is some(last)
+    and (identical(last, Case(last.aim, known)) or last.earlier is not none)
 
-    is_retried = retried_at is some(time) and time <= aim.last().ended
-    if is_retried and has_other_ending(aim.last(), final) and would_be_lost(episode, aim, known) {
-      joined.extend(aim.attempts)
-      was_fought = was_fought or judge_kept(aim, known) == :struggle
+  (others, final) = (cases[..cases.size - 1], episode.latest())
+  forms = cases.filter(case => case.aim.last() == final or has_other_ending(case.aim.last(), final))
+  retried_at = forms.filter_map(case => case.aim.attempts.get(1)?.ended).min()
+
+  var apart = List<Case>(), joined = List<Attempt>(), was_fought = false
+  for done, case in others {
+    invariant apart.sum(kept => kept.aim.attempts.size) + joined.size
+      == others[..done].sum(seen => seen.aim.attempts.size)
+
+    last = case.aim.last()
+    is_retried = retried_at is some(time) and time <= last.ended
+    if is_retried and has_other_ending(last, final) and would_be_lost(episode, case, known) {
+      joined.extend(case.aim.attempts)
+      was_fought = was_fought or judge_kept(case, known) == :struggle
     } else {
-      apart.push(aim)
+      apart.push(case)
     }
   }
 
-  var handed_in = copy targets[targets.size - 1]
+  var aim = copy cases[cases.size - 1].aim
   if not joined.is_empty() {
-    last = copy handed_in.last()
-    joined.extend(handed_in.attempts[..handed_in.attempts.size - 1])
-    handed_in = Aim { attempts: joined.sorted_by(attempt => attempt.ended) + [last] }
+    last = copy aim.last()
+    joined.extend(aim.attempts[..aim.attempts.size - 1])
+    aim = Aim { attempts: joined.sorted_by(attempt => attempt.ended) + [last] }
   }
 
-  was_fought = was_fought or was_mended_with_other_ending(episode, handed_in, known)
-  (apart + [handed_in], was_fought and handed_in.attempts.size > 1)
+  was_fought = was_fought or was_mended_with_other_ending(episode, aim, known)
+  var handed_in = Case(aim, known)
+  if was_fought and handed_in.aim.attempts.size > 1 and handed_in.earlier is none {
+    handed_in.earlier = :with_other_ending
+  }
+
+  apart + [handed_in]
 }
 
 fn had_other_ending(episode: Episode) -> Bool {
@@ -238,11 +275,11 @@ fn was_mended_with_other_ending(episode: Episode, aim: Aim, known: Lexicon) -> B
 }
 
 // By itself it would be set aside, or its fight would pass for a change of mind.
-fn would_be_lost(episode: Episode, aim: Aim, known: Lexicon) -> Bool {
+fn would_be_lost(episode: Episode, case: Case, known: Lexicon) -> Bool {
   final = episode.latest()
-  not lives_on_in(aim, final, known)
-    and (judge_dropped(aim, final.spelling, known, had_successor: true).0 is :given_up(_)
-      or was_mended_with_other_ending(episode, aim, known))
+  not lives_on_in(case.aim, final, known)
+    and (judge_dropped(case, final.spelling, known, had_successor: true).0 is :given_up(_)
+      or was_mended_with_other_ending(episode, case.aim, known))
 }
 
 // Whether a word that was worked at is still judged as itself, after a change of ending. One that
@@ -259,17 +296,15 @@ fn lives_on_in(aim: Aim, final: Attempt, known: Lexicon) -> Bool {
 }
 
 // What was handed in is taken to be right, unless it was put right or the checker objected to it.
-fn trusted_spelling(aim: Aim, known: Lexicon) -> Text? {
-  if undone_mend(aim, known) is some(right) { return right }
-  final = aim.last()
+fn trusted_spelling(case: Case, known: Lexicon) -> Text? {
+  if case.earlier is some(:undone(right)) { return right }
+  final = case.aim.last()
   if final.is_flagged and not known.is_word(final.word()) { none } else { final.spelling }
 }
 
 // In "beleive, believe, beleive", the known word that a fight had reached before it went back.
 fn undone_mend(aim: Aim, known: Lexicon) -> Text? {
-  claim if result is not none {
-    any attempt in aim.attempts[..aim.attempts.size - 1] { attempt.word() == aim.last().word() }
-  }
+  claim if result is not none { ends_on_an_earlier_try(aim) }
 
   wrong = aim.last().word()
   if aim.attempts.size < 3 or known.is_word(wrong) { return none }
@@ -293,10 +328,13 @@ fn undone_mend(aim: Aim, known: Lexicon) -> Text? {
 
 pub fn has_digit(word: Str) -> Bool { word.chars.any(char => char.is_digit()) }
 
-fn judge_kept(aim: Aim, known: Lexicon) -> Verdict {
+fn judge_kept(case: Case, known: Lexicon) -> Verdict {
+  spec aim = case.aim
+
   // Neither a word that's typed straight off nor one or two quickly mended slips make a fight.
   claim if aim.attempts is [only] and only.pauses == 0 { result == :smooth }
   claim if aim.attempts.size <= 3
+      and case.earlier is not some(:with_other_ending)
       and (every attempt in aim.attempts { attempt.pauses == 0 })
       and (every attempt in aim.attempts[..aim.attempts.size - 1] {
         mistakes.classify(attempt, aim.last().word(), known) == :slip
@@ -312,7 +350,9 @@ fn judge_kept(aim: Aim, known: Lexicon) -> Verdict {
     }
   }
 
-  if undone_mend(aim, known) is not none { :struggle } else { judge_tries(aim, known) }
+  claim if case.earlier is not none { result == :struggle }
+
+  if case.earlier is not none { :struggle } else { judge_tries(case.aim, known) }
 }
 
 // Takes the last try to be the right one.
@@ -327,24 +367,25 @@ fn judge_tries(aim: Aim, known: Lexicon) -> Verdict {
 // Judges a word that isn't in the final text, and returns its spelling if that can be told.
 // A successor that was removed in its turn is no replacement, but still shows that it was given up.
 fn judge_dropped(
-  aim: Aim,
+  case: Case,
   replacement: Text?,
   known: Lexicon,
   had_successor: Bool,
 ) -> (Verdict, Text?) {
   claim result.0 != :rewritten
-  claim if aim.attempts is [only] and only.pauses == 0 and known.is_word(only.word()) {
+  claim if case.aim.attempts is [only] and only.pauses == 0 and known.is_word(only.word()) {
     result.0 == :reworded
   }
 
   // A word that was misspelled and tried again is still a fight once it's removed or replaced.
-  claim every attempt in aim.attempts {
-    if mistakes.classify(attempt, aim.last().word(), known) == :misspelling
-        and not has_digit(aim.last().word()) {
+  claim every attempt in case.aim.attempts {
+    if mistakes.classify(attempt, case.aim.last().word(), known) == :misspelling
+        and not has_digit(case.aim.last().word()) {
       result.0 is :struggle | :given_up(_)
     }
   }
 
+  aim = case.aim
   last = aim.last()
   was_replaced = replacement is not none
 
@@ -353,7 +394,7 @@ fn judge_dropped(
     return (:reworded, none)
   }
 
-  if undone_mend(aim, known) is some(right) {
+  if case.earlier is some(:undone(right)) {
     return (if was_replaced { :given_up(replacement) } else { :struggle }, right)
   }
 
