@@ -91,6 +91,15 @@ test "a deleted sentence may come back in the second of two pastes, or twice, an
     == "struggle   frend → friend\nrewritten  2 words in deleted sentences\n"
 }
 
+test "a sentence and its copy that are deleted together come back in the order that they stood" {
+  var student = typing("Hello. My frend came. ")
+  student.paste("My frend came. ")
+  student.cut("My frend came. My frend came. ")
+  student.paste("So. My frend came. My frend came. ")
+  student.press_after("My fr", "i")
+  expect student.attempts() == "struggle  frend → friend\n"
+}
+
 test "a fight follows its sentence through revisions, even if one is undone" {
   var student = wiped()
   student.paste("{sentence}We sat. ")
