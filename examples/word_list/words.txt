@@ -1,0 +1,4 @@
+dig
+fossil
+fossils
+volcano
